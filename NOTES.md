@@ -1,0 +1,35 @@
+# Notes
+
+## Open questions
+- **May steps overlap?** The brief says "ordered steps", so here they run one at a time, and so do undo jobs. Side-by-side undoing would make the turning point later than the one shown.
+- **Should the app stop a step that would cross the turning point?** The brief only asks to show it. Here such a step waits for the lead's go-ahead, so that one engineer can't give up the way back for everyone.
+- **Does a half-done step cost all of its undo minutes?** Here it does, from the moment that it starts.
+
+## Rules that must always hold
+Who may see and do what:
+- Only a changeover's team and the admins can see it, its steps or its log.
+- Only someone with the lead role can set up or lead a changeover. Admins give that role, and have it too.
+- Only a changeover's lead can call a retreat, give the go-ahead, declare it complete or change its times.
+- Only its lead or an admin can change its team, or hand the lead to someone else.
+- Anyone on the team can write the plan until the first step starts. After that, only the lead can.
+- Only a step's owner or the lead can record its start, its finish or its undoing.
+- The lead and every step's owner are on the team.
+
+The work:
+- Steps start in the order of the list, each after the one before it has finished.
+- A step that has started is never removed, moved or renamed, and a recorded time never changes.
+- The last time to turn back is the reopening time, less the undo minutes of every step that has started.
+- The step that would cross it is the first one after which a full retreat would end later than the reopening. Ending exactly on time still fits.
+- No step that would cross it starts without the lead's go-ahead.
+- Once the lead calls a retreat, no forward step can start, even from an old screen.
+- A retreat can't be taken back, and neither can declaring the changeover complete.
+- The undo list holds exactly the steps that were started, in reverse order.
+- Undo jobs are only done in a retreat, in that order, one at a time.
+- Every change to a changeover is in its log, and no line of the log is ever altered.
+
+## Other rules that a user would notice
+- The server's clock decides, whatever a device's clock says.
+- No step starts before the changeover's start time. The lead can bring that forward.
+- A step that has overrun is forecast to finish right now, so the forecast slips for as long as it runs.
+- A retreat can be called at any time until the changeover is declared complete, even after the turning point.
+- A step that's running when a retreat is called can't be finished. It's the first undo job.
