@@ -1,0 +1,48 @@
+// The first screen lists the changeovers that this person may see.
+import icons { Icon }
+import ../../src/changeovers { Summary }
+import ./details_form { NewChangeover }
+import ./layout { Shell }
+import ./times
+
+view Home() at "/" in Shell {
+  live listing = await Server.changeovers.list()
+  var is_adding = false
+
+  <main class="flow">
+    <header>
+      <h1>"Changeovers"</h1>
+      if @listing.may_set_up {
+        <button class="primary" on.click={@is_adding = true}>
+          <Icon name={icons.plus}/>
+          "New changeover"
+        </button>
+      }
+    </header>
+    if @listing.changeovers.is_empty() {
+      <p class="empty">
+        if @listing.may_set_up {
+          "Set up a changeover, add both departments' engineers, and list the steps together."
+        } else {
+          "You aren't on a team yet. Ask your lead to add you, and the changeover will appear here."
+        }
+      </p>
+    }
+    <ul class="changeovers">
+      for summary in @listing.changeovers { <ChangeoverCard summary={summary}/> }
+    </ul>
+    if @is_adding { <NewChangeover on.close={@is_adding = false}/> }
+  </main>
+}
+
+view ChangeoverCard(summary: Summary) {
+  live details = summary.details
+
+  <li class="card">
+    <h2>{@details.name}</h2>
+    <p class="muted">
+      "{@details.first_department} and {@details.second_department} · led by {summary.lead}"
+    </p>
+    <p>"Reopens {times.in_full(@details.reopens_at)}"</p>
+  </li>
+}

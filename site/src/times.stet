@@ -1,0 +1,8 @@
+// How times are written. They're in the reader's own time zone.
+import locale
+
+// As in "Sat, Mar 6, 3:04 PM".
+pub fn in_full(at: Moment) -> Text {
+  weekday = locale.moment_date(at, :short_weekday)
+  "{weekday}, {locale.moment_date(at, :month_and_day)}, {locale.moment_time(at)}"
+}
