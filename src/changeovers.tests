@@ -1,9 +1,9 @@
 import test_tabs { css }
 import server/scenarios { anonymous }
+import ../share/examples { merger, monday }
 import ./account { joined, signed_in }
 import ./main { play }
 import ./people { invited }
-import ./scenes { merger, monday }
 
 with scenarios
 

@@ -1,0 +1,40 @@
+// One step of a changeover, as the team has planned it.
+
+pub type Title = Text
+  where not it.is_blank() and it.char_count() <= 120, "Name the step, in up to 120 characters."
+
+pub type Instructions = Text where it.char_count() <= 4_000, "Keep this to 4,000 characters."
+
+// A week is far longer than any weekend, so the upper limits only catch slips of the finger.
+pub type DoMinutes = Int where 1 <= it <= 10_080, "Enter from 1 to 10,080 minutes."
+pub type UndoMinutes = Int where 0 <= it <= 10_080, "Enter from 0 to 10,080 minutes."
+
+pub data StepDetails {
+  title: Title,
+  owner_id: Text,
+  do_minutes: DoMinutes,
+  undo_minutes: UndoMinutes,
+  how_to_do: Instructions = "",
+  how_to_undo: Instructions = "",
+}
+
+pub data Step { key id: Text, details: StepDetails }
+
+// Whether a step is being done or undone.
+pub type Direction = forward | back
+
+pub fn Step.minutes(self, direction: Direction) -> Int {
+  claim result == if direction is :back { @details.undo_minutes } else { @details.do_minutes }
+
+  match direction {
+    :forward => @details.do_minutes
+    :back => @details.undo_minutes
+  }
+}
+
+pub fn Step.length(self, direction: Direction) -> Duration { 1m * @minutes(direction) }
+
+// How long these steps take, one after another.
+pub fn total_length(steps: [Step], direction: Direction) -> Duration {
+  1m * steps.sum(step => step.minutes(direction))
+}
