@@ -1,0 +1,85 @@
+// What happens from now on, if everything that's left takes the minutes that were planned.
+import ./checklist { Checklist, Span }
+import ./details { Details }
+import ./steps { Direction, Step, total_length }
+
+pub type Status = waiting | running | finished
+
+// When a step or an undo job ran, or is expected to.
+pub data Slot { step: Step, status: Status, starts_at: Moment, ends_at: Moment }
+
+// Lays out jobs one after another. Those with no record yet start no sooner than `earliest`.
+fn schedule(
+  jobs: [Step],
+  spans: [Span],
+  direction: Direction,
+  earliest: Moment,
+  now: Moment,
+) -> List<Slot> {
+  claim result.size == jobs.size
+
+  var slots = List<Slot>(), free_at = earliest
+  for i, step in jobs {
+    starts_at = spans.get(i)?.started_at else free_at
+    planned_end = starts_at + step.length(direction)
+    (status, ends_at) = match spans.get(i) {
+      none => (Status.waiting, planned_end)
+      some(Span { finished_at: none, .. }) => (Status.running, max(planned_end, now))
+      some(Span { finished_at: some(at), .. }) => (Status.finished, at)
+    }
+
+    slots.push(Slot { step, status, starts_at, ends_at })
+    free_at = max(free_at, ends_at)
+  }
+
+  slots
+}
+
+// The undo jobs, for a retreat that's under way or that's called right now.
+pub fn retreat(checklist: Checklist, now: Moment) -> List<Slot> {
+  schedule(checklist.undo_list(), checklist.undoing, :back, now, now)
+}
+
+pub fn retreat_ends_at(checklist: Checklist, now: Moment) -> Moment {
+  retreat(checklist, now).last()?.ends_at else now
+}
+
+// A forward step, and how long a full retreat takes once it has started.
+pub data Leg { slot: Slot, way_back: Duration }
+
+// When everything would be undone, if the team turned back as this step ends.
+pub fn Leg.back_at(self) -> Moment { @slot.ends_at + @way_back }
+
+pub fn carrying_on(checklist: Checklist, details: Details, now: Moment) -> List<Leg> {
+  claim result.size == checklist.steps.size
+  claim every i in 0..result.size {
+    result[i].way_back == total_length(checklist.steps[..i + 1], :back)
+  }
+
+  slots = schedule(checklist.steps, checklist.work, :forward, max(now, details.starts_at), now)
+  List.filled_by(slots.size, i => Leg {
+    slot: slots[i],
+    way_back: total_length(checklist.steps[..i + 1], :back),
+  })
+}
+
+// The step that crosses the turning point, and how late the team can carry on before it does.
+pub data Crossing { position: Int, leg: Leg, at: Moment }
+
+pub fn crossing(legs: [Leg], reopens_at: Moment) -> Crossing? {
+  // The team can turn back after any step that comes before it, and can't after this one.
+  claim every i in 0..(result?.position else legs.size) {
+    legs[i].slot.ends_at + legs[i].way_back <= reopens_at
+  }
+
+  claim if result is some(found) {
+    legs.get(found.position) == found.leg
+      and found.leg.slot.ends_at + found.leg.way_back > reopens_at
+  }
+
+  position = try legs.find_where(leg => leg.back_at() > reopens_at)
+  leg = legs[position]
+
+  // A step that takes long enough to undo crosses the turning point just by starting.
+  Crossing { position, leg, at: max(leg.slot.starts_at, reopens_at - leg.way_back) }
+}

@@ -1,0 +1,98 @@
+import ./examples { checklist_after, merger, monday }
+import ./steps { StepDetails }
+
+fn ends(slots: [Slot]) -> List<Moment> { slots.map(slot => slot.ends_at) }
+
+fn crossing_at(
+  checklist: Checklist,
+  now: Moment,
+  reopens_at: Moment = monday(13, 0),
+) -> (Text, Moment)? {
+  found = try crossing(carrying_on(checklist, merger(), now), reopens_at)
+  (found.leg.slot.step.id, found.at)
+}
+
+test "before the start time, the plan is laid out from the start time" {
+  legs = carrying_on(checklist_after([]), merger(), monday(2, 0))
+  expect ends(legs.map(leg => leg.slot))
+    == [monday(9, 30), monday(10, 30), monday(11, 45), monday(12, 5)]
+  expect legs.map(leg => leg.back_at())
+    == [monday(9, 40), monday(11, 20), monday(13, 25), monday(13, 50)]
+  expect crossing_at(checklist_after([]), monday(2, 0)) == ("switch", monday(11, 20))
+}
+
+test "as a step overruns, the crossing moves to an earlier step" {
+  checklist = checklist_after([Span { started_at: monday(9, 0) }])
+  expect crossing_at(checklist, monday(9, 45)) == ("switch", monday(11, 20))
+  expect crossing_at(checklist, monday(11, 10)) == ("switch", monday(12, 10))
+  expect crossing_at(checklist, monday(11, 11)) == ("copy", monday(12, 10))
+  expect crossing_at(checklist, monday(12, 51)) == ("freeze", monday(12, 50))
+}
+
+test "a step that finishes early wins time, and standing idle loses it again" {
+  checklist = checklist_after([Span { started_at: monday(9, 0), finished_at: monday(9, 5) }])
+  expect crossing_at(checklist, monday(9, 5)) == ("check", monday(11, 20))
+  expect crossing_at(checklist, monday(9, 6)) == ("switch", monday(11, 20))
+}
+
+test "a retreat that ends exactly at the reopening still fits" {
+  expect crossing_at(checklist_after([]), monday(9, 0), monday(13, 50)) is none
+  expect crossing_at(checklist_after([]), monday(9, 0), monday(13, 49)) == ("check", monday(12, 4))
+}
+
+test "an empty plan has nothing to cross or to undo" {
+  expect crossing_at(Checklist {}, monday(14, 0)) is none
+  expect retreat_ends_at(Checklist {}, monday(14, 0)) == monday(14, 0)
+}
+
+test "a retreat's end slips while an undo job overruns" {
+  var checklist = checklist_after(List.filled(2, Span { started_at: monday(9, 0) }))
+  expect ends(retreat(checklist, monday(10, 0))) == [monday(10, 40), monday(10, 50)]
+  checklist.undoing.push(Span { started_at: monday(10, 5) })
+  expect ends(retreat(checklist, monday(10, 30))) == [monday(10, 45), monday(10, 55)]
+  expect ends(retreat(checklist, monday(11, 0))) == [monday(11, 0), monday(11, 10)]
+}
+
+// The model plays the weekend a minute at a time, and stops when another minute's work would leave
+// too little time to undo. It returns that step's position and that minute.
+fn play_by_minutes(plan: [Step], minutes_to_reopening: Int) -> (Int, Moment)? {
+  var minute = 0, owed = 0
+  for position, step in plan {
+    owed += step.details.undo_minutes
+    for _ in 0..step.details.do_minutes {
+      if minute + 1 + owed > minutes_to_reopening { return (position, monday(9, minute)) }
+      minute += 1
+    }
+  }
+
+  none
+}
+
+fn plan_of(minutes: [(u8, u8)]) -> List<Step> {
+  minutes.map(((to_do, to_undo)) => Step {
+    id: "",
+    details: StepDetails {
+      title: "Step",
+      owner_id: "",
+      do_minutes: Int(to_do) + 1,
+      undo_minutes: to_undo,
+    },
+  })
+}
+
+test "the crossing agrees with playing each minute" (minutes: List<(u8, u8)>, tens: u8) {
+  checklist = Checklist { steps: plan_of(minutes) }
+  found = crossing(carrying_on(checklist, merger(), monday(9, 0)), monday(9, Int(tens) * 10))
+  expect found.map(it => (it.position, it.at)) == play_by_minutes(checklist.steps, Int(tens) * 10)
+}
+
+test "a retreat at the turning point ends on time, and a later one doesn't" (
+  minutes: List<(u8, u8)>,
+  started: u8,
+) {
+  work = List.filled(Int(started) % (minutes.size + 1), Span { started_at: monday(9, 0) })
+  checklist = Checklist { steps: plan_of(minutes), work }
+  last_time = checklist.turning_point(monday(13, 0))
+  expect retreat_ends_at(checklist, last_time) == monday(13, 0)
+  expect retreat_ends_at(checklist, last_time + 1s) > monday(13, 0)
+}
