@@ -4,8 +4,37 @@ import calls
 import server/backend { User }
 import server/private_rows { Private }
 import ./roles { Role }
-import ./state { Changeover }
+import ./state { Changeover, State }
 
+pub type Action = see | manage_team | decide
+
+// What someone who can see a changeover is to it. Only an admin can be an onlooker.
+type Seat = lead | teammate | onlooker
+
+fn seat_of(user: User, changeover: Changeover) -> Seat {
+  if user.id == changeover.lead_id and has_lead_role(user) { return :lead }
+  if changeover.team.has(user.id) { :teammate } else { :onlooker }
+}
+
+// The first row that matches wins.
+table refusals(action: Action, seat: Seat, is_admin: Bool) -> Str? {
+  :see         | _     | _    => none
+  _            | :lead | _    => none
+  :manage_team | _     | true => none
+  :manage_team | _     | _    => "Only the lead or an admin can change the team."
+  :decide      | _     | _    => "Only this changeover's lead can do that."
+}
+
+fn refusal(user: User, changeover: Changeover, action: Action) -> Str? {
+  refusals(action, seat_of(user, changeover), is_admin(user))
+}
+
+// The page is sent this, so that it offers only what the server would allow.
+pub fn allowed(user: User, changeover: Changeover) -> List<Action> {
+  Action.all.filter(action => refusal(user, changeover, action) is none)
+}
+
+fn is_admin(user: User) -> Bool { user.role >= Role.admin.rank() }
 pub fn has_lead_role(user: User) -> Bool { user.role >= Role.lead.rank() }
 
 pub fn check_may_set_up(user: User) {
@@ -14,10 +43,20 @@ pub fn check_may_set_up(user: User) {
   }
 }
 
+// Returns the changeover if `user` may do `action` to it. A stranger can't tell that it exists.
+pub fn changeover(db: State, user: User, id: Str, action: Action) -> Changeover {
+  stored = db.changeovers.get(id) else fail calls.not_found(not_found)
+  found = open(user, stored) else fail calls.not_found(not_found)
+  if refusal(user, found, action) is some(reason) { fail calls.forbidden(reason) }
+  found
+}
+
+const not_found = "That changeover doesn't exist, or you aren't on its team."
+
 // This is the only way for a query or a mutation to look inside a saved changeover.
 pub fn open(user: User, stored: Private<Changeover>) -> Changeover? {
   claim if result is some(found) { found.team.has(user.id) or user.role >= Role.admin.rank() }
 
   saved = try stored.read(private_rows.read_as(stored.owner))
-  if saved.team.has(user.id) or user.role >= Role.admin.rank() { saved } else { none }
+  if saved.team.has(user.id) or is_admin(user) { saved } else { none }
 }

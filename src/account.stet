@@ -8,7 +8,8 @@ import ./state { database, State }
 
 pub type UserName = state.UserName
 
-pub fn name_of(db: State, user_id: Str) -> Text { db.names.get(user_id) else "" }
+// Someone whose invitation was withdrawn has no name, but may still be on a team.
+pub fn name_of(db: State, user_id: Str) -> Text { db.names.get(user_id) else "Deleted account" }
 
 export query my_name(user: User, db: State) -> Text { name_of(db, user.id) }
 

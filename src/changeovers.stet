@@ -1,7 +1,6 @@
 // Setting up a changeover, and listing them.
 import calls
 import server/backend { Tx, User }
-import server/private_rows { Private }
 import ../share/details { Details, Side }
 import ./access
 import ./account
@@ -31,6 +30,6 @@ export mutation create(user: User, edit db: State, edit tx: Tx, details: Details
   var team = Map<Text, Side>()
   team[user.id] = :first
   id = tx.new_id()
-  db.changeovers.insert(id, Private(id, Changeover { details, lead_id: user.id, team }))
+  db.add(id, Changeover { details, lead_id: user.id, team })
   id
 }

@@ -6,6 +6,7 @@ import server/saved_state
 import server/store
 import ../share/details { Details, Side }
 import ./roles { Role }
+import ./rules
 
 // A form shows the message that follows each `where`.
 pub type UserName = Text
@@ -22,6 +23,14 @@ pub type State {
 }
 
 pub State is store.Tables
+
+pub fn State.add(edit self, id: Str, take changeover: Changeover) {
+  @changeovers.insert(id, Private(id, changeover))
+}
+
+pub fn State.save(edit self, id: Str, take changeover: Changeover) {
+  @changeovers.put(id, Private(id, changeover))
+}
 
 pub const database = saved_state.Database<State>.new()
 
@@ -42,10 +51,10 @@ pub State is saved_state.Stored {
   staff_role = Role.lead.rank()  // The lowest rank for an export that takes `Staff`.
 
   // This runs after every change, whichever mutation, job or sign-up made it. If a rule is broken,
-  // nothing is saved.
+  // nothing is saved. Each `proved require` has `stet prove` show that no mutation can break one.
   fn rules(before: State, after: State, edit tx: saved_state.Tx) {
     // A new table won't compile until it's listed here. Give it a rule, or write `name: _`.
-    State { names, changeovers } = after
+    State { names, changeovers: _ } = after
 
     only_own_name = names.all_changes(before.names, (member_id, _, _) => member_id == tx.user_id)
     tx.guard_rule(
@@ -53,14 +62,12 @@ pub State is saved_state.Stored {
       only_own_name or tx.role >= Role.lead.rank(),
     )
 
-    led_by_creator = changeovers.all_changes(before.changeovers, (_, old_row, new_row) => {
-      if old_row is not none { return true }
-      stored = new_row else return true
-      stored.read(private_rows.read_as(stored.owner))?.lead_id == tx.user_id
-        and tx.role >= Role.lead.rank()
-    })
+    set_up = rules.set_up_by_its_lead(before, after, tx)
+    kept_set_up = tx.keeps_rule("only a lead can set up a changeover", set_up)
+    proved require kept_set_up
 
-    kept_creator = tx.keeps_rule("only a lead can set up a changeover", led_by_creator)
-    proved require kept_creator
+    team = rules.team_changed_by_lead(before, after, tx)
+    kept_team = tx.keeps_rule("only the lead or an admin can change the team", team)
+    proved require kept_team
   }
 }

@@ -1,16 +1,55 @@
 // These tests break each rule in `State.rules` on purpose. The mutations never do, so nothing else
-// would notice if a rule were weakened or removed. The same works for a rule that you add.
+// would notice if a rule were weakened or removed.
+import ../share/examples { merger, monday }
 
-fn is_allowed(user_id: Str, role: Int = 0, make_edit: fn(edit State)) -> Bool {
-  before = State {}
-  var after = copy before, tx = saved_state.fake_tx(user_id, Moment.epoch(), role)
-  make_edit(edit after)
+// Lena leads Ann and Bo.
+fn sample() -> Changeover {
+  team = Map.of(["lena", "ann", "bo"], id => (Text(id), Side.first))
+  Changeover { details: merger(), lead_id: "lena", team }
+}
+
+table role_of(user_id: Str) -> Role {
+  "admin"          => :admin
+  "lena" or "otto" => :lead
+  else             => :engineer
+}
+
+// Returns the name of the first rule that this change breaks, or "" if it's allowed.
+fn broken_by(user_id: Str, before: State, make_edit: fn(edit State, edit saved_state.Tx)) -> Text {
+  var after = copy before, tx = saved_state.fake_tx(user_id, monday(9, 0), role_of(user_id).rank())
+  make_edit(edit after, edit tx)
   saved_state.run_rules(before, after, edit tx)
-  tx.broken_rule is none  // It's an Error, whose text() is the rule's message, or else its name.
+  if tx.broken_rule is some(rule) { "{rule.text()}" } else { "" }
+}
+
+fn holding(changeover: Changeover) -> State {
+  var saved = State {}
+  saved.changeovers.put("1", Private("1", changeover))
+  saved
+}
+
+// The same, for an edit to one changeover.
+fn broken_by_edit(user_id: Str, was: Changeover, make_edit: fn(edit Changeover)) -> Text {
+  var now = copy was
+  make_edit(edit now)
+  broken_by(user_id, holding(was), (db, _) => db.save("1", now))
 }
 
 test "only a lead can set someone else's name" {
-  expect is_allowed("ann", current => current.names.put("ann", "Ann"))
-  expect not is_allowed("bo", current => current.names.put("ann", "Ann"))
-  expect is_allowed("bo", Role.lead.rank(), current => current.names.put("ann", "Ann"))
+  expect broken_by(each("ann", "lena"), State {}, (db, _) => db.names.put("ann", "Ann")) == ""
+  expect broken_by("bo", State {}, (db, _) => db.names.put("ann", "Ann")).contains("name")
+}
+
+test "only someone with the lead role can set up a changeover, and they lead it" {
+  expect broken_by("lena", State {}, (db, _) => db.save("1", sample())) == ""
+  expect broken_by("otto", State {}, (db, _) => db.save("1", sample())).contains("set up")
+  led_by_ann = Changeover { ..sample(), lead_id: "ann" }
+  expect broken_by("ann", State {}, (db, _) => db.save("1", led_by_ann)).contains("set up")
+}
+
+test "only the lead or an admin can change the team" {
+  expect broken_by_edit(each("lena", "admin"), sample(), it => it.team["cy"] = :first) == ""
+  other = each("ann", "otto")
+  expect broken_by_edit(other, sample(), it => it.team["cy"] = :first).contains("team")
+  expect broken_by_edit(other, sample(), it => it.lead_id = "ann").contains("team")
 }

@@ -1,5 +1,6 @@
 // The dialogs that ask for a changeover's name, departments and times.
 import editing { Draft }
+import router
 import widgets/dialog
 import ../../share/details { Details }
 import ./layout { Field }
@@ -13,8 +14,8 @@ pub view NewChangeover(on.close) {
       edits={edit @draft}
       key={1}
       on.submit={
-        _ = await Server.changeovers.create(form)
-        on.close()
+        id = await Server.changeovers.create(form)
+        router.push("/changeovers/{id}?tab=team")
       }
     >
       <h2>"New changeover"</h2>

@@ -39,7 +39,7 @@ view ChangeoverCard(summary: Summary) {
   live details = summary.details
 
   <li class="card">
-    <h2>{@details.name}</h2>
+    <h2><a href="/changeovers/{summary.id}">{@details.name}</a></h2>
     <p class="muted">
       "{@details.first_department} and {@details.second_department} · led by {summary.lead}"
     </p>

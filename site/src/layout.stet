@@ -2,6 +2,7 @@
 import avatar { Avatar }
 import icons { Icon }
 import router
+import widgets/dialog
 import ./sign_in { SignInAgain }
 import ../../src/account
 
@@ -50,6 +51,7 @@ pub view Shell(children: view()) in Layout {
     </header>
     children()
   </div>
+  <dialog.ConfirmDialog/>
 }
 
 // These go around a screen that's mostly one form, with and without an account.

@@ -1,0 +1,42 @@
+// One changeover, with a tab for each of its parts.
+import widgets/tabs
+import ../../src/board
+import ./layout { Shell }
+import ./team_tab { TeamTab }
+import ./times
+
+table Tab | label: Str {
+  team    | "Team"
+}
+
+view ChangeoverScreen(id: Text, edit tab: Tab = :team) at "/changeovers/{id}" in Shell {
+  live shown = await Server.board.get(id)
+  live details = @shown.details
+
+  <title>{@details.name}</title>
+  <main class="flow changeover">
+    <header>
+      <hgroup>
+        <h1>{@details.name}</h1>
+        <p>
+          "{@details.first_department} and {@details.second_department} · "
+          "{times.in_full(@details.starts_at)} to {times.in_full(@details.reopens_at)}"
+        </p>
+      </hgroup>
+    </header>
+    <tabs.Tabs
+      id="parts"
+      aria-label="Parts"
+      items={Tab.all}
+      selected={@tab}
+      on.select={@tab = value}
+    >
+      view label(item) { {item.label} }
+    </tabs.Tabs>
+    <tabs.Panel id="parts" class="stack">
+      match @tab {
+        :team => <TeamTab board={@shown}/>
+      }
+    </tabs.Panel>
+  </main>
+}

@@ -1,0 +1,33 @@
+// All that a changeover's screen shows. The page works out the times from this and the clock.
+import server/backend { User }
+import ../share/details { Details, Side }
+import ./access { Action }
+import ./account { name_of }
+import ./state { State }
+
+pub data Teammate { key id: Text, name: Text, side: Side }
+
+pub data Board {
+  id: Text,
+  details: Details,
+  lead_id: Text,
+  team: List<Teammate>,
+  allowed: List<Action>,
+}
+
+export query get(user: User, db: State, id: Text) -> Board {
+  saved = access.changeover(db, user, id, :see)
+  team = saved.team.map((person_id, side) => Teammate {
+    id: person_id,
+    name: name_of(db, person_id),
+    side,
+  })
+
+  Board {
+    id,
+    details: saved.details,
+    lead_id: saved.lead_id,
+    team: team.sorted_by(teammate => teammate.name.lower_ascii()),
+    allowed: access.allowed(user, saved),
+  }
+}

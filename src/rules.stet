@@ -1,0 +1,45 @@
+// The rules about a changeover, which `State.rules` applies to every change. They're written apart
+// from the mutations' own checks, so that one slip can't loosen both.
+import server/private_rows { Private }
+import server/saved_state { Tx }
+import ./roles { Role }
+import ./state { Changeover, State }
+
+// ## Who may change what
+
+pub fn set_up_by_its_lead(before: State, after: State, tx: Tx) -> Bool {
+  all_changes(before, after, (was, now) => {
+    if was is none and now is some(added) { is_lead(tx, added) } else { true }
+  })
+}
+
+pub fn team_changed_by_lead(before: State, after: State, tx: Tx) -> Bool {
+  all_edits(before, after, (was, now) => {
+    is_same = now.team == was.team and now.lead_id == was.lead_id
+    is_same or is_lead(tx, was) or tx.role >= Role.admin.rank()
+  })
+}
+
+// ## Helpers
+
+// Tests each changeover that has been added, edited or removed. It's none where it doesn't exist.
+fn all_changes(before: State, after: State, rule: fn(Changeover?, Changeover?) -> Bool) -> Bool {
+  after.changeovers.all_changes(before.changeovers, (_, was, now) => rule(opened(was), opened(now)))
+}
+
+// Tests each changeover that was there before the change, and still is.
+fn all_edits(before: State, after: State, rule: fn(Changeover, Changeover) -> Bool) -> Bool {
+  all_changes(before, after, (old_row, new_row) => {
+    (some(was), some(now)) = (old_row, new_row) else return true
+    rule(was, now)
+  })
+}
+
+fn opened(row: Private<Changeover>?) -> Changeover? {
+  stored = try row
+  stored.read(private_rows.read_as(stored.owner))
+}
+
+fn is_lead(tx: Tx, changeover: Changeover) -> Bool {
+  tx.user_id == changeover.lead_id and tx.role >= Role.lead.rank()
+}

@@ -1,0 +1,60 @@
+// Who is on a changeover's team, and which of them leads it.
+import calls
+import server/backend { Tx, User }
+import ../share/details { Side }
+import ./access
+import ./account { name_of }
+import ./roles { Role }
+import ./state { State }
+
+// Adds someone, or moves them to the other department.
+export mutation place(
+  user: User,
+  edit db: State,
+  edit tx: Tx,
+  id: Text,
+  person_id: Text,
+  side: Side,
+) {
+  var changeover = access.changeover(db, user, id, :manage_team)
+  if tx.members.get(person_id) is none {
+    fail calls.invalid("That person no longer has an account.")
+  }
+
+  if changeover.team.get(person_id) == side { return }
+  changeover.team[person_id] = side
+  db.save(id, changeover)
+}
+
+export mutation remove(user: User, edit db: State, id: Text, person_id: Text) {
+  var changeover = access.changeover(db, user, id, :manage_team)
+  name = name_of(db, person_id)
+  if person_id == changeover.lead_id {
+    fail calls.invalid("{name} is the lead. Hand that to someone else first.")
+  }
+
+  _ = changeover.team.swap_remove(person_id) else return
+  db.save(id, changeover)
+}
+
+// For a change of shift, or for an admin to replace a lead who can't be reached.
+export mutation hand_over(user: User, edit db: State, edit tx: Tx, id: Text, person_id: Text) {
+  var changeover = access.changeover(db, user, id, :manage_team)
+  if person_id == changeover.lead_id { return }
+  if not changeover.team.has(person_id) { fail calls.invalid("That person isn't on the team.") }
+
+  name = name_of(db, person_id)
+  if not can_lead(tx, person_id) {
+    fail calls.invalid(
+      "{name} needs a working account with the lead role, which an admin can give."
+    )
+  }
+
+  changeover.lead_id = person_id
+  db.save(id, changeover)
+}
+
+fn can_lead(tx: Tx, person_id: Str) -> Bool {
+  member = tx.members.get(person_id) else return false
+  member.role >= Role.lead.rank() and not member.disabled and not member.invited
+}

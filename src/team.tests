@@ -1,0 +1,79 @@
+import test_tabs { css }
+import server/scenarios
+import ./account { signed_in }
+import ./board
+import ./main { play }
+import ./people { invited }
+import ./scenes { gathered }
+
+with scenarios
+
+test "the lead adds someone, moves them, and removes them" with test_tabs {
+  play(() => {
+    (crew, (cy, _)) = (gathered(), invited("Cy"))
+    tab = crew.open(crew.lena, "team")
+    tab.type("Person", "Cy (cy@example.com)")
+    tab.type("Department", "South")
+    tab.click("Add to team")
+    expect tab.texts(css(".department-second li p")) == ["Bo", "Cy"]
+    expect cy.send(Server.board.get(crew.id)).allowed.has(:see)
+
+    tab.click("Options for Cy")
+    expect not tab.is_visible("Make lead")
+    tab.click("Move to North")
+    expect tab.texts(css(".department-first li p")) == ["Ann", "Cy", "Lena"]
+    tab.click("Options for Cy")
+    tab.click("Remove from team")
+    expect cy.send(Server.board.get(crew.id)) fails e and e.kind is :not_found
+  })
+}
+
+test "neither an engineer nor another changeover's lead can change the team" with test_tabs {
+  play(() => {
+    (crew, (otto, otto_id)) = (gathered(), invited("Otto", :lead))
+    tab = crew.open(crew.ann, "team")
+    expect tab.is_visible("Bo")
+      and not tab.is_visible("Add to team")
+      and not tab.is_visible("Options for Bo")
+    for call in [
+      Server.team.place(crew.id, otto_id, :first),
+      Server.team.remove(crew.id, crew.bo_id),
+      Server.team.hand_over(crew.id, otto_id),
+    ] {
+      expect crew.ann.send(call) fails e and e.kind is :forbidden
+      expect otto.send(call) fails e and e.kind is :not_found
+    }
+  })
+}
+
+test "the lead goes only to a teammate with the lead role, and can't be left empty" with test_tabs {
+  play(() => {
+    (crew, (otto, otto_id)) = (gathered(), invited("Otto", :lead))
+    expect crew.lena.send(Server.team.hand_over(crew.id, otto_id)) fails e
+      and e.message == "That person isn't on the team."
+    expect crew.lena.send(Server.team.hand_over(crew.id, crew.ann_id)) fails e
+      and e.message.contains("lead role")
+    expect crew.lena.send(Server.team.remove(crew.id, crew.lena_id)) fails e
+      and e.message.starts_with("Lena is the lead.")
+
+    crew.lena.send(Server.team.place(crew.id, otto_id, :second))
+    tab = crew.open(crew.lena, "team")
+    tab.click("Options for Otto")
+    tab.click("Make lead")
+    tab.click("Hand over")
+    expect otto.send(Server.board.get(crew.id)).allowed.has(:decide)
+    expect not crew.board().allowed.has(:decide)
+  })
+}
+
+test "a lead who loses the role can't decide, and an admin can take over" {
+  play(() => {
+    (crew, (ida, ida_id)) = (gathered(), invited("Ida", :admin))
+    signed_in("admin").send(Server.people.set_role(crew.lena_id, :engineer))
+    expect not crew.board().allowed.has(:decide)
+    expect ida.send(Server.board.get(crew.id)).allowed == [:see, :manage_team]
+    ida.send(Server.team.place(crew.id, ida_id, :first))
+    ida.send(Server.team.hand_over(crew.id, ida_id))
+    expect ida.send(Server.board.get(crew.id)).allowed.has(:decide)
+  })
+}
