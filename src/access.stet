@@ -4,9 +4,9 @@ import calls
 import server/backend { User }
 import server/private_rows { Private }
 import ./roles { Role }
-import ./state { Changeover, State }
+import ./state { Changeover, Entry, State }
 
-pub type Action = see | manage_team | decide
+pub type Action = see | post_note | manage_team | decide
 
 // What someone who can see a changeover is to it. Only an admin can be an onlooker.
 type Seat = lead | teammate | onlooker
@@ -18,11 +18,13 @@ fn seat_of(user: User, changeover: Changeover) -> Seat {
 
 // The first row that matches wins.
 table refusals(action: Action, seat: Seat, is_admin: Bool) -> Str? {
-  :see         | _     | _    => none
-  _            | :lead | _    => none
-  :manage_team | _     | true => none
-  :manage_team | _     | _    => "Only the lead or an admin can change the team."
-  :decide      | _     | _    => "Only this changeover's lead can do that."
+  :see         | _         | _    => none
+  _            | :lead     | _    => none
+  :post_note   | :teammate | _    => none
+  :post_note   | _         | _    => "Only the team can do that."
+  :manage_team | _         | true => none
+  :manage_team | _         | _    => "Only the lead or an admin can change the team."
+  :decide      | _         | _    => "Only this changeover's lead can do that."
 }
 
 fn refusal(user: User, changeover: Changeover, action: Action) -> Str? {
@@ -59,4 +61,18 @@ pub fn open(user: User, stored: Private<Changeover>) -> Changeover? {
 
   saved = try stored.read(private_rows.read_as(stored.owner))
   if saved.team.has(user.id) or is_admin(user) { saved } else { none }
+}
+
+// Returns a changeover's log with each entry's id, newest first.
+pub fn log(db: State, user: User, id: Str) -> List<(Text, Entry)> {
+  claim if succeeds {
+    db.changeovers.row(id) is some(stored) and open(user, stored) is not none
+  }
+
+  _ = changeover(db, user, id, :see)
+  reader = private_rows.read_as(id)
+  db.log.all().under(id).reversed().map(row => {
+    stored = row.value()
+    (row.key().1, copy (stored.read(reader) else panic("an entry belongs to its changeover")))
+  })
 }

@@ -29,7 +29,5 @@ export mutation create(user: User, edit db: State, edit tx: Tx, details: Details
 
   var team = Map<Text, Side>()
   team[user.id] = :first
-  id = tx.new_id()
-  db.add(id, Changeover { details, lead_id: user.id, team })
-  id
+  db.add(edit tx, Changeover { details, lead_id: user.id, team }, "Set up the changeover")
 }

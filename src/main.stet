@@ -17,8 +17,8 @@ import ./people
 import ./routes
 import ./state { database }
 
-// Only these can look inside a saved changeover.
-claim never uses private_rows.read_as except [access.open, state.State.rules]
+// Only these can look inside a saved changeover or its log.
+claim never uses private_rows.read_as except [access.open, access.log, state.State.rules]
 
 fn main() {
   system.private_file_modes()  // so that this machine's other users can't read what it saves

@@ -1,5 +1,5 @@
 // The people and the changeover that the scenes share.
-import test_tabs { BrowserTab }
+import test_tabs { BrowserTab, css }
 import server/scenarios { TestClient }
 import ../share/examples { merger }
 import ./board { Board }
@@ -31,4 +31,9 @@ pub fn Crew.board(self) -> Board { @lena.send(Server.board.get(@id)) }
 
 pub fn Crew.open(self, person: TestClient, tab: Str) -> BrowserTab {
   person.open_tab("/changeovers/{@id}?tab={tab}")
+}
+
+// The text of each element that matches. A time has a narrow space, which this makes a plain one.
+pub fn words(tab: BrowserTab, selector: Str) -> List<Text> {
+  tab.texts(css(selector)).map(text => text.replace("\u{202f}", " "))
 }

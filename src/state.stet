@@ -2,7 +2,7 @@
 // synced to a log on disk before the reply is sent.
 import server/members
 import server/private_rows { Private }
-import server/saved_state
+import server/saved_state { Tx }
 import server/store
 import ../share/details { Details, Side }
 import ./roles { Role }
@@ -15,21 +15,46 @@ pub type UserName = Text
 // `team` has each person's department, by user id.
 pub data Changeover { details: Details, lead_id: Text, team: Map<Text, Side> }
 
+// What a line of the log is about.
+pub type Kind = plan | team | work | decision | note
+
+pub data Entry { at: Moment, author_id: Text, kind: Kind, text: Text }
+
 // A private row's owner is the id of its changeover.
 pub type State {
   // By user id. Show these to others, and not email addresses.
   pub names: store.Table<Text, UserName> = store.Table(),
   pub changeovers: store.Table<Text, Private<Changeover>> = store.Table(),  // by id
+  // By the changeover's id and then the entry's, which sorts after earlier ones.
+  pub log: store.Table<(Text, Text), Private<Entry>> = store.Table(),
 }
 
 pub State is store.Tables
 
-pub fn State.add(edit self, id: Str, take changeover: Changeover) {
+// Returns the new changeover's id.
+pub fn State.add(edit self, edit tx: Tx, take changeover: Changeover, text: Str) -> Text {
+  id = tx.new_id()
   @changeovers.insert(id, Private(id, changeover))
+  @add_to_log(edit tx, id, :plan, text)
+  id
 }
 
-pub fn State.save(edit self, id: Str, take changeover: Changeover) {
+// Saves a change, along with the line of the log that describes it.
+pub fn State.save(
+  edit self,
+  edit tx: Tx,
+  id: Str,
+  take changeover: Changeover,
+  kind: Kind,
+  text: Str,
+) {
   @changeovers.put(id, Private(id, changeover))
+  @add_to_log(edit tx, id, kind, text)
+}
+
+pub fn State.add_to_log(edit self, edit tx: Tx, id: Str, kind: Kind, text: Str) {
+  entry = Entry { at: tx.now, author_id: tx.user_id, kind, text }
+  @log.insert((id, tx.new_id()), Private(id, entry))
 }
 
 pub const database = saved_state.Database<State>.new()
@@ -52,9 +77,9 @@ pub State is saved_state.Stored {
 
   // This runs after every change, whichever mutation, job or sign-up made it. If a rule is broken,
   // nothing is saved. Each `proved require` has `stet prove` show that no mutation can break one.
-  fn rules(before: State, after: State, edit tx: saved_state.Tx) {
+  fn rules(before: State, after: State, edit tx: Tx) {
     // A new table won't compile until it's listed here. Give it a rule, or write `name: _`.
-    State { names, changeovers: _ } = after
+    State { names, changeovers, log } = after
 
     only_own_name = names.all_changes(before.names, (member_id, _, _) => member_id == tx.user_id)
     tx.guard_rule(
@@ -69,5 +94,15 @@ pub State is saved_state.Stored {
     team = rules.team_changed_by_lead(before, after, tx)
     kept_team = tx.keeps_rule("only the lead or an admin can change the team", team)
     proved require kept_team
+
+    logged = changeovers.all_changes(before.changeovers, (id, _, row) => {
+      row is not none and log.count_under(id) > before.log.count_under(id)
+    })
+
+    kept_logged = tx.keeps_rule("a changeover is never deleted, and every change is logged", logged)
+    proved require kept_logged
+
+    kept_log = tx.keeps_rule("the log is never altered", log.all_old_rows(before.log, _ => false))
+    proved require kept_log
   }
 }

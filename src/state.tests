@@ -32,7 +32,7 @@ fn holding(changeover: Changeover) -> State {
 fn broken_by_edit(user_id: Str, was: Changeover, make_edit: fn(edit Changeover)) -> Text {
   var now = copy was
   make_edit(edit now)
-  broken_by(user_id, holding(was), (db, _) => db.save("1", now))
+  broken_by(user_id, holding(was), (db, tx) => db.save(edit tx, "1", now, :plan, ""))
 }
 
 test "only a lead can set someone else's name" {
@@ -41,10 +41,12 @@ test "only a lead can set someone else's name" {
 }
 
 test "only someone with the lead role can set up a changeover, and they lead it" {
-  expect broken_by("lena", State {}, (db, _) => db.save("1", sample())) == ""
-  expect broken_by("otto", State {}, (db, _) => db.save("1", sample())).contains("set up")
+  expect broken_by("lena", State {}, (db, tx) => db.save(edit tx, "1", sample(), :plan, "")) == ""
+  expect broken_by("otto", State {}, (db, tx) => db.save(edit tx, "1", sample(), :plan, ""))
+    .contains("set up")
   led_by_ann = Changeover { ..sample(), lead_id: "ann" }
-  expect broken_by("ann", State {}, (db, _) => db.save("1", led_by_ann)).contains("set up")
+  expect broken_by("ann", State {}, (db, tx) => db.save(edit tx, "1", led_by_ann, :plan, ""))
+    .contains("set up")
 }
 
 test "only the lead or an admin can change the team" {
@@ -52,4 +54,30 @@ test "only the lead or an admin can change the team" {
   other = each("ann", "otto")
   expect broken_by_edit(other, sample(), it => it.team["cy"] = :first).contains("team")
   expect broken_by_edit(other, sample(), it => it.lead_id = "ann").contains("team")
+}
+
+test "a changeover is never deleted, and every change is logged" {
+  var larger = sample()
+  larger.team["cy"] = :first
+  expect broken_by(
+    "lena",
+    holding(sample()),
+    (db, _) => db.changeovers.put("1", Private("1", larger)),
+  ).contains("logged")
+  deleting = broken_by("lena", holding(sample()), (db, tx) => {
+    db.changeovers.remove("1")
+    db.add_to_log(edit tx, "1", :plan, "Deleted it")
+  })
+
+  expect deleting.contains("never deleted")
+}
+
+test "the log is never altered" {
+  var before = holding(sample())
+  entry = Entry { at: monday(9, 0), author_id: "ann", kind: :note, text: "Oops" }
+  before.log.put(("1", "a"), Private("1", entry))
+  expect broken_by("admin", before, (db, _) => db.log.remove(("1", "a"))).contains("never altered")
+  forged = Private("1", Entry { ..entry, author_id: "bo" })
+  expect broken_by("ann", before, (db, _) => db.log.put(("1", "a"), forged))
+    .contains("never altered")
 }

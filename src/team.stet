@@ -23,10 +23,11 @@ export mutation place(
 
   if changeover.team.get(person_id) == side { return }
   changeover.team[person_id] = side
-  db.save(id, changeover)
+  text = "Put {name_of(db, person_id)} on the team, for {changeover.details.department(side)}"
+  db.save(edit tx, id, changeover, :team, text)
 }
 
-export mutation remove(user: User, edit db: State, id: Text, person_id: Text) {
+export mutation remove(user: User, edit db: State, edit tx: Tx, id: Text, person_id: Text) {
   var changeover = access.changeover(db, user, id, :manage_team)
   name = name_of(db, person_id)
   if person_id == changeover.lead_id {
@@ -34,7 +35,7 @@ export mutation remove(user: User, edit db: State, id: Text, person_id: Text) {
   }
 
   _ = changeover.team.swap_remove(person_id) else return
-  db.save(id, changeover)
+  db.save(edit tx, id, changeover, :team, "Took {name} off the team")
 }
 
 // For a change of shift, or for an admin to replace a lead who can't be reached.
@@ -51,7 +52,7 @@ export mutation hand_over(user: User, edit db: State, edit tx: Tx, id: Text, per
   }
 
   changeover.lead_id = person_id
-  db.save(id, changeover)
+  db.save(edit tx, id, changeover, :team, "Handed the lead to {name}")
 }
 
 fn can_lead(tx: Tx, person_id: Str) -> Bool {

@@ -2,11 +2,13 @@
 import widgets/tabs
 import ../../src/board
 import ./layout { Shell }
+import ./log_tab { LogTab }
 import ./team_tab { TeamTab }
 import ./times
 
 table Tab | label: Str {
   team    | "Team"
+  log     | "Log"
 }
 
 view ChangeoverScreen(id: Text, edit tab: Tab = :team) at "/changeovers/{id}" in Shell {
@@ -36,6 +38,7 @@ view ChangeoverScreen(id: Text, edit tab: Tab = :team) at "/changeovers/{id}" in
     <tabs.Panel id="parts" class="stack">
       match @tab {
         :team => <TeamTab board={@shown}/>
+        :log => <LogTab board={@shown}/>
       }
     </tabs.Panel>
   </main>

@@ -1,0 +1,35 @@
+import test_tabs { css }
+import server/scenarios { wait }
+import ./account { joined, signed_in }
+import ./main { play }
+import ./scenes { gathered, words }
+
+with scenarios
+
+test "the log shows who did what and when, newest first" with test_tabs {
+  play(() => {
+    crew = gathered()
+    wait(20m)
+    tab = crew.open(crew.ann, "log")
+    tab.type("Note", "The backups are verified.")
+    tab.click("Post")
+    expect words(tab, "td.log-text") == [
+      "The backups are verified.",
+      "Put Bo on the team, for South",
+      "Put Ann on the team, for North",
+      "Set up the changeover",
+    ]
+    expect words(tab, "td time")[..2] == ["Mon, Mar 1, 9:20 AM", "Mon, Mar 1, 9:00 AM"]
+    expect tab.texts(css("tbody tr"))[0].contains("Ann")
+  })
+}
+
+test "only the team posts notes, and a stranger can't read them" {
+  play(() => {
+    (crew, admin, stranger) = (gathered(), signed_in("admin"), joined("mal"))
+    expect admin.send(Server.log.lines(crew.id)).size == 3
+    expect admin.send(Server.log.post(crew.id, "Hi")) fails e and e.kind is :forbidden
+    expect stranger.send(Server.log.post(crew.id, "Hi")) fails e and e.kind is :not_found
+    expect stranger.send(Server.log.lines(crew.id)) fails e and e.kind is :not_found
+  })
+}
