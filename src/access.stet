@@ -6,7 +6,7 @@ import server/private_rows { Private }
 import ./roles { Role }
 import ./state { Changeover, Entry, State }
 
-pub type Action = see | post_note | manage_team | decide
+pub type Action = see | post_note | edit_plan | manage_team | decide
 
 // What someone who can see a changeover is to it. Only an admin can be an onlooker.
 type Seat = lead | teammate | onlooker
@@ -17,18 +17,21 @@ fn seat_of(user: User, changeover: Changeover) -> Seat {
 }
 
 // The first row that matches wins.
-table refusals(action: Action, seat: Seat, is_admin: Bool) -> Str? {
-  :see         | _         | _    => none
-  _            | :lead     | _    => none
-  :post_note   | :teammate | _    => none
-  :post_note   | _         | _    => "Only the team can do that."
-  :manage_team | _         | true => none
-  :manage_team | _         | _    => "Only the lead or an admin can change the team."
-  :decide      | _         | _    => "Only this changeover's lead can do that."
+table refusals(action: Action, seat: Seat, is_admin: Bool, has_begun: Bool) -> Str? {
+  :see         | _         | _    | _    => none
+  _            | :lead     | _    | _    => none
+  :manage_team | _         | true | _    => none
+  :manage_team | _         | _    | _    => "Only the lead or an admin can change the team."
+  :decide      | _         | _    | _    => "Only this changeover's lead can do that."
+  _            | :onlooker | _    | _    => "Only the team can do that."
+  :edit_plan   | _         | _    | true => "Work has begun, so only the lead can change the plan."
+  :edit_plan   | _         | _    | _    => none
+  :post_note   | _         | _    | _    => none
 }
 
 fn refusal(user: User, changeover: Changeover, action: Action) -> Str? {
-  refusals(action, seat_of(user, changeover), is_admin(user))
+  has_begun = not changeover.checklist.work.is_empty()
+  refusals(action, seat_of(user, changeover), is_admin(user), has_begun)
 }
 
 // The page is sent this, so that it offers only what the server would allow.

@@ -1,5 +1,6 @@
 // All that a changeover's screen shows. The page works out the times from this and the clock.
 import server/backend { User }
+import ../share/checklist { Checklist }
 import ../share/details { Details, Side }
 import ./access { Action }
 import ./account { name_of }
@@ -10,6 +11,7 @@ pub data Teammate { key id: Text, name: Text, side: Side }
 pub data Board {
   id: Text,
   details: Details,
+  checklist: Checklist,
   lead_id: Text,
   team: List<Teammate>,
   allowed: List<Action>,
@@ -26,6 +28,7 @@ export query get(user: User, db: State, id: Text) -> Board {
   Board {
     id,
     details: saved.details,
+    checklist: saved.checklist,
     lead_id: saved.lead_id,
     team: team.sorted_by(teammate => teammate.name.lower_ascii()),
     allowed: access.allowed(user, saved),

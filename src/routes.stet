@@ -7,6 +7,7 @@ import ./board
 import ./changeovers
 import ./log
 import ./people
+import ./plan
 import ./reset
 import ./state { database }
 import ./team
@@ -25,6 +26,7 @@ pub fn add(edit router: backend.Router) {
   changeovers.add_routes(edit router)
   log.add_routes(edit router)
   people.add_routes(edit router)
+  plan.add_routes(edit router)
   reset.add_routes(edit router)
   team.add_routes(edit router)
   backend.add_sign_out(edit router, database)

@@ -2,6 +2,8 @@
 // from the mutations' own checks, so that one slip can't loosen both.
 import server/private_rows { Private }
 import server/saved_state { Tx }
+import ../share/checklist { Checklist }
+import ../share/steps { Step, Title }
 import ./roles { Role }
 import ./state { Changeover, State }
 
@@ -20,6 +22,27 @@ pub fn team_changed_by_lead(before: State, after: State, tx: Tx) -> Bool {
   })
 }
 
+pub fn plan_written_by_team(before: State, after: State, tx: Tx) -> Bool {
+  all_edits(before, after, (was, now) => {
+    now.checklist.steps == was.checklist.steps
+      or is_lead(tx, was)
+      or (was.team.has(tx.user_id) and was.checklist.work.is_empty())
+  })
+}
+
+// ## The work
+
+pub fn started_steps_stay(before: State, after: State) -> Bool {
+  all_checklists(before, after, (was, now) => {
+    count = was.work.size
+    now.work.size >= count and identities(now.steps[..count]) == identities(was.steps[..count])
+  })
+}
+
+fn identities(steps: [Step]) -> List<(Text, Title)> {
+  steps.map(step => (step.id, step.details.title))
+}
+
 // ## Helpers
 
 // Tests each changeover that has been added, edited or removed. It's none where it doesn't exist.
@@ -33,6 +56,10 @@ fn all_edits(before: State, after: State, rule: fn(Changeover, Changeover) -> Bo
     (some(was), some(now)) = (old_row, new_row) else return true
     rule(was, now)
   })
+}
+
+fn all_checklists(before: State, after: State, rule: fn(Checklist, Checklist) -> Bool) -> Bool {
+  all_edits(before, after, (was, now) => rule(was.checklist, now.checklist))
 }
 
 fn opened(row: Private<Changeover>?) -> Changeover? {

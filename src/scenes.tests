@@ -1,11 +1,14 @@
 // The people and the changeover that the scenes share.
 import test_tabs { BrowserTab, css }
 import server/scenarios { TestClient }
-import ../share/examples { merger }
+import ../share/examples { four_steps, merger }
+import ../share/steps { Step }
 import ./board { Board }
 import ./changeovers
 import ./people { invited }
 import ./team
+import ./plan
+import ./log
 
 // Lena leads. Ann is from North, and Bo is from South.
 pub data Crew {
@@ -26,6 +29,26 @@ pub fn gathered() -> Crew {
   lena.send(Server.team.place(id, bo_id, :second))
   Crew { id, lena, ann, bo, lena_id, ann_id, bo_id }
 }
+
+// The same, with the four steps that share/examples.tests describes.
+pub fn planned() -> Crew {
+  crew = gathered()
+  for details in four_steps(crew.ann_id, crew.bo_id) {
+    crew.lena.send(Server.plan.add(crew.id, details))
+  }
+
+  crew
+}
+
+pub fn Crew.titles(self) -> List<Text> {
+  @board().checklist.steps.map(step => Text(step.details.title))
+}
+
+pub fn Crew.step(self, title: Str) -> Step {
+  copy (@board().checklist.steps.first_where(step => step.details.title == title) else never)
+}
+
+pub fn Crew.last_line(self) -> Text { @lena.send(Server.log.lines(@id))[0].text }
 
 pub fn Crew.board(self) -> Board { @lena.send(Server.board.get(@id)) }
 

@@ -4,6 +4,7 @@ import server/members
 import server/private_rows { Private }
 import server/saved_state { Tx }
 import server/store
+import ../share/checklist { Checklist }
 import ../share/details { Details, Side }
 import ./roles { Role }
 import ./rules
@@ -13,7 +14,12 @@ pub type UserName = Text
   where not it.is_blank() and it.char_count() <= 100, "Enter a name of up to 100 characters."
 
 // `team` has each person's department, by user id.
-pub data Changeover { details: Details, lead_id: Text, team: Map<Text, Side> }
+pub data Changeover {
+  details: Details,
+  lead_id: Text,
+  team: Map<Text, Side>,
+  checklist: Checklist = Checklist {},
+} where team.has(lead_id) and checklist.steps.all(step => team.has(step.details.owner_id))
 
 // What a line of the log is about.
 pub type Kind = plan | team | work | decision | note
@@ -94,6 +100,14 @@ pub State is saved_state.Stored {
     team = rules.team_changed_by_lead(before, after, tx)
     kept_team = tx.keeps_rule("only the lead or an admin can change the team", team)
     proved require kept_team
+
+    plan = rules.plan_written_by_team(before, after, tx)
+    kept_plan = tx.keeps_rule("the team writes the plan, and the lead once work has begun", plan)
+    proved require kept_plan
+
+    history = rules.started_steps_stay(before, after)
+    kept_history = tx.keeps_rule("a started step is never removed, moved or renamed", history)
+    proved require kept_history
 
     logged = changeovers.all_changes(before.changeovers, (id, _, row) => {
       row is not none and log.count_under(id) > before.log.count_under(id)

@@ -1,11 +1,18 @@
 // These tests break each rule in `State.rules` on purpose. The mutations never do, so nothing else
 // would notice if a rule were weakened or removed.
-import ../share/examples { merger, monday }
+import ../share/examples { checklist_after, merger, monday }
+import ../share/checklist { Span }
 
 // Lena leads Ann and Bo.
-fn sample() -> Changeover {
+fn sample(work: [Span] = []) -> Changeover {
   team = Map.of(["lena", "ann", "bo"], id => (Text(id), Side.first))
-  Changeover { details: merger(), lead_id: "lena", team }
+  Changeover { details: merger(), lead_id: "lena", team, checklist: checklist_after(work) }
+}
+
+fn running() -> Span { Span { started_at: monday(8, 0) } }
+
+fn finished() -> Span {
+  Span { started_at: monday(8, 0), finished_at: monday(8, 30) }
 }
 
 table role_of(user_id: Str) -> Role {
@@ -80,4 +87,24 @@ test "the log is never altered" {
   forged = Private("1", Entry { ..entry, author_id: "bo" })
   expect broken_by("ann", before, (db, _) => db.log.put(("1", "a"), forged))
     .contains("never altered")
+}
+
+test "the team writes the plan, and the lead once work has begun" {
+  expect broken_by_edit("ann", sample(), it => it.checklist.steps.swap(2, 3)) == ""
+  expect broken_by_edit("lena", sample([running()]), it => it.checklist.steps.swap(2, 3)) == ""
+  expect broken_by_edit(each("otto", "admin"), sample(), it => it.checklist.steps.swap(2, 3))
+    .contains("plan")
+  expect broken_by_edit("ann", sample([running()]), it => it.checklist.steps.swap(2, 3))
+    .contains("plan")
+}
+
+test "a started step is never removed, moved or renamed" {
+  broken = broken_by_edit("lena", sample([finished(), running()]), it => match each(0..4) {
+    0 => _ = it.checklist.steps.remove(1)
+    1 => it.checklist.steps.swap(0, 1)
+    2 => it.checklist.steps[1].details.title = "Something else"
+    else => _ = it.checklist.work.pop()
+  })
+
+  expect broken.contains("started step")
 }

@@ -34,6 +34,10 @@ export mutation remove(user: User, edit db: State, edit tx: Tx, id: Text, person
     fail calls.invalid("{name} is the lead. Hand that to someone else first.")
   }
 
+  if changeover.checklist.steps.first_where(it => it.details.owner_id == person_id) is some(step) {
+    fail calls.invalid("{name} owns “{step.details.title}”, and a step's owner stays on the team.")
+  }
+
   _ = changeover.team.swap_remove(person_id) else return
   db.save(edit tx, id, changeover, :team, "Took {name} off the team")
 }

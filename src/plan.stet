@@ -1,0 +1,134 @@
+// Writing the list of steps, and correcting it while the work goes on.
+import calls { Edit, Seen }
+import server/backend { Tx, User }
+import ../share/checklist { Checklist }
+import ../share/steps { Step, StepDetails }
+import ./access
+import ./account { name_of }
+import ./state { Changeover, State }
+
+// Each change saves the whole list and sends it to every open screen, so it has to stay small.
+const max_steps = 300
+
+export mutation add(user: User, edit db: State, edit tx: Tx, id: Text, details: StepDetails) {
+  var changeover = access.changeover(db, user, id, :edit_plan)
+  check_undecided(changeover.checklist)
+  check_owner(changeover, details)
+  if changeover.checklist.steps.size >= max_steps {
+    fail calls.invalid("A changeover can have up to {max_steps} steps.")
+  }
+
+  changeover.checklist.steps.push(Step { id: tx.new_id(), details })
+  db.save(edit tx, id, changeover, :plan, "Added “{details.title}”")
+}
+
+// A step that has started can still get a new owner or a better estimate, since the turning point
+// is only as good as the undo minutes.
+export mutation update(
+  user: User,
+  edit db: State,
+  edit tx: Tx,
+  id: Text,
+  step_id: Text,
+  change: Edit<StepDetails>,
+) -> StepDetails {
+  var changeover = access.changeover(db, user, id, :edit_plan)
+  if changeover.checklist.phase().is_over() {
+    fail calls.invalid("This changeover is over, so its steps can't be changed.")
+  }
+
+  position = position_of(changeover.checklist, step_id)
+  was = copy changeover.checklist.steps[position].details
+  details = change.over(was)
+  if details == was { return was }
+  check_owner(changeover, details)
+  if position < changeover.checklist.work.size and details.title != was.title {
+    fail calls.invalid("This step has started, so it has to stay “{was.title}”.", field: "title")
+  }
+
+  changeover.checklist.steps[position].details = details
+  db.save(edit tx, id, changeover, :plan, "Changed “{was.title}”: {differences(db, was, details)}")
+  details
+}
+
+export mutation remove(user: User, edit db: State, edit tx: Tx, id: Text, seen: Seen<Step>) {
+  var changeover = access.changeover(db, user, id, :edit_plan)
+  position = waiting_position(changeover.checklist, seen.value.id)
+  seen.check_unchanged(changeover.checklist.steps[position])
+  step = changeover.checklist.steps.remove(position)
+  db.save(edit tx, id, changeover, :plan, "Removed “{step.details.title}”")
+}
+
+// Puts a step just before another, or last if `before` is none.
+export mutation move(
+  user: User,
+  edit db: State,
+  edit tx: Tx,
+  id: Text,
+  step_id: Text,
+  before: Text?,
+) {
+  var changeover = access.changeover(db, user, id, :edit_plan)
+  from = waiting_position(changeover.checklist, step_id)
+  gap = match before {
+    some(next_id) => waiting_position(changeover.checklist, next_id)
+    none => changeover.checklist.steps.size
+  }
+
+  to = if gap > from { gap - 1 } else { gap }
+  if to == from { return }
+  step = changeover.checklist.steps.remove(from)
+  changeover.checklist.steps.insert(to, step)
+  db.save(edit tx, id, changeover, :plan, "Moved “{step.details.title}” to be step {to + 1}")
+}
+
+pub fn position_of(checklist: Checklist, step_id: Str) -> Int {
+  checklist.steps.find_where(step => step.id == step_id)
+    else fail calls.invalid("That step has been removed from the plan.")
+}
+
+fn waiting_position(checklist: Checklist, step_id: Str) -> Int {
+  check_undecided(checklist)
+  position = position_of(checklist, step_id)
+  if position < checklist.work.size {
+    fail calls.invalid(
+      "“{checklist.steps[position].details.title}” has started, so it keeps its place in the list."
+    )
+  }
+
+  position
+}
+
+fn check_undecided(checklist: Checklist) {
+  match checklist.outcome {
+    :undecided => {}
+    :retreat(_) => fail calls.invalid("A retreat has been called, so the list of steps is fixed.")
+    :complete(_) =>
+      fail calls.invalid("This changeover is complete, so the list of steps is fixed.")
+  }
+}
+
+fn check_owner(changeover: Changeover, details: StepDetails) {
+  if not changeover.team.has(details.owner_id) {
+    fail calls.invalid("Choose an owner who is on the team.", field: "owner_id")
+  }
+}
+
+fn differences(db: State, was: StepDetails, now: StepDetails) -> Text {
+  var parts = List<Text>()
+  if now.title != was.title { parts.push("renamed to “{now.title}”") }
+  if now.owner_id != was.owner_id { parts.push("given to {name_of(db, now.owner_id)}") }
+  if now.do_minutes != was.do_minutes {
+    parts.push("minutes to do from {was.do_minutes} to {now.do_minutes}")
+  }
+
+  if now.undo_minutes != was.undo_minutes {
+    parts.push("minutes to undo from {was.undo_minutes} to {now.undo_minutes}")
+  }
+
+  if now.how_to_do != was.how_to_do or now.how_to_undo != was.how_to_undo {
+    parts.push("new instructions")
+  }
+
+  parts.join(", ")
+}
