@@ -4,7 +4,7 @@
 
 .me { display: flex; align-items: center; gap: .5rem; color: inherit; text-decoration: none }
 .pair { display: grid; grid-template-columns: repeat(auto-fit, minmax(13rem, 1fr)); gap: 1rem }
-dialog:has(.pair) { width: 38rem }
+dialog.roomy { width: 40rem }
 
 .sign-in { width: 100%; max-width: 24rem; margin-inline: auto }
 .signed-out { visibility: hidden }

@@ -1,9 +1,10 @@
 import tasks
-import server/scenarios
+import test_tabs { css }
+import server/scenarios { becomes_true, wait }
 import ../share/examples { four_steps }
 import ./account { joined, signed_in }
 import ./main { play }
-import ./scenes { gathered, planned }
+import ./scenes { gathered, planned, words }
 import ./team
 
 with scenarios
@@ -77,5 +78,59 @@ test "a plan holds 300 steps and no more" {
     adding = Server.plan.add(crew.id, four_steps(crew.ann_id, "")[0])
     for _ in 0..300 { crew.ann.send(adding) }
     expect crew.ann.send(adding) fails e and e.message.contains("up to 300 steps")
+  })
+}
+
+// ## Through the page
+
+test "an engineer adds a step, once its minutes make sense" with test_tabs {
+  play(() => {
+    crew = gathered()
+    tab = crew.open(crew.ann, "plan")
+    expect tab.has_text(css(".empty"), "There are no steps yet.")
+    tab.type("What has to be done", "Freeze")
+    tab.type("Owner", "Bo (South)")
+    tab.type("Minutes to do", "0")
+    tab.type("Minutes to undo", "70")
+    tab.click("Add step")
+    expect tab.is_visible("Enter from 1 to 10,080 minutes.")
+    tab.type("Minutes to do", "45")
+    tab.click("Add step")
+    expect words(tab, ".plan b, .plan .owner, .minutes")
+      == ["Freeze", "Bo · South", "45m to do", "1h 10m to undo"]
+    expect tab.value("What has to be done") == ""
+  })
+}
+
+test "the totals and the crossing step follow each change to the plan" with test_tabs {
+  play(() => {
+    crew = planned()
+    (tab, crossing) = (crew.open(crew.ann, "plan"), ".plan-row:has(.badge.warning) b")
+    wait(2s)
+    expect words(tab, ".stats dd")
+      == ["4", "3h 05m", "1h 45m", "Mon 12:05 PM", "54m before reopening"]
+    expect words(tab, crossing) == ["Switch"]
+
+    tab.click("Edit Copy")
+    tab.type("Minutes to undo", "150")
+    tab.click("Save")
+    expect words(tab, ".stats dd")[2] == "3h 35m" and words(tab, crossing) == ["Copy"]
+
+    tab.click("Remove Copy")
+    tab.click("Remove")
+    expect words(tab, ".stats dd")[..4] == ["3", "2h 05m", "1h 05m", "Mon 11:05 AM"]
+    expect words(tab, crossing).is_empty()
+  })
+}
+
+test "a step is moved with the keys, and a teammate's screen follows" with test_tabs {
+  play(() => {
+    crew = planned()
+    (anns, bos) = (crew.open(crew.ann, "plan"), crew.open(crew.bo, "plan"))
+    anns.press_in("Move Freeze", "space")
+    anns.press("down")
+    anns.press("space")
+    expect becomes_true(5s, () => words(bos, ".plan b") == ["Copy", "Freeze", "Switch", "Check"])
+    expect words(anns, ".plan .step-number") == ["1", "2", "3", "4"]
   })
 }

@@ -5,6 +5,7 @@ import ./account
 import ./account_mail
 import ./board
 import ./changeovers
+import ./clock
 import ./log
 import ./people
 import ./plan
@@ -24,6 +25,7 @@ pub fn add(edit router: backend.Router) {
   account.add_routes(edit router)
   board.add_routes(edit router)
   changeovers.add_routes(edit router)
+  clock.add_routes(edit router)
   log.add_routes(edit router)
   people.add_routes(edit router)
   plan.add_routes(edit router)

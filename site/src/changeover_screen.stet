@@ -3,10 +3,12 @@ import widgets/tabs
 import ../../src/board
 import ./layout { Shell }
 import ./log_tab { LogTab }
+import ./plan_tab { PlanTab }
 import ./team_tab { TeamTab }
 import ./times
 
 table Tab | label: Str {
+  plan    | "Plan"
   team    | "Team"
   log     | "Log"
 }
@@ -37,6 +39,7 @@ view ChangeoverScreen(id: Text, edit tab: Tab = :team) at "/changeovers/{id}" in
     </tabs.Tabs>
     <tabs.Panel id="parts" class="stack">
       match @tab {
+        :plan => <PlanTab board={@shown}/>
         :team => <TeamTab board={@shown}/>
         :log => <LogTab board={@shown}/>
       }

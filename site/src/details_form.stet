@@ -9,7 +9,7 @@ import ../../src/changeovers
 pub view NewChangeover(on.close) {
   var draft = Draft<Details>.blank()
 
-  <dialog.Dialog aria-label="New changeover" on.close={on.close()}>
+  <dialog.Dialog class="roomy" aria-label="New changeover" on.close={on.close()}>
     <form
       edits={edit @draft}
       key={1}

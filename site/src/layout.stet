@@ -3,6 +3,7 @@ import avatar { Avatar }
 import icons { Icon }
 import router
 import widgets/dialog
+import ./server_time
 import ./sign_in { SignInAgain }
 import ../../src/account
 
@@ -25,6 +26,7 @@ pub view Shell(children: view()) in Layout {
   live section = router.segments().first() else "changeovers"
 
   task live { await Server.follow_changes() }
+  task keep_time { await server_time.keep_in_step() }
 
   <div class="shell">
     <header>

@@ -6,3 +6,8 @@ pub fn in_full(at: Moment) -> Text {
   weekday = locale.moment_date(at, :short_weekday)
   "{weekday}, {locale.moment_date(at, :month_and_day)}, {locale.moment_time(at)}"
 }
+
+// As in "Sat 3:04 PM".
+pub fn on_day(at: Moment) -> Text {
+  "{locale.moment_date(at, :short_weekday)} {locale.moment_time(at)}"
+}
