@@ -3,6 +3,8 @@
 import calls
 import server/backend { User }
 import server/private_rows { Private }
+import ../share/steps { Step }
+import ./plan
 import ./roles { Role }
 import ./state { Changeover, Entry, State }
 
@@ -57,6 +59,21 @@ pub fn changeover(db: State, user: User, id: Str, action: Action) -> Changeover 
 }
 
 const not_found = "That changeover doesn't exist, or you aren't on its team."
+
+pub fn may_record(user: User, changeover: Changeover, step: Step) -> Bool {
+  step.details.owner_id == user.id or seat_of(user, changeover) is :lead
+}
+
+// Returns a step and its position, if `user` may record work on it.
+pub fn step_to_record(user: User, changeover: Changeover, step_id: Str) -> (Size, Step) {
+  position = plan.position_of(changeover.checklist, step_id)
+  step = changeover.checklist.steps[position]
+  if not may_record(user, changeover, step) {
+    fail calls.forbidden("Only this step's owner or the lead can record it.")
+  }
+
+  (position, step)
+}
 
 // This is the only way for a query or a mutation to look inside a saved changeover.
 pub fn open(user: User, stored: Private<Changeover>) -> Changeover? {

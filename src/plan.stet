@@ -82,12 +82,12 @@ export mutation move(
   db.save(edit tx, id, changeover, :plan, "Moved “{step.details.title}” to be step {to + 1}")
 }
 
-pub fn position_of(checklist: Checklist, step_id: Str) -> Int {
+pub fn position_of(checklist: Checklist, step_id: Str) -> Size {
   checklist.steps.find_where(step => step.id == step_id)
     else fail calls.invalid("That step has been removed from the plan.")
 }
 
-fn waiting_position(checklist: Checklist, step_id: Str) -> Int {
+fn waiting_position(checklist: Checklist, step_id: Str) -> Size {
   check_undecided(checklist)
   position = position_of(checklist, step_id)
   if position < checklist.work.size {

@@ -2,7 +2,7 @@
 // from the mutations' own checks, so that one slip can't loosen both.
 import server/private_rows { Private }
 import server/saved_state { Tx }
-import ../share/checklist { Checklist }
+import ../share/checklist { Checklist, Span }
 import ../share/steps { Step, Title }
 import ./roles { Role }
 import ./state { Changeover, State }
@@ -30,6 +30,18 @@ pub fn plan_written_by_team(before: State, after: State, tx: Tx) -> Bool {
   })
 }
 
+// `recorded_in_turn` only lets the latest record change, so this only looks at that one's owner.
+pub fn recorded_by_owner(before: State, after: State, tx: Tx) -> Bool {
+  all_edits(before, after, (was, now) => {
+    Checklist { steps, work, undoing, .. } = now.checklist
+    owns_work = steps.get(work.size - 1)?.details.owner_id == tx.user_id
+    owns_undoing = steps.get(work.size - undoing.size)?.details.owner_id == tx.user_id
+    is_lead(tx, was)
+      or ((work == was.checklist.work or owns_work)
+        and (undoing == was.checklist.undoing or owns_undoing))
+  })
+}
+
 // ## The work
 
 pub fn started_steps_stay(before: State, after: State) -> Bool {
@@ -41,6 +53,22 @@ pub fn started_steps_stay(before: State, after: State) -> Bool {
 
 fn identities(steps: [Step]) -> List<(Text, Title)> {
   steps.map(step => (step.id, step.details.title))
+}
+
+pub fn recorded_in_turn(before: State, after: State, tx: Tx) -> Bool {
+  all_checklists(before, after, (was, now) => {
+    follows(was.work, now.work, tx.now) and follows(was.undoing, now.undoing, tx.now)
+  })
+}
+
+// A change may finish what's running, or start the next job if nothing is.
+fn follows(was: [Span], now: [Span], at: Moment) -> Bool {
+  if now == was { return true }
+  if was.last() is some(last) and last.finished_at is none {
+    return now == was[..was.size - 1] + [Span { ..last, finished_at: at }]
+  }
+
+  now == was + [Span { started_at: at }]
 }
 
 // ## Helpers

@@ -1,12 +1,15 @@
 // The people and the changeover that the scenes share.
+import calls { ExportCall, Seen }
 import test_tabs { BrowserTab, css }
 import server/scenarios { TestClient }
+import ../share/details { Details }
 import ../share/examples { four_steps, merger }
 import ../share/steps { Step }
 import ./board { Board }
 import ./changeovers
 import ./people { invited }
 import ./team
+import ./work
 import ./plan
 import ./log
 
@@ -21,21 +24,19 @@ pub data Crew {
   bo_id: Text,
 }
 
-pub fn gathered() -> Crew {
+pub fn gathered(details: Details = merger()) -> Crew {
   ((lena, lena_id), (ann, ann_id), (bo, bo_id)) =
     (invited("Lena", :lead), invited("Ann"), invited("Bo"))
-  id = lena.send(Server.changeovers.create(merger()))
+  id = lena.send(Server.changeovers.create(details))
   lena.send(Server.team.place(id, ann_id, :first))
   lena.send(Server.team.place(id, bo_id, :second))
   Crew { id, lena, ann, bo, lena_id, ann_id, bo_id }
 }
 
 // The same, with the four steps that share/examples.tests describes.
-pub fn planned() -> Crew {
-  crew = gathered()
-  for details in four_steps(crew.ann_id, crew.bo_id) {
-    crew.lena.send(Server.plan.add(crew.id, details))
-  }
+pub fn planned(details: Details = merger()) -> Crew {
+  crew = gathered(details)
+  for step in four_steps(crew.ann_id, crew.bo_id) { crew.lena.send(Server.plan.add(crew.id, step)) }
 
   crew
 }
@@ -51,6 +52,19 @@ pub fn Crew.step(self, title: Str) -> Step {
 pub fn Crew.last_line(self) -> Text { @lena.send(Server.log.lines(@id))[0].text }
 
 pub fn Crew.board(self) -> Board { @lena.send(Server.board.get(@id)) }
+
+// These make the calls that a screen would, if it were drawn now.
+pub fn Crew.start(self, title: Str) -> ExportCall<()> {
+  Server.work.start(@id, Seen.of(@step(title)))
+}
+
+pub fn Crew.finish(self, title: Str) -> ExportCall<()> { Server.work.finish(@id, @step(title).id) }
+
+// Sends a call, and returns the words that it's refused with.
+pub fn refusal<T: Owned>(person: TestClient, call: ExportCall<T>) -> Text {
+  _ = person.send(call) catch error { return error.message }
+  "(it was accepted)"
+}
 
 pub fn Crew.open(self, person: TestClient, tab: Str) -> BrowserTab {
   person.open_tab("/changeovers/{@id}?tab={tab}")

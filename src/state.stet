@@ -105,9 +105,17 @@ pub State is saved_state.Stored {
     kept_plan = tx.keeps_rule("the team writes the plan, and the lead once work has begun", plan)
     proved require kept_plan
 
+    owners = rules.recorded_by_owner(before, after, tx)
+    kept_owners = tx.keeps_rule("only its owner or the lead records a step", owners)
+    proved require kept_owners
+
     history = rules.started_steps_stay(before, after)
     kept_history = tx.keeps_rule("a started step is never removed, moved or renamed", history)
     proved require kept_history
+
+    in_turn = rules.recorded_in_turn(before, after, tx)
+    kept_in_turn = tx.keeps_rule("work is recorded in turn, as it happens, and for good", in_turn)
+    proved require kept_in_turn
 
     logged = changeovers.all_changes(before.changeovers, (id, _, row) => {
       row is not none and log.count_under(id) > before.log.count_under(id)

@@ -108,3 +108,24 @@ test "a started step is never removed, moved or renamed" {
 
   expect broken.contains("started step")
 }
+
+fn just_started() -> Span { Span { started_at: monday(9, 0) } }
+
+test "only its owner or the lead records a step" {
+  was = sample([finished()])
+  expect broken_by_edit(each("bo", "lena"), was, it => it.checklist.work.push(just_started())) == ""
+  expect broken_by_edit(each("ann", "admin"), was, it => it.checklist.work.push(just_started()))
+    .contains("owner")
+}
+
+test "work is recorded in turn, as it happens, and for good" {
+  was = sample([finished(), running()])
+  expect broken_by_edit("lena", was, it => it.checklist.work[1].finished_at = monday(9, 0)) == ""
+  broken = broken_by_edit("lena", was, it => match each(0..3) {
+    0 => it.checklist.work.push(just_started())
+    1 => it.checklist.work[1].finished_at = monday(8, 45)
+    else => it.checklist.work[0].finished_at = monday(9, 0)
+  })
+
+  expect broken.contains("in turn")
+}

@@ -1,0 +1,67 @@
+// How a checklist moves on, and what each refusal tells the person. Who may ask is in access.stet.
+// The store's rules would all hold if everything were refused, so each function here claims exactly
+// when it succeeds.
+import calls { invalid }
+import ../share/checklist { Checklist, Span, is_running }
+import ../share/details { Details }
+import ../share/steps { Step }
+
+pub fn start_step(edit checklist: Checklist, position: Size, details: Details, now: Moment) {
+  require position < checklist.steps.size
+  claim succeeds
+    == (old checklist.outcome is :undecided
+      and is_next(old checklist.work, position)
+      and now >= details.starts_at)
+  claim if succeeds {
+    checklist.work == old checklist.work + [Span { started_at: now }]
+  }
+
+  check_going_forward(checklist, "No forward step can start.")
+  check_is_next(checklist.steps, checklist.work, position)
+  if now < details.starts_at {
+    fail invalid("It isn't time to begin yet. The lead can bring the start forward.")
+  }
+
+  checklist.work.push(Span { started_at: now })
+}
+
+pub fn finish_step(edit checklist: Checklist, position: Size, now: Moment) {
+  claim succeeds
+    == (old checklist.outcome is :undecided and is_current(old checklist.work, position))
+  claim if succeeds { checklist.work[position].finished_at == now }
+
+  check_going_forward(checklist, "Stop this step, since it has to be undone.")
+  check_is_current(checklist.work, position)
+  checklist.work[position].finished_at = now
+}
+
+spec fn is_next(spans: [Span], position: Int) -> Bool {
+  position == spans.size and (position == 0 or spans[position - 1].finished_at is not none)
+}
+
+spec fn is_current(spans: [Span], position: Int) -> Bool {
+  0 <= position and position == spans.size - 1 and spans[position].finished_at is none
+}
+
+fn check_going_forward(checklist: Checklist, advice: Str) {
+  match checklist.outcome {
+    :undecided => {}
+    :retreat(_) => fail invalid("The lead has called a retreat. {advice}")
+    :complete(_) => fail invalid("This changeover has been declared complete.")
+  }
+}
+
+fn check_is_next(jobs: [Step], spans: [Span], position: Size) {
+  if position < spans.size { fail invalid("That has already been started.") }
+  unfinished = if is_running(spans) { spans.size - 1 } else { spans.size }
+  if unfinished < position {
+    fail invalid("“{jobs[unfinished].details.title}” comes first.")
+  }
+}
+
+fn check_is_current(spans: [Span], position: Size) {
+  if position >= spans.size { fail invalid("That hasn't been started yet.") }
+  if position < spans.size - 1 or not is_running(spans) {
+    fail invalid("That has already been finished.")
+  }
+}

@@ -1,0 +1,25 @@
+// Recording that work has started or finished. The time is always the server's.
+import calls { Seen }
+import server/backend { Tx, User }
+import ../share/steps { Step }
+import ./access
+import ./progress
+import ./state { State }
+
+// `seen` is the step as the person read it, so nobody starts on instructions that have changed.
+export mutation start(user: User, edit db: State, edit tx: Tx, id: Text, seen: Seen<Step>) {
+  var changeover = access.changeover(db, user, id, :see)
+  (position, step) = access.step_to_record(user, changeover, seen.value.id)
+  progress.start_step(edit changeover.checklist, position, changeover.details, tx.now)
+
+  // This comes last, since any other reason to refuse matters more to the person.
+  seen.check_unchanged(step)
+  db.save(edit tx, id, changeover, :work, "Started “{step.details.title}”")
+}
+
+export mutation finish(user: User, edit db: State, edit tx: Tx, id: Text, step_id: Text) {
+  var changeover = access.changeover(db, user, id, :see)
+  (position, step) = access.step_to_record(user, changeover, step_id)
+  progress.finish_step(edit changeover.checklist, position, tx.now)
+  db.save(edit tx, id, changeover, :work, "Finished “{step.details.title}”")
+}

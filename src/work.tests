@@ -1,0 +1,115 @@
+import calls { Edit }
+import tasks
+import server/scenarios { wait }
+import ../share/details { Details }
+import ../share/examples { merger, monday }
+import ../share/steps { StepDetails }
+import ./account { joined, signed_in }
+import ./main { play }
+import ./plan
+import ./scenes { planned, refusal }
+
+with scenarios
+
+test "a step's start and finish are recorded by the server's clock" {
+  play(() => {
+    crew = planned()
+    wait(5m)
+    crew.ann.send(crew.start("Freeze"))
+    wait(20m)
+    crew.ann.send(crew.finish("Freeze"))
+    [span] = crew.board().checklist.work else never
+    expect span.started_at.round_down(1m) == monday(9, 5)
+    expect span.finished_at?.round_down(1m) == monday(9, 25)
+  })
+}
+
+test "steps go in order, one at a time, and once each" {
+  play(() => {
+    crew = planned()
+    expect refusal(crew.bo, crew.start("Copy")) == "“Freeze” comes first."
+    expect refusal(crew.ann, crew.finish("Freeze")) == "That hasn't been started yet."
+    crew.ann.send(crew.start("Freeze"))
+    expect refusal(crew.ann, crew.start("Freeze")) == "That has already been started."
+    expect refusal(crew.bo, crew.start("Copy")) == "“Freeze” comes first."
+    crew.ann.send(crew.finish("Freeze"))
+    expect refusal(crew.ann, crew.finish("Freeze")) == "That has already been finished."
+    crew.bo.send(crew.start("Copy"))
+  })
+}
+
+test "nothing starts before the start time" {
+  play(() => {
+    crew = planned(Details { ..merger(), starts_at: monday(9, 30) })
+    expect refusal(crew.ann, crew.start("Freeze")).starts_with("It isn't time to begin yet.")
+    wait(30m)
+    crew.ann.send(crew.start("Freeze"))
+  })
+}
+
+test "only a step's owner or the lead records it" {
+  play(() => {
+    (crew, admin, stranger) = (planned(), signed_in("admin"), joined("mal"))
+    for call in [crew.start("Freeze"), crew.finish("Freeze")] {
+      expect crew.bo.send(call) fails e and e.kind is :forbidden
+      expect admin.send(call) fails e and e.kind is :forbidden
+      expect stranger.send(call) fails e and e.kind is :not_found
+      crew.lena.send(call)
+    }
+  })
+}
+
+test "if the owner and the lead both press Start, it's recorded once" {
+  play(() => {
+    crew = planned()
+    (people, call) = ([crew.ann, crew.lena], crew.start("Freeze"))
+    replies = tasks.map_index(2, i => people[i].post_call(call))
+    expect replies.count(reply => reply.status() == 200) == 1
+    expect crew.board().checklist.work.size == 1
+  })
+}
+
+test "a step isn't started from a screen that has its old instructions" {
+  play(() => {
+    crew = planned()
+    (stale, step) = (crew.start("Freeze"), crew.step("Freeze"))
+    change =
+      Edit.of(step.details, StepDetails { ..step.details, how_to_do: "Not the payroll host!" })
+    _ = crew.lena.send(Server.plan.update(crew.id, step.id, change))
+    expect crew.ann.send(stale) fails e and e.code == "changed_elsewhere"
+    expect crew.board().checklist.work.is_empty()
+  })
+}
+
+test "once work has begun only the lead changes the plan, and never what has started" {
+  play(() => {
+    crew = planned()
+    crew.ann.send(crew.start("Freeze"))
+    (id, freeze, check) = (crew.id, crew.step("Freeze"), crew.step("Check"))
+    renaming = Server.plan.update(id, freeze.id, Edit.of(freeze.details, StepDetails {
+      ..freeze.details,
+      title: "Thaw",
+    }))
+
+    expect crew.ann.send(renaming) fails e and e.kind is :forbidden
+    for call in [
+      Server.plan.add(id, check.details),
+      Server.plan.remove(id, Seen.of(check)),
+      Server.plan.move(id, check.id, none),
+    ] {
+      expect refusal(crew.bo, call) == "Work has begun, so only the lead can change the plan."
+    }
+
+    expect refusal(crew.lena, renaming) == "This step has started, so it has to stay “Freeze”."
+    for call in [
+      Server.plan.remove(id, Seen.of(freeze)),
+      Server.plan.move(id, freeze.id, none),
+      Server.plan.move(id, check.id, freeze.id),
+    ] {
+      expect refusal(crew.lena, call) == "“Freeze” has started, so it keeps its place in the list."
+    }
+
+    crew.lena.send(Server.plan.move(id, check.id, crew.step("Copy").id))
+    expect crew.titles() == ["Freeze", "Check", "Copy", "Switch"]
+  })
+}
