@@ -53,6 +53,10 @@ pub fn Checklist.finished_count(self, direction: Direction) -> Int {
   if is_running(spans) { spans.size - 1 } else { spans.size }
 }
 
+pub fn Checklist.is_all_done(self) -> Bool {
+  not @steps.is_empty() and @finished_count(:forward) == @steps.size
+}
+
 pub type Phase = planning | under_way | retreating | rolled_back | complete
 
 pub fn Checklist.phase(self) -> Phase {

@@ -35,6 +35,54 @@ pub fn finish_step(edit checklist: Checklist, position: Size, now: Moment) {
   checklist.work[position].finished_at = now
 }
 
+pub fn call_retreat(edit checklist: Checklist, now: Moment) {
+  // Neither the clock nor the state of the work can keep the lead from turning back.
+  claim succeeds == (old checklist.outcome is :undecided)
+  claim if succeeds {
+    checklist == Checklist { ..old checklist, outcome: :retreat(now) }
+  }
+
+  check_going_forward(checklist, "There's no need to call it again.")
+  checklist.outcome = :retreat(now)
+}
+
+pub fn declare_complete(edit checklist: Checklist, now: Moment) {
+  claim succeeds
+    == (old checklist.outcome is :undecided
+      and checklist.steps.size > 0
+      and is_next(checklist.work, checklist.steps.size))
+
+  check_going_forward(checklist, "That can't be taken back.")
+  if not checklist.is_all_done() { fail invalid("The steps aren't all finished yet.") }
+  checklist.outcome = :complete(now)
+}
+
+// Here and in `finish_undo`, `position` is the step's place in the plan.
+pub fn start_undo(edit checklist: Checklist, position: Size, now: Moment) {
+  claim succeeds
+    == (checklist.outcome is :retreat(_)
+      and is_next(old checklist.undoing, checklist.work.size - 1 - position))
+
+  check_is_next(checklist.undo_list(), checklist.undoing, undo_position(checklist, position))
+  checklist.undoing.push(Span { started_at: now })
+}
+
+pub fn finish_undo(edit checklist: Checklist, position: Size, now: Moment) {
+  claim succeeds
+    == (checklist.outcome is :retreat(_)
+      and is_current(old checklist.undoing, checklist.work.size - 1 - position))
+
+  job = undo_position(checklist, position)
+  check_is_current(checklist.undoing, job)
+  checklist.undoing[job].finished_at = now
+}
+
+fn undo_position(checklist: Checklist, position: Size) -> Size {
+  if checklist.outcome is not :retreat(_) { fail invalid("The lead hasn't called a retreat.") }
+  Size.of(checklist.work.size - 1 - position)
+    else fail invalid("That step never started, so there's nothing to undo.")
+}
+
 spec fn is_next(spans: [Span], position: Int) -> Bool {
   position == spans.size and (position == 0 or spans[position - 1].finished_at is not none)
 }

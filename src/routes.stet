@@ -6,6 +6,7 @@ import ./account_mail
 import ./board
 import ./changeovers
 import ./clock
+import ./decisions
 import ./log
 import ./people
 import ./plan
@@ -27,6 +28,7 @@ pub fn add(edit router: backend.Router) {
   board.add_routes(edit router)
   changeovers.add_routes(edit router)
   clock.add_routes(edit router)
+  decisions.add_routes(edit router)
   log.add_routes(edit router)
   people.add_routes(edit router)
   plan.add_routes(edit router)

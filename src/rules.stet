@@ -22,6 +22,13 @@ pub fn team_changed_by_lead(before: State, after: State, tx: Tx) -> Bool {
   })
 }
 
+pub fn decided_by_lead(before: State, after: State, tx: Tx) -> Bool {
+  all_edits(before, after, (was, now) => {
+    is_lead(tx, was)
+      or (now.checklist.outcome == was.checklist.outcome and now.details == was.details)
+  })
+}
+
 pub fn plan_written_by_team(before: State, after: State, tx: Tx) -> Bool {
   all_edits(before, after, (was, now) => {
     now.checklist.steps == was.checklist.steps
@@ -43,6 +50,18 @@ pub fn recorded_by_owner(before: State, after: State, tx: Tx) -> Bool {
 }
 
 // ## The work
+
+pub fn decision_is_final(before: State, after: State) -> Bool {
+  all_checklists(before, after, (was, now) => {
+    was.outcome is :undecided or (now.outcome == was.outcome and now.work == was.work)
+  })
+}
+
+pub fn undone_only_in_retreat(before: State, after: State) -> Bool {
+  all_checklists(before, after, (was, now) => {
+    was.outcome is :retreat(_) or now.undoing == was.undoing
+  })
+}
 
 pub fn started_steps_stay(before: State, after: State) -> Bool {
   all_checklists(before, after, (was, now) => {

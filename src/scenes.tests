@@ -12,6 +12,7 @@ import ./team
 import ./work
 import ./plan
 import ./log
+import ./decisions
 
 // Lena leads. Ann is from North, and Bo is from South.
 pub data Crew {
@@ -59,6 +60,24 @@ pub fn Crew.start(self, title: Str) -> ExportCall<()> {
 }
 
 pub fn Crew.finish(self, title: Str) -> ExportCall<()> { Server.work.finish(@id, @step(title).id) }
+
+pub fn Crew.start_undo(self, title: Str) -> ExportCall<()> {
+  Server.work.start_undo(@id, Seen.of(@step(title)))
+}
+
+pub fn Crew.finish_undo(self, title: Str) -> ExportCall<()> {
+  Server.work.finish_undo(@id, @step(title).id)
+}
+
+pub fn Crew.retreat(self) -> ExportCall<()> { Server.decisions.call_retreat(@id) }
+
+// Starts and finishes these steps, in no time at all.
+pub fn Crew.get_through(self, titles: [Str]) {
+  for title in titles {
+    @lena.send(@start(title))
+    @lena.send(@finish(title))
+  }
+}
 
 // Sends a call, and returns the words that it's refused with.
 pub fn refusal<T: Owned>(person: TestClient, call: ExportCall<T>) -> Text {

@@ -101,6 +101,10 @@ pub State is saved_state.Stored {
     kept_team = tx.keeps_rule("only the lead or an admin can change the team", team)
     proved require kept_team
 
+    lead = rules.decided_by_lead(before, after, tx)
+    kept_lead = tx.keeps_rule("only the lead decides", lead)
+    proved require kept_lead
+
     plan = rules.plan_written_by_team(before, after, tx)
     kept_plan = tx.keeps_rule("the team writes the plan, and the lead once work has begun", plan)
     proved require kept_plan
@@ -108,6 +112,14 @@ pub State is saved_state.Stored {
     owners = rules.recorded_by_owner(before, after, tx)
     kept_owners = tx.keeps_rule("only its owner or the lead records a step", owners)
     proved require kept_owners
+
+    retreat = rules.decision_is_final(before, after)
+    kept_retreat = tx.keeps_rule("a decision is final, and nothing goes forward after it", retreat)
+    proved require kept_retreat
+
+    undoing = rules.undone_only_in_retreat(before, after)
+    kept_undoing = tx.keeps_rule("undo jobs are only done in a retreat", undoing)
+    proved require kept_undoing
 
     history = rules.started_steps_stay(before, after)
     kept_history = tx.keeps_rule("a started step is never removed, moved or renamed", history)

@@ -129,3 +129,41 @@ test "work is recorded in turn, as it happens, and for good" {
 
   expect broken.contains("in turn")
 }
+
+// Ann's step and then Bo's were finished before the retreat.
+fn retreating() -> Changeover {
+  var changeover = sample([finished(), finished()])
+  changeover.checklist.outcome = :retreat(monday(8, 45))
+  changeover
+}
+
+test "only the lead decides" {
+  expect broken_by_edit("lena", sample(), it => it.checklist.outcome = :retreat(monday(9, 0))) == ""
+  broken = broken_by_edit(each("ann", "otto", "admin"), sample(), it => match each(0..2) {
+    0 => it.checklist.outcome = :retreat(monday(9, 0))
+    else => it.details.reopens_at = monday(23, 0)
+  })
+
+  expect broken.contains("only the lead decides")
+}
+
+test "a decision is final, and nothing goes forward after it" {
+  expect broken_by_edit(
+    each("ann", "lena"),
+    retreating(),
+    it => it.checklist.work.push(just_started()),
+  ).contains("final")
+  expect broken_by_edit("lena", retreating(), it => it.checklist.outcome = :undecided)
+    .contains("final")
+}
+
+test "undo jobs are only done in a retreat, by their owners" {
+  expect broken_by_edit("bo", retreating(), it => it.checklist.undoing.push(just_started())) == ""
+  expect broken_by_edit("ann", retreating(), it => it.checklist.undoing.push(just_started()))
+    .contains("owner")
+  expect broken_by_edit(
+    "lena",
+    sample([finished()]),
+    it => it.checklist.undoing.push(just_started()),
+  ).contains("in a retreat")
+}

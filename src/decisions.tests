@@ -1,0 +1,139 @@
+import calls { Edit, Seen }
+import tasks
+import server/scenarios { kill, start, wait }
+import ../share/steps { StepDetails }
+import ./account { signed_in }
+import ./main { play }
+import ./people { invited }
+import ./plan
+import ./scenes { Crew, planned, refusal }
+import ./log
+
+with scenarios
+
+fn undo_titles(crew: Crew) -> List<Text> {
+  crew.board().checklist.undo_list().map(step => Text(step.details.title))
+}
+
+test "after a retreat nothing goes forward, even once the server has restarted" {
+  play(() => {
+    crew = planned()
+    crew.get_through(["Freeze"])
+    from_old_screen = crew.start("Copy")
+    crew.lena.send(crew.retreat())
+    kill()
+    start([])
+    for person in [crew.bo, crew.lena] {
+      expect refusal(person, from_old_screen)
+        == "The lead has called a retreat. No forward step can start."
+    }
+
+    check = crew.step("Check")
+    for call in [
+      Server.plan.add(crew.id, check.details),
+      Server.plan.remove(crew.id, Seen.of(check)),
+      Server.plan.move(crew.id, check.id, none),
+    ] {
+      expect refusal(crew.lena, call) == "A retreat has been called, so the list of steps is fixed."
+    }
+
+    expect undo_titles(crew) == ["Freeze"]
+  })
+}
+
+test "a step that races with the retreat is either refused or on the undo list" {
+  play(() => {
+    crew = planned()
+    crew.get_through(["Freeze"])
+    (people, racing) = ([crew.bo, crew.lena], [crew.start("Copy"), crew.retreat()])
+    replies = simulate(only: [], () => tasks.map_index(2, i => people[i].post_call(racing[i])))
+    expect replies[1].status() == 200
+    if replies[0].status() == 200 {
+      expect undo_titles(crew) == ["Copy", "Freeze"]
+    } else {
+      expect undo_titles(crew) == ["Freeze"]
+    }
+  })
+}
+
+test "a retreat is saved once, even if the server crashes or its disk fails" {
+  play(() => {
+    crew = planned()
+    crew.get_through(["Freeze"])
+    same_call = crew.lena.with_header("idempotency-key", "retreat")
+    _ = simulate(() => same_call.post_call(crew.retreat()))
+    same_call.send(crew.retreat())
+    expect crew.board().checklist.phase() is :retreating
+    expect crew.lena.send(Server.log.lines(crew.id)).count(line => line.kind is :decision) == 1
+  })
+}
+
+test "undo jobs go in reverse, from the step that was interrupted" {
+  play(() => {
+    crew = planned()
+    crew.get_through(["Freeze"])
+    crew.bo.send(crew.start("Copy"))
+    expect refusal(crew.bo, crew.start_undo("Copy")) == "The lead hasn't called a retreat."
+    crew.lena.send(crew.retreat())
+    expect crew.last_line() == "Called a retreat, with 2 steps to undo"
+    expect refusal(crew.bo, crew.finish("Copy")).contains("Stop this step")
+    expect refusal(crew.ann, crew.start_undo("Switch"))
+      == "That step never started, so there's nothing to undo."
+    expect refusal(crew.ann, crew.start_undo("Freeze")) == "“Copy” comes first."
+
+    for call in [crew.start_undo("Copy"), crew.finish_undo("Copy")] {
+      expect crew.ann.send(call) fails e and e.kind is :forbidden
+      crew.bo.send(call)
+    }
+
+    crew.ann.send(crew.start_undo("Freeze"))
+    crew.ann.send(crew.finish_undo("Freeze"))
+    expect crew.board().checklist.phase() is :rolled_back
+  })
+}
+
+test "the lead can give an undo job to someone else, until the retreat is over" {
+  play(() => {
+    crew = planned()
+    crew.get_through(["Freeze"])
+    crew.lena.send(crew.retreat())
+    step = crew.step("Freeze")
+    for_bo = StepDetails { ..step.details, owner_id: crew.bo_id }
+    _ = crew.lena.send(Server.plan.update(crew.id, step.id, Edit.of(step.details, for_bo)))
+    crew.bo.send(crew.start_undo("Freeze"))
+    crew.bo.send(crew.finish_undo("Freeze"))
+    giving_back = Server.plan.update(crew.id, step.id, Edit.of(for_bo, step.details))
+    expect refusal(crew.lena, giving_back).starts_with("This changeover is over")
+  })
+}
+
+test "only this changeover's lead decides, and they can still retreat after the reopening" {
+  play(() => {
+    (crew, admin, otto) = (planned(), signed_in("admin"), invited("Otto", :lead).0)
+    crew.get_through(["Freeze", "Copy", "Switch", "Check"])
+    completing = Server.decisions.declare_complete(crew.id)
+    for call in [crew.retreat(), completing] {
+      for person in [crew.ann, admin] { expect person.send(call) fails e and e.kind is :forbidden }
+      expect otto.send(call) fails e and e.kind is :not_found
+    }
+
+    wait(5h)
+    crew.lena.send(crew.retreat())
+    expect undo_titles(crew) == ["Check", "Switch", "Copy", "Freeze"]
+    expect refusal(crew.lena, completing)
+      == "The lead has called a retreat. That can't be taken back."
+  })
+}
+
+test "a changeover is complete only after its last step, and then for good" {
+  play(() => {
+    crew = planned()
+    completing = Server.decisions.declare_complete(crew.id)
+    crew.get_through(["Freeze", "Copy", "Switch"])
+    crew.bo.send(crew.start("Check"))
+    expect refusal(crew.lena, completing) == "The steps aren't all finished yet."
+    crew.bo.send(crew.finish("Check"))
+    crew.lena.send(completing)
+    expect refusal(crew.lena, crew.retreat()) == "This changeover has been declared complete."
+  })
+}
