@@ -33,3 +33,4 @@ The work:
 - A step that has overrun is forecast to finish right now, so the forecast slips for as long as it runs.
 - A retreat can be called at any time until the changeover is declared complete, even after the turning point.
 - A step that's running when a retreat is called can't be finished. It's the first undo job.
+- The go-ahead can be given once the next step would cross. It covers all the steps that are left, until the lead withdraws it.

@@ -14,6 +14,7 @@ pub data Checklist {
   work: List<Span> = [],
   undoing: List<Span> = [],
   outcome: Outcome = :undecided,
+  has_go_ahead: Bool = false,  // The lead has agreed to go past the turning point.
 } where undoing.size <= work.size <= steps.size
 
 pub fn Checklist.undo_list(self) -> List<Step> {

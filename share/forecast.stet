@@ -83,3 +83,10 @@ pub fn crossing(legs: [Leg], reopens_at: Moment) -> Crossing? {
   // A step that takes long enough to undo crosses the turning point just by starting.
   Crossing { position, leg, at: max(leg.slot.starts_at, reopens_at - leg.way_back) }
 }
+
+// The next step to start, if it has to wait for the lead's go-ahead.
+pub fn held_step(checklist: Checklist, legs: [Leg], reopens_at: Moment) -> Leg? {
+  if checklist.has_go_ahead or checklist.outcome is not :undecided { return none }
+  next = try legs.get(checklist.work.size)
+  if next.back_at() > reopens_at { next } else { none }
+}

@@ -1,5 +1,7 @@
 // What the lead decides.
+import calls
 import server/backend { Tx, User }
+import ../share/forecast
 import ./access
 import ./progress
 import ./state { State }
@@ -20,4 +22,28 @@ export mutation declare_complete(user: User, edit db: State, edit tx: Tx, id: Te
   var changeover = access.changeover(db, user, id, :decide)
   progress.declare_complete(edit changeover.checklist, tx.now)
   db.save(edit tx, id, changeover, :decision, "Declared the changeover complete")
+}
+
+// This lets the step that's being held start, and every step after it.
+export mutation give_go_ahead(user: User, edit db: State, edit tx: Tx, id: Text, step_id: Text) {
+  var changeover = access.changeover(db, user, id, :decide)
+  progress.check_going_forward(changeover.checklist, "No forward step can start.")
+  legs = forecast.carrying_on(changeover.checklist, changeover.details, tx.now)
+  held = forecast.held_step(changeover.checklist, legs, changeover.details.reopens_at)
+    else fail calls.invalid(not_held)
+  if held.slot.step.id != step_id { fail calls.invalid(not_held) }
+
+  changeover.checklist.has_go_ahead = true
+  text = "Gave the go-ahead to pass the turning point, from “{held.slot.step.details.title}” on"
+  db.save(edit tx, id, changeover, :decision, text)
+}
+
+const not_held = "That step isn't waiting for a go-ahead."
+
+export mutation withdraw_go_ahead(user: User, edit db: State, edit tx: Tx, id: Text) {
+  var changeover = access.changeover(db, user, id, :decide)
+  progress.check_going_forward(changeover.checklist, "No forward step can start.")
+  if not changeover.checklist.has_go_ahead { return }
+  changeover.checklist.has_go_ahead = false
+  db.save(edit tx, id, changeover, :decision, "Withdrew the go-ahead")
 }

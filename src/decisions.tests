@@ -137,3 +137,49 @@ test "a changeover is complete only after its last step, and then for good" {
     expect refusal(crew.lena, crew.retreat()) == "This changeover has been declared complete."
   })
 }
+
+const held = "This step would cross the turning point, so it needs the lead's go-ahead."
+
+fn go_ahead(crew: Crew, title: Str) -> calls.ExportCall<()> {
+  Server.decisions.give_go_ahead(crew.id, crew.step(title).id)
+}
+
+// Switch takes 75 minutes and leaves 100 to undo, so it fits only if it starts by 10:05.
+fn held_at_switch() -> Crew {
+  crew = planned()
+  crew.get_through(["Freeze", "Copy"])
+  wait(64m)
+  expect refusal(crew.lena, go_ahead(crew, "Switch")) == not_held
+  wait(1m)
+  expect refusal(crew.ann, crew.start("Switch")) == held
+  crew
+}
+
+test "the crossing step waits for the lead's go-ahead, which covers the rest" {
+  play(() => {
+    crew = held_at_switch()
+    expect refusal(crew.lena, crew.start("Switch")) == held
+    expect crew.ann.send(go_ahead(crew, "Switch")) fails e and e.kind is :forbidden
+    expect refusal(crew.lena, go_ahead(crew, "Check")) == not_held
+    crew.lena.send(go_ahead(crew, "Switch"))
+    crew.ann.send(crew.start("Switch"))
+    wait(75m)
+    crew.ann.send(crew.finish("Switch"))
+    crew.bo.send(crew.start("Check"))
+  })
+}
+
+test "a go-ahead can be withdrawn, and counts for nothing after a retreat" {
+  play(() => {
+    crew = held_at_switch()
+    crew.lena.send(go_ahead(crew, "Switch"))
+    expect crew.ann.send(Server.decisions.withdraw_go_ahead(crew.id)) fails e
+      and e.kind is :forbidden
+    crew.lena.send(Server.decisions.withdraw_go_ahead(crew.id))
+    expect refusal(crew.ann, crew.start("Switch")) == held
+
+    crew.lena.send(go_ahead(crew, "Switch"))
+    crew.lena.send(crew.retreat())
+    expect refusal(crew.ann, crew.start("Switch")).starts_with("The lead has called a retreat.")
+  })
+}

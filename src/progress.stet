@@ -4,14 +4,15 @@
 import calls { invalid }
 import ../share/checklist { Checklist, Span, is_running }
 import ../share/details { Details }
-import ../share/steps { Step }
+import ../share/steps { Step, total_length }
 
 pub fn start_step(edit checklist: Checklist, position: Size, details: Details, now: Moment) {
   require position < checklist.steps.size
   claim succeeds
     == (old checklist.outcome is :undecided
       and is_next(old checklist.work, position)
-      and now >= details.starts_at)
+      and now >= details.starts_at
+      and (checklist.has_go_ahead or back_at(checklist.steps, position, now) <= details.reopens_at))
   claim if succeeds {
     checklist.work == old checklist.work + [Span { started_at: now }]
   }
@@ -22,7 +23,16 @@ pub fn start_step(edit checklist: Checklist, position: Size, details: Details, n
     fail invalid("It isn't time to begin yet. The lead can bring the start forward.")
   }
 
+  if not checklist.has_go_ahead and back_at(checklist.steps, position, now) > details.reopens_at {
+    fail invalid("This step would cross the turning point, so it needs the lead's go-ahead.")
+  }
+
   checklist.work.push(Span { started_at: now })
+}
+
+// When everything would be undone, if this step started now and the team turned back as it ended.
+fn back_at(steps: [Step], position: Size, now: Moment) -> Moment {
+  now + steps[position].length(:forward) + total_length(steps[..position + 1], :back)
 }
 
 pub fn finish_step(edit checklist: Checklist, position: Size, now: Moment) {
@@ -91,7 +101,7 @@ spec fn is_current(spans: [Span], position: Int) -> Bool {
   0 <= position and position == spans.size - 1 and spans[position].finished_at is none
 }
 
-fn check_going_forward(checklist: Checklist, advice: Str) {
+pub fn check_going_forward(checklist: Checklist, advice: Str) {
   match checklist.outcome {
     :undecided => {}
     :retreat(_) => fail invalid("The lead has called a retreat. {advice}")

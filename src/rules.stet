@@ -3,7 +3,7 @@
 import server/private_rows { Private }
 import server/saved_state { Tx }
 import ../share/checklist { Checklist, Span }
-import ../share/steps { Step, Title }
+import ../share/steps { Step, Title, total_length }
 import ./roles { Role }
 import ./state { Changeover, State }
 
@@ -24,8 +24,10 @@ pub fn team_changed_by_lead(before: State, after: State, tx: Tx) -> Bool {
 
 pub fn decided_by_lead(before: State, after: State, tx: Tx) -> Bool {
   all_edits(before, after, (was, now) => {
-    is_lead(tx, was)
-      or (now.checklist.outcome == was.checklist.outcome and now.details == was.details)
+    is_same = now.checklist.outcome == was.checklist.outcome
+      and now.checklist.has_go_ahead == was.checklist.has_go_ahead
+      and now.details == was.details
+    is_same or is_lead(tx, was)
   })
 }
 
@@ -60,6 +62,15 @@ pub fn decision_is_final(before: State, after: State) -> Bool {
 pub fn undone_only_in_retreat(before: State, after: State) -> Bool {
   all_checklists(before, after, (was, now) => {
     was.outcome is :retreat(_) or now.undoing == was.undoing
+  })
+}
+
+pub fn crossed_only_with_go_ahead(before: State, after: State, tx: Tx) -> Bool {
+  all_edits(before, after, (was, now) => {
+    Checklist { steps, work, .. } = now.checklist
+    if was.checklist.has_go_ahead or work.size <= was.checklist.work.size { return true }
+    ends_at = tx.now + steps[work.size - 1].length(:forward)
+    ends_at + total_length(steps[..work.size], :back) <= now.details.reopens_at
   })
 }
 

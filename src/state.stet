@@ -121,6 +121,10 @@ pub State is saved_state.Stored {
     kept_undoing = tx.keeps_rule("undo jobs are only done in a retreat", undoing)
     proved require kept_undoing
 
+    crossing = rules.crossed_only_with_go_ahead(before, after, tx)
+    kept_crossing = tx.keeps_rule("a step that would cross needs the go-ahead", crossing)
+    proved require kept_crossing
+
     history = rules.started_steps_stay(before, after)
     kept_history = tx.keeps_rule("a started step is never removed, moved or renamed", history)
     proved require kept_history

@@ -167,3 +167,16 @@ test "undo jobs are only done in a retreat, by their owners" {
     it => it.checklist.undoing.push(just_started()),
   ).contains("in a retreat")
 }
+
+// Copy takes 60 minutes, and then there are 50 to undo.
+test "a step that would cross needs the go-ahead, which only the lead gives" {
+  var was = sample([finished()])
+  was.details.reopens_at = monday(10, 50)
+  expect broken_by_edit("bo", was, it => it.checklist.work.push(just_started())) == ""
+  was.details.reopens_at = monday(10, 49)
+  expect broken_by_edit("lena", was, it => it.checklist.work.push(just_started()))
+    .contains("go-ahead")
+  expect broken_by_edit("bo", was, it => it.checklist.has_go_ahead = true).contains("only the lead")
+  was.checklist.has_go_ahead = true
+  expect broken_by_edit("bo", was, it => it.checklist.work.push(just_started())) == ""
+}
