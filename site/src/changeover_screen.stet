@@ -1,6 +1,7 @@
 // One changeover, with a tab for each of its parts.
 import widgets/tabs
 import ../../src/board
+import ./board_tab { BoardTab }
 import ./layout { Shell }
 import ./log_tab { LogTab }
 import ./plan_tab { PlanTab }
@@ -8,12 +9,13 @@ import ./team_tab { TeamTab }
 import ./times
 
 table Tab | label: Str {
+  board   | "Board"
   plan    | "Plan"
   team    | "Team"
   log     | "Log"
 }
 
-view ChangeoverScreen(id: Text, edit tab: Tab = :team) at "/changeovers/{id}" in Shell {
+view ChangeoverScreen(id: Text, edit tab: Tab = :board) at "/changeovers/{id}" in Shell {
   live shown = await Server.board.get(id)
   live details = @shown.details
 
@@ -39,6 +41,7 @@ view ChangeoverScreen(id: Text, edit tab: Tab = :team) at "/changeovers/{id}" in
     </tabs.Tabs>
     <tabs.Panel id="parts" class="stack">
       match @tab {
+        :board => <BoardTab board={@shown}/>
         :plan => <PlanTab board={@shown}/>
         :team => <TeamTab board={@shown}/>
         :log => <LogTab board={@shown}/>

@@ -1,0 +1,150 @@
+// The panel at the top of the board, which says how the team stands against the clock.
+import locale
+import ../../share/checklist { Checklist }
+import ../../share/details { Details }
+import ../../share/durations { against_reopening, countdown, in_words }
+import ../../share/forecast { Crossing }
+import ./server_time
+import ./times
+
+// The panel turns amber this long before the turning point.
+const warning_time = 30m
+
+pub view Outlook(checklist: Checklist, details: Details) {
+  match checklist.outcome {
+    :undecided => <Undecided checklist={checklist} details={details}/>
+    :retreat(called_at) => <Retreat checklist={checklist} details={details} called_at={called_at}/>
+    :complete(at) => {
+      <section class="outlook" data-tone="good">
+        <div>
+          <h2>"Changeover complete"</h2>
+          <p class="figure">{times.on_day(at)}</p>
+          <p>
+            "{details.first_department} and {details.second_department} were on one system {against_reopening(at, details.reopens_at)}."
+          </p>
+        </div>
+      </section>
+    }
+  }
+}
+
+view Undecided(checklist: Checklist, details: Details) {
+  live turning_point = checklist.turning_point(details.reopens_at)
+  live left = @turning_point - server_time.now
+  live way_back = details.reopens_at - @turning_point
+  live tone = if @left < 0s { "late" } else if @left <= warning_time { "close" } else { "calm" }
+
+  <section class="outlook" data-tone={@tone}>
+    <div class="turning-point">
+      <h2>"Last time to turn back"</h2>
+      <p class="figure">{times.on_day(@turning_point)}</p>
+      <p class="countdown" role="timer">
+        <time>
+          if @left < 0s {
+            "Passed {countdown(@left)} ago"
+          } else if @left < 72h {
+            "{countdown(@left)} left"
+          } else {
+            "{locale.moment_date(@turning_point, :month_and_day)}, in {@left / 24h} days"
+          }
+        </time>
+      </p>
+      if checklist.work.is_empty() {
+        <p>
+          "Nothing has started, so there's nothing to undo. Each step that starts will bring this forward."
+        </p>
+      } else {
+        started = checklist.work.size.with_noun("started step", "started steps")
+        <p>"That's the reopening, less {in_words(@way_back)} to undo {started}."</p>
+        ends_at = forecast.retreat_ends_at(checklist, server_time.now)
+        <p>"A retreat called now would end {against_reopening(ends_at, details.reopens_at)}."</p>
+      }
+    </div>
+    <CarryingOn checklist={checklist} details={details}/>
+  </section>
+}
+
+view CarryingOn(checklist: Checklist, details: Details) {
+  live legs = forecast.carrying_on(checklist, details, server_time.now)
+  live is_past = server_time.now > checklist.turning_point(details.reopens_at)
+
+  last = @legs.last() else return
+
+  <div class="carrying-on">
+    <h2>"If you carry on as planned"</h2>
+    match forecast.crossing(@legs, details.reopens_at) {
+      some(crossing) => <CrossingStep crossing={crossing} is_past={@is_past}/>
+      none if last.slot.status is :finished => <p class="verdict">"Every step is finished."</p>
+      none => {
+        <p class="verdict">"No step crosses the turning point."</p>
+        <p>
+          "Even after the last step, a retreat would end {against_reopening(last.back_at(), details.reopens_at)}."
+        </p>
+      }
+    }
+    ends_at = last.slot.ends_at
+    verb = if last.slot.status is :finished { "ended" } else { "ends" }
+    <p>
+      "The work {verb} {times.on_day(ends_at)}, {against_reopening(ends_at, details.reopens_at)}."
+    </p>
+  </div>
+}
+
+view CrossingStep(crossing: Crossing, is_past: Bool) {
+  live slot = crossing.leg.slot
+  live name = "{crossing.position + 1}, “{@slot.step.details.title}”,"
+
+  if not is_past {
+    <p class="verdict">"Step {@name} would cross the turning point."</p>
+    if crossing.at > @slot.starts_at {
+      <p>"You can work until " <b>{times.on_day(crossing.at)}</b> " and still undo everything."</p>
+    } else {
+      <p>
+        "There's no way back in time once it starts, at about "
+        <b>{times.on_day(crossing.at)}</b> "."
+      </p>
+    }
+  } else if @slot.status is :waiting {
+    <p class="verdict">"Step {@name} hadn't started when the turning point passed."</p>
+  } else {
+    <p class="verdict">"Step {@name} crossed the turning point."</p>
+  }
+}
+
+view Retreat(checklist: Checklist, details: Details, called_at: Moment) {
+  live ends_at = forecast.retreat_ends_at(checklist, server_time.now)
+  live is_over = checklist.phase().is_over()
+  live never_started = checklist.steps.size - checklist.work.size
+
+  if checklist.work.is_empty() {
+    <section class="outlook" data-tone="calm">
+      <div>
+        <h2>"Called off"</h2>
+        <p class="figure">{times.on_day(called_at)}</p>
+        <p>"No step had started, so there was nothing to undo."</p>
+      </div>
+    </section>
+    return
+  }
+
+  tone = if @ends_at > details.reopens_at { "late" } else if @is_over { "calm" } else { "retreat" }
+
+  <section class="outlook" data-tone={tone}>
+    <div>
+      <h2>
+        if @is_over { "Everything was undone" } else { "Everything undone by" }
+      </h2>
+      <p class="figure">{times.on_day(@ends_at)}</p>
+      <p class="countdown">{against_reopening(@ends_at, details.reopens_at)}</p>
+    </div>
+    <div>
+      <h2>"Retreat called {times.on_day(called_at)}"</h2>
+      <p class="verdict">
+        "{checklist.finished_count(:back)} of {checklist.work.size.with_noun("undo job", "undo jobs")} finished."
+      </p>
+      if @never_started > 0 {
+        <p>"{@never_started.with_noun("step", "steps")} never started, and won't now."</p>
+      }
+    </div>
+  </section>
+}
