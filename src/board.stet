@@ -12,6 +12,7 @@ pub data Board {
   id: Text,
   details: Details,
   checklist: Checklist,
+  my_id: Text,
   lead_id: Text,
   team: List<Teammate>,
   allowed: List<Action>,
@@ -29,6 +30,7 @@ export query get(user: User, db: State, id: Text) -> Board {
     id,
     details: saved.details,
     checklist: saved.checklist,
+    my_id: user.id,
     lead_id: saved.lead_id,
     team: team.sorted_by(teammate => teammate.name.lower_ascii()),
     allowed: access.allowed(user, saved),

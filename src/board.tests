@@ -2,7 +2,7 @@
 // worked out from. A scene's clock is always a moment past the minute, so time to spare reads as a
 // minute less than the round figure.
 import test_tabs { BrowserTab, css, open_blank_tab }
-import server/scenarios { move_clock, wait }
+import server/scenarios { becomes_true, move_clock, wait }
 import ../share/examples { merger, monday }
 import ./account { sign_in_by_form }
 import ./main { play }
@@ -115,5 +115,50 @@ test "a retreat shows when it will end, and slips as an undo job overruns" {
     later = crew.open(crew.ann, "board")
     expect words(later, ".outlook p")[..2] == ["Mon 1:05 PM", "6m after reopening"]
       and tone(later) == "late"
+  })
+}
+
+// Where a piece of a row's track begins and how wide it is, as percentages.
+fn drawn(tab: BrowserTab, row: Int, piece: Str) -> Text {
+  tab.attribute(css(".timeline li:nth-child({row}) {piece}"), "style") else ""
+}
+
+test "the timeline draws each step, and the retreat that would follow it" {
+  play(() => {
+    crew = planned()
+    crew.ann.send(crew.start("Freeze"))
+    wait(27m)
+    tab = crew.open(crew.bo, "board")
+    expect words(tab, ".timeline time") == [
+      "Mon 9:00 AM – 9:30 AM",
+      "Mon 9:30 AM – 10:30 AM",
+      "Mon 10:30 AM – 11:45 AM",
+      "Mon 11:45 AM – 12:05 PM",
+    ]
+    expect words(tab, ".crossing b") == ["Switch"]
+    expect words(tab, "li:has(.too-long) b") == ["Switch", "Check"]
+    expect words(tab, ".timeline li:has(.badge.primary) b") == ["Copy", "Check"]
+
+    // The scale is 270 minutes long. Copy runs from minute 30 to 90, and leaves 50 to undo.
+    expect drawn(tab, 2, ".bar") == "left: 11.1%; width: 22.2%;"
+    expect drawn(tab, 2, ".tail") == "left: 33.3%; width: 18.5%;"
+    expect drawn(tab, 2, ".now") == "left: 10%;" and drawn(tab, 2, ".reopening") == "left: 88.9%;"
+  })
+}
+
+test "when the lead calls a retreat, an open board turns into the undo list" {
+  play(() => {
+    crew = planned()
+    crew.get_through(["Freeze", "Copy"])
+    crew.ann.send(crew.start("Switch"))
+    tab = crew.open(crew.bo, "board")
+    crew.lena.send(crew.retreat())
+    expect becomes_true(
+      5s,
+      () => words(tab, ".timeline b") == ["Undo: Switch", "Undo: Copy", "Undo: Freeze"],
+    )
+    expect words(tab, ".timeline .step-number") == ["3", "2", "1"]
+    expect words(tab, ".timeline time")
+      == ["Mon 9:00 AM – 9:50 AM", "Mon 9:50 AM – 10:30 AM", "Mon 10:30 AM – 10:40 AM"]
   })
 }

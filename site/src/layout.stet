@@ -3,6 +3,7 @@ import avatar { Avatar }
 import icons { Icon }
 import router
 import widgets/dialog
+import widgets/tooltips
 import ./server_time
 import ./sign_in { SignInAgain }
 import ../../src/account
@@ -54,6 +55,7 @@ pub view Shell(children: view()) in Layout {
     children()
   </div>
   <dialog.ConfirmDialog/>
+  <tooltips.Tooltips/>
 }
 
 // These go around a screen that's mostly one form, with and without an account.

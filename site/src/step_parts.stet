@@ -1,5 +1,6 @@
 // What a step looks like wherever it's listed.
-import ../../share/steps { Step }
+import ../../share/durations { in_words }
+import ../../share/steps { Direction, Step }
 import ../../src/board { Board }
 
 pub view Owner(board: Board, step: Step) {
@@ -8,4 +9,16 @@ pub view Owner(board: Board, step: Step) {
       "{owner.name} · {board.details.department(owner.side)}"
     </small>
   }
+}
+
+pub view Instructions(step: Step, direction: Direction) {
+  (verb, text) = match direction {
+    :forward => ("do", step.details.how_to_do)
+    :back => ("undo", step.details.how_to_undo)
+  }
+
+  <p class="instructions">
+    <strong>"{in_words(step.length(direction))} to {verb}. "</strong>
+    {text}
+  </p>
 }

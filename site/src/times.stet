@@ -11,3 +11,9 @@ pub fn in_full(at: Moment) -> Text {
 pub fn on_day(at: Moment) -> Text {
   "{locale.moment_date(at, :short_weekday)} {locale.moment_time(at)}"
 }
+
+// As in "Sat 3:04 PM – 4:00 PM".
+pub fn between(from: Moment, to: Moment) -> Text {
+  is_one_day = locale.local_date(from) == locale.local_date(to)
+  "{on_day(from)} – {if is_one_day { locale.moment_time(to) } else { on_day(to) }}"
+}

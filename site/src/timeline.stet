@@ -1,0 +1,142 @@
+// The list of steps or of undo jobs, each with a bar that shows when it happens.
+import icons { Icon }
+import ../../share/durations { in_words }
+import ../../share/forecast { Slot, Status }
+import ../../share/steps { Direction }
+import ../../src/board { Board }
+import ./scale { Scale }
+import ./server_time
+import ./step_parts { Instructions, Owner }
+import ./times
+
+// Each step's bar has a tail as long as a retreat from there. The first tail to pass the reopening
+// belongs to the step that crosses the turning point.
+pub view StepTimeline(board: Board) {
+  live reopens_at = board.details.reopens_at
+  live legs = forecast.carrying_on(board.checklist, board.details, server_time.now)
+  live is_undecided = board.checklist.outcome is :undecided
+  live crossing = if @is_undecided { forecast.crossing(@legs, @reopens_at)?.position } else { none }
+  live scale = Scale.fitting(@legs.map(leg => leg.slot), @reopens_at)
+
+  <section class="card timeline" aria-label="Steps">
+    <Heading board={board} scale={@scale}>
+      <h2>"Steps"</h2>
+      <span class="key"><i class="bar"></i>"Doing it"</span>
+      if @is_undecided {
+        <span class="key"><i class="tail"></i>"A full retreat from there"</span>
+      }
+    </Heading>
+    <ol>
+      for position, leg in @legs key leg.slot.step.id {
+        <li class.crossing={position == @crossing}>
+          <Label board={board} slot={leg.slot} position={position} direction={:forward}>
+            if position == @crossing {
+              <span class="badge warning">"Crosses the turning point"</span>
+            }
+          </Label>
+          <Track board={board} scale={@scale} slot={leg.slot}>
+            if @is_undecided {
+              <i
+                class="tail"
+                class.too-long={leg.back_at() > @reopens_at}
+                style.left="{@scale.percent(leg.slot.ends_at)}%"
+                style.width="{@scale.width(leg.slot.ends_at, leg.back_at())}%"
+                data-tip="A retreat after this step takes {in_words(leg.way_back)}, and ends {times.on_day(leg.back_at())}"
+              ></i>
+            }
+          </Track>
+        </li>
+      }
+    </ol>
+  </section>
+}
+
+pub view UndoTimeline(board: Board) {
+  live slots = forecast.retreat(board.checklist, server_time.now)
+  live scale = Scale.fitting(@slots, board.details.reopens_at)
+
+  <section class="card timeline undoing" aria-label="Undo jobs">
+    <Heading board={board} scale={@scale}><h2>"Undo jobs"</h2></Heading>
+    <ol>
+      for i, slot in @slots key slot.step.id {
+        <li>
+          <Label board={board} slot={slot} position={@slots.size - 1 - i} direction={:back}/>
+          <Track board={board} scale={@scale} slot={slot}/>
+        </li>
+      }
+    </ol>
+  </section>
+}
+
+view Heading(board: Board, scale: Scale, children: view()) {
+  <header>
+    <div class="row">children()</div>
+    <div class="axis" aria-hidden="true">
+      if shows_now(board, scale, server_time.now) {
+        <Flag class="now" percent={scale.percent(server_time.now)}>"Now"</Flag>
+      }
+      <Flag class="reopening" percent={scale.percent(board.details.reopens_at)}>
+        "Reopens {times.on_day(board.details.reopens_at)}"
+      </Flag>
+    </div>
+  </header>
+}
+
+// A flag flies toward the middle, so that it stays inside the axis.
+view Flag(percent: F64, children: view(), ...span) {
+  <span class.flipped={percent > 50.0} style.left="{percent}%" ...>children()</span>
+}
+
+fn shows_now(board: Board, scale: Scale, now: Moment) -> Bool {
+  not board.checklist.phase().is_over() and scale.from <= now <= scale.to
+}
+
+view Label(board: Board, slot: Slot, position: Int, direction: Direction, children: view()) {
+  live step = slot.step
+
+  <details>
+    <summary>
+      <StatusMark status={slot.status} position={position}/>
+      <span class="step-name">
+        <span>
+          <b>
+            if direction is :back { "Undo: " } {@step.details.title}
+          </b>
+          if @step.details.owner_id == board.my_id { <span class="badge primary">"Yours"</span> }
+          children()
+        </span>
+        <span>
+          <Owner board={board} step={@step}/>
+          <small><time>{times.between(slot.starts_at, slot.ends_at)}</time></small>
+        </span>
+      </span>
+    </summary>
+    <Instructions step={@step} direction={:forward}/>
+    <Instructions step={@step} direction={:back}/>
+  </details>
+}
+
+view StatusMark(status: Status, position: Int) {
+  <span
+    class="step-number {status.name}"
+    role="img"
+    aria-label="Step {position + 1}, {status.name}"
+  >
+    if status is :finished { <Icon name={icons.check}/> } else { "{position + 1}" }
+  </span>
+}
+
+view Track(board: Board, scale: Scale, slot: Slot, children: view()) {
+  <div class="track" aria-hidden="true">
+    children()
+    <i
+      class="bar {slot.status.name}"
+      style.left="{scale.percent(slot.starts_at)}%"
+      style.width="{scale.width(slot.starts_at, slot.ends_at)}%"
+    ></i>
+    if shows_now(board, scale, server_time.now) {
+      <i class="line now" style.left="{scale.percent(server_time.now)}%"></i>
+    }
+    <i class="line reopening" style.left="{scale.percent(board.details.reopens_at)}%"></i>
+  </div>
+}
