@@ -32,15 +32,13 @@ pub fn Checklist.turning_point(self, reopens_at: Moment) -> Moment {
   reopens_at - total_length(@undo_list(), :back)
 }
 
-// The steps to go through in one direction, in order.
-pub fn Checklist.jobs(self, direction: Direction) -> List<Step> {
-  match direction {
-    :forward => @steps
-    :back => @undo_list()
-  }
+// The next step crosses the turning point if it starts any later. It's none if they've all started.
+pub fn Checklist.latest_start(self, reopens_at: Moment) -> Moment? {
+  next = try @steps.get(@work.size)
+  @turning_point(reopens_at) - next.length(:back) - next.length(:forward)
 }
 
-pub fn Checklist.spans(self, direction: Direction) -> [Span] {
+fn Checklist.spans(self, direction: Direction) -> [Span] {
   match direction {
     :forward => @work
     :back => @undoing
@@ -57,6 +55,9 @@ pub fn Checklist.finished_count(self, direction: Direction) -> Int {
 pub fn Checklist.is_all_done(self) -> Bool {
   not @steps.is_empty() and @finished_count(:forward) == @steps.size
 }
+
+// Whether a step was still running when the retreat was called.
+pub fn Checklist.was_interrupted(self) -> Bool { @outcome is :retreat(_) and is_running(@work) }
 
 pub type Phase = planning | under_way | retreating | rolled_back | complete
 

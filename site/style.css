@@ -24,6 +24,21 @@
 .step-name small { color: var(--muted-foreground) }
 .instructions { white-space: pre-wrap; overflow-wrap: anywhere }
 
+.cards { display: flex; flex-wrap: wrap; gap: 1rem }
+.card.job, .card.lead { display: flex; flex-direction: column; gap: .6rem; min-width: 0; overflow-wrap: anywhere }
+.cards > .job { flex: 2 1 28rem }
+.cards > .lead { flex: 1 1 16rem }
+.eyebrow { color: var(--muted-foreground); font-size: .78rem; font-weight: 650; letter-spacing: .08em; text-transform: uppercase }
+.job h3 { font-size: 1.3rem }
+.job .step-name { flex: 99 1 16rem }
+.job button { flex-grow: 1; min-height: 2.9rem; padding-inline: 1.6rem; font-size: 1.05rem }
+.job .timing:empty { display: none }
+.job .my-next { margin-top: auto; padding-top: .6rem; border-top: 1px solid var(--border) }
+.lead > button { max-width: 24rem }
+.lead > button:first-of-type { margin-top: auto }
+.lead > .retreat { border-color: currentColor; color: var(--late) }
+.lead.needs-decision { border-color: #f59e0b; background: color-mix(in srgb, #f59e0b 11%, var(--card)) }
+
 main.changeover { gap: 1rem }
 .me { display: flex; align-items: center; gap: .5rem; color: inherit; text-decoration: none }
 .pair { display: grid; grid-template-columns: repeat(auto-fit, minmax(13rem, 1fr)); gap: 1rem }

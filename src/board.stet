@@ -16,6 +16,7 @@ pub data Board {
   lead_id: Text,
   team: List<Teammate>,
   allowed: List<Action>,
+  recordable_ids: List<Text>,  // These are the steps that this user may start, finish and undo.
 }
 
 export query get(user: User, db: State, id: Text) -> Board {
@@ -26,6 +27,7 @@ export query get(user: User, db: State, id: Text) -> Board {
     side,
   })
 
+  recordable = saved.checklist.steps.filter(step => access.may_record(user, saved, step))
   Board {
     id,
     details: saved.details,
@@ -34,5 +36,6 @@ export query get(user: User, db: State, id: Text) -> Board {
     lead_id: saved.lead_id,
     team: team.sorted_by(teammate => teammate.name.lower_ascii()),
     allowed: access.allowed(user, saved),
+    recordable_ids: recordable.map(step => step.id),
   }
 }

@@ -1,12 +1,13 @@
 import calls { Edit, Seen }
 import tasks
-import server/scenarios { kill, start, wait }
+import test_tabs { css }
+import server/scenarios { becomes_true, kill, start, wait }
 import ../share/steps { StepDetails }
 import ./account { signed_in }
 import ./main { play }
 import ./people { invited }
 import ./plan
-import ./scenes { Crew, planned, refusal }
+import ./scenes { Crew, planned, refusal, words }
 import ./log
 
 with scenarios
@@ -181,5 +182,60 @@ test "a go-ahead can be withdrawn, and counts for nothing after a retreat" {
     crew.lena.send(go_ahead(crew, "Switch"))
     crew.lena.send(crew.retreat())
     expect refusal(crew.ann, crew.start("Switch")).starts_with("The lead has called a retreat.")
+  })
+}
+
+// ## Through the page
+
+test "Start on a screen that hasn't heard of the retreat is refused, and says why" with test_tabs {
+  play(() => {
+    crew = planned()
+    crew.get_through(["Freeze"])
+    (lenas, bos) = (crew.open(crew.lena, "board"), crew.open(crew.bo, "board"))
+    bos.set_network(:offline)
+    lenas.click("Call a retreat")
+    expect words(lenas, "dialog p")[0]
+      == "Undoing 1 step would take until Mon 9:10 AM, 3h 49m before reopening."
+    lenas.click("Turn back")
+
+    bos.click("Start")
+    bos.set_network(:ok)
+    wait(10s)
+    expect bos.has_text(css("body"), "The lead has called a retreat. No forward step can start.")
+    expect words(bos, ".timeline b") == ["Undo: Freeze"] and not bos.is_visible("Start undoing")
+  })
+}
+
+test "an engineer is told to stop their step, and undoes it" with test_tabs {
+  play(() => {
+    crew = planned()
+    crew.ann.send(crew.start("Freeze"))
+    crew.lena.send(crew.retreat())
+    tab = crew.open(crew.ann, "board")
+    expect tab.has_text(css(".job"), "Stop it now.")
+    tab.click("Start undoing")
+    wait(2m)
+    tab.click("Finish undoing")
+    expect tab.is_visible("Everything was undone")
+    expect words(tab, ".outlook p")[..3]
+      == ["Mon 9:02 AM", "3h 57m before reopening", "1 of 1 undo job finished."]
+  })
+}
+
+test "the lead gives the go-ahead, and at the end declares it complete" with test_tabs {
+  play(() => {
+    crew = held_at_switch()
+    (lenas, anns) = (crew.open(crew.lena, "board"), crew.open(crew.ann, "board"))
+    expect anns.is_disabled("Start") and not anns.is_visible("Give the go-ahead")
+    expect anns.has_text(css(".lead"), "After “Switch”, a retreat would end 1m after reopening.")
+    lenas.click("Give the go-ahead")
+    lenas.click("Go ahead")
+    expect becomes_true(5s, () => anns.is_enabled("Start"))
+
+    crew.get_through(["Switch", "Check"])
+    wait(5s)
+    lenas.click("Declare it complete")
+    lenas.click("It's complete")
+    expect lenas.is_visible("North and South were on one system 2h 54m before reopening.")
   })
 }

@@ -1,13 +1,14 @@
 import calls { Edit }
 import tasks
-import server/scenarios { wait }
+import test_tabs { css, role }
+import server/scenarios { becomes_true, wait }
 import ../share/details { Details }
 import ../share/examples { merger, monday }
 import ../share/steps { StepDetails }
 import ./account { joined, signed_in }
 import ./main { play }
 import ./plan
-import ./scenes { planned, refusal }
+import ./scenes { planned, refusal, words }
 
 with scenarios
 
@@ -111,5 +112,56 @@ test "once work has begun only the lead changes the plan, and never what has sta
 
     crew.lena.send(Server.plan.move(id, check.id, crew.step("Copy").id))
     expect crew.titles() == ["Freeze", "Check", "Copy", "Switch"]
+  })
+}
+
+// ## Through the page
+
+test "an owner starts and finishes their step, and the next owner gets the button" with test_tabs {
+  play(() => {
+    crew = planned()
+    (anns, bos) = (crew.open(crew.ann, "board"), crew.open(crew.bo, "board"))
+    expect words(anns, ".timing, .my-next") == [
+      "Start it by Mon 12:20 PM to keep a full retreat possible.",
+      "Your next job is Switch, at about Mon 10:30 AM.",
+    ]
+    expect not bos.is_visible(role(:button, "Start")) and not bos.is_visible("Call it off")
+
+    anns.click("Start")
+    anns.click("Finish")
+    expect anns.is_visible("Finished already?")
+    anns.click("Cancel")
+    wait(185s)
+    expect words(bos, ".timing")[0].starts_with("Started Mon 9:00 AM · due in 0:26:5")
+    expect not bos.is_visible("Finish")
+    anns.click("Finish")
+    expect becomes_true(5s, () => bos.is_visible(role(:button, "Start")))
+    expect words(bos, ".job h2, .job h3") == ["Up next · 2 of 4", "Copy"]
+  })
+}
+
+test "Start is off until the start time, and an overrun is shown" with test_tabs {
+  play(() => {
+    crew = planned(Details { ..merger(), starts_at: monday(9, 1) })
+    tab = crew.open(crew.ann, "board")
+    expect tab.is_disabled("Start")
+      and words(tab, ".timing") == ["It can't start until Mon, Mar 1, 9:01 AM."]
+    wait(62s)
+    tab.click("Start")
+    tab.close()
+    wait(42m)
+    expect words(crew.open(crew.bo, "board"), ".timing time") == ["0:12:00 over its estimate"]
+  })
+}
+
+test "a step is started once, with no complaint, whatever the network does" with test_tabs {
+  play(() => {
+    crew = planned()
+    tab = crew.open(crew.ann, "board")
+    tab.set_network(each(:lost_request(1), :lost_reply(1), :repeat(5s)))
+    tab.click("Start")
+    wait(45s)
+    expect crew.board().checklist.work.size == 1
+    expect tab.is_visible("Finish") and not tab.has_text(css("body"), "already")
   })
 }

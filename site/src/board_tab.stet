@@ -1,19 +1,43 @@
 // What the team watches during the weekend.
+import ../../share/forecast
 import ../../src/board { Board }
+import ./job_card { JobCard }
+import ./lead_card { LeadCard }
 import ./outlook { Outlook }
+import ./server_time
 import ./timeline { StepTimeline, UndoTimeline }
 
 pub view BoardTab(board: Board) {
   <Outlook checklist={board.checklist} details={board.details}/>
   if board.checklist.outcome is :retreat(_) {
-    if not board.checklist.work.is_empty() { <UndoTimeline board={board}/> }
-  } else if board.checklist.steps.is_empty() {
+    <GoingBack board={board}/>
+  } else {
+    <GoingForward board={board}/>
+  }
+}
+
+view GoingForward(board: Board) {
+  live legs = forecast.carrying_on(board.checklist, board.details, server_time.now)
+
+  if @legs.is_empty() {
     <p class="empty">
       <span>
         "There are no steps yet. " <a href="/changeovers/{board.id}?tab=plan">"Write the plan"</a>
       </span>
     </p>
-  } else {
-    <StepTimeline board={board}/>
   }
+  if board.checklist.outcome is :undecided {
+    <div class="cards">
+      <JobCard board={board} direction={:forward} slots={@legs.map(leg => leg.slot)}/>
+      <LeadCard board={board} legs={@legs}/>
+    </div>
+  }
+  if not @legs.is_empty() { <StepTimeline board={board} legs={@legs}/> }
+}
+
+view GoingBack(board: Board) {
+  live slots = forecast.retreat(board.checklist, server_time.now)
+
+  <JobCard board={board} direction={:back} slots={@slots}/>
+  if not @slots.is_empty() { <UndoTimeline board={board} slots={@slots}/> }
 }

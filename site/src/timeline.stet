@@ -1,7 +1,7 @@
 // The list of steps or of undo jobs, each with a bar that shows when it happens.
 import icons { Icon }
 import ../../share/durations { in_words }
-import ../../share/forecast { Slot, Status }
+import ../../share/forecast { Leg, Slot, Status }
 import ../../share/steps { Direction }
 import ../../src/board { Board }
 import ./scale { Scale }
@@ -11,12 +11,11 @@ import ./times
 
 // Each step's bar has a tail as long as a retreat from there. The first tail to pass the reopening
 // belongs to the step that crosses the turning point.
-pub view StepTimeline(board: Board) {
+pub view StepTimeline(board: Board, legs: [Leg]) {
   live reopens_at = board.details.reopens_at
-  live legs = forecast.carrying_on(board.checklist, board.details, server_time.now)
   live is_undecided = board.checklist.outcome is :undecided
-  live crossing = if @is_undecided { forecast.crossing(@legs, @reopens_at)?.position } else { none }
-  live scale = Scale.fitting(@legs.map(leg => leg.slot), @reopens_at)
+  live crossing = if @is_undecided { forecast.crossing(legs, @reopens_at)?.position } else { none }
+  live scale = Scale.fitting(legs.map(leg => leg.slot), @reopens_at)
 
   <section class="card timeline" aria-label="Steps">
     <Heading board={board} scale={@scale}>
@@ -27,7 +26,7 @@ pub view StepTimeline(board: Board) {
       }
     </Heading>
     <ol>
-      for position, leg in @legs key leg.slot.step.id {
+      for position, leg in legs key leg.slot.step.id {
         <li class.crossing={position == @crossing}>
           <Label board={board} slot={leg.slot} position={position} direction={:forward}>
             if position == @crossing {
@@ -51,16 +50,15 @@ pub view StepTimeline(board: Board) {
   </section>
 }
 
-pub view UndoTimeline(board: Board) {
-  live slots = forecast.retreat(board.checklist, server_time.now)
-  live scale = Scale.fitting(@slots, board.details.reopens_at)
+pub view UndoTimeline(board: Board, slots: [Slot]) {
+  live scale = Scale.fitting(slots, board.details.reopens_at)
 
   <section class="card timeline undoing" aria-label="Undo jobs">
     <Heading board={board} scale={@scale}><h2>"Undo jobs"</h2></Heading>
     <ol>
-      for i, slot in @slots key slot.step.id {
+      for i, slot in slots key slot.step.id {
         <li>
-          <Label board={board} slot={slot} position={@slots.size - 1 - i} direction={:back}/>
+          <Label board={board} slot={slot} position={slots.size - 1 - i} direction={:back}/>
           <Track board={board} scale={@scale} slot={slot}/>
         </li>
       }
