@@ -29,17 +29,25 @@
 .cards > .job { flex: 2 1 28rem }
 .cards > .lead { flex: 1 1 16rem }
 .eyebrow { color: var(--muted-foreground); font-size: .78rem; font-weight: 650; letter-spacing: .08em; text-transform: uppercase }
+:is(.job, .lead) :is(h2, h3, p, button) { max-width: none; margin: 0 }
 .job h3 { font-size: 1.3rem }
 .job .step-name { flex: 99 1 16rem }
 .job button { flex-grow: 1; min-height: 2.9rem; padding-inline: 1.6rem; font-size: 1.05rem }
 .job .timing:empty { display: none }
 .job .my-next { margin-top: auto; padding-top: .6rem; border-top: 1px solid var(--border) }
-.lead > button { max-width: 24rem }
+.lead:only-child > button { width: min(100%, 22rem) }
 .lead > button:first-of-type { margin-top: auto }
-.lead > .retreat { border-color: currentColor; color: var(--late) }
+.lead > .retreat { background: color-mix(in srgb, var(--late) 11%, var(--card)); color: var(--late) }
 .lead.needs-decision { border-color: #f59e0b; background: color-mix(in srgb, #f59e0b 11%, var(--card)) }
 
-main.changeover { gap: 1rem }
+main.changeover { gap: .75rem; padding-top: 1.5rem }
+.step-fields { display: flex; flex-wrap: wrap; gap: 1rem }
+.step-fields > * { flex: 1 1 7.5rem }
+.step-fields > :nth-child(1) { flex: 9 1 26rem }
+.step-fields > :nth-child(2) { flex: 2 1 14rem }
+:is(.pair, .step-fields) :is(input, select) { width: 100% }
+td.log-text { white-space: normal; overflow-wrap: anywhere }
+
 .me { display: flex; align-items: center; gap: .5rem; color: inherit; text-decoration: none }
 .pair { display: grid; grid-template-columns: repeat(auto-fit, minmax(13rem, 1fr)); gap: 1rem }
 dialog.roomy { width: 40rem }

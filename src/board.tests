@@ -25,8 +25,8 @@ test "the turning point counts the started steps, and the crossing step is named
     expect sum == "That's the reopening, less 50m to undo 2 started steps."
     expect if_now == "A retreat called now would end 2h 29m before reopening."
     expect words(tab, ".carrying-on p") == [
-      "Step 3, “Switch”, would cross the turning point.",
-      "You can work until Mon 11:20 AM and still undo everything.",
+      "Mon 11:20 AM",
+      "Step 3, “Switch”, would cross it partway through.",
       "The work ends Mon 12:05 PM, 54m before reopening.",
     ]
   })
@@ -42,7 +42,7 @@ test "the turning point passes on a screen that has lost its network" {
 
     // Copy has overrun, so it's forecast to end right now, with a minute to spare.
     expect tone(tab) == "close"
-      and tab.is_visible("Step 3, “Switch”, would cross the turning point.")
+      and tab.is_visible("Step 3, “Switch”, would cross it just by starting.")
     tab.set_network(:offline)
     wait(70s)
     expect tone(tab) == "late" and words(tab, ".countdown")[0].starts_with("Passed 0:00:1")
@@ -56,8 +56,11 @@ test "a step that crosses just by starting is described as that" {
     crew = planned()
     crew.get_through(["Freeze", "Copy"])
     wait(150m)
-    expect words(crew.open(crew.ann, "board"), ".carrying-on p")[1..] == [
-      "There's no way back in time once it starts, at about Mon 11:30 AM.",
+    tab = crew.open(crew.ann, "board")
+    expect tone(tab) == "close"
+    expect words(tab, ".carrying-on p") == [
+      "Mon 11:30 AM",
+      "Step 3, “Switch”, would cross it just by starting.",
       "The work ends Mon 1:05 PM, 6m after reopening.",
     ]
   })

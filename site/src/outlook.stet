@@ -3,11 +3,11 @@ import locale
 import ../../share/checklist { Checklist }
 import ../../share/details { Details }
 import ../../share/durations { against_reopening, countdown, in_words }
-import ../../share/forecast { Crossing }
+import ../../share/forecast { Crossing, Leg }
 import ./server_time
 import ./times
 
-// The panel turns amber this long before the turning point.
+// The panel turns amber this long before the team would reach the turning point.
 const warning_time = 30m
 
 pub view Outlook(checklist: Checklist, details: Details) {
@@ -32,11 +32,14 @@ view Undecided(checklist: Checklist, details: Details) {
   live turning_point = checklist.turning_point(details.reopens_at)
   live left = @turning_point - server_time.now
   live way_back = details.reopens_at - @turning_point
-  live tone = if @left < 0s { "late" } else if @left <= warning_time { "close" } else { "calm" }
+  live legs = forecast.carrying_on(checklist, details, server_time.now)
+  live crossing = forecast.crossing(@legs, details.reopens_at)
+  live is_close = (@crossing?.at else @turning_point) - server_time.now <= warning_time
+  live tone = if @left < 0s { "late" } else if @is_close { "close" } else { "calm" }
 
   <section class="outlook" data-tone={@tone}>
     <div class="turning-point">
-      <h2>"Last time to turn back"</h2>
+      <h2>"Last time to turn back, as things stand"</h2>
       <p class="figure">{times.on_day(@turning_point)}</p>
       <p class="countdown" role="timer">
         <time>
@@ -60,55 +63,56 @@ view Undecided(checklist: Checklist, details: Details) {
         <p>"A retreat called now would end {against_reopening(ends_at, details.reopens_at)}."</p>
       }
     </div>
-    <CarryingOn checklist={checklist} details={details}/>
+    if @legs.last() is some(last) {
+      <CarryingOn
+        last={last}
+        crossing={@crossing}
+        reopens_at={details.reopens_at}
+        is_past={@left < 0s}
+      />
+    }
   </section>
 }
 
-view CarryingOn(checklist: Checklist, details: Details) {
-  live legs = forecast.carrying_on(checklist, details, server_time.now)
-  live is_past = server_time.now > checklist.turning_point(details.reopens_at)
-
-  last = @legs.last() else return
+view CarryingOn(last: Leg, crossing: Crossing?, reopens_at: Moment, is_past: Bool) {
+  live is_finished = last.slot.status is :finished
+  live ends_at = last.slot.ends_at
 
   <div class="carrying-on">
-    <h2>"If you carry on as planned"</h2>
-    match forecast.crossing(@legs, details.reopens_at) {
-      some(crossing) => <CrossingStep crossing={crossing} is_past={@is_past}/>
-      none if last.slot.status is :finished => <p class="verdict">"Every step is finished."</p>
-      none => {
-        <p class="verdict">"No step crosses the turning point."</p>
+    if crossing is some(ahead) and not is_past {
+      <h2>"If you carry on as planned, that becomes"</h2>
+      <p class="figure">{times.on_day(ahead.at)}</p>
+      when = if ahead.at > ahead.leg.slot.starts_at {
+        "partway through"
+      } else {
+        "just by starting"
+      }
+      <p class="verdict">"{step_name(ahead)} would cross it {when}."</p>
+    } else {
+      <h2>"If you carry on as planned"</h2>
+      <p class="verdict">
+        match crossing {
+          some(past)
+            if past.leg.slot.status
+              is :waiting => "{step_name(past)} hadn't started when the turning point passed."
+          some(past) => "{step_name(past)} crossed the turning point."
+          none if @is_finished => "Every step is finished."
+          none => "No step crosses the turning point."
+        }
+      </p>
+      if crossing is none and not @is_finished {
         <p>
-          "Even after the last step, a retreat would end {against_reopening(last.back_at(), details.reopens_at)}."
+          "Even after the last step, a retreat would end {against_reopening(last.back_at(), reopens_at)}."
         </p>
       }
     }
-    ends_at = last.slot.ends_at
-    verb = if last.slot.status is :finished { "ended" } else { "ends" }
-    <p>
-      "The work {verb} {times.on_day(ends_at)}, {against_reopening(ends_at, details.reopens_at)}."
-    </p>
+    verb = if @is_finished { "ended" } else { "ends" }
+    <p>"The work {verb} {times.on_day(@ends_at)}, {against_reopening(@ends_at, reopens_at)}."</p>
   </div>
 }
 
-view CrossingStep(crossing: Crossing, is_past: Bool) {
-  live slot = crossing.leg.slot
-  live name = "{crossing.position + 1}, “{@slot.step.details.title}”,"
-
-  if not is_past {
-    <p class="verdict">"Step {@name} would cross the turning point."</p>
-    if crossing.at > @slot.starts_at {
-      <p>"You can work until " <b>{times.on_day(crossing.at)}</b> " and still undo everything."</p>
-    } else {
-      <p>
-        "There's no way back in time once it starts, at about "
-        <b>{times.on_day(crossing.at)}</b> "."
-      </p>
-    }
-  } else if @slot.status is :waiting {
-    <p class="verdict">"Step {@name} hadn't started when the turning point passed."</p>
-  } else {
-    <p class="verdict">"Step {@name} crossed the turning point."</p>
-  }
+fn step_name(crossing: Crossing) -> Text {
+  "Step {crossing.position + 1}, “{crossing.leg.slot.step.details.title}”,"
 }
 
 view Retreat(checklist: Checklist, details: Details, called_at: Moment) {

@@ -34,7 +34,7 @@ pub view PlanTab(board: Board) {
 
   if @legs.last() is some(last) {
     <Totals board={board} ends_at={last.slot.ends_at}/>
-    <div class="card plan">
+    <div class="plan">
       <ul>
         for step in @all_steps[..@fixed_count] {
           <li class="fixed">

@@ -94,7 +94,13 @@ view AddPerson(board: Board, accounts: [Person]) {
     <div class="pair">
       <label>
         "Person"
-        <SearchableSelect name="person_id" options={@options} on.search={@search = value} required/>
+        <SearchableSelect
+          name="person_id"
+          placeholder="Name or email"
+          options={@options}
+          on.search={@search = value}
+          required
+        />
       </label>
       <label>
         "Department"

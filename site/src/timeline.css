@@ -1,4 +1,4 @@
-.timeline { --work: var(--primary); padding: 0; overflow: hidden }
+.timeline { --work: var(--primary-text); padding: 0; overflow: hidden }
 .timeline.undoing { --work: var(--retreat) }
 ol { margin: 0; padding: 0; list-style: none }
 header, li { display: grid; grid-template-columns: minmax(0, 5fr) minmax(0, 6fr); column-gap: 1.5rem; margin: 0; padding-inline: 1.25rem }
