@@ -16,6 +16,7 @@ pub data Board {
   lead_id: Text,
   team: List<Teammate>,
   allowed: List<Action>,
+  may_copy: Bool,
   recordable_ids: List<Text>,  // These are the steps that this user may start, finish and undo.
 }
 
@@ -36,6 +37,7 @@ export query get(user: User, db: State, id: Text) -> Board {
     lead_id: saved.lead_id,
     team: team.sorted_by(teammate => teammate.name.lower_ascii()),
     allowed: access.allowed(user, saved),
+    may_copy: access.has_lead_role(user),
     recordable_ids: recordable.map(step => step.id),
   }
 }

@@ -1,7 +1,9 @@
-// Setting up a changeover, and listing them.
-import calls
+// Setting up a changeover, changing its name and times, and listing them.
+import calls { Edit }
 import server/backend { Tx, User }
+import ../share/checklist { Checklist }
 import ../share/details { Details, Side }
+import ../share/durations { in_words }
 import ./access
 import ./account
 import ./state { Changeover, State }
@@ -23,11 +25,83 @@ export query list(user: User, db: State) -> Listing {
 
 export mutation create(user: User, edit db: State, edit tx: Tx, details: Details) -> Text {
   access.check_may_set_up(user)
-  if details.reopens_at <= tx.now {
-    fail calls.invalid("That time has already passed.", field: "reopens_at")
-  }
-
+  check_ahead(details, tx.now)
   var team = Map<Text, Side>()
   team[user.id] = :first
   db.add(edit tx, Changeover { details, lead_id: user.id, team }, "Set up the changeover")
+}
+
+// Sets up another attempt with the same team and steps, as after a rehearsal or a retreat.
+export mutation create_from(
+  user: User,
+  edit db: State,
+  edit tx: Tx,
+  id: Text,
+  details: Details,
+) -> Text {
+  access.check_may_set_up(user)
+  original = access.changeover(db, user, id, :see)
+  check_ahead(details, tx.now)
+  var team = copy original.team
+  if not team.has(user.id) { team[user.id] = :first }
+  checklist = Checklist { steps: original.checklist.steps }
+  text = "Set up the changeover, as a copy of “{original.details.name}”"
+  db.add(edit tx, Changeover { details, lead_id: user.id, team, checklist }, text)
+}
+
+export mutation update(
+  user: User,
+  edit db: State,
+  edit tx: Tx,
+  id: Text,
+  change: Edit<Details>,
+) -> Details {
+  var changeover = access.changeover(db, user, id, :decide)
+  if changeover.checklist.phase().is_over() {
+    fail calls.invalid("This changeover is over, so it can't be changed.")
+  }
+
+  was = copy changeover.details
+  details = change.over(was)
+  if details == was { return was }
+  if details.starts_at != was.starts_at and not changeover.checklist.work.is_empty() {
+    fail calls.invalid("Work has begun, so the start can't be moved.", field: "starts_at")
+  }
+
+  if details.reopens_at != was.reopens_at {
+    check_ahead(details, tx.now)
+    changeover.checklist.has_go_ahead = false  // It was given for another turning point.
+  }
+
+  changeover.details = details
+  db.save(edit tx, id, changeover, :plan, "Changed the details: {differences(was, details)}")
+  details
+}
+
+fn check_ahead(details: Details, now: Moment) {
+  if details.reopens_at <= now {
+    fail calls.invalid("That time has already passed.", field: "reopens_at")
+  }
+}
+
+// These say how far a time has moved, since the log's readers may be in different zones.
+fn differences(was: Details, now: Details) -> Text {
+  var parts = List<Text>()
+  if now.name != was.name { parts.push("renamed to “{now.name}”") }
+  for side in Side.all {
+    if now.department(side) != was.department(side) {
+      parts.push("{was.department(side)} is now {now.department(side)}")
+    }
+  }
+
+  if now.starts_at != was.starts_at { parts.push("start {shift(was.starts_at, now.starts_at)}") }
+  if now.reopens_at != was.reopens_at {
+    parts.push("reopening {shift(was.reopens_at, now.reopens_at)}")
+  }
+
+  parts.join(", ")
+}
+
+fn shift(from: Moment, to: Moment) -> Text {
+  "{in_words(to - from)} {if to > from { "later" } else { "earlier" }}"
 }

@@ -1,9 +1,11 @@
 import test_tabs { css }
-import server/scenarios { anonymous }
+import server/scenarios { anonymous, wait }
 import ../share/examples { merger, monday }
 import ./account { joined, signed_in }
 import ./main { play }
 import ./people { invited }
+import ./scenes { planned, refusal, words }
+import ./decisions
 
 with scenarios
 
@@ -46,5 +48,68 @@ test "a changeover is listed for its team and the admins, and for nobody else" {
     expect signed_in("admin").send(listing).changeovers.size == 1
     expect other_lead.send(listing).changeovers.is_empty()
     expect anonymous().send(listing) fails e and e.kind is :signed_out
+  })
+}
+
+test "the lead moves the reopening, and the turning point moves with it" with test_tabs {
+  play(() => {
+    crew = planned()
+    crew.get_through(["Freeze"])
+    tab = crew.open(crew.lena, "board")
+    tab.click("Name and times")
+    tab.type("Business reopens", "2027-03-01T14:30")
+    tab.click("Save")
+    expect words(tab, ".figure") == ["Mon 2:20 PM"]
+    expect crew.last_line() == "Changed the details: reopening 1h 30m later"
+    anns = crew.open(crew.ann, "board")
+    expect not anns.is_visible("Name and times") and not anns.is_visible("Use again")
+  })
+}
+
+fn changing(id: Str, to: Details) -> calls.ExportCall<Details> {
+  Server.changeovers.update(id, Edit.of(merger(), to))
+}
+
+test "a new reopening has to be ahead, comes from the lead, and cancels the go-ahead" {
+  play(() => {
+    crew = planned()
+    crew.get_through(["Freeze", "Copy"])
+    wait(2h)
+    crew.lena.send(Server.decisions.give_go_ahead(crew.id, crew.step("Switch").id))
+    expect refusal(crew.lena, changing(crew.id, Details { ..merger(), reopens_at: monday(10, 0) }))
+      == "That time has already passed."
+    expect refusal(crew.lena, changing(crew.id, Details { ..merger(), starts_at: monday(12, 0) }))
+      .starts_with("Work has begun")
+
+    later = changing(crew.id, Details { ..merger(), reopens_at: monday(13, 5) })
+    expect crew.ann.send(later) fails e and e.kind is :forbidden
+    _ = crew.lena.send(later)
+    expect refusal(crew.ann, crew.start("Switch")).contains("needs the lead's go-ahead")
+  })
+}
+
+test "after a retreat the record is fixed, and the plan can be used again" with test_tabs {
+  play(() => {
+    crew = planned()
+    crew.get_through(["Freeze"])
+    for call in [crew.retreat(), crew.start_undo("Freeze"), crew.finish_undo("Freeze")] {
+      crew.lena.send(call)
+    }
+
+    expect refusal(crew.lena, changing(crew.id, Details { ..merger(), name: "Other" }))
+      .starts_with("This changeover is over")
+    copying = Server.changeovers.create_from(crew.id, merger())
+    expect crew.ann.send(copying) fails e and e.kind is :forbidden
+    expect invited("Otto", :lead).0.send(copying) fails e and e.kind is :not_found
+
+    tab = crew.open(crew.lena, "board")
+    tab.click("Use again")
+    tab.type("Work starts", "2027-03-06T08:00")
+    tab.type("Business reopens", "2027-03-08T06:00")
+    tab.click("Create")
+    expect words(tab, ".plan b") == ["Freeze", "Copy", "Switch", "Check"]
+    expect words(tab, ".stats dd")[3] == "Sat 11:05 AM"
+    expect crew.bo.send(Server.changeovers.list()).changeovers.size == 2
+    expect crew.board().checklist.phase() is :rolled_back
   })
 }

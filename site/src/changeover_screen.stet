@@ -1,7 +1,9 @@
 // One changeover, with a tab for each of its parts.
+import icons { Icon }
 import widgets/tabs
-import ../../src/board
+import ../../src/board { Board }
 import ./board_tab { BoardTab }
+import ./details_form { DetailsEditor, NewChangeover }
 import ./layout { Shell }
 import ./log_tab { LogTab }
 import ./plan_tab { PlanTab }
@@ -29,6 +31,7 @@ view ChangeoverScreen(id: Text, edit tab: Tab = :board) at "/changeovers/{id}" i
           "{times.in_full(@details.starts_at)} to {times.in_full(@details.reopens_at)}"
         </p>
       </hgroup>
+      <HeaderButtons board={@shown}/>
     </header>
     <tabs.Tabs
       id="parts"
@@ -48,4 +51,26 @@ view ChangeoverScreen(id: Text, edit tab: Tab = :board) at "/changeovers/{id}" i
       }
     </tabs.Panel>
   </main>
+}
+
+view HeaderButtons(board: Board) {
+  var is_editing = false
+  var is_copying = false
+
+  if board.allowed.has(:decide) and not board.checklist.phase().is_over() {
+    <button class="ghost" on.click={@is_editing = true}>
+      <Icon name={icons.calendar_clock}/> "Name and times"
+    </button>
+  }
+  if board.may_copy {
+    <button class="ghost" on.click={@is_copying = true}>
+      <Icon name={icons.copy_plus}/> "Use again"
+    </button>
+  }
+  if @is_editing {
+    <DetailsEditor board={board} on.close={@is_editing = false}/>
+  }
+  if @is_copying {
+    <NewChangeover original={board} on.close={@is_copying = false}/>
+  }
 }

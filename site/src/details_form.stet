@@ -1,28 +1,67 @@
 // The dialogs that ask for a changeover's name, departments and times.
 import editing { Draft }
+import locale
 import router
 import widgets/dialog
 import ../../share/details { Details }
 import ./layout { Field }
+import ../../src/board { Board }
 import ../../src/changeovers
 
-pub view NewChangeover(on.close) {
-  var draft = Draft<Details>.blank()
+// With an `original`, the new changeover gets that one's team and steps.
+pub view NewChangeover(original: Board? = none, on.close) {
+  var draft = Draft<Details>.blank().preset((edit new) => if original is some(board) {
+    new.name.set(board.details.name)
+    new.first_department.set(board.details.first_department)
+    new.second_department.set(board.details.second_department)
+  })
 
   <dialog.Dialog class="roomy" aria-label="New changeover" on.close={on.close()}>
     <form
       edits={edit @draft}
       key={1}
       on.submit={
-        id = await Server.changeovers.create(form)
-        router.push("/changeovers/{id}?tab=team")
+        if original is some(board) {
+          id = await Server.changeovers.create_from(board.id, form)
+          router.push("/changeovers/{id}?tab=plan")
+        } else {
+          id = await Server.changeovers.create(form)
+          router.push("/changeovers/{id}?tab=team")
+        }
       }
     >
       <h2>"New changeover"</h2>
+      if original is not none {
+        <p class="muted">
+          "It gets the same team and steps, with nothing started. You'll lead it."
+        </p>
+      }
       <DetailsFields details={edit @draft}/>
       <footer>
         <button type="button" on.click={on.close()}>"Cancel"</button>
         <button class="primary">"Create"</button>
+      </footer>
+    </form>
+  </dialog.Dialog>
+}
+
+pub view DetailsEditor(board: Board, on.close) {
+  var draft = Draft.of(board.details)
+
+  <dialog.Dialog class="roomy" aria-label="Name and times" on.close={on.close()}>
+    <form
+      edits={edit @draft}
+      key={board.id}
+      on.submit={
+        await Server.changeovers.update(board.id, form)
+        on.close()
+      }
+    >
+      <h2>"Name and times"</h2>
+      <DetailsFields details={edit @draft}/>
+      <footer>
+        <button type="button" on.click={on.close()}>"Cancel"</button>
+        <button class="primary">"Save"</button>
       </footer>
     </form>
   </dialog.Dialog>
@@ -43,4 +82,7 @@ view DetailsFields(edit details: Draft<Details>) {
       required
     />
   </div>
+  if locale.zone_name() is some(zone) {
+    <small class="muted">"Times are in your own zone, {zone}."</small>
+  }
 }
