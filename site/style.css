@@ -41,6 +41,8 @@
 .lead.needs-decision { border-color: #f59e0b; background: color-mix(in srgb, #f59e0b 11%, var(--card)) }
 
 main.changeover { gap: .75rem; padding-top: 1.5rem }
+main.changeover > .alert { max-width: none }
+h1 > .phase { margin-inline-start: .75rem; letter-spacing: 0; vertical-align: middle }
 .step-fields { display: flex; flex-wrap: wrap; gap: 1rem }
 .step-fields > * { flex: 1 1 7.5rem }
 .step-fields > :nth-child(1) { flex: 9 1 26rem }

@@ -1,26 +1,50 @@
 // Setting up a changeover, changing its name and times, and listing them.
 import calls { Edit }
 import server/backend { Tx, User }
-import ../share/checklist { Checklist }
+import ../share/checklist { Checklist, Phase }
 import ../share/details { Details, Side }
 import ../share/durations { in_words }
 import ./access
 import ./account
 import ./state { Changeover, State }
 
-pub data Summary { key id: Text, details: Details, lead: Text }
+// `finished` and `total` count undo jobs after a retreat, and otherwise steps.
+pub data Summary {
+  key id: Text,
+  details: Details,
+  lead: Text,
+  phase: Phase,
+  turning_point: Moment,
+  finished: Int,
+  total: Int,
+}
+
 pub data Listing { changeovers: List<Summary>, may_set_up: Bool }
 
-// Lists the changeovers that the user may see, newest first.
+// Lists the changeovers that the user may see, newest first, but with those that are over last.
 export query list(user: User, db: State) -> Listing {
   var changeovers = List<Summary>()
   for row in db.changeovers.all().reversed() {
     saved = access.open(user, row.value()) else continue
-    lead = account.name_of(db, saved.lead_id)
-    changeovers.push(Summary { id: row.key(), details: saved.details, lead })
+    changeovers.push(summarize(db, row.key(), saved))
   }
 
+  changeovers.sort_by(summary => summary.phase.is_over())
   Listing { changeovers, may_set_up: access.has_lead_role(user) }
+}
+
+fn summarize(db: State, id: Str, saved: Changeover) -> Summary {
+  checklist = saved.checklist
+  is_retreat = checklist.outcome is :retreat(_)
+  Summary {
+    id,
+    details: saved.details,
+    lead: account.name_of(db, saved.lead_id),
+    phase: checklist.phase(),
+    turning_point: checklist.turning_point(saved.details.reopens_at),
+    finished: checklist.finished_count(if is_retreat { :back } else { :forward }),
+    total: if is_retreat { checklist.work.size } else { checklist.steps.size },
+  }
 }
 
 export mutation create(user: User, edit db: State, edit tx: Tx, details: Details) -> Text {

@@ -113,3 +113,31 @@ test "after a retreat the record is fixed, and the plan can be used again" with 
     expect crew.board().checklist.phase() is :rolled_back
   })
 }
+
+test "the first screen says where each changeover stands" with test_tabs {
+  play(() => {
+    crew = planned()
+    (tab, parts) = (crew.ann.open_tab("/"), ".phase, .when, .changeovers small")
+    expect words(tab, parts) == ["Planning", "Mon, Mar 1, 9:00 AM", "0 of 4 steps finished"]
+    crew.get_through(["Freeze"])
+    crew.bo.send(crew.start("Copy"))
+    wait(5s)
+    expect words(tab, parts) == ["Under way", "Mon, Mar 1, 12:10 PM", "1 of 4 steps finished"]
+    crew.lena.send(crew.retreat())
+    wait(5s)
+    expect words(tab, parts) == ["Retreating", "Mon, Mar 1, 1:00 PM", "0 of 2 undo jobs finished"]
+  })
+}
+
+test "a changeover that's called off is listed after the rest" with test_tabs {
+  play(() => {
+    crew = planned()
+    spare = crew.lena.send(Server.changeovers.create(Details { ..merger(), name: "Spare" }))
+    tab = crew.lena.open_tab("/changeovers/{spare}")
+    tab.click("Call it off")
+    tab.click("Turn back")
+    expect tab.is_visible("No step had started, so there was nothing to undo.")
+    tab.visit("/")
+    expect words(tab, ".changeovers h2") == ["One directory", "Spare"]
+  })
+}

@@ -239,3 +239,16 @@ test "the lead gives the go-ahead, and at the end declares it complete" with tes
     expect lenas.is_visible("North and South were on one system 2h 54m before reopening.")
   })
 }
+
+test "a retreat reaches someone whose tab is hidden, and isn't on the board" with test_tabs {
+  play(() => {
+    crew = planned()
+    crew.get_through(["Freeze"])
+    tab = crew.open(crew.bo, "log")
+    tab.hide()
+    crew.lena.send(crew.retreat())
+    expect becomes_true(20s, () => tab.title() == "RETREAT · One directory")
+    tab.show()
+    expect tab.has_text(css("body"), "Stop all forward work")
+  })
+}

@@ -1,11 +1,13 @@
 // One changeover, with a tab for each of its parts.
 import icons { Icon }
+import tab as browser_tab
 import widgets/tabs
 import ../../src/board { Board }
 import ./board_tab { BoardTab }
 import ./details_form { DetailsEditor, NewChangeover }
 import ./layout { Shell }
 import ./log_tab { LogTab }
+import ./phase_badge { PhaseBadge }
 import ./plan_tab { PlanTab }
 import ./team_tab { TeamTab }
 import ./times
@@ -20,12 +22,25 @@ table Tab | label: Str {
 view ChangeoverScreen(id: Text, edit tab: Tab = :board) at "/changeovers/{id}" in Shell {
   live shown = await Server.board.get(id)
   live details = @shown.details
+  live phase = @shown.checklist.phase()
 
-  <title>{@details.name}</title>
+  // An engineer is usually in another window, and should still see a retreat in this tab's title.
+  task watch_while_hidden {
+    run while not browser_tab.visible and @phase is :under_way
+
+    loop {
+      await sleep(15s)
+      Server.refresh()
+    }
+  }
+
+  <title>
+    {if @phase is :retreating { "RETREAT · {@details.name}" } else { "{@details.name}" }}
+  </title>
   <main class="flow changeover">
     <header>
       <hgroup>
-        <h1>{@details.name}</h1>
+        <h1>{@details.name} <PhaseBadge phase={@phase}/></h1>
         <p>
           "{@details.first_department} and {@details.second_department} · "
           "{times.in_full(@details.starts_at)} to {times.in_full(@details.reopens_at)}"
@@ -33,6 +48,11 @@ view ChangeoverScreen(id: Text, edit tab: Tab = :board) at "/changeovers/{id}" i
       </hgroup>
       <HeaderButtons board={@shown}/>
     </header>
+    if @phase is :retreating {
+      <p class="alert danger" role="alert">
+        "A retreat has been called. Stop all forward work, and follow the undo jobs on the board."
+      </p>
+    }
     <tabs.Tabs
       id="parts"
       aria-label="Parts"

@@ -3,6 +3,7 @@ import icons { Icon }
 import ../../src/changeovers { Summary }
 import ./details_form { NewChangeover }
 import ./layout { Shell }
+import ./phase_badge { PhaseBadge }
 import ./times
 
 view Home() at "/" in Shell {
@@ -38,11 +39,31 @@ view Home() at "/" in Shell {
 view ChangeoverCard(summary: Summary) {
   live details = summary.details
 
+  (label, moment) = match summary.phase {
+    :planning => ("Work starts", @details.starts_at)
+    :under_way => ("Last time to turn back, as things stand", summary.turning_point)
+    :retreating | :rolled_back | :complete => ("Reopening", @details.reopens_at)
+  }
+
+  jobs = if summary.phase is :retreating | :rolled_back {
+    summary.total.with_noun("undo job", "undo jobs")
+  } else {
+    summary.total.with_noun("step", "steps")
+  }
+
   <li class="card">
-    <h2><a href="/changeovers/{summary.id}">{@details.name}</a></h2>
+    <div class="row">
+      <h2><a href="/changeovers/{summary.id}">{@details.name}</a></h2>
+      <PhaseBadge phase={summary.phase}/>
+    </div>
     <p class="muted">
       "{@details.first_department} and {@details.second_department} · led by {summary.lead}"
     </p>
-    <p>"Reopens {times.in_full(@details.reopens_at)}"</p>
+    <p class="eyebrow">{label}</p>
+    <p class="when">{times.in_full(moment)}</p>
+    if summary.total > 0 {
+      <progress aria-label="Progress" value={summary.finished} max={summary.total}></progress>
+      <small class="muted">"{summary.finished} of {jobs} finished"</small>
+    }
   </li>
 }
