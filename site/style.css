@@ -24,6 +24,7 @@
 .step-name small { color: var(--muted-foreground) }
 .instructions { white-space: pre-wrap; overflow-wrap: anywhere }
 
+.latest-note { display: flex; align-items: center; gap: .6rem; padding: .6rem 1.25rem; border-radius: var(--radius); background: var(--muted); color: inherit; text-decoration: none; overflow-wrap: anywhere }
 .cards { display: flex; flex-wrap: wrap; gap: 1rem }
 .card.job, .card.lead { display: flex; flex-direction: column; gap: .6rem; min-width: 0; overflow-wrap: anywhere }
 .cards > .job { flex: 2 1 28rem }

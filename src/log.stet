@@ -25,6 +25,10 @@ export query lines(user: User, db: State, id: Text) -> List<Line> {
   })
 }
 
+export query latest_note(user: User, db: State, id: Text) -> Line? {
+  lines(user, db, id).first_where(line => line.kind is :note)
+}
+
 export mutation post(user: User, edit db: State, edit tx: Tx, id: Text, note: Note) {
   _ = access.changeover(db, user, id, :post_note)
   db.add_to_log(edit tx, id, :note, note.trim())

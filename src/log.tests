@@ -3,6 +3,7 @@ import server/scenarios { wait }
 import ./account { joined, signed_in }
 import ./main { play }
 import ./scenes { gathered, words }
+import ./team
 
 with scenarios
 
@@ -31,5 +32,18 @@ test "only the team posts notes, and a stranger can't read them" {
     expect admin.send(Server.log.post(crew.id, "Hi")) fails e and e.kind is :forbidden
     expect stranger.send(Server.log.post(crew.id, "Hi")) fails e and e.kind is :not_found
     expect stranger.send(Server.log.lines(crew.id)) fails e and e.kind is :not_found
+  })
+}
+
+test "the board shows the latest note, whatever has been logged since" with test_tabs {
+  play(() => {
+    crew = gathered()
+    tab = crew.open(crew.lena, "board")
+    expect words(tab, ".latest-note").is_empty()
+    crew.ann.send(Server.log.post(crew.id, "I'm on site."))
+    crew.bo.send(Server.log.post(crew.id, "The VPN is down."))
+    crew.lena.send(Server.team.place(crew.id, crew.bo_id, :first))
+    wait(5s)
+    expect words(tab, ".latest-note") == ["The VPN is down. — Bo, Mon 9:00 AM"]
   })
 }

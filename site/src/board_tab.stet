@@ -1,18 +1,35 @@
 // What the team watches during the weekend.
+import icons { Icon }
 import ../../share/forecast
 import ../../src/board { Board }
+import ../../src/log
 import ./job_card { JobCard }
 import ./lead_card { LeadCard }
 import ./outlook { Outlook }
 import ./server_time
 import ./timeline { StepTimeline, UndoTimeline }
+import ./times
 
 pub view BoardTab(board: Board) {
   <Outlook checklist={board.checklist} details={board.details}/>
+  <LatestNote id={board.id}/>
   if board.checklist.outcome is :retreat(_) {
     <GoingBack board={board}/>
   } else {
     <GoingForward board={board}/>
+  }
+}
+
+view LatestNote(id: Text) {
+  live latest = Server.log.latest_note(id)
+
+  if @latest is some(some(note)) {
+    <a class="latest-note" href="/changeovers/{id}?tab=log">
+      <Icon name={icons.message_square}/>
+      <span>
+        {note.text} <small class="muted">" — {note.author}, {times.on_day(note.at)}"</small>
+      </span>
+    </a>
   }
 }
 
