@@ -11,50 +11,81 @@
 /* Each department has a color, which marks its people wherever they're named. */
 .department-first { --department: light-dark(#0891b2, #4fd0ea) }
 .department-second { --department: light-dark(#db6b0b, #ffab5e) }
-.departments { display: grid; grid-template-columns: repeat(auto-fit, minmax(min(18rem, 100%), 1fr)); gap: 1rem }
+.departments {
+  display: grid;
+  grid-template-columns: repeat(auto-fit, minmax(min(18rem, 100%), 1fr));
+  gap: 1rem;
+}
 .departments > section { border-top: 4px solid var(--department) }
-.owner::before { content: ""; display: inline-block; width: .5rem; height: .5rem; margin-inline-end: .35rem; border-radius: 50%; background: var(--department) }
+.owner::before {
+  content: "";
+  display: inline-block;
+  width: .5rem;
+  height: .5rem;
+  margin-inline-end: .35rem;
+  border-radius: 50%;
+  background: var(--department);
+}
 
-.step-number { display: grid; flex: none; place-items: center; width: 1.75rem; height: 1.75rem; border-radius: 50%; background: var(--muted); color: var(--muted-foreground); font-size: .8rem; font-weight: 600 }
+/* A step, wherever it's listed. */
+.step-number {
+  display: grid;
+  flex: none;
+  place-items: center;
+  width: 1.75rem;
+  height: 1.75rem;
+  border-radius: 50%;
+  background: var(--muted);
+  color: var(--muted-foreground);
+  font-size: .8rem;
+  font-weight: 600;
+}
 .step-number.running { background: var(--work); color: var(--background) }
 .step-number.finished { background: var(--finished); color: var(--background) }
 .step-name { display: grid; flex: 1; min-width: 0; overflow-wrap: anywhere }
 .step-name > :is(p, span) { display: flex; flex-wrap: wrap; align-items: center; gap: 0 .6rem }
 .step-name b { font-weight: 600 }
 .step-name small { color: var(--muted-foreground) }
-.instructions { white-space: pre-wrap; overflow-wrap: anywhere }
+.instructions { margin: 0; white-space: pre-wrap; overflow-wrap: anywhere }
 
-.latest-note { display: flex; align-items: center; gap: .6rem; padding: .6rem 1.25rem; border-radius: var(--radius); background: var(--muted); color: inherit; text-decoration: none; overflow-wrap: anywhere }
+/* The board. */
+.latest-note {
+  display: flex;
+  align-items: center;
+  gap: .6rem;
+  padding: .6rem 1.25rem;
+  border-radius: var(--radius);
+  background: var(--muted);
+  color: inherit;
+  text-decoration: none;
+  overflow-wrap: anywhere;
+}
 .cards { display: flex; flex-wrap: wrap; gap: 1rem }
-.card.job, .card.lead { display: flex; flex-direction: column; gap: .6rem; min-width: 0; overflow-wrap: anywhere }
-.cards > .job { flex: 2 1 28rem }
-.cards > .lead { flex: 1 1 16rem }
-.eyebrow { color: var(--muted-foreground); font-size: .78rem; font-weight: 650; letter-spacing: .08em; text-transform: uppercase }
-:is(.job, .lead) :is(h2, h3, p, button) { max-width: none; margin: 0 }
-.job h3 { font-size: 1.3rem }
-.job .step-name { flex: 99 1 16rem }
-.job button { flex-grow: 1; min-height: 2.9rem; padding-inline: 1.6rem; font-size: 1.05rem }
-.job .timing:empty { display: none }
-.job .my-next { margin-top: auto; padding-top: .6rem; border-top: 1px solid var(--border) }
-.lead:only-child > button { width: min(100%, 22rem) }
-.lead > button:first-of-type { margin-top: auto }
-.lead > .retreat { background: color-mix(in srgb, var(--late) 11%, var(--card)); color: var(--late) }
-.lead.needs-decision { border-color: #f59e0b; background: color-mix(in srgb, #f59e0b 11%, var(--card)) }
+.eyebrow {
+  color: var(--muted-foreground);
+  font-size: .78rem;
+  font-weight: 650;
+  letter-spacing: .08em;
+  text-transform: uppercase;
+}
 
+/* The frame around a changeover's tabs. */
 main.changeover { gap: .75rem; padding-top: 1.5rem }
 main.changeover > .alert { max-width: none }
 h1 > .phase { margin-inline-start: .75rem; letter-spacing: 0; vertical-align: middle }
+.me { display: flex; align-items: center; gap: .5rem; color: inherit; text-decoration: none }
+td.log-text { white-space: normal; overflow-wrap: anywhere }
+
+/* Forms. */
 .step-fields { display: flex; flex-wrap: wrap; gap: 1rem }
 .step-fields > * { flex: 1 1 7.5rem }
 .step-fields > :nth-child(1) { flex: 9 1 26rem }
 .step-fields > :nth-child(2) { flex: 2 1 14rem }
 :is(.pair, .step-fields) :is(input, select) { width: 100% }
-td.log-text { white-space: normal; overflow-wrap: anywhere }
-
-.me { display: flex; align-items: center; gap: .5rem; color: inherit; text-decoration: none }
 .pair { display: grid; grid-template-columns: repeat(auto-fit, minmax(13rem, 1fr)); gap: 1rem }
 dialog.roomy { width: 40rem }
 
+/* Signing in. */
 .sign-in { width: 100%; max-width: 24rem; margin-inline: auto }
 .signed-out { visibility: hidden }
 .sign-in-again { width: 26rem; border: 0; background: none; box-shadow: none }

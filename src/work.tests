@@ -123,7 +123,7 @@ test "an owner starts and finishes their step, and the next owner gets the butto
     (anns, bos) = (crew.open(crew.ann, "board"), crew.open(crew.bo, "board"))
     expect words(anns, ".timing, .my-next") == [
       "Start it by Mon 12:20 PM to keep a full retreat possible.",
-      "Your next job is Switch, at about Mon 10:30 AM.",
+      "After this, your next job is Switch, at about Mon 10:30 AM.",
     ]
     expect not bos.is_visible(role(:button, "Start")) and not bos.is_visible("Call it off")
 

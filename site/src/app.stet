@@ -1,6 +1,7 @@
 // The page. Each screen is a view with an address. To add one, write it in a file of its own and
 // import that file here.
 import calls { CallError }
+import icons { Icon }
 import site
 import ./layout { Layout }
 import ./account_screen
@@ -18,11 +19,24 @@ const config = site.Config {}
 view ErrorPage(error: CallError) at else in Layout {
   // If a session has just ended, the layout is already offering a sign-in.
   if error.kind is :signed_out and not Server.session_ended {
-    <main class="flow"><SignInForm/></main>
+    <Welcome/>
   } else {
     <main class="flow narrow">
       <h1>{error.message}</h1>
       <a href="/">"Go to your changeovers"</a>
     </main>
   }
+}
+
+view Welcome() {
+  <main class="welcome">
+    <div class="pitch">
+      <Icon name={icons.undo_2}/>
+      <p class="name">"Last Time to Turn Back"</p>
+      <p>
+        "A changeover checklist that keeps working out how late you can carry on, and still undo everything before Monday."
+      </p>
+    </div>
+    <SignInForm/>
+  </main>
 }

@@ -1,5 +1,19 @@
-.changeovers { display: grid; grid-template-columns: repeat(auto-fill, minmax(min(26rem, 100%), 1fr)); gap: 1rem; margin: 0; padding: 0; list-style: none }
-li { position: relative; display: grid; align-content: start; gap: .3rem; margin: 0; overflow-wrap: anywhere }
+.changeovers {
+  display: grid;
+  grid-template-columns: repeat(auto-fill, minmax(min(26rem, 100%), 1fr));
+  gap: 1rem;
+  margin: 0;
+  padding: 0;
+  list-style: none;
+}
+li {
+  position: relative;
+  display: grid;
+  align-content: start;
+  gap: .3rem;
+  margin: 0;
+  overflow-wrap: anywhere;
+}
 li:hover { border-color: var(--primary) }
 li > *, li h2 { margin: 0 }
 

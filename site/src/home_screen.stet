@@ -25,7 +25,7 @@ view Home() at "/" in Shell {
         if @listing.may_set_up {
           "Set up a changeover, add both departments' engineers, and list the steps together."
         } else {
-          "You aren't on a team yet. Ask your lead to add you, and the changeover will appear here."
+          "You aren't on a team yet. Ask your lead to add you. To lead a changeover yourself, ask an admin for the lead role."
         }
       </p>
     }

@@ -26,7 +26,9 @@ pub view JobCard(board: Board, direction: Direction, slots: [Slot]) {
     <h2 class="eyebrow">"{heading(direction, job.status)} · {position + 1} of {slots.size}"</h2>
     <div class="row">
       <div class="step-name">
-        <h3>{job.step.details.title}</h3>
+        <h3>
+          if direction is :back { "Undo: " } {job.step.details.title}
+        </h3>
         <Owner board={board} step={job.step}/>
       </div>
       if board.recordable_ids.has(job.step.id) {
@@ -53,7 +55,7 @@ pub view JobCard(board: Board, direction: Direction, slots: [Slot]) {
     if slots[position + 1..].first_where(it => it.step.details.owner_id == board.my_id)
         is some(mine) {
       <p class="my-next">
-        "Your next job is "
+        "After this, your next job is "
         <b>{mine.step.details.title}</b>
         ", at about {times.on_day(mine.starts_at)}."
       </p>

@@ -16,12 +16,41 @@
 .outlook[data-tone=retreat] { --ground: #42227a; --accent: #dac6ff }
 .outlook[data-tone=good] { --ground: #0d4a34; --accent: #9fecc8 }
 
-.outlook > div { display: grid; align-content: start; gap: .3rem; padding: clamp(1.1rem, 2.5vw, 1.75rem) }
+.outlook > div {
+  display: grid;
+  align-content: start;
+  gap: .3rem;
+  margin: 0;
+  padding: clamp(1.1rem, 2.5vw, 1.75rem);
+}
 .outlook > div + div { background: #ffffff12 }
 
-h2, p { margin: 0 }
-h2 { color: var(--accent); font-size: .78rem; font-weight: 650; letter-spacing: .08em; text-transform: uppercase }
+h2, p, p:last-child { margin: 0 }
+h2 {
+  color: var(--accent);
+  font-size: .78rem;
+  font-weight: 650;
+  letter-spacing: .08em;
+  text-transform: uppercase;
+}
 b, .figure, .verdict { color: #fff }
-.figure { font-size: clamp(2.2rem, 5vw, 3.4rem); font-weight: 700; letter-spacing: -.02em; line-height: 1.1 }
-.countdown { margin-bottom: .4rem; color: var(--accent); font-size: 1.4rem; font-weight: 600; font-variant-numeric: tabular-nums }
-.verdict { margin-block: .2rem .5rem; font-size: 1.25rem; font-weight: 600; line-height: 1.25; overflow-wrap: anywhere }
+.figure {
+  font-size: clamp(2.2rem, 5vw, 3.4rem);
+  font-weight: 700;
+  letter-spacing: -.02em;
+  line-height: 1.1;
+}
+.countdown {
+  margin-bottom: .4rem;
+  color: var(--accent);
+  font-size: 1.4rem;
+  font-weight: 600;
+  font-variant-numeric: tabular-nums;
+}
+.verdict {
+  margin-block: .2rem .5rem;
+  font-size: 1.25rem;
+  font-weight: 600;
+  line-height: 1.25;
+  overflow-wrap: anywhere;
+}

@@ -35,6 +35,9 @@ pub view NewStepForm(board: Board) {
 pub view StepEditor(board: Board, step: Step, has_started: Bool, on.close) {
   var draft = Draft.of(step.details)
 
+  // If the step starts while this is open, the person may have a new title to take back.
+  var is_title_fixed = has_started
+
   <dialog.Dialog class="roomy" aria-label="Edit step" on.close={on.close()}>
     <form
       edits={edit @draft}
@@ -51,7 +54,12 @@ pub view StepEditor(board: Board, step: Step, has_started: Bool, on.close) {
         </p>
       }
       <div class="step-fields">
-        <Field label="What has to be done" value={edit @draft.title} required autofocus/>
+        <Field
+          label="What has to be done"
+          value={edit @draft.title}
+          required
+          readonly={@is_title_fixed}
+        />
         <OwnerAndMinutes board={board} step={edit @draft}/>
       </div>
       <Instructions step={edit @draft}/>

@@ -1,23 +1,51 @@
 .timeline { --work: var(--primary-text); padding: 0; overflow: hidden }
 .timeline.undoing { --work: var(--retreat) }
 ol { margin: 0; padding: 0; list-style: none }
-header, li { display: grid; grid-template-columns: minmax(0, 5fr) minmax(0, 6fr); column-gap: 1.5rem; margin: 0; padding-inline: 1.25rem }
+header, li {
+  display: grid;
+  grid-template-columns: minmax(0, 5fr) minmax(0, 6fr);
+  column-gap: 1.5rem;
+  margin: 0;
+  padding-inline: 1.25rem;
+}
 li { border-top: 1px solid var(--border) }
 li.crossing { background: color-mix(in srgb, #f59e0b 11%, transparent) }
 
 details { padding: 0; border: 0 }
 details[open] { padding-bottom: .75rem }
 details > :global(.instructions) { margin: .4rem 0 0 2.5rem }
-summary { display: flex; align-items: center; gap: .75rem; margin: 0; padding-block: .55rem; font-weight: normal; list-style: none }
+summary {
+  display: flex;
+  align-items: center;
+  gap: .75rem;
+  margin: 0;
+  padding-block: .55rem;
+  font-weight: normal;
+  list-style: none;
+}
 summary::before, summary::after { content: none }
 summary:hover b { text-decoration: underline }
 
 header .row { --gap: .3rem 1rem; padding-block: .9rem }
-.key { display: inline-flex; align-items: center; gap: .4rem; color: var(--muted-foreground); font-size: .8rem }
+.key {
+  display: inline-flex;
+  align-items: center;
+  gap: .4rem;
+  color: var(--muted-foreground);
+  font-size: .8rem;
+}
 .key i { position: static; width: 1.4rem }
 
 .axis, .track { position: relative; min-height: 3.4rem }
-.axis span { position: absolute; bottom: 0; padding-inline: .4rem; border-left: 2px solid; font-size: .75rem; font-weight: 600; white-space: nowrap }
+.axis span {
+  position: absolute;
+  bottom: 0;
+  padding-inline: .4rem;
+  border-left: 2px solid;
+  font-size: .75rem;
+  font-weight: 600;
+  white-space: nowrap;
+}
 .axis .flipped { translate: calc(2px - 100%); border-right: 2px solid; border-left: 0 }
 .axis .now { height: 1.3rem }
 .axis .reopening { height: 2.5rem }

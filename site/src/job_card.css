@@ -1,0 +1,11 @@
+.job { display: flex; flex-direction: column; gap: .6rem; min-width: 0; overflow-wrap: anywhere }
+:global(.cards) > .job { flex: 2 1 28rem }
+.job > *, h3 { max-width: none; margin: 0 }
+h3 { font-size: 1.3rem }
+.step-name { flex: 99 1 16rem }
+
+/* The button is large, and fills its line on a phone, since it's pressed by tired people. */
+button { flex-grow: 1; min-height: 2.9rem; padding-inline: 1.6rem; font-size: 1.05rem }
+
+.timing:empty { display: none }
+.job > .my-next { margin-top: auto; padding-top: .6rem; border-top: 1px solid var(--border) }
