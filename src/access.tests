@@ -1,25 +1,36 @@
+import calls { Edit, ExportCall, Seen }
 import server/access_test { Customer }
 import server/scenarios { anonymous }
 import server/two_worlds
+import ../share/details { Details }
+import ../share/examples { merger }
+import ../share/steps { Step, StepDetails }
 import ./account { joined, signed_in }
 import ./main { play }
 import ./people { invited }
+import ./scenes { Crew, gathered }
+import ./changeovers
+import ./team
+import ./log
+import ./decisions
+import ./work
 
-// This fails if a user can see or change what's another's, or use what's only for staff. It finds
-// each export by itself, so keep it when you replace the example. If the app is meant to share
-// something, list that here.
-test "each route keeps users apart" with scenarios {
-  set_time_limit(5m)
-  access_test.run(play, set_up_users, [
+// This fails if one team can see or change what's another's, or an engineer can use what's only for
+// leads. It finds each export by itself.
+test "each route keeps teams apart" with scenarios {
+  set_time_limit(10m)
+  access_test.run(play, set_up_team, [
     :shared("/_calls/account/join"),
     :shared("/_calls/reset/*"),
+    // Every lead picks from the same accounts. `refused` says who may use these routes.
+    :shared("/_calls/people/*"),
+    :shared_input("/_calls/team/place", "person_id"),
   ])
 }
 
-// The test above lets a `:shared` route send anything. This one plays a scene twice, changing only
-// a secret, and fails if any route then sends an outsider something different. Copy it for each
-// thing that your app hides, such as a private title or a bid.
-test "only staff can tell what a member's email address is" with scenarios {
+// The test above lets a `:shared` route send anything. These play a scene twice, changing only a
+// secret, and fail if any route then sends an outsider something different.
+test "an engineer can't tell what anyone's email address is" with scenarios {
   set_time_limit(5m)
   two_worlds.run(play, worlds => {
     (admin, (bo, _)) = (signed_in("admin"), invited("bo"))
@@ -32,24 +43,108 @@ test "only staff can tell what a member's email address is" with scenarios {
   })
 }
 
-// List what a lower role may use after `except`, so that a route that's added later is refused too.
+test "nobody outside the team can tell what a step is" with scenarios {
+  set_time_limit(5m)
+  two_worlds.run(play, worlds => {
+    (crew, otto) = (gathered(), invited("Otto", :lead).0)
+    _ = worlds.secretly_either(
+      owner: crew.ann,
+      outsiders: [otto, anonymous()],
+      () => crew.ann.post_call(Server.plan.add(crew.id, long_step(crew, "Drop the firewall"))),
+      () => crew.ann.post_call(Server.plan.add(crew.id, long_step(crew, "Rotate the keys"))),
+    )
+
+    // Otto has learned the step's id, and guesses its title.
+    guess = Step {
+      id: crew.board().checklist.steps[0].id,
+      details: long_step(crew, "Rotate the keys"),
+    }
+
+    _ = otto.post_call(lengthening(crew.id, guess))
+    for call in [
+      Server.plan.move(crew.id, guess.id, none),
+      Server.work.finish(crew.id, guess.id),
+      Server.work.finish_undo(crew.id, guess.id),
+      Server.decisions.give_go_ahead(crew.id, guess.id),
+    ] {
+      _ = otto.post_call(call)
+    }
+  })
+}
+
+// It's longer than the changeover, so it needs a go-ahead.
+fn long_step(crew: Crew, title: Str) -> StepDetails {
+  StepDetails { title, owner_id: crew.ann_id, do_minutes: 500, undo_minutes: 5 }
+}
+
+fn lengthening(id: Str, step: Step) -> ExportCall<StepDetails> {
+  Server.plan.update(id, step.id, Edit.of(step.details, StepDetails {
+    ..step.details,
+    do_minutes: 600,
+  }))
+}
+
+// What a lower role may use is after `except`, so that a route that's added later is refused too.
 const only_for_admins = """
   /_calls/people/* except /_calls/people/list /_calls/people/invite /_calls/people/withdraw
   /_calls/people/set_disabled
   """
 
-// This is called for each of two users, on one server. If the test can't make an export work, it
-// prints a line to add here, and a release waits for that.
-fn set_up_users(name: Str) -> Customer {
-  (user, signed_out, admin) = (joined(name), joined("old-{name}"), signed_in("admin"))
+const only_for_leads = """
+  /_calls/people/* /_calls/team/* /_calls/decisions/* /_calls/changeovers/*
+  except /_calls/changeovers/list
+  """
+
+// This is called for each of two teams, on one server.
+fn set_up_team(name: Str) -> Customer {
+  (signed_out, admin) = (joined("old-{name}"), signed_in("admin"))
   expect signed_out.post("/_calls/sign_out", "").status() == 204
-  ((clerk, _), (leaver, leaver_id)) =
-    (invited("clerk-{name}", :lead), invited("left-{name}", :lead))
+  (lena, lena_id) = invited("lena-{name}", :lead)
+  (ann, ann_id) = invited("ann-{name}")
+  (bo, bo_id) = invited("bo-{name}", :lead)
+  id = lena.send(Server.changeovers.create(Details { ..merger(), name }))
+  use_every_route(Crew { id, lena, ann, bo, lena_id, ann_id, bo_id }, name)
   Customer {
-    people: [user],
-    staff: [copy admin, copy clerk],  // They may see every user's data.
-    staff_only: ["/_calls/people/*", "/_calls/changeovers/create"],
-    refused: [(signed_out, "/_calls/account/my_name"), (clerk, only_for_admins)],
-    leavers: [(leaver, admin.new_call(Server.people.set_disabled(leaver_id, true)))],
+    people: [copy lena, copy ann],
+    staff: [copy admin],  // They may see every team's changeovers.
+    staff_only: ["/_calls/people/set_role"],
+    refused: [
+      (signed_out, "/_calls/account/my_name"),
+      (lena, only_for_admins),
+      (ann, only_for_leads),
+    ],
+    leavers: [(bo, admin.new_call(Server.people.set_disabled(bo_id, true)))],
+  }
+}
+
+// The test can't find these requests by itself, since most depend on the one before.
+fn use_every_route(crew: Crew, name: Str) {
+  Crew { id, lena, bo, .. } = crew
+  lena.send(Server.team.place(id, crew.ann_id, :first))
+  lena.send(Server.team.place(id, crew.bo_id, :second))
+  lena.send(Server.team.hand_over(id, crew.bo_id))
+  bo.send(Server.team.hand_over(id, crew.lena_id))
+  lena.send(Server.log.post(id, "A note from {name}"))
+  for title in ["Spare", name] { lena.send(Server.plan.add(id, long_step(crew, title))) }
+  _ = lena.send(lengthening(id, crew.step("Spare")))
+  lena.send(Server.plan.move(id, crew.step("Spare").id, none))
+  lena.send(Server.plan.remove(id, Seen.of(crew.step("Spare"))))
+
+  for turns_back in [true, false] {
+    attempt = Crew {
+      ..crew,
+      id: lena.send(Server.changeovers.create_from(id, crew.board().details)),
+    }
+
+    lena.send(Server.decisions.give_go_ahead(attempt.id, attempt.step(name).id))
+    attempt.get_through([name])
+    lena.send(Server.decisions.withdraw_go_ahead(attempt.id))
+    if turns_back {
+      for call in [attempt.retreat(), attempt.start_undo(name), attempt.finish_undo(name)] {
+        lena.send(call)
+      }
+    } else {
+      lena.send(Server.decisions.declare_complete(attempt.id))
+    }
   }
 }
