@@ -17,9 +17,17 @@ fn schedule(
   now: Moment,
 ) -> List<Slot> {
   claim result.size == jobs.size
+  claim if spans.is_empty() {
+    (result.last()?.ends_at else earliest) == earliest + total_length(jobs, direction)
+  }
 
   var slots = List<Slot>(), free_at = earliest
   for i, step in jobs {
+    invariant if spans.is_empty() {
+      free_at == (slots.last()?.ends_at else earliest)
+        and free_at == earliest + total_length(jobs[..i], direction)
+    }
+
     starts_at = spans.get(i)?.started_at else free_at
     planned_end = starts_at + step.length(direction)
     (status, ends_at) = match spans.get(i) {
@@ -42,6 +50,19 @@ pub fn retreat(checklist: Checklist, now: Moment) -> List<Slot> {
 
 pub fn retreat_ends_at(checklist: Checklist, now: Moment) -> Moment {
   retreat(checklist, now).last()?.ends_at else now
+}
+
+// The team is never told that there's time to turn back when there isn't, or the opposite. The
+// second `require` leaves out the years, far in the future, in which sums of times are clamped.
+pub proof fn retreat_fits_until_the_turning_point(
+  checklist: Checklist,
+  reopens_at: Moment,
+  now: Moment,
+) {
+  require checklist.undoing.is_empty()
+  require now >= Moment.epoch() and reopens_at.seconds() < 1 << 38
+  claim (retreat_ends_at(checklist, now) <= reopens_at)
+    == (now <= checklist.turning_point(reopens_at))
 }
 
 // A forward step, and how long a full retreat takes once it has started.

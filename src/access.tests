@@ -40,6 +40,8 @@ test "an engineer can't tell what anyone's email address is" with scenarios {
       () => admin.post_call(Server.people.invite("Ann", "ann@example.com", :engineer)),
       () => admin.post_call(Server.people.invite("Ann", "amy@example.com", :engineer)),
     )
+
+    _ = bo.post_call(Server.changeovers.update("unknown", Edit.of(merger(), merger())))
   })
 }
 
@@ -63,6 +65,8 @@ test "nobody outside the team can tell what a step is" with scenarios {
     _ = otto.post_call(lengthening(crew.id, guess))
     for call in [
       Server.plan.move(crew.id, guess.id, none),
+      Server.team.hand_over(crew.id, crew.ann_id),
+      Server.people.withdraw(crew.ann_id),
       Server.work.finish(crew.id, guess.id),
       Server.work.finish_undo(crew.id, guess.id),
       Server.decisions.give_go_ahead(crew.id, guess.id),

@@ -7,6 +7,7 @@ import ../share/examples { merger, monday }
 import ./account { sign_in_by_form }
 import ./main { play }
 import ./scenes { gathered, planned, words }
+import ./changeovers
 
 with scenarios, test_tabs
 
@@ -163,5 +164,26 @@ test "when the lead calls a retreat, an open board turns into the undo list" {
     expect words(tab, ".timeline .step-number") == ["3", "2", "1"]
     expect words(tab, ".timeline time")
       == ["Mon 9:00 AM – 9:50 AM", "Mon 9:50 AM – 10:30 AM", "Mon 10:30 AM – 10:40 AM"]
+  })
+}
+
+test "a reopening that's far ahead, or long gone, still draws" {
+  play(() => {
+    crew = planned()
+    far = Details {
+      ..merger(),
+      starts_at: Moment.from_seconds(-62_000_000_000),
+      reopens_at: Moment.from_seconds(253_402_300_000),
+    }
+
+    far_id = crew.lena.send(Server.changeovers.create_from(crew.id, far))
+    wait(48h)
+    tab = crew.ann.open_tab("/changeovers/{far_id}")
+    expect words(tab, ".countdown")[0].starts_with("Dec 31, in ")
+      and words(tab, ".timeline b").size == 4
+    tab.visit("/changeovers/{crew.id}")
+    expect words(tab, ".countdown")[0].starts_with("Passed 44:00:")
+    expect words(tab, ".verdict")
+      == ["Step 1, “Freeze”, hadn't started when the turning point passed."]
   })
 }

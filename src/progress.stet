@@ -17,6 +17,15 @@ pub fn start_step(edit checklist: Checklist, position: Size, details: Details, n
     checklist.work == old checklist.work + [Span { started_at: now }]
   }
 
+  // Nobody gives up the way back just by pressing Start. Sums of times are clamped in the far
+  // future, so this stops at about the year 10,000.
+  claim if succeeds
+      and not checklist.has_go_ahead
+      and details.reopens_at.seconds() < 1 << 38
+      and now >= Moment.epoch() {
+    now <= checklist.turning_point(details.reopens_at)
+  }
+
   check_going_forward(checklist, "No forward step can start.")
   check_is_next(checklist.steps, checklist.work, position)
   if now < details.starts_at {

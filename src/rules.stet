@@ -11,7 +11,8 @@ import ./state { Changeover, State }
 
 pub fn set_up_by_its_lead(before: State, after: State, tx: Tx) -> Bool {
   all_changes(before, after, (was, now) => {
-    if was is none and now is some(added) { is_lead(tx, added) } else { true }
+    (none, some(added)) = (was, now) else return true
+    is_lead(tx, added) and added.checklist == Checklist { steps: added.checklist.steps }
   })
 }
 

@@ -94,7 +94,7 @@ pub State is saved_state.Stored {
     )
 
     set_up = rules.set_up_by_its_lead(before, after, tx)
-    kept_set_up = tx.keeps_rule("only a lead can set up a changeover", set_up)
+    kept_set_up = tx.keeps_rule("a changeover is set up by its lead, with nothing started", set_up)
     proved require kept_set_up
 
     team = rules.team_changed_by_lead(before, after, tx)

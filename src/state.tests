@@ -51,6 +51,9 @@ test "only someone with the lead role can set up a changeover, and they lead it"
   expect broken_by("lena", State {}, (db, tx) => db.save(edit tx, "1", sample(), :plan, "")) == ""
   expect broken_by("otto", State {}, (db, tx) => db.save(edit tx, "1", sample(), :plan, ""))
     .contains("set up")
+  under_way = sample([running()])
+  expect broken_by("lena", State {}, (db, tx) => db.save(edit tx, "1", under_way, :plan, ""))
+    .contains("set up")
   led_by_ann = Changeover { ..sample(), lead_id: "ann" }
   expect broken_by("ann", State {}, (db, tx) => db.save(edit tx, "1", led_by_ann, :plan, ""))
     .contains("set up")

@@ -91,6 +91,6 @@ view HeaderButtons(board: Board) {
     <DetailsEditor board={board} on.close={@is_editing = false}/>
   }
   if @is_copying {
-    <NewChangeover original={board} on.close={@is_copying = false}/>
+    <NewChangeover original={copy board} on.close={@is_copying = false}/>
   }
 }
