@@ -70,13 +70,14 @@ test "a step that crosses just by starting is described as that" {
 test "times are in the reader's zone, and the countdown goes by the server's clock" {
   play(() => {
     crew = gathered()
-    move_clock(1h)
     tab = open_blank_tab()
     tab.set_time_zone("Asia/Tokyo")
     tab.visit("/changeovers/{crew.id}")
     sign_in_by_form(tab, "ann", "a-password")
     expect words(tab, ".figure") == ["Mon 10:00 PM"]
-    expect words(tab, ".countdown")[0].starts_with("2:59:5")
+    move_clock(1h)
+    wait(65s)
+    expect words(tab, ".countdown")[0].starts_with("2:58:5")
   })
 }
 
@@ -142,6 +143,8 @@ test "the timeline draws each step, and the retreat that would follow it" {
     expect words(tab, ".crossing b") == ["Switch"]
     expect words(tab, "li:has(.too-long) b") == ["Switch", "Check"]
     expect words(tab, ".timeline li:has(.badge.primary) b") == ["Copy", "Check"]
+    tip = tab.attribute(css(".crossing .tail"), "data-tip") else ""
+    expect tip.starts_with("A retreat after this step takes 1h 40m, and ends Mon 1:25")
 
     // The scale is 270 minutes long. Copy runs from minute 30 to 90, and leaves 50 to undo.
     expect drawn(tab, 2, ".bar") == "left: 11.1%; width: 22.2%;"

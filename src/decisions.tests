@@ -252,3 +252,22 @@ test "a retreat reaches someone whose tab is hidden, and isn't on the board" wit
     expect tab.has_text(css("body"), "Stop all forward work")
   })
 }
+
+test "an undo job shows the undo instructions, and is timed by the undo minutes" with test_tabs {
+  play(() => {
+    crew = planned()
+    step = crew.step("Freeze")
+    explained = StepDetails { ..step.details, how_to_do: "Lock it.", how_to_undo: "Unlock it." }
+    _ = crew.ann.send(Server.plan.update(crew.id, step.id, Edit.of(step.details, explained)))
+    tab = crew.open(crew.ann, "board")
+    tab.click("Start")
+    expect words(tab, ".job .instructions") == ["30m to do. Lock it."]
+
+    crew.lena.send(crew.retreat())
+    wait(5s)
+    tab.click("Start undoing")
+    wait(5s)
+    expect words(tab, ".job h3, .job .instructions") == ["Undo: Freeze", "10m to undo. Unlock it."]
+    expect words(tab, ".timing time")[0].starts_with("due in 0:09:5")
+  })
+}
