@@ -67,7 +67,7 @@ test "a step that crosses just by starting is described as that" {
   })
 }
 
-test "times are in the reader's zone, and the countdown goes by the server's clock" {
+test "times are in the reader's zone, and the countdown follows a clock that jumps" {
   play(() => {
     crew = gathered()
     tab = open_blank_tab()

@@ -1,0 +1,38 @@
+// A scene's devices always have the server's time, so this uses a fake server whose clock is off.
+import json
+import test_server { TestRequest, TestResponse, text_response }
+import test_tabs { css, open_tab, wait }
+
+data SkewedServer { now: Moment }
+
+SkewedServer is test_server.Server {
+  fn handle(self, request: TestRequest) -> TestResponse? {
+    body: Text = match request.path {
+      "/_calls/account/my_name" => `"Ann"`
+      "/_calls/account/is_staff" => "false"
+      "/_calls/clock/read" => json.encode(@now)
+      "/_calls/board/get" => board_json(@now, @now + 4h)
+      "/_calls/log/latest_note" => "null"
+      else => return text_response(503, "")
+    }
+
+    TestResponse { status: 200, body, headers: [("content-type", "application/json")] }
+  }
+}
+
+fn board_json(starts_at: Moment, reopens_at: Moment) -> Text {
+  """
+    \{"id": "1", "my_id": "ann", "lead_id": "lena", "team": [], "allowed": ["see"],
+    "may_copy": false, "recordable_ids": [], "checklist": \{},
+    "details": \{"name": "One directory", "first_department": "North", "second_department": "South",
+    "starts_at": "{starts_at}", "reopens_at": "{reopens_at}"}}
+    """
+}
+
+test "the countdown is right on a device whose clock is slow or fast" with test_tabs {
+  with test_server.Server = SkewedServer { now: Clock.now() + each(1h, -1h) } {
+    tab = open_tab("/changeovers/1")
+    wait(5s)
+    expect tab.texts(css(".countdown"))[0].starts_with("3:59:5")
+  }
+}
