@@ -28,7 +28,10 @@ The work:
 - Every change to a changeover is in its log, and no line of the log is ever altered.
 
 ## Other rules that a user would notice
-- The server's clock decides, whatever a device's clock says.
+- Anyone can create an account, but it shows them nothing until they're put on a team.
+- The server's clock decides, whatever a device's clock says. Times are shown in the reader's own zone.
+- The board turns amber 30 minutes before the team would reach the turning point, and red once it has passed.
+- A start or a finish can't be taken back. The page asks first if a job is finished in under a tenth of its minutes.
 - No step starts before the changeover's start time. The lead can bring that forward.
 - A step that has overrun is forecast to finish right now, so the forecast slips for as long as it runs.
 - A retreat can be called at any time until the changeover is declared complete, even after the turning point.
