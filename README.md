@@ -21,7 +21,7 @@ These are proved of the functions that work them out (share/, src/progress.stet 
 - A retreat is forecast to end by the reopening if it begins by the turning point, and not otherwise. That covers the years 1970 to 10,000.
 - The crossing step is the first whose forecast end leaves too little time to undo. Forecasting those ends is only tested.
 - Whatever the clock or the work says, a retreat is accepted until the lead has decided. That the lead is let through to ask is only tested.
-- A changeover and its log are only opened for its team and the admins. That no reply passes them on is only tested.
+- A changeover is only opened for its team and the admins, and anyone else who asks for its log is refused. That no other reply gives them away is only tested.
 
 ## What's only tested
 All that the page shows, the accounts and their roles, and the rest of NOTES.md. That the lead and the owners are on the team is checked on every change. The tests include old screens, races, lost replies, strangers, crashes and a wrong device clock, and compare the forecast with a model that plays each minute.

@@ -32,7 +32,12 @@ pub fn Step.minutes(self, direction: Direction) -> Int {
   }
 }
 
-pub fn Step.length(self, direction: Direction) -> Duration { 1m * @minutes(direction) }
+pub fn Step.length(self, direction: Direction) -> Duration {
+  // The rules and the mutations both call this, so they'd share a mistake in it.
+  claim result.seconds() == 60 * @minutes(direction)
+
+  1m * @minutes(direction)
+}
 
 // How long these steps take, one after another.
 pub fn total_length(steps: [Step], direction: Direction) -> Duration {
