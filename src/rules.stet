@@ -60,6 +60,30 @@ pub fn decision_is_final(before: State, after: State) -> Bool {
   })
 }
 
+// A step's details can still be corrected in a retreat, so this only compares the ids.
+pub fn list_fixed_by_decision(before: State, after: State) -> Bool {
+  all_checklists(before, after, (was, now) => {
+    now.outcome is :undecided or now.steps.map(step => step.id) == was.steps.map(step => step.id)
+  })
+}
+
+pub fn closed_once_over(before: State, after: State) -> Bool {
+  all_edits(before, after, (was, now) => {
+    // A new field won't compile until it's listed here.
+    Changeover { details, checklist, lead_id: _, team: _ } = now
+    not is_over(was.checklist) or (details == was.details and checklist == was.checklist)
+  })
+}
+
+fn is_over(checklist: Checklist) -> Bool {
+  Checklist { work, undoing, outcome, .. } = checklist
+  match outcome {
+    :undecided => false
+    :retreat(_) => undoing.size == work.size and undoing.all(job => job.finished_at is not none)
+    :complete(_) => true
+  }
+}
+
 pub fn undone_only_in_retreat(before: State, after: State) -> Bool {
   all_checklists(before, after, (was, now) => {
     was.outcome is :retreat(_) or now.undoing == was.undoing

@@ -117,6 +117,14 @@ pub State is saved_state.Stored {
     kept_retreat = tx.keeps_rule("a decision is final, and nothing goes forward after it", retreat)
     proved require kept_retreat
 
+    list = rules.list_fixed_by_decision(before, after)
+    kept_list = tx.keeps_rule("the list of steps is fixed by a decision", list)
+    proved require kept_list
+
+    closed = rules.closed_once_over(before, after)
+    kept_closed = tx.keeps_rule("once a changeover is over, only its team can change", closed)
+    proved require kept_closed
+
     undoing = rules.undone_only_in_retreat(before, after)
     kept_undoing = tx.keeps_rule("undo jobs are only done in a retreat", undoing)
     proved require kept_undoing

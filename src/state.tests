@@ -1,7 +1,8 @@
 // These tests break each rule in `State.rules` on purpose. The mutations never do, so nothing else
 // would notice if a rule were weakened or removed.
 import ../share/examples { checklist_after, merger, monday }
-import ../share/checklist { Span }
+import ../share/checklist { Outcome, Span }
+import ../share/steps { Step }
 
 // Lena leads Ann and Bo.
 fn sample(work: [Span] = []) -> Changeover {
@@ -158,6 +159,62 @@ test "a decision is final, and nothing goes forward after it" {
   ).contains("final")
   expect broken_by_edit("lena", retreating(), it => it.checklist.outcome = :undecided)
     .contains("final")
+}
+
+test "the list of steps is fixed by a decision" {
+  // The change that calls the retreat can't alter the list either.
+  was = each(retreating(), sample([finished(), finished()]))
+  broken = broken_by_edit("lena", was, it => {
+    it.checklist.outcome = if was.checklist.outcome is :undecided {
+      :retreat(monday(9, 0))
+    } else {
+      was.checklist.outcome
+    }
+
+    match each(0..3) {
+      0 => it.checklist.steps.push(Step { ..was.checklist.steps[3], id: "another" })
+      1 => _ = it.checklist.steps.pop()
+      else => it.checklist.steps.swap(2, 3)
+    }
+  })
+
+  expect broken.contains("list of steps is fixed")
+}
+
+test "an estimate can be corrected until the last undo job has finished" {
+  var was = retreating()
+  was.checklist.undoing = [finished(), running()][..each(0..=2)]
+  expect broken_by_edit("lena", was, it => it.checklist.steps[0].details.undo_minutes = 99) == ""
+}
+
+type Ending = called_off | rolled_back | completed
+
+fn ended(ending: Ending) -> Changeover {
+  (done, undone, outcome) = match ending {
+    :called_off => (0, 0, Outcome.retreat(monday(8, 0)))
+    :rolled_back => (2, 2, Outcome.retreat(monday(8, 0)))
+    :completed => (4, 0, Outcome.complete(monday(8, 45)))
+  }
+
+  var changeover = sample(List.filled(done, finished()))
+  changeover.checklist.undoing = List.filled(undone, finished())
+  changeover.checklist.outcome = outcome
+  changeover
+}
+
+test "once a changeover is over, only its team and its notes can change" {
+  was = ended(each(:called_off, :rolled_back, :completed))
+  expect broken_by_edit("lena", was, it => it.team["cy"] = :first) == ""
+  expect broken_by("ann", holding(was), (db, tx) => db.add_to_log(edit tx, "1", :note, "Phew"))
+    == ""
+  broken = broken_by_edit("lena", was, it => match each(0..4) {
+    0 => it.details.name = "Something else"
+    1 => it.details.reopens_at = monday(23, 0)
+    2 => it.checklist.steps[0].details.undo_minutes = 99
+    else => it.checklist.has_go_ahead = true
+  })
+
+  expect broken.contains("is over")
 }
 
 test "undo jobs are only done in a retreat, by their owners" {
