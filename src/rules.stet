@@ -52,11 +52,55 @@ pub fn recorded_by_owner(before: State, after: State, tx: Tx) -> Bool {
   })
 }
 
+// Every line is signed and dated by the change that adds it. An admin who isn't on the team can
+// only have changed the team.
+pub fn logged_by_its_author(before: State, after: State, tx: Tx) -> Bool {
+  after.log.all_changes(before.log, ((id, _), was, now) => {
+    (none, some(added)) = (was, now) else return true
+    entry = added.read(private_rows.read_as(id)) else return false
+    is_on_team = opened(after.changeovers.get(id))?.team.has(tx.user_id) else return false
+    entry.author_id == tx.user_id
+      and entry.at == tx.now
+      and (is_on_team or (entry.kind is :team and tx.role >= Role.admin.rank()))
+  })
+}
+
+// ## The times
+
+pub fn times_moved_fairly(before: State, after: State, tx: Tx) -> Bool {
+  all_edits(before, after, (was, now) => {
+    is_start_fair = now.details.starts_at == was.details.starts_at or now.checklist.work.is_empty()
+    is_reopening_fair = now.details.reopens_at == was.details.reopens_at
+      or (now.details.reopens_at > tx.now and not now.checklist.has_go_ahead)
+    is_start_fair and is_reopening_fair
+  })
+}
+
+pub fn nothing_starts_early(before: State, after: State, tx: Tx) -> Bool {
+  all_edits(before, after, (was, now) => {
+    now.checklist.work.size <= was.checklist.work.size or tx.now >= was.details.starts_at
+  })
+}
+
 // ## The work
+
+pub fn decision_is_true(before: State, after: State, tx: Tx) -> Bool {
+  all_checklists(before, after, (was, now) => {
+    if was.outcome is not :undecided { return true }
+    match now.outcome {
+      :undecided => true
+      :retreat(at) => at == tx.now
+      :complete(at) => at == tx.now
+        and now.work.size == now.steps.size
+        and now.work.last()?.finished_at is not none
+    }
+  })
+}
 
 pub fn decision_is_final(before: State, after: State) -> Bool {
   all_checklists(before, after, (was, now) => {
-    was.outcome is :undecided or (now.outcome == was.outcome and now.work == was.work)
+    is_kept = was.outcome is :undecided or now.outcome == was.outcome
+    is_kept and (now.outcome is :undecided or now.work == was.work)
   })
 }
 

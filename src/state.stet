@@ -117,6 +117,22 @@ pub State is saved_state.Stored {
     kept_retreat = tx.keeps_rule("a decision is final, and nothing goes forward after it", retreat)
     proved require kept_retreat
 
+    times = rules.times_moved_fairly(before, after, tx)
+    kept_times = tx.keeps_rule(
+      "work fixes the start, and a new reopening is ahead and ends the go-ahead",
+      times,
+    )
+    proved require kept_times
+
+    start = rules.nothing_starts_early(before, after, tx)
+    kept_start = tx.keeps_rule("no step starts before the start time", start)
+    proved require kept_start
+
+    decision = rules.decision_is_true(before, after, tx)
+    kept_decision =
+      tx.keeps_rule("a decision is dated now, and complete means all finished", decision)
+    proved require kept_decision
+
     list = rules.list_fixed_by_decision(before, after)
     kept_list = tx.keeps_rule("the list of steps is fixed by a decision", list)
     proved require kept_list
@@ -150,5 +166,9 @@ pub State is saved_state.Stored {
 
     kept_log = tx.keeps_rule("the log is never altered", log.all_old_rows(before.log, _ => false))
     proved require kept_log
+
+    author = rules.logged_by_its_author(before, after, tx)
+    kept_author = tx.keeps_rule("the team writes the log, under their own names", author)
+    proved require kept_author
   }
 }

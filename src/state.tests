@@ -40,7 +40,8 @@ fn holding(changeover: Changeover) -> State {
 fn broken_by_edit(user_id: Str, was: Changeover, make_edit: fn(edit Changeover)) -> Text {
   var now = copy was
   make_edit(edit now)
-  broken_by(user_id, holding(was), (db, tx) => db.save(edit tx, "1", now, :plan, ""))
+  kind = if now.team == was.team { Kind.plan } else { Kind.team }
+  broken_by(user_id, holding(was), (db, tx) => db.save(edit tx, "1", now, kind, ""))
 }
 
 test "only a lead can set someone else's name" {
@@ -91,6 +92,30 @@ test "the log is never altered" {
   forged = Private("1", Entry { ..entry, author_id: "bo" })
   expect broken_by("ann", before, (db, _) => db.log.put(("1", "a"), forged))
     .contains("never altered")
+}
+
+test "the team writes the log, under their own names" {
+  before = holding(sample())
+  expect broken_by("ann", before, (db, tx) => db.add_to_log(edit tx, "1", :note, "Hi")) == ""
+  expect broken_by("admin", before, (db, tx) => db.add_to_log(edit tx, "1", :team, "Hi")) == ""
+  for (user_id, id, kind) in [
+    ("otto", "1", Kind.team),
+    ("admin", "1", :note),
+    ("admin", "2", :team),
+  ] {
+    expect broken_by(user_id, before, (db, tx) => db.add_to_log(edit tx, id, kind, "Hi"))
+      .contains("writes the log")
+  }
+
+  entry = Entry { at: monday(9, 0), author_id: "ann", kind: :note, text: "Hi" }
+  for forged in [
+    Private("1", Entry { ..entry, author_id: "bo" }),
+    Private("1", Entry { ..entry, at: monday(8, 0) }),
+    Private("2", entry),
+  ] {
+    expect broken_by("ann", before, (db, _) => db.log.put(("1", "a"), forged))
+      .contains("writes the log")
+  }
 }
 
 test "the team writes the plan, and the lead once work has begun" {
@@ -159,6 +184,30 @@ test "a decision is final, and nothing goes forward after it" {
   ).contains("final")
   expect broken_by_edit("lena", retreating(), it => it.checklist.outcome = :undecided)
     .contains("final")
+  both_at_once = broken_by_edit("lena", sample(), it => {
+    it.checklist.outcome = :retreat(monday(9, 0))
+    it.checklist.work.push(just_started())
+  })
+
+  expect both_at_once.contains("final")
+}
+
+test "a decision is dated now, and complete means all finished" {
+  all_done = List.filled(4, finished())
+  expect broken_by_edit(
+    "lena",
+    sample(all_done),
+    it => it.checklist.outcome = :complete(monday(9, 0)),
+  ) == ""
+  for (was, outcome) in [
+    (sample(all_done), Outcome.retreat(monday(8, 59))),
+    (sample(all_done), Outcome.complete(monday(8, 59))),
+    (sample(all_done[..3]), Outcome.complete(monday(9, 0))),
+    (sample(all_done[..3] + [running()]), Outcome.complete(monday(9, 0))),
+    (Changeover { ..sample(), checklist: Checklist {} }, Outcome.complete(monday(9, 0))),
+  ] {
+    expect broken_by_edit("lena", was, it => it.checklist.outcome = outcome).contains("dated now")
+  }
 }
 
 test "the list of steps is fixed by a decision" {
@@ -239,4 +288,25 @@ test "a step that would cross needs the go-ahead, which only the lead gives" {
   expect broken_by_edit("bo", was, it => it.checklist.has_go_ahead = true).contains("only the lead")
   was.checklist.has_go_ahead = true
   expect broken_by_edit("bo", was, it => it.checklist.work.push(just_started())) == ""
+}
+
+test "no step starts before the start time, which is fixed once one has" {
+  var was = sample()
+  was.details.starts_at = monday(9, 0) + 1ms
+  expect broken_by_edit("ann", was, it => it.checklist.work.push(just_started()))
+    .contains("before the start time")
+  expect broken_by_edit("lena", was, it => it.details.starts_at = monday(7, 0)) == ""
+  expect broken_by_edit("lena", sample([running()]), it => it.details.starts_at = monday(7, 0))
+    .contains("work fixes the start")
+}
+
+test "a new reopening is ahead, and ends the go-ahead" {
+  var was = sample([running()])
+  expect broken_by_edit("lena", was, it => it.details.reopens_at = monday(9, 1)) == ""
+  was.details.starts_at = monday(8, 0)
+  expect broken_by_edit("lena", was, it => it.details.reopens_at = monday(9, 0))
+    .contains("a new reopening")
+  was.checklist.has_go_ahead = true
+  expect broken_by_edit("lena", was, it => it.details.reopens_at = monday(9, 1))
+    .contains("a new reopening")
 }
