@@ -37,7 +37,9 @@ fn schedule(
     }
 
     slots.push(Slot { step, status, starts_at, ends_at })
-    free_at = max(free_at, ends_at)
+
+    // A finished job holds nothing up, even if the clock has since been set back to before its end.
+    if status is not :finished { free_at = max(free_at, ends_at) }
   }
 
   slots
@@ -99,10 +101,15 @@ pub fn crossing(legs: [Leg], reopens_at: Moment) -> Crossing? {
   }
 
   position = try legs.find_where(leg => leg.back_at() > reopens_at)
-  leg = legs[position]
+  soonest = legs.map(leg => leg.leaves_until(reopens_at)).min() else reopens_at
+  Crossing { position, leg: legs[position], at: min(soonest, reopens_at) }
+}
 
-  // A step that takes long enough to undo crosses the turning point just by starting.
-  Crossing { position, leg, at: max(leg.slot.starts_at, reopens_at - leg.way_back) }
+// The last time to turn back that this step leaves. It costs nothing until it starts, and one that
+// takes long enough to undo then crosses the turning point at once.
+fn Leg.leaves_until(self, reopens_at: Moment) -> Moment {
+  turning_point = reopens_at - @way_back
+  if @slot.status is :waiting { max(@slot.starts_at, turning_point) } else { turning_point }
 }
 
 // The next step to start, if it has to wait for the lead's go-ahead.

@@ -1,5 +1,6 @@
 import ./examples { checklist_after, merger, monday }
 import ./steps { StepDetails }
+import ./weekends { Event, Plan, Row, Weekend }
 
 fn ends(slots: [Slot]) -> List<Moment> { slots.map(slot => slot.ends_at) }
 
@@ -33,6 +34,24 @@ test "a step that finishes early wins time, and standing idle loses it again" {
   checklist = checklist_after([Span { started_at: monday(9, 0), finished_at: monday(9, 5) }])
   expect crossing_at(checklist, monday(9, 5)) == ("check", monday(11, 20))
   expect crossing_at(checklist, monday(9, 6)) == ("switch", monday(11, 20))
+}
+
+test "the forecast turning point doesn't follow an idle team past the real one" {
+  checklist = checklist_after([Span { started_at: monday(9, 0), finished_at: monday(9, 30) }])
+  expect crossing_at(checklist, monday(12, 49)) == ("copy", monday(12, 49))
+  expect crossing_at(checklist, monday(12, 55)) == ("copy", monday(12, 50))
+}
+
+test "a time that was recorded by a fast clock doesn't put off the turning point" {
+  var checklist = checklist_after([
+    Span { started_at: monday(12, 0), finished_at: monday(12, 30) },
+    Span { started_at: monday(9, 30) },
+  ])
+  expect crossing_at(checklist, monday(9, 45)) == ("switch", monday(11, 20))
+
+  // By its record, Freeze now ended too late. The time to turn back is no different.
+  checklist.work[0].finished_at = monday(12, 55)
+  expect crossing_at(checklist, monday(9, 45)) == ("freeze", monday(11, 20))
 }
 
 test "a retreat that ends exactly at the reopening still fits" {
@@ -95,4 +114,40 @@ test "a retreat at the turning point ends on time, and a later one doesn't" (
   last_time = checklist.turning_point(monday(13, 0))
   expect retreat_ends_at(checklist, last_time) == monday(13, 0)
   expect retreat_ends_at(checklist, last_time + 1s) > monday(13, 0)
+}
+
+// ## In mid-weekend
+
+fn row(slot: Slot) -> Row { (slot.step.id, slot.status, slot.starts_at, slot.ends_at) }
+
+test "the forecast agrees with the model, whatever has happened so far" (
+  plan: Plan,
+  events: List<Event>,
+) {
+  var weekend = Weekend(plan)
+  for event in events {
+    weekend.apply(event)
+    legs = carrying_on(weekend.checklist(), weekend.details(), weekend.now())
+    expect legs.map(leg => row(leg.slot)) == weekend.step_rows()
+    found = crossing(legs, weekend.details().reopens_at)
+    expect found.map(it => (it.position, it.at)) == weekend.crossing()
+    expect retreat(weekend.checklist(), weekend.now()).map(row) == weekend.undo_rows()
+  }
+}
+
+test "the undo jobs agree with the model, all through a retreat" (
+  plan: Plan,
+  going: List<Event>,
+  returning: List<Event>,
+) {
+  var weekend = Weekend(plan)
+  for event in going { weekend.apply(event) }
+  weekend.call_retreat()
+  for event in returning {
+    weekend.apply(event)
+    rows = weekend.undo_rows()
+    expect retreat(weekend.checklist(), weekend.now()).map(row) == rows
+    expect retreat_ends_at(weekend.checklist(), weekend.now())
+      == (rows.last()?.3 else weekend.now())
+  }
 }
