@@ -8,6 +8,37 @@ pub type Status = waiting | running | finished
 // When a step or an undo job ran, or is expected to.
 pub data Slot { step: Step, status: Status, starts_at: Moment, ends_at: Moment }
 
+// Says what every slot's status and times have to be.
+spec fn is_laid_out(
+  slots: [Slot],
+  spans: [Span],
+  direction: Direction,
+  earliest: Moment,
+  now: Moment,
+) -> Bool {
+  every i in 0..slots.size {
+    Slot { step, status, starts_at, ends_at } = slots[i]
+    due_at = starts_at + 1m * step.minutes(direction)
+    match spans.get(i) {
+      some(Span { started_at, finished_at: some(at) }) =>
+        status is :finished and starts_at == started_at and ends_at == at
+      some(Span { started_at, finished_at: none }) =>
+        status is :running and starts_at == started_at and ends_at == max(due_at, now)
+      none => status is :waiting
+        and starts_at == turn_after(slots.get(i - 1), earliest)
+        and ends_at == due_at
+    }
+  }
+}
+
+spec fn turn_after(previous: Slot?, earliest: Moment) -> Moment {
+  if previous is some(slot) and slot.status is not :finished {
+    max(slot.ends_at, earliest)
+  } else {
+    earliest
+  }
+}
+
 // Lays out jobs one after another. Those with no record yet start no sooner than `earliest`.
 fn schedule(
   jobs: [Step],
@@ -17,15 +48,27 @@ fn schedule(
   now: Moment,
 ) -> List<Slot> {
   claim result.size == jobs.size
+  claim every i in 0..jobs.size { result[i].step == jobs[i] }
+  claim is_laid_out(result, spans, direction, earliest, now)
   claim if spans.is_empty() {
     (result.last()?.ends_at else earliest) == earliest + total_length(jobs, direction)
   }
 
+  claim if spans.size < jobs.size {
+    result[jobs.size - 1].ends_at >= earliest + total_length(jobs[spans.size..], direction)
+  }
+
   var slots = List<Slot>(), free_at = earliest
   for i, step in jobs {
+    invariant free_at == turn_after(slots.last(), earliest)
+    invariant is_laid_out(slots, spans, direction, earliest, now)
     invariant if spans.is_empty() {
       free_at == (slots.last()?.ends_at else earliest)
         and free_at == earliest + total_length(jobs[..i], direction)
+    }
+
+    invariant if spans.size < i {
+      slots[i - 1].ends_at >= earliest + total_length(jobs[spans.size..i], direction)
     }
 
     starts_at = spans.get(i)?.started_at else free_at
@@ -39,7 +82,7 @@ fn schedule(
     slots.push(Slot { step, status, starts_at, ends_at })
 
     // A finished job holds nothing up, even if the clock has since been set back to before its end.
-    if status is not :finished { free_at = max(free_at, ends_at) }
+    free_at = if status is :finished { earliest } else { max(earliest, ends_at) }
   }
 
   slots
@@ -47,10 +90,22 @@ fn schedule(
 
 // The undo jobs, for a retreat that's under way or that's called right now.
 pub fn retreat(checklist: Checklist, now: Moment) -> List<Slot> {
+  // They're exactly the steps that were started, in reverse order.
+  claim result.size == checklist.work.size
+  claim every i in 0..result.size {
+    result[i].step == checklist.steps[checklist.work.size - 1 - i]
+  }
+
+  claim is_laid_out(result, checklist.undoing, :back, now, now)
+
   schedule(checklist.undo_list(), checklist.undoing, :back, now, now)
 }
 
 pub fn retreat_ends_at(checklist: Checklist, now: Moment) -> Moment {
+  // However far the retreat has got, it allows in full for the undo jobs that haven't begun.
+  spec still_to_undo = checklist.undo_list()[checklist.undoing.size..]
+  claim if not still_to_undo.is_empty() { result >= now + total_length(still_to_undo, :back) }
+
   retreat(checklist, now).last()?.ends_at else now
 }
 
@@ -76,8 +131,17 @@ pub fn Leg.back_at(self) -> Moment { @slot.ends_at + @way_back }
 pub fn carrying_on(checklist: Checklist, details: Details, now: Moment) -> List<Leg> {
   claim result.size == checklist.steps.size
   claim every i in 0..result.size {
-    result[i].way_back == total_length(checklist.steps[..i + 1], :back)
+    result[i].slot.step == checklist.steps[i]
+      and result[i].way_back == total_length(checklist.steps[..i + 1], :back)
   }
+
+  claim is_laid_out(
+    result.map(leg => leg.slot),
+    checklist.work,
+    :forward,
+    max(now, details.starts_at),
+    now,
+  )
 
   slots = schedule(checklist.steps, checklist.work, :forward, max(now, details.starts_at), now)
   List.filled_by(slots.size, i => Leg {
@@ -100,9 +164,32 @@ pub fn crossing(legs: [Leg], reopens_at: Moment) -> Crossing? {
       and found.leg.slot.ends_at + found.leg.way_back > reopens_at
   }
 
+  // They can turn back at any moment up to `at`, and at none after it.
+  claim if result is some(found) {
+    every moment: Moment {
+      (moment <= found.at) == can_turn_back(legs, moment, reopens_at)
+    }
+  }
+
   position = try legs.find_where(leg => leg.back_at() > reopens_at)
   soonest = legs.map(leg => leg.leaves_until(reopens_at)).min() else reopens_at
   Crossing { position, leg: legs[position], at: min(soonest, reopens_at) }
+}
+
+// Whether there's time at that moment to undo every step that has started, or will have by then.
+spec fn can_turn_back(legs: [Leg], moment: Moment, reopens_at: Moment) -> Bool {
+  moment <= reopens_at and every leg in legs {
+    if leg.slot.status is not :waiting or leg.slot.starts_at < moment {
+      moment <= reopens_at - leg.way_back
+    }
+  }
+}
+
+// The board's second figure never promises more time than its first.
+pub proof fn carrying_on_wins_no_time(checklist: Checklist, details: Details, now: Moment) {
+  claim if crossing(carrying_on(checklist, details, now), details.reopens_at) is some(found) {
+    found.at <= checklist.turning_point(details.reopens_at)
+  }
 }
 
 // The last time to turn back that this step leaves. It costs nothing until it starts, and one that

@@ -34,12 +34,15 @@ pub fn Step.minutes(self, direction: Direction) -> Int {
 
 pub fn Step.length(self, direction: Direction) -> Duration {
   // The rules and the mutations both call this, so they'd share a mistake in it.
-  claim result.seconds() == 60 * @minutes(direction)
+  claim result.micros() == 60_000_000 * @minutes(direction)
 
   1m * @minutes(direction)
 }
 
 // How long these steps take, one after another.
 pub fn total_length(steps: [Step], direction: Direction) -> Duration {
+  // Many claims rest on this. A Duration is clamped at 2^60 microseconds, or 36,000 years.
+  claim result.micros() == min(60_000_000 * steps.sum(step => step.minutes(direction)), 1 << 60)
+
   1m * steps.sum(step => step.minutes(direction))
 }
