@@ -34,6 +34,12 @@ pub fn Checklist.turning_point(self, reopens_at: Moment) -> Moment {
 
 // The next step crosses the turning point if it starts any later. It's none if they've all started.
 pub fn Checklist.latest_start(self, reopens_at: Moment) -> Moment? {
+  claim (result is none) == (@work.size == @steps.size)
+  claim if result is some(start_by) {
+    minutes = @steps[@work.size].details.do_minutes + @steps[..@work.size + 1].sum(step => Int(step.details.undo_minutes))
+    start_by == reopens_at - 1m * minutes
+  }
+
   next = try @steps.get(@work.size)
   @turning_point(reopens_at) - next.length(:back) - next.length(:forward)
 }

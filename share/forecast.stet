@@ -201,7 +201,23 @@ fn Leg.leaves_until(self, reopens_at: Moment) -> Moment {
 
 // The next step to start, if it has to wait for the lead's go-ahead.
 pub fn held_step(checklist: Checklist, legs: [Leg], reopens_at: Moment) -> Leg? {
+  claim (result is not none) == (checklist.outcome is :undecided and not checklist.has_go_ahead
+    and legs.get(checklist.work.size) is some(leg) and leg.slot.ends_at + leg.way_back > reopens_at)
+  claim result is none or result == legs[checklist.work.size]
+
   if checklist.has_go_ahead or checklist.outcome is not :undecided { return none }
   next = try legs.get(checklist.work.size)
   if next.back_at() > reopens_at { next } else { none }
+}
+
+// The lead is asked just when the next step is forecast to start after its "Start it by" time, even
+// while another is running. So they're always asked once that time has gone.
+pub proof fn held_after_its_latest_start(checklist: Checklist, details: Details, now: Moment) {
+  require checklist.outcome is :undecided and not checklist.has_go_ahead
+  require now >= Moment.epoch() and details.reopens_at.seconds() < 1 << 38
+  claim if checklist.latest_start(details.reopens_at) is some(start_by) {
+    legs = carrying_on(checklist, details, now)
+    is_held = held_step(checklist, legs, details.reopens_at) is not none
+    is_held == (legs[checklist.work.size].slot.starts_at > start_by) and (is_held or now <= start_by)
+  }
 }

@@ -4,25 +4,36 @@
 import calls { invalid }
 import ../share/checklist { Checklist, Span, is_running }
 import ../share/details { Details }
+import ../share/forecast
 import ../share/steps { Step, total_length }
 
 pub fn start_step(edit checklist: Checklist, position: Size, details: Details, now: Moment) {
   require position < checklist.steps.size
+  spec is_its_turn = old checklist.outcome is :undecided
+    and is_next(old checklist.work, position)
+    and now >= details.starts_at
   claim succeeds
-    == (old checklist.outcome is :undecided
-      and is_next(old checklist.work, position)
-      and now >= details.starts_at
-      and (checklist.has_go_ahead or back_at(checklist.steps, position, now) <= details.reopens_at))
+    == (is_its_turn
+      and (old checklist.has_go_ahead
+        or back_at(old checklist.steps, position, now) <= details.reopens_at))
   claim if succeeds {
     checklist.work == old checklist.work + [Span { started_at: now }]
   }
 
-  // Nobody gives up the way back just by pressing Start. Sums of times are clamped in the far
-  // future, so this stops at about the year 10,000.
-  claim if succeeds
-      and not checklist.has_go_ahead
-      and details.reopens_at.seconds() < 1 << 38
-      and now >= Moment.epoch() {
+  // The lead's card asks for a go-ahead just when this needs one, so the team is never stuck.
+  claim if is_its_turn { fails == (held(old checklist, details, now) is not none) }
+
+  // Sums of times are clamped in the far future, so the rest stop at about the year 10,000.
+  spec is_in_range = now >= Moment.epoch() and details.reopens_at.seconds() < 1 << 38
+
+  // "Start it by" is right to the microsecond.
+  claim if is_in_range and is_its_turn and not old checklist.has_go_ahead {
+    succeeds
+      == ((old checklist).latest_start(details.reopens_at) is some(start_by) and now <= start_by)
+  }
+
+  // Nobody gives up the way back just by pressing Start.
+  claim if is_in_range and succeeds and not checklist.has_go_ahead {
     now <= checklist.turning_point(details.reopens_at)
   }
 
@@ -42,6 +53,11 @@ pub fn start_step(edit checklist: Checklist, position: Size, details: Details, n
 // When everything would be undone, if this step started now and the team turned back as it ended.
 fn back_at(steps: [Step], position: Size, now: Moment) -> Moment {
   now + steps[position].length(:forward) + total_length(steps[..position + 1], :back)
+}
+
+spec fn held(checklist: Checklist, details: Details, now: Moment) -> Step? {
+  legs = forecast.carrying_on(checklist, details, now)
+  forecast.held_step(checklist, legs, details.reopens_at)?.slot.step
 }
 
 pub fn finish_step(edit checklist: Checklist, position: Size, now: Moment) {
@@ -70,6 +86,9 @@ pub fn declare_complete(edit checklist: Checklist, now: Moment) {
     == (old checklist.outcome is :undecided
       and checklist.steps.size > 0
       and is_next(checklist.work, checklist.steps.size))
+  claim if succeeds {
+    checklist == Checklist { ..old checklist, outcome: :complete(now) }
+  }
 
   check_going_forward(checklist, "That can't be taken back.")
   if not checklist.is_all_done() { fail invalid("The steps aren't all finished yet.") }
@@ -81,6 +100,9 @@ pub fn start_undo(edit checklist: Checklist, position: Size, now: Moment) {
   claim succeeds
     == (checklist.outcome is :retreat(_)
       and is_next(old checklist.undoing, checklist.work.size - 1 - position))
+  claim if succeeds {
+    checklist.undoing == old checklist.undoing + [Span { started_at: now }]
+  }
 
   check_is_next(checklist.undo_list(), checklist.undoing, undo_position(checklist, position))
   checklist.undoing.push(Span { started_at: now })
@@ -90,6 +112,7 @@ pub fn finish_undo(edit checklist: Checklist, position: Size, now: Moment) {
   claim succeeds
     == (checklist.outcome is :retreat(_)
       and is_current(old checklist.undoing, checklist.work.size - 1 - position))
+  claim if succeeds { checklist.undoing.last()?.finished_at == now }
 
   job = undo_position(checklist, position)
   check_is_current(checklist.undoing, job)

@@ -1,5 +1,4 @@
 import ../share/examples { checklist_after, merger, monday }
-import ../share/forecast
 
 // If they didn't, a step could be refused while the lead had no button to let it go.
 test "the server, the Start button and the lead's card agree on when a step is held" {
@@ -14,4 +13,38 @@ test "the server, the Start button and the lead's card agree on when a step is h
   legs = forecast.carrying_on(checklist, merger(), now)
   expect (forecast.held_step(checklist, legs, monday(13, 0)) is not none) == is_late
   expect (start_step(edit checklist, count, merger(), now) fails _) == is_late
+}
+
+// Copy is due at 10:00, and Switch has to start by 10:05.
+test "a step is held as soon as the running one has overrun too far, and until the go-ahead" {
+  var checklist = checklist_after([
+    Span { started_at: monday(9, 0), finished_at: monday(9, 0) },
+    Span { started_at: monday(9, 0) },
+  ])
+  expect held_id(checklist, monday(9, 30)) is none and held_id(checklist, monday(10, 5)) is none
+  too_late = monday(10, 5) + 1ms
+  expect held_id(checklist, too_late) == "switch"
+
+  finish_step(edit checklist, 1, too_late)
+  expect start_step(edit checklist, 2, merger(), too_late) fails _
+  checklist.has_go_ahead = true
+  expect held_id(checklist, too_late) is none
+  expect start_step(edit checklist, 2, merger(), too_late) succeeds
+}
+
+// Here Copy is due at 10:30.
+test "a held step is let go if the running one finishes early enough" {
+  var checklist = checklist_after([
+    Span { started_at: monday(9, 0), finished_at: monday(9, 30) },
+    Span { started_at: monday(9, 30) },
+  ])
+  expect held_id(checklist, monday(10, 5)) == "switch"
+  finish_step(edit checklist, 1, monday(10, 5))
+  expect held_id(checklist, monday(10, 5)) is none
+  expect start_step(edit checklist, 2, merger(), monday(10, 5)) succeeds
+}
+
+fn held_id(checklist: Checklist, now: Moment) -> Text? {
+  legs = forecast.carrying_on(checklist, merger(), now)
+  forecast.held_step(checklist, legs, monday(13, 0))?.slot.step.id
 }
