@@ -30,6 +30,8 @@ The work:
 ## Other rules that a user would notice
 - Anyone can create an account, but it shows them nothing until they're put on a team.
 - The server's clock decides, whatever a device's clock says. Times are shown in the reader's own zone.
+- When the clocks go back, a time in the hour that comes twice is shown with its zone, as in "1:30:00 AM EDT". One that's typed means the first.
+- If the server's clock is set back, recorded times stay as they are, and a finished job holds up nothing in the forecast.
 - The board turns amber 30 minutes before the team would reach the turning point, and red once it has passed.
 - A start or a finish can't be taken back. The page asks first if a job is finished in under a tenth of its minutes.
 - No step starts before the changeover's start time. The lead can bring that forward.

@@ -36,7 +36,8 @@ pub fn Checklist.turning_point(self, reopens_at: Moment) -> Moment {
 pub fn Checklist.latest_start(self, reopens_at: Moment) -> Moment? {
   claim (result is none) == (@work.size == @steps.size)
   claim if result is some(start_by) {
-    minutes = @steps[@work.size].details.do_minutes + @steps[..@work.size + 1].sum(step => Int(step.details.undo_minutes))
+    minutes = @steps[@work.size].details.do_minutes
+      + @steps[..@work.size + 1].sum(step => Int(step.details.undo_minutes))
     start_by == reopens_at - 1m * minutes
   }
 

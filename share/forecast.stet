@@ -201,8 +201,11 @@ fn Leg.leaves_until(self, reopens_at: Moment) -> Moment {
 
 // The next step to start, if it has to wait for the lead's go-ahead.
 pub fn held_step(checklist: Checklist, legs: [Leg], reopens_at: Moment) -> Leg? {
-  claim (result is not none) == (checklist.outcome is :undecided and not checklist.has_go_ahead
-    and legs.get(checklist.work.size) is some(leg) and leg.slot.ends_at + leg.way_back > reopens_at)
+  claim (result is not none)
+    == (checklist.outcome is :undecided
+      and not checklist.has_go_ahead
+      and legs.get(checklist.work.size) is some(leg)
+      and leg.slot.ends_at + leg.way_back > reopens_at)
   claim result is none or result == legs[checklist.work.size]
 
   if checklist.has_go_ahead or checklist.outcome is not :undecided { return none }
@@ -218,6 +221,7 @@ pub proof fn held_after_its_latest_start(checklist: Checklist, details: Details,
   claim if checklist.latest_start(details.reopens_at) is some(start_by) {
     legs = carrying_on(checklist, details, now)
     is_held = held_step(checklist, legs, details.reopens_at) is not none
-    is_held == (legs[checklist.work.size].slot.starts_at > start_by) and (is_held or now <= start_by)
+    is_held == (legs[checklist.work.size].slot.starts_at > start_by)
+      and (is_held or now <= start_by)
   }
 }
