@@ -3,6 +3,7 @@
 import calls
 import server/backend { User }
 import server/private_rows { Private }
+import server/store
 import ../share/steps { Step }
 import ./plan
 import ./roles { Role }
@@ -60,6 +61,30 @@ pub fn changeover(db: State, user: User, id: Str, action: Action) -> Changeover 
 
 const not_found = "That changeover doesn't exist, or you aren't on its team."
 
+// This isn't a claim on `changeover` itself, since the store's proofs need to see that one's body.
+pub proof fn lets_in_just_those_permitted(db: State, user: User, id: Str, action: Action) {
+  claim (changeover(db, user, id, action) succeeds)
+    == (as_saved(db, id) is some(saved) and is_permitted(user, saved, action))
+}
+
+pub spec fn as_saved(db: State, id: Str) -> Changeover? {
+  stored = try db.changeovers.row(id)
+  stored.read(private_rows.read_as(stored.owner))
+}
+
+// This is written from NOTES.md, apart from the table that it checks.
+spec fn is_permitted(user: User, saved: Changeover, action: Action) -> Bool {
+  is_on_team = saved.team.has(user.id)
+  is_lead = user.id == saved.lead_id and user.role >= Role.lead.rank()
+  match action {
+    :see => is_on_team or user.role >= Role.admin.rank()
+    :post_note => is_on_team
+    :edit_plan => is_lead or (is_on_team and saved.checklist.work.is_empty())
+    :manage_team => is_lead or user.role >= Role.admin.rank()
+    :decide => is_lead
+  }
+}
+
 pub fn may_record(user: User, changeover: Changeover, step: Step) -> Bool {
   step.details.owner_id == user.id or seat_of(user, changeover) is :lead
 }
@@ -90,8 +115,13 @@ pub fn log(db: State, user: User, id: Str) -> List<(Text, Entry)> {
   }
 
   _ = changeover(db, user, id, :see)
+  entries_of(db.log, id)
+}
+
+// This takes just the one table, so that the proofs in privacy.stet needn't follow its walk.
+fn entries_of(all_logs: store.Table<(Text, Text), Private<Entry>>, id: Str) -> List<(Text, Entry)> {
   reader = private_rows.read_as(id)
-  db.log.all().under(id).reversed().map(row => {
+  all_logs.all().under(id).reversed().map(row => {
     stored = row.value()
     (row.key().1, copy (stored.read(reader) else panic("an entry belongs to its changeover")))
   })

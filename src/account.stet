@@ -1,6 +1,7 @@
 // Joining, signing in, and a user's own account.
 import calls
 import server/backend { Password, Session, User }
+import server/store
 import ../share/joining { anyone_may_join }
 import ./account_mail
 import ./roles { Role }
@@ -9,9 +10,11 @@ import ./state { database, State }
 pub type UserName = state.UserName
 
 // Someone whose invitation was withdrawn has no name, but may still be on a team.
-pub fn name_of(db: State, user_id: Str) -> Text { db.names.get(user_id) else "Deleted account" }
+pub fn name_of(names: store.Table<Text, UserName>, user_id: Str) -> Text {
+  names.get(user_id) else "Deleted account"
+}
 
-export query my_name(user: User, db: State) -> Text { name_of(db, user.id) }
+export query my_name(user: User, db: State) -> Text { name_of(db.names, user.id) }
 
 export query is_staff(user: User) -> Bool { user.role >= Role.lead.rank() }
 export query is_admin(user: User) -> Bool { user.role >= Role.admin.rank() }

@@ -24,7 +24,7 @@ export query get(user: User, db: State, id: Text) -> Board {
   saved = access.changeover(db, user, id, :see)
   team = saved.team.map((person_id, side) => Teammate {
     id: person_id,
-    name: name_of(db, person_id),
+    name: name_of(db.names, person_id),
     side,
   })
 

@@ -23,6 +23,12 @@ pub data Listing { changeovers: List<Summary>, may_set_up: Bool }
 
 // Lists the changeovers that the user may see, newest first, but with those that are over last.
 export query list(user: User, db: State) -> Listing {
+  claim succeeds and every summary in result.changeovers {
+    db.changeovers.row(summary.id) is some(stored)
+      and access.open(user, stored) is some(saved)
+      and summary.turning_point == saved.checklist.turning_point(saved.details.reopens_at)
+  }
+
   var changeovers = List<Summary>()
   for row in db.changeovers.all().reversed() {
     saved = access.open(user, row.value()) else continue
@@ -39,7 +45,7 @@ fn summarize(db: State, id: Str, saved: Changeover) -> Summary {
   Summary {
     id,
     details: saved.details,
-    lead: account.name_of(db, saved.lead_id),
+    lead: account.name_of(db.names, saved.lead_id),
     phase: checklist.phase(),
     turning_point: checklist.turning_point(saved.details.reopens_at),
     finished: checklist.finished_count(if is_retreat { :back } else { :forward }),

@@ -4,10 +4,21 @@ import server/backend { Tx, User }
 import ../share/forecast
 import ./access
 import ./progress
+import ./roles { Role }
 import ./state { State }
 
 // This takes no `Seen`, since a retreat mustn't be held up because the work has moved on meanwhile.
 export mutation call_retreat(user: User, edit db: State, edit tx: Tx, id: Text) {
+  // Until they've decided, the lead is never refused a retreat.
+  claim succeeds
+    == (access.as_saved(old db, id) is some(was)
+      and was.lead_id == user.id
+      and user.role >= Role.lead.rank()
+      and was.checklist.outcome is :undecided)
+  claim if succeeds {
+    access.as_saved(db, id)?.checklist.outcome is some(:retreat(_))
+  }
+
   var changeover = access.changeover(db, user, id, :decide)
   progress.call_retreat(edit changeover.checklist, tx.now)
   text = match changeover.checklist.work.size {

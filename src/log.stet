@@ -19,7 +19,7 @@ export query lines(user: User, db: State, id: Text) -> List<Line> {
   access.log(db, user, id).map(((line_id, entry)) => Line {
     id: line_id,
     at: entry.at,
-    author: name_of(db, entry.author_id),
+    author: name_of(db.names, entry.author_id),
     kind: entry.kind,
     text: entry.text,
   })

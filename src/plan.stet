@@ -117,7 +117,7 @@ fn check_owner(changeover: Changeover, details: StepDetails) {
 fn differences(db: State, was: StepDetails, now: StepDetails) -> Text {
   var parts = List<Text>()
   if now.title != was.title { parts.push("renamed to “{now.title}”") }
-  if now.owner_id != was.owner_id { parts.push("given to {name_of(db, now.owner_id)}") }
+  if now.owner_id != was.owner_id { parts.push("given to {name_of(db.names, now.owner_id)}") }
   if now.do_minutes != was.do_minutes {
     parts.push("minutes to do from {was.do_minutes} to {now.do_minutes}")
   }

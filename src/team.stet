@@ -23,13 +23,13 @@ export mutation place(
 
   if changeover.team.get(person_id) == side { return }
   changeover.team[person_id] = side
-  text = "Put {name_of(db, person_id)} on the team, for {changeover.details.department(side)}"
+  text = "Put {name_of(db.names, person_id)} on the team, for {changeover.details.department(side)}"
   db.save(edit tx, id, changeover, :team, text)
 }
 
 export mutation remove(user: User, edit db: State, edit tx: Tx, id: Text, person_id: Text) {
   var changeover = access.changeover(db, user, id, :manage_team)
-  name = name_of(db, person_id)
+  name = name_of(db.names, person_id)
   if person_id == changeover.lead_id {
     fail calls.invalid("{name} is the lead. Hand that to someone else first.")
   }
@@ -48,7 +48,7 @@ export mutation hand_over(user: User, edit db: State, edit tx: Tx, id: Text, per
   if person_id == changeover.lead_id { return }
   if not changeover.team.has(person_id) { fail calls.invalid("That person isn't on the team.") }
 
-  name = name_of(db, person_id)
+  name = name_of(db.names, person_id)
   if not can_lead(tx, person_id) {
     fail calls.invalid(
       "{name} needs a working account with the lead role, which an admin can give."
