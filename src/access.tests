@@ -1,6 +1,6 @@
 import calls { Edit, ExportCall, Seen }
 import server/access_test { Customer }
-import server/scenarios { anonymous }
+import server/scenarios { TestClient, anonymous }
 import server/two_worlds
 import ../share/details { Details }
 import ../share/examples { merger }
@@ -8,7 +8,7 @@ import ../share/steps { Step, StepDetails }
 import ./account { joined, signed_in }
 import ./main { play }
 import ./people { invited }
-import ./scenes { Crew, gathered }
+import ./scenes { Crew, gathered, planned }
 import ./changeovers
 import ./team
 import ./log
@@ -62,18 +62,40 @@ test "nobody outside the team can tell what a step is" with scenarios {
       details: long_step(crew, "Rotate the keys"),
     }
 
-    _ = otto.post_call(lengthening(crew.id, guess))
-    for call in [
-      Server.plan.move(crew.id, guess.id, none),
-      Server.team.hand_over(crew.id, crew.ann_id),
-      Server.people.withdraw(crew.ann_id),
-      Server.work.finish(crew.id, guess.id),
-      Server.work.finish_undo(crew.id, guess.id),
-      Server.decisions.give_go_ahead(crew.id, guess.id),
-    ] {
-      _ = otto.post_call(call)
-    }
+    pry(otto, crew, guess)
   })
+}
+
+test "nobody outside the team can tell that a note was posted, or a retreat called" with scenarios {
+  set_time_limit(5m)
+  is_note = each(true, false)
+  two_worlds.run(play, worlds => {
+    (crew, otto) = (planned(), invited("Otto", :lead).0)
+    _ = otto.send(Server.changeovers.create(merger()))
+    secret = if is_note { Server.log.post(crew.id, "The VPN is down.") } else { crew.retreat() }
+    _ = worlds.secretly(owner: crew.lena, outsiders: [otto], () => crew.lena.post_call(secret))
+    pry(otto, crew, crew.step("Freeze"))
+  })
+}
+
+// Makes the calls whose arguments `two_worlds` can't find by itself.
+fn pry(outsider: TestClient, crew: Crew, guess: Step) {
+  _ = outsider.post_call(lengthening(crew.id, guess))
+  _ = outsider.post_call(Server.changeovers.update(crew.id, Edit.of(merger(), merger())))
+  for call in [
+    Server.plan.remove(crew.id, Seen.of(guess)),
+    Server.plan.move(crew.id, guess.id, none),
+    Server.team.hand_over(crew.id, crew.ann_id),
+    Server.people.withdraw(crew.ann_id),
+    Server.work.start(crew.id, Seen.of(guess)),
+    Server.work.finish(crew.id, guess.id),
+    Server.work.start_undo(crew.id, Seen.of(guess)),
+    Server.work.finish_undo(crew.id, guess.id),
+    Server.decisions.give_go_ahead(crew.id, guess.id),
+    Server.decisions.declare_complete(crew.id),
+  ] {
+    _ = outsider.post_call(call)
+  }
 }
 
 // It's longer than the changeover, so it needs a go-ahead.
