@@ -1,6 +1,7 @@
 // These read back what the board shows. share/examples.tests has the plan that the answers were
 // worked out from. A scene's clock is always a moment past the minute, so time to spare reads as a
 // minute less than the round figure.
+import calls { Seen }
 import test_tabs { BrowserTab, css, open_blank_tab }
 import server/scenarios { becomes_true, move_clock, wait }
 import ../share/examples { merger, monday }
@@ -8,6 +9,7 @@ import ./account { sign_in_by_form }
 import ./main { play }
 import ./scenes { gathered, planned, words }
 import ./changeovers
+import ./plan
 
 with scenarios, test_tabs
 
@@ -49,6 +51,29 @@ test "the turning point passes on a screen that has lost its network" {
     expect tone(tab) == "late" and words(tab, ".countdown")[0].starts_with("Passed 0:00:1")
     expect tab.is_visible("A retreat called now would end 1m after reopening.")
     expect tab.is_visible("Step 2, “Copy”, crossed the turning point.")
+  })
+}
+
+// Switch has started, so the turning point stays at 11:20.
+test "the board turns amber half an hour before the turning point" {
+  play(() => {
+    crew = planned()
+    crew.get_through(["Freeze", "Copy"])
+    crew.ann.send(crew.start("Switch"))
+    crew.lena.send(Server.plan.remove(crew.id, Seen.of(crew.step("Check"))))
+    wait(109m)
+    tab = crew.open(crew.ann, "board")
+    expect words(tab, ".figure") == ["Mon 11:20 AM"] and tone(tab) == "calm"
+    wait(62s)
+    expect tone(tab) == "close"
+  })
+}
+
+test "a step after which a retreat ends exactly on time isn't marked as too late" {
+  play(() => {
+    crew = planned(Details { ..merger(), starts_at: monday(9, 30), reopens_at: monday(13, 55) })
+    tab = crew.open(crew.ann, "board")
+    expect words(tab, ".crossing b") == ["Check"] and words(tab, "li:has(.too-long) b") == ["Check"]
   })
 }
 
@@ -114,6 +139,7 @@ test "a retreat shows when it will end, and slips as an undo job overruns" {
       "0 of 2 undo jobs finished.",
       "2 steps never started, and won't now.",
     ]
+    expect tone(tab) == "retreat"
 
     tab.close()
     wait(55m)

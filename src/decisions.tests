@@ -203,6 +203,7 @@ test "Start on a screen that hasn't heard of the retreat is refused, and says wh
     wait(10s)
     expect bos.has_text(css("body"), "The lead has called a retreat. No forward step can start.")
     expect words(bos, ".timeline b") == ["Undo: Freeze"] and not bos.is_visible("Start undoing")
+    expect not bos.has_text(css(".job"), "Stop it now.")
   })
 }
 
@@ -237,6 +238,20 @@ test "the lead gives the go-ahead, and at the end declares it complete" with tes
     lenas.click("Declare it complete")
     lenas.click("It's complete")
     expect lenas.is_visible("North and South were on one system 2h 54m before reopening.")
+  })
+}
+
+test "the lead withdraws the go-ahead, and Start goes off again" with test_tabs {
+  play(() => {
+    crew = held_at_switch()
+    crew.lena.send(go_ahead(crew, "Switch"))
+    (lenas, anns) = (crew.open(crew.lena, "board"), crew.open(crew.ann, "board"))
+    expect words(anns, ".timing") == ["The lead has given the go-ahead."]
+    expect anns.is_enabled("Start") and not anns.is_visible("Withdraw the go-ahead")
+    lenas.click("Withdraw the go-ahead")
+    expect becomes_true(5s, () => anns.is_disabled("Start"))
+    expect words(anns, ".timing") == ["It's waiting for the lead's go-ahead."]
+    expect crew.last_line() == "Withdrew the go-ahead"
   })
 }
 

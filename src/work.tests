@@ -131,7 +131,11 @@ test "an owner starts and finishes their step, and the next owner gets the butto
     anns.click("Finish")
     expect anns.is_visible("Finished already?")
     anns.click("Cancel")
-    wait(185s)
+    wait(170s)
+    anns.click("Finish")
+    expect anns.is_visible("Finished already?")
+    anns.click("Cancel")
+    wait(15s)
     expect words(bos, ".timing")[0].starts_with("Started Mon 9:00 AM · due in 0:26:5")
     expect not bos.is_visible("Finish")
     anns.click("Finish")
