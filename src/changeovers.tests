@@ -2,6 +2,7 @@ import test_tabs { css }
 import server/scenarios { anonymous, wait }
 import ../share/examples { merger, monday }
 import ./account { joined, signed_in }
+import ./board
 import ./main { play }
 import ./people { invited }
 import ./scenes { planned, refusal, words }
@@ -85,6 +86,31 @@ test "a new reopening has to be ahead, comes from the lead, and cancels the go-a
     expect crew.ann.send(later) fails e and e.kind is :forbidden
     _ = crew.lena.send(later)
     expect refusal(crew.ann, crew.start("Switch")).contains("needs the lead's go-ahead")
+  })
+}
+
+test "the lead can bring the start forward, and a new name leaves the go-ahead alone" {
+  play(() => {
+    crew = planned(Details { ..merger(), starts_at: monday(12, 30) })
+    crew.lena.send(Server.decisions.give_go_ahead(crew.id, crew.step("Freeze").id))
+    renamed = Details { ..crew.board().details, name: "Other" }
+    _ = crew.lena.send(Server.changeovers.update(crew.id, Edit.of(crew.board().details, renamed)))
+    expect crew.board().checklist.has_go_ahead
+    _ = crew.lena.send(Server.changeovers.update(crew.id, Edit.of(renamed, merger())))
+    crew.ann.send(crew.start("Freeze"))
+  })
+}
+
+test "an admin who uses another team's plan again joins it as its lead, if it isn't in the past" {
+  play(() => {
+    (crew, admin) = (planned(), signed_in("admin"))
+    past = Details { ..merger(), starts_at: monday(1, 0), reopens_at: monday(2, 0) }
+    expect refusal(admin, Server.changeovers.create_from(crew.id, past))
+      == "That time has already passed."
+    shown =
+      admin.send(Server.board.get(admin.send(Server.changeovers.create_from(crew.id, merger()))))
+    expect shown.team.map(teammate => teammate.name) == ["Admin", "Ann", "Bo", "Lena"]
+    expect shown.allowed.has(:decide)
   })
 }
 

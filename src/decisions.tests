@@ -108,6 +108,19 @@ test "the lead can give an undo job to someone else, until the retreat is over" 
   })
 }
 
+test "an undo job isn't started from a screen that has its old instructions" {
+  play(() => {
+    crew = planned()
+    crew.get_through(["Freeze"])
+    crew.lena.send(crew.retreat())
+    (stale, step) = (crew.start_undo("Freeze"), crew.step("Freeze"))
+    corrected = StepDetails { ..step.details, how_to_undo: "Use Friday's backup!" }
+    _ = crew.lena.send(Server.plan.update(crew.id, step.id, Edit.of(step.details, corrected)))
+    expect crew.ann.send(stale) fails e and e.code == "changed_elsewhere"
+    expect crew.board().checklist.undoing.is_empty()
+  })
+}
+
 test "only this changeover's lead decides, and they can still retreat after the reopening" {
   play(() => {
     (crew, admin, otto) = (planned(), signed_in("admin"), invited("Otto", :lead).0)

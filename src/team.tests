@@ -3,8 +3,9 @@ import server/scenarios
 import ./account { signed_in }
 import ./board
 import ./main { play }
-import ./people { invited }
-import ./scenes { gathered }
+import ./people { id_of, invited }
+import ./scenes { gathered, refusal }
+import ./log
 
 with scenarios
 
@@ -63,6 +64,32 @@ test "the lead goes only to a teammate with the lead role, and can't be left emp
     tab.click("Hand over")
     expect otto.send(Server.board.get(crew.id)).allowed.has(:decide)
     expect not crew.board().allowed.has(:decide)
+  })
+}
+
+// Nobody could then call a retreat.
+test "the lead isn't handed to someone who can't sign in" {
+  play(() => {
+    (crew, admin, (_, otto_id)) = (gathered(), signed_in("admin"), invited("Otto", :lead))
+    admin.send(Server.people.set_disabled(otto_id, true))
+    admin.send(Server.people.invite("Pia", "pia@example.com", :lead))
+    for person_id in [otto_id, id_of(admin, "Pia")] {
+      crew.lena.send(Server.team.place(crew.id, person_id, :first))
+      expect refusal(crew.lena, Server.team.hand_over(crew.id, person_id))
+        .contains("needs a working account")
+    }
+  })
+}
+
+test "the team and the notes can still change once a changeover is over" {
+  play(() => {
+    (crew, (cy, cy_id)) = (gathered(), invited("Cy"))
+    crew.lena.send(crew.retreat())
+    crew.lena.send(Server.team.place(crew.id, cy_id, :first))
+    cy.send(Server.log.post(crew.id, "I'll write the review."))
+    expect crew.last_line() == "I'll write the review."
+    signed_in("admin").send(Server.team.remove(crew.id, cy_id))
+    expect crew.last_line() == "Took Cy off the team"
   })
 }
 
