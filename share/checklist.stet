@@ -69,6 +69,11 @@ pub fn Checklist.was_interrupted(self) -> Bool { @outcome is :retreat(_) and is_
 pub type Phase = planning | under_way | retreating | rolled_back | complete
 
 pub fn Checklist.phase(self) -> Phase {
+  // The board says "Everything was undone" just when the first step's undo job has finished.
+  claim (result is :rolled_back)
+    == (@outcome is :retreat(_)
+      and (@work.is_empty() or @undoing.get(@work.size - 1)?.finished_at is not none))
+
   match @outcome {
     :undecided => if @work.is_empty() { :planning } else { :under_way }
     :retreat(_) => if @finished_count(:back) < @work.size { :retreating } else { :rolled_back }

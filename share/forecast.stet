@@ -102,6 +102,8 @@ pub fn retreat(checklist: Checklist, now: Moment) -> List<Slot> {
 }
 
 pub fn retreat_ends_at(checklist: Checklist, now: Moment) -> Moment {
+  claim result == (retreat(checklist, now).get(checklist.work.size - 1)?.ends_at else now)
+
   // However far the retreat has got, it allows in full for the undo jobs that haven't begun.
   spec still_to_undo = checklist.undo_list()[checklist.undoing.size..]
   claim if not still_to_undo.is_empty() { result >= now + total_length(still_to_undo, :back) }

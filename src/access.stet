@@ -73,7 +73,7 @@ pub spec fn as_saved(db: State, id: Str) -> Changeover? {
 }
 
 // This is written from NOTES.md, apart from the table that it checks.
-spec fn is_permitted(user: User, saved: Changeover, action: Action) -> Bool {
+pub spec fn is_permitted(user: User, saved: Changeover, action: Action) -> Bool {
   is_on_team = saved.team.has(user.id)
   is_lead = user.id == saved.lead_id and user.role >= Role.lead.rank()
   match action {

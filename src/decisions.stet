@@ -4,7 +4,6 @@ import server/backend { Tx, User }
 import ../share/forecast
 import ./access
 import ./progress
-import ./roles { Role }
 import ./state { State }
 
 // This takes no `Seen`, since a retreat mustn't be held up because the work has moved on meanwhile.
@@ -12,8 +11,7 @@ export mutation call_retreat(user: User, edit db: State, edit tx: Tx, id: Text) 
   // Until they've decided, the lead is never refused a retreat.
   claim succeeds
     == (access.as_saved(old db, id) is some(was)
-      and was.lead_id == user.id
-      and user.role >= Role.lead.rank()
+      and access.is_permitted(user, was, :decide)
       and was.checklist.outcome is :undecided)
   claim if succeeds {
     access.as_saved(db, id)?.checklist.outcome is some(:retreat(_))
@@ -37,6 +35,12 @@ export mutation declare_complete(user: User, edit db: State, edit tx: Tx, id: Te
 
 // This lets the step that's being held start, and every step after it.
 export mutation give_go_ahead(user: User, edit db: State, edit tx: Tx, id: Text, step_id: Text) {
+  claim succeeds
+    == (access.as_saved(old db, id) is some(was)
+      and access.is_permitted(user, was, :decide)
+      and progress.held(was.checklist, was.details, old tx.now)?.id == step_id)
+  claim if succeeds { access.as_saved(db, id)?.checklist.has_go_ahead == true }
+
   var changeover = access.changeover(db, user, id, :decide)
   progress.check_going_forward(changeover.checklist, "No forward step can start.")
   legs = forecast.carrying_on(changeover.checklist, changeover.details, tx.now)

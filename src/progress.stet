@@ -55,7 +55,7 @@ fn back_at(steps: [Step], position: Size, now: Moment) -> Moment {
   now + steps[position].length(:forward) + total_length(steps[..position + 1], :back)
 }
 
-spec fn held(checklist: Checklist, details: Details, now: Moment) -> Step? {
+pub spec fn held(checklist: Checklist, details: Details, now: Moment) -> Step? {
   legs = forecast.carrying_on(checklist, details, now)
   forecast.held_step(checklist, legs, details.reopens_at)?.slot.step
 }
