@@ -8,23 +8,41 @@ A checklist for two IT departments that are moving onto one system over a weeken
 Both need Node 22.15 or later. Sign in as the admin, and invite the leads and engineers under People, or let them join and give them roles there. `stet run` prints the mail. A lead then sets up a changeover and adds its team. Leads can invite and disable engineers, and admins can demote or disable each other. NOTES.md has the rules and the open questions.
 
 ## What's proved
-The store checks these on every change, and it's proved that no mutation can break one (src/state.stet and src/rules.stet):
-- After a retreat no forward step starts or finishes. Neither a retreat nor a completion is taken back.
+**What's saved.** The store checks these on every change, and it's proved that no mutation can break one (src/state.stet and src/rules.stet):
+- After a retreat no forward step starts or finishes. Neither a retreat nor a completion is taken back, and after either, no step is added, removed or moved.
+- A changeover is only declared complete when its last step has finished. Once it's complete or all undone, only its team, its lead and its log can change.
 - Steps and undo jobs are recorded in order, one at a time, at the server's time, and by their owner or the lead. Undo jobs are only recorded in a retreat.
 - A started step is never removed, moved or renamed, and its recorded times never change.
 - Without the lead's go-ahead, a step only starts if its minutes and a full retreat fit before the reopening.
+- No step starts before the start time, which is fixed once one has. A reopening is only moved to a time that's ahead, and that ends the go-ahead.
 - Only the lead decides or changes the times, and only the lead or an admin changes the team. Only the team changes the plan, and only the lead once work has begun.
-- Every change to a changeover adds a line to its log, and no line is altered. What the line says is only tested.
+- Every change to a changeover adds a line to its log, with its real author and time, and no line is altered. Only the team posts notes. What a line says is only tested.
 
-These are proved of the functions that work them out (share/, src/progress.stet and src/access.stet):
-- The undo list is exactly the started steps in reverse, and the turning point is the reopening less their undo minutes.
-- A retreat is forecast to end by the reopening if it begins by the turning point, and not otherwise. That covers the years 1970 to 10,000.
-- The crossing step is the first whose forecast end leaves too little time to undo. Forecasting those ends is only tested.
-- Whatever the clock or the work says, a retreat is accepted until the lead has decided. That the lead is let through to ask is only tested.
-- A changeover is only opened for its team and the admins, and anyone else who asks for its log is refused. That no other reply gives them away is only tested.
+**The forecast** (share/):
+- The undo jobs are exactly the started steps in reverse, and the turning point is the reopening less their undo minutes.
+- A finished step or undo job keeps its recorded times. A running one ends when its minutes are up, or now if it has overrun. The rest follow with no gaps, and not before now, nor a step before the start time.
+- A retreat is forecast to end by the reopening if it begins by the turning point, and not otherwise.\* Once it's under way, its end allows in full for the jobs that haven't begun, and it's over just when the last has finished.
+- The crossing step is the first whose forecast end leaves too little time to undo. The time that's shown with it is the last at which all that has started by then can be undone, and is never after the turning point as things stand.
+
+**What's accepted** (src/progress.stet and src/decisions.stet):
+- Whatever the clock or the work says, the lead's call for a retreat is accepted until they've decided.
+- With no go-ahead, a step whose turn has come can start up to its "Start it by" time, and no later.\* That its owner is let through to press Start is only tested.
+- The lead is asked for a go-ahead just when the next step is forecast to start after that time, even while another is running.\* Their go-ahead for it is accepted.
+
+**Who sees what** (src/access.stet, src/privacy.stet and src/changeovers.stet):
+- A changeover is opened for its team and the admins, and isn't opened or listed for anyone else. Anyone else who asks for its board or its log gets just what they would if it didn't exist.
+- No board or log that someone is sent depends on the details, team or steps of a changeover that they may not see. That its log, the list's order and a mutation's refusal give nothing away is only tested. Nothing checks how long a reply takes.
+
+Those marked \* cover the years 1970 to 10,000. The proofs trust Stet's store and sign-in, and don't cover a failed disk, or rows that an earlier release saved. They stop at the functions that the page calls, so that it passes them the right values and shows their answers is only tested.
+
+## What's checked as it runs
+The lead and the owners are on the team, and only a lead or an admin can set someone else's name. A change that would break either isn't saved.
 
 ## What's only tested
-All that the page shows, the accounts and their roles, and the rest of NOTES.md. That the lead and the owners are on the team is checked on every change. The tests include old screens, races, lost replies, strangers, crashes and a wrong device clock, and compare the forecast with a model that plays each minute.
+All that the page shows, the accounts and their roles, and the rest of NOTES.md. The tests include old screens, races, lost replies, strangers, crashes and a wrong device clock.
+- share/forecast.tests compares the forecast with a model that plays each minute, through overruns, early finishes, idle time, corrected estimates, half-done retreats and a clock that's set back.
+- src/routes.tests compares the server with a model, on generated calls about the plan, the work and the lead's decisions. It fails if a fair call is refused, as well as if an unfair one is accepted.
+- src/clock.tests plays a weekend from Friday to Monday, and reads the board on those when the clocks go forward and back.
 
 ## Reading the code
 Start with share/checklist.stet and share/forecast.stet, which both sides use. src/ is the server, and src/access.stet says who may do what. The page starts at site/src/app.stet.
