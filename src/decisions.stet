@@ -8,15 +8,6 @@ import ./state { State }
 
 // This takes no `Seen`, since a retreat mustn't be held up because the work has moved on meanwhile.
 export mutation call_retreat(user: User, edit db: State, edit tx: Tx, id: Text) {
-  // Until they've decided, the lead is never refused a retreat.
-  claim succeeds
-    == (access.as_saved(old db, id) is some(was)
-      and access.is_permitted(user, was, :decide)
-      and was.checklist.outcome is :undecided)
-  claim if succeeds {
-    access.as_saved(db, id)?.checklist.outcome is some(:retreat(_))
-  }
-
   var changeover = access.changeover(db, user, id, :decide)
   progress.call_retreat(edit changeover.checklist, tx.now)
   text = match changeover.checklist.work.size {
@@ -35,12 +26,6 @@ export mutation declare_complete(user: User, edit db: State, edit tx: Tx, id: Te
 
 // This lets the step that's being held start, and every step after it.
 export mutation give_go_ahead(user: User, edit db: State, edit tx: Tx, id: Text, step_id: Text) {
-  claim succeeds
-    == (access.as_saved(old db, id) is some(was)
-      and access.is_permitted(user, was, :decide)
-      and progress.held(was.checklist, was.details, old tx.now)?.id == step_id)
-  claim if succeeds { access.as_saved(db, id)?.checklist.has_go_ahead == true }
-
   var changeover = access.changeover(db, user, id, :decide)
   progress.check_going_forward(changeover.checklist, "No forward step can start.")
   legs = forecast.carrying_on(changeover.checklist, changeover.details, tx.now)
@@ -61,4 +46,31 @@ export mutation withdraw_go_ahead(user: User, edit db: State, edit tx: Tx, id: T
   if not changeover.checklist.has_go_ahead { return }
   changeover.checklist.has_go_ahead = false
   db.save(edit tx, id, changeover, :decision, "Withdrew the go-ahead")
+}
+
+// ## Proofs
+// Nothing calls these. Their claims aren't on the exports themselves, since the store's proofs need
+// to see those bodies.
+
+pub fn retreat_is_accepted(user: User, edit db: State, edit tx: Tx, id: Text) {
+  // Until they've decided, the lead is never refused a retreat.
+  claim succeeds
+    == (access.as_saved(old db, id) is some(was)
+      and access.is_permitted(user, was, :decide)
+      and was.checklist.outcome is :undecided)
+  claim if succeeds {
+    access.as_saved(db, id)?.checklist.outcome is some(:retreat(_))
+  }
+
+  call_retreat(user, edit db, edit tx, id)
+}
+
+pub fn go_ahead_is_accepted(user: User, edit db: State, edit tx: Tx, id: Text, step_id: Text) {
+  claim succeeds
+    == (access.as_saved(old db, id) is some(was)
+      and access.is_permitted(user, was, :decide)
+      and progress.held(was.checklist, was.details, old tx.now)?.id == step_id)
+  claim if succeeds { access.as_saved(db, id)?.checklist.has_go_ahead == true }
+
+  give_go_ahead(user, edit db, edit tx, id, step_id)
 }
