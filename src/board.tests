@@ -5,6 +5,7 @@ import calls { Seen }
 import test_tabs { BrowserTab, css, open_blank_tab }
 import server/scenarios { becomes_true, move_clock, wait }
 import ../share/examples { merger, monday }
+import ../share/steps { StepDetails }
 import ./account { sign_in_by_form }
 import ./main { play }
 import ./scenes { gathered, planned, words }
@@ -66,6 +67,25 @@ test "the board turns amber half an hour before the turning point" {
     expect words(tab, ".figure") == ["Mon 11:20 AM"] and tone(tab) == "calm"
     wait(62s)
     expect tone(tab) == "close"
+  })
+}
+
+// No step crosses, but the second takes 215 minutes to undo, which leaves only until 9:20.
+test "the board warns of a turning point that a step will bring close, though none crosses it" {
+  play(() => {
+    crew = gathered()
+    for step in [
+      StepDetails { title: "Freeze", owner_id: crew.ann_id, do_minutes: 10, undo_minutes: 5 },
+      StepDetails { title: "Switch", owner_id: crew.ann_id, do_minutes: 5, undo_minutes: 215 },
+    ] {
+      crew.lena.send(Server.plan.add(crew.id, step))
+    }
+
+    crew.ann.send(crew.start("Freeze"))
+    tab = crew.open(crew.ann, "board")
+    expect tab.is_visible("No step crosses the turning point.") and tone(tab) == "close"
+    expect words(tab, ".figure") == ["Mon 12:55 PM"]
+    expect words(tab, ".carrying-on p").has("The last time to turn back will then be Mon 9:20 AM.")
   })
 }
 
