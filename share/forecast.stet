@@ -178,6 +178,17 @@ pub fn crossing(legs: [Leg], reopens_at: Moment) -> Crossing? {
   Crossing { position, leg: legs[position], at: min(soonest, reopens_at) }
 }
 
+// The last time to turn back, if the team carries on as planned.
+pub fn last_time_to_turn_back(legs: [Leg], reopens_at: Moment) -> Moment {
+  // They can turn back at any moment up to this, and at none after it.
+  claim every moment: Moment {
+    (moment <= result) == can_turn_back(legs, moment, reopens_at)
+  }
+
+  way_back = legs.last_where(leg => leg.slot.status is not :waiting)?.way_back else 0s
+  crossing(legs, reopens_at)?.at else (reopens_at - way_back)
+}
+
 // Whether there's time at that moment to undo every step that has started, or will have by then.
 spec fn can_turn_back(legs: [Leg], moment: Moment, reopens_at: Moment) -> Bool {
   moment <= reopens_at and every leg in legs {

@@ -131,6 +131,8 @@ test "the forecast agrees with the model, whatever has happened so far" (
     expect legs.map(leg => row(leg.slot)) == weekend.step_rows()
     found = crossing(legs, weekend.details().reopens_at)
     expect found.map(it => (it.position, it.at)) == weekend.crossing()
+    expect last_time_to_turn_back(legs, weekend.details().reopens_at)
+      == weekend.last_time_to_turn_back()
     expect retreat(weekend.checklist(), weekend.now()).map(row) == weekend.undo_rows()
   }
 }

@@ -94,6 +94,8 @@ fn play_each_minute(jobs: [(Int, Int)], records: [Record], now: Int, not_before:
   rows
 }
 
+pub fn Weekend.last_time_to_turn_back(self) -> Moment { @last_minute_that_fits(@step_rows()) }
+
 // The first step after which there's too little time to undo, and the last minute to turn back.
 pub fn Weekend.crossing(self) -> (Int, Moment)? {
   rows = @step_rows()

@@ -34,7 +34,8 @@ view Undecided(checklist: Checklist, details: Details) {
   live way_back = details.reopens_at - @turning_point
   live legs = forecast.carrying_on(checklist, details, server_time.now)
   live crossing = forecast.crossing(@legs, details.reopens_at)
-  live is_close = (@crossing?.at else @turning_point) - server_time.now <= warning_time
+  live last_time = forecast.last_time_to_turn_back(@legs, details.reopens_at)
+  live is_close = @last_time - server_time.now <= warning_time
   live tone = if @left < 0s { "late" } else if @is_close { "close" } else { "calm" }
 
   <section class="outlook" data-tone={@tone}>
