@@ -174,8 +174,7 @@ pub fn crossing(legs: [Leg], reopens_at: Moment) -> Crossing? {
   }
 
   position = try legs.find_where(leg => leg.back_at() > reopens_at)
-  soonest = legs.map(leg => leg.leaves_until(reopens_at)).min() else reopens_at
-  Crossing { position, leg: legs[position], at: min(soonest, reopens_at) }
+  Crossing { position, leg: legs[position], at: last_time_to_turn_back(legs, reopens_at) }
 }
 
 // The last time to turn back, if the team carries on as planned.
@@ -185,8 +184,7 @@ pub fn last_time_to_turn_back(legs: [Leg], reopens_at: Moment) -> Moment {
     (moment <= result) == can_turn_back(legs, moment, reopens_at)
   }
 
-  way_back = legs.last_where(leg => leg.slot.status is not :waiting)?.way_back else 0s
-  crossing(legs, reopens_at)?.at else (reopens_at - way_back)
+  min(legs.map(leg => leg.leaves_until(reopens_at)).min() else reopens_at, reopens_at)
 }
 
 // Whether there's time at that moment to undo every step that has started, or will have by then.

@@ -68,6 +68,7 @@ view Undecided(checklist: Checklist, details: Details) {
       <CarryingOn
         last={last}
         crossing={@crossing}
+        last_time={@last_time}
         reopens_at={details.reopens_at}
         is_past={@left < 0s}
       />
@@ -75,7 +76,7 @@ view Undecided(checklist: Checklist, details: Details) {
   </section>
 }
 
-view CarryingOn(last: Leg, crossing: Crossing?, reopens_at: Moment, is_past: Bool) {
+view CarryingOn(last: Leg, crossing: Crossing?, last_time: Moment, reopens_at: Moment, is_past: Bool) {
   live is_finished = last.slot.status is :finished
   live ends_at = last.slot.ends_at
 
@@ -105,6 +106,9 @@ view CarryingOn(last: Leg, crossing: Crossing?, reopens_at: Moment, is_past: Boo
         <p>
           "Even after the last step, a retreat would end {against_reopening(last.back_at(), reopens_at)}."
         </p>
+        if last.slot.status is :waiting {
+          <p>"The last time to turn back will then be {times.on_day(last_time)}."</p>
+        }
       }
     }
     verb = if @is_finished { "ended" } else { "ends" }
