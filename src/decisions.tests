@@ -281,6 +281,17 @@ test "a retreat reaches someone whose tab is hidden, and isn't on the board" wit
   })
 }
 
+test "a retreat reaches a tab that was hidden before the work began" with test_tabs {
+  play(() => {
+    crew = planned()
+    tab = crew.open(crew.bo, "board")
+    tab.hide()
+    crew.get_through(["Freeze"])
+    crew.lena.send(crew.retreat())
+    expect becomes_true(20s, () => tab.title() == "RETREAT · One directory")
+  })
+}
+
 test "an undo job shows the undo instructions, and is timed by the undo minutes" with test_tabs {
   play(() => {
     crew = planned()
