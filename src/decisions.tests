@@ -292,6 +292,27 @@ test "a retreat reaches a tab that was hidden before the work began" with test_t
   })
 }
 
+test "a tab's title says RETREAT just while there is one, whenever it was hidden" with test_tabs {
+  play(() => {
+    crew = planned()
+    tab = crew.open(crew.bo, "log")
+    weekend = [
+      (crew.start("Freeze"), "One directory"),
+      (crew.finish("Freeze"), "One directory"),
+      (crew.retreat(), "RETREAT · One directory"),
+      (crew.start_undo("Freeze"), "RETREAT · One directory"),
+      (crew.finish_undo("Freeze"), "One directory"),
+    ]
+
+    hidden_from = each(0..5)
+    for i, (call, title) in weekend {
+      if i == hidden_from { tab.hide() }
+      crew.lena.send(call)
+      expect becomes_true(20s, () => tab.title() == title)
+    }
+  })
+}
+
 test "an undo job shows the undo instructions, and is timed by the undo minutes" with test_tabs {
   play(() => {
     crew = planned()
