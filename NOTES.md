@@ -33,6 +33,7 @@ The work:
 - When the clocks go back, a time in the hour that comes twice is shown with its zone, as in "1:30:00 AM EDT". One that's typed means the first.
 - If the server's clock is set back, recorded times stay as they are, and a finished job holds up nothing in the forecast.
 - The board turns amber 30 minutes before the team would reach the turning point, and red once it has passed.
+- During a retreat, the title of a changeover's tab begins with "RETREAT", even if that tab is hidden.
 - A start or a finish can't be taken back. The page asks first if a job is finished in under a tenth of its minutes.
 - No step starts before the changeover's start time. The lead can bring that forward.
 - A step that has overrun is forecast to finish right now, so the forecast slips for as long as it runs.

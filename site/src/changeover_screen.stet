@@ -26,7 +26,7 @@ view ChangeoverScreen(id: Text, edit tab: Tab = :board) at "/changeovers/{id}" i
 
   // An engineer is usually in another window, and should still see a retreat in this tab's title.
   task watch_while_hidden {
-    run while not browser_tab.visible and @phase is :under_way
+    run while not browser_tab.visible and not @phase.is_over()
 
     loop {
       await sleep(15s)
