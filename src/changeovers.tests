@@ -89,6 +89,17 @@ test "a new reopening has to be ahead, comes from the lead, and cancels the go-a
   })
 }
 
+test "the log says so when a new reopening ends the go-ahead" {
+  play(() => {
+    crew = planned()
+    crew.get_through(["Freeze", "Copy"])
+    wait(2h)
+    crew.lena.send(Server.decisions.give_go_ahead(crew.id, crew.step("Switch").id))
+    _ = crew.lena.send(changing(crew.id, Details { ..merger(), reopens_at: monday(13, 5) }))
+    expect crew.last_line() == "Changed the details: reopening 5m later. That ended the go-ahead"
+  })
+}
+
 test "the lead can bring the start forward, and a new name leaves the go-ahead alone" {
   play(() => {
     crew = planned(Details { ..merger(), starts_at: monday(12, 30) })
