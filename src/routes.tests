@@ -186,11 +186,18 @@ fn try_on_both(crew: Crew, edit model: Model, person: Person, action: Action) {
   checklist = crew.board().checklist
   expect checklist.steps.map(step => Text(step.details.title)) == model.jobs.map(job => job.title)
   expect checklist.work.size == model.started() and checklist.has_go_ahead == model.has_go_ahead
+  expect has_go_ahead_by_log(crew) == model.has_go_ahead
   [summary] = crew.bo.send(Server.changeovers.list()).changeovers else never
   way_back = model.jobs[..model.started()].sum(job => job.to_undo)
   expect summary.turning_point == monday(9, model.reopening - way_back)
   last_stage = if model.decision is :retreat { Stage.undone } else { Stage.done }
   expect summary.finished == model.jobs.count(job => job.stage == last_stage)
+}
+
+// What someone who had only read the log would believe.
+fn has_go_ahead_by_log(crew: Crew) -> Bool {
+  lines = crew.bo.send(Server.log.lines(crew.id))
+  lines.first_where(line => line.text.contains("go-ahead"))?.text.starts_with("Gave") == true
 }
 
 // Calls at random seldom get far, so the lead may first move the work on.
@@ -219,5 +226,29 @@ test "the server accepts just what the model does, and a restart loses nothing" 
 
       try_on_both(crew, edit model, turn.person, turn.action)
     }
+  })
+}
+
+// Few of the runs above get as far as a go-ahead, so these begin with one.
+test "the server agrees with the model once the go-ahead has been given" with scenarios {
+  action: Action = each(
+    :start(0),
+    :add,
+    :remove(0),
+    :move_last(0),
+    :lengthen_undo(0, 1),
+    :put_off_reopening(1),
+    :give_go_ahead(0),
+    :withdraw_go_ahead,
+    :retreat,
+  )
+
+  play(() => {
+    crew = planned()
+    var model = Model { minute: 210 }
+    wait(210m, jumps: 1)
+    try_on_both(crew, edit model, :lena, :give_go_ahead(0))
+    expect model.has_go_ahead
+    for person in [Person.bo, Person.lena] { try_on_both(crew, edit model, person, action) }
   })
 }
