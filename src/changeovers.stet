@@ -98,13 +98,15 @@ export mutation update(
     fail calls.invalid("Work has begun, so the start can't be moved.", field: "starts_at")
   }
 
+  var text = "Changed the details: {differences(was, details)}"
   if details.reopens_at != was.reopens_at {
     check_ahead(details, tx.now)
+    if changeover.checklist.has_go_ahead { text.add(". That ended the go-ahead") }
     changeover.checklist.has_go_ahead = false  // It was given for another turning point.
   }
 
   changeover.details = details
-  db.save(edit tx, id, changeover, :plan, "Changed the details: {differences(was, details)}")
+  db.save(edit tx, id, changeover, :plan, text)
   details
 }
 
