@@ -2,6 +2,8 @@ import calls { Edit, Seen }
 import tasks
 import test_tabs { css }
 import server/scenarios { becomes_true, kill, start, wait }
+import ../share/details { Details }
+import ../share/examples { merger, monday }
 import ../share/steps { StepDetails }
 import ./account { signed_in }
 import ./main { play }
@@ -251,6 +253,28 @@ test "the lead gives the go-ahead, and at the end declares it complete" with tes
     lenas.click("Declare it complete")
     lenas.click("It's complete")
     expect lenas.is_visible("North and South were on one system 2h 54m before reopening.")
+  })
+}
+
+// Freeze and its undoing take 40 minutes, so it needs a go-ahead by a minute or two.
+test "the lead's go-ahead isn't taken for a step that changed while they were asked"
+    with test_tabs {
+  play(() => {
+    crew = planned(Details { ..merger(), reopens_at: monday(9, 39) })
+    (tab, step) = (crew.open(crew.lena, "board"), crew.step("Freeze"))
+    tab.click("Give the go-ahead")
+    swapped = StepDetails { ..step.details, title: "Wipe", undo_minutes: 9_000 }
+    _ = crew.ann.send(Server.plan.update(crew.id, step.id, Edit.of(step.details, swapped)))
+    wait(3s)
+    expect tab.has_text(css("dialog"), "“Freeze” and every step after it")
+    tab.click("Go ahead")
+    expect not crew.board().checklist.has_go_ahead
+
+    // Having seen the change, they can give it.
+    tab.click("Give the go-ahead")
+    expect tab.has_text(css("dialog"), "“Wipe” and every step after it")
+    tab.click("Go ahead")
+    expect crew.last_line() == "Gave the go-ahead to pass the turning point, from “Wipe” on"
   })
 }
 
