@@ -200,6 +200,47 @@ test "a go-ahead can be withdrawn, and counts for nothing after a retreat" {
   })
 }
 
+type OnAStep = start | start_undo | remove | give_go_ahead
+
+test "nothing is decided about a step from a screen that has any part of it out of date" {
+  (decision, part) = (OnAStep.all[each(0..4)], each(0..6))
+  play(() => {
+    crew = planned()
+    if decision is :give_go_ahead { wait(210m, jumps: 1) }
+    if decision is :start_undo {
+      crew.get_through(["Freeze"])
+      crew.lena.send(crew.retreat())
+    }
+
+    step = crew.step("Freeze")
+    changed = [
+      StepDetails { ..step.details, title: "Wipe" },
+      StepDetails { ..step.details, owner_id: crew.bo_id },
+      StepDetails { ..step.details, do_minutes: 31 },
+      StepDetails { ..step.details, undo_minutes: 11 },
+      StepDetails { ..step.details, how_to_do: "Lock it." },
+      StepDetails { ..step.details, how_to_undo: "Unlock it." },
+    ][part]
+
+    // A started step can't be renamed.
+    if decision is :start_undo and changed.title != "Freeze" { return }
+
+    stale = deciding(crew, decision, "Freeze")
+    _ = crew.lena.send(Server.plan.update(crew.id, step.id, Edit.of(step.details, changed)))
+    expect crew.lena.send(stale) fails e and e.code == "changed_elsewhere"
+    crew.lena.send(deciding(crew, decision, changed.title))
+  })
+}
+
+fn deciding(crew: Crew, decision: OnAStep, title: Str) -> calls.ExportCall<()> {
+  match decision {
+    :start => crew.start(title)
+    :start_undo => crew.start_undo(title)
+    :remove => Server.plan.remove(crew.id, Seen.of(crew.step(title)))
+    :give_go_ahead => go_ahead(crew, title)
+  }
+}
+
 // ## Through the page
 
 test "Start on a screen that hasn't heard of the retreat is refused, and says why" with test_tabs {
