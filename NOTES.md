@@ -39,7 +39,7 @@ The work:
 - A step that has overrun is forecast to finish right now, so the forecast slips for as long as it runs.
 - A retreat can be called at any time until the changeover is declared complete, even after the turning point.
 - A step that's running when a retreat is called can't be finished. It's the first undo job.
-- The go-ahead can be given once the next step is forecast to cross, even while another is running. It covers all the steps that are left, until the lead withdraws it or moves the reopening.
+- The go-ahead can be given once the next step is forecast to cross, even while another is running. It's refused if that step has changed since the lead read it. It covers all the steps that are left, until the lead withdraws it or moves the reopening.
 - The reopening can only be set to a time that's still ahead. The start can't be moved once work has begun.
 - The lead can still correct a started step's owner, minutes and instructions, even in a retreat.
 - Once a changeover is over, only its team and its notes can change. A lead who can see it can use its plan again.

@@ -28,7 +28,7 @@ Both need Node 22.15 or later. Sign in as the admin, and invite the leads and en
 **What's accepted** (src/progress.stet and src/decisions.stet):
 - Whatever the clock or the work says, the lead's call for a retreat is accepted until they've decided.
 - With no go-ahead, a step whose turn has come can start up to its "Start it by" time, and no later.\* That its owner is let through to press Start is only tested.
-- The lead is asked for a go-ahead just when the next step is forecast to start after that time, even while another is running.\* Their go-ahead for it is accepted.
+- The lead is asked for a go-ahead just when the next step is forecast to start after that time, even while another is running.\* Their go-ahead is accepted just if it's for that step, as it stands.
 
 **Who sees what** (src/access.stet, src/privacy.stet and src/changeovers.stet):
 - A changeover is opened for its team and the admins, and isn't opened or listed for anyone else. Anyone else who asks for its board or its log gets just what they would if it didn't exist.

@@ -3,7 +3,7 @@ import server/access_test { Customer }
 import server/scenarios { TestClient, anonymous }
 import server/two_worlds
 import ../share/details { Details }
-import ../share/examples { merger }
+import ../share/examples { merger, monday }
 import ../share/steps { Step, StepDetails }
 import ./account { joined, signed_in }
 import ./main { play }
@@ -91,7 +91,7 @@ fn pry(outsider: TestClient, crew: Crew, guess: Step) {
     Server.work.finish(crew.id, guess.id),
     Server.work.start_undo(crew.id, Seen.of(guess)),
     Server.work.finish_undo(crew.id, guess.id),
-    Server.decisions.give_go_ahead(crew.id, guess.id),
+    Server.decisions.give_go_ahead(crew.id, Seen.of(guess)),
     Server.decisions.declare_complete(crew.id),
   ] {
     _ = outsider.post_call(call)
@@ -156,21 +156,18 @@ fn use_every_route(crew: Crew, name: Str) {
   lena.send(Server.plan.move(id, crew.step("Spare").id, none))
   lena.send(Server.plan.remove(id, Seen.of(crew.step("Spare"))))
 
+  // These attempts have time for the step. The second is left for the test to declare complete.
+  roomy = Details { ..crew.board().details, reopens_at: monday(23, 0) }
   for turns_back in [true, false] {
-    attempt = Crew {
-      ..crew,
-      id: lena.send(Server.changeovers.create_from(id, crew.board().details)),
-    }
-
-    lena.send(Server.decisions.give_go_ahead(attempt.id, attempt.step(name).id))
+    attempt = Crew { ..crew, id: lena.send(Server.changeovers.create_from(id, roomy)) }
     attempt.get_through([name])
-    lena.send(Server.decisions.withdraw_go_ahead(attempt.id))
     if turns_back {
       for call in [attempt.retreat(), attempt.start_undo(name), attempt.finish_undo(name)] {
         lena.send(call)
       }
-    } else {
-      lena.send(Server.decisions.declare_complete(attempt.id))
     }
   }
+
+  // This only works once, so Ann is only tried on it if it comes last.
+  lena.send(crew.go_ahead(name))
 }

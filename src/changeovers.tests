@@ -6,7 +6,6 @@ import ./board
 import ./main { play }
 import ./people { invited }
 import ./scenes { planned, refusal, words }
-import ./decisions
 
 with scenarios
 
@@ -76,7 +75,7 @@ test "a new reopening has to be ahead, comes from the lead, and cancels the go-a
     crew = planned()
     crew.get_through(["Freeze", "Copy"])
     wait(2h)
-    crew.lena.send(Server.decisions.give_go_ahead(crew.id, crew.step("Switch").id))
+    crew.lena.send(crew.go_ahead("Switch"))
     expect refusal(crew.lena, changing(crew.id, Details { ..merger(), reopens_at: monday(10, 0) }))
       == "That time has already passed."
     expect refusal(crew.lena, changing(crew.id, Details { ..merger(), starts_at: monday(12, 0) }))
@@ -94,7 +93,7 @@ test "the log says so when a new reopening ends the go-ahead" {
     crew = planned()
     crew.get_through(["Freeze", "Copy"])
     wait(2h)
-    crew.lena.send(Server.decisions.give_go_ahead(crew.id, crew.step("Switch").id))
+    crew.lena.send(crew.go_ahead("Switch"))
     _ = crew.lena.send(changing(crew.id, Details { ..merger(), reopens_at: monday(13, 5) }))
     expect crew.last_line() == "Changed the details: reopening 5m later. That ended the go-ahead"
   })
@@ -103,7 +102,7 @@ test "the log says so when a new reopening ends the go-ahead" {
 test "the lead can bring the start forward, and a new name leaves the go-ahead alone" {
   play(() => {
     crew = planned(Details { ..merger(), starts_at: monday(12, 30) })
-    crew.lena.send(Server.decisions.give_go_ahead(crew.id, crew.step("Freeze").id))
+    crew.lena.send(crew.go_ahead("Freeze"))
     renamed = Details { ..crew.board().details, name: "Other" }
     _ = crew.lena.send(Server.changeovers.update(crew.id, Edit.of(crew.board().details, renamed)))
     expect crew.board().checklist.has_go_ahead

@@ -13,7 +13,6 @@ import ../share/details { Details }
 import ../share/examples { merger }
 import ../share/steps { StepDetails }
 import ./account { sign_in_by_form }
-import ./decisions
 import ./log
 import ./main { play }
 import ./plan
@@ -91,7 +90,7 @@ test "a weekend goes wrong, and is all undone by Monday" {
       == ["Sun 3:00 PM", "Sat 11:30 PM", "It's waiting for the lead's go-ahead."]
 
     // Lena tries Switch, and gives up at 10:30 PM.
-    crew.lena.send(Server.decisions.give_go_ahead(crew.id, crew.step("Switch").id))
+    crew.lena.send(crew.go_ahead("Switch"))
     crew.ann.send(crew.start("Switch"))
     wait(4h)
     crew.lena.send(crew.retreat())

@@ -1,7 +1,8 @@
 // What the lead decides.
-import calls
+import calls { Seen }
 import server/backend { Tx, User }
 import ../share/forecast
+import ../share/steps { Step }
 import ./access
 import ./progress
 import ./state { State }
@@ -25,13 +26,14 @@ export mutation declare_complete(user: User, edit db: State, edit tx: Tx, id: Te
 }
 
 // This lets the step that's being held start, and every step after it.
-export mutation give_go_ahead(user: User, edit db: State, edit tx: Tx, id: Text, step_id: Text) {
+export mutation give_go_ahead(user: User, edit db: State, edit tx: Tx, id: Text, seen: Seen<Step>) {
   var changeover = access.changeover(db, user, id, :decide)
   progress.check_going_forward(changeover.checklist, "No forward step can start.")
   legs = forecast.carrying_on(changeover.checklist, changeover.details, tx.now)
   held = forecast.held_step(changeover.checklist, legs, changeover.details.reopens_at)
     else fail calls.invalid(not_held)
-  if held.slot.step.id != step_id { fail calls.invalid(not_held) }
+  if held.slot.step.id != seen.value.id { fail calls.invalid(not_held) }
+  seen.check_unchanged(held.slot.step)
 
   changeover.checklist.has_go_ahead = true
   text = "Gave the go-ahead to pass the turning point, from “{held.slot.step.details.title}” on"
@@ -65,12 +67,12 @@ pub fn retreat_is_accepted(user: User, edit db: State, edit tx: Tx, id: Text) {
   call_retreat(user, edit db, edit tx, id)
 }
 
-pub fn go_ahead_is_accepted(user: User, edit db: State, edit tx: Tx, id: Text, step_id: Text) {
+pub fn go_ahead_is_accepted(user: User, edit db: State, edit tx: Tx, id: Text, seen: Seen<Step>) {
   claim succeeds
     == (access.as_saved(old db, id) is some(was)
       and access.is_permitted(user, was, :decide)
-      and progress.held(was.checklist, was.details, old tx.now)?.id == step_id)
+      and progress.held(was.checklist, was.details, old tx.now) == seen.value)
   claim if succeeds { access.as_saved(db, id)?.checklist.has_go_ahead == true }
 
-  give_go_ahead(user, edit db, edit tx, id, step_id)
+  give_go_ahead(user, edit db, edit tx, id, seen)
 }

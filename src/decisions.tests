@@ -156,16 +156,12 @@ test "a changeover is complete only after its last step, and then for good" {
 
 const held = "This step would cross the turning point, so it needs the lead's go-ahead."
 
-fn go_ahead(crew: Crew, title: Str) -> calls.ExportCall<()> {
-  Server.decisions.give_go_ahead(crew.id, crew.step(title).id)
-}
-
 // Switch takes 75 minutes and leaves 100 to undo, so it fits only if it starts by 10:05.
 fn held_at_switch() -> Crew {
   crew = planned()
   crew.get_through(["Freeze", "Copy"])
   wait(64m)
-  expect refusal(crew.lena, go_ahead(crew, "Switch")) == not_held
+  expect refusal(crew.lena, crew.go_ahead("Switch")) == not_held
   wait(1m)
   expect refusal(crew.ann, crew.start("Switch")) == held
   crew
@@ -175,9 +171,9 @@ test "the crossing step waits for the lead's go-ahead, which covers the rest" {
   play(() => {
     crew = held_at_switch()
     expect refusal(crew.lena, crew.start("Switch")) == held
-    expect crew.ann.send(go_ahead(crew, "Switch")) fails e and e.kind is :forbidden
-    expect refusal(crew.lena, go_ahead(crew, "Check")) == not_held
-    crew.lena.send(go_ahead(crew, "Switch"))
+    expect crew.ann.send(crew.go_ahead("Switch")) fails e and e.kind is :forbidden
+    expect refusal(crew.lena, crew.go_ahead("Check")) == not_held
+    crew.lena.send(crew.go_ahead("Switch"))
     crew.ann.send(crew.start("Switch"))
     wait(75m)
     crew.ann.send(crew.finish("Switch"))
@@ -188,13 +184,13 @@ test "the crossing step waits for the lead's go-ahead, which covers the rest" {
 test "a go-ahead can be withdrawn, and counts for nothing after a retreat" {
   play(() => {
     crew = held_at_switch()
-    crew.lena.send(go_ahead(crew, "Switch"))
+    crew.lena.send(crew.go_ahead("Switch"))
     expect crew.ann.send(Server.decisions.withdraw_go_ahead(crew.id)) fails e
       and e.kind is :forbidden
     crew.lena.send(Server.decisions.withdraw_go_ahead(crew.id))
     expect refusal(crew.ann, crew.start("Switch")) == held
 
-    crew.lena.send(go_ahead(crew, "Switch"))
+    crew.lena.send(crew.go_ahead("Switch"))
     crew.lena.send(crew.retreat())
     expect refusal(crew.ann, crew.start("Switch")).starts_with("The lead has called a retreat.")
   })
@@ -237,7 +233,7 @@ fn deciding(crew: Crew, decision: OnAStep, title: Str) -> calls.ExportCall<()> {
     :start => crew.start(title)
     :start_undo => crew.start_undo(title)
     :remove => Server.plan.remove(crew.id, Seen.of(crew.step(title)))
-    :give_go_ahead => go_ahead(crew, title)
+    :give_go_ahead => crew.go_ahead(title)
   }
 }
 
@@ -322,7 +318,7 @@ test "the lead's go-ahead isn't taken for a step that changed while they were as
 test "the lead withdraws the go-ahead, and Start goes off again" with test_tabs {
   play(() => {
     crew = held_at_switch()
-    crew.lena.send(go_ahead(crew, "Switch"))
+    crew.lena.send(crew.go_ahead("Switch"))
     (lenas, anns) = (crew.open(crew.lena, "board"), crew.open(crew.ann, "board"))
     expect words(anns, ".timing") == ["The lead has given the go-ahead."]
     expect anns.is_enabled("Start") and not anns.is_visible("Withdraw the go-ahead")

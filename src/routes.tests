@@ -162,7 +162,7 @@ fn send(crew: Crew, person: Person, action: Action) -> Int {
       later = Details { ..shown.details, reopens_at: shown.details.reopens_at + 10m * tens }
       client.post_call(Server.changeovers.update(id, Edit.of(shown.details, later)))
     }
-    :give_go_ahead(_) => client.post_call(Server.decisions.give_go_ahead(id, step.id))
+    :give_go_ahead(_) => client.post_call(Server.decisions.give_go_ahead(id, Seen.of(step)))
     :withdraw_go_ahead => client.post_call(Server.decisions.withdraw_go_ahead(id))
     :retreat => client.post_call(Server.decisions.call_retreat(id))
     :complete => client.post_call(Server.decisions.declare_complete(id))

@@ -69,6 +69,10 @@ pub fn Crew.finish_undo(self, title: Str) -> ExportCall<()> {
   Server.work.finish_undo(@id, @step(title).id)
 }
 
+pub fn Crew.go_ahead(self, title: Str) -> ExportCall<()> {
+  Server.decisions.give_go_ahead(@id, Seen.of(@step(title)))
+}
+
 pub fn Crew.retreat(self) -> ExportCall<()> { Server.decisions.call_retreat(@id) }
 
 // Starts and finishes these steps, in no time at all.

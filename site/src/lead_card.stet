@@ -1,4 +1,5 @@
 // The decisions that are open to the lead. Everyone sees them, and only the lead gets the buttons.
+import calls
 import icons { Icon }
 import widgets/dialog
 import ../../share/durations { against_reopening }
@@ -43,12 +44,14 @@ pub view LeadCard(board: Board, legs: [Leg]) {
 }
 
 view GoAheadButton(board: Board, held: Leg) {
+  live decision = calls.deciding_on(held.slot.step)
+
   action give() {
     skip if running
 
     detail = "“{held.slot.step.details.title}” and every step after it can then start, though a full retreat won't fit afterward."
     if await dialog.confirm("Go past the turning point?", detail, accept: "Go ahead") {
-      await Server.decisions.give_go_ahead(board.id, held.slot.step.id)
+      await Server.decisions.give_go_ahead(board.id, @decision.seen)
     }
   }
 

@@ -76,7 +76,13 @@ view Undecided(checklist: Checklist, details: Details) {
   </section>
 }
 
-view CarryingOn(last: Leg, crossing: Crossing?, last_time: Moment, reopens_at: Moment, is_past: Bool) {
+view CarryingOn(
+  last: Leg,
+  crossing: Crossing?,
+  last_time: Moment,
+  reopens_at: Moment,
+  is_past: Bool,
+) {
   live is_finished = last.slot.status is :finished
   live ends_at = last.slot.ends_at
 
