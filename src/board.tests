@@ -126,6 +126,18 @@ test "times are in the reader's zone, and the countdown follows a clock that jum
   })
 }
 
+// A scene has one clock, but a tab that's offline can't know that the server's has moved too.
+test "setting back the clock of a device that's offline wins it no time" {
+  play(() => {
+    crew = planned()
+    tab = crew.open(crew.ann, "board")
+    tab.set_network(:offline)
+    move_clock(-1h)
+    wait(5s)
+    expect words(tab, ".countdown")[0].starts_with("3:59:5")
+  })
+}
+
 test "a plan that can be undone to the end says so, until the team has waited too long" {
   play(() => {
     crew = planned(Details { ..merger(), reopens_at: monday(14, 0) })

@@ -3,7 +3,7 @@ import json
 import test_server { TestRequest, TestResponse, text_response }
 import test_tabs { css, open_tab, wait }
 
-data SkewedServer { now: Moment }
+data SkewedServer { now: Moment, clock_delay: Duration = 0s }
 
 SkewedServer is test_server.Server {
   fn handle(self, request: TestRequest) -> TestResponse? {
@@ -16,7 +16,8 @@ SkewedServer is test_server.Server {
       else => return text_response(503, "")
     }
 
-    TestResponse { status: 200, body, headers: [("content-type", "application/json")] }
+    reply = TestResponse { status: 200, body, headers: [("content-type", "application/json")] }
+    if request.path == "/_calls/clock/read" { reply.after(@clock_delay) } else { reply }
   }
 }
 
@@ -34,5 +35,13 @@ test "the countdown is right on a device whose clock is slow or fast" with test_
     tab = open_tab("/changeovers/1")
     wait(5s)
     expect tab.texts(css(".countdown"))[0].starts_with("3:59:5")
+  }
+}
+
+test "a device's wrong clock is corrected over a slow link too" with test_tabs {
+  with test_server.Server = SkewedServer { now: Clock.now() + 1h, clock_delay: 12s } {
+    tab = open_tab("/changeovers/1")
+    wait(20s)
+    expect tab.texts(css(".countdown"))[0].starts_with("3:59:")
   }
 }
