@@ -138,6 +138,28 @@ test "setting back the clock of a device that's offline wins it no time" {
   })
 }
 
+test "offline, the countdown never shows more than is left, whatever the device's clock does" (
+  moves: [ClockMove; 4],
+) {
+  play(() => {
+    crew = planned()
+    tab = crew.open(crew.ann, "board")
+    tab.set_network(:offline)
+    var moved = 0
+    for minutes in moves {
+      move_clock(1m * minutes)
+      wait(2s)
+      moved += minutes
+
+      // A clock that has jumped ahead may have been asleep, so that time has to count as gone.
+      shown = 239 - max(moved, 0)
+      expect words(tab, ".countdown")[0].starts_with("{shown / 60}:{(shown % 60).zero_pad(2)}:5")
+    }
+  })
+}
+
+type ClockMove = Int where -50 <= it <= 50  // minutes
+
 test "a plan that can be undone to the end says so, until the team has waited too long" {
   play(() => {
     crew = planned(Details { ..merger(), reopens_at: monday(14, 0) })

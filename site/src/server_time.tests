@@ -3,14 +3,18 @@ import json
 import test_server { TestRequest, TestResponse, text_response }
 import test_tabs { css, open_tab, wait }
 
-data SkewedServer { now: Moment, clock_delay: Duration = 0s }
+data SkewedServer {
+  now: Moment,
+  clock_delay: Duration = 0s,
+  clock_is_down_until: Moment = Moment.epoch(),
+}
 
 SkewedServer is test_server.Server {
   fn handle(self, request: TestRequest) -> TestResponse? {
     body: Text = match request.path {
       "/_calls/account/my_name" => `"Ann"`
       "/_calls/account/is_staff" => "false"
-      "/_calls/clock/read" => json.encode(@now)
+      "/_calls/clock/read" if Clock.now() >= @clock_is_down_until => json.encode(@now)
       "/_calls/board/get" => board_json(@now, @now + 4h)
       "/_calls/log/latest_note" => "null"
       else => return text_response(503, "")
@@ -42,6 +46,22 @@ test "a device's wrong clock is corrected over a slow link too" with test_tabs {
   with test_server.Server = SkewedServer { now: Clock.now() + 1h, clock_delay: 12s } {
     tab = open_tab("/changeovers/1")
     wait(20s)
+    expect tab.texts(css(".countdown"))[0].starts_with("3:59:")
+  }
+}
+
+// The fake's clock stands still, so this looks before the page reads it for a second time.
+test "the countdown is right soon after the server's clock can first be read" with test_tabs {
+  (error, clock_delay, outage) = (each(1h, -1h), each(0s, 3s, 12s, 25s), each(0s, 10s))
+  server = SkewedServer {
+    now: Clock.now() + error,
+    clock_delay,
+    clock_is_down_until: Clock.now() + outage,
+  }
+
+  with test_server.Server = server {
+    tab = open_tab("/changeovers/1")
+    wait(outage + clock_delay + 10s)
     expect tab.texts(css(".countdown"))[0].starts_with("3:59:")
   }
 }
