@@ -30,6 +30,7 @@ The work:
 ## Other rules that a user would notice
 - Anyone can create an account, but it shows them nothing until they're put on a team.
 - The server's clock decides, whatever a device's clock says. Times are shown in the reader's own zone.
+- A page reads the server's clock every minute, and goes by the device's only until the first answer. Between readings, a device's clock that's set back wins no time, and one that jumps ahead counts as time that has passed.
 - When the clocks go back, a time in the hour that comes twice is shown with its zone, as in "1:30:00 AM EDT". One that's typed means the first.
 - If the server's clock is set back, recorded times stay as they are, and a finished job holds up nothing in the forecast.
 - The board turns amber 30 minutes before the team would reach the turning point, and red once it has passed.
