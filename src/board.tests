@@ -233,6 +233,16 @@ test "the timeline draws each step, and the retreat that would follow it" {
   })
 }
 
+test "the keyboard can find out how long a retreat after a step would take" {
+  play(() => {
+    crew = planned()
+    tab = crew.open(crew.bo, "board")
+    tab.press_in(css(".crossing summary"), "enter")
+    expect words(tab, ".crossing details p")
+      .has("A retreat after this step takes 1h 40m, and ends Mon 1:25 PM.")
+  })
+}
+
 test "when the lead calls a retreat, an open board turns into the undo list" {
   play(() => {
     crew = planned()
