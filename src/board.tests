@@ -243,6 +243,30 @@ test "the keyboard can find out how long a retreat after a step would take" {
   })
 }
 
+test "whatever a tooltip says on any tab, the keyboard can reach too" {
+  play(() => {
+    crew = planned()
+    crew.get_through(["Freeze"])
+    if each(false, true) { crew.lena.send(crew.retreat()) }
+    tab = crew.open(crew.lena, each("board", "plan", "team", "log"))
+
+    // A tooltip on a control shows when that has the focus. Any other has to be in a row that
+    // opens.
+    tipped = ":is([data-tip], [title]):not(a, button, input, summary, [tabindex])"
+    var reached = 0
+    for row in 1..=tab.count(css(".timeline li")) {
+      in_row = ".timeline li:nth-child({row})"
+      if tab.count(css("{in_row} {tipped}")) == 0 { continue }
+      tip = tab.attribute(css("{in_row} {tipped}"), "data-tip") else never
+      tab.press_in(css("{in_row} summary"), "enter")
+      expect tab.has_text(css("{in_row} details"), tip)
+      reached += 1
+    }
+
+    expect tab.count(css(tipped)) == reached
+  })
+}
+
 test "when the lead calls a retreat, an open board turns into the undo list" {
   play(() => {
     crew = planned()
