@@ -27,8 +27,15 @@ pub view StepTimeline(board: Board, legs: [Leg]) {
     </Heading>
     <ol>
       for position, leg in legs key leg.slot.step.id {
+        way_back = "A retreat after this step takes {in_words(leg.way_back)}, and ends {times.on_day(leg.back_at())}."
         <li class.crossing={position == @crossing}>
-          <Label board={board} slot={leg.slot} position={position} direction={:forward}>
+          <Label
+            board={board}
+            slot={leg.slot}
+            position={position}
+            direction={:forward}
+            remark={if @is_undecided { way_back } else { "" }}
+          >
             if position == @crossing {
               <span class="badge warning">"Crosses the turning point"</span>
             }
@@ -40,7 +47,7 @@ pub view StepTimeline(board: Board, legs: [Leg]) {
                 class.too-long={leg.back_at() > @reopens_at}
                 style.left="{@scale.percent(leg.slot.ends_at)}%"
                 style.width="{@scale.width(leg.slot.ends_at, leg.back_at())}%"
-                data-tip="A retreat after this step takes {in_words(leg.way_back)}, and ends {times.on_day(leg.back_at())}"
+                data-tip={way_back}
               ></i>
             }
           </Track>
@@ -89,7 +96,14 @@ fn shows_now(board: Board, scale: Scale, now: Moment) -> Bool {
   not board.checklist.phase().is_over() and scale.from <= now <= scale.to
 }
 
-view Label(board: Board, slot: Slot, position: Int, direction: Direction, children: view()) {
+view Label(
+  board: Board,
+  slot: Slot,
+  position: Int,
+  direction: Direction,
+  remark: Str = "",
+  children: view(),
+) {
   live step = slot.step
 
   <details>
@@ -111,6 +125,7 @@ view Label(board: Board, slot: Slot, position: Int, direction: Direction, childr
     </summary>
     <Instructions step={@step} direction={:forward}/>
     <Instructions step={@step} direction={:back}/>
+    if not remark.is_empty() { <p class="instructions muted">{remark}</p> }
   </details>
 }
 
