@@ -1,7 +1,8 @@
 #!/usr/bin/env python3
 # Runs the largest plan that's allowed through the built server: 300 steps with every text at its
-# limit. The lead has to be able to retreat from it, and the retreat has to outlast a crash.
-import datetime, http.cookiejar, json, os, subprocess, tempfile, time, urllib.request, uuid
+# limit. The lead has to be able to retreat from it, and the retreat has to outlast a crash. Then it
+# runs a log that's too long for the server to hold twice, which still has to be readable.
+import concurrent.futures, datetime, http.cookiejar, json, os, subprocess, tempfile, time, urllib.request, uuid
 
 URL = os.environ["URL"]
 ADMIN = {"email": "admin@example.com", "password": "a-long-test-password"}
@@ -20,8 +21,8 @@ def call(export, **arguments):
         return json.loads(reply.read() or "null")
 
 
-def with_server(folder, scene):
-    settings = {"DATA": folder, "ADMIN_EMAIL": ADMIN["email"], "ADMIN_PASSWORD": ADMIN["password"]}
+def with_server(folder, scene, **settings):
+    settings |= {"DATA": folder, "ADMIN_EMAIL": ADMIN["email"], "ADMIN_PASSWORD": ADMIN["password"]}
     server = subprocess.Popen([os.environ["PROGRAM"]], env=os.environ | settings)
     try:
         wait_until_up()
@@ -41,12 +42,16 @@ def wait_until_up():
     raise SystemExit("The server didn't start.")
 
 
-def plan_and_retreat():
+def set_up():
     now = datetime.datetime.now(datetime.timezone.utc)
-    changeover = call("changeovers/create", details={
+    return call("changeovers/create", details={
         "name": "Largest", "first_department": "North", "second_department": "South",
         "starts_at": now.isoformat(), "reopens_at": (now + datetime.timedelta(days=2)).isoformat(),
     })
+
+
+def plan_and_retreat():
+    changeover = set_up()
     me = call("board/get", id=changeover)["my_id"]
     for _ in range(300):
         call("plan/add", id=changeover, details={
@@ -73,6 +78,18 @@ def check_retreat():
     call("work/start_undo", id=summary["id"], seen=steps[2])
 
 
+def read_long_log():
+    changeover = set_up()
+    with concurrent.futures.ThreadPoolExecutor(8) as pool:
+        list(pool.map(lambda _: call("log/post", id=changeover, note="🛠" * 500), range(7_000)))
+    call("log/post", id=changeover, note="The last word")
+    assert call("log/latest_note", id=changeover)["text"] == "The last word"
+    assert "The last word" in json.dumps(call("log/lines", id=changeover))
+
+
 with tempfile.TemporaryDirectory() as data:
     with_server(data, plan_and_retreat)
     with_server(data, check_retreat)
+
+with tempfile.TemporaryDirectory() as data:
+    with_server(data, read_long_log, STET_MEMORY="64M")
