@@ -114,6 +114,9 @@ pub fn log(db: State, user: User, id: Str) -> List<(Text, Entry)> {
     db.changeovers.row(id) is some(stored) and open(user, stored) is not none
   }
 
+  // A log grows without end, and this is the only way for a query to read one.
+  claim if succeeds { result.size <= 2_000 }
+
   _ = changeover(db, user, id, :see)
   entries_of(db.log, id)
 }
