@@ -44,5 +44,6 @@ The work:
 - The reopening can only be set to a time that's still ahead. The start can't be moved once work has begun.
 - The lead can still correct a started step's owner, minutes and instructions, even in a retreat.
 - Once a changeover is over, only its team and its notes can change. A lead who can see it can use its plan again.
+- A log is shown 1,000 lines at a time, and its search and filters cover just those.
 - A changeover is never deleted. One that isn't wanted is called off.
 - A plan has up to 300 steps, and a step takes up to a week to do or to undo.

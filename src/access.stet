@@ -7,7 +7,7 @@ import server/store
 import ../share/steps { Step }
 import ./plan
 import ./roles { Role }
-import ./state { Changeover, Entry, State }
+import ./state { Changeover, Entry, Kind, State }
 
 pub type Action = see | post_note | edit_plan | manage_team | decide
 
@@ -108,8 +108,11 @@ pub fn open(user: User, stored: Private<Changeover>) -> Changeover? {
   if saved.team.has(user.id) or is_admin(user) { saved } else { none }
 }
 
-// Returns a changeover's log with each entry's id, newest first.
-pub fn log(db: State, user: User, id: Str) -> List<(Text, Entry)> {
+// The newest `count` entries of a log, leaving out any other `kind`, and any from `before` on.
+pub data LogPart { count: Int, before: Text? = none, kind: Kind? = none } where 0 < count <= 2_000
+
+// Returns part of a changeover's log with each entry's id, newest first.
+pub fn log(db: State, user: User, id: Str, part: LogPart) -> List<(Text, Entry)> {
   claim if succeeds {
     db.changeovers.row(id) is some(stored) and open(user, stored) is not none
   }
@@ -118,14 +121,27 @@ pub fn log(db: State, user: User, id: Str) -> List<(Text, Entry)> {
   claim if succeeds { result.size <= 2_000 }
 
   _ = changeover(db, user, id, :see)
-  entries_of(db.log, id)
+  entries_of(db.log, id, part)
 }
 
 // This takes just the one table, so that the proofs in privacy.stet needn't follow its walk.
-fn entries_of(all_logs: store.Table<(Text, Text), Private<Entry>>, id: Str) -> List<(Text, Entry)> {
+fn entries_of(
+  all_logs: store.Table<(Text, Text), Private<Entry>>,
+  id: Str,
+  part: LogPart,
+) -> List<(Text, Entry)> {
+  claim result.size <= part.count
+
   reader = private_rows.read_as(id)
-  all_logs.all().under(id).reversed().map(row => {
+  var entries = List<(Text, Entry)>()
+  for row in all_logs.all().under(id).before(part.before.map(it => (Text(id), it))).reversed() {
+    invariant entries.size < part.count
+
     stored = row.value()
-    (row.key().1, copy (stored.read(reader) else panic("an entry belongs to its changeover")))
-  })
+    entry = stored.read(reader) else panic("an entry belongs to its changeover")
+    if part.kind is none or part.kind == entry.kind { entries.push((row.key().1, entry)) }
+    if entries.size == part.count { break }
+  }
+
+  entries
 }

@@ -115,7 +115,7 @@ test "a weekend goes wrong, and is all undone by Monday" {
       "Retreat called Sat 10:30 PM",
     ]
 
-    lines = crew.bo.send(Server.log.lines(crew.id)).reversed()
+    lines = crew.bo.send(Server.log.page(crew.id, none)).lines.reversed()
     expect lines[5..].map(line => "{line.author}: {line.text}") == [
       "Lena: Added “Switch”",
       "Ann: Started “Freeze”",

@@ -10,7 +10,6 @@ import ./main { play }
 import ./people { invited }
 import ./plan
 import ./scenes { Crew, planned, refusal, words }
-import ./log
 
 with scenarios
 
@@ -67,7 +66,7 @@ test "a retreat is saved once, even if the server crashes or its disk fails" {
     _ = simulate(() => same_call.post_call(crew.retreat()))
     same_call.send(crew.retreat())
     expect crew.board().checklist.phase() is :retreating
-    expect crew.lena.send(Server.log.lines(crew.id)).count(line => line.kind is :decision) == 1
+    expect crew.lines().count(line => line.kind is :decision) == 1
   })
 }
 

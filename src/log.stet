@@ -1,7 +1,7 @@
 // A changeover's log, which has a line for every change and for each note that the team posts.
 import fields
 import server/backend { Tx, User }
-import ./access
+import ./access { LogPart }
 import ./account { name_of }
 import ./state { State }
 
@@ -14,19 +14,30 @@ pub data Line { key id: Text, at: Moment, author: Text, kind: Kind, text: Text }
 
 pub Line is fields.Fields
 
-// Gives the newest line first.
-export query lines(user: User, db: State, id: Text) -> List<Line> {
-  access.log(db, user, id).map(((line_id, entry)) => Line {
+// The newest line is first. If there are more, pass `older` as `before` to get the next page.
+pub data Page { lines: List<Line>, older: Text? }
+
+const lines_per_page = 1_000
+
+export query page(user: User, db: State, id: Text, before: Text?) -> Page {
+  var lines = lines_in(user, db, id, LogPart { count: lines_per_page + 1, before })
+  older = if lines.size > lines_per_page { some(copy lines[lines_per_page - 1].id) } else { none }
+  lines.truncate(lines_per_page)
+  Page { lines, older }
+}
+
+export query latest_note(user: User, db: State, id: Text) -> Line? {
+  lines_in(user, db, id, LogPart { count: 1, kind: :note }).first()
+}
+
+fn lines_in(user: User, db: State, id: Str, part: LogPart) -> List<Line> {
+  access.log(db, user, id, part).map(((line_id, entry)) => Line {
     id: line_id,
     at: entry.at,
     author: name_of(db.names, entry.author_id),
     kind: entry.kind,
     text: entry.text,
   })
-}
-
-export query latest_note(user: User, db: State, id: Text) -> Line? {
-  lines(user, db, id).first_where(line => line.kind is :note)
 }
 
 export mutation post(user: User, edit db: State, edit tx: Tx, id: Text, note: Note) {

@@ -6,15 +6,15 @@ import server/backend { User }
 import server/private_rows { Private }
 import ./access
 import ./board { Board }
-import ./log { Line }
+import ./log { Line, Page }
 import ./state { Changeover, State }
 
 // Add a case for each new query that takes a changeover's id.
-pub type Query = board | lines | latest_note
+pub type Query = board | log_page(Text?) | latest_note
 
 type Reply =
   | board(Board)
-  | lines(List<Line>)
+  | log_page(Page)
   | latest_note(Line?)
   | refused(CallError)
   | failed(error.Error)
@@ -23,7 +23,7 @@ fn reply_to(query: Query, user: User, db: State, id: Text) -> Reply {
   {
     match query {
       :board => Reply.board(board.get(user, db, id))
-      :lines => Reply.lines(log.lines(user, db, id))
+      :log_page(before) => Reply.log_page(log.page(user, db, id, before))
       :latest_note => Reply.latest_note(log.latest_note(user, db, id))
     }
   } catch refusal {

@@ -196,8 +196,7 @@ fn try_on_both(crew: Crew, edit model: Model, person: Person, action: Action) {
 
 // What someone who had only read the log would believe.
 fn has_go_ahead_by_log(crew: Crew) -> Bool {
-  lines = crew.bo.send(Server.log.lines(crew.id))
-  lines.first_where(line => line.text.contains("go-ahead"))?.text.starts_with("Gave") == true
+  crew.lines().first_where(line => line.text.contains("go-ahead"))?.text.starts_with("Gave") == true
 }
 
 // Calls at random seldom get far, so the lead may first move the work on.

@@ -11,7 +11,7 @@ import ./people { invited }
 import ./team
 import ./work
 import ./plan
-import ./log
+import ./log { Line }
 import ./decisions
 
 // Lena leads. Ann is from North, and Bo is from South.
@@ -50,7 +50,9 @@ pub fn Crew.step(self, title: Str) -> Step {
   copy (@board().checklist.steps.first_where(step => step.details.title == title) else never)
 }
 
-pub fn Crew.last_line(self) -> Text { @lena.send(Server.log.lines(@id))[0].text }
+pub fn Crew.lines(self) -> List<Line> { @lena.send(Server.log.page(@id, none)).lines }
+
+pub fn Crew.last_line(self) -> Text { @lines()[0].text }
 
 pub fn Crew.board(self) -> Board { @lena.send(Server.board.get(@id)) }
 

@@ -84,7 +84,12 @@ def read_long_log():
         list(pool.map(lambda _: call("log/post", id=changeover, note="🛠" * 500), range(7_000)))
     call("log/post", id=changeover, note="The last word")
     assert call("log/latest_note", id=changeover)["text"] == "The last word"
-    assert "The last word" in json.dumps(call("log/lines", id=changeover))
+    page = call("log/page", id=changeover, before=None)
+    count = len(page["lines"])
+    while page["older"]:
+        page = call("log/page", id=changeover, before=page["older"])
+        count += len(page["lines"])
+    assert (count, page["lines"][-1]["text"]) == (7_002, "Set up the changeover"), count
 
 
 with tempfile.TemporaryDirectory() as data:

@@ -5,7 +5,9 @@ import ../../src/log
 import ./times
 
 pub view LogTab(board: Board) {
-  live lines = Server.log.lines(board.id)
+  var before: Text? = none
+  live page = Server.log.page(board.id, @before)
+  live lines = @page?.lines
   live columns = [
     data_table.column("text", "What happened", sortable: false, cell_class: "log-text"),
     data_table.column("kind", "Kind", filter: true),
@@ -24,6 +26,15 @@ pub view LogTab(board: Board) {
       }
     }
   </DataTable>
+  if @before is not none or @page?.older is not none {
+    <div class="row">
+      <p class="muted">"This log is long, so the table and its search cover a part at a time."</p>
+      <button disabled={@before is none} on.click={@before = none}>"Newest lines"</button>
+      <button disabled={@page?.older is none} on.click={@before = @page?.older}>
+        "Older lines"
+      </button>
+    </div>
+  }
 }
 
 view NoteForm(id: Text) {
