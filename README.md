@@ -23,7 +23,7 @@ Both need Node 22.15 or later. Sign in as the admin, and invite the leads and en
 - A finished step or undo job keeps its recorded times. A running one ends when its minutes are up, or now if it has overrun. The rest follow with no gaps, and not before now, nor a step before the start time.
 - A retreat is forecast to end by the reopening if it begins by the turning point, and not otherwise.\* Once it's under way, its end allows in full for the jobs that haven't begun, and it's over just when the last has finished.
 - The crossing step is the first whose forecast end leaves too little time to undo.
-- The time that's shown for carrying on is the last at which all that has started by then can be undone, whether or not a step crosses. If one does, that time is never after the turning point as things stand.
+- The time that's shown for carrying on is the last at which all that has started by then can be undone, whether or not a step crosses. It's never after the turning point as things stand.
 
 **What's accepted** (src/progress.stet and src/decisions.stet):
 - Whatever the clock or the work says, the lead's call for a retreat is accepted until they've decided.

@@ -166,12 +166,7 @@ pub fn crossing(legs: [Leg], reopens_at: Moment) -> Crossing? {
       and found.leg.slot.ends_at + found.leg.way_back > reopens_at
   }
 
-  // They can turn back at any moment up to `at`, and at none after it.
-  claim if result is some(found) {
-    every moment: Moment {
-      (moment <= found.at) == can_turn_back(legs, moment, reopens_at)
-    }
-  }
+  claim result is none or result?.at == last_time_to_turn_back(legs, reopens_at)
 
   position = try legs.find_where(leg => leg.back_at() > reopens_at)
   Crossing { position, leg: legs[position], at: last_time_to_turn_back(legs, reopens_at) }
@@ -198,8 +193,15 @@ spec fn can_turn_back(legs: [Leg], moment: Moment, reopens_at: Moment) -> Bool {
 
 // The board's second figure never promises more time than its first.
 pub proof fn carrying_on_wins_no_time(checklist: Checklist, details: Details, now: Moment) {
-  claim if crossing(carrying_on(checklist, details, now), details.reopens_at) is some(found) {
-    found.at <= checklist.turning_point(details.reopens_at)
+  spec legs = carrying_on(checklist, details, now)
+  spec last_time = last_time_to_turn_back(legs, details.reopens_at)
+  claim last_time <= checklist.turning_point(details.reopens_at)
+
+  // At that time there's room to undo the latest step that has started, and all before it.
+  prove can_turn_back(legs, last_time, details.reopens_at)
+  if not checklist.work.is_empty() {
+    prove legs.map(leg => leg.slot)[checklist.work.size - 1].status is not :waiting
+    prove last_time <= details.reopens_at - legs[checklist.work.size - 1].way_back
   }
 }
 
