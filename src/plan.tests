@@ -134,3 +134,42 @@ test "a step is moved with the keys, and a teammate's screen follows" with test_
     expect words(anns, ".plan .step-number") == ["1", "2", "3", "4"]
   })
 }
+
+test "what's typed as how to do and how to undo is shown as that on the board" with test_tabs {
+  play(() => {
+    crew = planned()
+    tab = crew.open(crew.ann, "plan")
+    tab.click("Edit Freeze")
+    tab.type("How to do it", "Lock it.")
+    tab.type("How to undo it", "Unlock it.")
+    tab.click("Save")
+    tab.click("Board")
+    tab.click(css(".timeline li:first-child summary"))
+    expect words(tab, ".timeline li:first-child details p")[..2]
+      == ["30m to do. Lock it.", "10m to undo. Unlock it."]
+  })
+}
+
+test "once work has begun, an engineer sees what has started and whose call it is" with test_tabs {
+  play(() => {
+    crew = planned()
+    crew.ann.send(crew.start("Freeze"))
+    tab = crew.open(crew.ann, "plan")
+    expect words(tab, ".plan-row:has(.badge:not(.warning)) b") == ["Freeze"]
+    expect tab.count(css(".plan button")) == 0
+    tab.click("Board")
+    expect words(tab, ".lead h2") == ["Lena's call"]
+    expect tab.attribute(css(".timeline .step-number.running"), "aria-label") == "Step 1, running"
+  })
+}
+
+test "the expected finish is marked just when it's after the reopening" with test_tabs {
+  play(() => {
+    crew = planned()
+    tab = crew.open(crew.ann, "plan")
+    expect words(tab, ".stats .danger").is_empty()
+    tab.close()
+    wait(1h)
+    expect words(crew.open(crew.bo, "plan"), ".stats .danger") == ["6m after reopening"]
+  })
+}
