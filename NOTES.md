@@ -1,9 +1,14 @@
 # Notes
 
 ## Open questions
+The first three are harms that today's rules permit, so answer them before a release.
+- **Should there be a limit on what people can store?** There's none, so a lead can fill the server in seconds with "Use again", and a teammate in minutes with notes. A full server may refuse any team's retreat and undo records until it's given more memory. The alternative is a quota on changeovers and log lines, which could also refuse a busy team.
+- **How much should a go-ahead cover?** Here it covers whatever is left, however the plan or the forecast changes. If it's given before the first step starts, an engineer can still swap in a step that the lead never saw, and start it. It also stays if the start is brought forward or the lead is handed over. The alternative is a go-ahead for each step that crosses, as it then stands.
+- **Who may take someone out of a changeover that's under way?** Here any lead can disable another team's engineer, or enable one whom an admin has disabled. An admin can demote or disable its lead, and then nobody can call a retreat until an admin hands the lead on. The alternative is to leave disabling to admins, and to ask for the handover first.
 - **May steps overlap?** The brief says "ordered steps", so here they run one at a time, and so do undo jobs. Side-by-side undoing would make the turning point later than the one shown.
 - **Should the app stop a step that would cross the turning point?** The brief only asks to show it. Here such a step waits for the lead's go-ahead, so that one engineer can't give up the way back for everyone.
 - **Does a half-done step cost all of its undo minutes?** Here it does, from the moment that it starts.
+- **Should the form ask about a time that the clocks repeat or skip?** Here a typed 1:30 AM that comes twice means the first, so the second can't be entered. A 2:30 AM that's skipped is saved as 3:30 AM. The alternative is a field for the zone's offset.
 
 ## Rules that must always hold
 Who may see and do what:
@@ -31,7 +36,7 @@ The work:
 - Anyone can create an account, but it shows them nothing until they're put on a team.
 - The server's clock decides, whatever a device's clock says. Times are shown in the reader's own zone.
 - A page reads the server's clock every minute, and goes by the device's only until the first answer. Between readings, a device's clock that's set back wins no time, and one that jumps ahead counts as time that has passed.
-- When the clocks go back, a time in the hour that comes twice is shown with its zone, as in "1:30:00 AM EDT". One that's typed means the first.
+- When the clocks go back, a time in the hour that comes twice is shown with its zone, as in "1:30:00 AM EDT".
 - If the server's clock is set back, recorded times stay as they are, and a finished job holds up nothing in the forecast.
 - The board turns amber 30 minutes before the team would reach the turning point, and red once it has passed.
 - During a retreat, the title of a changeover's tab begins with "RETREAT", even if that tab is hidden.

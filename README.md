@@ -13,7 +13,7 @@ Both need Node 22.15 or later. Sign in as the admin, and invite the leads and en
 - A changeover is only declared complete when its last step has finished. Once it's complete or all undone, only its team, its lead and its log can change.
 - Steps and undo jobs are recorded in order, one at a time, at the server's time, and by their owner or the lead. Undo jobs are only recorded in a retreat.
 - A started step is never removed, moved or renamed, and its recorded times never change.
-- Without the lead's go-ahead, a step only starts if its minutes and a full retreat fit before the reopening.
+- Without the lead's go-ahead, a step only starts if its minutes and a full retreat fit before the reopening. Nothing limits which steps a go-ahead then lets through.
 - No step starts before the start time, which is fixed once one has. A reopening is only moved to a time that's ahead, and that ends the go-ahead.
 - Only the lead decides or changes the times, and only the lead or an admin changes the team. Only the team changes the plan, and only the lead once work has begun.
 - Every change to a changeover adds a line to its log, with its real author and time, and no line is altered. Only the team posts notes. What a line says is only tested.
@@ -31,16 +31,17 @@ Both need Node 22.15 or later. Sign in as the admin, and invite the leads and en
 - The lead is asked for a go-ahead just when the next step is forecast to start after that time, even while another is running.\* Their go-ahead is accepted just if it's for that step, as it stands.
 
 **Who sees what** (src/access.stet, src/privacy.stet and src/changeovers.stet):
-- A changeover is opened for its team and the admins, and isn't opened or listed for anyone else. Anyone else who asks for its board or its log gets just what they would if it didn't exist.
-- No board or log that someone is sent depends on the details, team or steps of a changeover that they may not see. That its log, the list's order and a mutation's refusal give nothing away is only tested. Nothing checks how long a reply takes.
+- A changeover is opened for its team and the admins, and isn't opened or listed for anyone else. That it's listed for them is only tested. Anyone else who asks for its board or its log gets just what they would if it didn't exist.
+- No board or log that someone is sent depends on the details, team or steps of a changeover that they may not see. That its log, the list's order and a mutation's refusal give nothing away is only tested. Nothing checks how long a reply takes, and one about a large changeover does take a few milliseconds longer.
+- One read of a log gives at most 2,000 lines, however long it has grown. That they're the right lines is only tested.
 
-Those marked \* cover the years 1970 to 10,000. The proofs trust Stet's store and sign-in, and don't cover a failed disk, or rows that an earlier release saved. They stop at the functions that the page calls, so that it passes them the right values and shows their answers is only tested.
+Those marked \* cover the years 1970 to 10,000. The proofs trust Stet's store and sign-in, and don't cover a failed disk, or rows that an earlier release saved. Nor do they cover a server that's full, which can refuse even a retreat. They stop at the functions that the page calls, so that it's sent the saved plan, passes them the right values and shows their answers is only tested.
 
 ## What's checked as it runs
 The lead and the owners are on the team, and only a lead or an admin can set someone else's name. A change that would break either isn't saved.
 
 ## What's only tested
-All that the page shows, the accounts and their roles, and the rest of NOTES.md. The tests include old screens, races, lost replies, strangers, crashes and a wrong device clock.
+All that the page shows, the accounts and their roles, and the rest of NOTES.md. The tests include old screens, races, lost replies, strangers, crashes, and a device whose clock is wrong or jumps.
 - share/forecast.tests compares the forecast with a model that plays each minute, through overruns, early finishes, idle time, corrected estimates, half-done retreats and a clock that's set back.
 - src/routes.tests compares the server with a model, on generated calls about the plan, the work and the lead's decisions. It fails if a fair call is refused, as well as if an unfair one is accepted.
 - src/clock.tests plays a weekend from Friday to Monday, and reads the board on those when the clocks go forward and back.
@@ -55,5 +56,6 @@ For a hosting service, run `stet release --verify --target x86_64-linux-gnu` and
 - HOST=0.0.0.0 serves other machines, and PORT is 8080 by default. HOSTS lists the names that people call it by, separated by commas, such as notes.example.com or a router's nas.lan or nas.fritz.box. The server refuses any other, apart from an address or a local name such as localhost.
 - STET_BEHIND_PROXY=https says that a proxy in front of it handles TLS. With no proxy, as on a local network, set it to `none`. Passwords and cookies then travel unencrypted.
 - DATA is the folder that it saves in, which has to be on a disk that lasts. After the first start, set DATA_THERE=1, so that it won't start empty if that disk is missing. Back it up with `out/backup --from FOLDER --to NEW_FOLDER`, and never with cp.
+- STET_MEMORY is the memory that it may use, such as 2G, and otherwise it's the machine's. Keep the data under half of that, since a full server refuses changes, and nothing is ever deleted. The largest plan takes 10 MB.
 - ADMIN_EMAIL and ADMIN_PASSWORD add an admin. Use an address that's yours, since its mail can reset the password. If no admin can sign in, a new address adds another.
 - SMTP is the mail relay's HOST:PORT, and SMTP_LOGIN is user:password@HOST if it needs a login. MAIL_FROM is the sender's address, and SITE_URL is where a mail's links lead.

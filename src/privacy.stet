@@ -1,5 +1,6 @@
-// Proves that the queries about one changeover give nothing away about any that the user may not
-// see. Nothing calls this code. main.stet imports it, so that `stet prove` proves it.
+// Proves that the queries about one changeover give nothing away about the details, team or steps
+// of any that the user may not see. Nothing calls this code. main.stet imports it, so that
+// `stet prove` proves it.
 import calls { CallError }
 import error
 import server/backend { User }

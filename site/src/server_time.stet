@@ -10,7 +10,7 @@ fn Reading.new(server: Moment) -> Reading {
 }
 
 // The wall clock can be set back, and the steady one may stop while the device sleeps. Going by the
-// one that has moved further never gives the team time that it doesn't have.
+// one that has moved further keeps either from giving the team time that it doesn't have.
 fn Reading.age(self) -> Duration { max(Clock.now() - @wall, Clock.monotonic() - @steady) }
 
 fn Reading.time_now(self) -> Moment { @server + @age() }
