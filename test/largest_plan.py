@@ -86,7 +86,7 @@ def read_long_log():
     assert call("log/latest_note", id=changeover)["text"] == "The last word"
     page = call("log/page", id=changeover, before=None)
     count = len(page["lines"])
-    while page["older"]:
+    while "older" in page:
         page = call("log/page", id=changeover, before=page["older"])
         count += len(page["lines"])
     assert (count, page["lines"][-1]["text"]) == (7_002, "Set up the changeover"), count
