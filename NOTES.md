@@ -1,14 +1,10 @@
 # Notes
 
 ## Open questions
-The first three are harms that today's rules permit, so answer them before a release.
+These three are harms that today's rules permit, so answer them before a release.
 - **Should there be a limit on what people can store?** There's none, so a lead can fill the server in seconds with "Use again", and a teammate in minutes with notes. A full server may refuse any team's retreat and undo records until it's given more memory. The alternative is a quota on changeovers and log lines, which could also refuse a busy team.
 - **How much should a go-ahead cover?** Here it covers whatever is left, however the plan or the forecast changes. If it's given before the first step starts, an engineer can still swap in a step that the lead never saw, and start it. It also stays if the start is brought forward or the lead is handed over. The alternative is a go-ahead for each step that crosses, as it then stands.
 - **Who may take someone out of a changeover that's under way?** Here any lead can disable another team's engineer, or enable one whom an admin has disabled. An admin can demote or disable its lead, and then nobody can call a retreat until an admin hands the lead on. The alternative is to leave disabling to admins, and to ask for the handover first.
-- **May steps overlap?** The brief says "ordered steps", so here they run one at a time, and so do undo jobs. Side-by-side undoing would make the turning point later than the one shown.
-- **Should the app stop a step that would cross the turning point?** The brief only asks to show it. Here such a step waits for the lead's go-ahead, so that one engineer can't give up the way back for everyone.
-- **Does a half-done step cost all of its undo minutes?** Here it does, from the moment that it starts.
-- **Should the form ask about a time that the clocks repeat or skip?** Here a typed 1:30 AM that comes twice means the first, so the second can't be entered. A 2:30 AM that's skipped is saved as 3:30 AM. The alternative is a field for the zone's offset.
 
 ## Rules that must always hold
 Who may see and do what:
@@ -21,11 +17,11 @@ Who may see and do what:
 - The lead and every step's owner are on the team.
 
 The work:
-- Steps start in the order of the list, each after the one before it has finished.
+- Steps run one at a time, in the order of the list, each after the one before it has finished.
 - A step that has started is never removed, moved or renamed, and a recorded time never changes.
-- The last time to turn back is the reopening time, less the undo minutes of every step that has started.
+- The last time to turn back is the reopening time, less the undo minutes of every step that has started. A half-done step costs all of its undo minutes.
 - The step that would cross it is the first one after which a full retreat would end later than the reopening. Ending exactly on time still fits.
-- No step that would cross it starts without the lead's go-ahead.
+- A step that would cross it waits for the lead's go-ahead, and never starts without one.
 - Once the lead calls a retreat, no forward step can start, even from an old screen.
 - A retreat can't be taken back, and neither can declaring the changeover complete.
 - The undo list holds exactly the steps that were started, in reverse order.

@@ -7,6 +7,8 @@ A checklist for two IT departments that are moving onto one system over a weeken
 
 Both need Node 22.15 or later. Sign in as the admin, and invite the leads and engineers under People, or let them join and give them roles there. `stet run` prints the mail. A lead then sets up a changeover and adds its team. Leads can invite and disable engineers, and admins can demote or disable each other. NOTES.md has the rules and the open questions.
 
+Times are typed in your own zone. When the clocks go back, a time that comes twice means the first. When they go forward, one that's skipped is moved on by the gap, so 2:30 AM is saved as 3:30 AM.
+
 ## What's proved
 **What's saved.** The store checks these on every change, and it's proved that no mutation can break one (src/state.stet and src/rules.stet):
 - After a retreat no forward step starts or finishes. Neither a retreat nor a completion is taken back, and after either, no step is added, removed or moved.

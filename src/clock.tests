@@ -179,6 +179,22 @@ test "when the clocks go back, a time that comes twice says which it is" {
   })
 }
 
+test "a typed time that comes twice means the first, and one that's skipped moves on by the gap" {
+  (typed, saved) = each(
+    ("2027-11-07T01:30", "2027-11-07T01:30:00-04:00"),
+    ("2027-03-14T02:30", "2027-03-14T03:30:00-04:00"),
+  )
+
+  play(() => {
+    crew = weekend("2027-03-12T18:00:00-05:00", "2027-03-13T06:00:00-05:00")
+    tab = open_in_new_york(crew)
+    tab.click("Name and times")
+    tab.type("Business reopens", typed)
+    tab.click("Save")
+    expect crew.board().details.reopens_at == moment(saved)
+  })
+}
+
 // The form's field shows both 1:30s alike, and reads 1:30 as the first.
 test "saving the form doesn't move a time that comes twice" {
   play(() => {
