@@ -59,3 +59,17 @@ test "an admin can disable another, even the first, but not themselves" with sce
     expect ann.send(Server.people.set_disabled(ann_id, true)) fails e and e.kind is :forbidden
   })
 }
+
+test "a lead can't lock out another team's engineer, or let back in one whom an admin disabled"
+    with scenarios {
+  play(() => {
+    ((max, _), (ann, ann_id), (_, bo_id)) = (invited("Max", :lead), invited("Ann"), invited("Bo"))
+    expect max.send(Server.people.set_disabled(ann_id, true)) fails e and e.kind is :forbidden
+    expect ann.send(Server.account.my_name()) == "Ann"
+
+    signed_in("admin").send(Server.people.set_disabled(bo_id, true))
+    expect max.send(Server.people.set_disabled(bo_id, false)) fails e and e.kind is :forbidden
+    expect anonymous().post_call(Server.account.sign_in("bo@example.com", "a-password")).status()
+      == 403
+  })
+}
