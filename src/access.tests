@@ -113,7 +113,6 @@ fn lengthening(id: Str, step: Step) -> ExportCall<StepDetails> {
 // What a lower role may use is after `except`, so that a route that's added later is refused too.
 const only_for_admins = """
   /_calls/people/* except /_calls/people/list /_calls/people/invite /_calls/people/withdraw
-  /_calls/people/set_disabled
   """
 
 const only_for_leads = """

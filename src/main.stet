@@ -10,6 +10,7 @@ import server/compression
 import server/config
 import server/earlier_pages
 import server/http
+import server/members
 import server/private_rows
 import server/saved_state
 import ./access
@@ -20,6 +21,10 @@ import ./state { database }
 
 // Only these can look inside a saved changeover or its log.
 claim never uses private_rows.read_as except [access.open, access.log, state.State.rules]
+
+// Nothing else disables or enables an account, and this one claims that it's only for admins.
+claim never uses members.disable except [people.set_disabled]
+claim never uses members.enable except [people.set_disabled]
 
 fn main() {
   system.private_file_modes()  // so that this machine's other users can't read what it saves

@@ -73,3 +73,28 @@ test "a lead can't lock out another team's engineer, or let back in one whom an 
       == 403
   })
 }
+
+// An invitee who is deleted and invited again gets a new account, so this goes by their address.
+test "whatever a lead does to an account, it stays as disabled or enabled as it was"
+    with scenarios {
+  (has_accepted, is_disabled, attempt) = (each(true, false), each(true, false), each(0..4))
+  play(() => {
+    (admin, (max, _)) = (signed_in("admin"), invited("Max", :lead))
+    inviting = Server.people.invite("Bo", "bo@example.com", :engineer)
+    if has_accepted { _ = invited("Bo") } else { admin.send(inviting) }
+    bo_id = id_of(admin, "Bo")
+    admin.send(Server.people.set_disabled(bo_id, is_disabled))
+
+    _ = max.post_call(
+      [
+        Server.people.set_disabled(bo_id, not is_disabled),
+        Server.people.set_role(bo_id, :engineer),
+        Server.people.withdraw(bo_id),
+        inviting,
+      ][attempt]
+    )
+    _ = max.post_call(inviting)
+    bo = admin.send(Server.people.list()).first_where(it => it.email == "bo@example.com") else never
+    expect bo.is_disabled == is_disabled
+  })
+}
