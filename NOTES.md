@@ -1,15 +1,15 @@
 # Notes
 
 ## Open questions
-These three are harms that today's rules permit, so answer them before a release.
+These are harms that today's rules permit, so answer them before a release.
 - **Should there be a limit on what people can store?** There's none, so a lead can fill the server in seconds with "Use again", and a teammate in minutes with notes. A full server may refuse any team's retreat and undo records until it's given more memory. The alternative is a quota on changeovers and log lines, which could also refuse a busy team.
 - **How much should a go-ahead cover?** Here it covers whatever is left, however the plan or the forecast changes. If it's given before the first step starts, an engineer can still swap in a step that the lead never saw, and start it. It also stays if the start is brought forward or the lead is handed over. The alternative is a go-ahead for each step that crosses, as it then stands.
-- **Who may take someone out of a changeover that's under way?** Here any lead can disable another team's engineer, or enable one whom an admin has disabled. An admin can demote or disable its lead, and then nobody can call a retreat until an admin hands the lead on. The alternative is to leave disabling to admins, and to ask for the handover first.
 
 ## Rules that must always hold
 Who may see and do what:
 - Only a changeover's team and the admins can see it, its steps or its log.
 - Only someone with the lead role can set up or lead a changeover. Admins give that role, and have it too.
+- Only an admin can disable or enable an account, or delete an invitation that's disabled. Leads can invite engineers.
 - Only a changeover's lead can call a retreat, give the go-ahead, declare it complete or change its times.
 - Only its lead or an admin can change its team, or hand the lead to someone else.
 - Anyone on the team can write the plan until the first step starts. After that, only the lead can.

@@ -5,7 +5,7 @@ A checklist for two IT departments that are moving onto one system over a weeken
     ADMIN_EMAIL=you@example.com ADMIN_PASSWORD=… stet run --watch   # then open http://127.0.0.1:8081
     stet prove --thorough && stet test --thorough --scripts
 
-Both need Node 22.15 or later. Sign in as the admin, and invite the leads and engineers under People, or let them join and give them roles there. `stet run` prints the mail. A lead then sets up a changeover and adds its team. Leads can invite and disable engineers, and admins can demote or disable each other. NOTES.md has the rules and the open questions.
+Both need Node 22.15 or later. Sign in as the admin, and invite the leads and engineers under People, or let them join and give them roles there. `stet run` prints the mail. A lead then sets up a changeover and adds its team. Leads can invite engineers. Only admins can disable or enable an account, and they can demote or disable each other. NOTES.md has the rules and the open questions.
 
 Times are typed in your own zone. When the clocks go back, a time that comes twice means the first. When they go forward, one that's skipped is moved on by the gap, so 2:30 AM is saved as 3:30 AM.
 
@@ -37,13 +37,15 @@ Times are typed in your own zone. When the clocks go back, a time that comes twi
 - No board or log that someone is sent depends on the details, team or steps of a changeover that they may not see. That its log, the list's order and a mutation's refusal give nothing away is only tested. Nothing checks how long a reply takes, and one about a large changeover does take a few milliseconds longer.
 - One read of a log gives at most 2,000 lines, however long it has grown. That they're the right lines is only tested.
 
+**Accounts** (src/people.stet): a call to disable or enable one is refused unless it's an admin's, and no other code does either.
+
 Those marked \* cover the years 1970 to 10,000. The proofs trust Stet's store and sign-in, and don't cover a failed disk, or rows that an earlier release saved. Nor do they cover a server that's full, which can refuse even a retreat. They stop at the functions that the page calls, so that it's sent the saved plan, passes them the right values and shows their answers is only tested.
 
 ## What's checked as it runs
 The lead and the owners are on the team, and only a lead or an admin can set someone else's name. A change that would break either isn't saved.
 
 ## What's only tested
-All that the page shows, the accounts and their roles, and the rest of NOTES.md. The tests include old screens, races, lost replies, strangers, crashes, and a device whose clock is wrong or jumps.
+All that the page shows, the rest about accounts and their roles, and the rest of NOTES.md. The tests include old screens, races, lost replies, strangers, crashes, and a device whose clock is wrong or jumps.
 - share/forecast.tests compares the forecast with a model that plays each minute, through overruns, early finishes, idle time, corrected estimates, half-done retreats and a clock that's set back.
 - src/routes.tests compares the server with a model, on generated calls about the plan, the work and the lead's decisions. It fails if a fair call is refused, as well as if an unfair one is accepted.
 - src/clock.tests plays a weekend from Friday to Monday, and reads the board on those when the clocks go forward and back.

@@ -1,4 +1,4 @@
-import test_tabs { open_tab }
+import test_tabs { css, open_tab }
 import server/scenarios { TestClient, anonymous, checkpoint }
 import ./account { mailed_code, signed_in }
 import ./main { play }
@@ -96,5 +96,28 @@ test "whatever a lead does to an account, it stays as disabled or enabled as it 
     _ = max.post_call(inviting)
     bo = admin.send(Server.people.list()).first_where(it => it.email == "bo@example.com") else never
     expect bo.is_disabled == is_disabled
+  })
+}
+
+test "a lead is offered invitations, and only an admin is offered Disable and Enable"
+    with scenarios, test_tabs {
+  play(() => {
+    (admin, (max, _), _, (_, bo_id)) =
+      (signed_in("admin"), invited("Max", :lead), invited("Ann"), invited("Bo"))
+    for name in ["cy", "di"] {
+      max.send(Server.people.invite(name, "{name}@example.com", :engineer))
+    }
+
+    for id in [bo_id, id_of(admin, "di")] { admin.send(Server.people.set_disabled(id, true)) }
+
+    maxs = max.open_tab("/people")
+    expect maxs.texts(css("main button")) == ["Delete", "Invite"]
+    expect maxs.is_visible("Delete cy@example.com") and maxs.is_visible("engineer, disabled")
+
+    office = admin.open_tab("/people")
+    expect office.is_visible("Disable ann@example.com")
+    office.click("Delete di@example.com")
+    office.click("Enable bo@example.com")
+    expect signed_in("Bo").send(Server.account.my_name()) == "Bo"
   })
 }

@@ -45,6 +45,7 @@ view PersonRow(person: Person, is_admin: Bool) {
       <small>
         {person.role.name}
         if person.is_invited { ", invited" }
+        if person.is_disabled { ", disabled" }
       </small>
     </div>
     if person.may_change {
@@ -56,14 +57,16 @@ view PersonRow(person: Person, is_admin: Bool) {
           "Make {role.name}"
         </button>
       }
-      verb = if person.is_disabled { "Enable" } else { "Disable" }
-      <button
-        aria-label="{verb} {person.email}"
-        on.click={await Server.people.set_disabled(person.id, not person.is_disabled)}
-      >
-        {verb}
-      </button>
-      if person.is_invited {
+      if is_admin {
+        verb = if person.is_disabled { "Enable" } else { "Disable" }
+        <button
+          aria-label="{verb} {person.email}"
+          on.click={await Server.people.set_disabled(person.id, not person.is_disabled)}
+        >
+          {verb}
+        </button>
+      }
+      if person.is_invited and (is_admin or not person.is_disabled) {
         <button
           aria-label="Delete {person.email}"
           on.click={await Server.people.withdraw(person.id)}
