@@ -1,11 +1,15 @@
-import test_tabs { css }
-import server/scenarios
+import test_tabs { BrowserTab, css }
+import server/scenarios { wait }
+import ../share/details { Details }
+import ../share/examples { merger }
 import ./account { signed_in }
 import ./board
 import ./main { play }
 import ./people { id_of, invited }
-import ./scenes { gathered, refusal }
+import ./scenes { Crew, gathered, planned, refusal, words }
 import ./log
+import ./changeovers
+import ./decisions
 
 with scenarios
 
@@ -102,5 +106,52 @@ test "a lead who loses the role can't decide, and an admin can take over" {
     ida.send(Server.team.place(crew.id, ida_id, :first))
     ida.send(Server.team.hand_over(crew.id, ida_id))
     expect ida.send(Server.board.get(crew.id)).allowed.has(:decide)
+  })
+}
+
+// ## A lead who is demoted or disabled
+
+fn is_warned(tab: BrowserTab) -> Bool {
+  words(tab, ".alert")
+    .any(it => it.contains("Nobody can call a retreat until an admin hands the lead on."))
+}
+
+test "an admin is asked before shutting out a lead, and the board warns until the lead is handed on"
+    with test_tabs {
+  (button, accept) = each(
+    ("Make lena@example.com engineer", "Demote them"),
+    ("Disable lena@example.com", "Disable them"),
+  )
+  play(() => {
+    (mail, admin, (max, max_id)) =
+      (planned(Details { ..merger(), name: "Mail" }), signed_in("admin"), invited("Max", :lead))
+    mail.lena.send(Server.team.place(mail.id, max_id, :second))
+    mail.get_through(["Freeze"])
+    copying = Server.changeovers.create_from(mail.id, Details { ..merger(), name: "Payroll" })
+    payroll = Crew { ..mail, id: mail.lena.send(copying) }
+    payroll.get_through(["Freeze", "Copy", "Switch", "Check"])
+    mail.lena.send(Server.decisions.declare_complete(payroll.id))
+    _ = max.send(Server.changeovers.create(Details { ..merger(), name: "Phones" }))
+
+    (mails, payrolls) = (mail.open(mail.ann, "board"), payroll.open(mail.ann, "board"))
+    office = admin.open_tab("/people")
+    office.click(button)
+    expect words(office, "dialog p") == [
+      "Lena leads “Mail”. Nobody can then call a retreat there until an admin hands the lead on.",
+    ]
+
+    office.click("Cancel")
+    wait(5s)
+    expect mail.board().allowed.has(:decide) and not is_warned(mails)
+
+    office.click(button)
+    office.click(accept)
+    wait(5s)
+    expect is_warned(mails) and not is_warned(payrolls)
+
+    admin.send(Server.team.hand_over(mail.id, max_id))
+    wait(5s)
+    expect not is_warned(mails)
+    max.send(mail.retreat())
   })
 }
