@@ -1,11 +1,13 @@
 import test_tabs { BrowserTab, css }
 import server/scenarios { wait }
+import ../share/checklist { Phase }
 import ../share/details { Details }
 import ../share/examples { merger }
 import ./account { signed_in }
 import ./board
 import ./main { play }
 import ./people { id_of, invited }
+import ./roles { Role }
 import ./scenes { Crew, gathered, planned, refusal, words }
 import ./log
 import ./changeovers
@@ -154,4 +156,49 @@ test "an admin is asked before shutting out a lead, and the board warns until th
     expect not is_warned(mails)
     max.send(mail.retreat())
   })
+}
+
+test "in any phase, the admin is asked and the board warns just if the server would refuse its lead"
+    with test_tabs {
+  (phase, role) = (Phase.all[each(0..5)], each(Role.lead, Role.admin))
+  action = each(
+    "Make lena@example.com engineer",
+    "Make lena@example.com other",
+    "Disable lena@example.com",
+  )
+  play(() => {
+    (crew, admin) = (planned(), signed_in("admin"))
+    admin.send(Server.people.set_role(crew.lena_id, role))
+    reach(crew, phase)
+    (anns, office) = (crew.open(crew.ann, "plan"), admin.open_tab("/people"))
+    office.click(action.replace("other", if role is :lead { "admin" } else { "lead" }))
+    was_asked = office.count(css("dialog[open]")) > 0
+    if was_asked { office.click(css("dialog button.danger")) }
+    wait(5s)
+    was_warned = is_warned(anns)
+
+    is_shut_out = crew.lena.post_call(crew.retreat()).status() is 401 | 403
+    expect is_shut_out == not action.ends_with("other")
+    expect was_asked == (is_shut_out and not phase.is_over()) and was_warned == was_asked
+
+    admin.send(Server.people.set_role(crew.lena_id, :lead))
+    admin.send(Server.people.set_disabled(crew.lena_id, false))
+    wait(5s)
+    expect not is_warned(anns)
+  })
+}
+
+fn reach(crew: Crew, phase: Phase) {
+  match phase {
+    :planning => {}
+    :under_way => crew.get_through(["Freeze"])
+    :retreating => for call in [crew.start("Freeze"), crew.retreat()] { crew.lena.send(call) }
+    :rolled_back => crew.lena.send(crew.retreat())
+    :complete => {
+      crew.get_through(["Freeze", "Copy", "Switch", "Check"])
+      crew.lena.send(Server.decisions.declare_complete(crew.id))
+    }
+  }
+
+  expect crew.board().checklist.phase() == phase
 }
