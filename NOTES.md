@@ -30,6 +30,8 @@ The work:
 
 ## Other rules that a user would notice
 - Anyone can create an account, but it shows them nothing until they're put on a team.
+- An admin can demote or disable a lead at once. If they lead any changeover that isn't over, the page names those and asks first.
+- While the lead of a changeover that isn't over is disabled or lacks the role, each of its tabs tells everyone that nobody can call a retreat until an admin hands the lead on.
 - The server's clock decides, whatever a device's clock says. Times are shown in the reader's own zone.
 - A page reads the server's clock every minute, and goes by the device's only until the first answer. Between readings, a device's clock that's set back wins no time, and one that jumps ahead counts as time that has passed.
 - When the clocks go back, a time in the hour that comes twice is shown with its zone, as in "1:30:00 AM EDT".

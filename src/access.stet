@@ -2,6 +2,7 @@
 // test the user themselves.
 import calls
 import server/backend { User }
+import server/members { Members }
 import server/private_rows { Private }
 import server/store
 import ../share/steps { Step }
@@ -45,6 +46,11 @@ pub fn allowed(user: User, changeover: Changeover) -> List<Action> {
 fn is_admin(user: User) -> Bool { user.role >= Role.admin.rank() }
 pub fn has_lead_role(user: User) -> Bool { user.role >= Role.lead.rank() }
 
+pub fn can_lead(accounts: Members, person_id: Str) -> Bool {
+  member = accounts.get(person_id) else return false
+  member.role >= Role.lead.rank() and not member.disabled and not member.invited
+}
+
 pub fn check_may_set_up(user: User) {
   if not has_lead_role(user) {
     fail calls.forbidden("Only someone with the lead role can set up a changeover.")
@@ -56,6 +62,15 @@ pub fn changeover(db: State, user: User, id: Str, action: Action) -> Changeover 
   stored = db.changeovers.get(id) else fail calls.not_found(not_found)
   found = open(user, stored) else fail calls.not_found(not_found)
   if refusal(user, found, action) is some(reason) { fail calls.forbidden(reason) }
+  found
+}
+
+// Like `changeover`, but doesn't copy the plan.
+pub fn lead_id(db: State, user: User, id: Str) -> Text {
+  some(some(found)) = db.changeovers.read(
+    id,
+    stored => open(user, stored).map(it => Text(it.lead_id)),
+  ) else fail calls.not_found(not_found)
   found
 }
 
@@ -101,7 +116,9 @@ pub fn step_to_record(user: User, changeover: Changeover, step_id: Str) -> (Size
 }
 
 // This is the only way for a query or a mutation to look inside a saved changeover.
-pub fn open(user: User, stored: Private<Changeover>) -> Changeover? {
+pub fn open(user: User, stored: Private<Changeover>) -> read Changeover? {
+  from stored
+
   claim if result is some(found) { found.team.has(user.id) or user.role >= Role.admin.rank() }
 
   saved = try stored.read(private_rows.read_as(stored.owner))

@@ -1,10 +1,10 @@
 // All that a changeover's screen shows. The page works out the times from this and the clock.
-import server/backend { User }
+import server/backend { Request, User }
 import ../share/checklist { Checklist }
 import ../share/details { Details, Side }
 import ./access { Action }
 import ./account { name_of }
-import ./state { State }
+import ./state { database, State }
 
 pub data Teammate { key id: Text, name: Text, side: Side }
 
@@ -40,4 +40,11 @@ export query get(user: User, db: State, id: Text) -> Board {
     may_copy: access.has_lead_role(user),
     recordable_ids: recordable.map(step => step.id),
   }
+}
+
+// This isn't part of `get`, since a query that takes `db` can't see the accounts. An open page runs
+// it every 2 seconds.
+export query lead_is_shut_out(user: User, request: Request, id: Text) -> Bool {
+  lead_id = database.read(request, db => access.lead_id(db, user, id))
+  not access.can_lead(database.members(), lead_id)
 }

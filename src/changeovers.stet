@@ -12,6 +12,7 @@ import ./state { Changeover, State }
 pub data Summary {
   key id: Text,
   details: Details,
+  lead_id: Text,
   lead: Text,
   phase: Phase,
   turning_point: Moment,
@@ -45,6 +46,7 @@ fn summarize(db: State, id: Str, saved: Changeover) -> Summary {
   Summary {
     id,
     details: saved.details,
+    lead_id: saved.lead_id,
     lead: account.name_of(db.names, saved.lead_id),
     phase: checklist.phase(),
     turning_point: checklist.turning_point(saved.details.reopens_at),

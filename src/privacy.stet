@@ -11,10 +11,11 @@ import ./log { Line, Page }
 import ./state { Changeover, State }
 
 // Add a case for each new query that takes a changeover's id.
-pub type Query = board | log_page(Text?) | latest_note
+pub type Query = board | lead_id | log_page(Text?) | latest_note
 
 type Reply =
   | board(Board)
+  | lead_id(Text)
   | log_page(Page)
   | latest_note(Line?)
   | refused(CallError)
@@ -24,6 +25,7 @@ fn reply_to(query: Query, user: User, db: State, id: Text) -> Reply {
   {
     match query {
       :board => Reply.board(board.get(user, db, id))
+      :lead_id => Reply.lead_id(access.lead_id(db, user, id))  // for `board.lead_is_shut_out`
       :log_page(before) => Reply.log_page(log.page(user, db, id, before))
       :latest_note => Reply.latest_note(log.latest_note(user, db, id))
     }

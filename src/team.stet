@@ -4,7 +4,6 @@ import server/backend { Tx, User }
 import ../share/details { Side }
 import ./access
 import ./account { name_of }
-import ./roles { Role }
 import ./state { State }
 
 // Adds someone, or moves them to the other department.
@@ -49,7 +48,7 @@ export mutation hand_over(user: User, edit db: State, edit tx: Tx, id: Text, per
   if not changeover.team.has(person_id) { fail calls.invalid("That person isn't on the team.") }
 
   name = name_of(db.names, person_id)
-  if not can_lead(tx, person_id) {
+  if not access.can_lead(tx.members, person_id) {
     fail calls.invalid(
       "{name} needs a working account with the lead role, which an admin can give."
     )
@@ -57,9 +56,4 @@ export mutation hand_over(user: User, edit db: State, edit tx: Tx, id: Text, per
 
   changeover.lead_id = person_id
   db.save(edit tx, id, changeover, :team, "Handed the lead to {name}")
-}
-
-fn can_lead(tx: Tx, person_id: Str) -> Bool {
-  member = tx.members.get(person_id) else return false
-  member.role >= Role.lead.rank() and not member.disabled and not member.invited
 }

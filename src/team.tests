@@ -3,7 +3,7 @@ import server/scenarios { wait }
 import ../share/checklist { Phase }
 import ../share/details { Details }
 import ../share/examples { merger }
-import ./account { signed_in }
+import ./account { joined, signed_in }
 import ./board
 import ./main { play }
 import ./people { id_of, invited }
@@ -150,6 +150,8 @@ test "an admin is asked before shutting out a lead, and the board warns until th
     office.click(accept)
     wait(5s)
     expect is_warned(mails) and not is_warned(payrolls)
+    expect joined("otto").send(Server.board.lead_is_shut_out(mail.id)) fails e
+      and e.kind is :not_found
 
     admin.send(Server.team.hand_over(mail.id, max_id))
     wait(5s)

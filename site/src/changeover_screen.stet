@@ -53,6 +53,7 @@ view ChangeoverScreen(id: Text, edit tab: Tab = :board) at "/changeovers/{id}" i
         "A retreat has been called. Stop all forward work, and follow the undo jobs on the board."
       </p>
     }
+    if not @phase.is_over() { <NoLeadWarning board={@shown}/> }
     <tabs.Tabs
       id="parts"
       aria-label="Parts"
@@ -71,6 +72,21 @@ view ChangeoverScreen(id: Text, edit tab: Tab = :board) at "/changeovers/{id}" i
       }
     </tabs.Panel>
   </main>
+}
+
+view NoLeadWarning(board: Board) {
+  live is_shut_out = Server.board.lead_is_shut_out(board.id)
+  live lead = board.team.first_where(teammate => teammate.id == board.lead_id)?.name else ""
+
+  if @is_shut_out == true {
+    <p class="alert danger" role="alert">
+      <span>
+        <b>"Nobody can call a retreat until an admin hands the lead on. "</b>
+        "{@lead} is the lead, but has been disabled or has lost that role."
+        if board.checklist.outcome is :retreat(_) { " The retreat that's under way carries on." }
+      </span>
+    </p>
+  }
 }
 
 view HeaderButtons(board: Board) {

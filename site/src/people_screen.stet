@@ -1,5 +1,7 @@
 // The list of accounts, for leads and admins. Anyone else is refused, and gets the error page.
+import widgets/dialog
 import ../../src/account
+import ../../src/changeovers
 import ../../src/people { Person }
 import ../../src/roles { Role }
 import ./layout { Field, FormPage }
@@ -52,7 +54,11 @@ view PersonRow(person: Person, is_admin: Bool) {
       for role in Role.all.filter(it => is_admin and it != person.role) key role {
         <button
           aria-label="Make {person.email} {role.name}"
-          on.click={await Server.people.set_role(person.id, role)}
+          on.click={
+            if role is not :engineer or await confirm_shutting_out(person, "Demote") {
+              await Server.people.set_role(person.id, role)
+            }
+          }
         >
           "Make {role.name}"
         </button>
@@ -61,7 +67,11 @@ view PersonRow(person: Person, is_admin: Bool) {
         verb = if person.is_disabled { "Enable" } else { "Disable" }
         <button
           aria-label="{verb} {person.email}"
-          on.click={await Server.people.set_disabled(person.id, not person.is_disabled)}
+          on.click={
+            if person.is_disabled or await confirm_shutting_out(person, "Disable") {
+              await Server.people.set_disabled(person.id, not person.is_disabled)
+            }
+          }
         >
           {verb}
         </button>
@@ -76,4 +86,19 @@ view PersonRow(person: Person, is_admin: Bool) {
       }
     }
   </li>
+}
+
+// This only asks if they lead a changeover that isn't over.
+fn confirm_shutting_out(person: Person, verb: Str) -> Bool {
+  listing = await Server.changeovers.list()
+  led = listing.changeovers.filter(it => it.lead_id == person.id and not it.phase.is_over())
+  if led.is_empty() { return true }
+
+  names = led.map(it => "“{it.details.name}”").join(", ")
+  await dialog.confirm(
+    "{verb} {person.name}?",
+    "{person.name} leads {names}. Nobody can then call a retreat there until an admin hands the lead on.",
+    accept: "{verb} them",
+    is_destructive: true,
+  )
 }
