@@ -1,0 +1,127 @@
+// What ends a go-ahead, and what leaves it standing.
+import calls { Edit }
+import test_tabs { css }
+import server/scenarios { wait }
+import ../share/details { Details }
+import ../share/examples { merger, monday }
+import ../share/steps { StepDetails }
+import ./changeovers
+import ./log
+import ./main { play }
+import ./people { invited }
+import ./plan
+import ./scenes { Crew, gathered, refusal, words }
+import ./team
+
+with scenarios
+
+const held = "This step would cross the turning point, so it needs the lead's go-ahead."
+
+// Each step is Ann's, and has a title, minutes to do and minutes to undo.
+fn with_steps(reopens_at: Moment, figures: [(Str, Int, Int)]) -> Crew {
+  crew = gathered(Details { ..merger(), reopens_at })
+  for (title, do_minutes, undo_minutes) in figures {
+    step = StepDetails { title, owner_id: crew.ann_id, do_minutes, undo_minutes }
+    crew.lena.send(Server.plan.add(crew.id, step))
+  }
+
+  crew
+}
+
+test "a go-ahead for one step doesn't let through the step that it's rewritten as" with test_tabs {
+  play(() => {
+    crew = with_steps(monday(10, 0), [("Freeze", 40, 30)])
+    crew.lena.send(crew.go_ahead("Freeze"))
+    step = crew.step("Freeze")
+    wipe = StepDetails { ..step.details, title: "Wipe", undo_minutes: 9_000 }
+    _ = crew.ann.send(Server.plan.update(crew.id, step.id, Edit.of(step.details, wipe)))
+    expect refusal(crew.ann, crew.start("Wipe")) == held
+    expect crew.lines()[0].text
+      == "Changed “Freeze”: renamed to “Wipe”, minutes to undo from 30 to 9000. That ended the go-ahead"
+    expect words(crew.open(crew.lena, "board"), ".lead p")[0]
+      .starts_with("Go on, or turn back? After “Wipe”")
+  })
+}
+
+// Lena gives the go-ahead for B at 9:10, while A is running. B starts as soon as A has finished.
+fn running_b(minutes_for_a: Int) -> Crew {
+  crew = with_steps(monday(12, 0), [("A", 60, 30), ("B", 65, 30), ("C", 10, 300)])
+  crew.ann.send(crew.start("A"))
+  wait(10m, jumps: 1)
+  crew.lena.send(crew.go_ahead("B"))
+  wait(1m * (minutes_for_a - 10), jumps: 1)
+  crew.ann.send(crew.finish("A"))
+  crew.ann.send(crew.start("B"))
+  crew
+}
+
+fn finish_b(crew: Crew) {
+  wait(65m, jumps: 1)
+  crew.ann.send(crew.finish("B"))
+}
+
+test "a step that fits after all ends the go-ahead, so the lead is asked again" {
+  play(() => {
+    crew = running_b(30)
+    expect crew.last_line()
+      == "Started “B”, which fits without the go-ahead. That ended the go-ahead"
+    finish_b(crew)
+    expect refusal(crew.ann, crew.start("C")) == held
+    crew.lena.send(crew.go_ahead("C"))
+    crew.ann.send(crew.start("C"))
+  })
+}
+
+type Meanwhile = nothing_else | handing_on | new_instructions
+
+test "a go-ahead outlasts notes, names and newcomers, but not a new lead or new instructions" {
+  meanwhile = Meanwhile.all[each(0..3)]
+  play(() => {
+    (max, max_id) = invited("Max", :lead)
+    crew = running_b(60)
+    (details, c) = (crew.board().details, crew.step("C"))
+    crew.ann.send(Server.log.post(crew.id, "B is going well."))
+    renamed = Details { ..details, name: "Mail", second_department: "West" }
+    _ = crew.lena.send(Server.changeovers.update(crew.id, Edit.of(details, renamed)))
+    crew.lena.send(Server.team.remove(crew.id, crew.bo_id))
+    for id in [crew.bo_id, max_id] { crew.lena.send(Server.team.place(crew.id, id, :second)) }
+    _ = crew.lena.send(Server.plan.update(crew.id, c.id, Edit.of(c.details, c.details)))
+    crew.lena.send(Server.plan.move(crew.id, c.id, none))
+    crew.lena.send(Server.team.hand_over(crew.id, crew.lena_id))
+    match meanwhile {
+      :nothing_else => {}
+      :handing_on => crew.lena.send(Server.team.hand_over(crew.id, max_id))
+      :new_instructions => {
+        explained = StepDetails { ..c.details, how_to_do: "Carefully." }
+        _ = crew.lena.send(Server.plan.update(crew.id, c.id, Edit.of(c.details, explained)))
+      }
+    }
+
+    expect crew.last_line().ends_with("That ended the go-ahead") == (meanwhile is not :nothing_else)
+    finish_b(crew)
+    if meanwhile is not :nothing_else {
+      expect refusal(crew.ann, crew.start("C")) == held
+      (if meanwhile is :handing_on { max } else { crew.lena }).send(crew.go_ahead("C"))
+    }
+
+    crew.ann.send(crew.start("C"))
+  })
+}
+
+test "the lead's answer isn't taken for a plan that gained a step while they were asked"
+    with test_tabs {
+  play(() => {
+    crew = with_steps(monday(10, 0), [("Freeze", 40, 30)])
+    tab = crew.open(crew.lena, "board")
+    tab.click("Give the go-ahead")
+    wipe = StepDetails { title: "Wipe", owner_id: crew.ann_id, do_minutes: 1, undo_minutes: 9_000 }
+    crew.ann.send(Server.plan.add(crew.id, wipe))
+    wait(3s)
+    tab.click("Go ahead")
+    expect not crew.board().checklist.has_go_ahead
+
+    tab.click("Give the go-ahead")
+    tab.click("Go ahead")
+    expect crew.board().checklist.has_go_ahead
+  })
+}
