@@ -23,6 +23,7 @@ type Action =
   | move_last(Pick)
   | lengthen_undo(Pick, Tens)
   | put_off_reopening(Tens)
+  | bring_start_forward
   | give_go_ahead(Pick)
   | withdraw_go_ahead
   | retreat
@@ -77,6 +78,7 @@ fn Model.accepts(self, person: Person, action: Action) -> Bool {
     :remove(_) | :move_last(_) => may_plan and is_open and stage is :waiting
     :lengthen_undo(_, _) => may_plan and not is_over
     :put_off_reopening(tens) => is_lead and not is_over and @reopening + 10 * tens > @minute
+    :bring_start_forward => is_lead and not is_over and @started() == 0
     :give_go_ahead(_) =>
       is_lead and is_open and i == @started() and not @has_go_ahead and @next_would_cross()
     :withdraw_go_ahead | :retreat => is_lead and is_open
@@ -89,6 +91,7 @@ fn are_clear(jobs: [Job]) -> Bool { jobs.all(job => job.stage is :waiting | :und
 
 fn Model.apply(edit self, action: Action) {
   i = position(action, @jobs.size)
+  if @ends_go_ahead(action) { @has_go_ahead = false }
   match action {
     :start(_) => (@jobs[i].stage, @busy_until) = (Stage.doing, @minute + @jobs[i].to_do)
     :finish(_) => (@jobs[i].stage, @busy_until) = (Stage.done, @minute)
@@ -98,11 +101,22 @@ fn Model.apply(edit self, action: Action) {
     :remove(_) => _ = @jobs.remove(i)
     :move_last(_) => @jobs.push(@jobs.remove(i))
     :lengthen_undo(_, tens) => @jobs[i].to_undo += 10 * tens
-    :put_off_reopening(tens) => (@reopening, @has_go_ahead) = (@reopening + 10 * tens, false)
+    :put_off_reopening(tens) => @reopening += 10 * tens
     :give_go_ahead(_) => @has_go_ahead = true
-    :withdraw_go_ahead => @has_go_ahead = false
+    :bring_start_forward | :withdraw_go_ahead => {}
     :retreat => @decision = :retreat
     :complete => @decision = :complete
+  }
+}
+
+fn Model.ends_go_ahead(self, action: Action) -> Bool {
+  match action {
+    :withdraw_go_ahead | :add | :remove(_) | :lengthen_undo(_, _) => true
+    :put_off_reopening(_) | :bring_start_forward => true
+    :move_last(_) => position(action, @jobs.size) < @jobs.size - 1
+    :start(_) => not @next_would_cross()
+    :finish(_) | :start_undo(_) | :finish_undo(_) | :give_go_ahead(_) | :retreat | :complete =>
+      false
   }
 }
 
@@ -161,6 +175,10 @@ fn send(crew: Crew, person: Person, action: Action) -> Int {
     :put_off_reopening(tens) => {
       later = Details { ..shown.details, reopens_at: shown.details.reopens_at + 10m * tens }
       client.post_call(Server.changeovers.update(id, Edit.of(shown.details, later)))
+    }
+    :bring_start_forward => {
+      sooner = Details { ..shown.details, starts_at: shown.details.starts_at - 1m }
+      client.post_call(Server.changeovers.update(id, Edit.of(shown.details, sooner)))
     }
     :give_go_ahead(_) => client.post_call(Server.decisions.give_go_ahead(id, Seen.of(step)))
     :withdraw_go_ahead => client.post_call(Server.decisions.withdraw_go_ahead(id))
@@ -235,8 +253,10 @@ test "the server agrees with the model once the go-ahead has been given" with sc
     :add,
     :remove(0),
     :move_last(0),
+    :move_last(3),
     :lengthen_undo(0, 1),
     :put_off_reopening(1),
+    :bring_start_forward,
     :give_go_ahead(0),
     :withdraw_go_ahead,
     :retreat,

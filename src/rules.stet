@@ -134,15 +134,6 @@ pub fn undone_only_in_retreat(before: State, after: State) -> Bool {
   })
 }
 
-pub fn crossed_only_with_go_ahead(before: State, after: State, tx: Tx) -> Bool {
-  all_edits(before, after, (was, now) => {
-    Checklist { steps, work, .. } = now.checklist
-    if was.checklist.has_go_ahead or work.size <= was.checklist.work.size { return true }
-    ends_at = tx.now + steps[work.size - 1].length(:forward)
-    ends_at + total_length(steps[..work.size], :back) <= now.details.reopens_at
-  })
-}
-
 pub fn started_steps_stay(before: State, after: State) -> Bool {
   all_checklists(before, after, (was, now) => {
     count = was.work.size
@@ -168,6 +159,33 @@ fn follows(was: [Span], now: [Span], at: Moment) -> Bool {
   }
 
   now == was + [Span { started_at: at }]
+}
+
+// ## The go-ahead
+
+// A step that crosses needs a go-ahead, and leaves it standing. One that fits ends it.
+pub fn crossed_only_with_go_ahead(before: State, after: State, tx: Tx) -> Bool {
+  all_edits(before, after, (was, now) => {
+    Checklist { steps, work, has_go_ahead, .. } = now.checklist
+    if work.size <= was.checklist.work.size { return true }
+    ends_at = tx.now + steps[work.size - 1].length(:forward)
+    fits = ends_at + total_length(steps[..work.size], :back) <= now.details.reopens_at
+    if fits { not has_go_ahead } else { was.checklist.has_go_ahead and has_go_ahead }
+  })
+}
+
+// Once a changeover is over no step can start, and its checklist stays as it was.
+pub fn go_ahead_keeps_its_terms(before: State, after: State) -> Bool {
+  all_edits(before, after, (was, now) => {
+    has_same_terms(was, now) or not now.checklist.has_go_ahead or is_over(was.checklist)
+  })
+}
+
+fn has_same_terms(was: Changeover, now: Changeover) -> Bool {
+  now.checklist.steps == was.checklist.steps
+    and now.details.starts_at == was.details.starts_at
+    and now.details.reopens_at == was.details.reopens_at
+    and now.lead_id == was.lead_id
 }
 
 // ## Helpers

@@ -146,8 +146,12 @@ pub State is saved_state.Stored {
     proved require kept_undoing
 
     crossing = rules.crossed_only_with_go_ahead(before, after, tx)
-    kept_crossing = tx.keeps_rule("a step that would cross needs the go-ahead", crossing)
+    kept_crossing = tx.keeps_rule("a step that would cross needs the go-ahead, and one that fits ends it", crossing)
     proved require kept_crossing
+
+    terms = rules.go_ahead_keeps_its_terms(before, after)
+    kept_terms = tx.keeps_rule("a go-ahead is for one plan, its times and its lead", terms)
+    proved require kept_terms
 
     history = rules.started_steps_stay(before, after)
     kept_history = tx.keeps_rule("a started step is never removed, moved or renamed", history)
