@@ -3,7 +3,6 @@
 ## Open questions
 These are harms that today's rules permit, so answer them before a release.
 - **Should there be a limit on what people can store?** There's none, so a lead can fill the server in seconds with "Use again", and a teammate in minutes with notes. A full server may refuse any team's retreat and undo records until it's given more memory. The alternative is a quota on changeovers and log lines, which could also refuse a busy team.
-- **How much should a go-ahead cover?** Here it covers whatever is left, however the plan or the forecast changes. If it's given before the first step starts, an engineer can still swap in a step that the lead never saw, and start it. It also stays if the start is brought forward or the lead is handed over. The alternative is a go-ahead for each step that crosses, as it then stands.
 
 ## Rules that must always hold
 Who may see and do what:
@@ -22,6 +21,7 @@ The work:
 - The last time to turn back is the reopening time, less the undo minutes of every step that has started. A half-done step costs all of its undo minutes.
 - The step that would cross it is the first one after which a full retreat would end later than the reopening. Ending exactly on time still fits.
 - A step that would cross it waits for the lead's go-ahead, and never starts without one.
+- No step crosses on a go-ahead that was given for another plan, for other times, or by another lead.
 - Once the lead calls a retreat, no forward step can start, even from an old screen.
 - A retreat can't be taken back, and neither can declaring the changeover complete.
 - The undo list holds exactly the steps that were started, in reverse order.
@@ -43,7 +43,9 @@ The work:
 - A step that has overrun is forecast to finish right now, so the forecast slips for as long as it runs.
 - A retreat can be called at any time until the changeover is declared complete, even after the turning point.
 - A step that's running when a retreat is called can't be finished. It's the first undo job.
-- The go-ahead can be given once the next step is forecast to cross, even while another is running. It's refused if that step has changed since the lead read it. It covers all the steps that are left, until the lead withdraws it or moves the reopening.
+- The go-ahead can be given once the next step is forecast to cross, even while another is running. It's refused if any step, either time or the lead has changed since the lead read it.
+- A go-ahead covers all the steps that are left. It ends when it's withdrawn, when anyone adds, removes, moves or changes a step, when the start or the reopening is moved, when the lead is handed on, or when a step starts that fits without it. The log says so each time, and the lead's dialog says what will end it.
+- Notes, finishes, new names, other changes to the team, and a save or a move that changes nothing all leave a go-ahead standing.
 - The reopening can only be set to a time that's still ahead. The start can't be moved once work has begun.
 - The lead can still correct a started step's owner, minutes and instructions, even in a retreat.
 - Once a changeover is over, only its team and its notes can change. A lead who can see it can use its plan again.

@@ -15,8 +15,9 @@ Times are typed in your own zone. When the clocks go back, a time that comes twi
 - A changeover is only declared complete when its last step has finished. Once it's complete or all undone, only its team, its lead and its log can change.
 - Steps and undo jobs are recorded in order, one at a time, at the server's time, and by their owner or the lead. Undo jobs are only recorded in a retreat.
 - A started step is never removed, moved or renamed, and its recorded times never change.
-- Without the lead's go-ahead, a step only starts if its minutes and a full retreat fit before the reopening. Nothing limits which steps a go-ahead then lets through.
-- No step starts before the start time, which is fixed once one has. A reopening is only moved to a time that's ahead, and that ends the go-ahead.
+- Without the lead's go-ahead, a step only starts if its minutes and a full retreat fit before the reopening.
+- Only the lead gives a go-ahead. While a step can still start, it doesn't outlast any change to the steps, the start, the reopening or the lead, or the start of a step that fits without it. That other changes leave it standing is only tested.
+- No step starts before the start time, which is fixed once one has. A reopening is only moved to a time that's ahead.
 - Only the lead decides or changes the times, and only the lead or an admin changes the team. Only the team changes the plan, and only the lead once work has begun.
 - Every change to a changeover adds a line to its log, with its real author and time, and no line is altered. Only the team posts notes. What a line says is only tested.
 
@@ -30,7 +31,7 @@ Times are typed in your own zone. When the clocks go back, a time that comes twi
 **What's accepted** (src/progress.stet and src/decisions.stet):
 - Whatever the clock or the work says, the lead's call for a retreat is accepted until they've decided.
 - With no go-ahead, a step whose turn has come can start up to its "Start it by" time, and no later.\* That its owner is let through to press Start is only tested.
-- The lead is asked for a go-ahead just when the next step is forecast to start after that time, even while another is running.\* Their go-ahead is accepted just if it's for that step, as it stands.
+- The lead is asked for a go-ahead just when the next step is forecast to start after that time, even while another is running.\* Their go-ahead is accepted just if it's for that step and the changeover's latest revision, and every change to the steps, the times or the lead makes a new revision.
 
 **Who sees what** (src/access.stet, src/privacy.stet and src/changeovers.stet):
 - A changeover is opened for its team and the admins, and isn't opened or listed for anyone else. That it's listed for them is only tested. Anyone else who asks for its board or its log gets just what they would if it didn't exist.

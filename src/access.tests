@@ -12,7 +12,7 @@ import ./scenes { Crew, gathered, planned }
 import ./changeovers
 import ./team
 import ./log
-import ./decisions
+import ./decisions { Question }
 import ./work
 
 // This fails if one team can see or change what's another's, or an engineer can use what's only for
@@ -91,7 +91,7 @@ fn pry(outsider: TestClient, crew: Crew, guess: Step) {
     Server.work.finish(crew.id, guess.id),
     Server.work.start_undo(crew.id, Seen.of(guess)),
     Server.work.finish_undo(crew.id, guess.id),
-    Server.decisions.give_go_ahead(crew.id, Seen.of(guess)),
+    Server.decisions.give_go_ahead(crew.id, Seen.of(Question { step: guess, revision: 1 })),
     Server.decisions.declare_complete(crew.id),
   ] {
     _ = outsider.post_call(call)

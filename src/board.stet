@@ -12,6 +12,7 @@ pub data Board {
   id: Text,
   details: Details,
   checklist: Checklist,
+  revision: Int,
   my_id: Text,
   lead_id: Text,
   team: List<Teammate>,
@@ -33,6 +34,7 @@ export query get(user: User, db: State, id: Text) -> Board {
     id,
     details: saved.details,
     checklist: saved.checklist,
+    revision: saved.revision,
     my_id: user.id,
     lead_id: saved.lead_id,
     team: team.sorted_by(teammate => teammate.name.lower_ascii()),

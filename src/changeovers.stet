@@ -100,11 +100,10 @@ export mutation update(
     fail calls.invalid("Work has begun, so the start can't be moved.", field: "starts_at")
   }
 
+  if details.reopens_at != was.reopens_at { check_ahead(details, tx.now) }
   var text = "Changed the details: {differences(was, details)}"
-  if details.reopens_at != was.reopens_at {
-    check_ahead(details, tx.now)
-    if changeover.checklist.has_go_ahead { text.add(". That ended the go-ahead") }
-    changeover.checklist.has_go_ahead = false  // It was given for another turning point.
+  if details.starts_at != was.starts_at or details.reopens_at != was.reopens_at {
+    text = changeover.revise(text)
   }
 
   changeover.details = details

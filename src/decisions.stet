@@ -25,15 +25,25 @@ export mutation declare_complete(user: User, edit db: State, edit tx: Tx, id: Te
   db.save(edit tx, id, changeover, :decision, "Declared the changeover complete")
 }
 
+// What the lead is asked. `revision` stands for the whole plan, which may be too large to send
+// back.
+pub data Question { step: Step, revision: Int }
+
 // This lets the step that's being held start, and every step after it.
-export mutation give_go_ahead(user: User, edit db: State, edit tx: Tx, id: Text, seen: Seen<Step>) {
+export mutation give_go_ahead(
+  user: User,
+  edit db: State,
+  edit tx: Tx,
+  id: Text,
+  seen: Seen<Question>,
+) {
   var changeover = access.changeover(db, user, id, :decide)
   progress.check_going_forward(changeover.checklist, "No forward step can start.")
   legs = forecast.carrying_on(changeover.checklist, changeover.details, tx.now)
   held = forecast.held_step(changeover.checklist, legs, changeover.details.reopens_at)
     else fail calls.invalid(not_held)
-  if held.slot.step.id != seen.value.id { fail calls.invalid(not_held) }
-  seen.check_unchanged(held.slot.step)
+  if held.slot.step.id != seen.value.step.id { fail calls.invalid(not_held) }
+  seen.check_unchanged(Question { step: held.slot.step, revision: changeover.revision })
 
   changeover.checklist.has_go_ahead = true
   text = "Gave the go-ahead to pass the turning point, from “{held.slot.step.details.title}” on"
@@ -67,11 +77,18 @@ pub fn retreat_is_accepted(user: User, edit db: State, edit tx: Tx, id: Text) {
   call_retreat(user, edit db, edit tx, id)
 }
 
-pub fn go_ahead_is_accepted(user: User, edit db: State, edit tx: Tx, id: Text, seen: Seen<Step>) {
+pub fn go_ahead_is_accepted(
+  user: User,
+  edit db: State,
+  edit tx: Tx,
+  id: Text,
+  seen: Seen<Question>,
+) {
   claim succeeds
     == (access.as_saved(old db, id) is some(was)
       and access.is_permitted(user, was, :decide)
-      and progress.held(was.checklist, was.details, old tx.now) == seen.value)
+      and progress.held(was.checklist, was.details, old tx.now) == seen.value.step
+      and was.revision == seen.value.revision)
   claim if succeeds { access.as_saved(db, id)?.checklist.has_go_ahead == true }
 
   give_go_ahead(user, edit db, edit tx, id, seen)

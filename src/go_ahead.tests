@@ -1,11 +1,13 @@
 // What ends a go-ahead, and what leaves it standing.
-import calls { Edit }
-import test_tabs { css }
+import calls { Edit, Seen }
+import tasks
+import test_tabs
 import server/scenarios { wait }
 import ../share/details { Details }
 import ../share/examples { merger, monday }
 import ../share/steps { StepDetails }
 import ./changeovers
+import ./decisions
 import ./log
 import ./main { play }
 import ./people { invited }
@@ -64,7 +66,7 @@ test "a step that fits after all ends the go-ahead, so the lead is asked again" 
   play(() => {
     crew = running_b(30)
     expect crew.last_line()
-      == "Started “B”, which fits without the go-ahead. That ended the go-ahead"
+      == "Started “B”, which leaves time for a full retreat. That ended the go-ahead"
     finish_b(crew)
     expect refusal(crew.ann, crew.start("C")) == held
     crew.lena.send(crew.go_ahead("C"))
@@ -121,7 +123,56 @@ test "the lead's answer isn't taken for a plan that gained a step while they wer
     expect not crew.board().checklist.has_go_ahead
 
     tab.click("Give the go-ahead")
+    expect words(tab, "dialog p")[0].ends_with(
+      "The go-ahead ends if any step, the start, the reopening or the lead changes, or if a step starts that fits without it."
+    )
     tab.click("Go ahead")
     expect crew.board().checklist.has_go_ahead
+  })
+}
+
+test "an answer from before a new plan, time or lead is refused, even if that was changed back" {
+  change = each(0..3)
+  play(() => {
+    ((max, max_id), crew) =
+      (invited("Max", :lead), with_steps(monday(10, 0), [("A", 40, 30), ("B", 1, 1)]))
+    crew.lena.send(Server.team.place(crew.id, max_id, :second))
+    (stale, details) = (crew.go_ahead("A"), crew.board().details)
+    match change {
+      0 => crew.ann.send(Server.plan.remove(crew.id, Seen.of(crew.step("B"))))
+      1 => {
+        sooner = Details { ..details, reopens_at: monday(9, 30) }
+        _ = crew.lena.send(Server.changeovers.update(crew.id, Edit.of(details, sooner)))
+      }
+      else => {
+        crew.lena.send(Server.team.hand_over(crew.id, max_id))
+        max.send(Server.team.hand_over(crew.id, crew.lena_id))
+      }
+    }
+
+    expect crew.lena.send(stale) fails e and e.code == "changed_elsewhere"
+    crew.lena.send(crew.go_ahead("A"))
+  })
+}
+
+test "whichever of a go-ahead and a new step comes first, the go-ahead doesn't stand" {
+  play(() => {
+    crew = with_steps(monday(10, 0), [("Freeze", 40, 30)])
+    people = [crew.lena, crew.ann]
+    racing = [crew.go_ahead("Freeze"), Server.plan.add(crew.id, crew.step("Freeze").details)]
+    replies = simulate(only: [], () => tasks.map_index(2, i => people[i].post_call(racing[i])))
+    expect replies[1].status() == 200 and refusal(crew.ann, crew.start("Freeze")) == held
+  })
+}
+
+test "the lead can be handed on after a changeover that ended with a go-ahead" {
+  play(() => {
+    ((_, max_id), crew) = (invited("Max", :lead), with_steps(monday(10, 0), [("Freeze", 40, 30)]))
+    crew.lena.send(crew.go_ahead("Freeze"))
+    crew.get_through(["Freeze"])
+    crew.lena.send(Server.decisions.declare_complete(crew.id))
+    crew.lena.send(Server.team.place(crew.id, max_id, :second))
+    crew.lena.send(Server.team.hand_over(crew.id, max_id))
+    expect crew.last_line() == "Handed the lead to Max"
   })
 }

@@ -19,7 +19,7 @@ export mutation add(user: User, edit db: State, edit tx: Tx, id: Text, details: 
   }
 
   changeover.checklist.steps.push(Step { id: tx.new_id(), details })
-  db.save(edit tx, id, changeover, :plan, "Added “{details.title}”")
+  save(edit db, edit tx, id, changeover, "Added “{details.title}”")
 }
 
 // A step that has started can still get a new owner or a better estimate, since the turning point
@@ -47,7 +47,7 @@ export mutation update(
   }
 
   changeover.checklist.steps[position].details = details
-  db.save(edit tx, id, changeover, :plan, "Changed “{was.title}”: {differences(db, was, details)}")
+  save(edit db, edit tx, id, changeover, "Changed “{was.title}”: {differences(db, was, details)}")
   details
 }
 
@@ -56,7 +56,7 @@ export mutation remove(user: User, edit db: State, edit tx: Tx, id: Text, seen: 
   position = waiting_position(changeover.checklist, seen.value.id)
   seen.check_unchanged(changeover.checklist.steps[position])
   step = changeover.checklist.steps.remove(position)
-  db.save(edit tx, id, changeover, :plan, "Removed “{step.details.title}”")
+  save(edit db, edit tx, id, changeover, "Removed “{step.details.title}”")
 }
 
 // Puts a step just before another, or last if `before` is none.
@@ -79,7 +79,12 @@ export mutation move(
   if to == from { return }
   step = changeover.checklist.steps.remove(from)
   changeover.checklist.steps.insert(to, step)
-  db.save(edit tx, id, changeover, :plan, "Moved “{step.details.title}” to be step {to + 1}")
+  save(edit db, edit tx, id, changeover, "Moved “{step.details.title}” to be step {to + 1}")
+}
+
+fn save(edit db: State, edit tx: Tx, id: Str, take changeover: Changeover, text: Str) {
+  line = changeover.revise(text)
+  db.save(edit tx, id, changeover, :plan, line)
 }
 
 pub fn position_of(checklist: Checklist, step_id: Str) -> Size {

@@ -43,10 +43,13 @@ pub fn start_step(edit checklist: Checklist, position: Size, details: Details, n
     fail invalid("It isn't time to begin yet. The lead can bring the start forward.")
   }
 
-  if not checklist.has_go_ahead and back_at(checklist.steps, position, now) > details.reopens_at {
+  crosses = back_at(checklist.steps, position, now) > details.reopens_at
+  if crosses and not checklist.has_go_ahead {
     fail invalid("This step would cross the turning point, so it needs the lead's go-ahead.")
   }
 
+  // If the way back is still open, the lead is asked again before it's given up.
+  if not crosses { checklist.has_go_ahead = false }
   checklist.work.push(Span { started_at: now })
 }
 

@@ -6,6 +6,7 @@ import server/scenarios { kill, start, wait }
 import ../share/details { Details }
 import ../share/examples { monday }
 import ../share/steps { StepDetails }
+import ./decisions { Question }
 import ./main { play }
 import ./scenes { Crew, planned }
 
@@ -180,7 +181,10 @@ fn send(crew: Crew, person: Person, action: Action) -> Int {
       sooner = Details { ..shown.details, starts_at: shown.details.starts_at - 1m }
       client.post_call(Server.changeovers.update(id, Edit.of(shown.details, sooner)))
     }
-    :give_go_ahead(_) => client.post_call(Server.decisions.give_go_ahead(id, Seen.of(step)))
+    :give_go_ahead(_) => {
+      asked = Question { step, revision: shown.revision }
+      client.post_call(Server.decisions.give_go_ahead(id, Seen.of(asked)))
+    }
     :withdraw_go_ahead => client.post_call(Server.decisions.withdraw_go_ahead(id))
     :retreat => client.post_call(Server.decisions.call_retreat(id))
     :complete => client.post_call(Server.decisions.declare_complete(id))

@@ -25,8 +25,11 @@ pub fn team_changed_by_lead(before: State, after: State, tx: Tx) -> Bool {
 
 pub fn decided_by_lead(before: State, after: State, tx: Tx) -> Bool {
   all_edits(before, after, (was, now) => {
+    // Someone else ends a go-ahead by revising the changeover, or by starting a step that fits.
+    is_ended = not now.checklist.has_go_ahead
+      and (now.revision != was.revision or now.checklist.work.size > was.checklist.work.size)
     is_same = now.checklist.outcome == was.checklist.outcome
-      and now.checklist.has_go_ahead == was.checklist.has_go_ahead
+      and (now.checklist.has_go_ahead == was.checklist.has_go_ahead or is_ended)
       and now.details == was.details
     is_same or is_lead(tx, was)
   })
@@ -114,7 +117,7 @@ pub fn list_fixed_by_decision(before: State, after: State) -> Bool {
 pub fn closed_once_over(before: State, after: State) -> Bool {
   all_edits(before, after, (was, now) => {
     // A new field won't compile until it's listed here.
-    Changeover { details, checklist, lead_id: _, team: _ } = now
+    Changeover { details, checklist, lead_id: _, team: _, revision: _ } = now
     not is_over(was.checklist) or (details == was.details and checklist == was.checklist)
   })
 }
@@ -174,10 +177,17 @@ pub fn crossed_only_with_go_ahead(before: State, after: State, tx: Tx) -> Bool {
   })
 }
 
-// Once a changeover is over no step can start, and its checklist stays as it was.
+// No step can start after a decision, so a go-ahead counts for nothing then.
 pub fn go_ahead_keeps_its_terms(before: State, after: State) -> Bool {
   all_edits(before, after, (was, now) => {
-    has_same_terms(was, now) or not now.checklist.has_go_ahead or is_over(was.checklist)
+    has_same_terms(was, now) or not now.checklist.has_go_ahead or was.checklist.outcome is not :undecided
+  })
+}
+
+// The lead's answer names a revision, so one that's still the latest has the terms that they read.
+pub fn new_terms_get_a_revision(before: State, after: State) -> Bool {
+  all_edits(before, after, (was, now) => {
+    now.revision > was.revision or (now.revision == was.revision and has_same_terms(was, now))
   })
 }
 

@@ -12,7 +12,7 @@ import ./team
 import ./work
 import ./plan
 import ./log { Line }
-import ./decisions
+import ./decisions { Question }
 
 // Lena leads. Ann is from North, and Bo is from South.
 pub data Crew {
@@ -72,7 +72,10 @@ pub fn Crew.finish_undo(self, title: Str) -> ExportCall<()> {
 }
 
 pub fn Crew.go_ahead(self, title: Str) -> ExportCall<()> {
-  Server.decisions.give_go_ahead(@id, Seen.of(@step(title)))
+  Server.decisions.give_go_ahead(@id, Seen.of(Question {
+    step: @step(title),
+    revision: @board().revision,
+  }))
 }
 
 pub fn Crew.retreat(self) -> ExportCall<()> { Server.decisions.call_retreat(@id) }

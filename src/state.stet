@@ -19,7 +19,17 @@ pub data Changeover {
   lead_id: Text,
   team: Map<Text, Side>,
   checklist: Checklist = Checklist {},
+  revision: Int = 0,  // It counts the changes to the steps, the times and the lead.
 } where team.has(lead_id) and checklist.steps.all(step => team.has(step.details.owner_id))
+
+// Call this for any change to the steps, the times or the lead, since a go-ahead is for those as
+// they stood. It returns the log's line for the change, which begins with `text`.
+pub fn Changeover.revise(edit self, text: Str) -> Text {
+  @revision += 1
+  if not @checklist.has_go_ahead or @checklist.phase().is_over() { return text }
+  @checklist.has_go_ahead = false
+  "{text}. That ended the go-ahead"
+}
 
 // What a line of the log is about.
 pub type Kind = plan | team | work | decision | note
@@ -146,12 +156,19 @@ pub State is saved_state.Stored {
     proved require kept_undoing
 
     crossing = rules.crossed_only_with_go_ahead(before, after, tx)
-    kept_crossing = tx.keeps_rule("a step that would cross needs the go-ahead, and one that fits ends it", crossing)
+    kept_crossing = tx.keeps_rule(
+      "a step that would cross needs the go-ahead, and one that fits ends it",
+      crossing,
+    )
     proved require kept_crossing
 
     terms = rules.go_ahead_keeps_its_terms(before, after)
     kept_terms = tx.keeps_rule("a go-ahead is for one plan, its times and its lead", terms)
     proved require kept_terms
+
+    revised = rules.new_terms_get_a_revision(before, after)
+    kept_revised = tx.keeps_rule("a new plan, time or lead gets a new revision", revised)
+    proved require kept_revised
 
     history = rules.started_steps_stay(before, after)
     kept_history = tx.keeps_rule("a started step is never removed, moved or renamed", history)

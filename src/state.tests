@@ -40,6 +40,7 @@ fn holding(changeover: Changeover) -> State {
 fn broken_by_edit(user_id: Str, was: Changeover, make_edit: fn(edit Changeover)) -> Text {
   var now = copy was
   make_edit(edit now)
+  now.revision += 1
   kind = if now.team == was.team { Kind.plan } else { Kind.team }
   broken_by(user_id, holding(was), (db, tx) => db.save(edit tx, "1", now, kind, ""))
 }
@@ -309,4 +310,56 @@ test "a new reopening is ahead, and ends the go-ahead" {
   was.checklist.has_go_ahead = true
   expect broken_by_edit("lena", was, it => it.details.reopens_at = monday(9, 1))
     .contains("a new reopening")
+}
+
+// Copy takes 60 minutes and then there are 50 to undo, so it crosses.
+fn going_ahead() -> Changeover {
+  var changeover = sample([finished()])
+  changeover.details.reopens_at = monday(10, 49)
+  changeover.checklist.has_go_ahead = true
+  changeover
+}
+
+test "a go-ahead ends with a step that fits, and outlasts one that crosses" {
+  var was = going_ahead()
+  (fits, stands) = (each(true, false), each(true, false))
+  if fits { was.details.reopens_at = monday(10, 50) }
+  broken = broken_by_edit("bo", was, it => {
+    it.checklist.work.push(just_started())
+    it.checklist.has_go_ahead = stands
+  })
+
+  expect if fits == stands { broken.contains("one that fits ends it") } else { broken == "" }
+}
+
+test "a new plan, time or lead ends the go-ahead, and gets a new revision" {
+  var was = going_ahead()
+  was.checklist.work = []
+  var now = copy was
+  match each(0..6) {
+    0 => now.checklist.steps.swap(2, 3)
+    1 => _ = now.checklist.steps.pop()
+    2 => now.checklist.steps[3].details.how_to_undo = "Restore it."
+    3 => now.details.starts_at = monday(8, 0)
+    4 => now.details.reopens_at = monday(11, 0)
+    else => now.lead_id = "ann"
+  }
+
+  expect broken_by_edit("lena", was, it => it = copy now).contains("go-ahead")
+  now.checklist.has_go_ahead = false
+  expect broken_by_edit("lena", was, it => it = copy now) == ""
+  expect broken_by("lena", holding(was), (db, tx) => db.save(edit tx, "1", now, :plan, ""))
+    .contains("new revision")
+}
+
+test "only the lead withdraws a go-ahead" {
+  var now = going_ahead()
+  now.checklist.has_go_ahead = false
+  user_id = each("lena", "bo")
+  broken = broken_by(
+    user_id,
+    holding(going_ahead()),
+    (db, tx) => db.save(edit tx, "1", now, :decision, ""),
+  )
+  expect broken == if user_id == "lena" { "" } else { "only the lead decides" }
 }

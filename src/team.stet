@@ -55,5 +55,6 @@ export mutation hand_over(user: User, edit db: State, edit tx: Tx, id: Text, per
   }
 
   changeover.lead_id = person_id
-  db.save(edit tx, id, changeover, :team, "Handed the lead to {name}")
+  text = changeover.revise("Handed the lead to {name}")
+  db.save(edit tx, id, changeover, :team, text)
 }

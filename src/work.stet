@@ -10,11 +10,17 @@ import ./state { State }
 export mutation start(user: User, edit db: State, edit tx: Tx, id: Text, seen: Seen<Step>) {
   var changeover = access.changeover(db, user, id, :see)
   (position, step) = access.step_to_record(user, changeover, seen.value.id)
+  had_go_ahead = changeover.checklist.has_go_ahead
   progress.start_step(edit changeover.checklist, position, changeover.details, tx.now)
 
   // This comes last, since any other reason to refuse matters more to the person.
   seen.check_unchanged(step)
-  db.save(edit tx, id, changeover, :work, "Started “{step.details.title}”")
+  var text = "Started “{step.details.title}”"
+  if had_go_ahead and not changeover.checklist.has_go_ahead {
+    text.add(", which leaves time for a full retreat. That ended the go-ahead")
+  }
+
+  db.save(edit tx, id, changeover, :work, text)
 }
 
 export mutation finish(user: User, edit db: State, edit tx: Tx, id: Text, step_id: Text) {

@@ -5,7 +5,7 @@ import widgets/dialog
 import ../../share/durations { against_reopening }
 import ../../share/forecast { Leg }
 import ../../src/board { Board }
-import ../../src/decisions
+import ../../src/decisions { Question }
 import ./server_time
 import ./times
 
@@ -44,12 +44,12 @@ pub view LeadCard(board: Board, legs: [Leg]) {
 }
 
 view GoAheadButton(board: Board, held: Leg) {
-  live decision = calls.deciding_on(held.slot.step)
+  live decision = calls.deciding_on(Question { step: held.slot.step, revision: board.revision })
 
   action give() {
     skip if running
 
-    detail = "“{held.slot.step.details.title}” and every step after it can then start, though a full retreat won't fit afterward."
+    detail = "“{held.slot.step.details.title}” and every step after it can then start, though a full retreat won't fit afterward. The go-ahead ends if any step, the start, the reopening or the lead changes, or if a step starts that fits without it."
     if await dialog.confirm("Go past the turning point?", detail, accept: "Go ahead") {
       await Server.decisions.give_go_ahead(board.id, @decision.seen)
     }

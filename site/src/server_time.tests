@@ -16,6 +16,7 @@ SkewedServer is test_server.Server {
       "/_calls/account/is_staff" => "false"
       "/_calls/clock/read" if Clock.now() >= @clock_is_down_until => json.encode(@now)
       "/_calls/board/get" => board_json(@now, @now + 4h)
+      "/_calls/board/lead_is_shut_out" => "false"
       "/_calls/log/latest_note" => "null"
       else => return text_response(503, "")
     }
@@ -28,7 +29,7 @@ SkewedServer is test_server.Server {
 fn board_json(starts_at: Moment, reopens_at: Moment) -> Text {
   """
     \{"id": "1", "my_id": "ann", "lead_id": "lena", "team": [], "allowed": ["see"],
-    "may_copy": false, "recordable_ids": [], "checklist": \{},
+    "may_copy": false, "recordable_ids": [], "checklist": \{}, "revision": 0,
     "details": \{"name": "One directory", "first_department": "North", "second_department": "South",
     "starts_at": "{starts_at}", "reopens_at": "{reopens_at}"}}
     """
