@@ -2,56 +2,17 @@
 # Runs the largest plan that's allowed through the built server: 300 steps with every text at its
 # limit. The lead has to be able to retreat from it, and the retreat has to outlast a crash. Then it
 # runs a log that's too long for the server to hold twice, which still has to be readable.
-import concurrent.futures, datetime, http.cookiejar, json, os, subprocess, tempfile, time, urllib.request, uuid
-
-URL = os.environ["URL"]
-ADMIN = {"email": "admin@example.com", "password": "a-long-test-password"}
-opener = urllib.request.build_opener(
-    urllib.request.ProxyHandler({}),
-    urllib.request.HTTPCookieProcessor(
-        http.cookiejar.CookieJar(http.cookiejar.DefaultCookiePolicy(secure_protocols=["http"]))
-    ),
-)
-
-
-def call(export, **arguments):
-    headers = {"content-type": "application/json", "idempotency-key": str(uuid.uuid4()), "origin": URL}
-    request = urllib.request.Request(f"{URL}/_calls/{export}", json.dumps(arguments).encode(), headers)
-    with opener.open(request, timeout=60) as reply:
-        return json.loads(reply.read() or "null")
+import concurrent.futures, tempfile
+from built import Refusal, serving, signed_in, two_days
 
 
 def with_server(folder, scene, **settings):
-    settings |= {"DATA": folder, "ADMIN_EMAIL": ADMIN["email"], "ADMIN_PASSWORD": ADMIN["password"]}
-    server = subprocess.Popen([os.environ["PROGRAM"]], env=os.environ | settings)
-    try:
-        wait_until_up()
-        call("account/sign_in", **ADMIN)
-        scene()
-    finally:
-        server.kill()
-        server.wait()
+    with serving(folder, **settings):
+        scene(signed_in("admin").call)
 
 
-def wait_until_up():
-    for _ in range(600):
-        try:
-            return opener.open(f"{URL}/healthz", timeout=5).close()
-        except OSError:
-            time.sleep(0.1)
-    raise SystemExit("The server didn't start.")
-
-
-def set_up():
-    now = datetime.datetime.now(datetime.timezone.utc)
-    return call("changeovers/create", details={
-        "name": "Largest", "first_department": "North", "second_department": "South",
-        "starts_at": now.isoformat(), "reopens_at": (now + datetime.timedelta(days=2)).isoformat(),
-    })
-
-
-def plan_and_retreat():
-    changeover = set_up()
+def plan_and_retreat(call):
+    changeover = call("changeovers/create", details=two_days())
     me = call("board/get", id=changeover)["my_id"]
     for _ in range(300):
         call("plan/add", id=changeover, details={
@@ -65,7 +26,7 @@ def plan_and_retreat():
     call("decisions/call_retreat", id=changeover)
 
 
-def check_retreat():
+def check_retreat(call):
     [summary] = call("changeovers/list")["changeovers"]
     assert (summary["phase"], summary["total"]) == ("retreating", 3), summary
     steps = call("board/get", id=summary["id"])["checklist"]["steps"]
@@ -73,13 +34,13 @@ def check_retreat():
     try:
         call("work/start", id=summary["id"], seen=steps[3])
         raise SystemExit("A step started after the retreat.")
-    except urllib.error.HTTPError as refusal:
-        assert "No forward step can start." in json.load(refusal)["message"]
+    except Refusal as refusal:
+        assert "No forward step can start." in str(refusal)
     call("work/start_undo", id=summary["id"], seen=steps[2])
 
 
-def read_long_log():
-    changeover = set_up()
+def read_long_log(call):
+    changeover = call("changeovers/create", details=two_days())
     with concurrent.futures.ThreadPoolExecutor(8) as pool:
         list(pool.map(lambda _: call("log/post", id=changeover, note="🛠" * 500), range(7_000)))
     call("log/post", id=changeover, note="The last word")
