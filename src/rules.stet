@@ -180,7 +180,9 @@ pub fn crossed_only_with_go_ahead(before: State, after: State, tx: Tx) -> Bool {
 // No step can start after a decision, so a go-ahead counts for nothing then.
 pub fn go_ahead_keeps_its_terms(before: State, after: State) -> Bool {
   all_edits(before, after, (was, now) => {
-    has_same_terms(was, now) or not now.checklist.has_go_ahead or was.checklist.outcome is not :undecided
+    has_same_terms(was, now)
+      or not now.checklist.has_go_ahead
+      or was.checklist.outcome is not :undecided
   })
 }
 
@@ -196,6 +198,20 @@ fn has_same_terms(was: Changeover, now: Changeover) -> Bool {
     and now.details.starts_at == was.details.starts_at
     and now.details.reopens_at == was.details.reopens_at
     and now.lead_id == was.lead_id
+}
+
+// ## Room
+
+// Only `Meter.let_in` moves the meter, and it claims that there was room.
+pub fn growth_takes_its_room(before: State, after: State) -> Bool {
+  keeps_plans =
+    all_changes(before, after, (was, now) => now?.checklist.steps == was?.checklist.steps)
+  adds_no_note = after.log.all_changes(before.log, ((id, _), _, now) => {
+    added = now else return true
+    added.read(private_rows.read_as(id))?.kind != :note
+  })
+
+  after.meter.total > before.meter.total or (keeps_plans and adds_no_note)
 }
 
 // ## Helpers

@@ -7,6 +7,7 @@ import server/store
 import ../share/checklist { Checklist }
 import ../share/details { Details, Side }
 import ./roles { Role }
+import ./room { Meter, Reading }
 import ./rules
 
 // A form shows the message that follows each `where`.
@@ -40,12 +41,31 @@ pub data Entry { at: Moment, author_id: Text, kind: Kind, text: Text }
 pub type State {
   // By user id. Show these to others, and not email addresses.
   pub names: store.Table<Text, UserName> = store.Table(),
-  pub changeovers: store.Table<Text, Private<Changeover>> = store.Table(),  // by id
+  // by id
+  pub changeovers: store.Table<Text, Private<Changeover>, store.InMemory, ChangeoverIndexes> =
+    store.Table(),
   // By the changeover's id and then the entry's, which sorts after earlier ones.
   pub log: store.Table<(Text, Text), Private<Entry>> = store.Table(),
+  pub meter: Meter = Meter(),
 }
 
 pub State is store.Tables
+
+pub data ChangeoverIndexes { plan_bytes: store.Index<Size> }
+
+pub ChangeoverIndexes is store.Indexes<Text, Private<Changeover>> {
+  fn add_keys(edit self, _id: Text, stored: Private<Changeover>) {
+    bytes = room.plan_bytes(stored.read_for_index(@plan_bytes).checklist.steps)
+    @plan_bytes.add(bytes)
+  }
+}
+
+// Fails if the site is too full for `bytes` more. `plan_bytes` is the size of any plan that they'd
+// make.
+pub fn State.take_room(edit self, reading: Reading, bytes: Size, plan_bytes: Size = 0) {
+  largest = @changeovers.all_by(it => it.plan_bytes).reversed().limit(1).map(row => row.walk_key())
+  @meter.let_in(reading, bytes, max(plan_bytes, largest.first() else 0))
+}
 
 // Returns the new changeover's id.
 pub fn State.add(edit self, edit tx: Tx, take changeover: Changeover, text: Str) -> Text {
@@ -95,7 +115,7 @@ pub State is saved_state.Stored {
   // nothing is saved. Each `proved require` has `stet prove` show that no mutation can break one.
   fn rules(before: State, after: State, edit tx: Tx) {
     // A new table won't compile until it's listed here. Give it a rule, or write `name: _`.
-    State { names, changeovers, log } = after
+    State { names, changeovers, log, meter: _ } = after
 
     only_own_name = names.all_changes(before.names, (member_id, _, _) => member_id == tx.user_id)
     tx.guard_rule(
@@ -177,6 +197,10 @@ pub State is saved_state.Stored {
     in_turn = rules.recorded_in_turn(before, after, tx)
     kept_in_turn = tx.keeps_rule("work is recorded in turn, as it happens, and for good", in_turn)
     proved require kept_in_turn
+
+    growth = rules.growth_takes_its_room(before, after)
+    kept_growth = tx.keeps_rule("changeovers, plans and notes only grow if there's room", growth)
+    proved require kept_growth
 
     logged = changeovers.all_changes(before.changeovers, (id, _, row) => {
       row is not none and log.count_under(id) > before.log.count_under(id)

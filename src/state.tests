@@ -3,6 +3,7 @@
 import ../share/examples { checklist_after, merger, monday }
 import ../share/checklist { Outcome, Span }
 import ../share/steps { Step }
+import ./room { plenty }
 
 // Lena leads Ann and Bo.
 fn sample(work: [Span] = []) -> Changeover {
@@ -23,8 +24,14 @@ table role_of(user_id: Str) -> Role {
 }
 
 // Returns the name of the first rule that this change breaks, or "" if it's allowed.
-fn broken_by(user_id: Str, before: State, make_edit: fn(edit State, edit saved_state.Tx)) -> Text {
+fn broken_by(
+  user_id: Str,
+  before: State,
+  make_edit: fn(edit State, edit saved_state.Tx),
+  takes_room: Bool = true,
+) -> Text {
   var after = copy before, tx = saved_state.fake_tx(user_id, monday(9, 0), role_of(user_id).rank())
+  if takes_room { after.take_room(plenty(), 0) }
   make_edit(edit after, edit tx)
   saved_state.run_rules(before, after, edit tx)
   if tx.broken_rule is some(rule) { "{rule.text()}" } else { "" }
@@ -362,4 +369,24 @@ test "only the lead withdraws a go-ahead" {
     (db, tx) => db.save(edit tx, "1", now, :decision, ""),
   )
   expect broken == if user_id == "lena" { "" } else { "only the lead decides" }
+}
+
+test "changeovers, plans and notes only grow if there's room, and a retreat needs none" {
+  var now = sample()
+  (id, kind, needs_room) = each(
+    ("2", Kind.plan, true),
+    ("1", Kind.plan, true),
+    ("1", Kind.note, true),
+    ("1", Kind.decision, false),
+  )
+  if kind is :plan { now.checklist.steps[0].details.how_to_do = "Lock it." }
+  if kind is :decision { now.checklist.outcome = :retreat(monday(9, 0)) }
+  now.revision += 1
+  broken = broken_by(
+    "lena",
+    holding(sample()),
+    (db, tx) => db.save(edit tx, id, now, kind, ""),
+    takes_room: false,
+  )
+  expect if needs_room { broken.contains("room") } else { broken == "" }
 }

@@ -1,6 +1,6 @@
 #!/usr/bin/env python3
-# Max fills a server that has 128 MB, and Lena's changeover still has to run to its end.
-import tempfile
+# Max fills a server in each way that he can, and Lena's changeover still has to run to its end.
+import concurrent.futures, datetime, tempfile
 from built import Refusal, invite, serving, signed_in, two_days
 
 
@@ -32,10 +32,10 @@ def is_accepted(person, export, **arguments):
         return False
 
 
-# Returns how many were accepted before the 30th refusal.
-def flood(person, export, **arguments):
+# Returns how many were accepted before it had been refused that many times.
+def flood(person, export, refusals=30, **arguments):
     accepted = refused = 0
-    while refused < 30:
+    while refused < refusals:
         assert accepted < 100_000, f"{export} is never refused"
         if is_accepted(person, export, **arguments):
             accepted += 1
@@ -47,7 +47,7 @@ def flood(person, export, **arguments):
 def copies_then_notes(log):
     lena_id, max_id = invite(log, "lena", "lead"), invite(log, "max", "lead")
     lena, filler = signed_in("lena"), signed_in("max")
-    changeover = plan(lena, lena_id, 40, "x" * 600)
+    changeover, other = plan(lena, lena_id, 40, "x" * 600), plan(lena, max_id, 1, "")
     steps = steps_of(lena, changeover)
     lena.call("work/start", id=changeover, seen=steps[0])
 
@@ -57,7 +57,7 @@ def copies_then_notes(log):
 
     # Just what was accepted has been saved.
     assert copies >= 10, copies
-    assert len(filler.call("changeovers/list")["changeovers"]) == 2 + copies
+    assert len(filler.call("changeovers/list")["changeovers"]) == 3 + copies
     assert notes_in(filler, small) == notes
 
     lena = signed_in("lena")
@@ -66,6 +66,27 @@ def copies_then_notes(log):
             lena.call("work/start", id=changeover, seen=it)
         lena.call("work/finish", id=changeover, step_id=it["id"])
     retreat(lena, lena, changeover, steps)
+    go_ahead_and_complete(lena, filler, max_id, other)
+
+
+def go_ahead_and_complete(lead, relief, relief_id, changeover):
+    was = lead.call("board/get", id=changeover)["details"]
+    soon = datetime.datetime.now(datetime.timezone.utc) + datetime.timedelta(minutes=2)
+    lead.call("changeovers/update", id=changeover, change={"was": was, "now": was | {"reopens_at": soon.isoformat()}})
+    lead.call("team/hand_over", id=changeover, person_id=relief_id)
+
+    board = relief.call("board/get", id=changeover)
+    [only] = board["checklist"]["steps"]
+    question = {"step": only, "revision": board["revision"]}
+    for export, arguments in [
+        ("decisions/give_go_ahead", {"seen": question}),
+        ("decisions/withdraw_go_ahead", {}),
+        ("decisions/give_go_ahead", {"seen": question}),
+        ("work/start", {"seen": only}),
+        ("work/finish", {"step_id": only["id"]}),
+        ("decisions/declare_complete", {}),
+    ]:
+        relief.call(export, id=changeover, **arguments)
 
 
 def notes_in(person, changeover):
@@ -85,5 +106,42 @@ def retreat(lead, owner, changeover, started):
     assert summary["phase"] == "rolled_back", summary
 
 
-with tempfile.TemporaryDirectory() as data, serving(data, STET_MEMORY="128M") as log:
-    copies_then_notes(log)
+# Lena's plan has 300 steps with these instructions, and Ann records them. Max's requests come many
+# at a time, so that each finds the same room free.
+def all_at_once(instructions, first):
+    def scene(log):
+        ann_id, max_id = invite(log, "ann", "engineer"), invite(log, "max", "lead")
+        invite(log, "lena", "lead")
+        lena, filler = signed_in("lena"), signed_in("max")
+        large, small = plan(filler, max_id, 300, "x" * 4_000), plan(filler, max_id, 1, "x" * 4_000)
+        changeover = plan(lena, ann_id, 300, instructions)
+        [same] = steps_of(filler, small)
+        no_change = {"was": same["details"], "now": same["details"]}
+        floods = {
+            "changeovers/create_from": {"id": large, "details": two_days()},
+            "plan/update": {"id": small, "step_id": same["id"], "change": no_change},
+            "changeovers/create": {"details": two_days()},
+            "log/post": {"id": small, "note": "🛠" * 500},
+        }
+        for export in [first, *floods]:
+            with concurrent.futures.ThreadPoolExecutor(40) as pool:
+                list(pool.map(lambda _: flood(filler, export, refusals=2, **floods[export]), range(40)))
+
+        ann = signed_in("ann")
+        started = steps_of(ann, changeover)[:3]
+        for it in started:
+            ann.call("work/start", id=changeover, seen=it)
+            ann.call("work/finish", id=changeover, step_id=it["id"])
+        retreat(lena, ann, changeover, started)
+
+    return scene
+
+
+for memory, scene in [
+    ("128M", copies_then_notes),
+    ("64M", all_at_once("x", first="plan/update")),
+    ("128M", all_at_once("x" * 4_000, first="changeovers/create_from")),
+    ("144M", all_at_once("🛠" * 4_000, first="changeovers/create_from")),  # Both large plans just fit.
+]:
+    with tempfile.TemporaryDirectory() as data, serving(data, STET_MEMORY=memory) as log:
+        scene(log)

@@ -1,0 +1,76 @@
+// test/nearly_full.py fills the built server, and checks that work carries on.
+import calls { Edit, Seen }
+import test_tabs { css }
+import server/scenarios
+import ../share/examples { merger }
+import ./changeovers
+import ./log
+import ./main { play }
+import ./plan
+import ./scenes { planned }
+
+const mb = 1_000_000
+
+fn has_room(used: Int, bytes: Size, largest_plan: Size) -> Bool {
+  var meter = Meter()
+  meter.let_in(Reading { limit: 100 * mb, used, metered: 0 }, bytes, largest_plan) succeeds
+}
+
+test "half of the memory is kept, or more for a large plan" {
+  expect has_room(49 * mb, 996_000, 0) and not has_room(49 * mb, 996_001, 0)
+  expect has_room(4 * mb, 996_000, 10 * mb) and not has_room(4 * mb, 996_001, 10 * mb)
+}
+
+test "requests that all found the same room free don't each get it" {
+  var meter = Meter { total: 7 * mb }
+  shared = Reading { limit: 100 * mb, used: 40 * mb, metered: 7 * mb }
+  for _ in 0..3 { meter.let_in(shared, 3 * mb, 0) }
+  expect meter.let_in(shared, 3 * mb, 0) fails _
+}
+
+test "a site that's nearly full refuses all that would grow, and saves nothing of it"
+    with scenarios {
+  play(() => {
+    crew = planned()
+    (before, lines, step) = (crew.board(), crew.lines(), crew.step("Freeze"))
+    longer = StepDetails { ..step.details, do_minutes: 31 }
+    runtime.simulate_memory_shortage(true)
+    for reply in [
+      crew.lena.post_call(Server.changeovers.create(merger())),
+      crew.lena.post_call(Server.changeovers.create_from(crew.id, merger())),
+      crew.lena.post_call(Server.log.post(crew.id, "Hello")),
+      crew.lena.post_call(Server.plan.add(crew.id, longer)),
+      crew.lena.post_call(Server.plan.update(crew.id, step.id, Edit.of(step.details, longer))),
+      crew.lena.post_call(
+        Server.plan.update(crew.id, step.id, Edit.of(step.details, step.details))
+      ),
+      crew.lena.post_call(Server.plan.remove(crew.id, Seen.of(step))),
+      crew.lena.post_call(Server.plan.move(crew.id, step.id, none)),
+    ] {
+      expect reply.status() == 403 and reply.text_at("message") == nearly_full
+    }
+
+    expect crew.board() == before and crew.lines() == lines
+    expect crew.lena.send(Server.changeovers.list()).changeovers.size == 1
+  })
+}
+
+test "a note that's refused for room says why, and can be posted once there's more"
+    with scenarios, test_tabs {
+  play(() => {
+    crew = planned()
+    tab = crew.open(crew.ann, "log")
+    runtime.simulate_memory_shortage(true)
+    tab.type("Note", "The VPN is down.")
+    tab.click("Post")
+    expect tab.has_text(css("form"), "This site is nearly full")
+    expect tab.has_text(css("form"), "Whoever runs it has to give it more memory.")
+
+    runtime.simulate_memory_shortage(false)
+    tab.click("Post")
+    expect crew.last_line() == "The VPN is down."
+  })
+}
+
+// For the tests of the store's rules.
+pub fn plenty() -> Reading { Reading { limit: 1_000 * mb, used: 0, metered: 0 } }
