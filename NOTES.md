@@ -1,8 +1,8 @@
 # Notes
 
 ## Open questions
-These are harms that today's rules permit, so answer them before a release.
-- **Should there be a limit on what people can store?** There's none, so a lead can fill the server in seconds with "Use again", and a teammate in minutes with notes. A full server may refuse any team's retreat and undo records until it's given more memory. The alternative is a quota on changeovers and log lines, which could also refuse a busy team.
+- **Should a go-ahead end when its lead is demoted or disabled?** Here it stands until an admin hands the lead on, since that isn't among the things that end one. So if a stolen account gave it, a step can still cross meanwhile.
+- **Should a site that's nearly full also refuse new names, team changes and accounts?** Here it doesn't, since handing on the lead can need them. Each takes little room, but some tens of thousands would use up what a 128 MB server keeps.
 
 ## Rules that must always hold
 Who may see and do what:
@@ -27,6 +27,7 @@ The work:
 - The undo list holds exactly the steps that were started, in reverse order.
 - Undo jobs are only done in a retreat, in that order, one at a time.
 - Every change to a changeover is in its log, and no line of the log is ever altered.
+- Notes, plans and copies never take the room that a retreat needs. There are no quotas.
 
 ## Other rules that a user would notice
 - Anyone can create an account, but it shows them nothing until they're put on a team.
@@ -49,6 +50,8 @@ The work:
 - The reopening can only be set to a time that's still ahead. The start can't be moved once work has begun.
 - The lead can still correct a started step's owner, minutes and instructions, even in a retreat.
 - Once a changeover is over, only its team and its notes can change. A lead who can see it can use its plan again.
+- When room runs short, the site refuses new changeovers, copies, notes and changes to plans, saves nothing of them, and says that it's nearly full and needs more memory. That includes removing or correcting a step, and a save that changes nothing.
+- People can then still sign in, read, record steps and undo jobs, give or withdraw a go-ahead, change the name, times and team, hand on the lead, call a retreat and declare a changeover complete.
 - A log is shown 1,000 lines at a time, and its search and filters cover just those.
 - A changeover is never deleted. One that isn't wanted is called off.
 - A plan has up to 300 steps, and a step takes up to a week to do or to undo.

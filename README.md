@@ -20,6 +20,7 @@ Times are typed in your own zone. When the clocks go back, a time that comes twi
 - No step starts before the start time, which is fixed once one has. A reopening is only moved to a time that's ahead.
 - Only the lead decides or changes the times, and only the lead or an admin changes the team. Only the team changes the plan, and only the lead once work has begun.
 - Every change to a changeover adds a line to its log, with its real author and time, and no line is altered. Only the team posts notes. What a line says is only tested.
+- A new changeover, a note or a change to a plan is only saved if it has been let in by src/room.stet. That lets one in just if the room that's described below would still be free, counting what others have added meanwhile. That the memory and the sizes are measured rightly, and that this room is enough, is only tested.
 
 **The forecast** (share/):
 - The undo jobs are exactly the started steps in reverse, and the turning point is the reopening less their undo minutes.
@@ -40,7 +41,7 @@ Times are typed in your own zone. When the clocks go back, a time that comes twi
 
 **Accounts** (src/people.stet): a call to disable or enable one is refused unless it's an admin's, and no other code does either.
 
-Those marked \* cover the years 1970 to 10,000. The proofs trust Stet's store and sign-in, and don't cover a failed disk, or rows that an earlier release saved. Nor do they cover a server that's full, which can refuse even a retreat. They stop at the functions that the page calls, so that it's sent the saved plan, passes them the right values and shows their answers is only tested.
+Those marked \* cover the years 1970 to 10,000. The proofs trust Stet's store and sign-in, and don't cover a failed disk, or rows that an earlier release saved. Nor do they cover the store's refusing a change for lack of memory. They stop at the functions that the page calls, so that it's sent the saved plan, passes them the right values and shows their answers is only tested.
 
 ## What's checked as it runs
 The lead and the owners are on the team, and only a lead or an admin can set someone else's name. A change that would break either isn't saved.
@@ -49,6 +50,7 @@ The lead and the owners are on the team, and only a lead or an admin can set som
 All that the page shows, the rest about accounts and their roles, and the rest of NOTES.md. The tests include old screens, races, lost replies, strangers, crashes, and a device whose clock is wrong or jumps.
 - share/forecast.tests compares the forecast with a model that plays each minute, through overruns, early finishes, idle time, corrected estimates, half-done retreats and a clock that's set back.
 - src/routes.tests compares the server with a model, on generated calls about the plan, the work and the lead's decisions. It fails if a fair call is refused, as well as if an unfair one is accepted.
+- test/nearly_full.py fills the built server with copies, plans and notes, many at a time, and then runs another team's changeover to its end.
 - src/clock.tests plays a weekend from Friday to Monday, and reads the board on those when the clocks go forward and back.
 
 ## Reading the code
@@ -56,11 +58,20 @@ Start with share/checklist.stet and share/forecast.stet, which both sides use. s
 
 The page uses Stet's look, data table, sortable list, tabs, dialogs, menus, combobox and tooltips. It leaves out the data table for the plan, whose rows are dragged, and for the timeline, which is a drawing in a fixed order. It leaves out toasts, since news of a retreat mustn't fade, and relative times, since its countdowns go by the server's clock.
 
+## When room runs short
+The site keeps half of its memory free for work that's under way. If it's more, it keeps a quarter plus seven times its largest plan, since recording a step copies the plan. With 128 MB that's 64 MB, or about 100 MB if it holds the largest plan that's allowed. A new changeover, copy, note or change to a plan that would eat into that is refused, with a message that the site is nearly full. Everything else carries on. A step that's done and undone adds a few KB, so the room lasts for thousands of them.
+
+This doesn't cover:
+- a full or failed disk, which can refuse even a retreat;
+- the kept room being used up by what's still accepted, such as a flood of new accounts, team changes or moved times;
+- a server that already holds more than this allows, as when STET_MEMORY has been lowered;
+- a rush of requests, such as many screens reading a plan of several MB at once. A change may then be refused until it's tried again.
+
 ## Putting it online
 For a hosting service, run `stet release --verify --target x86_64-linux-gnu` and then `stet deploy docker`, which adds a Dockerfile and out/backup. Ship everything in out/, and give it these settings. `stet doc DEPLOY BACKUPS` has the rest.
 - HOST=0.0.0.0 serves other machines, and PORT is 8080 by default. HOSTS lists the names that people call it by, separated by commas, such as notes.example.com or a router's nas.lan or nas.fritz.box. The server refuses any other, apart from an address or a local name such as localhost.
 - STET_BEHIND_PROXY=https says that a proxy in front of it handles TLS. With no proxy, as on a local network, set it to `none`. Passwords and cookies then travel unencrypted.
 - DATA is the folder that it saves in, which has to be on a disk that lasts. After the first start, set DATA_THERE=1, so that it won't start empty if that disk is missing. Back it up with `out/backup --from FOLDER --to NEW_FOLDER`, and never with cp.
-- STET_MEMORY is the memory that it may use, such as 2G, and otherwise it's the machine's. Keep the data under half of that, since a full server refuses changes, and nothing is ever deleted. The largest plan takes 10 MB.
+- STET_MEMORY is the memory that it may use, such as 2G, and otherwise it's the machine's. Nothing is ever deleted, so raise it when the site says that it's nearly full. The largest plan takes 10 MB, and needs a server with 128 MB or more.
 - ADMIN_EMAIL and ADMIN_PASSWORD add an admin. Use an address that's yours, since its mail can reset the password. If no admin can sign in, a new address adds another.
 - SMTP is the mail relay's HOST:PORT, and SMTP_LOGIN is user:password@HOST if it needs a login. MAIL_FROM is the sender's address, and SITE_URL is where a mail's links lead.

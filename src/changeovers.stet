@@ -1,11 +1,12 @@
 // Setting up a changeover, changing its name and times, and listing them.
 import calls { Edit }
-import server/backend { Tx, User }
+import server/backend { After, Tx, User }
 import ../share/checklist { Checklist, Phase }
 import ../share/details { Details, Side }
 import ../share/durations { in_words }
 import ./access
 import ./account
+import ./room { Reading }
 import ./state { Changeover, State }
 
 // `finished` and `total` count undo jobs after a retreat, and otherwise steps.
@@ -55,30 +56,42 @@ fn summarize(db: State, id: Str, saved: Changeover) -> Summary {
   }
 }
 
-export mutation create(user: User, edit db: State, edit tx: Tx, details: Details) -> Text {
-  access.check_may_set_up(user)
-  check_ahead(details, tx.now)
-  var team = Map<Text, Side>()
-  team[user.id] = :first
-  db.add(edit tx, Changeover { details, lead_id: user.id, team }, "Set up the changeover")
+export mutation create(_: User, details: Details) -> After<SettingUp, Text> {
+  After(SettingUp { details, reading: room.reading() })
+}
+
+data SettingUp { details: Details, reading: Reading }
+
+SettingUp is backend.Change {
+  fn save(self, user: User, edit db: State, edit tx: Tx) -> Text {
+    access.check_may_set_up(user)
+    check_ahead(@details, tx.now)
+    var team = Map<Text, Side>()
+    team[user.id] = :first
+    changeover = Changeover { details: @details, lead_id: user.id, team }
+    db.add(edit tx, @reading, changeover, "Set up the changeover")
+  }
 }
 
 // Sets up another attempt with the same team and steps, as after a rehearsal or a retreat.
-export mutation create_from(
-  user: User,
-  edit db: State,
-  edit tx: Tx,
-  id: Text,
-  details: Details,
-) -> Text {
-  access.check_may_set_up(user)
-  original = access.changeover(db, user, id, :see)
-  check_ahead(details, tx.now)
-  var team = copy original.team
-  if not team.has(user.id) { team[user.id] = :first }
-  checklist = Checklist { steps: original.checklist.steps }
-  text = "Set up the changeover, as a copy of “{original.details.name}”"
-  db.add(edit tx, Changeover { details, lead_id: user.id, team, checklist }, text)
+export mutation create_from(_: User, id: Text, details: Details) -> After<Copying, Text> {
+  After(Copying { id, details, reading: room.reading() })
+}
+
+data Copying { id: Text, details: Details, reading: Reading }
+
+Copying is backend.Change {
+  fn save(self, user: User, edit db: State, edit tx: Tx) -> Text {
+    access.check_may_set_up(user)
+    original = access.changeover(db, user, @id, :see)
+    check_ahead(@details, tx.now)
+    var team = copy original.team
+    if not team.has(user.id) { team[user.id] = :first }
+    checklist = Checklist { steps: original.checklist.steps }
+    changeover = Changeover { details: @details, lead_id: user.id, team, checklist }
+    text = "Set up the changeover, as a copy of “{original.details.name}”"
+    db.add(edit tx, @reading, changeover, text)
+  }
 }
 
 export mutation update(

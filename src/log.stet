@@ -1,8 +1,9 @@
 // A changeover's log, which has a line for every change and for each note that the team posts.
 import fields
-import server/backend { Tx, User }
+import server/backend { After, Tx, User }
 import ./access { LogPart }
 import ./account { name_of }
+import ./room { Reading }
 import ./state { State }
 
 pub type Kind = state.Kind
@@ -40,7 +41,16 @@ fn lines_in(user: User, db: State, id: Str, part: LogPart) -> List<Line> {
   })
 }
 
-export mutation post(user: User, edit db: State, edit tx: Tx, id: Text, note: Note) {
-  _ = access.changeover(db, user, id, :post_note)
-  db.add_to_log(edit tx, id, :note, note.trim())
+export mutation post(_: User, id: Text, note: Note) -> After<Posting, ()> {
+  After(Posting { id, note, reading: room.reading() })
+}
+
+data Posting { id: Text, note: Note, reading: Reading }
+
+Posting is backend.Change {
+  fn save(self, user: User, edit db: State, edit tx: Tx) {
+    _ = access.changeover(db, user, @id, :post_note)
+    db.take_room(@reading, @note.size)
+    db.add_to_log(edit tx, @id, :note, @note.trim())
+  }
 }

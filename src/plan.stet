@@ -1,88 +1,124 @@
 // Writing the list of steps, and correcting it while the work goes on.
 import calls { Edit, Seen }
-import server/backend { Tx, User }
+import server/backend { After, Tx, User }
 import ../share/checklist { Checklist }
 import ../share/steps { Step, StepDetails }
 import ./access
 import ./account { name_of }
+import ./room { Reading }
 import ./state { Changeover, State }
 
 // Each change saves the whole list and sends it to every open screen, so it has to stay small.
 const max_steps = 300
 
-export mutation add(user: User, edit db: State, edit tx: Tx, id: Text, details: StepDetails) {
-  var changeover = access.changeover(db, user, id, :edit_plan)
-  check_undecided(changeover.checklist)
-  check_owner(changeover, details)
-  if changeover.checklist.steps.size >= max_steps {
-    fail calls.invalid("A changeover can have up to {max_steps} steps.")
-  }
+export mutation add(_: User, id: Text, details: StepDetails) -> After<Adding, ()> {
+  After(Adding { id, details, reading: room.reading() })
+}
 
-  changeover.checklist.steps.push(Step { id: tx.new_id(), details })
-  save(edit db, edit tx, id, changeover, "Added “{details.title}”")
+data Adding { id: Text, details: StepDetails, reading: Reading }
+
+Adding is backend.Change {
+  fn save(self, user: User, edit db: State, edit tx: Tx) {
+    var changeover = access.changeover(db, user, @id, :edit_plan)
+    check_undecided(changeover.checklist)
+    check_owner(changeover, @details)
+    if changeover.checklist.steps.size >= max_steps {
+      fail calls.invalid("A changeover can have up to {max_steps} steps.")
+    }
+
+    take_room(edit db, @reading, changeover, room.step_bytes(@details))
+    changeover.checklist.steps.push(Step { id: tx.new_id(), details: @details })
+    save_revised(edit db, edit tx, @id, changeover, "Added “{@details.title}”")
+  }
 }
 
 // A step that has started can still get a new owner or a better estimate, since the turning point
 // is only as good as the undo minutes.
 export mutation update(
-  user: User,
-  edit db: State,
-  edit tx: Tx,
+  _: User,
   id: Text,
   step_id: Text,
   change: Edit<StepDetails>,
-) -> StepDetails {
-  var changeover = access.changeover(db, user, id, :edit_plan)
-  if changeover.checklist.phase().is_over() {
-    fail calls.invalid("This changeover is over, so its steps can't be changed.")
-  }
-
-  position = position_of(changeover.checklist, step_id)
-  was = copy changeover.checklist.steps[position].details
-  details = change.over(was)
-  if details == was { return was }
-  check_owner(changeover, details)
-  if position < changeover.checklist.work.size and details.title != was.title {
-    fail calls.invalid("This step has started, so it has to stay “{was.title}”.", field: "title")
-  }
-
-  changeover.checklist.steps[position].details = details
-  save(edit db, edit tx, id, changeover, "Changed “{was.title}”: {differences(db, was, details)}")
-  details
+) -> After<Updating, StepDetails> {
+  After(Updating { id, step_id, change, reading: room.reading() })
 }
 
-export mutation remove(user: User, edit db: State, edit tx: Tx, id: Text, seen: Seen<Step>) {
-  var changeover = access.changeover(db, user, id, :edit_plan)
-  position = waiting_position(changeover.checklist, seen.value.id)
-  seen.check_unchanged(changeover.checklist.steps[position])
-  step = changeover.checklist.steps.remove(position)
-  save(edit db, edit tx, id, changeover, "Removed “{step.details.title}”")
+data Updating { id: Text, step_id: Text, change: Edit<StepDetails>, reading: Reading }
+
+Updating is backend.Change {
+  fn save(self, user: User, edit db: State, edit tx: Tx) -> StepDetails {
+    var changeover = access.changeover(db, user, @id, :edit_plan)
+    if changeover.checklist.phase().is_over() {
+      fail calls.invalid("This changeover is over, so its steps can't be changed.")
+    }
+
+    position = position_of(changeover.checklist, @step_id)
+    was = copy changeover.checklist.steps[position].details
+    details = @change.over(was)
+
+    // Even a save that changes nothing takes room, since its reply is kept for a day.
+    take_room(edit db, @reading, changeover, room.step_bytes(details))
+    if details == was { return was }
+    check_owner(changeover, details)
+    if position < changeover.checklist.work.size and details.title != was.title {
+      fail calls.invalid("This step has started, so it has to stay “{was.title}”.", field: "title")
+    }
+
+    changeover.checklist.steps[position].details = details
+    text = "Changed “{was.title}”: {differences(db, was, details)}"
+    save_revised(edit db, edit tx, @id, changeover, text)
+    details
+  }
+}
+
+export mutation remove(_: User, id: Text, seen: Seen<Step>) -> After<Removing, ()> {
+  After(Removing { id, seen, reading: room.reading() })
+}
+
+data Removing { id: Text, seen: Seen<Step>, reading: Reading }
+
+Removing is backend.Change {
+  fn save(self, user: User, edit db: State, edit tx: Tx) {
+    var changeover = access.changeover(db, user, @id, :edit_plan)
+    position = waiting_position(changeover.checklist, @seen.value.id)
+    @seen.check_unchanged(changeover.checklist.steps[position])
+    take_room(edit db, @reading, changeover, 0)
+    step = changeover.checklist.steps.remove(position)
+    save_revised(edit db, edit tx, @id, changeover, "Removed “{step.details.title}”")
+  }
 }
 
 // Puts a step just before another, or last if `before` is none.
-export mutation move(
-  user: User,
-  edit db: State,
-  edit tx: Tx,
-  id: Text,
-  step_id: Text,
-  before: Text?,
-) {
-  var changeover = access.changeover(db, user, id, :edit_plan)
-  from = waiting_position(changeover.checklist, step_id)
-  gap = match before {
-    some(next_id) => waiting_position(changeover.checklist, next_id)
-    none => changeover.checklist.steps.size
-  }
-
-  to = if gap > from { gap - 1 } else { gap }
-  if to == from { return }
-  step = changeover.checklist.steps.remove(from)
-  changeover.checklist.steps.insert(to, step)
-  save(edit db, edit tx, id, changeover, "Moved “{step.details.title}” to be step {to + 1}")
+export mutation move(_: User, id: Text, step_id: Text, before: Text?) -> After<Moving, ()> {
+  After(Moving { id, step_id, before, reading: room.reading() })
 }
 
-fn save(edit db: State, edit tx: Tx, id: Str, take changeover: Changeover, text: Str) {
+data Moving { id: Text, step_id: Text, before: Text?, reading: Reading }
+
+Moving is backend.Change {
+  fn save(self, user: User, edit db: State, edit tx: Tx) {
+    var changeover = access.changeover(db, user, @id, :edit_plan)
+    from = waiting_position(changeover.checklist, @step_id)
+    gap = match @before {
+      some(next_id) => waiting_position(changeover.checklist, next_id)
+      none => changeover.checklist.steps.size
+    }
+
+    take_room(edit db, @reading, changeover, 0)
+    to = if gap > from { gap - 1 } else { gap }
+    if to == from { return }
+    step = changeover.checklist.steps.remove(from)
+    changeover.checklist.steps.insert(to, step)
+    text = "Moved “{step.details.title}” to be step {to + 1}"
+    save_revised(edit db, edit tx, @id, changeover, text)
+  }
+}
+
+fn take_room(edit db: State, reading: Reading, changeover: Changeover, bytes: Size) {
+  db.take_room(reading, bytes, plan_bytes: room.plan_bytes(changeover.checklist.steps) + bytes)
+}
+
+fn save_revised(edit db: State, edit tx: Tx, id: Str, take changeover: Changeover, text: Str) {
   line = changeover.revise(text)
   db.save(edit tx, id, changeover, :plan, line)
 }

@@ -68,7 +68,15 @@ pub fn State.take_room(edit self, reading: Reading, bytes: Size, plan_bytes: Siz
 }
 
 // Returns the new changeover's id.
-pub fn State.add(edit self, edit tx: Tx, take changeover: Changeover, text: Str) -> Text {
+pub fn State.add(
+  edit self,
+  edit tx: Tx,
+  reading: Reading,
+  take changeover: Changeover,
+  text: Str,
+) -> Text {
+  bytes = room.plan_bytes(changeover.checklist.steps)
+  @take_room(reading, bytes, plan_bytes: bytes)
   id = tx.new_id()
   @changeovers.insert(id, Private(id, changeover))
   @add_to_log(edit tx, id, :plan, text)

@@ -39,11 +39,15 @@ def check_retreat(call):
     call("work/start_undo", id=summary["id"], seen=steps[2])
 
 
-def read_long_log(call):
+def write_long_log(call):
     changeover = call("changeovers/create", details=two_days())
     with concurrent.futures.ThreadPoolExecutor(8) as pool:
         list(pool.map(lambda _: call("log/post", id=changeover, note="🛠" * 500), range(7_000)))
     call("log/post", id=changeover, note="The last word")
+
+
+def read_long_log(call):
+    [changeover] = [summary["id"] for summary in call("changeovers/list")["changeovers"]]
     assert call("log/latest_note", id=changeover)["text"] == "The last word"
     page = call("log/page", id=changeover, before=None)
     count = len(page["lines"])
@@ -58,4 +62,5 @@ with tempfile.TemporaryDirectory() as data:
     with_server(data, check_retreat)
 
 with tempfile.TemporaryDirectory() as data:
+    with_server(data, write_long_log)
     with_server(data, read_long_log, STET_MEMORY="64M")
