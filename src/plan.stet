@@ -115,6 +115,9 @@ Moving is backend.Change {
 }
 
 fn take_room(edit db: State, reading: Reading, changeover: Changeover, bytes: Size) {
+  // The store's proofs go by this claim and the one in `differences`, and give up without them.
+  claim if succeeds { db.meter.total > old db.meter.total + bytes }
+
   db.take_room(reading, bytes, plan_bytes: room.plan_bytes(changeover.checklist.steps) + bytes)
 }
 
@@ -156,6 +159,8 @@ fn check_owner(changeover: Changeover, details: StepDetails) {
 }
 
 fn differences(db: State, was: StepDetails, now: StepDetails) -> Text {
+  claim if was == now { result.is_empty() }
+
   var parts = List<Text>()
   if now.title != was.title { parts.push("renamed to “{now.title}”") }
   if now.owner_id != was.owner_id { parts.push("given to {name_of(db.names, now.owner_id)}") }

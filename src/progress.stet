@@ -63,6 +63,16 @@ pub spec fn held(checklist: Checklist, details: Details, now: Moment) -> Step? {
   forecast.held_step(checklist, legs, details.reopens_at)?.slot.step
 }
 
+// Returns whether there was one to end. Once a changeover is over, its checklist stays as it was.
+pub fn end_go_ahead(edit checklist: Checklist) -> Bool {
+  claim result == (old checklist.has_go_ahead and not (old checklist).phase().is_over())
+  claim checklist.has_go_ahead == (old checklist.has_go_ahead and not result)
+
+  if not checklist.has_go_ahead or checklist.phase().is_over() { return false }
+  checklist.has_go_ahead = false
+  true
+}
+
 pub fn finish_step(edit checklist: Checklist, position: Size, now: Moment) {
   claim succeeds
     == (old checklist.outcome is :undecided and is_current(old checklist.work, position))

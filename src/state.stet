@@ -6,6 +6,7 @@ import server/saved_state { Tx }
 import server/store
 import ../share/checklist { Checklist }
 import ../share/details { Details, Side }
+import ./progress
 import ./roles { Role }
 import ./room { Meter, Reading }
 import ./rules
@@ -27,9 +28,7 @@ pub data Changeover {
 // they stood. It returns the log's line for the change, which begins with `text`.
 pub fn Changeover.revise(edit self, text: Str) -> Text {
   @revision += 1
-  if not @checklist.has_go_ahead or @checklist.phase().is_over() { return text }
-  @checklist.has_go_ahead = false
-  "{text}. That ended the go-ahead"
+  if progress.end_go_ahead(edit @checklist) { "{text}. That ended the go-ahead" } else { text }
 }
 
 // What a line of the log is about.
