@@ -59,7 +59,7 @@ Start with share/checklist.stet and share/forecast.stet, which both sides use. s
 The page uses Stet's look, data table, sortable list, tabs, dialogs, menus, combobox and tooltips. It leaves out the data table for the plan, whose rows are dragged, and for the timeline, which is a drawing in a fixed order. It leaves out toasts, since news of a retreat mustn't fade, and relative times, since its countdowns go by the server's clock.
 
 ## When room runs short
-The site keeps half of its memory free for work that's under way. If it's more, it keeps a quarter plus seven times its largest plan, since recording a step copies the plan. With 128 MB that's 64 MB, or about 100 MB if it holds the largest plan that's allowed. A new changeover, copy, note or change to a plan that would eat into that is refused, with a message that the site is nearly full. Everything else carries on. A step that's done and undone adds a few KB, so the room lasts for thousands of them.
+The site keeps memory free for work that's under way: half of STET_MEMORY, or a quarter plus seven times its largest plan, whichever is more. The plan counts because recording a step copies it. With 128 MB that's 64 MB, or about 100 MB if it holds the largest plan that's allowed. A new changeover, copy, note or change to a plan that would eat into that is refused, with a message that the site is nearly full. Everything else carries on. A step that's done and undone adds a few KB, so the room lasts for thousands of them.
 
 This doesn't cover:
 - a full or failed disk, which can refuse even a retreat;
@@ -74,4 +74,5 @@ For a hosting service, run `stet release --verify --target x86_64-linux-gnu` and
 - DATA is the folder that it saves in, which has to be on a disk that lasts. After the first start, set DATA_THERE=1, so that it won't start empty if that disk is missing. Back it up with `out/backup --from FOLDER --to NEW_FOLDER`, and never with cp.
 - STET_MEMORY is the memory that it may use, such as 2G, and otherwise it's the machine's. Nothing is ever deleted, so raise it when the site says that it's nearly full. The largest plan takes 10 MB, and needs a server with 128 MB or more.
 - ADMIN_EMAIL and ADMIN_PASSWORD add an admin. Use an address that's yours, since its mail can reset the password. If no admin can sign in, a new address adds another.
+- Before you upgrade from a release whose go-ahead outlasted changes to the plan, have any that stands withdrawn. The new one can't tell which plan it was given for.
 - SMTP is the mail relay's HOST:PORT, and SMTP_LOGIN is user:password@HOST if it needs a login. MAIL_FROM is the sender's address, and SITE_URL is where a mail's links lead.

@@ -40,7 +40,7 @@ pub data Entry { at: Moment, author_id: Text, kind: Kind, text: Text }
 pub type State {
   // By user id. Show these to others, and not email addresses.
   pub names: store.Table<Text, UserName> = store.Table(),
-  // by id
+  // By id, and also by size, since the largest plan decides how much room is kept.
   pub changeovers: store.Table<Text, Private<Changeover>, store.InMemory, ChangeoverIndexes> =
     store.Table(),
   // By the changeover's id and then the entry's, which sorts after earlier ones.
