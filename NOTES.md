@@ -1,8 +1,7 @@
 # Notes
 
 ## Open questions
-- **Should a go-ahead end when its lead is demoted or disabled?** Here it stands until an admin hands the lead on, since that isn't among the things that end one. So if a stolen account gave it, a step can still cross meanwhile.
-- **Should a site that's nearly full also refuse new names, team changes and accounts?** Here it doesn't, since handing on the lead can need them. Each takes little room, but some tens of thousands would use up what a 128 MB server keeps.
+None.
 
 ## Rules that must always hold
 Who may see and do what:
@@ -16,15 +15,18 @@ Who may see and do what:
 - The lead and every step's owner are on the team.
 
 The work:
-- Steps run one at a time, in the order of the list, each after the one before it has finished.
-- A step that has started is never removed, moved or renamed, and a recorded time never changes.
+- A step waits for every step above it, unless it's set to wait for only chosen steps above it, or for none.
+- No step starts before all that it waits for has finished, and no plan can leave a step waiting for ever.
+- A step that has started is never removed, moved or renamed, what it waits for is fixed, and no step moves up past it. A recorded time never changes.
+- A changeover is only complete once every step has finished.
 - The last time to turn back is the reopening time, less the undo minutes of every step that has started. A half-done step costs all of its undo minutes.
-- The step that would cross it is the first one after which a full retreat would end later than the reopening. Ending exactly on time still fits.
-- A step that would cross it waits for the lead's go-ahead, and never starts without one.
+- Take the steps in the order in which they started, and then the rest by forecast start, with ties in list order. The step that would cross is the first for which the latest end so far, plus the undo minutes so far, is after the reopening. Ending exactly on time still fits.
+- A Start needs the lead's go-ahead just if the latest end of that step and all running ones, plus the undo minutes of that step and all started ones, is after the reopening.
+- However Starts coincide, none gives up the way back without a go-ahead, and the lead is asked whenever one is held for it.
 - No step crosses on a go-ahead that was given for another plan, for other times, or by another lead.
 - Once the lead calls a retreat, no forward step can start, even from an old screen.
 - A retreat can't be taken back, and neither can declaring the changeover complete.
-- The undo list holds exactly the steps that were started, in reverse order.
+- The undo list holds exactly the started steps, in reverse of the order in which they started.
 - Undo jobs are only done in a retreat, in that order, one at a time.
 - Every change to a changeover is in its log, and no line of the log is ever altered.
 - Notes, plans and copies never take the room that a retreat needs. There are no quotas.
@@ -35,23 +37,31 @@ The work:
 - While the lead of a changeover that isn't over is disabled or lacks the role, each of its tabs tells everyone that nobody can call a retreat until an admin hands the lead on.
 - The server's clock decides, whatever a device's clock says. Times are shown in the reader's own zone.
 - A page reads the server's clock every minute, and goes by the device's only until the first answer. Between readings, a device's clock that's set back wins no time, and one that jumps ahead counts as time that has passed.
-- When the clocks go back, a time in the hour that comes twice is shown with its zone, as in "1:30:00 AM EDT".
+- When the clocks go back, a time in the hour that comes twice is shown with its zone, as in "1:30 AM EDT".
 - If the server's clock is set back, recorded times stay as they are, and a finished job holds up nothing in the forecast.
 - The board turns amber 30 minutes before the team would reach the turning point, and red once it has passed.
 - During a retreat, the title of a changeover's tab begins with "RETREAT", even if that tab is hidden.
+- A step is ready once all that it waits for has finished. Ready steps can start in any order, and run together, even with one owner.
+- The board shows every running and ready step, the reader's own first, and otherwise in list order.
+- A waiting step is forecast to start when the last that it waits for ends, and not before now or the start time. "To do everything" allows for overlaps in the same way.
+- If the crossing step's latest end is another step's, the board names both.
+- The timeline keeps the list's order. It marks the last time to turn back as things stand, and what that becomes if the team carries on.
+- Setting what a step waits for is a change to it like any other. Removing a chosen step, or a move that would put it below one that chose it, is refused, naming the step that waits.
+- A step that hasn't started can move down past one that has.
 - A start or a finish can't be taken back. The page asks first if a job is finished in under a tenth of its minutes.
 - No step starts before the changeover's start time. The lead can bring that forward.
 - A step that has overrun is forecast to finish right now, so the forecast slips for as long as it runs.
 - A retreat can be called at any time until the changeover is declared complete, even after the turning point.
-- A step that's running when a retreat is called can't be finished. It's the first undo job.
-- The go-ahead can be given once the next step is forecast to cross, even while another is running. It's refused if any step, either time or the lead has changed since the lead read it.
+- A step that's running when a retreat is called can't be finished. Its owner is told to stop at once, even if its undo job isn't first, and until that job starts.
+- The lead is asked about the first ready step in the list that needs a go-ahead, or else about the step that's forecast to start next, if that will. The question says when the work would end by going on, and warns if that's after the reopening.
+- The lead's answer is refused if the question has moved to another step, or if any step, either time or the lead has changed since they read it.
 - A go-ahead covers all the steps that are left. It ends when it's withdrawn, when anyone adds, removes, moves or changes a step, when the start or the reopening is moved, when the lead is handed on, or when a step starts that fits without it. The log says so each time, and the lead's dialog says what will end it.
-- Notes, finishes, new names, other changes to the team, and a save or a move that changes nothing all leave a go-ahead standing.
+- Notes, finishes, new names, other changes to the team, and a save or a move that changes nothing all leave a go-ahead standing. So does its lead's being demoted or disabled, until the lead is handed on.
 - The reopening can only be set to a time that's still ahead. The start can't be moved once work has begun.
 - The lead can still correct a started step's owner, minutes and instructions, even in a retreat.
-- Once a changeover is over, only its team and its notes can change. A lead who can see it can use its plan again.
+- Once a changeover is over, only its team and its notes can change. A lead who can see it can use its plan again, with the same choices of what waits for what.
 - When room runs short, the site refuses new changeovers, copies, notes and changes to plans, saves nothing of them, and says that it's nearly full and needs more memory. That includes removing or correcting a step, and a save that changes nothing.
-- People can then still sign in, read, record steps and undo jobs, give or withdraw a go-ahead, change the name, times and team, hand on the lead, call a retreat and declare a changeover complete.
+- People can then still sign in, read, record steps and undo jobs, give or withdraw a go-ahead, change the name, times and team, hand on the lead, call a retreat and declare a changeover complete. New names and accounts are accepted too.
 - A log is shown 1,000 lines at a time, and its search and filters cover just those.
 - A changeover is never deleted. One that isn't wanted is called off.
 - A plan has up to 300 steps, and a step takes up to a week to do or to undo.
