@@ -166,10 +166,10 @@ test "when the clocks go back, a time that comes twice says which it is" {
     tab = open_in_new_york(crew)
     for (undo_minutes, turning_point) in [
       (900, "Sun 2:00 AM"),
-      (901, "Sun 1:59:00 AM EST"),
-      (960, "Sun 1:00:00 AM EST"),
-      (961, "Sun 1:59:00 AM EDT"),
-      (1_020, "Sun 1:00:00 AM EDT"),
+      (901, "Sun 1:59 AM EST"),
+      (960, "Sun 1:00 AM EST"),
+      (961, "Sun 1:59 AM EDT"),
+      (1_020, "Sun 1:00 AM EDT"),
       (1_021, "Sun 12:59 AM"),
     ] {
       correct_undo(crew, "Switch", undo_minutes)
@@ -206,7 +206,7 @@ test "saving the form doesn't move a time that comes twice" {
     tab.click("Save")
     expect crew.last_line() == "Changed the details: reopening 1h later"
     expect words(tab, "hgroup p")
-      == ["North and South · Sun, Nov 7, 1:30:00 AM EST to Mon, Nov 8, 7:00 AM"]
+      == ["North and South · Sun, Nov 7, 1:30 AM EST to Mon, Nov 8, 7:00 AM"]
 
     tab.click("Name and times")
     tab.type("Business reopens", "2027-11-07T01:45")

@@ -17,8 +17,12 @@ pub fn between(from: Moment, to: Moment) -> Text {
 }
 
 // When the clocks go back, an hour comes twice. A team that took its turning point for the wrong
-// one would turn back an hour late, so such a time has its zone, as in "1:30:00 AM EDT".
+// one would turn back an hour late, so such a time has its zone, as in "1:30 AM EDT".
 fn time_of_day(at: Moment) -> Text {
   comes_twice = (locale.utc_offset(at - 1h) else 0s) > (locale.utc_offset(at + 1h) else 0s)
-  locale.moment_time(at, if comes_twice { :long } else { :short })
+  short = locale.moment_time(at, :short)
+  if not comes_twice { return short }
+
+  // The only style that has the zone has the seconds too.
+  locale.moment_time(at, :long).replace(locale.moment_time(at, :medium), short)
 }
