@@ -1,35 +1,78 @@
 // A changeover's steps, and how far the team has got with them.
 import ./steps { Direction, Step, total_length }
 
-// When a piece of work was recorded as started and as finished.
+// When a step was recorded as started and as finished.
+pub data Work { step_id: Text, started_at: Moment, finished_at: Moment? = none }
+
+// The same for an undo job.
 pub data Span { started_at: Moment, finished_at: Moment? = none }
 
 // What the lead has decided, and when.
 pub type Outcome = undecided | retreat(Moment) | complete(Moment)
 
-// `work[i]` is the record of `steps[i]`, and `undoing[i]` is the record of `undo_list()[i]`. So
-// there's no way to write down that a step was skipped, or that one was undone out of turn.
+// `work` is in the order in which the steps started. `undoing[i]` is the record of
+// `undo_list()[i]`, so there's no way to write down that a step was undone out of turn.
 pub data Checklist {
   steps: List<Step> = [],
-  work: List<Span> = [],
+  work: List<Work> = [],
   undoing: List<Span> = [],
   outcome: Outcome = :undecided,
   has_go_ahead: Bool = false,  // The lead has agreed to go past the turning point.
-} where undoing.size <= work.size <= steps.size
+} where undoing.size <= work.size <= steps.size and has_own_ids(steps) and is_work_on(steps, work)
+
+pub fn has_own_ids(steps: [Step]) -> Bool {
+  every i in 0..steps.size {
+    every j in 0..i { steps[i].id != steps[j].id }
+  }
+}
+
+// Each record is of one of these steps, and no step has two.
+fn is_work_on(steps: [Step], work: [Work]) -> Bool {
+  every i in 0..work.size {
+    steps.any(step => step.id == work[i].step_id)
+      and every j in 0..i { work[i].step_id != work[j].step_id }
+  }
+}
+
+pub fn Checklist.has_started(self, step_id: Str) -> Bool { @work.any(it => it.step_id == step_id) }
+
+pub fn Checklist.has_finished(self, step_id: Str) -> Bool {
+  @work.any(it => it.step_id == step_id and it.finished_at is not none)
+}
+
+// Where in the list the step is that `work[turn]` records.
+pub fn Checklist.position_started(self, turn: Size) -> Size {
+  require turn < @work.size
+  claim result < @steps.size and @steps[result].id == @work[turn].step_id
+
+  @steps.find_where(step => step.id == @work[turn].step_id) else never
+}
+
+// The steps that have started, in the order in which they did.
+pub fn Checklist.started_steps(self) -> List<Step> {
+  claim result.size == @work.size
+  claim every turn in 0..result.size { result[turn] == @steps[@position_started(turn)] }
+
+  List.filled_by(@work.size, turn => copy @steps[@position_started(turn)])
+}
 
 pub fn Checklist.undo_list(self) -> List<Step> {
-  // It holds exactly the steps that were started, in reverse order.
+  // It holds exactly the started steps, in reverse of the order in which they started.
   claim result.size == @work.size
-  claim every i in 0..result.size { result[i] == @steps[@work.size - 1 - i] }
+  claim every i in 0..result.size {
+    result[i].id == @work[@work.size - 1 - i].step_id and @steps.has(result[i])
+  }
 
-  @steps[..@work.size].reversed()
+  var jobs = @started_steps()
+  jobs.reverse()
+  jobs
 }
 
 // The last time to turn back. A retreat that's called any later won't end by the reopening.
 pub fn Checklist.turning_point(self, reopens_at: Moment) -> Moment {
-  claim result == reopens_at - 1m * @steps[..@work.size].sum(step => Int(step.details.undo_minutes))
+  claim result == reopens_at - 1m * @started_steps().sum(step => Int(step.details.undo_minutes))
 
-  reopens_at - total_length(@undo_list(), :back)
+  reopens_at - total_length(@started_steps(), :back)
 }
 
 // The next step crosses the turning point if it starts any later. It's none if they've all started.
@@ -45,26 +88,23 @@ pub fn Checklist.latest_start(self, reopens_at: Moment) -> Moment? {
   @turning_point(reopens_at) - next.length(:back) - next.length(:forward)
 }
 
-fn Checklist.spans(self, direction: Direction) -> [Span] {
-  match direction {
-    :forward => @work
-    :back => @undoing
-  }
-}
-
 pub fn is_running(spans: [Span]) -> Bool { spans.last() is some(span) and span.finished_at is none }
 
 pub fn Checklist.finished_count(self, direction: Direction) -> Int {
-  spans = @spans(direction)
-  if is_running(spans) { spans.size - 1 } else { spans.size }
+  match direction {
+    :forward => @work.count(it => it.finished_at is not none)
+    :back => if is_running(@undoing) { @undoing.size - 1 } else { @undoing.size }
+  }
 }
 
 pub fn Checklist.is_all_done(self) -> Bool {
-  not @steps.is_empty() and @finished_count(:forward) == @steps.size
+  not @steps.is_empty() and @steps.all(step => @has_finished(step.id))
 }
 
 // Whether a step was still running when the retreat was called.
-pub fn Checklist.was_interrupted(self) -> Bool { @outcome is :retreat(_) and is_running(@work) }
+pub fn Checklist.was_interrupted(self) -> Bool {
+  @outcome is :retreat(_) and @work.any(it => it.finished_at is none)
+}
 
 pub type Phase = planning | under_way | retreating | rolled_back | complete
 

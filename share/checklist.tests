@@ -22,7 +22,7 @@ test "each step that starts brings the turning point forward by its undo minutes
 test "a retreat is over when the last undo job has finished" {
   var checklist = checklist_after([])
   expect checklist.phase() is :planning
-  checklist.work.push(Span { started_at: monday(9, 0) })
+  checklist.work.push(Work { step_id: "freeze", started_at: monday(9, 0) })
   expect checklist.phase() is :under_way
   checklist.outcome = :retreat(monday(9, 5))
   expect checklist.phase() is :retreating

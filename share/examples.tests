@@ -7,7 +7,7 @@
 //   Switch  10:30-11:45   50    11:20, which this step crosses
 //   Check   11:45-12:05    5    11:15
 import time
-import ./checklist { Checklist, Span }
+import ./checklist { Checklist, Span, Work }
 import ./details { Details }
 import ./steps { Step, StepDetails }
 
@@ -36,5 +36,14 @@ pub fn four_steps(ann_id: Str, bo_id: Str) -> List<StepDetails> {
 
 pub fn checklist_after(work: [Span]) -> Checklist {
   planned = four_steps("ann", "bo").map(it => Step { id: it.title.lower_ascii(), details: it })
-  Checklist { steps: planned, work }
+  Checklist { steps: planned, work: from_the_top(planned, work) }
+}
+
+// The record of a team that has gone down the list.
+pub fn from_the_top(plan: [Step], spans: [Span]) -> List<Work> {
+  List.filled_by(spans.size, i => Work {
+    step_id: plan[i].id,
+    started_at: spans[i].started_at,
+    finished_at: spans[i].finished_at,
+  })
 }

@@ -90,10 +90,11 @@ fn schedule(
 
 // The undo jobs, for a retreat that's under way or that's called right now.
 pub fn retreat(checklist: Checklist, now: Moment) -> List<Slot> {
-  // They're exactly the steps that were started, in reverse order.
+  // They're exactly the started steps, in reverse of the order in which they started.
   claim result.size == checklist.work.size
   claim every i in 0..result.size {
-    result[i].step == checklist.steps[checklist.work.size - 1 - i]
+    result[i].step.id == checklist.work[checklist.work.size - 1 - i].step_id
+      and checklist.steps.has(result[i].step)
   }
 
   claim is_laid_out(result, checklist.undoing, :back, now, now)
@@ -139,17 +140,21 @@ pub fn carrying_on(checklist: Checklist, details: Details, now: Moment) -> List<
 
   claim is_laid_out(
     result.map(leg => leg.slot),
-    checklist.work,
+    spans_of(checklist),
     :forward,
     max(now, details.starts_at),
     now,
   )
 
-  slots = schedule(checklist.steps, checklist.work, :forward, max(now, details.starts_at), now)
+  slots = schedule(checklist.steps, spans_of(checklist), :forward, max(now, details.starts_at), now)
   List.filled_by(slots.size, i => Leg {
     slot: slots[i],
     way_back: total_length(checklist.steps[..i + 1], :back),
   })
+}
+
+fn spans_of(checklist: Checklist) -> List<Span> {
+  checklist.work.map(it => Span { started_at: it.started_at, finished_at: it.finished_at })
 }
 
 // The step that crosses the turning point, and how late the team can carry on before it does.

@@ -1,4 +1,4 @@
-import ./examples { checklist_after, merger, monday }
+import ./examples { checklist_after, from_the_top, merger, monday }
 import ./steps { StepDetails }
 import ./weekends { Event, Plan, Row, Weekend }
 
@@ -88,13 +88,13 @@ fn play_by_minutes(plan: [Step], minutes_to_reopening: Int) -> (Int, Moment)? {
 }
 
 fn plan_of(minutes: [(u8, u8)]) -> List<Step> {
-  minutes.map(((to_do, to_undo)) => Step {
-    id: "",
+  List.filled_by(minutes.size, i => Step {
+    id: "{i}",
     details: StepDetails {
       title: "Step",
       owner_id: "",
-      do_minutes: Int(to_do) + 1,
-      undo_minutes: to_undo,
+      do_minutes: Int(minutes[i].0) + 1,
+      undo_minutes: minutes[i].1,
     },
   })
 }
@@ -110,7 +110,7 @@ test "a retreat at the turning point ends on time, and a later one doesn't" (
   started: u8,
 ) {
   work = List.filled(Int(started) % (minutes.size + 1), Span { started_at: monday(9, 0) })
-  checklist = Checklist { steps: plan_of(minutes), work }
+  checklist = Checklist { steps: plan_of(minutes), work: from_the_top(plan_of(minutes), work) }
   last_time = checklist.turning_point(monday(13, 0))
   expect retreat_ends_at(checklist, last_time) == monday(13, 0)
   expect retreat_ends_at(checklist, last_time + 1s) > monday(13, 0)

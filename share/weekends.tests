@@ -2,7 +2,7 @@
 // written from NOTES.md, and shares no sums with the forecast.
 import ./checklist { Checklist, Span }
 import ./details { Details }
-import ./examples { merger, monday }
+import ./examples { from_the_top, merger, monday }
 import ./forecast { Status }
 import ./steps { Step, StepDetails }
 
@@ -149,7 +149,7 @@ pub fn Weekend.checklist(self) -> Checklist {
 
   Checklist {
     steps: planned,
-    work: @done.map(span_of),
+    work: from_the_top(planned, @done.map(span_of)),
     undoing: @undone.map(span_of),
     outcome: if @retreat_minute is some(minute) { :retreat(at(minute)) } else { :undecided },
   }

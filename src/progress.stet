@@ -2,7 +2,7 @@
 // The store's rules would all hold if everything were refused, so each function here claims exactly
 // when it succeeds.
 import calls { invalid }
-import ../share/checklist { Checklist, Span, is_running }
+import ../share/checklist { Checklist, Span, Work }
 import ../share/details { Details }
 import ../share/forecast
 import ../share/steps { Step, total_length }
@@ -10,14 +10,15 @@ import ../share/steps { Step, total_length }
 pub fn start_step(edit checklist: Checklist, position: Size, details: Details, now: Moment) {
   require position < checklist.steps.size
   spec is_its_turn = old checklist.outcome is :undecided
-    and is_next(old checklist.work, position)
+    and is_ready(old checklist, position)
     and now >= details.starts_at
   claim succeeds
     == (is_its_turn
       and (old checklist.has_go_ahead
         or back_at(old checklist.steps, position, now) <= details.reopens_at))
   claim if succeeds {
-    checklist.work == old checklist.work + [Span { started_at: now }]
+    checklist.work
+      == old checklist.work + [Work { step_id: checklist.steps[position].id, started_at: now }]
   }
 
   // The lead's card asks for a go-ahead just when this needs one, so the team is never stuck.
@@ -38,7 +39,12 @@ pub fn start_step(edit checklist: Checklist, position: Size, details: Details, n
   }
 
   check_going_forward(checklist, "No forward step can start.")
-  check_is_next(checklist.steps, checklist.work, position)
+  step_id = copy checklist.steps[position].id
+  if checklist.has_started(step_id) { fail invalid(already_started) }
+  if checklist.steps[..position].first_where(it => not checklist.has_finished(it.id)) is some(it) {
+    fail invalid(comes_first(it))
+  }
+
   if now < details.starts_at {
     fail invalid("It isn't time to begin yet. The lead can bring the start forward.")
   }
@@ -50,7 +56,7 @@ pub fn start_step(edit checklist: Checklist, position: Size, details: Details, n
 
   // If the way back is still open, the lead is asked again before it's given up.
   if not crosses { checklist.has_go_ahead = false }
-  checklist.work.push(Span { started_at: now })
+  checklist.work.push(Work { step_id, started_at: now })
 }
 
 // When everything would be undone, if this step started now and the team turned back as it ended.
@@ -73,14 +79,19 @@ pub fn end_go_ahead(edit checklist: Checklist) -> Bool {
   true
 }
 
-pub fn finish_step(edit checklist: Checklist, position: Size, now: Moment) {
+pub fn finish_step(edit checklist: Checklist, step_id: Str, now: Moment) {
   claim succeeds
-    == (old checklist.outcome is :undecided and is_current(old checklist.work, position))
-  claim if succeeds { checklist.work[position].finished_at == now }
+    == (old checklist.outcome is :undecided
+      and (old checklist).has_started(step_id)
+      and not (old checklist).has_finished(step_id))
+  claim if succeeds {
+    checklist.work.any(it => it.step_id == step_id and it.finished_at == now)
+  }
 
   check_going_forward(checklist, "Stop this step, since it has to be undone.")
-  check_is_current(checklist.work, position)
-  checklist.work[position].finished_at = now
+  turn = checklist.work.find_where(it => it.step_id == step_id) else fail invalid(not_started)
+  if checklist.work[turn].finished_at is not none { fail invalid(already_finished) }
+  checklist.work[turn].finished_at = now
 }
 
 pub fn call_retreat(edit checklist: Checklist, now: Moment) {
@@ -98,7 +109,7 @@ pub fn declare_complete(edit checklist: Checklist, now: Moment) {
   claim succeeds
     == (old checklist.outcome is :undecided
       and checklist.steps.size > 0
-      and is_next(checklist.work, checklist.steps.size))
+      and every step in checklist.steps { checklist.has_finished(step.id) })
   claim if succeeds {
     checklist == Checklist { ..old checklist, outcome: :complete(now) }
   }
@@ -108,42 +119,47 @@ pub fn declare_complete(edit checklist: Checklist, now: Moment) {
   checklist.outcome = :complete(now)
 }
 
-// Here and in `finish_undo`, `position` is the step's place in the plan.
-pub fn start_undo(edit checklist: Checklist, position: Size, now: Moment) {
+pub fn start_undo(edit checklist: Checklist, step_id: Str, now: Moment) {
   claim succeeds
     == (checklist.outcome is :retreat(_)
-      and is_next(old checklist.undoing, checklist.work.size - 1 - position))
+      and (old checklist.undoing).last() is none | some(Span { finished_at: some(_), .. })
+      and checklist.work.get(checklist.work.size - 1 - old checklist.undoing.size)?.step_id
+        == step_id)
   claim if succeeds {
     checklist.undoing == old checklist.undoing + [Span { started_at: now }]
   }
 
-  check_is_next(checklist.undo_list(), checklist.undoing, undo_position(checklist, position))
+  job = undo_position(checklist, step_id)
+  if job < checklist.undoing.size { fail invalid(already_started) }
+  unfinished = checklist.finished_count(:back)
+  if unfinished < job { fail invalid(comes_first(checklist.undo_list()[unfinished])) }
   checklist.undoing.push(Span { started_at: now })
 }
 
-pub fn finish_undo(edit checklist: Checklist, position: Size, now: Moment) {
+pub fn finish_undo(edit checklist: Checklist, step_id: Str, now: Moment) {
   claim succeeds
     == (checklist.outcome is :retreat(_)
-      and is_current(old checklist.undoing, checklist.work.size - 1 - position))
+      and (old checklist.undoing).last() is some(Span { finished_at: none, .. })
+      and checklist.work[checklist.work.size - checklist.undoing.size].step_id == step_id)
   claim if succeeds { checklist.undoing.last()?.finished_at == now }
 
-  job = undo_position(checklist, position)
-  check_is_current(checklist.undoing, job)
+  job = undo_position(checklist, step_id)
+  if job >= checklist.undoing.size { fail invalid(not_started) }
+  if job < checklist.finished_count(:back) { fail invalid(already_finished) }
   checklist.undoing[job].finished_at = now
 }
 
-fn undo_position(checklist: Checklist, position: Size) -> Size {
+// Where a step is in the undo list.
+fn undo_position(checklist: Checklist, step_id: Str) -> Size {
   if checklist.outcome is not :retreat(_) { fail invalid("The lead hasn't called a retreat.") }
-  Size.of(checklist.work.size - 1 - position)
+  turn = checklist.work.find_where(it => it.step_id == step_id)
     else fail invalid("That step never started, so there's nothing to undo.")
+  checklist.work.size - 1 - turn
 }
 
-spec fn is_next(spans: [Span], position: Int) -> Bool {
-  position == spans.size and (position == 0 or spans[position - 1].finished_at is not none)
-}
-
-spec fn is_current(spans: [Span], position: Int) -> Bool {
-  0 <= position and position == spans.size - 1 and spans[position].finished_at is none
+spec fn is_ready(checklist: Checklist, position: Size) -> Bool {
+  not checklist.has_started(checklist.steps[position].id)
+    and every i in 0..position { checklist.has_finished(checklist.steps[i].id) }
 }
 
 pub fn check_going_forward(checklist: Checklist, advice: Str) {
@@ -154,17 +170,8 @@ pub fn check_going_forward(checklist: Checklist, advice: Str) {
   }
 }
 
-fn check_is_next(jobs: [Step], spans: [Span], position: Size) {
-  if position < spans.size { fail invalid("That has already been started.") }
-  unfinished = if is_running(spans) { spans.size - 1 } else { spans.size }
-  if unfinished < position {
-    fail invalid("“{jobs[unfinished].details.title}” comes first.")
-  }
-}
+const already_started = "That has already been started."
+const not_started = "That hasn't been started yet."
+const already_finished = "That has already been finished."
 
-fn check_is_current(spans: [Span], position: Size) {
-  if position >= spans.size { fail invalid("That hasn't been started yet.") }
-  if position < spans.size - 1 or not is_running(spans) {
-    fail invalid("That has already been finished.")
-  }
-}
+fn comes_first(step: Step) -> Text { "“{step.details.title}” comes first." }

@@ -25,7 +25,7 @@ test "a step is held as soon as the running one has overrun too far, and until t
   too_late = monday(10, 5) + 1ms
   expect held_id(checklist, too_late) == "switch"
 
-  finish_step(edit checklist, 1, too_late)
+  finish_step(edit checklist, "copy", too_late)
   expect start_step(edit checklist, 2, merger(), too_late) fails _
   checklist.has_go_ahead = true
   expect held_id(checklist, too_late) is none
@@ -39,7 +39,7 @@ test "a held step is let go if the running one finishes early enough" {
     Span { started_at: monday(9, 30) },
   ])
   expect held_id(checklist, monday(10, 5)) == "switch"
-  finish_step(edit checklist, 1, monday(10, 5))
+  finish_step(edit checklist, "copy", monday(10, 5))
   expect held_id(checklist, monday(10, 5)) is none
   expect start_step(edit checklist, 2, merger(), monday(10, 5)) succeeds
 }

@@ -2,7 +2,7 @@
 // from the mutations' own checks, so that one slip can't loosen both.
 import server/private_rows { Private }
 import server/saved_state { Tx }
-import ../share/checklist { Checklist, Span }
+import ../share/checklist { Checklist, Span, Work }
 import ../share/steps { Step, Title, total_length }
 import ./roles { Role }
 import ./state { Changeover, State }
@@ -43,16 +43,21 @@ pub fn plan_written_by_team(before: State, after: State, tx: Tx) -> Bool {
   })
 }
 
-// `recorded_in_turn` only lets the latest record change, so this only looks at that one's owner.
+// `recorded_in_turn` only lets the latest undo job change, so this only looks at that one's owner.
 pub fn recorded_by_owner(before: State, after: State, tx: Tx) -> Bool {
   all_edits(before, after, (was, now) => {
     Checklist { steps, work, undoing, .. } = now.checklist
-    owns_work = steps.get(work.size - 1)?.details.owner_id == tx.user_id
-    owns_undoing = steps.get(work.size - undoing.size)?.details.owner_id == tx.user_id
-    is_lead(tx, was)
-      or ((work == was.checklist.work or owns_work)
-        and (undoing == was.checklist.undoing or owns_undoing))
+    owns_work = every i in 0..work.size {
+      was.checklist.work.get(i) == work[i] or owns(tx, steps, work[i])
+    }
+
+    owns_undoing = work.get(work.size - undoing.size) is some(undone) and owns(tx, steps, undone)
+    is_lead(tx, was) or (owns_work and (undoing == was.checklist.undoing or owns_undoing))
   })
+}
+
+fn owns(tx: Tx, steps: [Step], work: Work) -> Bool {
+  steps.any(step => step.id == work.step_id and step.details.owner_id == tx.user_id)
 }
 
 // Every line is signed and dated by the change that adds it. An admin who isn't on the team can
@@ -94,8 +99,8 @@ pub fn decision_is_true(before: State, after: State, tx: Tx) -> Bool {
       :undecided => true
       :retreat(at) => at == tx.now
       :complete(at) => at == tx.now
-        and now.work.size == now.steps.size
-        and now.work.last()?.finished_at is not none
+        and not now.steps.is_empty()
+        and now.steps.all(step => now.has_finished(step.id))
     }
   })
 }
@@ -148,13 +153,34 @@ fn identities(steps: [Step]) -> List<(Text, Title)> {
   steps.map(step => (step.id, step.details.title))
 }
 
-pub fn recorded_in_turn(before: State, after: State, tx: Tx) -> Bool {
+pub fn started_only_when_ready(before: State, after: State) -> Bool {
   all_checklists(before, after, (was, now) => {
-    follows(was.work, now.work, tx.now) and follows(was.undoing, now.undoing, tx.now)
+    started = now.work.get(was.work.size) else return true
+    every i in 0..now.steps.size {
+      now.steps[i].id != started.step_id or every j in 0..i { was.has_finished(now.steps[j].id) }
+    }
   })
 }
 
-// A change may finish what's running, or start the next job if nothing is.
+pub fn recorded_in_turn(before: State, after: State, tx: Tx) -> Bool {
+  all_checklists(before, after, (was, now) => {
+    work_follows(was.work, now.work, tx.now) and follows(was.undoing, now.undoing, tx.now)
+  })
+}
+
+// A change may start one step, or finish what's running.
+fn work_follows(was: [Work], now: [Work], at: Moment) -> Bool {
+  if now.get(was.size) is some(started) {
+    return now == was + [Work { step_id: started.step_id, started_at: at }]
+  }
+
+  now.size == was.size and every i in 0..was.size {
+    now[i] == was[i]
+      or (was[i].finished_at is none and now[i] == Work { ..was[i], finished_at: at })
+  }
+}
+
+// A change may finish the undo job that's running, or start the next if none is.
 fn follows(was: [Span], now: [Span], at: Moment) -> Bool {
   if now == was { return true }
   if was.last() is some(last) and last.finished_at is none {

@@ -6,6 +6,7 @@ import server/saved_state { Tx }
 import server/store
 import ../share/checklist { Checklist }
 import ../share/details { Details, Side }
+import ./old_rows { ChangeoverV1 }
 import ./progress
 import ./roles { Role }
 import ./room { Meter, Reading }
@@ -23,6 +24,19 @@ pub data Changeover {
   checklist: Checklist = Checklist {},
   revision: Int = 0,  // It counts the changes to the steps, the times and the lead.
 } where team.has(lead_id) and checklist.steps.all(step => team.has(step.details.owner_id))
+
+pub Changeover is store.Row {
+  version = 2
+  fn upgrade(take old: ChangeoverV1) -> Changeover {
+    Changeover {
+      details: old.details,
+      lead_id: old.lead_id,
+      team: old.team,
+      checklist: old_rows.upgraded(old.checklist),
+      revision: old.revision,
+    }
+  }
+}
 
 // Call this for any change to the steps, the times or the lead, since a go-ahead is for those as
 // they stood. It returns the log's line for the change, which begins with `text`.
@@ -200,6 +214,10 @@ pub State is saved_state.Stored {
     history = rules.started_steps_stay(before, after)
     kept_history = tx.keeps_rule("a started step is never removed, moved or renamed", history)
     proved require kept_history
+
+    ready = rules.started_only_when_ready(before, after)
+    kept_ready = tx.keeps_rule("no step starts before all that it waits for has finished", ready)
+    proved require kept_ready
 
     in_turn = rules.recorded_in_turn(before, after, tx)
     kept_in_turn = tx.keeps_rule("work is recorded in turn, as it happens, and for good", in_turn)

@@ -1,7 +1,7 @@
 // These tests break each rule in `State.rules` on purpose. The mutations never do, so nothing else
 // would notice if a rule were weakened or removed.
 import ../share/examples { checklist_after, merger, monday }
-import ../share/checklist { Outcome, Span }
+import ../share/checklist { Outcome, Span, Work }
 import ../share/steps { Step }
 import ./room { plenty }
 
@@ -137,7 +137,10 @@ test "the team writes the plan, and the lead once work has begun" {
 
 test "a started step is never removed, moved or renamed" {
   broken = broken_by_edit("lena", sample([finished(), running()]), it => match each(0..4) {
-    0 => _ = it.checklist.steps.remove(1)
+    0 => {
+      _ = it.checklist.work.pop()
+      _ = it.checklist.steps.remove(1)
+    }
     1 => it.checklist.steps.swap(0, 1)
     2 => it.checklist.steps[1].details.title = "Something else"
     else => _ = it.checklist.work.pop()
@@ -148,23 +151,35 @@ test "a started step is never removed, moved or renamed" {
 
 fn just_started() -> Span { Span { started_at: monday(9, 0) } }
 
+fn start_next(edit changeover: Changeover) {
+  step_id = copy changeover.checklist.steps[changeover.checklist.work.size].id
+  changeover.checklist.work.push(Work { step_id, started_at: monday(9, 0) })
+}
+
 test "only its owner or the lead records a step" {
   was = sample([finished()])
-  expect broken_by_edit(each("bo", "lena"), was, it => it.checklist.work.push(just_started())) == ""
-  expect broken_by_edit(each("ann", "admin"), was, it => it.checklist.work.push(just_started()))
-    .contains("owner")
+  expect broken_by_edit(each("bo", "lena"), was, it => start_next(edit it)) == ""
+  expect broken_by_edit(each("ann", "admin"), was, it => start_next(edit it)).contains("owner")
 }
 
 test "work is recorded in turn, as it happens, and for good" {
   was = sample([finished(), running()])
   expect broken_by_edit("lena", was, it => it.checklist.work[1].finished_at = monday(9, 0)) == ""
   broken = broken_by_edit("lena", was, it => match each(0..3) {
-    0 => it.checklist.work.push(just_started())
+    0 => it.checklist.work[1].started_at = monday(9, 0)
     1 => it.checklist.work[1].finished_at = monday(8, 45)
     else => it.checklist.work[0].finished_at = monday(9, 0)
   })
 
   expect broken.contains("in turn")
+}
+
+test "no step starts before all that it waits for has finished" {
+  expect broken_by_edit("lena", sample([finished(), running()]), it => start_next(edit it))
+    .contains("all that it waits for")
+  skipping = Work { step_id: "switch", started_at: monday(9, 0) }
+  expect broken_by_edit("lena", sample([finished()]), it => it.checklist.work.push(skipping))
+    .contains("all that it waits for")
 }
 
 // Ann's step and then Bo's were finished before the retreat.
@@ -185,16 +200,13 @@ test "only the lead decides" {
 }
 
 test "a decision is final, and nothing goes forward after it" {
-  expect broken_by_edit(
-    each("ann", "lena"),
-    retreating(),
-    it => it.checklist.work.push(just_started()),
-  ).contains("final")
+  expect broken_by_edit(each("ann", "lena"), retreating(), it => start_next(edit it))
+    .contains("final")
   expect broken_by_edit("lena", retreating(), it => it.checklist.outcome = :undecided)
     .contains("final")
   both_at_once = broken_by_edit("lena", sample(), it => {
     it.checklist.outcome = :retreat(monday(9, 0))
-    it.checklist.work.push(just_started())
+    start_next(edit it)
   })
 
   expect both_at_once.contains("final")
@@ -289,20 +301,18 @@ test "undo jobs are only done in a retreat, by their owners" {
 test "a step that would cross needs the go-ahead, which only the lead gives" {
   var was = sample([finished()])
   was.details.reopens_at = monday(10, 50)
-  expect broken_by_edit("bo", was, it => it.checklist.work.push(just_started())) == ""
+  expect broken_by_edit("bo", was, it => start_next(edit it)) == ""
   was.details.reopens_at = monday(10, 49)
-  expect broken_by_edit("lena", was, it => it.checklist.work.push(just_started()))
-    .contains("go-ahead")
+  expect broken_by_edit("lena", was, it => start_next(edit it)).contains("go-ahead")
   expect broken_by_edit("bo", was, it => it.checklist.has_go_ahead = true).contains("only the lead")
   was.checklist.has_go_ahead = true
-  expect broken_by_edit("bo", was, it => it.checklist.work.push(just_started())) == ""
+  expect broken_by_edit("bo", was, it => start_next(edit it)) == ""
 }
 
 test "no step starts before the start time, which is fixed once one has" {
   var was = sample()
   was.details.starts_at = monday(9, 0) + 1ms
-  expect broken_by_edit("ann", was, it => it.checklist.work.push(just_started()))
-    .contains("before the start time")
+  expect broken_by_edit("ann", was, it => start_next(edit it)).contains("before the start time")
   expect broken_by_edit("lena", was, it => it.details.starts_at = monday(7, 0)) == ""
   expect broken_by_edit("lena", sample([running()]), it => it.details.starts_at = monday(7, 0))
     .contains("work fixes the start")
@@ -332,7 +342,7 @@ test "a go-ahead ends with a step that fits, and outlasts one that crosses" {
   (fits, stands) = (each(true, false), each(true, false))
   if fits { was.details.reopens_at = monday(10, 50) }
   broken = broken_by_edit("bo", was, it => {
-    it.checklist.work.push(just_started())
+    start_next(edit it)
     it.checklist.has_go_ahead = stands
   })
 

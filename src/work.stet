@@ -25,22 +25,22 @@ export mutation start(user: User, edit db: State, edit tx: Tx, id: Text, seen: S
 
 export mutation finish(user: User, edit db: State, edit tx: Tx, id: Text, step_id: Text) {
   var changeover = access.changeover(db, user, id, :see)
-  (position, step) = access.step_to_record(user, changeover, step_id)
-  progress.finish_step(edit changeover.checklist, position, tx.now)
+  (_, step) = access.step_to_record(user, changeover, step_id)
+  progress.finish_step(edit changeover.checklist, step.id, tx.now)
   db.save(edit tx, id, changeover, :work, "Finished “{step.details.title}”")
 }
 
 export mutation start_undo(user: User, edit db: State, edit tx: Tx, id: Text, seen: Seen<Step>) {
   var changeover = access.changeover(db, user, id, :see)
-  (position, step) = access.step_to_record(user, changeover, seen.value.id)
-  progress.start_undo(edit changeover.checklist, position, tx.now)
+  (_, step) = access.step_to_record(user, changeover, seen.value.id)
+  progress.start_undo(edit changeover.checklist, step.id, tx.now)
   seen.check_unchanged(step)
   db.save(edit tx, id, changeover, :work, "Started undoing “{step.details.title}”")
 }
 
 export mutation finish_undo(user: User, edit db: State, edit tx: Tx, id: Text, step_id: Text) {
   var changeover = access.changeover(db, user, id, :see)
-  (position, step) = access.step_to_record(user, changeover, step_id)
-  progress.finish_undo(edit changeover.checklist, position, tx.now)
+  (_, step) = access.step_to_record(user, changeover, step_id)
+  progress.finish_undo(edit changeover.checklist, step.id, tx.now)
   db.save(edit tx, id, changeover, :work, "Finished undoing “{step.details.title}”")
 }
