@@ -40,6 +40,26 @@ pub fn Checklist.has_finished(self, step_id: Str) -> Bool {
   @work.any(it => it.step_id == step_id and it.finished_at is not none)
 }
 
+// The first step that this one waits for, and that hasn't finished.
+pub fn Checklist.first_awaited(self, position: Size) -> Step? {
+  @steps[..position].first_where(
+    above => @steps[position].waits_for(above) and not @has_finished(above.id)
+  )
+}
+
+pub spec fn Checklist.is_ready(self, position: Int) -> Bool {
+  0 <= position < @steps.size and not @has_started(@steps[position].id) and every i in 0..position {
+    if @steps[position].waits_for(@steps[i]) { @has_finished(@steps[i].id) }
+  }
+}
+
+// No plan can leave a step waiting for ever: until all have finished, one is running or ready.
+pub proof fn work_can_always_go_on(checklist: Checklist) {
+  claim if checklist.steps.find_where(it => not checklist.has_finished(it.id)) is some(first) {
+    checklist.has_started(checklist.steps[first].id) or checklist.is_ready(first)
+  }
+}
+
 // Where in the list the step is that `work[turn]` records.
 pub fn Checklist.position_started(self, turn: Size) -> Size {
   require turn < @work.size
@@ -75,17 +95,39 @@ pub fn Checklist.turning_point(self, reopens_at: Moment) -> Moment {
   reopens_at - total_length(@started_steps(), :back)
 }
 
-// The next step crosses the turning point if it starts any later. It's none if they've all started.
-pub fn Checklist.latest_start(self, reopens_at: Moment) -> Moment? {
-  claim (result is none) == (@work.size == @steps.size)
-  claim if result is some(start_by) {
-    minutes = @steps[@work.size].details.do_minutes
-      + @steps[..@work.size + 1].sum(step => Int(step.details.undo_minutes))
-    start_by == reopens_at - 1m * minutes
+// When the last of the running steps is due to end. It's none if none is running.
+pub fn Checklist.busy_until(self) -> Moment? {
+  claim every turn in 0..@work.size {
+    if @work[turn].finished_at is none { result is some(at) and @due_at(turn) <= at }
   }
 
-  next = try @steps.get(@work.size)
-  @turning_point(reopens_at) - next.length(:back) - next.length(:forward)
+  claim if result is some(at) {
+    any turn in 0..@work.size { @work[turn].finished_at is none and @due_at(turn) == at }
+  }
+
+  var latest: Moment? = none
+  for turn, record in @work {
+    if record.finished_at is none { latest = max(latest else @due_at(turn), @due_at(turn)) }
+  }
+
+  latest
+}
+
+pub fn Checklist.due_at(self, turn: Size) -> Moment {
+  @work[turn].started_at + @steps[@position_started(turn)].length(:forward)
+}
+
+// A step that hasn't started needs a go-ahead if it starts any later. This is none if it needs one
+// whenever it starts, since a running step wouldn't leave time to undo them both.
+pub fn Checklist.latest_start(self, step: Step, reopens_at: Moment) -> Moment? {
+  spec minutes =
+    step.details.undo_minutes + @started_steps().sum(it => Int(it.details.undo_minutes))
+  claim (result is none) == (@busy_until() is some(at) and at > reopens_at - 1m * minutes)
+  claim result is none or result == reopens_at - 1m * (minutes + step.details.do_minutes)
+
+  turning_point = @turning_point(reopens_at) - step.length(:back)
+  if @busy_until() is some(at) and at > turning_point { return none }
+  turning_point - step.length(:forward)
 }
 
 pub fn is_running(spans: [Span]) -> Bool { spans.last() is some(span) and span.finished_at is none }

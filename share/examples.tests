@@ -9,7 +9,7 @@
 import time
 import ./checklist { Checklist, Span, Work }
 import ./details { Details }
-import ./steps { Step, StepDetails }
+import ./steps { Step, StepDetails, StepIds, Waits }
 
 pub fn monday(hour: Int, minute: Int) -> Moment {
   (time.parse("2027-03-01T00:00:00Z") else never) + 1h * hour + 1m * minute
@@ -46,4 +46,37 @@ pub fn from_the_top(plan: [Step], spans: [Span]) -> List<Work> {
     started_at: spans[i].started_at,
     finished_at: spans[i].finished_at,
   })
+}
+
+// A plan that two departments can work on side by side, between the same times. If all goes well:
+//
+//   step    waits for     runs          undo
+//   Freeze  all above      9:00- 9:30   10
+//   Mail    Freeze         9:30-11:00   30
+//   Files   Freeze         9:30-10:10   20
+//   Shares  Files         10:10-10:40   15
+//   Switch  all above     11:00-11:45   25, and it crosses at 11:20
+pub fn five_steps() -> List<Step> {
+  [
+    step("Freeze", "ann", 30, 10, :all_above),
+    step("Mail", "ann", 90, 30, only(["Freeze"])),
+    step("Files", "bo", 40, 20, only(["Freeze"])),
+    step("Shares", "bo", 30, 15, only(["Files"])),
+    step("Switch", "ann", 45, 25, :all_above),
+  ]
+}
+
+// Its id is its title.
+pub fn step(
+  title: Str,
+  owner_id: Str,
+  do_minutes: Int,
+  undo_minutes: Int,
+  waits_for: Waits,
+) -> Step {
+  Step { id: title, details: StepDetails { title, owner_id, do_minutes, undo_minutes, waits_for } }
+}
+
+pub fn only(ids: List<Text>) -> Waits {
+  if StepIds.of(ids.sorted()) is some(chosen) { :chosen(chosen) } else { :no_step }
 }

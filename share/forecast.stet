@@ -8,81 +8,79 @@ pub type Status = waiting | running | finished
 // When a step or an undo job ran, or is expected to.
 pub data Slot { step: Step, status: Status, starts_at: Moment, ends_at: Moment }
 
-// Says what every slot's status and times have to be.
-spec fn is_laid_out(
-  slots: [Slot],
-  spans: [Span],
-  direction: Direction,
-  earliest: Moment,
-  now: Moment,
-) -> Bool {
+// Says what a slot's status and times have to be, apart from when a waiting one starts.
+spec fn is_timed(slot: Slot, span: Span?, direction: Direction, now: Moment) -> Bool {
+  Slot { step, status, starts_at, ends_at } = slot
+  due_at = starts_at + 1m * step.minutes(direction)
+  match span {
+    some(Span { started_at, finished_at: some(at) }) =>
+      status is :finished and starts_at == started_at and ends_at == at
+    some(Span { started_at, finished_at: none }) =>
+      status is :running and starts_at == started_at and ends_at == max(due_at, now)
+    none => status is :waiting and ends_at == due_at
+  }
+}
+
+// A job with no record yet starts at `free_at`.
+fn slot_for(step: Step, span: Span?, direction: Direction, free_at: Moment, now: Moment) -> Slot {
+  claim result.step == step and is_timed(result, span, direction, now)
+  claim if span is none { result.starts_at == free_at }
+
+  starts_at = span?.started_at else free_at
+  planned_end = starts_at + step.length(direction)
+  (status, ends_at) = match span {
+    none => (Status.waiting, planned_end)
+    some(Span { finished_at: none, .. }) => (Status.running, max(planned_end, now))
+    some(Span { finished_at: some(at), .. }) => (Status.finished, at)
+  }
+
+  Slot { step, status, starts_at, ends_at }
+}
+
+// ## Going back
+
+spec fn are_in_turn(slots: [Slot], spans: [Span], now: Moment) -> Bool {
   every i in 0..slots.size {
-    Slot { step, status, starts_at, ends_at } = slots[i]
-    due_at = starts_at + 1m * step.minutes(direction)
-    match spans.get(i) {
-      some(Span { started_at, finished_at: some(at) }) =>
-        status is :finished and starts_at == started_at and ends_at == at
-      some(Span { started_at, finished_at: none }) =>
-        status is :running and starts_at == started_at and ends_at == max(due_at, now)
-      none => status is :waiting
-        and starts_at == turn_after(slots.get(i - 1), earliest)
-        and ends_at == due_at
-    }
+    is_timed(slots[i], spans.get(i), :back, now)
+      and (i < spans.size or slots[i].starts_at == turn_after(slots.get(i - 1), now))
   }
 }
 
-spec fn turn_after(previous: Slot?, earliest: Moment) -> Moment {
-  if previous is some(slot) and slot.status is not :finished {
-    max(slot.ends_at, earliest)
-  } else {
-    earliest
-  }
+spec fn turn_after(previous: Slot?, now: Moment) -> Moment {
+  if previous is some(slot) and slot.status is not :finished { max(slot.ends_at, now) } else { now }
 }
 
-// Lays out jobs one after another. Those with no record yet start no sooner than `earliest`.
-fn schedule(
-  jobs: [Step],
-  spans: [Span],
-  direction: Direction,
-  earliest: Moment,
-  now: Moment,
-) -> List<Slot> {
+// Lays out undo jobs one after another.
+fn in_turn(jobs: [Step], spans: [Span], now: Moment) -> List<Slot> {
   claim result.size == jobs.size
   claim every i in 0..jobs.size { result[i].step == jobs[i] }
-  claim is_laid_out(result, spans, direction, earliest, now)
+  claim are_in_turn(result, spans, now)
   claim if spans.is_empty() {
-    (result.last()?.ends_at else earliest) == earliest + total_length(jobs, direction)
+    (result.last()?.ends_at else now) == now + total_length(jobs, :back)
   }
 
   claim if spans.size < jobs.size {
-    result[jobs.size - 1].ends_at >= earliest + total_length(jobs[spans.size..], direction)
+    result[jobs.size - 1].ends_at >= now + total_length(jobs[spans.size..], :back)
   }
 
-  var slots = List<Slot>(), free_at = earliest
+  var slots = List<Slot>(), free_at = now
   for i, step in jobs {
-    invariant free_at == turn_after(slots.last(), earliest)
-    invariant is_laid_out(slots, spans, direction, earliest, now)
+    invariant free_at == turn_after(slots.last(), now)
+    invariant are_in_turn(slots, spans, now)
     invariant if spans.is_empty() {
-      free_at == (slots.last()?.ends_at else earliest)
-        and free_at == earliest + total_length(jobs[..i], direction)
+      free_at == (slots.last()?.ends_at else now)
+        and free_at == now + total_length(jobs[..i], :back)
     }
 
     invariant if spans.size < i {
-      slots[i - 1].ends_at >= earliest + total_length(jobs[spans.size..i], direction)
+      slots[i - 1].ends_at >= now + total_length(jobs[spans.size..i], :back)
     }
 
-    starts_at = spans.get(i)?.started_at else free_at
-    planned_end = starts_at + step.length(direction)
-    (status, ends_at) = match spans.get(i) {
-      none => (Status.waiting, planned_end)
-      some(Span { finished_at: none, .. }) => (Status.running, max(planned_end, now))
-      some(Span { finished_at: some(at), .. }) => (Status.finished, at)
-    }
-
-    slots.push(Slot { step, status, starts_at, ends_at })
+    slot = slot_for(step, spans.get(i), :back, free_at, now)
 
     // A finished job holds nothing up, even if the clock has since been set back to before its end.
-    free_at = if status is :finished { earliest } else { max(earliest, ends_at) }
+    free_at = if slot.status is :finished { now } else { max(now, slot.ends_at) }
+    slots.push(slot)
   }
 
   slots
@@ -97,9 +95,9 @@ pub fn retreat(checklist: Checklist, now: Moment) -> List<Slot> {
       and checklist.steps.has(result[i].step)
   }
 
-  claim is_laid_out(result, checklist.undoing, :back, now, now)
+  claim are_in_turn(result, checklist.undoing, now)
 
-  schedule(checklist.undo_list(), checklist.undoing, :back, now, now)
+  in_turn(checklist.undo_list(), checklist.undoing, now)
 }
 
 pub fn retreat_ends_at(checklist: Checklist, now: Moment) -> Moment {
@@ -125,56 +123,155 @@ pub proof fn retreat_fits_until_the_turning_point(
     == (now <= checklist.turning_point(reopens_at))
 }
 
-// A forward step, and how long a full retreat takes once it has started.
-pub data Leg { slot: Slot, way_back: Duration }
+// ## Going forward
 
-// When everything would be undone, if the team turned back as this step ends.
-pub fn Leg.back_at(self) -> Moment { @slot.ends_at + @way_back }
-
-pub fn carrying_on(checklist: Checklist, details: Details, now: Moment) -> List<Leg> {
+// When each step runs, in the order of the list.
+pub fn lay_out(checklist: Checklist, details: Details, now: Moment) -> List<Slot> {
+  claim are_laid_out(result, checklist, max(now, details.starts_at), now)
   claim result.size == checklist.steps.size
-  claim every i in 0..result.size {
-    result[i].slot.step == checklist.steps[i]
-      and result[i].way_back == total_length(checklist.steps[..i + 1], :back)
+
+  var slots = List<Slot>()
+  for position, step in checklist.steps {
+    invariant slots.size == position
+    invariant are_laid_out(slots, checklist, max(now, details.starts_at), now)
+
+    free_at = free_after(slots, step, max(now, details.starts_at))
+    slots.push(slot_for(step, span_of(checklist, step), :forward, free_at, now))
   }
 
-  claim is_laid_out(
-    result.map(leg => leg.slot),
-    spans_of(checklist),
-    :forward,
-    max(now, details.starts_at),
-    now,
-  )
-
-  slots = schedule(checklist.steps, spans_of(checklist), :forward, max(now, details.starts_at), now)
-  List.filled_by(slots.size, i => Leg {
-    slot: slots[i],
-    way_back: total_length(checklist.steps[..i + 1], :back),
-  })
+  slots
 }
 
-fn spans_of(checklist: Checklist) -> List<Span> {
-  checklist.work.map(it => Span { started_at: it.started_at, finished_at: it.finished_at })
+spec fn are_laid_out(slots: [Slot], checklist: Checklist, earliest: Moment, now: Moment) -> Bool {
+  slots.size <= checklist.steps.size and every i in 0..slots.size {
+    slots[i].step == checklist.steps[i]
+      and is_timed(slots[i], span_of(checklist, slots[i].step), :forward, now)
+      and (slots[i].status is not :waiting
+        or is_first_chance(slots[i].starts_at, slots[..i], slots[i].step, earliest))
+  }
+}
+
+fn span_of(checklist: Checklist, step: Step) -> Span? {
+  record = try checklist.work.first_where(it => it.step_id == step.id)
+  Span { started_at: record.started_at, finished_at: record.finished_at }
+}
+
+// A finished step holds nothing up, even if the clock has since been set back to before its end.
+fn Slot.holds_up(self, below: Step) -> Bool { @status is not :finished and below.waits_for(@step) }
+
+// Whether `at` is just when the last that this step waits for ends, or `earliest` if that's later.
+spec fn is_first_chance(at: Moment, above: [Slot], step: Step, earliest: Moment) -> Bool {
+  at >= earliest
+    and (every slot in above { not slot.holds_up(step) or slot.ends_at <= at })
+    and (at == earliest or any slot in above { slot.holds_up(step) and slot.ends_at == at })
+}
+
+fn free_after(above: [Slot], step: Step, earliest: Moment) -> Moment {
+  claim is_first_chance(result, above, step, earliest)
+
+  // Lower steps mostly end later, so going up the list saves most of the searches of a choice.
+  var free_at = earliest
+  for i, slot in reverse above {
+    invariant is_first_chance(free_at, above[i..], step, earliest)
+
+    if slot.ends_at > free_at and slot.holds_up(step) { free_at = slot.ends_at }
+  }
+
+  free_at
+}
+
+pub fn is_ready(slots: [Slot], position: Size) -> Bool {
+  slots[position].status is :waiting
+    and not slots[..position].any(above => above.holds_up(slots[position].step))
+}
+
+// How long the whole plan takes, if each step starts as soon as it can.
+pub fn time_to_do(plan: [Step], details: Details) -> Duration {
+  slots = lay_out(Checklist { steps: plan }, details, details.starts_at)
+  (slots.map(slot => slot.ends_at).max() else details.starts_at) - details.starts_at
+}
+
+// A step, taken together with all that start before it. `way_back` is how long they take to undo,
+// and `latest_end` is the end of the one at `ends_last`. Both positions are in the list.
+pub data Leg { position: Size, slot: Slot, way_back: Duration, ends_last: Size, latest_end: Moment }
+
+// When everything would be undone, if the team started no more and turned back as these end.
+pub fn Leg.back_at(self) -> Moment { @latest_end + @way_back }
+
+// `earlier` has the positions of the steps that start before it.
+fn leg_for(slots: [Slot], earlier: [Size], position: Size, now: Moment) -> Leg {
+  claim is_leg(result, slots, earlier, now) and result.position == position
+
+  var ends_last = position
+  for i, other in earlier {
+    invariant ends_last < slots.size
+      and is_last_to_end(ends_last, slots, earlier[..i], position, now)
+
+    is_counted = slots[other].status is not :finished or slots[other].ends_at <= now
+    if is_counted and slots[other].ends_at > slots[ends_last].ends_at { ends_last = other }
+  }
+
+  slot = slots[position]
+  way_back = 1m * earlier.sum(other => slots[other].step.minutes(:back)) + slot.step.length(:back)
+  Leg { position, slot, way_back, ends_last, latest_end: slots[ends_last].ends_at }
+}
+
+spec fn is_leg(leg: Leg, slots: [Slot], earlier: [Size], now: Moment) -> Bool {
+  minutes = leg.slot.step.minutes(:back) + earlier.sum(other => slots[other].step.minutes(:back))
+  slots.get(leg.position) == leg.slot
+    and leg.way_back.micros() == min(60_000_000 * minutes, 1 << 60)
+    and is_last_to_end(leg.ends_last, slots, earlier, leg.position, now)
+    and leg.latest_end == slots[leg.ends_last].ends_at
+}
+
+// A step's own end wins a tie. A finish that was recorded ahead of the clock doesn't count.
+spec fn is_last_to_end(last: Size, slots: [Slot], earlier: [Size], own: Size, now: Moment) -> Bool {
+  (last == own
+      or (earlier.has(last)
+        and counts(slots[last], now)
+        and slots[last].ends_at > slots[own].ends_at))
+    and every other in earlier {
+      not counts(slots[other], now) or slots[other].ends_at <= slots[last].ends_at
+    }
+}
+
+spec fn counts(slot: Slot, now: Moment) -> Bool {
+  slot.status is not :finished or slot.ends_at <= now
+}
+
+fn started_positions(checklist: Checklist) -> List<Size> {
+  List.filled_by(checklist.work.size, turn => checklist.position_started(turn))
+}
+
+// By forecast start, with ties in list order.
+fn waiting_positions(slots: [Slot]) -> List<Size> {
+  var positions = List<Size>()
+  for position, slot in slots {
+    if slot.status is :waiting { positions.push(position) }
+  }
+
+  positions.sort_by(position => slots[position].starts_at)
+  positions
+}
+
+// The steps in the order in which they started, and then the rest in the order that they will.
+pub fn carrying_on(checklist: Checklist, details: Details, now: Moment) -> List<Leg> {
+  slots = lay_out(checklist, details, now)
+  order = started_positions(checklist) + waiting_positions(slots)
+  List.filled_by(order.size, i => leg_for(slots, order[..i], order[i], now))
 }
 
 // The step that crosses the turning point, and how late the team can carry on before it does.
-pub data Crossing { position: Int, leg: Leg, at: Moment }
+pub data Crossing { leg: Leg, at: Moment }
 
 pub fn crossing(legs: [Leg], reopens_at: Moment) -> Crossing? {
-  // The team can turn back after any step that comes before it, and can't after this one.
-  claim every i in 0..(result?.position else legs.size) {
-    legs[i].slot.ends_at + legs[i].way_back <= reopens_at
-  }
-
-  claim if result is some(found) {
-    legs.get(found.position) == found.leg
-      and found.leg.slot.ends_at + found.leg.way_back > reopens_at
-  }
-
+  // The team can turn back after any step that starts before it, and can't after this one.
+  spec first = legs.find_where(leg => leg.latest_end + leg.way_back > reopens_at)
+  claim result?.leg == legs.get(first else legs.size)
   claim result is none or result?.at == last_time_to_turn_back(legs, reopens_at)
 
-  position = try legs.find_where(leg => leg.back_at() > reopens_at)
-  Crossing { position, leg: legs[position], at: last_time_to_turn_back(legs, reopens_at) }
+  leg = try legs.first_where(it => it.back_at() > reopens_at)
+  Crossing { leg, at: last_time_to_turn_back(legs, reopens_at) }
 }
 
 // The last time to turn back, if the team carries on as planned.
@@ -205,41 +302,28 @@ pub proof fn carrying_on_wins_no_time(checklist: Checklist, details: Details, no
   // At that time there's room to undo the latest step that has started, and all before it.
   prove can_turn_back(legs, last_time, details.reopens_at)
   if not checklist.work.is_empty() {
-    prove legs.map(leg => leg.slot)[checklist.work.size - 1].status is not :waiting
+    prove legs[checklist.work.size - 1].slot.status is not :waiting
     prove last_time <= details.reopens_at - legs[checklist.work.size - 1].way_back
   }
 }
 
 // The last time to turn back that this step leaves. It costs nothing until it starts, and one that
 // takes long enough to undo then crosses the turning point at once.
-fn Leg.leaves_until(self, reopens_at: Moment) -> Moment {
+pub fn Leg.leaves_until(self, reopens_at: Moment) -> Moment {
   turning_point = reopens_at - @way_back
   if @slot.status is :waiting { max(@slot.starts_at, turning_point) } else { turning_point }
 }
 
-// The next step to start, if it has to wait for the lead's go-ahead.
-pub fn held_step(checklist: Checklist, legs: [Leg], reopens_at: Moment) -> Leg? {
-  claim (result is not none)
-    == (checklist.outcome is :undecided
-      and not checklist.has_go_ahead
-      and legs.get(checklist.work.size) is some(leg)
-      and leg.slot.ends_at + leg.way_back > reopens_at)
-  claim result is none or result == legs[checklist.work.size]
-
+// The step that the lead is asked about, as it would be if it were the next to start.
+pub fn held_step(checklist: Checklist, details: Details, now: Moment) -> Leg? {
   if checklist.has_go_ahead or checklist.outcome is not :undecided { return none }
-  next = try legs.get(checklist.work.size)
-  if next.back_at() > reopens_at { next } else { none }
-}
-
-// The lead is asked just when the next step is forecast to start after its "Start it by" time, even
-// while another is running. So they're always asked once that time has gone.
-pub proof fn held_after_its_latest_start(checklist: Checklist, details: Details, now: Moment) {
-  require checklist.outcome is :undecided and not checklist.has_go_ahead
-  require now >= Moment.epoch() and details.reopens_at.seconds() < 1 << 38
-  claim if checklist.latest_start(details.reopens_at) is some(start_by) {
-    legs = carrying_on(checklist, details, now)
-    is_held = held_step(checklist, legs, details.reopens_at) is not none
-    is_held == (legs[checklist.work.size].slot.starts_at > start_by)
-      and (is_held or now <= start_by)
+  (slots, started) = (lay_out(checklist, details, now), started_positions(checklist))
+  for position in 0..slots.size {
+    if not is_ready(slots, position) { continue }
+    leg = leg_for(slots, started, position, now)
+    if leg.back_at() > details.reopens_at { return leg }
   }
+
+  next = leg_for(slots, started, try waiting_positions(slots).first(), now)
+  if next.back_at() > details.reopens_at { next } else { none }
 }

@@ -1,4 +1,5 @@
-import ./examples { checklist_after, from_the_top, merger, monday }
+import ./checklist { Work }
+import ./examples { checklist_after, five_steps, from_the_top, merger, monday, step }
 import ./steps { StepDetails }
 import ./weekends { Event, Plan, Row, Weekend }
 
@@ -76,9 +77,9 @@ test "a retreat's end slips while an undo job overruns" {
 // too little time to undo. It returns that step's position and that minute.
 fn play_by_minutes(plan: [Step], minutes_to_reopening: Int) -> (Int, Moment)? {
   var minute = 0, owed = 0
-  for position, step in plan {
-    owed += step.details.undo_minutes
-    for _ in 0..step.details.do_minutes {
+  for position, Step { details, .. } in plan {
+    owed += details.undo_minutes
+    for _ in 0..details.do_minutes {
       if minute + 1 + owed > minutes_to_reopening { return (position, monday(9, minute)) }
       minute += 1
     }
@@ -102,7 +103,8 @@ fn plan_of(minutes: [(u8, u8)]) -> List<Step> {
 test "the crossing agrees with playing each minute" (minutes: List<(u8, u8)>, tens: u8) {
   checklist = Checklist { steps: plan_of(minutes) }
   found = crossing(carrying_on(checklist, merger(), monday(9, 0)), monday(9, Int(tens) * 10))
-  expect found.map(it => (it.position, it.at)) == play_by_minutes(checklist.steps, Int(tens) * 10)
+  expect found.map(it => (Int(it.leg.position), it.at))
+    == play_by_minutes(checklist.steps, Int(tens) * 10)
 }
 
 test "a retreat at the turning point ends on time, and a later one doesn't" (
@@ -114,6 +116,57 @@ test "a retreat at the turning point ends on time, and a later one doesn't" (
   last_time = checklist.turning_point(monday(13, 0))
   expect retreat_ends_at(checklist, last_time) == monday(13, 0)
   expect retreat_ends_at(checklist, last_time + 1s) > monday(13, 0)
+}
+
+// ## Side by side
+
+fn runs(checklist: Checklist, now: Moment) -> List<(Moment, Moment)> {
+  lay_out(checklist, merger(), now).map(slot => (slot.starts_at, slot.ends_at))
+}
+
+test "steps that don't wait for each other overlap" {
+  checklist = Checklist { steps: five_steps() }
+  expect runs(checklist, monday(9, 0)) == [
+    (monday(9, 0), monday(9, 30)),
+    (monday(9, 30), monday(11, 0)),
+    (monday(9, 30), monday(10, 10)),
+    (monday(10, 10), monday(10, 40)),
+    (monday(11, 0), monday(11, 45)),
+  ]
+  expect time_to_do(checklist.steps, merger()) == 2h + 45m
+  expect crossing_at(checklist, monday(9, 0)) == ("Switch", monday(11, 20))
+}
+
+test "if every step waits for all above it, they follow one another" {
+  var checklist = Checklist { steps: five_steps() }
+  for edit it in checklist.steps { it.details.waits_for = :all_above }
+  expect runs(checklist, monday(9, 0))[4].1 == monday(12, 55)
+  expect crossing_at(checklist, monday(9, 0)) == ("Shares", monday(11, 45))
+}
+
+test "forty 70-minute steps take half as long when two departments work side by side" {
+  plan = List.filled_by(40, i => {
+    step("{i}", "", 70, 0, if i < 2 { :no_step } else { :chosen(["{i - 2}"]) })
+  })
+
+  expect time_to_do(plan, merger()) == 23h + 20m and time_to_do([], merger()) == 0s
+}
+
+test "a step that overruns holds up just those that wait for it" {
+  work: List<Work> = [
+    Work { step_id: "Freeze", started_at: monday(9, 0), finished_at: monday(9, 30) },
+    Work { step_id: "Files", started_at: monday(9, 30) },
+    Work { step_id: "Mail", started_at: monday(9, 35) },
+  ]
+
+  checklist = Checklist { steps: five_steps(), work }
+  expect checklist.turning_point(monday(13, 0)) == monday(12, 0)
+  expect runs(checklist, monday(10, 50))[1..] == [
+    (monday(9, 35), monday(11, 5)),
+    (monday(9, 30), monday(10, 50)),
+    (monday(10, 50), monday(11, 20)),
+    (monday(11, 20), monday(12, 5)),
+  ]
 }
 
 // ## In mid-weekend
@@ -130,10 +183,15 @@ test "the forecast agrees with the model, whatever has happened so far" (
     legs = carrying_on(weekend.checklist(), weekend.details(), weekend.now())
     expect legs.map(leg => row(leg.slot)) == weekend.step_rows()
     found = crossing(legs, weekend.details().reopens_at)
-    expect found.map(it => (it.position, it.at)) == weekend.crossing()
+    expect found.map(it => (Int(it.leg.position), it.leg.ends_last != it.leg.position, it.at))
+      == weekend.crossing()
     expect last_time_to_turn_back(legs, weekend.details().reopens_at)
       == weekend.last_time_to_turn_back()
     expect retreat(weekend.checklist(), weekend.now()).map(row) == weekend.undo_rows()
+    held = held_step(weekend.checklist(), weekend.details(), weekend.now())
+    expect held.map(leg => Int(leg.position)) == weekend.asked_about()
+    slots = lay_out(weekend.checklist(), weekend.details(), weekend.now())
+    for i in 0..slots.size { expect is_ready(slots, i) == weekend.is_ready(i) }
   }
 }
 

@@ -9,6 +9,17 @@ pub type Instructions = Text where it.char_count() <= 4_000, "Keep this to 4,000
 pub type DoMinutes = Int where 1 <= it <= 10_080, "Enter from 1 to 10,080 minutes."
 pub type UndoMinutes = Int where 0 <= it <= 10_080, "Enter from 0 to 10,080 minutes."
 
+// They're sorted, with no repeats, so that two equal choices are one value.
+pub type StepIds = List<Text>
+  where not it.is_empty() and is_ascending(it), "Choose at least one step."
+
+fn is_ascending(ids: [Text]) -> Bool {
+  every i in 1..ids.size { ids[i - 1] < ids[i] }
+}
+
+// Which of the steps above it have to finish before a step can start.
+pub type Waits = all_above | no_step | chosen(StepIds)
+
 pub data StepDetails {
   title: Title,
   owner_id: Text,
@@ -16,9 +27,19 @@ pub data StepDetails {
   undo_minutes: UndoMinutes,
   how_to_do: Instructions = "",
   how_to_undo: Instructions = "",
+  waits_for: Waits = :all_above,
 }
 
 pub data Step { key id: Text, details: StepDetails }
+
+// This is only ever asked about a step that's higher in the list, so no plan has a circle of waits.
+pub fn Step.waits_for(self, above: Step) -> Bool {
+  match @details.waits_for {
+    :all_above => true
+    :no_step => false
+    :chosen(ids) => ids.has(above.id)
+  }
+}
 
 // Whether a step is being done or undone.
 pub type Direction = forward | back

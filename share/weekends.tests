@@ -1,8 +1,8 @@
 // Generated weekends, and a model of one that counts in whole minutes from 9:00. The model is
 // written from NOTES.md, and shares no sums with the forecast.
-import ./checklist { Checklist, Span }
+import ./checklist { Checklist, Span, Work }
 import ./details { Details }
-import ./examples { from_the_top, merger, monday }
+import ./examples { merger, monday, only }
 import ./forecast { Status }
 import ./steps { Step, StepDetails }
 
@@ -11,16 +11,20 @@ pub type Few = Int where 0 <= it <= 12
 pub type Window = Int where 1 <= it <= 90
 
 pub data Estimate { to_do: Few, to_undo: Few } where to_do > 0
-pub type Estimates = List<Estimate> where 1 <= it.size <= 6
-pub data Plan { estimates: Estimates, start: Few, window: Window }
+
+// `chosen` has a bit for each step above. If it's none, the step waits for them all.
+pub data Job { estimate: Estimate, chosen: u8? }
+pub type Jobs = List<Job> where 1 <= it.size <= 6
+pub data Plan { jobs: Jobs, start: Few, window: Window }
 
 pub type Event =
-  | record_after(Few)  // After that many minutes, the current job is finished or the next started.
+  // After that many minutes, a running job finishes or a ready one starts.
+  | record_after(Few, Few)
   | wait(Few)
   | correct(Few, Estimate)
   | set_clock_back(Few)
 
-type Record { start: Int, end: Int? = none }
+type Record { position: Int, start: Int, end: Int? = none }
 
 // Records are kept in the order that they were made.
 pub type Weekend {
@@ -35,26 +39,48 @@ pub fn Weekend.new(plan: Plan) -> Weekend { Weekend { plan } }
 
 pub fn Weekend.apply(edit self, event: Event) {
   match event {
-    :record_after(minutes) => {
+    :record_after(minutes, which) => {
       @minute += minutes
-      if @retreat_minute is not none {
-        record(edit @undone, @done.size, @minute)
-      } else if @minute >= @plan.start {
-        record(edit @done, @plan.estimates.size, @minute)
-      }
+      if @retreat_minute is not none { @record_undoing() } else { @record_work(which) }
     }
     :wait(minutes) => @minute += minutes
-    :correct(which, estimate) => @plan.estimates[which % @plan.estimates.size] = estimate
+    :correct(which, estimate) => @plan.jobs[which % @plan.jobs.size].estimate = estimate
     :set_clock_back(minutes) => @minute -= minutes
   }
 }
 
-fn record(edit records: List<Record>, job_count: Int, minute: Int) {
-  if records.last() is some(last) and last.end is none {
-    records[records.size - 1].end = minute
-  } else if records.size < job_count {
-    records.push(Record { start: minute })
+fn Weekend.record_work(edit self, which: Int) {
+  choices = @positions().filter(i => @is_ready(i) or (@has_started(i) and not @has_finished(i)))
+  if choices.is_empty() or @minute < @plan.start { return }
+  position = choices[which % choices.size]
+  match @done.find_where(it => it.position == position) {
+    some(turn) => @done[turn].end = @minute
+    none => @done.push(Record { position, start: @minute })
   }
+}
+
+fn Weekend.record_undoing(edit self) {
+  if @undone.last() is some(last) and last.end is none {
+    @undone[@undone.size - 1].end = @minute
+  } else if @done.get(@done.size - 1 - @undone.size) is some(next) {
+    @undone.push(Record { position: next.position, start: @minute })
+  }
+}
+
+fn Weekend.positions(self) -> List<Int> { List.filled_by(@plan.jobs.size, i => i) }
+fn Weekend.estimate(self, i: Int) -> Estimate { @plan.jobs[i].estimate }
+fn Weekend.has_started(self, i: Int) -> Bool { @done.any(it => it.position == i) }
+
+fn Weekend.has_finished(self, i: Int) -> Bool {
+  @done.any(it => it.position == i and it.end is not none)
+}
+
+fn Weekend.awaited(self, i: Int) -> List<Int> {
+  @positions()[..i].filter(above => ((@plan.jobs[i].chosen else 255) >> above) % 2 == 1)
+}
+
+pub fn Weekend.is_ready(self, i: Int) -> Bool {
+  not @has_started(i) and @awaited(i).all(above => @has_finished(above))
 }
 
 pub fn Weekend.call_retreat(edit self) { @retreat_minute = @minute }
@@ -64,56 +90,95 @@ pub fn Weekend.call_retreat(edit self) { @retreat_minute = @minute }
 // A job's step's id, its status, its start and its end.
 pub type Row = (Text, Status, Moment, Moment)
 
+// Plays the rest of the work a minute at a time, and gives the records that would then be there.
+fn Weekend.played(self) -> List<Record> {
+  var records = copy @done, minute = @minute
+  while records.size < @plan.jobs.size or records.any(it => it.end is none) {
+    for edit it in records {
+      if it.end is none and minute - it.start >= @estimate(it.position).to_do { it.end = minute }
+    }
+
+    for i in @positions() {
+      is_free =
+        @awaited(i).all(above => records.any(it => it.position == above and it.end is not none))
+      if is_free and minute >= @plan.start and not records.any(it => it.position == i) {
+        records.push(Record { position: i, start: minute })
+      }
+    }
+
+    minute += 1
+  }
+
+  records
+}
+
+// They're in the order in which the steps start.
 pub fn Weekend.step_rows(self) -> List<Row> {
-  jobs = List.filled_by(@plan.estimates.size, i => (i, Int(@plan.estimates[i].to_do)))
-  play_each_minute(jobs, @done, @minute, @plan.start)
+  @played().map(it => ("{it.position}", @status(it.position), at(it.start), at(it.end else never)))
+}
+
+fn Weekend.status(self, i: Int) -> Status {
+  if @has_finished(i) { :finished } else if @has_started(i) { :running } else { :waiting }
 }
 
 pub fn Weekend.undo_rows(self) -> List<Row> {
-  var jobs = List<(Int, Int)>()
-  for i in reverse 0..@done.size { jobs.push((i, @plan.estimates[i].to_undo)) }
-  play_each_minute(jobs, @undone, @minute, @minute)
-}
-
-// Each job is its step's position and its minutes.
-fn play_each_minute(jobs: [(Int, Int)], records: [Record], now: Int, not_before: Int) -> List<Row> {
-  var rows = List<Row>(), minute = now
-  for i, (position, minutes) in jobs {
-    if records.get(i) is some(Record { start, end: some(end) }) {
+  var rows = List<Row>(), minute = @minute
+  for i, Record { position, .. } in @done.reversed() {
+    if @undone.get(i) is some(Record { start, end: some(end), .. }) {
       rows.push(("{position}", :finished, at(start), at(end)))
       continue
     }
 
-    is_running = i < records.size
-    while not is_running and minute < not_before { minute += 1 }
-    began = if is_running { records[i].start } else { minute }
-    while minute - began < minutes { minute += 1 }
-    rows.push(("{position}", if is_running { :running } else { :waiting }, at(began), at(minute)))
+    began = @undone.get(i)?.start else minute
+    while minute - began < @estimate(position).to_undo { minute += 1 }
+    rows.push(
+      ("{position}", if i < @undone.size { :running } else { :waiting }, at(began), at(minute))
+    )
   }
 
   rows
 }
 
-pub fn Weekend.last_time_to_turn_back(self) -> Moment { @last_minute_that_fits(@step_rows()) }
+pub fn Weekend.last_time_to_turn_back(self) -> Moment { @last_minute_that_fits(@played()) }
 
-// The first step after which there's too little time to undo, and the last minute to turn back.
-pub fn Weekend.crossing(self) -> (Int, Moment)? {
-  rows = @step_rows()
-  var owed = 0
-  for position, (_, _, _, ends_at) in rows {
-    owed += @plan.estimates[position].to_undo
-    if ends_at > at(@reopening() - owed) { return (position, @last_minute_that_fits(rows)) }
+// The step that crosses, whether it's another step's end that makes it, and the last minute to turn
+// back.
+pub fn Weekend.crossing(self) -> (Int, Bool, Moment)? {
+  records = @played()
+  var owed = 0, latest = Int.min_value()
+  for Record { position, end, .. } in records {
+    own_end = end else never
+    owed += @estimate(position).to_undo
+    if max(latest, own_end) + owed > @reopening() {
+      return (position, latest > own_end, @last_minute_that_fits(records))
+    }
+
+    is_ahead_of_the_clock = @has_finished(position) and own_end > @minute
+    if not is_ahead_of_the_clock { latest = max(latest, own_end) }
   }
 
   none
 }
 
-fn Weekend.last_minute_that_fits(self, rows: [Row]) -> Moment {
+// Whether a step that hasn't started needs a go-ahead, if it starts when it's forecast to.
+pub fn Weekend.needs_go_ahead(self, i: Int) -> Bool {
+  involved = @played().filter(it => it.position == i or @has_started(it.position))
+  owed = involved.sum(it => Int(@estimate(it.position).to_undo))
+  involved.any(it => not @has_finished(it.position) and (it.end else never) + owed > @reopening())
+}
+
+pub fn Weekend.asked_about(self) -> Int? {
+  ready = @positions().filter(i => @is_ready(i))
+  next = @played().filter(it => not @has_started(it.position)).first_items(1).map(it => it.position)
+  (ready + next).first_where(i => @needs_go_ahead(i))
+}
+
+fn Weekend.last_minute_that_fits(self, records: [Record]) -> Moment {
   var minute = @reopening()
   loop {
     var owed = 0
-    for i, (_, status, starts_at, _) in rows {
-      if status is not :waiting or starts_at < at(minute) { owed += @plan.estimates[i].to_undo }
+    for Record { position, start, .. } in records {
+      if @has_started(position) or start < minute { owed += @estimate(position).to_undo }
     }
 
     if minute + owed <= @reopening() { return at(minute) }
@@ -134,8 +199,8 @@ pub fn Weekend.details(self) -> Details {
 }
 
 pub fn Weekend.checklist(self) -> Checklist {
-  planned = List.filled_by(@plan.estimates.size, i => {
-    Estimate { to_do, to_undo } = @plan.estimates[i]
+  planned = @positions().map(i => {
+    Estimate { to_do, to_undo } = @estimate(i)
     Step {
       id: "{i}",
       details: StepDetails {
@@ -143,13 +208,22 @@ pub fn Weekend.checklist(self) -> Checklist {
         owner_id: "",
         do_minutes: to_do,
         undo_minutes: to_undo,
+        waits_for: if @plan.jobs[i].chosen is none {
+          :all_above
+        } else {
+          only(@awaited(i).map(it => "{it}"))
+        },
       },
     }
   })
 
   Checklist {
     steps: planned,
-    work: from_the_top(planned, @done.map(span_of)),
+    work: @done.map(it => Work {
+      step_id: "{it.position}",
+      started_at: at(it.start),
+      finished_at: it.end.map(at),
+    }),
     undoing: @undone.map(span_of),
     outcome: if @retreat_minute is some(minute) { :retreat(at(minute)) } else { :undecided },
   }

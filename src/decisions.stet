@@ -29,7 +29,7 @@ export mutation declare_complete(user: User, edit db: State, edit tx: Tx, id: Te
 // back.
 pub data Question { step: Step, revision: Int }
 
-// This lets the step that's being held start, and every step after it.
+// This lets the step that's being held start, and every other that's left.
 export mutation give_go_ahead(
   user: User,
   edit db: State,
@@ -39,8 +39,7 @@ export mutation give_go_ahead(
 ) {
   var changeover = access.changeover(db, user, id, :decide)
   progress.check_going_forward(changeover.checklist, "No forward step can start.")
-  legs = forecast.carrying_on(changeover.checklist, changeover.details, tx.now)
-  held = forecast.held_step(changeover.checklist, legs, changeover.details.reopens_at)
+  held = forecast.held_step(changeover.checklist, changeover.details, tx.now)
     else fail calls.invalid(not_held)
   if held.slot.step.id != seen.value.step.id { fail calls.invalid(not_held) }
   seen.check_unchanged(Question { step: held.slot.step, revision: changeover.revision })

@@ -10,19 +10,19 @@ import ../share/steps { Step, total_length }
 pub fn start_step(edit checklist: Checklist, position: Size, details: Details, now: Moment) {
   require position < checklist.steps.size
   spec is_its_turn = old checklist.outcome is :undecided
-    and is_ready(old checklist, position)
+    and (old checklist).is_ready(position)
     and now >= details.starts_at
   claim succeeds
     == (is_its_turn
       and (old checklist.has_go_ahead
-        or back_at(old checklist.steps, position, now) <= details.reopens_at))
+        or back_at(old checklist, position, now) <= details.reopens_at))
   claim if succeeds {
     checklist.work
       == old checklist.work + [Work { step_id: checklist.steps[position].id, started_at: now }]
   }
 
-  // The lead's card asks for a go-ahead just when this needs one, so the team is never stuck.
-  claim if is_its_turn { fails == (held(old checklist, details, now) is not none) }
+  // The lead's card asks for a go-ahead whenever this needs one, so the team is never stuck.
+  claim if is_its_turn and fails { held(old checklist, details, now) is not none }
 
   // Sums of times are clamped in the far future, so the rest stop at about the year 10,000.
   spec is_in_range = now >= Moment.epoch() and details.reopens_at.seconds() < 1 << 38
@@ -30,7 +30,9 @@ pub fn start_step(edit checklist: Checklist, position: Size, details: Details, n
   // "Start it by" is right to the microsecond.
   claim if is_in_range and is_its_turn and not old checklist.has_go_ahead {
     succeeds
-      == ((old checklist).latest_start(details.reopens_at) is some(start_by) and now <= start_by)
+      == ((old checklist).latest_start(checklist.steps[position], details.reopens_at)
+          is some(start_by)
+        and now <= start_by)
   }
 
   // Nobody gives up the way back just by pressing Start.
@@ -41,15 +43,12 @@ pub fn start_step(edit checklist: Checklist, position: Size, details: Details, n
   check_going_forward(checklist, "No forward step can start.")
   step_id = copy checklist.steps[position].id
   if checklist.has_started(step_id) { fail invalid(already_started) }
-  if checklist.steps[..position].first_where(it => not checklist.has_finished(it.id)) is some(it) {
-    fail invalid(comes_first(it))
-  }
-
+  if checklist.first_awaited(position) is some(awaited) { fail invalid(comes_first(awaited)) }
   if now < details.starts_at {
     fail invalid("It isn't time to begin yet. The lead can bring the start forward.")
   }
 
-  crosses = back_at(checklist.steps, position, now) > details.reopens_at
+  crosses = back_at(checklist, position, now) > details.reopens_at
   if crosses and not checklist.has_go_ahead {
     fail invalid("This step would cross the turning point, so it needs the lead's go-ahead.")
   }
@@ -59,14 +58,16 @@ pub fn start_step(edit checklist: Checklist, position: Size, details: Details, n
   checklist.work.push(Work { step_id, started_at: now })
 }
 
-// When everything would be undone, if this step started now and the team turned back as it ended.
-fn back_at(steps: [Step], position: Size, now: Moment) -> Moment {
-  now + steps[position].length(:forward) + total_length(steps[..position + 1], :back)
+// When everything would be undone, if this step started now and the team turned back once it and
+// all that are running had ended.
+fn back_at(checklist: Checklist, position: Size, now: Moment) -> Moment {
+  step = checklist.steps[position]
+  latest_end = max(now + step.length(:forward), checklist.busy_until() else now)
+  latest_end + total_length(checklist.started_steps(), :back) + step.length(:back)
 }
 
 pub spec fn held(checklist: Checklist, details: Details, now: Moment) -> Step? {
-  legs = forecast.carrying_on(checklist, details, now)
-  forecast.held_step(checklist, legs, details.reopens_at)?.slot.step
+  forecast.held_step(checklist, details, now)?.slot.step
 }
 
 // Returns whether there was one to end. Once a changeover is over, its checklist stays as it was.
@@ -155,11 +156,6 @@ fn undo_position(checklist: Checklist, step_id: Str) -> Size {
   turn = checklist.work.find_where(it => it.step_id == step_id)
     else fail invalid("That step never started, so there's nothing to undo.")
   checklist.work.size - 1 - turn
-}
-
-spec fn is_ready(checklist: Checklist, position: Size) -> Bool {
-  not checklist.has_started(checklist.steps[position].id)
-    and every i in 0..position { checklist.has_finished(checklist.steps[i].id) }
 }
 
 pub fn check_going_forward(checklist: Checklist, advice: Str) {

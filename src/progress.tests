@@ -1,4 +1,5 @@
 import ../share/examples { checklist_after, merger, monday }
+import ../share/weekends { Event, Plan, Weekend }
 
 // If they didn't, a step could be refused while the lead had no button to let it go.
 test "the server, the Start button and the lead's card agree on when a step is held" {
@@ -6,12 +7,11 @@ test "the server, the Start button and the lead's card agree on when a step is h
   done = Span { started_at: monday(9, 0), finished_at: monday(9, 0) }
   var checklist = checklist_after(List.filled(count, done))
   start_by = [monday(12, 20), monday(11, 10), monday(10, 5), monday(10, 55)][count]
-  expect checklist.latest_start(monday(13, 0)) == start_by
+  expect checklist.latest_start(checklist.steps[count], monday(13, 0)) == start_by
 
   is_late = each(false, true)
   now = if is_late { start_by + 1ms } else { start_by }
-  legs = forecast.carrying_on(checklist, merger(), now)
-  expect (forecast.held_step(checklist, legs, monday(13, 0)) is not none) == is_late
+  expect (forecast.held_step(checklist, merger(), now) is not none) == is_late
   expect (start_step(edit checklist, count, merger(), now) fails _) == is_late
 }
 
@@ -45,6 +45,28 @@ test "a held step is let go if the running one finishes early enough" {
 }
 
 fn held_id(checklist: Checklist, now: Moment) -> Text? {
-  legs = forecast.carrying_on(checklist, merger(), now)
-  forecast.held_step(checklist, legs, monday(13, 0))?.slot.step.id
+  forecast.held_step(checklist, merger(), now)?.slot.step.id
+}
+
+test "Start is accepted just when the model says, whatever has happened so far" (
+  plan: Plan,
+  events: List<Event>,
+) {
+  var weekend = Weekend(plan)
+  for event in events {
+    weekend.apply(event)
+    (details, now) = (weekend.details(), weekend.now())
+    for position, step in weekend.checklist().steps {
+      is_its_turn = weekend.is_ready(position) and now >= details.starts_at
+      fits = is_its_turn and not weekend.needs_go_ahead(position)
+      var checklist = weekend.checklist()
+      start_by = checklist.latest_start(step, details.reopens_at)
+      if is_its_turn { expect fits == (start_by is some(at) and now <= at) }
+      expect (start_step(edit checklist, position, details, now) succeeds) == fits
+
+      checklist = Checklist { ..weekend.checklist(), has_go_ahead: true }
+      expect (start_step(edit checklist, position, details, now) succeeds) == is_its_turn
+      expect checklist.has_go_ahead == not fits
+    }
+  }
 }

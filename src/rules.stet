@@ -157,7 +157,9 @@ pub fn started_only_when_ready(before: State, after: State) -> Bool {
   all_checklists(before, after, (was, now) => {
     started = now.work.get(was.work.size) else return true
     every i in 0..now.steps.size {
-      now.steps[i].id != started.step_id or every j in 0..i { was.has_finished(now.steps[j].id) }
+      now.steps[i].id != started.step_id or every j in 0..i {
+        not now.steps[i].waits_for(now.steps[j]) or was.has_finished(now.steps[j].id)
+      }
     }
   })
 }
@@ -193,12 +195,16 @@ fn follows(was: [Span], now: [Span], at: Moment) -> Bool {
 // ## The go-ahead
 
 // A step that crosses needs a go-ahead, and leaves it standing. One that fits ends it.
-pub fn crossed_only_with_go_ahead(before: State, after: State, tx: Tx) -> Bool {
+pub fn crossed_only_with_go_ahead(before: State, after: State) -> Bool {
   all_edits(before, after, (was, now) => {
-    Checklist { steps, work, has_go_ahead, .. } = now.checklist
+    Checklist { work, has_go_ahead, .. } = now.checklist
     if work.size <= was.checklist.work.size { return true }
-    ends_at = tx.now + steps[work.size - 1].length(:forward)
-    fits = ends_at + total_length(steps[..work.size], :back) <= now.details.reopens_at
+    way_back = total_length(now.checklist.started_steps(), :back)
+    fits = every turn in 0..work.size {
+      work[turn].finished_at is not none
+        or now.checklist.due_at(turn) + way_back <= now.details.reopens_at
+    }
+
     if fits { not has_go_ahead } else { was.checklist.has_go_ahead and has_go_ahead }
   })
 }

@@ -196,7 +196,7 @@ pub State is saved_state.Stored {
     kept_undoing = tx.keeps_rule("undo jobs are only done in a retreat", undoing)
     proved require kept_undoing
 
-    crossing = rules.crossed_only_with_go_ahead(before, after, tx)
+    crossing = rules.crossed_only_with_go_ahead(before, after)
     kept_crossing = tx.keeps_rule(
       "a step that would cross needs the go-ahead, and one that fits ends it",
       crossing,

@@ -46,7 +46,7 @@ view GoingForward(board: Board) {
   if board.checklist.outcome is :undecided {
     <div class="cards">
       <JobCard board={board} direction={:forward} slots={@legs.map(leg => leg.slot)}/>
-      <LeadCard board={board} legs={@legs}/>
+      <LeadCard board={board}/>
     </div>
   }
   if not @legs.is_empty() { <StepTimeline board={board} legs={@legs}/> }

@@ -49,7 +49,7 @@ pub view JobCard(board: Board, direction: Direction, slots: [Slot]) {
       if job.status is :running {
         <TimeLeft job={job} direction={direction}/>
       } else if direction is :forward {
-        <WhenToStart board={board}/>
+        <WhenToStart board={board} step={job.step}/>
       }
     </p>
     if slots[position + 1..].first_where(it => it.step.details.owner_id == board.my_id)
@@ -72,12 +72,12 @@ view TimeLeft(job: Slot, direction: Direction) {
   </time>
 }
 
-view WhenToStart(board: Board) {
-  start_by = board.checklist.latest_start(board.details.reopens_at) else return
+view WhenToStart(board: Board, step: Step) {
+  live start_by = board.checklist.latest_start(step, board.details.reopens_at)
 
   if server_time.now < board.details.starts_at {
     "It can't start until {times.in_full(board.details.starts_at)}."
-  } else if server_time.now <= start_by {
+  } else if @start_by is some(start_by) and server_time.now <= start_by {
     "Start it by {times.on_day(start_by)} to keep a full retreat possible."
   } else if board.checklist.has_go_ahead {
     "The lead has given the go-ahead."
@@ -88,8 +88,8 @@ view WhenToStart(board: Board) {
 
 view StartButton(board: Board, direction: Direction, step: Step) {
   live decision = calls.deciding_on(step)
-  live fits = board.checklist.latest_start(board.details.reopens_at) is some(start_by)
-    and server_time.now <= start_by
+  live start_by = board.checklist.latest_start(step, board.details.reopens_at)
+  live fits = @start_by is some(start_by) and server_time.now <= start_by
   live can_start =
     server_time.now >= board.details.starts_at and (@fits or board.checklist.has_go_ahead)
 

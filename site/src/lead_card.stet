@@ -9,10 +9,10 @@ import ../../src/decisions { Question }
 import ./server_time
 import ./times
 
-pub view LeadCard(board: Board, legs: [Leg]) {
+pub view LeadCard(board: Board) {
   live is_lead = board.allowed.has(:decide)
   live lead = board.team.first_where(teammate => teammate.id == board.lead_id)?.name else ""
-  live held = forecast.held_step(board.checklist, legs, board.details.reopens_at)
+  live held = forecast.held_step(board.checklist, board.details, server_time.now)
 
   <section class="card lead" class.needs-decision={@held is not none}>
     <h2 class="eyebrow">

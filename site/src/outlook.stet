@@ -84,7 +84,7 @@ view CarryingOn(
   is_past: Bool,
 ) {
   live is_finished = last.slot.status is :finished
-  live ends_at = last.slot.ends_at
+  live ends_at = last.latest_end
 
   <div class="carrying-on">
     if crossing is some(ahead) and not is_past {
@@ -123,7 +123,7 @@ view CarryingOn(
 }
 
 fn step_name(crossing: Crossing) -> Text {
-  "Step {crossing.position + 1}, “{crossing.leg.slot.step.details.title}”,"
+  "Step {crossing.leg.position + 1}, “{crossing.leg.slot.step.details.title}”,"
 }
 
 view Retreat(checklist: Checklist, details: Details, called_at: Moment) {

@@ -21,7 +21,7 @@ pub view PlanTab(board: Board) {
   live fixed_count = if @may_arrange { board.checklist.work.size } else { @all_steps.size }
   live legs = forecast.carrying_on(board.checklist, board.details, server_time.now)
   live crossing = if @is_undecided {
-    forecast.crossing(@legs, board.details.reopens_at)?.position
+    forecast.crossing(@legs, board.details.reopens_at)?.leg.position
   } else {
     none
   }
@@ -33,7 +33,7 @@ pub view PlanTab(board: Board) {
   )
 
   if @legs.last() is some(last) {
-    <Totals board={board} ends_at={last.slot.ends_at}/>
+    <Totals board={board} ends_at={last.latest_end}/>
     <div class="plan">
       <ul>
         for step in @all_steps[..@fixed_count] {

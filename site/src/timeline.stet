@@ -14,7 +14,12 @@ import ./times
 pub view StepTimeline(board: Board, legs: [Leg]) {
   live reopens_at = board.details.reopens_at
   live is_undecided = board.checklist.outcome is :undecided
-  live crossing = if @is_undecided { forecast.crossing(legs, @reopens_at)?.position } else { none }
+  live crossing = if @is_undecided {
+    forecast.crossing(legs, @reopens_at)?.leg.position
+  } else {
+    none
+  }
+
   live scale = Scale.fitting(legs.map(leg => leg.slot), @reopens_at)
 
   <section class="card timeline" aria-label="Steps">
