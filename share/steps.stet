@@ -20,6 +20,10 @@ fn is_ascending(ids: [Text]) -> Bool {
 // Which of the steps above it have to finish before a step can start.
 pub type Waits = all_above | no_step | chosen(StepIds)
 
+pub fn Waits.chosen_ids(self) -> [Text] {
+  if self is :chosen(ids) { ids } else { [] }
+}
+
 pub data StepDetails {
   title: Title,
   owner_id: Text,
@@ -39,6 +43,25 @@ pub fn Step.waits_for(self, above: Step) -> Bool {
     :no_step => false
     :chosen(ids) => ids.has(above.id)
   }
+}
+
+// As in "“Freeze” and “Mail”". More than a few are given by their numbers, which are shorter.
+pub fn Waits.in_words(self, plan: [Step]) -> Text {
+  ids = match self {
+    :all_above => return "every step above"
+    :no_step => return "no other step"
+    :chosen(chosen) => Set.of(chosen)
+  }
+
+  var names = List<Text>()
+  for position, step in plan {
+    if not ids.has(step.id) { continue }
+    names.push(if ids.size > 3 { "{position + 1}" } else { "“{step.details.title}”" })
+  }
+
+  last = names.pop() else return "no other step"
+  listed = if names.is_empty() { last } else { "{names.join(", ")} and {last}" }
+  if ids.size > 3 { "steps {listed}" } else { listed }
 }
 
 // Whether a step is being done or undone.

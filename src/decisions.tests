@@ -13,10 +13,6 @@ import ./scenes { Crew, planned, refusal, words }
 
 with scenarios
 
-fn undo_titles(crew: Crew) -> List<Text> {
-  crew.board().checklist.undo_list().map(step => Text(step.details.title))
-}
-
 test "after a retreat nothing goes forward, even once the server has restarted" {
   play(() => {
     crew = planned()
@@ -39,7 +35,7 @@ test "after a retreat nothing goes forward, even once the server has restarted" 
       expect refusal(crew.lena, call) == "A retreat has been called, so the list of steps is fixed."
     }
 
-    expect undo_titles(crew) == ["Freeze"]
+    expect crew.undo_titles() == ["Freeze"]
   })
 }
 
@@ -51,9 +47,9 @@ test "a step that races with the retreat is either refused or on the undo list" 
     replies = simulate(only: [], () => tasks.map_index(2, i => people[i].post_call(racing[i])))
     expect replies[1].status() == 200
     if replies[0].status() == 200 {
-      expect undo_titles(crew) == ["Copy", "Freeze"]
+      expect crew.undo_titles() == ["Copy", "Freeze"]
     } else {
-      expect undo_titles(crew) == ["Freeze"]
+      expect crew.undo_titles() == ["Freeze"]
     }
   })
 }
@@ -134,7 +130,7 @@ test "only this changeover's lead decides, and they can still retreat after the 
 
     wait(5h)
     crew.lena.send(crew.retreat())
-    expect undo_titles(crew) == ["Check", "Switch", "Copy", "Freeze"]
+    expect crew.undo_titles() == ["Check", "Switch", "Copy", "Freeze"]
     expect refusal(crew.lena, completing)
       == "The lead has called a retreat. That can't be taken back."
   })

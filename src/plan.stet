@@ -28,6 +28,7 @@ Adding is backend.Change {
 
     take_room(edit db, @reading, changeover, room.step_bytes(@details))
     changeover.checklist.steps.push(Step { id: tx.new_id(), details: @details })
+    check_new_choice(changeover.checklist.steps)
     save_revised(edit db, edit tx, @id, changeover, "Added “{@details.title}”")
   }
 }
@@ -60,12 +61,10 @@ Updating is backend.Change {
     take_room(edit db, @reading, changeover, room.step_bytes(details))
     if details == was { return was }
     check_owner(changeover, details)
-    if position < changeover.checklist.work.size and details.title != was.title {
-      fail calls.invalid("This step has started, so it has to stay “{was.title}”.", field: "title")
-    }
-
+    if changeover.checklist.has_started(@step_id) { check_still_the_same_step(was, details) }
     changeover.checklist.steps[position].details = details
-    text = "Changed “{was.title}”: {differences(db, was, details)}"
+    check_new_choice(changeover.checklist.steps)
+    text = "Changed “{was.title}”: {differences(db, changeover.checklist.steps, was, details)}"
     save_revised(edit db, edit tx, @id, changeover, text)
     details
   }
@@ -84,6 +83,7 @@ Removing is backend.Change {
     @seen.check_unchanged(changeover.checklist.steps[position])
     take_room(edit db, @reading, changeover, 0)
     step = changeover.checklist.steps.remove(position)
+    check_rearranged(changeover.checklist.steps, step)
     save_revised(edit db, edit tx, @id, changeover, "Removed “{step.details.title}”")
   }
 }
@@ -100,15 +100,17 @@ Moving is backend.Change {
     var changeover = access.changeover(db, user, @id, :edit_plan)
     from = waiting_position(changeover.checklist, @step_id)
     gap = match @before {
-      some(next_id) => waiting_position(changeover.checklist, next_id)
+      some(next_id) => position_of(changeover.checklist, next_id)
       none => changeover.checklist.steps.size
     }
 
+    check_passes_none_started(changeover.checklist, from, gap)
     take_room(edit db, @reading, changeover, 0)
     to = if gap > from { gap - 1 } else { gap }
     if to == from { return }
     step = changeover.checklist.steps.remove(from)
     changeover.checklist.steps.insert(to, step)
+    check_rearranged(changeover.checklist.steps, step)
     text = "Moved “{step.details.title}” to be step {to + 1}"
     save_revised(edit db, edit tx, @id, changeover, text)
   }
@@ -134,13 +136,66 @@ pub fn position_of(checklist: Checklist, step_id: Str) -> Size {
 fn waiting_position(checklist: Checklist, step_id: Str) -> Size {
   check_undecided(checklist)
   position = position_of(checklist, step_id)
-  if position < checklist.work.size {
-    fail calls.invalid(
-      "“{checklist.steps[position].details.title}” has started, so it keeps its place in the list."
-    )
+  if checklist.has_started(step_id) { fail calls.invalid(keeps_place(checklist.steps[position])) }
+  position
+}
+
+// A step can go down past one that has started, but not up.
+fn check_passes_none_started(checklist: Checklist, from: Size, gap: Size) {
+  passed = checklist.steps[min(gap, from)..from]
+  if passed.first_where(step => checklist.has_started(step.id)) is some(started) {
+    fail calls.invalid(keeps_place(started))
+  }
+}
+
+fn keeps_place(started: Step) -> Text {
+  "“{started.details.title}” has started, so it keeps its place in the list."
+}
+
+fn check_still_the_same_step(was: StepDetails, now: StepDetails) {
+  if now.title != was.title {
+    fail calls.invalid("This step has started, so it has to stay “{was.title}”.", field: "title")
   }
 
-  position
+  if now.waits_for != was.waits_for {
+    fail calls.invalid(
+      "This step has started, so what it waits for can't be changed.",
+      field: "waits_for",
+    )
+  }
+}
+
+// The first step that has chosen one that isn't above it.
+fn stranded(plan: [Step]) -> Step? {
+  var above = Set<Text>()
+  for step in plan {
+    if not step.details.waits_for.chosen_ids().all(id => above.has(id)) { return step }
+    above.add(step.id)
+  }
+
+  none
+}
+
+fn check_new_choice(plan: [Step]) {
+  if stranded(plan) is not none {
+    fail calls.invalid(
+      "A step can only wait for steps that are above it in this plan.",
+      field: "waits_for",
+    )
+  }
+}
+
+// `plan` is as it would be once `moved` had been moved or removed.
+fn check_rearranged(plan: [Step], moved: Step) {
+  waiter = stranded(plan) else return
+  title = waiter.details.title
+  fail calls.invalid(
+    if waiter.id == moved.id {
+      "“{title}” waits for {waiter.details.waits_for.in_words(plan)}, so it can't go that high."
+    } else {
+      "“{title}” waits for “{moved.details.title}”, so that has to stay above it."
+    }
+  )
 }
 
 fn check_undecided(checklist: Checklist) {
@@ -158,7 +213,7 @@ fn check_owner(changeover: Changeover, details: StepDetails) {
   }
 }
 
-fn differences(db: State, was: StepDetails, now: StepDetails) -> Text {
+fn differences(db: State, plan: [Step], was: StepDetails, now: StepDetails) -> Text {
   claim if was == now { result.is_empty() }
 
   var parts = List<Text>()
@@ -176,5 +231,6 @@ fn differences(db: State, was: StepDetails, now: StepDetails) -> Text {
     parts.push("new instructions")
   }
 
+  if now.waits_for != was.waits_for { parts.push("now waits for {now.waits_for.in_words(plan)}") }
   parts.join(", ")
 }

@@ -1,10 +1,11 @@
 import tasks
 import test_tabs { css }
 import server/scenarios { becomes_true, wait }
-import ../share/examples { four_steps }
+import ../share/examples { four_steps, merger }
 import ./account { joined, signed_in }
+import ./changeovers
 import ./main { play }
-import ./scenes { gathered, planned, words }
+import ./scenes { Crew, gathered, planned, refusal, side_by_side, words }
 import ./team
 
 with scenarios
@@ -78,6 +79,110 @@ test "a plan holds 300 steps and no more" {
     adding = Server.plan.add(crew.id, four_steps(crew.ann_id, "")[0])
     for _ in 0..300 { crew.ann.send(adding) }
     expect crew.ann.send(adding) fails e and e.message.contains("up to 300 steps")
+  })
+}
+
+// ## What a step waits for
+
+test "a chosen step stays in the list, above the one that chose it" {
+  play(() => {
+    crew = side_by_side()
+    for call in [
+      Server.plan.remove(crew.id, Seen.of(crew.step("Files"))),
+      crew.move("Files", "Switch"),
+    ] {
+      expect refusal(crew.ann, call) == "“Shares” waits for “Files”, so that has to stay above it."
+    }
+
+    expect refusal(crew.ann, crew.move("Shares", "Files"))
+      == "“Shares” waits for “Files”, so it can't go that high."
+    _ = crew.ann.send(crew.set_waits("Shares", :no_step))
+    expect crew.last_line() == "Changed “Shares”: now waits for no other step"
+    crew.ann.send(Server.plan.remove(crew.id, Seen.of(crew.step("Files"))))
+  })
+}
+
+test "a step can't wait for itself, for one below it, or for one of another changeover" {
+  play(() => {
+    crew = side_by_side()
+    other = Crew { ..crew, id: crew.lena.send(Server.changeovers.create(merger())) }
+    crew.lena.send(Server.plan.add(other.id, four_steps(crew.lena_id, "")[0]))
+    not_above = "A step can only wait for steps that are above it in this plan."
+    for choice in [
+      crew.choosing(["Mail"]),
+      crew.choosing(["Freeze", "Shares"]),
+      other.choosing(["Freeze"]),
+    ] {
+      expect refusal(crew.lena, crew.set_waits("Mail", choice)) == not_above
+    }
+
+    added = StepDetails { ..crew.step("Mail").details, waits_for: other.choosing(["Freeze"]) }
+    expect refusal(crew.lena, Server.plan.add(crew.id, added)) == not_above
+  })
+}
+
+test "if a step is chosen just as it's removed, only one of the two is saved" {
+  play(() => {
+    crew = side_by_side()
+    choosing = crew.set_waits("Files", crew.choosing(["Mail"]))
+    removing = Server.plan.remove(crew.id, Seen.of(crew.step("Mail")))
+    replies = simulate(only: [], () => tasks.map_index(2, i => {
+      if i == 0 { crew.ann.post_call(choosing) } else { crew.bo.post_call(removing) }
+    }))
+
+    expect replies.map(reply => reply.status()).sorted() == [200, 400]
+  })
+}
+
+test "the log says what a step now waits for" {
+  play(() => {
+    crew = side_by_side()
+    for (choice, said) in [
+      (crew.choosing(["Files", "Mail"]), "“Mail” and “Files”"),
+      (crew.choosing(["Freeze", "Mail", "Shares"]), "“Freeze”, “Mail” and “Shares”"),
+      (crew.choosing(["Freeze", "Mail", "Files", "Shares"]), "steps 1, 2, 3 and 4"),
+      (:all_above, "every step above"),
+    ] {
+      _ = crew.bo.send(crew.set_waits("Switch", choice))
+      expect crew.last_line() == "Changed “Switch”: now waits for {said}"
+    }
+  })
+}
+
+test "a copy has the same choices, among its own steps" {
+  play(() => {
+    crew = side_by_side()
+    crew.get_through(["Freeze", "Files"])
+    again = Crew { ..crew, id: crew.lena.send(Server.changeovers.create_from(crew.id, merger())) }
+    expect again.board().checklist.steps.map(step => step.details.waits_for) == [
+      :all_above,
+      again.choosing(["Freeze"]),
+      again.choosing(["Freeze"]),
+      again.choosing(["Files"]),
+      :all_above,
+    ]
+    expect refusal(crew.bo, again.start("Shares")) == "“Files” comes first."
+  })
+}
+
+test "a started step keeps its choice, and others can only move down past it" {
+  play(() => {
+    crew = side_by_side()
+    crew.get_through(["Freeze"])
+    crew.bo.send(crew.start("Files"))
+    expect refusal(crew.lena, crew.set_waits("Files", :no_step))
+      == "This step has started, so what it waits for can't be changed."
+    expect crew.ann.send(crew.set_waits("Mail", :no_step)) fails e and e.kind is :forbidden
+    for call in [
+      crew.move("Switch", "Mail"), crew.move("Switch", "Files"), crew.move("Files", "Mail"),
+    ] {
+      expect refusal(crew.lena, call) == "“Files” has started, so it keeps its place in the list."
+    }
+
+    crew.lena.send(crew.move("Mail", "Switch"))
+    expect crew.titles() == ["Freeze", "Files", "Shares", "Mail", "Switch"]
+    expect crew.undo_titles() == ["Files", "Freeze"]
+    crew.bo.send(crew.finish("Files"))
   })
 }
 

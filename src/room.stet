@@ -49,7 +49,8 @@ const nearly_full = "This site is nearly full, so that wasn't saved. Whoever run
 
 // About how much memory a step takes.
 pub fn step_bytes(details: StepDetails) -> Size {
-  200 + details.title.size + details.how_to_do.size + details.how_to_undo.size
+  texts = details.title.size + details.how_to_do.size + details.how_to_undo.size
+  200 + texts + 64 * details.waits_for.chosen_ids().size
 }
 
 pub fn plan_bytes(steps: [Step]) -> Size { steps.sum(step => step_bytes(step.details)) }

@@ -3,7 +3,7 @@
 import server/private_rows { Private }
 import server/saved_state { Tx }
 import ../share/checklist { Checklist, Span, Work }
-import ../share/steps { Step, Title, total_length }
+import ../share/steps { Step, total_length }
 import ./roles { Role }
 import ./state { Changeover, State }
 
@@ -142,16 +142,40 @@ pub fn undone_only_in_retreat(before: State, after: State) -> Bool {
   })
 }
 
+// A checklist's own `where` keeps every recorded step in the list.
 pub fn started_steps_stay(before: State, after: State) -> Bool {
   all_checklists(before, after, (was, now) => {
-    count = was.work.size
-    now.work.size >= count and identities(now.steps[..count]) == identities(was.steps[..count])
+    now.work.size >= was.work.size and (now.steps == was.steps or keeps_started(was, now.steps))
   })
 }
 
-fn identities(steps: [Step]) -> List<(Text, Title)> {
-  steps.map(step => (step.id, step.details.title))
+// Each started step has its title and its choice, and nothing above it that wasn't there before.
+pub fn keeps_started(was: Checklist, now: [Step]) -> Bool {
+  every i in 0..was.steps.size {
+    not was.has_started(was.steps[i].id) or every j in 0..now.size {
+      now[j].id != was.steps[i].id
+        or (now[j].details.title == was.steps[i].details.title
+          and now[j].details.waits_for == was.steps[i].details.waits_for
+          and every k in 0..j { is_among(was.steps[..i], now[k].id) })
+    }
+  }
 }
+
+pub fn chosen_steps_stay_above(before: State, after: State) -> Bool {
+  all_checklists(
+    before,
+    after,
+    (was, now) => now.steps == was.steps or are_choices_above(now.steps),
+  )
+}
+
+pub fn are_choices_above(steps: [Step]) -> Bool {
+  every i in 0..steps.size {
+    steps[i].details.waits_for.chosen_ids().all(id => is_among(steps[..i], id))
+  }
+}
+
+fn is_among(steps: [Step], id: Str) -> Bool { steps.any(step => step.id == id) }
 
 pub fn started_only_when_ready(before: State, after: State) -> Bool {
   all_checklists(before, after, (was, now) => {

@@ -1,10 +1,10 @@
 // The people and the changeover that the scenes share.
-import calls { ExportCall, Seen }
+import calls { Edit, ExportCall, Seen }
 import test_tabs { BrowserTab, css }
 import server/scenarios { TestClient }
 import ../share/details { Details }
-import ../share/examples { four_steps, merger }
-import ../share/steps { Step }
+import ../share/examples { five_steps, four_steps, merger, only }
+import ../share/steps { Step, StepDetails, Waits }
 import ./board { Board }
 import ./changeovers
 import ./people { invited }
@@ -40,6 +40,41 @@ pub fn planned(details: Details = merger()) -> Crew {
   for step in four_steps(crew.ann_id, crew.bo_id) { crew.lena.send(Server.plan.add(crew.id, step)) }
 
   crew
+}
+
+// Adds these steps, whose ids are their titles, and whose owners are "ann" and "bo".
+pub fn planned_as(plan: [Step], reopens_at: Moment) -> Crew {
+  crew = gathered(Details { ..merger(), reopens_at })
+  for Step { details, .. } in plan {
+    owner_id = if details.owner_id == "ann" { crew.ann_id } else { crew.bo_id }
+    waits_for = if details.waits_for is :chosen(titles) {
+      crew.choosing(titles)
+    } else {
+      details.waits_for
+    }
+
+    crew.lena.send(Server.plan.add(crew.id, StepDetails { ..details, owner_id, waits_for }))
+  }
+
+  crew
+}
+
+// The plan of five steps that share/examples.tests describes.
+pub fn side_by_side() -> Crew { planned_as(five_steps(), merger().reopens_at) }
+
+pub fn Crew.choosing(self, titles: [Text]) -> Waits { only(titles.map(title => @step(title).id)) }
+
+pub fn Crew.set_waits(self, title: Str, waits_for: Waits) -> ExportCall<StepDetails> {
+  Step { id, details } = @step(title)
+  Server.plan.update(@id, id, Edit.of(details, StepDetails { ..details, waits_for }))
+}
+
+pub fn Crew.move(self, title: Str, before: Str) -> ExportCall<()> {
+  Server.plan.move(@id, @step(title).id, @step(before).id)
+}
+
+pub fn Crew.undo_titles(self) -> List<Text> {
+  @board().checklist.undo_list().map(step => Text(step.details.title))
 }
 
 pub fn Crew.titles(self) -> List<Text> {

@@ -212,8 +212,12 @@ pub State is saved_state.Stored {
     proved require kept_revised
 
     history = rules.started_steps_stay(before, after)
-    kept_history = tx.keeps_rule("a started step is never removed, moved or renamed", history)
+    kept_history = tx.keeps_rule("a started step keeps its place, its name and its choice", history)
     proved require kept_history
+
+    choices = rules.chosen_steps_stay_above(before, after)
+    kept_choices = tx.keeps_rule("a chosen step is above the one that chose it", choices)
+    proved require kept_choices
 
     ready = rules.started_only_when_ready(before, after)
     kept_ready = tx.keeps_rule("no step starts before all that it waits for has finished", ready)

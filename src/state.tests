@@ -1,6 +1,6 @@
 // These tests break each rule in `State.rules` on purpose. The mutations never do, so nothing else
 // would notice if a rule were weakened or removed.
-import ../share/examples { checklist_after, merger, monday }
+import ../share/examples { checklist_after, five_steps, merger, monday }
 import ../share/checklist { Outcome, Span, Work }
 import ../share/steps { Step }
 import ./room { plenty }
@@ -180,6 +180,66 @@ test "no step starts before all that it waits for has finished" {
   skipping = Work { step_id: "switch", started_at: monday(9, 0) }
   expect broken_by_edit("lena", sample([finished()]), it => it.checklist.work.push(skipping))
     .contains("all that it waits for")
+}
+
+// Freeze has finished and Files is running, while Mail, which is between them, hasn't started.
+fn overlapping() -> Changeover {
+  work: List<Work> = [
+    Work { step_id: "Freeze", started_at: monday(8, 0), finished_at: monday(8, 30) },
+    Work { step_id: "Files", started_at: monday(8, 50) },
+  ]
+
+  Changeover { ..sample(), checklist: Checklist { steps: five_steps(), work } }
+}
+
+fn start_on(edit changeover: Changeover, step_id: Str) {
+  changeover.checklist.work.push(Work { step_id, started_at: monday(9, 0) })
+}
+
+test "a ready step starts beside a running one, and only its owner records either" {
+  expect broken_by_edit("ann", overlapping(), it => start_on(edit it, "Mail")) == ""
+  expect broken_by_edit("bo", overlapping(), it => start_on(edit it, "Mail")).contains("owner")
+  expect broken_by_edit("lena", overlapping(), it => start_on(edit it, each("Shares", "Switch")))
+    .contains("all that it waits for")
+
+  var both = overlapping()
+  start_on(edit both, "Mail")
+  expect broken_by_edit("bo", both, it => it.checklist.work[1].finished_at = monday(9, 0)) == ""
+  expect broken_by_edit("ann", both, it => it.checklist.work[1].finished_at = monday(9, 0))
+    .contains("owner")
+  expect broken_by_edit("lena", both, it => it.checklist.work.swap(1, 2)).contains("in turn")
+}
+
+// Mail would end at 10:30 and Files at 12:00, and then there are 60 minutes to undo.
+test "a step needs the go-ahead if a running one ends too late" {
+  var was = overlapping()
+  was.checklist.steps[2].details.do_minutes = 190
+  expect broken_by_edit("ann", was, it => start_on(edit it, "Mail")) == ""
+  was.checklist.steps[2].details.do_minutes = 191
+  expect broken_by_edit("ann", was, it => start_on(edit it, "Mail")).contains("go-ahead")
+}
+
+test "a step can move down past a started one, but not up, and a started one keeps its choice" {
+  expect broken_by_edit("lena", overlapping(), it => it.checklist.steps.swap(1, 2)) == ""
+  broken = broken_by_edit("lena", overlapping(), it => match each(0..2) {
+    0 => it.checklist.steps.swap(1, 4)
+    else => it.checklist.steps[2].details.waits_for = :no_step
+  })
+
+  expect broken.contains("started step")
+}
+
+test "a chosen step is above the one that chose it" {
+  was = Changeover { ..sample(), checklist: Checklist { steps: five_steps() } }
+  broken = broken_by_edit("lena", was, it => match each(0..5) {
+    0 => _ = it.checklist.steps.remove(2)
+    1 => it.checklist.steps.swap(2, 3)
+    2 => it.checklist.steps[1].details.waits_for = :chosen(["Mail"])
+    3 => it.checklist.steps[1].details.waits_for = :chosen(["Freeze", "Shares"])
+    else => it.checklist.steps[1].details.waits_for = :chosen(["elsewhere"])
+  })
+
+  expect broken.contains("chosen step")
 }
 
 // Ann's step and then Bo's were finished before the retreat.
