@@ -4,11 +4,11 @@
 import calls { Edit, Seen }
 import server/scenarios { kill, start, wait }
 import ../share/details { Details }
-import ../share/examples { monday }
+import ../share/examples { monday, only }
 import ../share/steps { StepDetails }
 import ./decisions { Question }
 import ./main { play }
-import ./scenes { Crew, planned }
+import ./scenes { Crew, planned, side_by_side }
 
 type Person = lena | ann | bo
 type Pick = Int where 0 <= it <= 5   // A step, counting round again if there are fewer.
@@ -22,6 +22,10 @@ type Action =
   | add
   | remove(Pick)
   | move_last(Pick)
+  | move_up(Pick)
+  | wait_for_all(Pick)
+  | wait_for_none(Pick)
+  | wait_for(Pick, Pick)
   | lengthen_undo(Pick, Tens)
   | put_off_reopening(Tens)
   | bring_start_forward
@@ -33,7 +37,23 @@ type Action =
 // ## The model
 
 type Stage = waiting | doing | done | undoing | undone
-type Job { title: Text, owner: Person, to_do: Int, to_undo: Int, stage: Stage = :waiting }
+
+// `chosen` has the titles that it waits for, unless that's every one above. `turn` says how many
+// had started before it.
+type Job {
+  title: Text,
+  owner: Person,
+  to_do: Int,
+  to_undo: Int,
+  chosen: List<Text>? = none,
+  stage: Stage = :waiting,
+  turn: Int = 0,
+  due: Time = (0, 0),
+}
+
+// A scene's clock is always a moment past the minute, and a little further with each call. So this
+// is a minute, and how many calls had been accepted.
+type Time = (Int, Int)
 type Decision = undecided | retreat | complete
 
 // Times are minutes after 9:00.
@@ -45,7 +65,7 @@ type Model {
     Job { title: "Check", owner: :bo, to_do: 20, to_undo: 5 },
   ],
   minute: Int = 0,
-  busy_until: Int = 0,
+  calls: Int = 0,
   reopening: Int = 240,
   has_go_ahead: Bool = false,
   decision: Decision = :undecided,
@@ -53,11 +73,62 @@ type Model {
 
 fn Model.started(self) -> Int { @jobs.count(job => job.stage is not :waiting) }
 
-// A scene's clock is always a moment past the minute, so a tie doesn't fit.
-fn Model.next_would_cross(self) -> Bool {
-  way_back = @jobs[..@started() + 1].sum(job => job.to_undo)
-  max(@minute, @busy_until) + @jobs[@started()].to_do + way_back >= @reopening
+fn Model.way_back(self) -> Int {
+  @jobs.filter(job => job.stage is not :waiting).sum(job => job.to_undo)
 }
+
+fn Model.awaited(self, i: Int) -> List<Int> {
+  List
+    .filled_by(i, above => above)
+    .filter(above => @jobs[i].chosen?.has(@jobs[above].title) else true)
+}
+
+fn Model.is_ready(self, i: Int) -> Bool {
+  @jobs[i].stage is :waiting and @awaited(i).all(above => @jobs[above].stage is :done)
+}
+
+// When each job would end. One that's over is given now.
+fn Model.ends(self) -> List<Time> {
+  var ends = List<Time>()
+  now = (@minute, @calls)
+  for i, job in @jobs {
+    (minute, calls) = @awaited(i).map(above => ends[above]).max() else now
+    ends.push(match job.stage {
+      :waiting => (minute + job.to_do, calls)
+      :doing => max(job.due, now)
+      else => now
+    })
+  }
+
+  ends
+}
+
+// A tie doesn't fit, since it's really a moment later.
+fn Model.would_cross(self, i: Int) -> Bool {
+  ends = @ends()
+  any other in 0..@jobs.size {
+    (other == i or @jobs[other].stage is :doing)
+      and ends[other].0 + @way_back() + @jobs[i].to_undo >= @reopening
+  }
+}
+
+fn Model.asked_about(self) -> Int? {
+  ends = @ends()
+  waiting = List.filled_by(@jobs.size, i => i).filter(i => @jobs[i].stage is :waiting)
+  by_start = waiting.sorted_by(i => (ends[i].0 - @jobs[i].to_do, ends[i].1))
+  (waiting.filter(i => @is_ready(i)) + by_start.first_items(1)).first_where(i => @would_cross(i))
+}
+
+// What a job would wait for, after an action that sets it.
+fn Model.choice(self, action: Action) -> List<Text>? {
+  match action {
+    :wait_for(_, pick) => [@jobs[pick % @jobs.size].title]
+    :wait_for_none(_) => []
+    else => none
+  }
+}
+
+fn chooses(job: Job, other: Job) -> Bool { job.chosen?.has(other.title) else false }
 
 fn Model.accepts(self, person: Person, action: Action) -> Bool {
   (i, is_lead, is_open) = (position(action, @jobs.size), person is :lena, @decision is :undecided)
@@ -66,22 +137,27 @@ fn Model.accepts(self, person: Person, action: Action) -> Bool {
   may_plan = is_lead or @started() == 0
   is_over = @decision is :complete or (@decision is :retreat and are_clear(@jobs))
   match action {
-    :start(_) => may_record
-      and is_open
-      and stage is :waiting
-      and are_done(@jobs[..i])
-      and (@has_go_ahead or not @next_would_cross())
+    :start(_) => may_record and is_open and @is_ready(i) and (@has_go_ahead or not @would_cross(i))
     :finish(_) => may_record and is_open and stage is :doing
-    :start_undo(_) =>
-      may_record and @decision is :retreat and stage is :doing | :done and are_clear(@jobs[i + 1..])
+    :start_undo(_) => may_record
+      and @decision is :retreat
+      and stage is :doing | :done
+      and are_clear(@jobs.filter(job => job.turn > @jobs[i].turn))
     :finish_undo(_) => may_record and stage is :undoing
     :add => may_plan and is_open
-    :remove(_) | :move_last(_) => may_plan and is_open and stage is :waiting
+    :remove(_) | :move_last(_) =>
+      may_plan and is_open and stage is :waiting and not @jobs.any(job => chooses(job, @jobs[i]))
+    :move_up(_) => may_plan
+      and is_open
+      and stage is :waiting
+      and (i == 0 or (@jobs[i - 1].stage is :waiting and not chooses(@jobs[i], @jobs[i - 1])))
+    :wait_for(_, pick) if pick % @jobs.size >= i => false
+    :wait_for(_, _) | :wait_for_all(_) | :wait_for_none(_) =>
+      may_plan and not is_over and (stage is :waiting or @choice(action) == @jobs[i].chosen)
     :lengthen_undo(_, _) => may_plan and not is_over
     :put_off_reopening(tens) => is_lead and not is_over and @reopening + 10 * tens > @minute
     :bring_start_forward => is_lead and not is_over and @started() == 0
-    :give_go_ahead(_) =>
-      is_lead and is_open and i == @started() and not @has_go_ahead and @next_would_cross()
+    :give_go_ahead(_) => is_lead and is_open and not @has_go_ahead and @asked_about() == i
     :withdraw_go_ahead | :retreat => is_lead and is_open
     :complete => is_lead and is_open and are_done(@jobs)
   }
@@ -94,11 +170,17 @@ fn Model.apply(edit self, action: Action) {
   i = position(action, @jobs.size)
   if @ends_go_ahead(action) { @has_go_ahead = false }
   match action {
-    :start(_) => (@jobs[i].stage, @busy_until) = (Stage.doing, @minute + @jobs[i].to_do)
-    :finish(_) => (@jobs[i].stage, @busy_until) = (Stage.done, @minute)
+    :start(_) => {
+      @jobs[i].turn = @started()
+      @jobs[i].due = (@minute + @jobs[i].to_do, @calls)
+      @jobs[i].stage = :doing
+    }
+    :finish(_) => @jobs[i].stage = :done
     :start_undo(_) => @jobs[i].stage = :undoing
     :finish_undo(_) => @jobs[i].stage = :undone
-    :add => @jobs.push(Job { title: "Step {@jobs.size}", owner: :bo, to_do: 5, to_undo: 0 })
+    :add => @jobs.push(Job { title: "Step {@calls}", owner: :bo, to_do: 5, to_undo: 0 })
+    :move_up(_) => @jobs.swap(max(i - 1, 0), i)
+    :wait_for(_, _) | :wait_for_all(_) | :wait_for_none(_) => @jobs[i].chosen = @choice(action)
     :remove(_) => _ = @jobs.remove(i)
     :move_last(_) => @jobs.push(@jobs.remove(i))
     :lengthen_undo(_, tens) => @jobs[i].to_undo += 10 * tens
@@ -108,6 +190,8 @@ fn Model.apply(edit self, action: Action) {
     :retreat => @decision = :retreat
     :complete => @decision = :complete
   }
+
+  @calls += 1
 }
 
 fn Model.ends_go_ahead(self, action: Action) -> Bool {
@@ -115,7 +199,10 @@ fn Model.ends_go_ahead(self, action: Action) -> Bool {
     :withdraw_go_ahead | :add | :remove(_) | :lengthen_undo(_, _) => true
     :put_off_reopening(_) | :bring_start_forward => true
     :move_last(_) => position(action, @jobs.size) < @jobs.size - 1
-    :start(_) => not @next_would_cross()
+    :move_up(_) => position(action, @jobs.size) > 0
+    :wait_for(_, _) | :wait_for_all(_) | :wait_for_none(_) =>
+      @choice(action) != @jobs[position(action, @jobs.size)].chosen
+    :start(_) => not @would_cross(position(action, @jobs.size))
     :finish(_) | :start_undo(_) | :finish_undo(_) | :give_go_ahead(_) | :retreat | :complete =>
       false
   }
@@ -129,14 +216,18 @@ fn position(action: Action, step_count: Int) -> Int {
       | :finish_undo(pick)
       | :remove(pick)
       | :move_last(pick)
+      | :move_up(pick)
+      | :wait_for_all(pick)
+      | :wait_for_none(pick)
+      | :wait_for(pick, _)
       | :lengthen_undo(pick, _)
       | :give_go_ahead(pick) => pick % step_count
     else => 0
   }
 }
 
-// What would move the work on, if anything would.
-fn Model.whats_due(self) -> Action? {
+// What would move the work on, if anything would. `which` picks one if several would.
+fn Model.whats_due(self, which: Int) -> Action? {
   var choices: List<Action> = [:complete]
   for pick in 0..=5 {
     choices.extend([
@@ -148,13 +239,14 @@ fn Model.whats_due(self) -> Action? {
     ])
   }
 
-  choices.first_where(action => @accepts(:lena, action))
+  due = choices.filter(action => @accepts(:lena, action))
+  if due.is_empty() { none } else { due[which % due.size] }
 }
 
 // ## The server
 
 // Returns the reply's status.
-fn send(crew: Crew, person: Person, action: Action) -> Int {
+fn send(crew: Crew, person: Person, action: Action, new_title: Str) -> Int {
   (id, shown, client) = (crew.id, crew.board(), [crew.lena, crew.ann, crew.bo][Int(person)])
   step = shown.checklist.steps[position(action, shown.checklist.steps.size)]
   reply = match action {
@@ -163,12 +255,21 @@ fn send(crew: Crew, person: Person, action: Action) -> Int {
     :start_undo(_) => client.post_call(Server.work.start_undo(id, Seen.of(step)))
     :finish_undo(_) => client.post_call(Server.work.finish_undo(id, step.id))
     :add => {
-      title = "Step {shown.checklist.steps.size}"
-      added = StepDetails { title, owner_id: crew.bo_id, do_minutes: 5, undo_minutes: 0 }
+      added = StepDetails { title: new_title, owner_id: crew.bo_id, do_minutes: 5, undo_minutes: 0 }
       client.post_call(Server.plan.add(id, added))
     }
     :remove(_) => client.post_call(Server.plan.remove(id, Seen.of(step)))
     :move_last(_) => client.post_call(Server.plan.move(id, step.id, none))
+    :move_up(_) => {
+      above = shown.checklist.steps[max(position(action, shown.checklist.steps.size) - 1, 0)]
+      client.post_call(Server.plan.move(id, step.id, above.id))
+    }
+    :wait_for_all(_) => client.post_call(crew.set_waits(step.details.title, :all_above))
+    :wait_for_none(_) => client.post_call(crew.set_waits(step.details.title, :no_step))
+    :wait_for(_, pick) => {
+      chosen = shown.checklist.steps[pick % shown.checklist.steps.size]
+      client.post_call(crew.set_waits(step.details.title, only([chosen.id])))
+    }
     :lengthen_undo(_, tens) => {
       longer = StepDetails { ..step.details, undo_minutes: step.details.undo_minutes + 10 * tens }
       client.post_call(Server.plan.update(id, step.id, Edit.of(step.details, longer)))
@@ -197,7 +298,7 @@ fn try_on_both(crew: Crew, edit model: Model, person: Person, action: Action) {
   // Every call here names a step, so one is always kept.
   if action is :remove(_) and model.jobs.size == 1 { return }
 
-  status = send(crew, person, action)
+  status = send(crew, person, action, "Step {model.calls}")
   if model.accepts(person, action) {
     expect status == 200
     model.apply(action)
@@ -210,8 +311,10 @@ fn try_on_both(crew: Crew, edit model: Model, person: Person, action: Action) {
   expect checklist.work.size == model.started() and checklist.has_go_ahead == model.has_go_ahead
   expect has_go_ahead_by_log(crew) == model.has_go_ahead
   [summary] = crew.bo.send(Server.changeovers.list()).changeovers else never
-  way_back = model.jobs[..model.started()].sum(job => job.to_undo)
-  expect summary.turning_point == monday(9, model.reopening - way_back)
+  expect summary.turning_point == monday(9, model.reopening - model.way_back())
+  started = model.jobs.filter(job => job.stage is not :waiting).sorted_by(job => -job.turn)
+  expect checklist.undo_list().map(step => Text(step.details.title))
+    == started.map(job => job.title)
   last_stage = if model.decision is :retreat { Stage.undone } else { Stage.done }
   expect summary.finished == model.jobs.count(job => job.stage == last_stage)
 }
@@ -227,27 +330,40 @@ type Turn { moves_on: Bool, pause: Tens?, person: Person, action: Action }
 test "the server accepts just what the model does, and a restart loses nothing" (turns: [Turn; 24])
     with scenarios {
   set_time_limit(5m)
-  play(() => {
-    crew = planned()
-    var model = Model {}
-    for count, turn in turns {
-      if turn.moves_on and model.whats_due() is some(due) {
-        try_on_both(crew, edit model, :lena, due)
-      }
+  play(() => take_turns(planned(), Model {}, turns))
+}
 
-      if turn.pause is some(tens) {
-        wait(10m * tens, jumps: 1)
-        model.minute += 10 * tens
-      }
+test "it does with steps that run side by side too" (turns: [Turn; 24]) with scenarios {
+  set_time_limit(5m)
+  jobs: List<Job> = [
+    Job { title: "Freeze", owner: :ann, to_do: 30, to_undo: 10 },
+    Job { title: "Mail", owner: :ann, to_do: 90, to_undo: 30, chosen: ["Freeze"] },
+    Job { title: "Files", owner: :bo, to_do: 40, to_undo: 20, chosen: ["Freeze"] },
+    Job { title: "Shares", owner: :bo, to_do: 30, to_undo: 15, chosen: ["Files"] },
+    Job { title: "Switch", owner: :ann, to_do: 45, to_undo: 25 },
+  ]
 
-      if count == turns.size / 2 {
-        kill()
-        start([])
-      }
+  play(() => take_turns(side_by_side(), Model { jobs }, turns))
+}
 
-      try_on_both(crew, edit model, turn.person, turn.action)
+fn take_turns(crew: Crew, take model: Model, turns: [Turn]) {
+  for count, turn in turns {
+    if turn.moves_on and model.whats_due(position(turn.action, 6)) is some(due) {
+      try_on_both(crew, edit model, :lena, due)
     }
-  })
+
+    if turn.pause is some(tens) {
+      wait(10m * tens, jumps: 1)
+      model.minute += 10 * tens
+    }
+
+    if count == turns.size / 2 {
+      kill()
+      start([])
+    }
+
+    try_on_both(crew, edit model, turn.person, turn.action)
+  }
 }
 
 // Few of the runs above get as far as a go-ahead, so these begin with one.
@@ -258,6 +374,9 @@ test "the server agrees with the model once the go-ahead has been given" with sc
     :remove(0),
     :move_last(0),
     :move_last(3),
+    :move_up(1),
+    :wait_for_all(1),
+    :wait_for(1, 0),
     :lengthen_undo(0, 1),
     :put_off_reopening(1),
     :bring_start_forward,

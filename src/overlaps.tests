@@ -1,0 +1,171 @@
+// Steps that run side by side. share/examples.tests has the plan of five steps.
+import tasks
+import server/scenarios { wait }
+import ../share/examples { monday, step }
+import ../share/forecast
+import ./clock
+import ./decisions
+import ./main { play }
+import ./scenes { Crew, planned_as, refusal, side_by_side }
+
+with scenarios
+
+const held = "This step would cross the turning point, so it needs the lead's go-ahead."
+const not_held = "That step isn't waiting for a go-ahead."
+
+// It's 9:35. Files started at 9:30, and Mail has just started.
+fn both_running() -> Crew {
+  crew = side_by_side()
+  crew.ann.send(crew.start("Freeze"))
+  expect refusal(crew.bo, crew.start("Files")) == "“Freeze” comes first."
+  wait(30m, jumps: 1)
+  crew.ann.send(crew.finish("Freeze"))
+  crew.bo.send(crew.start("Files"))
+  wait(5m, jumps: 1)
+  crew.ann.send(crew.start("Mail"))
+  crew
+}
+
+// It's 10:10, and Shares has followed Files.
+fn running_shares() -> Crew {
+  crew = both_running()
+  wait(35m, jumps: 1)
+  crew.bo.send(crew.finish("Files"))
+  crew.bo.send(crew.start("Shares"))
+  crew
+}
+
+test "undo jobs go one at a time, in reverse of the order in which the steps really started" {
+  play(() => {
+    crew = running_shares()
+    wait(30m, jumps: 1)
+    crew.bo.send(crew.finish("Shares"))
+    expect refusal(crew.ann, crew.start("Switch")) == "“Mail” comes first."
+    crew.lena.send(crew.retreat())
+    expect crew.undo_titles() == ["Shares", "Mail", "Files", "Freeze"]
+    expect refusal(crew.ann, crew.finish("Mail")).contains("Stop this step")
+    for call in [crew.start_undo("Shares"), crew.finish_undo("Shares")] {
+      expect refusal(crew.ann, crew.start_undo("Mail")) == "“Shares” comes first."
+      crew.bo.send(call)
+    }
+
+    for title in ["Mail", "Files", "Freeze"] {
+      crew.lena.send(crew.start_undo(title))
+      crew.lena.send(crew.finish_undo(title))
+    }
+
+    expect crew.board().checklist.phase() is :rolled_back
+  })
+}
+
+test "one owner can run two steps, and finish them in either order" {
+  (first, second) = each(("X", "Y"), ("Y", "X"))
+  play(() => {
+    crew = planned_as(
+      [step("X", "ann", 30, 5, :all_above), step("Y", "ann", 30, 5, :no_step)],
+      monday(13, 0),
+    )
+    for call in [crew.start("Y"), crew.start("X"), crew.finish(first), crew.finish(second)] {
+      expect refusal(crew.lena, Server.decisions.declare_complete(crew.id))
+        == "The steps aren't all finished yet."
+      crew.ann.send(call)
+    }
+
+    crew.lena.send(Server.decisions.declare_complete(crew.id))
+  })
+}
+
+// It's 9:05, and Long has been running since 9:00.
+fn running_long(minutes_to_undo_short: Int) -> Crew {
+  short = step("Short", "bo", 10, minutes_to_undo_short, :no_step)
+
+  // A scene's clock is a moment past the minute, so the reopening is too.
+  crew = planned_as([step("Long", "ann", 120, 50, :all_above), short], monday(12, 0) + 10s)
+  crew.ann.send(crew.start("Long"))
+  wait(5m, jumps: 1)
+  crew
+}
+
+test "a short step needs the go-ahead because a long one is running" {
+  play(() => {
+    crew = running_long(20)
+    expect refusal(crew.bo, crew.start("Short")) == held
+    crew.lena.send(crew.go_ahead("Short"))
+    crew.get_through(["Short"])
+    expect refusal(crew.lena, Server.decisions.declare_complete(crew.id))
+      == "The steps aren't all finished yet."
+  })
+}
+
+test "it needs none if it's quicker to undo, or once the long one has finished early" {
+  is_quicker = each(true, false)
+  play(() => {
+    crew = running_long(if is_quicker { 10 } else { 20 })
+    if not is_quicker {
+      wait(55m, jumps: 1)
+      crew.ann.send(crew.finish("Long"))
+    }
+
+    expect refusal(crew.lena, crew.go_ahead("Short")) == not_held
+    crew.bo.send(crew.start("Short"))
+  })
+}
+
+fn either_fits_alone() -> Crew {
+  planned_as(
+    [step("X", "ann", 60, 40, :all_above), step("Y", "bo", 60, 40, :no_step)],
+    monday(11, 0),
+  )
+}
+
+test "of two steps that each fit alone and are started together, exactly one starts" {
+  play(() => {
+    (crew, titles) = (either_fits_alone(), ["X", "Y"])
+    (people, racing) = ([crew.ann, crew.bo], titles.map(title => crew.start(title)))
+    replies = simulate(only: [], () => tasks.map_index(2, i => people[i].post_call(racing[i])))
+    loser = replies.find_where(reply => reply.status() != 200) else never
+    expect replies[loser].text_at("message") == held and crew.undo_titles() == [titles[1 - loser]]
+
+    (shown, now) = (crew.board(), crew.lena.send(Server.clock.read()))
+    legs = forecast.carrying_on(shown.checklist, shown.details, now)
+    expect forecast.crossing(legs, monday(11, 0))?.leg.position == loser
+    crew.lena.send(crew.go_ahead(titles[loser]))
+  })
+}
+
+// Lena is asked about Y, though X is above it.
+fn second_is_too_long() -> Crew {
+  planned_as(
+    [step("X", "ann", 30, 10, :all_above), step("Y", "bo", 150, 10, :no_step)],
+    monday(11, 0),
+  )
+}
+
+type Next = y_first | x_first | y_waits
+
+test "a go-ahead stands while steps need it, and ends with one that fits or a new choice" {
+  next = Next.all[each(0..3)]
+  play(() => {
+    crew = second_is_too_long()
+    expect refusal(crew.lena, crew.go_ahead("X")) == not_held
+    crew.lena.send(crew.go_ahead("Y"))
+    match next {
+      :y_first => {
+        crew.bo.send(crew.start("Y"))
+        crew.ann.send(crew.start("X"))
+      }
+      :x_first => {
+        crew.ann.send(crew.start("X"))
+        expect crew.last_line().ends_with("That ended the go-ahead")
+        expect refusal(crew.bo, crew.start("Y")) == held
+      }
+      :y_waits => {
+        _ = crew.lena.send(crew.set_waits("Y", crew.choosing(["X"])))
+        expect crew.last_line() == "Changed “Y”: now waits for “X”. That ended the go-ahead"
+      }
+    }
+
+    expect crew.board().checklist.has_go_ahead == (next is :y_first)
+    if next is :x_first { crew.lena.send(crew.go_ahead("Y")) }
+  })
+}
