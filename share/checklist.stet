@@ -143,9 +143,10 @@ pub fn Checklist.is_all_done(self) -> Bool {
   not @steps.is_empty() and @steps.all(step => @has_finished(step.id))
 }
 
-// Whether a step was still running when the retreat was called.
-pub fn Checklist.was_interrupted(self) -> Bool {
-  @outcome is :retreat(_) and @work.any(it => it.finished_at is none)
+// The steps that were running when the retreat was called, and aren't being undone yet.
+pub fn Checklist.steps_to_stop(self) -> List<Step> {
+  if @outcome is not :retreat(_) { return [] }
+  @undo_list()[@undoing.size..].filter(step => not @has_finished(step.id))
 }
 
 pub type Phase = planning | under_way | retreating | rolled_back | complete

@@ -61,6 +61,7 @@
   overflow-wrap: anywhere;
 }
 .cards { display: flex; flex-wrap: wrap; gap: 1rem }
+.cards:has(article + article) { align-items: start }
 .eyebrow {
   color: var(--muted-foreground);
   font-size: .78rem;

@@ -1,12 +1,13 @@
 // Steps that run side by side. share/examples.tests has the plan of five steps.
 import tasks
-import server/scenarios { wait }
+import test_tabs { css }
+import server/scenarios { becomes_true, wait }
 import ../share/examples { monday, step }
 import ../share/forecast
 import ./clock
 import ./decisions
 import ./main { play }
-import ./scenes { Crew, planned_as, refusal, side_by_side }
+import ./scenes { Crew, planned_as, refusal, side_by_side, words }
 
 with scenarios
 
@@ -167,5 +168,69 @@ test "a go-ahead stands while steps need it, and ends with one that fits or a ne
 
     expect crew.board().checklist.has_go_ahead == (next is :y_first)
     if next is :x_first { crew.lena.send(crew.go_ahead("Y")) }
+  })
+}
+
+// ## Through the page
+
+test "the board shows every ready and running step, the reader's own first" with test_tabs {
+  play(() => {
+    crew = side_by_side()
+    crew.get_through(["Freeze"])
+    (anns, bos, lenas) =
+      (crew.open(crew.ann, "board"), crew.open(crew.bo, "board"), crew.open(crew.lena, "board"))
+    expect words(bos, ".job h2, .job h3")
+      == ["Up next · 3 of 5", "Files", "Up next · 2 of 5", "Mail"]
+    expect words(bos, ".timing, .my-next") == [
+      "Start it by Mon 11:50 AM to keep a full retreat possible.",
+      "Start it by Mon 10:50 AM to keep a full retreat possible.",
+      "After these, your next job is Shares, at about Mon 9:40 AM.",
+    ]
+
+    bos.click("Start")
+    expect becomes_true(
+      5s,
+      () => words(lenas, ".job h3, .job button") == ["Mail", "Start", "Files", "Finish"],
+    )
+    anns.click("Start")
+    wait(5s)
+    expect words(anns, ".job h2, .job h3, .job button")
+      == ["Running now · 2 of 5", "Mail", "Finish", "Running now · 3 of 5", "Files"]
+    expect words(bos, ".job h3, .job button") == ["Files", "Finish", "Mail"]
+
+    lenas.click(css("article[aria-label=Files] button"))
+    expect lenas.is_visible("“Files” has taken less than a tenth of its time.")
+    lenas.click("Yes, it's finished")
+    expect words(lenas, ".job h3, .job button") == ["Mail", "Finish", "Shares", "Start"]
+  })
+}
+
+test "every running step's owner is told to stop, until its undo job starts" with test_tabs {
+  shares_finishes = each(true, false)
+  play(() => {
+    crew = running_shares()
+    wait(if shares_finishes { 35m } else { 10m }, jumps: 1)
+    if shares_finishes { crew.bo.send(crew.finish("Shares")) }
+    crew.lena.send(crew.retreat())
+    (anns, bos) = (crew.open(crew.ann, "board"), crew.open(crew.bo, "board"))
+    expect words(anns, ".figure") == [if shares_finishes { "Mon 12:00 PM" } else { "Mon 11:35 AM" }]
+    expect words(anns, ".timeline b")
+      == ["Undo: Shares", "Undo: Mail", "Undo: Files", "Undo: Freeze"]
+    expect words(anns, ".timeline .step-number") == ["4", "2", "3", "1"]
+
+    stop_mail = "“Mail” was running when the retreat was called. Stop it now."
+    expect words(anns, ".job .alert")[0] == stop_mail and not anns.is_visible("Start undoing")
+    told: List<Text> = [
+      "“Shares” was running when the retreat was called. Stop it now.",
+      "“Mail” was running when the retreat was called. Ann has to stop it now.",
+    ]
+    expect words(bos, ".job .alert") == told[if shares_finishes { 1 } else { 0 }..]
+
+    bos.click("Start undoing")
+    crew.bo.send(crew.finish_undo("Shares"))
+    wait(5s)
+    expect words(anns, ".job .alert") == [stop_mail]
+    anns.click("Start undoing")
+    expect words(anns, ".job .alert").is_empty()
   })
 }

@@ -35,6 +35,7 @@ view LatestNote(id: Text) {
 
 view GoingForward(board: Board) {
   live legs = forecast.carrying_on(board.checklist, board.details, server_time.now)
+  live slots = forecast.lay_out(board.checklist, board.details, server_time.now)
 
   if @legs.is_empty() {
     <p class="empty">
@@ -45,7 +46,7 @@ view GoingForward(board: Board) {
   }
   if board.checklist.outcome is :undecided {
     <div class="cards">
-      <JobCard board={board} direction={:forward} slots={@legs.map(leg => leg.slot)}/>
+      <JobCard board={board} direction={:forward} slots={@slots}/>
       <LeadCard board={board}/>
     </div>
   }

@@ -1,6 +1,8 @@
-.job { display: flex; flex-direction: column; gap: .6rem; min-width: 0; overflow-wrap: anywhere }
+.job, article { display: flex; flex-direction: column; gap: .6rem; min-width: 0 }
+.job { overflow-wrap: anywhere }
 :global(.cards) > .job { flex: 2 1 28rem }
-.job > *, h3 { max-width: none; margin: 0 }
+.job > *, article > *, h3 { max-width: none; margin: 0 }
+.job > article + article { margin-top: .3rem; padding-top: .9rem; border-top: 1px solid var(--border) }
 h3 { font-size: 1.3rem }
 .step-name { flex: 99 1 16rem }
 

@@ -1,4 +1,4 @@
-// The step or the undo job that's running or is next, with the button that records it.
+// The steps that are running or ready, or the undo job whose turn it is, each with its button.
 import calls
 import icons { Icon }
 import widgets/dialog
@@ -18,12 +18,59 @@ table heading(direction: Direction, status: Status) -> Str {
   :back    | _        => "Undo next"
 }
 
+// `slots` is in the order of the plan, or of the undo list.
 pub view JobCard(board: Board, direction: Direction, slots: [Slot]) {
-  position = slots.find_where(slot => slot.status is not :finished) else return
-  job = slots[position]
+  // The order doesn't depend on what's running, so that Start doesn't move another button under the
+  // pointer.
+  live shown = at_hand(slots, direction).sorted_by(i => not is_mine(board, slots[i].step))
+  live mine_to_come = List.filled_by(slots.size, i => i).filter(i => {
+    slots[i].status is :waiting and is_mine(board, slots[i].step) and not @shown.has(i)
+  })
 
+  if @shown.is_empty() { return }
   <section class="card job">
-    <h2 class="eyebrow">"{heading(direction, job.status)} · {position + 1} of {slots.size}"</h2>
+    for step in board.checklist.steps_to_stop().sorted_by(it => not is_mine(board, it)) {
+      <StopNotice board={board} step={step}/>
+    }
+    for i in @shown key slots[i].step.id {
+      <Job board={board} direction={direction} job={slots[i]} place="{i + 1} of {slots.size}"/>
+    }
+    if @mine_to_come.min_by(i => slots[i].starts_at) is some(next) {
+      <p class="my-next">
+        "After {if @shown.size > 1 { "these" } else { "this" }}, your next job is "
+        <b>{slots[next].step.details.title}</b>
+        ", at about {times.on_day(slots[next].starts_at)}."
+      </p>
+    }
+  </section>
+}
+
+// The positions of the jobs that can be started or finished.
+fn at_hand(slots: [Slot], direction: Direction) -> List<Int> {
+  unfinished = List.filled_by(slots.size, i => i).filter(i => slots[i].status is not :finished)
+  match direction {
+    :forward => unfinished.filter(i => slots[i].status is :running or forecast.is_ready(slots, i))
+    :back => unfinished.first_items(1)
+  }
+}
+
+fn is_mine(board: Board, step: Step) -> Bool { step.details.owner_id == board.my_id }
+
+view StopNotice(board: Board, step: Step) {
+  live owner =
+    board.team.first_where(teammate => teammate.id == step.details.owner_id)?.name else ""
+
+  <p class="alert warning" role={if is_mine(board, step) { "alert" }}>
+    <span>
+      "“{step.details.title}” was running when the retreat was called. "
+      if is_mine(board, step) { <b>"Stop it now."</b> } else { "{@owner} has to stop it now." }
+    </span>
+  </p>
+}
+
+view Job(board: Board, direction: Direction, job: Slot, place: Str) {
+  <article aria-label={job.step.details.title}>
+    <h2 class="eyebrow">"{heading(direction, job.status)} · {place}"</h2>
     <div class="row">
       <div class="step-name">
         <h3>
@@ -33,17 +80,12 @@ pub view JobCard(board: Board, direction: Direction, slots: [Slot]) {
       </div>
       if board.recordable_ids.has(job.step.id) {
         if job.status is :running {
-          <FinishButton key={job.step.id} board={board} direction={direction} job={job}/>
+          <FinishButton board={board} direction={direction} job={job}/>
         } else {
-          <StartButton key={job.step.id} board={board} direction={direction} step={job.step}/>
+          <StartButton board={board} direction={direction} step={job.step}/>
         }
       }
     </div>
-    if direction is :back
-        and board.checklist.was_interrupted()
-        and board.checklist.undoing.is_empty() {
-      <p class="alert warning">"This step was running when the retreat was called. Stop it now."</p>
-    }
     <Instructions step={job.step} direction={direction}/>
     <p class="timing muted">
       if job.status is :running {
@@ -52,15 +94,7 @@ pub view JobCard(board: Board, direction: Direction, slots: [Slot]) {
         <WhenToStart board={board} step={job.step}/>
       }
     </p>
-    if slots[position + 1..].first_where(it => it.step.details.owner_id == board.my_id)
-        is some(mine) {
-      <p class="my-next">
-        "After this, your next job is "
-        <b>{mine.step.details.title}</b>
-        ", at about {times.on_day(mine.starts_at)}."
-      </p>
-    }
-  </section>
+  </article>
 }
 
 view TimeLeft(job: Slot, direction: Direction) {
@@ -119,7 +153,9 @@ view FinishButton(board: Board, direction: Direction, job: Slot) {
 
     // This button takes Start's place, and can't be taken back, so a quick press may be a slip.
     is_sudden = server_time.now - job.starts_at < job.step.length(direction) / 10
-    if is_sudden and not await dialog.confirm("Finished already?", accept: "Yes, it's finished") {
+    detail = "“{job.step.details.title}” has taken less than a tenth of its time."
+    if is_sudden
+        and not await dialog.confirm("Finished already?", detail, accept: "Yes, it's finished") {
       return
     }
 

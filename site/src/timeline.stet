@@ -70,7 +70,12 @@ pub view UndoTimeline(board: Board, slots: [Slot]) {
     <ol>
       for i, slot in slots key slot.step.id {
         <li>
-          <Label board={board} slot={slot} position={slots.size - 1 - i} direction={:back}/>
+          <Label
+            board={board}
+            slot={slot}
+            position={board.checklist.position_started(slots.size - 1 - i)}
+            direction={:back}
+          />
           <Track board={board} scale={@scale} slot={slot}/>
         </li>
       }
