@@ -298,13 +298,13 @@ test "the lead's go-ahead isn't taken for a step that changed while they were as
     swapped = StepDetails { ..step.details, title: "Wipe", undo_minutes: 9_000 }
     _ = crew.ann.send(Server.plan.update(crew.id, step.id, Edit.of(step.details, swapped)))
     wait(3s)
-    expect tab.has_text(css("dialog"), "“Freeze” and every step after it")
+    expect tab.has_text(css("dialog"), "“Freeze” and every other step that's left")
     tab.click("Go ahead")
     expect not crew.board().checklist.has_go_ahead
 
     // Having seen the change, they can give it.
     tab.click("Give the go-ahead")
-    expect tab.has_text(css("dialog"), "“Wipe” and every step after it")
+    expect tab.has_text(css("dialog"), "“Wipe” and every other step that's left")
     tab.click("Go ahead")
     expect crew.last_line() == "Gave the go-ahead to pass the turning point, from “Wipe” on"
   })

@@ -234,3 +234,77 @@ test "every running step's owner is told to stop, until its undo job starts" wit
     expect words(anns, ".job .alert").is_empty()
   })
 }
+
+test "the board forecasts steps that overlap, and names the one that would cross" with test_tabs {
+  play(() => {
+    crew = side_by_side()
+    expect words(crew.open(crew.ann, "board"), ".carrying-on p") == [
+      "Mon 11:20 AM",
+      "Step 5, “Switch”, would cross it partway through.",
+      "The work ends Mon 11:45 AM, 1h 14m before reopening.",
+    ]
+  })
+}
+
+test "the board names both steps if another's end counts, and asks the lead" with test_tabs {
+  play(() => {
+    crew = running_long(20)
+    (lenas, bos) = (crew.open(crew.lena, "board"), crew.open(crew.bo, "board"))
+    expect words(bos, ".carrying-on p") == [
+      "Mon 10:50 AM",
+      "Step 2, “Short”, would cross it, with step 1, “Long”, running until Mon 11:00 AM.",
+      "The work ends Mon 11:00 AM, 1h before reopening.",
+    ]
+    expect bos.is_disabled("Start")
+      and words(bos, ".timing")[0] == "It's waiting for the lead's go-ahead."
+    expect words(lenas, ".lead p") == [
+      "Go on, or turn back? After “Short” and “Long”, a retreat would end 10m after reopening.",
+      "If you go on, the work would end Mon 11:00 AM, 1h before reopening.",
+    ]
+
+    lenas.click("Give the go-ahead")
+    expect words(lenas, ".going-on.danger").is_empty()
+    lenas.click("Go ahead")
+    crew.get_through(["Short"])
+    lenas.close()
+    bos.close()
+    wait(110m, jumps: 1)
+    late = crew.open(crew.lena, "board")
+    expect words(late, ".verdict") == [
+      "Step 2, “Short”, crossed the turning point, with step 1, “Long”, running until Mon 11:00 AM.",
+    ]
+    expect not late.is_visible("Declare it complete")
+  })
+}
+
+test "the lead isn't asked while either of two steps fits alone, and then is asked about the other"
+    with test_tabs {
+  (first, other) = each(("X", "Y"), ("Y", "X"))
+  play(() => {
+    crew = either_fits_alone()
+    tab = crew.open(crew.lena, "board")
+    expect words(tab, ".carrying-on p")[..2]
+      == ["Mon 9:40 AM", "Step 2, “Y”, would cross it partway through."]
+    expect not tab.is_visible("Give the go-ahead")
+    tab.click(css("article[aria-label={first}] button"))
+    wait(2s)
+    expect words(tab, ".crossing b") == [other] and tab.is_disabled("Start")
+    expect words(tab, ".lead p")[0].starts_with("Go on, or turn back? After “{other}”, a retreat")
+  })
+}
+
+test "the lead's card and its dialog warn if going on would miss the reopening" with test_tabs {
+  play(() => {
+    crew = second_is_too_long()
+    tab = crew.open(crew.lena, "board")
+    expect words(tab, ".lead p")[0].starts_with("Go on, or turn back? After “Y”, a retreat")
+    tab.click("Give the go-ahead")
+    warning = "Going on would miss the reopening. If you go on, the work would end"
+    expect words(tab, ".going-on.danger")
+      == List.filled(2, "{warning} Mon 11:30 AM, 31m after reopening.")
+    wait(1m)
+    expect words(tab, "dialog .going-on") == ["{warning} Mon 11:31 AM, 32m after reopening."]
+    tab.click("Go ahead")
+    expect crew.last_line() == "Gave the go-ahead to pass the turning point, from “Y” on"
+  })
+}

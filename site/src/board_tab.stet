@@ -47,7 +47,7 @@ view GoingForward(board: Board) {
   if board.checklist.outcome is :undecided {
     <div class="cards">
       <JobCard board={board} direction={:forward} slots={@slots}/>
-      <LeadCard board={board}/>
+      <LeadCard board={board} work_ends_at={@legs.last()?.latest_end else server_time.now}/>
     </div>
   }
   if not @legs.is_empty() { <StepTimeline board={board} legs={@legs}/> }

@@ -3,13 +3,14 @@ import calls
 import icons { Icon }
 import widgets/dialog
 import ../../share/durations { against_reopening }
-import ../../share/forecast { Leg }
+import ../../share/forecast
+import ../../share/steps { Step }
 import ../../src/board { Board }
 import ../../src/decisions { Question }
 import ./server_time
 import ./times
 
-pub view LeadCard(board: Board) {
+pub view LeadCard(board: Board, work_ends_at: Moment) {
   live is_lead = board.allowed.has(:decide)
   live lead = board.team.first_where(teammate => teammate.id == board.lead_id)?.name else ""
   live held = forecast.held_step(board.checklist, board.details, server_time.now)
@@ -19,12 +20,20 @@ pub view LeadCard(board: Board) {
       if @is_lead { "Your call" } else { "{@lead}'s call" }
     </h2>
     if @held is some(leg) {
+      last = board.checklist.steps[leg.ends_last].details.title
+      and_last = if leg.ends_last == leg.position { "" } else { " and “{last}”" }
       <p>
         <b>"Go on, or turn back? "</b>
-        "After “{leg.slot.step.details.title}”, a retreat would end {against_reopening(leg.back_at(), board.details.reopens_at)}."
+        "After “{leg.slot.step.details.title}”{and_last}, a retreat would end {against_reopening(leg.back_at(), board.details.reopens_at)}."
       </p>
+      <GoingOn ends_at={work_ends_at} reopens_at={board.details.reopens_at}/>
       if @is_lead {
-        <GoAheadButton key={leg.slot.step.id} board={board} held={leg}/>
+        <GoAheadButton
+          key={leg.slot.step.id}
+          board={board}
+          step={leg.slot.step}
+          work_ends_at={work_ends_at}
+        />
       }
     } else if board.checklist.is_all_done() {
       <p>"Every step is finished. If all is well, the changeover can be declared complete."</p>
@@ -43,19 +52,47 @@ pub view LeadCard(board: Board) {
   </section>
 }
 
-view GoAheadButton(board: Board, held: Leg) {
-  live decision = calls.deciding_on(Question { step: held.slot.step, revision: board.revision })
+view GoingOn(ends_at: Moment, reopens_at: Moment) {
+  live is_late = ends_at > reopens_at
+
+  <p class="going-on" class.alert={@is_late} class.danger={@is_late}>
+    <span>
+      if @is_late { <b>"Going on would miss the reopening. "</b> }
+      "If you go on, the work would end {times.on_day(ends_at)}, {against_reopening(ends_at, reopens_at)}."
+    </span>
+  </p>
+}
+
+// The question is a dialog of its own, so that the end of the work keeps up while it's open.
+view GoAheadButton(board: Board, step: Step, work_ends_at: Moment) {
+  var asked_about: Text? = none
+  live decision = calls.deciding_on(Question { step, revision: board.revision })
 
   action give() {
     skip if running
 
-    detail = "“{held.slot.step.details.title}” and every step after it can then start, though a full retreat won't fit afterward. The go-ahead ends if any step, the start, the reopening or the lead changes, or if a step starts that fits without it."
-    if await dialog.confirm("Go past the turning point?", detail, accept: "Go ahead") {
-      await Server.decisions.give_go_ahead(board.id, @decision.seen)
-    }
+    @asked_about = none
+    await Server.decisions.give_go_ahead(board.id, @decision.seen)
   }
 
-  <button on.click={give()}><Icon name={icons.arrow_right}/> "Give the go-ahead"</button>
+  <button on.click={@asked_about = step.details.title}>
+    <Icon name={icons.arrow_right}/> "Give the go-ahead"
+  </button>
+  if @asked_about is some(title) {
+    <dialog.AlertDialog aria-label="Go past the turning point?" on.close={@asked_about = none}>
+      <form on.submit={give()}>
+        <h2>"Go past the turning point?"</h2>
+        <p>
+          "“{title}” and every other step that's left can then start, though a full retreat won't fit afterward. The go-ahead ends if any step, the start, the reopening or the lead changes, or if a step starts that fits without it."
+        </p>
+        <GoingOn ends_at={work_ends_at} reopens_at={board.details.reopens_at}/>
+        <footer>
+          <button type="button" on.click={@asked_about = none}>"Cancel"</button>
+          <button class="primary">"Go ahead"</button>
+        </footer>
+      </form>
+    </dialog.AlertDialog>
+  }
 }
 
 view CompleteButton(board: Board) {

@@ -3,7 +3,7 @@ import locale
 import ../../share/checklist { Checklist }
 import ../../share/details { Details }
 import ../../share/durations { against_reopening, countdown, in_words }
-import ../../share/forecast { Crossing, Leg }
+import ../../share/forecast { Crossing, Leg, Status }
 import ./server_time
 import ./times
 
@@ -66,6 +66,7 @@ view Undecided(checklist: Checklist, details: Details) {
     </div>
     if @legs.last() is some(last) {
       <CarryingOn
+        checklist={checklist}
         last={last}
         crossing={@crossing}
         last_time={@last_time}
@@ -77,33 +78,30 @@ view Undecided(checklist: Checklist, details: Details) {
 }
 
 view CarryingOn(
+  checklist: Checklist,
   last: Leg,
   crossing: Crossing?,
   last_time: Moment,
   reopens_at: Moment,
   is_past: Bool,
 ) {
-  live is_finished = last.slot.status is :finished
+  live is_finished = checklist.is_all_done()
   live ends_at = last.latest_end
 
   <div class="carrying-on">
     if crossing is some(ahead) and not is_past {
       <h2>"If you carry on as planned, that becomes"</h2>
       <p class="figure">{times.on_day(ahead.at)}</p>
-      when = if ahead.at > ahead.leg.slot.starts_at {
-        "partway through"
-      } else {
-        "just by starting"
-      }
-      <p class="verdict">"{step_name(ahead)} would cross it {when}."</p>
+      <p class="verdict">
+        "{step_name(ahead)} would cross it{how_it_crosses(ahead.leg, checklist, reopens_at)}."
+      </p>
     } else {
       <h2>"If you carry on as planned"</h2>
       <p class="verdict">
         match crossing {
-          some(past)
-            if past.leg.slot.status
-              is :waiting => "{step_name(past)} hadn't started when the turning point passed."
-          some(past) => "{step_name(past)} crossed the turning point."
+          some(past) => {
+            "{step_name(past)} {how_it_passed(past.leg.slot.status)}{other_end(past.leg, checklist)}."
+          }
           none if @is_finished => "Every step is finished."
           none => "No step crosses the turning point."
         }
@@ -124,6 +122,28 @@ view CarryingOn(
 
 fn step_name(crossing: Crossing) -> Text {
   "Step {crossing.leg.position + 1}, “{crossing.leg.slot.step.details.title}”,"
+}
+
+fn how_it_crosses(leg: Leg, checklist: Checklist, reopens_at: Moment) -> Text {
+  if leg.leaves_until(reopens_at) <= leg.slot.starts_at {
+    " just by starting{other_end(leg, checklist)}"
+  } else if leg.ends_last == leg.position {
+    " partway through"
+  } else {
+    other_end(leg, checklist)
+  }
+}
+
+table how_it_passed(status: Status) -> Str {
+  :waiting => "hadn't started when the turning point passed"
+  _        => "crossed the turning point"
+}
+
+// Names the step whose end counts, unless that's the crossing step itself.
+fn other_end(leg: Leg, checklist: Checklist) -> Text {
+  if leg.ends_last == leg.position { return "" }
+  title = checklist.steps[leg.ends_last].details.title
+  ", with step {leg.ends_last + 1}, “{title}”, running until {times.on_day(leg.latest_end)}"
 }
 
 view Retreat(checklist: Checklist, details: Details, called_at: Moment) {

@@ -31,7 +31,7 @@ pub view StepTimeline(board: Board, legs: [Leg]) {
       }
     </Heading>
     <ol>
-      for position, leg in legs key leg.slot.step.id {
+      for position, leg in legs.sorted_by(it => it.position) key leg.slot.step.id {
         way_back = "A retreat after this step takes {in_words(leg.way_back)}, and ends {times.on_day(leg.back_at())}."
         <li class.crossing={position == @crossing}>
           <Label
