@@ -8,7 +8,7 @@ import ../share/examples { merger, monday }
 import ../share/steps { StepDetails }
 import ./account { sign_in_by_form }
 import ./main { play }
-import ./scenes { gathered, planned, words }
+import ./scenes { gathered, planned, side_by_side, words }
 import ./changeovers
 import ./plan
 
@@ -230,6 +230,29 @@ test "the timeline draws each step, and the retreat that would follow it" {
     expect drawn(tab, 2, ".bar") == "left: 11.1%; width: 22.2%;"
     expect drawn(tab, 2, ".tail") == "left: 33.3%; width: 18.5%;"
     expect drawn(tab, 2, ".now") == "left: 10%;" and drawn(tab, 2, ".reopening") == "left: 88.9%;"
+  })
+}
+
+test "the timeline shows overlaps, the hours, and the last time to turn back" {
+  play(() => {
+    crew = side_by_side()
+    crew.ann.send(crew.start("Freeze"))
+    tab = crew.open(crew.bo, "board")
+
+    // The scale is 270 minutes long. Mail runs from minute 30 to 120, and Files from 30 to 70, so
+    // the retreat after Files begins when Mail ends, and has 60 minutes to undo.
+    expect drawn(tab, 2, ".bar") == "left: 11.1%; width: 33.3%;"
+    expect drawn(tab, 3, ".bar") == "left: 11.1%; width: 14.8%;"
+    expect drawn(tab, 3, ".tail") == "left: 44.4%; width: 22.2%;"
+    tip = tab.attribute(css(".timeline li:nth-child(3) .tail"), "data-tip") else ""
+    expect tip.starts_with("A retreat after this step and “Mail” takes 1h, and ends Mon 12:00")
+
+    expect words(tab, ".tick > *") == ["Mon", "10:00 AM", "11:00 AM", "12:00 PM", "1:00 PM"]
+    expect tab.attribute(css(".tick:nth-of-type(2)"), "style") == "left: 44.4%;"
+    expect words(tab, ".key.turning")
+      == ["Last time to turn back, Mon 12:50 PM", "If you carry on, Mon 11:20 AM"]
+    expect drawn(tab, 5, ".turning-point-line") == "left: 85.2%;"
+    expect drawn(tab, 5, ".carrying-on-line") == "left: 51.9%;"
   })
 }
 

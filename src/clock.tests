@@ -179,6 +179,25 @@ test "when the clocks go back, a time that comes twice says which it is" {
   })
 }
 
+test "the timeline's axis has days and round hours, even when the clocks change" {
+  (starts, reopens) = each(
+    ("2027-03-12T18:00:00-05:00", "2027-03-15T06:00:00-04:00"),
+    ("2027-11-05T18:00:00-04:00", "2027-11-08T06:00:00-05:00"),
+  )
+
+  play(() => {
+    ticks = glance(weekend(starts, reopens), ".tick > *").join(" ")
+    expect ticks == "Sat 12:00 AM 12:00 PM Sun 12:00 AM 12:00 PM Mon 12:00 AM"
+  })
+}
+
+test "the axis of a longer changeover has dates" {
+  play(() => {
+    crew = weekend("2027-03-12T18:00:00-05:00", "2027-03-19T06:00:00-04:00")
+    expect glance(crew, ".tick > *").join(" ") == "Sat Mar 13 Mon Mar 15 Wed Mar 17 Fri Mar 19"
+  })
+}
+
 test "a typed time that comes twice means the first, and one that's skipped moves on by the gap" {
   (typed, saved) = each(
     ("2027-11-07T01:30", "2027-11-07T01:30:00-04:00"),

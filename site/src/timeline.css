@@ -35,8 +35,10 @@ header .row { --gap: .3rem 1rem; padding-block: .9rem }
   font-size: .8rem;
 }
 .key i { position: static; width: 1.4rem }
+.key .line { width: 0; height: 1rem; margin-inline: .2rem }
 
 .axis, .track { position: relative; min-height: 3.4rem }
+.axis { min-height: 5.4rem }
 .axis span {
   position: absolute;
   bottom: 0;
@@ -47,13 +49,29 @@ header .row { --gap: .3rem 1rem; padding-block: .9rem }
   white-space: nowrap;
 }
 .axis .flipped { translate: calc(2px - 100%); border-right: 2px solid; border-left: 0 }
-.axis .now { height: 1.3rem }
-.axis .reopening { height: 2.5rem }
+.axis span { padding-bottom: 2.2rem }
+.axis .now { height: 3.5rem }
+.axis .reopening { height: 4.7rem }
+.tick {
+  position: absolute;
+  bottom: 0;
+  display: grid;
+  padding-left: .25rem;
+  border-left: 1px solid var(--muted-foreground);
+  background: var(--card);
+  color: var(--muted-foreground);
+  font-size: .7rem;
+  line-height: 1.3;
+  white-space: nowrap;
+}
+.tick small { font-size: inherit }
 .now { color: var(--foreground) }
 .reopening { color: var(--late) }
 
 i { position: absolute; top: 1.25rem; height: 1rem; print-color-adjust: exact }
 .line { top: -1px; height: calc(100% + 1px); border-left: 2px solid; pointer-events: none }
+.turning-point-line, .carrying-on-line { z-index: 1; color: var(--retreat) }
+.carrying-on-line { border-left-style: dashed }
 .bar { min-width: 3px; border-radius: 3px; background: var(--work) }
 .bar.finished { background: var(--finished) }
 .bar.running { outline: 3px solid color-mix(in srgb, var(--work) 30%, transparent) }
@@ -66,7 +84,7 @@ i { position: absolute; top: 1.25rem; height: 1rem; print-color-adjust: exact }
 
 @media (width < 48rem) {
   header, li { grid-template-columns: minmax(0, 1fr); padding-inline: .9rem }
-  .axis { min-height: 2.5rem }
+  .axis { min-height: 4.7rem }
   .track { min-height: 1rem; margin-bottom: .7rem; border-radius: 3px; background: var(--muted) }
   .track i { top: 0; height: 1rem }
 }

@@ -1,5 +1,6 @@
 // The list of steps or of undo jobs, each with a bar that shows when it happens.
 import icons { Icon }
+import locale
 import ../../share/durations { in_words }
 import ../../share/forecast { Leg, Slot, Status }
 import ../../share/steps { Direction }
@@ -9,8 +10,9 @@ import ./server_time
 import ./step_parts { Instructions, Owner }
 import ./times
 
-// Each step's bar has a tail as long as a retreat from there. The first tail to pass the reopening
-// belongs to the step that crosses the turning point.
+// The bars share one scale, so those of steps that run together overlap. Each has a tail as long as
+// a retreat, from when it and all that start before it have ended. The first step to start whose
+// tail passes the reopening is the one that crosses the turning point.
 pub view StepTimeline(board: Board, legs: [Leg]) {
   live reopens_at = board.details.reopens_at
   live is_undecided = board.checklist.outcome is :undecided
@@ -21,6 +23,8 @@ pub view StepTimeline(board: Board, legs: [Leg]) {
   }
 
   live scale = Scale.fitting(legs.map(leg => leg.slot), @reopens_at)
+  live turning_point = board.checklist.turning_point(@reopens_at)
+  live last_time = forecast.last_time_to_turn_back(legs, @reopens_at)
 
   <section class="card timeline" aria-label="Steps">
     <Heading board={board} scale={@scale}>
@@ -28,11 +32,22 @@ pub view StepTimeline(board: Board, legs: [Leg]) {
       <span class="key"><i class="bar"></i>"Doing it"</span>
       if @is_undecided {
         <span class="key"><i class="tail"></i>"A full retreat from there"</span>
+        <span class="key turning">
+          <i class="line turning-point-line"></i>
+          "Last time to turn back, {times.on_day(@turning_point)}"
+        </span>
+        if @last_time != @turning_point {
+          <span class="key turning">
+            <i class="line carrying-on-line"></i>"If you carry on, {times.on_day(@last_time)}"
+          </span>
+        }
       }
     </Heading>
     <ol>
       for position, leg in legs.sorted_by(it => it.position) key leg.slot.step.id {
-        way_back = "A retreat after this step takes {in_words(leg.way_back)}, and ends {times.on_day(leg.back_at())}."
+        last = board.checklist.steps[leg.ends_last].details.title
+        and_last = if leg.ends_last == position { "" } else { " and “{last}”" }
+        way_back = "A retreat after this step{and_last} takes {in_words(leg.way_back)}, and ends {times.on_day(leg.back_at())}."
         <li class.crossing={position == @crossing}>
           <Label
             board={board}
@@ -50,10 +65,14 @@ pub view StepTimeline(board: Board, legs: [Leg]) {
               <i
                 class="tail"
                 class.too-long={leg.back_at() > @reopens_at}
-                style.left="{@scale.percent(leg.slot.ends_at)}%"
-                style.width="{@scale.width(leg.slot.ends_at, leg.back_at())}%"
+                style.left="{@scale.percent(leg.latest_end)}%"
+                style.width="{@scale.width(leg.latest_end, leg.back_at())}%"
                 data-tip={way_back}
               ></i>
+              <Line scale={@scale} at={@turning_point} class="line turning-point-line"/>
+              if @last_time != @turning_point {
+                <Line scale={@scale} at={@last_time} class="line carrying-on-line"/>
+              }
             }
           </Track>
         </li>
@@ -93,8 +112,30 @@ view Heading(board: Board, scale: Scale, children: view()) {
       <Flag class="reopening" percent={scale.percent(board.details.reopens_at)}>
         "Reopens {times.on_day(board.details.reopens_at)}"
       </Flag>
+      <Ticks scale={scale}/>
     </div>
   </header>
+}
+
+// The first tick of each day names it. One at the very end would have no room for its label.
+view Ticks(scale: Scale) {
+  live ticks = scale.ticks().filter(at => scale.percent(at) <= 90.0)
+  live is_daily = scale.tick_length() >= 24h
+
+  for i, at in @ticks key i {
+    <div class="tick" style.left="{scale.percent(at)}%">
+      if i == 0 or locale.local_date(at) != locale.local_date(@ticks[i - 1]) {
+        <strong>{locale.moment_date(at, :short_weekday)}</strong>
+      }
+      <small>
+        if @is_daily { {locale.moment_date(at, :month_and_day)} } else { {times.time_of_day(at)} }
+      </small>
+    </div>
+  }
+}
+
+view Line(scale: Scale, at: Moment, ...i) {
+  if scale.has(at) { <i style.left="{scale.percent(at)}%" ...></i> }
 }
 
 // A flag flies toward the middle, so that it stays inside the axis.
@@ -103,7 +144,7 @@ view Flag(percent: F64, children: view(), ...span) {
 }
 
 fn shows_now(board: Board, scale: Scale, now: Moment) -> Bool {
-  not board.checklist.phase().is_over() and scale.from <= now <= scale.to
+  not board.checklist.phase().is_over() and scale.has(now)
 }
 
 view Label(
@@ -160,6 +201,6 @@ view Track(board: Board, scale: Scale, slot: Slot, children: view()) {
     if shows_now(board, scale, server_time.now) {
       <i class="line now" style.left="{scale.percent(server_time.now)}%"></i>
     }
-    <i class="line reopening" style.left="{scale.percent(board.details.reopens_at)}%"></i>
+    <Line scale={scale} at={board.details.reopens_at} class="line reopening"/>
   </div>
 }

@@ -18,7 +18,7 @@ pub fn between(from: Moment, to: Moment) -> Text {
 
 // When the clocks go back, an hour comes twice. A team that took its turning point for the wrong
 // one would turn back an hour late, so such a time has its zone, as in "1:30 AM EDT".
-fn time_of_day(at: Moment) -> Text {
+pub fn time_of_day(at: Moment) -> Text {
   comes_twice = (locale.utc_offset(at - 1h) else 0s) > (locale.utc_offset(at + 1h) else 0s)
   short = locale.moment_time(at, :short)
   if not comes_twice { return short }
