@@ -83,6 +83,8 @@ td.log-text { white-space: normal; overflow-wrap: anywhere }
 .step-fields > :nth-child(1) { flex: 9 1 26rem }
 .step-fields > :nth-child(2) { flex: 2 1 14rem }
 :is(.pair, .step-fields) :is(input, select) { width: 100% }
+.waits-for { display: flex; flex-wrap: wrap; align-items: end; gap: 1rem }
+.waits-for > :not(label) { flex: 1 1 16rem; min-width: 0; margin: 0 }
 .pair { display: grid; grid-template-columns: repeat(auto-fit, minmax(13rem, 1fr)); gap: 1rem }
 dialog.roomy { width: 40rem }
 

@@ -278,3 +278,102 @@ test "the expected finish is marked just when it's after the reopening" with tes
     expect words(crew.open(crew.bo, "plan"), ".stats .danger") == ["6m after reopening"]
   })
 }
+
+test "the plan shows what each step waits for, and its total allows for overlaps" with test_tabs {
+  play(() => {
+    crew = side_by_side()
+    tab = crew.open(crew.ann, "plan")
+    expect words(tab, ".stats dd")[..4] == ["5", "2h 45m", "1h 40m", "Mon 11:45 AM"]
+    expect words(tab, ".waits") == [
+      "Waits for “Freeze”",
+      "Waits for “Freeze”",
+      "Waits for “Files”",
+      "Waits for every step above",
+    ]
+
+    tab.click("Edit Switch")
+    tab.type("Waits for", "Only chosen steps")
+    tab.click("Save")
+    expect tab.has_text(css("dialog"), "Choose at least one step.")
+    for title in ["Shares", "Freeze"] {
+      tab.type("Chosen steps", title)
+      tab.click(css("[role=option]"))
+    }
+
+    tab.click("Save")
+    expect words(tab, ".waits")[3] == "Waits for “Freeze” and “Shares”"
+    expect words(tab, ".stats dd")[1] == "2h 25m"
+
+    tab.click("Edit Mail")
+    expect words(tab, "dialog .chip") == ["1. Freeze ×"]
+    tab.type("Waits for", "No other step")
+    tab.click("Save")
+    expect words(tab, ".waits")[0] == "Waits for no other step"
+  })
+}
+
+test "a new step can be given a choice, and the next starts afresh" with test_tabs {
+  play(() => {
+    crew = side_by_side()
+    tab = crew.open(crew.ann, "plan")
+    tab.type("What has to be done", "Printers")
+    tab.type("Owner", "Bo (South)")
+    tab.type("Minutes to do", "5")
+    tab.type("Minutes to undo", "5")
+    tab.type("Waits for", "Only chosen steps")
+    tab.type("Chosen steps", "mail")
+    tab.click(css("[role=option]"))
+    tab.click("Add step")
+    expect crew.step("Printers").details.waits_for == crew.choosing(["Mail"])
+    expect tab.value("Waits for") == "all_above"
+  })
+}
+
+test "a choice of a step that's removed meanwhile is refused, and can be taken off" with test_tabs {
+  play(() => {
+    crew = side_by_side()
+    tab = crew.open(crew.ann, "plan")
+    tab.click("Edit Shares")
+    tab.type("Chosen steps", "mail")
+    tab.click(css("[role=option]"))
+    crew.bo.send(Server.plan.remove(crew.id, Seen.of(crew.step("Mail"))))
+    wait(3s)
+    tab.click("Save")
+    expect tab.has_text(css("dialog"), "A step can only wait for steps that are above it")
+    tab.click(css(".chip:nth-of-type(2) .chip-remove"))
+    tab.click("Save")
+    expect tab.count(css("dialog")) == 0 and words(tab, ".waits")[1] == "Waits for “Files”"
+  })
+}
+
+test "the plan tells finished steps from running ones, and a step moves down past those"
+    with test_tabs {
+  play(() => {
+    crew = side_by_side()
+    crew.get_through(["Freeze"])
+    crew.bo.send(crew.start("Files"))
+    (tab, marked) = (crew.open(crew.lena, "plan"), ".step-name p:has(.badge:not(.warning)) > *")
+    expect words(tab, marked) == ["Freeze", "Finished", "Files", "Running"]
+    expect tab.is_visible("Remove Mail") and not tab.is_visible("Remove Files")
+    tab.click("Edit Files")
+    expect tab.is_disabled("Waits for")
+    tab.click("Cancel")
+
+    for title in ["Files", "Mail"] {
+      tab.press_in("Move {title}", "space")
+      tab.press("down")
+      tab.press("space")
+      wait(2s)
+      if title == "Files" {
+        expect tab.has_text(css("body"), "“Files” has started, so it keeps its place")
+      }
+    }
+
+    expect words(tab, ".plan b") == ["Freeze", "Files", "Mail", "Shares", "Switch"]
+    crew.lena.send(crew.retreat())
+    expect becomes_true(
+      5s,
+      () => words(tab, marked) == ["Freeze", "Finished", "Files", "Interrupted"],
+    )
+  })
+}

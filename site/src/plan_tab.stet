@@ -18,7 +18,16 @@ pub view PlanTab(board: Board) {
   live all_steps = board.checklist.steps
   live is_undecided = board.checklist.outcome is :undecided
   live may_arrange = @is_undecided and board.allowed.has(:edit_plan)
-  live fixed_count = if @may_arrange { board.checklist.work.size } else { @all_steps.size }
+
+  // A started step that's below a waiting one is among the rows that move, so that the waiting one
+  // can be dragged down past it.
+  live first_waiting = @all_steps.find_where(step => not board.checklist.has_started(step.id))
+  live fixed_count = if @may_arrange {
+    @first_waiting else @all_steps.size
+  } else {
+    @all_steps.size
+  }
+
   live legs = forecast.carrying_on(board.checklist, board.details, server_time.now)
   live crossing = if @is_undecided {
     forecast.crossing(@legs, board.details.reopens_at)?.leg.position
@@ -52,7 +61,7 @@ pub view PlanTab(board: Board) {
           items={@movable}
           id={step => step.id}
           name={step => step.details.title}
-          label="Steps that haven't started"
+          label="Steps, from the first that hasn't started"
           on.move={Server.plan.move(board.id, value.id, value.before)}
         >
           view row(step) {
@@ -75,7 +84,7 @@ pub view PlanTab(board: Board) {
     <StepEditor
       board={board}
       step={@all_steps[position]}
-      has_started={position < board.checklist.work.size}
+      has_started={board.checklist.has_started(@all_steps[position].id)}
       on.close={@editing_id = none}
     />
   }
@@ -96,10 +105,11 @@ fn with_moves(saved: [Step], moves: [(Text, Text?)]) -> List<Step> {
 view Totals(board: Board, ends_at: Moment) {
   live all_steps = board.checklist.steps
   live reopens_at = board.details.reopens_at
+  live time_to_do = forecast.time_to_do(@all_steps, board.details)
 
   <dl class="stats">
     <div><dt>"Steps"</dt><dd>"{@all_steps.size}"</dd></div>
-    <div><dt>"To do everything"</dt><dd>{in_words(total_length(@all_steps, :forward))}</dd></div>
+    <div><dt>"To do everything"</dt><dd>{in_words(@time_to_do)}</dd></div>
     <div><dt>"To undo everything"</dt><dd>{in_words(total_length(@all_steps, :back))}</dd></div>
     if board.checklist.outcome is :undecided {
       <div>
@@ -114,7 +124,7 @@ view Totals(board: Board, ends_at: Moment) {
 // `crossing` is the position of the step that crosses the turning point.
 view PlanRow(board: Board, step: Step, crossing: Int?, on.edit) {
   live position = board.checklist.steps.find_where(it => it.id == step.id) else 0
-  live has_started = @position < board.checklist.work.size
+  live has_started = board.checklist.has_started(step.id)
   live may_edit = board.allowed.has(:edit_plan) and not board.checklist.phase().is_over()
   live title = step.details.title
   live decision = calls.deciding_on(step)
@@ -124,12 +134,25 @@ view PlanRow(board: Board, step: Step, crossing: Int?, on.edit) {
     <div class="step-name">
       <p>
         <b>{@title}</b>
-        if @has_started { <span class="badge">"Started"</span> }
+        if board.checklist.has_finished(step.id) {
+          <span class="badge success">"Finished"</span>
+        } else if @has_started and board.checklist.outcome is :undecided {
+          <span class="badge primary">"Running"</span>
+        } else if @has_started {
+          <span class="badge">"Interrupted"</span>
+        }
         if @position == crossing {
           <span class="badge warning">"Crosses the turning point"</span>
         }
       </p>
-      <Owner board={board} step={step}/>
+      <p>
+        <Owner board={board} step={step}/>
+        if @position > 0 or step.details.waits_for is not :all_above {
+          <small class="waits">
+            "Waits for {step.details.waits_for.in_words(board.checklist.steps)}"
+          </small>
+        }
+      </p>
     </div>
     <p class="minutes">{in_words(step.length(:forward))} <small>" to do"</small></p>
     <p class="minutes">{in_words(step.length(:back))} <small>" to undo"</small></p>

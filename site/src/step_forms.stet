@@ -1,7 +1,9 @@
 // The forms that add a step and edit one.
 import editing { Draft }
+import text_search
+import widgets/combobox
 import widgets/dialog
-import ../../share/steps { Step, StepDetails }
+import ../../share/steps { Step, StepDetails, Waits }
 import ../../src/board { Board }
 import ../../src/plan
 import ./layout { Field }
@@ -24,6 +26,7 @@ pub view NewStepForm(board: Board) {
       <Field label="What has to be done" id="new-step" value={edit @draft.title} required/>
       <OwnerAndMinutes board={board} step={edit @draft}/>
     </div>
+    <WaitsFor above={board.checklist.steps} waits={edit @draft.waits_for}/>
     <details>
       <summary>"Instructions"</summary>
       <div class="pair"><Instructions step={edit @draft}/></div>
@@ -35,8 +38,11 @@ pub view NewStepForm(board: Board) {
 pub view StepEditor(board: Board, step: Step, has_started: Bool, on.close) {
   var draft = Draft.of(step.details)
 
-  // If the step starts while this is open, the person may have a new title to take back.
-  var is_title_fixed = has_started
+  // If the step starts while this is open, the person may have a new title or choice to take back.
+  var is_fixed = has_started
+  live above = board.checklist.steps.first_items(
+    board.checklist.steps.find_where(it => it.id == step.id) else 0
+  ).list()
 
   <dialog.Dialog class="roomy" aria-label="Edit step" on.close={on.close()}>
     <form
@@ -50,18 +56,14 @@ pub view StepEditor(board: Board, step: Step, has_started: Bool, on.close) {
       <h2>"Edit step"</h2>
       if has_started {
         <p class="alert warning">
-          "This step has started, so it keeps its name, and its undo minutes move the turning point."
+          "This step has started, so it keeps its name and what it waits for, and its undo minutes move the turning point."
         </p>
       }
       <div class="step-fields">
-        <Field
-          label="What has to be done"
-          value={edit @draft.title}
-          required
-          readonly={@is_title_fixed}
-        />
+        <Field label="What has to be done" value={edit @draft.title} required readonly={@is_fixed}/>
         <OwnerAndMinutes board={board} step={edit @draft}/>
       </div>
+      <WaitsFor above={@above} waits={edit @draft.waits_for} is_fixed={@is_fixed}/>
       <Instructions step={edit @draft}/>
       <footer>
         <button type="button" on.click={on.close()}>"Cancel"</button>
@@ -87,6 +89,53 @@ view OwnerAndMinutes(board: Board, edit step: Draft<StepDetails>) {
   </div>
   <Field label="Minutes to do" inputmode="numeric" value={edit @step.do_minutes} required/>
   <Field label="Minutes to undo" inputmode="numeric" value={edit @step.undo_minutes} required/>
+}
+
+view WaitsFor(above: [Step], edit waits: Draft<Waits>, is_fixed: Bool = false) {
+  var search = ""
+  live ids = @waits.chosen.map(id => Text(id.text()))
+  live options = List.filled_by(above.size, i => combobox.Option {
+    value: above[i].id,
+    label: "{i + 1}. {above[i].details.title}",
+  })
+
+  // A step that has been removed or moved down meanwhile keeps a chip, so that it can be taken off.
+  live chips = @options.filter(option => @ids.has(option.value))
+    + @ids
+      .filter(id => not above.any(step => step.id == id))
+      .map(id => combobox.Option { value: id, label: "A step that's no longer above" })
+
+  fn choose(picked: [combobox.Option]) {
+    @waits.chosen.clear()
+    for id in picked.map(option => option.value).sorted() { @waits.chosen.add().set(id) }
+  }
+
+  <div class="waits-for">
+    <label>
+      "Waits for"
+      <select value={edit @waits} disabled={is_fixed}>
+        <option value="all_above">"Every step above"</option>
+        <option value="chosen">"Only chosen steps"</option>
+        <option value="no_step">"No other step"</option>
+      </select>
+    </label>
+    if @waits.text() == "chosen" {
+      if is_fixed {
+        <p>{@chips.map(chip => chip.label).join(", ")}</p>
+      } else {
+        <combobox.MultiSelect
+          aria-label="Chosen steps"
+          placeholder="Choose a step above"
+          form-part={edit @waits.chosen}
+          chosen={@chips}
+          options={@options.filter(option => text_search.contains(option.label, @search))}
+          no_options="No step above matches."
+          on.search={@search = value}
+          on.change={choose(value)}
+        />
+      }
+    }
+  </div>
 }
 
 view Instructions(edit step: Draft<StepDetails>) {
