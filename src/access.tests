@@ -153,6 +153,15 @@ fn use_every_route(crew: Crew, name: Str) {
   for title in ["Spare", name] { lena.send(Server.plan.add(id, long_step(crew, title))) }
   _ = lena.send(lengthening(id, crew.step("Spare")))
   lena.send(Server.plan.move(id, crew.step("Spare").id, none))
+  for waits_for in [crew.choosing([name, "Spare"]), :no_step] {
+    lena.send(Server.plan.add(id, StepDetails { ..long_step(crew, "Extra"), waits_for }))
+    for choice in [crew.choosing(["Spare"]), :no_step, waits_for] {
+      _ = lena.send(crew.set_waits("Extra", choice))
+    }
+
+    lena.send(Server.plan.remove(id, Seen.of(crew.step("Extra"))))
+  }
+
   lena.send(Server.plan.remove(id, Seen.of(crew.step("Spare"))))
 
   // These attempts have time for the step. The second is left for the test to declare complete.

@@ -1,7 +1,8 @@
 #!/usr/bin/env python3
 # Runs the largest plan that's allowed through the built server: 300 steps with every text at its
-# limit. The lead has to be able to retreat from it, and the retreat has to outlast a crash. Then it
-# runs a log that's too long for the server to hold twice, which still has to be readable.
+# limit, of which the last has chosen all the others. The lead has to be able to retreat from it, and
+# the retreat has to outlast a crash. Then it runs 300 steps that all overlap, and a log that's too
+# long for the server to hold twice, which still has to be readable.
 import concurrent.futures, tempfile
 from built import Refusal, serving, signed_in, two_days
 
@@ -20,7 +21,10 @@ def plan_and_retreat(call):
             "how_to_do": "🛠" * 4000, "how_to_undo": "🛠" * 4000,
         })
 
-    for step in call("board/get", id=changeover)["checklist"]["steps"][:3]:
+    *above, last = call("board/get", id=changeover)["checklist"]["steps"]
+    choosing = last["details"] | {"waits_for": {"chosen": sorted(step["id"] for step in above)}}
+    call("plan/update", id=changeover, step_id=last["id"], change={"was": last["details"], "now": choosing})
+    for step in above[:3]:
         call("work/start", id=changeover, seen=step)
         call("work/finish", id=changeover, step_id=step["id"])
     call("decisions/call_retreat", id=changeover)
@@ -37,6 +41,35 @@ def check_retreat(call):
     except Refusal as refusal:
         assert "No forward step can start." in str(refusal)
     call("work/start_undo", id=summary["id"], seen=steps[2])
+
+
+def all_at_once(call):
+    changeover = call("changeovers/create", details=two_days())
+    me = call("board/get", id=changeover)["my_id"]
+    for _ in range(300):
+        call("plan/add", id=changeover, details={
+            "title": "A step", "owner_id": me, "do_minutes": 60, "undo_minutes": 10, "waits_for": "no_step",
+        })
+
+    def starts(step):
+        try:
+            call("work/start", id=changeover, seen=step)
+            return True
+        except Refusal as refusal:
+            assert "needs the lead's go-ahead" in str(refusal), refusal
+            return False
+
+    # Two days hold the hour of work and 281 undo jobs, with under 10 minutes to spare.
+    steps = call("board/get", id=changeover)["checklist"]["steps"]
+    with concurrent.futures.ThreadPoolExecutor(8) as pool:
+        assert sum(pool.map(starts, reversed(steps))) == 281
+
+    call("decisions/call_retreat", id=changeover)
+    by_id = {step["id"]: step for step in steps}
+    for work in reversed(call("board/get", id=changeover)["checklist"]["work"]):
+        call("work/start_undo", id=changeover, seen=by_id[work["step_id"]])
+        call("work/finish_undo", id=changeover, step_id=work["step_id"])
+    assert call("changeovers/list")["changeovers"][0]["phase"] == "rolled_back"
 
 
 def write_long_log(call):
@@ -60,6 +93,9 @@ def read_long_log(call):
 with tempfile.TemporaryDirectory() as data:
     with_server(data, plan_and_retreat)
     with_server(data, check_retreat)
+
+with tempfile.TemporaryDirectory() as data:
+    with_server(data, all_at_once)
 
 with tempfile.TemporaryDirectory() as data:
     with_server(data, write_long_log)

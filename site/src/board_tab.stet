@@ -35,7 +35,7 @@ view LatestNote(id: Text) {
 
 view GoingForward(board: Board) {
   live legs = forecast.carrying_on(board.checklist, board.details, server_time.now)
-  live slots = forecast.lay_out(board.checklist, board.details, server_time.now)
+  live in_list_order = @legs.sorted_by(leg => leg.position).map(leg => leg.slot)
 
   if @legs.is_empty() {
     <p class="empty">
@@ -46,7 +46,7 @@ view GoingForward(board: Board) {
   }
   if board.checklist.outcome is :undecided {
     <div class="cards">
-      <JobCard board={board} direction={:forward} slots={@slots}/>
+      <JobCard board={board} direction={:forward} slots={@in_list_order}/>
       <LeadCard board={board} work_ends_at={@legs.last()?.latest_end else server_time.now}/>
     </div>
   }
