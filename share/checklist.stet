@@ -20,7 +20,11 @@ pub data Checklist {
   has_go_ahead: Bool = false,  // The lead has agreed to go past the turning point.
 } where undoing.size <= work.size <= steps.size and has_own_ids(steps) and is_work_on(steps, work)
 
+// The store's proofs go by a function's claims before they look inside it, so the small claims on
+// these two keep them from getting lost in there.
 pub fn has_own_ids(steps: [Step]) -> Bool {
+  claim if steps.is_empty() { result }
+
   every i in 0..steps.size {
     every j in 0..i { steps[i].id != steps[j].id }
   }
@@ -28,6 +32,8 @@ pub fn has_own_ids(steps: [Step]) -> Bool {
 
 // Each record is of one of these steps, and no step has two.
 fn is_work_on(steps: [Step], work: [Work]) -> Bool {
+  claim if work.is_empty() { result }
+
   every i in 0..work.size {
     steps.any(step => step.id == work[i].step_id)
       and every j in 0..i { work[i].step_id != work[j].step_id }
@@ -42,6 +48,9 @@ pub fn Checklist.has_finished(self, step_id: Str) -> Bool {
 
 // The first step that this one waits for, and that hasn't finished.
 pub fn Checklist.first_awaited(self, position: Size) -> Step? {
+  require position < @steps.size
+  claim (result is none and not @has_started(@steps[position].id)) == @is_ready(position)
+
   @steps[..position].first_where(
     above => @steps[position].waits_for(above) and not @has_finished(above.id)
   )
@@ -83,6 +92,8 @@ pub fn Checklist.undo_list(self) -> List<Step> {
     result[i].id == @work[@work.size - 1 - i].step_id and @steps.has(result[i])
   }
 
+  claim every step in @steps { result.has(step) == @has_started(step.id) }
+
   var jobs = @started_steps()
   jobs.reverse()
   jobs
@@ -107,6 +118,14 @@ pub fn Checklist.busy_until(self) -> Moment? {
 
   var latest: Moment? = none
   for turn, record in @work {
+    invariant every t in 0..turn {
+      if @work[t].finished_at is none { latest is some(at) and @due_at(t) <= at }
+    }
+
+    invariant if latest is some(at) {
+      any t in 0..turn { @work[t].finished_at is none and @due_at(t) == at }
+    }
+
     if record.finished_at is none { latest = max(latest else @due_at(turn), @due_at(turn)) }
   }
 
@@ -114,7 +133,17 @@ pub fn Checklist.busy_until(self) -> Moment? {
 }
 
 pub fn Checklist.due_at(self, turn: Size) -> Moment {
+  require turn < @work.size
+  claim result == @work[turn].started_at + 1m * @steps[@position_started(turn)].details.do_minutes
+
   @work[turn].started_at + @steps[@position_started(turn)].length(:forward)
+}
+
+// Whether a Start needs the go-ahead, by the latest end of that step and all running ones, and the
+// undo minutes of that step and all started ones.
+pub spec fn Checklist.needs_go_ahead(self, step: Step, at: Moment, reopens_at: Moment) -> Bool {
+  latest_end = max(at + step.length(:forward), @busy_until() else at)
+  latest_end + (total_length(@started_steps(), :back) + step.length(:back)) > reopens_at
 }
 
 // A step that hasn't started needs a go-ahead if it starts any later. This is none if it needs one
@@ -145,6 +174,13 @@ pub fn Checklist.is_all_done(self) -> Bool {
 
 // The steps that were running when the retreat was called, and aren't being undone yet.
 pub fn Checklist.steps_to_stop(self) -> List<Step> {
+  claim every step in @steps {
+    result.has(step)
+      == (@outcome is :retreat(_)
+        and not @has_finished(step.id)
+        and @undo_list()[@undoing.size..].has(step))
+  }
+
   if @outcome is not :retreat(_) { return [] }
   @undo_list()[@undoing.size..].filter(step => not @has_finished(step.id))
 }

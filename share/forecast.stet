@@ -181,6 +181,8 @@ fn free_after(above: [Slot], step: Step, earliest: Moment) -> Moment {
 }
 
 pub fn is_ready(slots: [Slot], position: Size) -> Bool {
+  require position < slots.size
+
   slots[position].status is :waiting
     and not slots[..position].any(above => above.holds_up(slots[position].step))
 }
@@ -200,6 +202,7 @@ pub fn Leg.back_at(self) -> Moment { @latest_end + @way_back }
 
 // `earlier` has the positions of the steps that start before it.
 fn leg_for(slots: [Slot], earlier: [Size], position: Size, now: Moment) -> Leg {
+  require position < slots.size and earlier.all(other => other < slots.size)
   claim is_leg(result, slots, earlier, now) and result.position == position
 
   var ends_last = position
@@ -240,13 +243,33 @@ spec fn counts(slot: Slot, now: Moment) -> Bool {
 }
 
 fn started_positions(checklist: Checklist) -> List<Size> {
+  claim result.size == checklist.work.size
+  claim every turn in 0..result.size { result[turn] == checklist.position_started(turn) }
+
   List.filled_by(checklist.work.size, turn => checklist.position_started(turn))
 }
 
 // By forecast start, with ties in list order.
 fn waiting_positions(slots: [Slot]) -> List<Size> {
+  claim every position in result { position < slots.size and slots[position].status is :waiting }
+  claim every position in 0..slots.size {
+    slots[position].status is not :waiting or result.has(position)
+  }
+
+  claim every j in 0..result.size {
+    every i in 0..j {
+      (slots[result[i]].starts_at, result[i]) < (slots[result[j]].starts_at, result[j])
+    }
+  }
+
   var positions = List<Size>()
   for position, slot in slots {
+    invariant every p in positions { p < position and slots[p].status is :waiting }
+    invariant every p in 0..position { slots[p].status is not :waiting or positions.has(p) }
+    invariant every j in 0..positions.size {
+      every i in 0..j { positions[i] < positions[j] }
+    }
+
     if slot.status is :waiting { positions.push(position) }
   }
 
@@ -256,6 +279,13 @@ fn waiting_positions(slots: [Slot]) -> List<Size> {
 
 // The steps in the order in which they started, and then the rest in the order that they will.
 pub fn carrying_on(checklist: Checklist, details: Details, now: Moment) -> List<Leg> {
+  spec laid_out = lay_out(checklist, details, now)
+  spec in_order = started_positions(checklist) + waiting_positions(laid_out)
+  claim result.size == in_order.size
+  claim every i in 0..result.size {
+    result[i].position == in_order[i] and is_leg(result[i], laid_out, in_order[..i], now)
+  }
+
   slots = lay_out(checklist, details, now)
   order = started_positions(checklist) + waiting_positions(slots)
   List.filled_by(order.size, i => leg_for(slots, order[..i], order[i], now))
@@ -302,6 +332,12 @@ pub proof fn carrying_on_wins_no_time(checklist: Checklist, details: Details, no
   // At that time there's room to undo the latest step that has started, and all before it.
   prove can_turn_back(legs, last_time, details.reopens_at)
   if not checklist.work.is_empty() {
+    slots_follow_the_work(checklist, details, now)
+    spec slots = lay_out(checklist, details, now)
+    spec started = started_positions(checklist)
+    prove (started + waiting_positions(slots))[..started.size - 1] == started[..started.size - 1]
+    prove started == started[..started.size - 1] + [legs[started.size - 1].position]
+    prove legs[started.size - 1].way_back == total_length(checklist.started_steps(), :back)
     prove legs[checklist.work.size - 1].slot.status is not :waiting
     prove last_time <= details.reopens_at - legs[checklist.work.size - 1].way_back
   }
@@ -314,16 +350,159 @@ pub fn Leg.leaves_until(self, reopens_at: Moment) -> Moment {
   if @slot.status is :waiting { max(@slot.starts_at, turning_point) } else { turning_point }
 }
 
+// ## The lead's question
+
 // The step that the lead is asked about, as it would be if it were the next to start.
 pub fn held_step(checklist: Checklist, details: Details, now: Moment) -> Leg? {
+  claim is_the_question(result, checklist, details, now)
+
   if checklist.has_go_ahead or checklist.outcome is not :undecided { return none }
   (slots, started) = (lay_out(checklist, details, now), started_positions(checklist))
   for position in 0..slots.size {
+    invariant every i in 0..position {
+      not (checklist.is_ready(i) and will_be_held(checklist, slots, i, details.reopens_at))
+    }
+
+    proof slots_show_whats_ready(checklist, details, position, now)
     if not is_ready(slots, position) { continue }
+    proof leg_agrees_with_start(checklist, details, position, now)
     leg = leg_for(slots, started, position, now)
     if leg.back_at() > details.reopens_at { return leg }
   }
 
-  next = leg_for(slots, started, try waiting_positions(slots).first(), now)
-  if next.back_at() > details.reopens_at { next } else { none }
+  next = try waiting_positions(slots).first()
+  proof leg_agrees_with_start(checklist, details, next, now)
+  leg = leg_for(slots, started, next, now)
+  if leg.back_at() > details.reopens_at { leg } else { none }
+}
+
+pub spec fn is_the_question(
+  asked: Leg?,
+  checklist: Checklist,
+  details: Details,
+  now: Moment,
+) -> Bool {
+  opaque
+  if checklist.outcome is not :undecided or checklist.has_go_ahead { return asked is none }
+  (slots, reopens_at) = (lay_out(checklist, details, now), details.reopens_at)
+  next = waiting_positions(slots).first()
+  position = asked?.position else slots.size
+
+  // It's the first ready step in the list that needs a go-ahead, or else the one that's forecast to
+  // start next, if that will.
+  is_ready_one = checklist.is_ready(position)
+  passed_over = if is_ready_one { position } else { slots.size }
+  (every i in 0..passed_over {
+    not (checklist.is_ready(i) and will_be_held(checklist, slots, i, reopens_at))
+  })
+    and match asked {
+      some(leg) => (is_ready_one or leg.position == next)
+        and will_be_held(checklist, slots, leg.position, reopens_at)
+        and is_leg(leg, slots, started_positions(checklist), now)
+      none => not will_be_held(checklist, slots, next else slots.size, reopens_at)
+    }
+}
+
+// The team is never stuck: the lead is asked whenever a Start is held for the go-ahead.
+pub proof fn lead_is_asked(checklist: Checklist, details: Details, position: Size, now: Moment) {
+  require position < checklist.steps.size
+  claim if checklist.outcome is :undecided
+      and not checklist.has_go_ahead
+      and now >= details.starts_at
+      and checklist.is_ready(position) {
+    needs_go_ahead = checklist.needs_go_ahead(checklist.steps[position], now, details.reopens_at)
+    asked = held_step(checklist, details, now)
+    if needs_go_ahead { asked is not none } else { asked?.position != position }
+  }
+
+  slots_show_whats_ready(checklist, details, position, now)
+  unfold is_the_question(held_step(checklist, details, now), checklist, details, now)
+}
+
+// Whether a step will need the go-ahead, if it starts at its forecast time and before any other.
+pub spec fn will_be_held(
+  checklist: Checklist,
+  slots: [Slot],
+  position: Int,
+  reopens_at: Moment,
+) -> Bool {
+  slots.get(position) is some(slot)
+    and slot.status is :waiting
+    and checklist.needs_go_ahead(slot.step, slot.starts_at, reopens_at)
+}
+
+// The board offers Start for just the steps that are ready, and forecasts that they start at once.
+pub proof fn slots_show_whats_ready(
+  checklist: Checklist,
+  details: Details,
+  position: Size,
+  now: Moment,
+) {
+  require position < checklist.steps.size
+
+  spec slots = lay_out(checklist, details, now)
+  claim is_ready(slots, position) == checklist.is_ready(position)
+  claim if checklist.is_ready(position) {
+    slots[position].status is :waiting and slots[position].starts_at == max(now, details.starts_at)
+  }
+
+  prove every i in 0..slots.size {
+    (slots[i].status is :finished) == checklist.has_finished(checklist.steps[i].id)
+  }
+
+  prove (slots[position].status is :waiting)
+    == not checklist.has_started(checklist.steps[position].id)
+}
+
+proof fn slots_follow_the_work(checklist: Checklist, details: Details, now: Moment) {
+  spec slots = lay_out(checklist, details, now)
+  spec started = started_positions(checklist)
+  claim every turn in 0..started.size {
+    if checklist.work[turn].finished_at is none {
+      slots[started[turn]].status is :running
+        and slots[started[turn]].ends_at == max(checklist.due_at(turn), now)
+    } else {
+      slots[started[turn]].status is :finished
+    }
+  }
+
+  claim started.sum(other => slots[other].step.minutes(:back))
+    == checklist.started_steps().sum(step => step.minutes(:back))
+
+  prove started.map(other => slots[other].step.minutes(:back))
+    == checklist.started_steps().map(step => step.minutes(:back))
+}
+
+proof fn leg_agrees_with_start(
+  checklist: Checklist,
+  details: Details,
+  position: Size,
+  now: Moment,
+) {
+  spec slots = lay_out(checklist, details, now)
+
+  require position < slots.size and slots[position].status is :waiting
+
+  spec leg = leg_for(slots, started_positions(checklist), position, now)
+  claim (leg.back_at() > details.reopens_at)
+    == will_be_held(checklist, slots, position, details.reopens_at)
+
+  slots_follow_the_work(checklist, details, now)
+  spec slot = slots[position]
+  prove slot.starts_at >= now and slot.ends_at == slot.starts_at + slot.step.length(:forward)
+  prove leg.way_back == total_length(checklist.started_steps(), :back) + slot.step.length(:back)
+  prove leg.latest_end >= (checklist.busy_until() else slot.starts_at)
+  prove leg.latest_end == max(slot.ends_at, checklist.busy_until() else slot.starts_at)
+}
+
+// A Start needs the go-ahead just when it's after the step's "Start it by" time, or there's none.
+pub proof fn held_after_its_latest_start(
+  checklist: Checklist,
+  step: Step,
+  at: Moment,
+  reopens_at: Moment,
+) {
+  require at >= Moment.epoch() and reopens_at.seconds() < 1 << 38
+  claim checklist.needs_go_ahead(step, at, reopens_at)
+    == not (checklist.latest_start(step, reopens_at) is some(start_by) and at <= start_by)
 }

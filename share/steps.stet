@@ -38,6 +38,10 @@ pub data Step { key id: Text, details: StepDetails }
 
 // This is only ever asked about a step that's higher in the list, so no plan has a circle of waits.
 pub fn Step.waits_for(self, above: Step) -> Bool {
+  // The rules, the mutations and the forecast all call this, so they'd share a mistake in it.
+  claim result
+    == (@details.waits_for is :all_above or @details.waits_for.chosen_ids().has(above.id))
+
   match @details.waits_for {
     :all_above => true
     :no_step => false

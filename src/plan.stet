@@ -6,6 +6,7 @@ import ../share/steps { Step, StepDetails }
 import ./access
 import ./account { name_of }
 import ./room { Reading }
+import ./rules
 import ./state { Changeover, State }
 
 // Each change saves the whole list and sends it to every open screen, so it has to stay small.
@@ -27,8 +28,7 @@ Adding is backend.Change {
     }
 
     take_room(edit db, @reading, changeover, room.step_bytes(@details))
-    changeover.checklist.steps.push(Step { id: tx.new_id(), details: @details })
-    check_new_choice(changeover.checklist.steps)
+    push_step(edit changeover.checklist, Step { id: tx.new_id(), details: @details })
     save_revised(edit db, edit tx, @id, changeover, "Added “{@details.title}”")
   }
 }
@@ -61,9 +61,7 @@ Updating is backend.Change {
     take_room(edit db, @reading, changeover, room.step_bytes(details))
     if details == was { return was }
     check_owner(changeover, details)
-    if changeover.checklist.has_started(@step_id) { check_still_the_same_step(was, details) }
-    changeover.checklist.steps[position].details = details
-    check_new_choice(changeover.checklist.steps)
+    change_step(edit changeover.checklist, position, details)
     text = "Changed “{was.title}”: {differences(db, changeover.checklist.steps, was, details)}"
     save_revised(edit db, edit tx, @id, changeover, text)
     details
@@ -82,8 +80,7 @@ Removing is backend.Change {
     position = waiting_position(changeover.checklist, @seen.value.id)
     @seen.check_unchanged(changeover.checklist.steps[position])
     take_room(edit db, @reading, changeover, 0)
-    step = changeover.checklist.steps.remove(position)
-    check_rearranged(changeover.checklist.steps, step)
+    step = remove_step(edit changeover.checklist, position)
     save_revised(edit db, edit tx, @id, changeover, "Removed “{step.details.title}”")
   }
 }
@@ -104,14 +101,11 @@ Moving is backend.Change {
       none => changeover.checklist.steps.size
     }
 
-    check_passes_none_started(changeover.checklist, from, gap)
     take_room(edit db, @reading, changeover, 0)
     to = if gap > from { gap - 1 } else { gap }
     if to == from { return }
-    step = changeover.checklist.steps.remove(from)
-    changeover.checklist.steps.insert(to, step)
-    check_rearranged(changeover.checklist.steps, step)
-    text = "Moved “{step.details.title}” to be step {to + 1}"
+    move_step(edit changeover.checklist, from, to)
+    text = "Moved “{changeover.checklist.steps[to].details.title}” to be step {to + 1}"
     save_revised(edit db, edit tx, @id, changeover, text)
   }
 }
@@ -140,12 +134,53 @@ fn waiting_position(checklist: Checklist, step_id: Str) -> Size {
   position
 }
 
-// A step can go down past one that has started, but not up.
-fn check_passes_none_started(checklist: Checklist, from: Size, gap: Size) {
-  passed = checklist.steps[min(gap, from)..from]
-  if passed.first_where(step => checklist.has_started(step.id)) is some(started) {
+// The store's proofs go by the claims of these four, which say what its rules ask of a new list.
+spec fn is_fair_list(was: Checklist, now: [Step]) -> Bool {
+  rules.keeps_started(was, now) and rules.are_choices_above(now)
+}
+
+fn push_step(edit checklist: Checklist, take step: Step) {
+  claim if succeeds { is_fair_list(old checklist, checklist.steps) }
+
+  checklist.steps.push(step)
+  check_new_choice(checklist.steps)
+}
+
+fn change_step(edit checklist: Checklist, position: Size, details: StepDetails) {
+  require position < checklist.steps.size
+  claim if succeeds { is_fair_list(old checklist, checklist.steps) }
+  claim checklist.steps.map(step => step.id) == (old checklist.steps).map(step => step.id)
+
+  if checklist.has_started(checklist.steps[position].id) {
+    check_still_the_same_step(checklist.steps[position].details, details)
+  }
+
+  checklist.steps[position].details = details
+  check_new_choice(checklist.steps)
+}
+
+fn remove_step(edit checklist: Checklist, position: Size) -> Step {
+  require position < checklist.steps.size
+  claim if succeeds { is_fair_list(old checklist, checklist.steps) }
+
+  step = checklist.steps.remove(position)
+  check_rearranged(checklist.steps, step)
+  step
+}
+
+fn move_step(edit checklist: Checklist, from: Size, to: Size) {
+  require from < checklist.steps.size and to < checklist.steps.size
+  claim if succeeds { is_fair_list(old checklist, checklist.steps) }
+
+  // A step can go down past one that has started, but not up.
+  if checklist.steps[min(to, from)..from].first_where(it => checklist.has_started(it.id))
+      is some(started) {
     fail calls.invalid(keeps_place(started))
   }
+
+  step = checklist.steps.remove(from)
+  checklist.steps.insert(to, step)
+  check_rearranged(checklist.steps, step)
 }
 
 fn keeps_place(started: Step) -> Text {
@@ -167,8 +202,13 @@ fn check_still_the_same_step(was: StepDetails, now: StepDetails) {
 
 // The first step that has chosen one that isn't above it.
 fn stranded(plan: [Step]) -> Step? {
+  claim (result is none) == rules.are_choices_above(plan)
+
   var above = Set<Text>()
-  for step in plan {
+  for i, step in plan {
+    invariant every id: Text { above.has(id) == plan[..i].any(it => it.id == id) }
+    invariant rules.are_choices_above(plan[..i])
+
     if not step.details.waits_for.chosen_ids().all(id => above.has(id)) { return step }
     above.add(step.id)
   }
@@ -177,6 +217,8 @@ fn stranded(plan: [Step]) -> Step? {
 }
 
 fn check_new_choice(plan: [Step]) {
+  claim succeeds == rules.are_choices_above(plan)
+
   if stranded(plan) is not none {
     fail calls.invalid(
       "A step can only wait for steps that are above it in this plan.",
@@ -187,6 +229,8 @@ fn check_new_choice(plan: [Step]) {
 
 // `plan` is as it would be once `moved` had been moved or removed.
 fn check_rearranged(plan: [Step], moved: Step) {
+  claim succeeds == rules.are_choices_above(plan)
+
   waiter = stranded(plan) else return
   title = waiter.details.title
   fail calls.invalid(

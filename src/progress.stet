@@ -6,38 +6,19 @@ import ../share/checklist { Checklist, Span, Work }
 import ../share/details { Details }
 import ../share/forecast
 import ../share/steps { Step, total_length }
+import ./rules
 
 pub fn start_step(edit checklist: Checklist, position: Size, details: Details, now: Moment) {
   require position < checklist.steps.size
-  spec is_its_turn = old checklist.outcome is :undecided
-    and (old checklist).is_ready(position)
-    and now >= details.starts_at
-  claim succeeds
-    == (is_its_turn
-      and (old checklist.has_go_ahead
-        or back_at(old checklist, position, now) <= details.reopens_at))
   claim if succeeds {
-    checklist.work
-      == old checklist.work + [Work { step_id: checklist.steps[position].id, started_at: now }]
-  }
-
-  // The lead's card asks for a go-ahead whenever this needs one, so the team is never stuck.
-  claim if is_its_turn and fails { held(old checklist, details, now) is not none }
-
-  // Sums of times are clamped in the far future, so the rest stop at about the year 10,000.
-  spec is_in_range = now >= Moment.epoch() and details.reopens_at.seconds() < 1 << 38
-
-  // "Start it by" is right to the microsecond.
-  claim if is_in_range and is_its_turn and not old checklist.has_go_ahead {
-    succeeds
-      == ((old checklist).latest_start(checklist.steps[position], details.reopens_at)
-          is some(start_by)
-        and now <= start_by)
-  }
-
-  // Nobody gives up the way back just by pressing Start.
-  claim if is_in_range and succeeds and not checklist.has_go_ahead {
-    now <= checklist.turning_point(details.reopens_at)
+    old checklist.outcome is :undecided
+      and now >= details.starts_at
+      and checklist.work.size == old checklist.work.size + 1
+      and rules.work_follows(old checklist.work, checklist.work, now)
+      and rules.touches_only(old checklist.work, checklist.work, checklist.steps[position].id)
+      and rules.was_ready(old checklist, checklist)
+      and checklist.has_go_ahead == not rules.leaves_way_back(checklist, details.reopens_at)
+      and (old checklist.has_go_ahead or not checklist.has_go_ahead)
   }
 
   check_going_forward(checklist, "No forward step can start.")
@@ -55,15 +36,44 @@ pub fn start_step(edit checklist: Checklist, position: Size, details: Details, n
 
   // If the way back is still open, the lead is asked again before it's given up.
   if not crosses { checklist.has_go_ahead = false }
+  spec before = checklist
   checklist.work.push(Work { step_id, started_at: now })
+  proof start_adds_its_minutes(before, checklist, position, now, details.reopens_at)
+}
+
+proof fn start_adds_its_minutes(
+  was: Checklist,
+  now: Checklist,
+  position: Size,
+  at: Moment,
+  reopens_at: Moment,
+) {
+  require position < was.steps.size and now.steps == was.steps
+  require now.work == was.work + [Work { step_id: was.steps[position].id, started_at: at }]
+  claim rules.leaves_way_back(now, reopens_at)
+    == not was.needs_go_ahead(was.steps[position], at, reopens_at)
+
+  spec step = was.steps[position]
+  prove every turn in 0..was.work.size { now.position_started(turn) == was.position_started(turn) }
+  prove now.position_started(was.work.size) == position
+  prove now.started_steps() == was.started_steps() + [step]
+  prove total_length(now.started_steps(), :back)
+    == total_length(was.started_steps(), :back) + step.length(:back)
+  prove every turn in 0..was.work.size { now.due_at(turn) == was.due_at(turn) }
+  prove now.due_at(was.work.size) == at + step.length(:forward)
 }
 
 // When everything would be undone, if this step started now and the team turned back once it and
 // all that are running had ended.
 fn back_at(checklist: Checklist, position: Size, now: Moment) -> Moment {
+  require position < checklist.steps.size
+  claim every reopens_at: Moment {
+    (result > reopens_at) == checklist.needs_go_ahead(checklist.steps[position], now, reopens_at)
+  }
+
   step = checklist.steps[position]
   latest_end = max(now + step.length(:forward), checklist.busy_until() else now)
-  latest_end + total_length(checklist.started_steps(), :back) + step.length(:back)
+  latest_end + (total_length(checklist.started_steps(), :back) + step.length(:back))
 }
 
 pub spec fn held(checklist: Checklist, details: Details, now: Moment) -> Step? {
@@ -87,6 +97,12 @@ pub fn finish_step(edit checklist: Checklist, step_id: Str, now: Moment) {
       and not (old checklist).has_finished(step_id))
   claim if succeeds {
     checklist.work.any(it => it.step_id == step_id and it.finished_at == now)
+  }
+
+  claim if succeeds {
+    checklist.work.size == old checklist.work.size
+      and rules.work_follows(old checklist.work, checklist.work, now)
+      and rules.touches_only(old checklist.work, checklist.work, step_id)
   }
 
   check_going_forward(checklist, "Stop this step, since it has to be undone.")
@@ -171,3 +187,46 @@ const not_started = "That hasn't been started yet."
 const already_finished = "That has already been finished."
 
 fn comes_first(step: Step) -> Text { "“{step.details.title}” comes first." }
+
+// ## Proofs
+
+// Nothing calls this. Its claims aren't on `start_step`, since they'd swamp the store's proofs.
+pub fn start_is_accepted(edit checklist: Checklist, position: Size, details: Details, now: Moment) {
+  require position < checklist.steps.size
+  spec is_its_turn = old checklist.outcome is :undecided
+    and (old checklist).is_ready(position)
+    and now >= details.starts_at
+  spec needs_go_ahead =
+    (old checklist).needs_go_ahead(old checklist.steps[position], now, details.reopens_at)
+  claim succeeds == (is_its_turn and (old checklist.has_go_ahead or not needs_go_ahead))
+  claim if succeeds {
+    checklist.work
+      == old checklist.work + [Work { step_id: checklist.steps[position].id, started_at: now }]
+  }
+
+  // The lead's card asks for a go-ahead whenever this needs one, so the team is never stuck.
+  claim if is_its_turn and fails { held(old checklist, details, now) is not none }
+
+  // Sums of times are clamped in the far future, so the rest stop at about the year 10,000.
+  spec is_in_range = now >= Moment.epoch() and details.reopens_at.seconds() < 1 << 38
+
+  // "Start it by" is right to the microsecond.
+  claim if is_in_range and is_its_turn and not old checklist.has_go_ahead {
+    succeeds
+      == ((old checklist).latest_start(checklist.steps[position], details.reopens_at)
+          is some(start_by)
+        and now <= start_by)
+  }
+
+  // Nobody gives up the way back just by pressing Start: there's still time to undo it all, now and
+  // when each running step is due.
+  claim if is_in_range and succeeds and not checklist.has_go_ahead {
+    now <= checklist.turning_point(details.reopens_at) and every turn in 0..checklist.work.size {
+      checklist.work[turn].finished_at is not none
+        or checklist.due_at(turn) <= checklist.turning_point(details.reopens_at)
+    }
+  }
+
+  proof forecast.lead_is_asked(checklist, details, position, now)
+  start_step(edit checklist, position, details, now)
+}

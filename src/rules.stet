@@ -1,8 +1,12 @@
 // The rules about a changeover, which `State.rules` applies to every change. They're written apart
 // from the mutations' own checks, so that one slip can't loosen both.
+//
+// The store's proofs go by a function's claims before they look inside it. So the helpers here that
+// walk a list have a small claim each, without which those proofs get lost in them.
 import server/private_rows { Private }
 import server/saved_state { Tx }
 import ../share/checklist { Checklist, Span, Work }
+import ../share/details { Side }
 import ../share/steps { Step, total_length }
 import ./roles { Role }
 import ./state { Changeover, State }
@@ -18,9 +22,15 @@ pub fn set_up_by_its_lead(before: State, after: State, tx: Tx) -> Bool {
 
 pub fn team_changed_by_lead(before: State, after: State, tx: Tx) -> Bool {
   all_edits(before, after, (was, now) => {
-    is_same = now.team == was.team and now.lead_id == was.lead_id
+    is_same = is_same_team(was.team, now.team) and now.lead_id == was.lead_id
     is_same or is_lead(tx, was) or tx.role >= Role.admin.rank()
   })
+}
+
+fn is_same_team(was: Map<Text, Side>, now: Map<Text, Side>) -> Bool {
+  claim if identical(was, now) { result }
+
+  now == was
 }
 
 pub fn decided_by_lead(before: State, after: State, tx: Tx) -> Bool {
@@ -47,13 +57,19 @@ pub fn plan_written_by_team(before: State, after: State, tx: Tx) -> Bool {
 pub fn recorded_by_owner(before: State, after: State, tx: Tx) -> Bool {
   all_edits(before, after, (was, now) => {
     Checklist { steps, work, undoing, .. } = now.checklist
-    owns_work = every i in 0..work.size {
-      was.checklist.work.get(i) == work[i] or owns(tx, steps, work[i])
-    }
+    owns_work = work == was.checklist.work or steps.any(step => {
+      step.details.owner_id == tx.user_id and touches_only(was.checklist.work, work, step.id)
+    })
 
     owns_undoing = work.get(work.size - undoing.size) is some(undone) and owns(tx, steps, undone)
     is_lead(tx, was) or (owns_work and (undoing == was.checklist.undoing or owns_undoing))
   })
+}
+
+pub fn touches_only(was: [Work], now: [Work], step_id: Str) -> Bool {
+  claim if now == was { result }
+
+  every i in 0..now.size { was.get(i) == now[i] or now[i].step_id == step_id }
 }
 
 fn owns(tx: Tx, steps: [Step], work: Work) -> Bool {
@@ -151,6 +167,8 @@ pub fn started_steps_stay(before: State, after: State) -> Bool {
 
 // Each started step has its title and its choice, and nothing above it that wasn't there before.
 pub fn keeps_started(was: Checklist, now: [Step]) -> Bool {
+  claim if was.work.is_empty() { result }
+
   every i in 0..was.steps.size {
     not was.has_started(was.steps[i].id) or every j in 0..now.size {
       now[j].id != was.steps[i].id
@@ -170,6 +188,8 @@ pub fn chosen_steps_stay_above(before: State, after: State) -> Bool {
 }
 
 pub fn are_choices_above(steps: [Step]) -> Bool {
+  claim if steps.is_empty() { result }
+
   every i in 0..steps.size {
     steps[i].details.waits_for.chosen_ids().all(id => is_among(steps[..i], id))
   }
@@ -178,24 +198,32 @@ pub fn are_choices_above(steps: [Step]) -> Bool {
 fn is_among(steps: [Step], id: Str) -> Bool { steps.any(step => step.id == id) }
 
 pub fn started_only_when_ready(before: State, after: State) -> Bool {
-  all_checklists(before, after, (was, now) => {
-    started = now.work.get(was.work.size) else return true
-    every i in 0..now.steps.size {
-      now.steps[i].id != started.step_id or every j in 0..i {
-        not now.steps[i].waits_for(now.steps[j]) or was.has_finished(now.steps[j].id)
-      }
+  all_checklists(before, after, (was, now) => now.work.size <= was.work.size or was_ready(was, now))
+}
+
+// Whether all that a newly started step waits for had finished.
+pub fn was_ready(was: Checklist, now: Checklist) -> Bool {
+  claim if now.work.size <= was.work.size { result }
+
+  started = now.work.get(was.work.size) else return true
+  every i in 0..now.steps.size {
+    now.steps[i].id != started.step_id or every j in 0..i {
+      not now.steps[i].waits_for(now.steps[j]) or was.has_finished(now.steps[j].id)
     }
-  })
+  }
 }
 
 pub fn recorded_in_turn(before: State, after: State, tx: Tx) -> Bool {
   all_checklists(before, after, (was, now) => {
-    work_follows(was.work, now.work, tx.now) and follows(was.undoing, now.undoing, tx.now)
+    (now.work == was.work or work_follows(was.work, now.work, tx.now))
+      and follows(was.undoing, now.undoing, tx.now)
   })
 }
 
 // A change may start one step, or finish what's running.
-fn work_follows(was: [Work], now: [Work], at: Moment) -> Bool {
+pub fn work_follows(was: [Work], now: [Work], at: Moment) -> Bool {
+  claim if result { now.size >= was.size }
+
   if now.get(was.size) is some(started) {
     return now == was + [Work { step_id: started.step_id, started_at: at }]
   }
@@ -223,14 +251,19 @@ pub fn crossed_only_with_go_ahead(before: State, after: State) -> Bool {
   all_edits(before, after, (was, now) => {
     Checklist { work, has_go_ahead, .. } = now.checklist
     if work.size <= was.checklist.work.size { return true }
-    way_back = total_length(now.checklist.started_steps(), :back)
-    fits = every turn in 0..work.size {
-      work[turn].finished_at is not none
-        or now.checklist.due_at(turn) + way_back <= now.details.reopens_at
-    }
-
+    fits = leaves_way_back(now.checklist, now.details.reopens_at)
     if fits { not has_go_ahead } else { was.checklist.has_go_ahead and has_go_ahead }
   })
+}
+
+// Whether everything could be undone in time, once each running step is due.
+pub fn leaves_way_back(checklist: Checklist, reopens_at: Moment) -> Bool {
+  claim if checklist.work.is_empty() { result }
+
+  way_back = total_length(checklist.started_steps(), :back)
+  every turn in 0..checklist.work.size {
+    checklist.work[turn].finished_at is not none or checklist.due_at(turn) + way_back <= reopens_at
+  }
 }
 
 // No step can start after a decision, so a go-ahead counts for nothing then.
