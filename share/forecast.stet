@@ -291,6 +291,31 @@ pub fn carrying_on(checklist: Checklist, details: Details, now: Moment) -> List<
   List.filled_by(order.size, i => leg_for(slots, order[..i], order[i], now))
 }
 
+// No step is left out of the forecast, and none is counted twice.
+pub proof fn every_step_has_one_leg(checklist: Checklist, details: Details, now: Moment) {
+  spec legs = carrying_on(checklist, details, now)
+  claim every position in 0..checklist.steps.size {
+    any i in 0..legs.size { legs[i].position == position }
+  }
+
+  claim every j in 0..legs.size {
+    every i in 0..j { legs[i].position != legs[j].position }
+  }
+
+  slots_follow_the_work(checklist, details, now)
+  spec slots = lay_out(checklist, details, now)
+  spec started = started_positions(checklist)
+  spec order = started + waiting_positions(slots)
+  prove every position in 0..slots.size {
+    slots[position].status is :waiting or started.has(position)
+  }
+
+  prove every position in 0..slots.size { order.has(position) }
+  prove every j in 0..order.size {
+    every i in 0..j { order[i] != order[j] }
+  }
+}
+
 // The step that crosses the turning point, and how late the team can carry on before it does.
 pub data Crossing { leg: Leg, at: Moment }
 

@@ -153,15 +153,6 @@ fn use_every_route(crew: Crew, name: Str) {
   for title in ["Spare", name] { lena.send(Server.plan.add(id, long_step(crew, title))) }
   _ = lena.send(lengthening(id, crew.step("Spare")))
   lena.send(Server.plan.move(id, crew.step("Spare").id, none))
-  for waits_for in [crew.choosing([name, "Spare"]), :no_step] {
-    lena.send(Server.plan.add(id, StepDetails { ..long_step(crew, "Extra"), waits_for }))
-    for choice in [crew.choosing(["Spare"]), :no_step, waits_for] {
-      _ = lena.send(crew.set_waits("Extra", choice))
-    }
-
-    lena.send(Server.plan.remove(id, Seen.of(crew.step("Extra"))))
-  }
-
   lena.send(Server.plan.remove(id, Seen.of(crew.step("Spare"))))
 
   // These attempts have time for the step. The second is left for the test to declare complete.
@@ -174,6 +165,13 @@ fn use_every_route(crew: Crew, name: Str) {
         lena.send(call)
       }
     }
+  }
+
+  // These stay in the plan, so that the test can send their choices again.
+  for title in ["Second", "Third"] { lena.send(Server.plan.add(id, long_step(crew, title))) }
+  for waits_for in [:no_step, crew.choosing([name, "Second"])] {
+    lena.send(Server.plan.add(id, StepDetails { ..long_step(crew, "Extra"), waits_for }))
+    _ = lena.send(crew.set_waits("Third", waits_for))
   }
 
   // This only works once, so Ann is only tried on it if it comes last.

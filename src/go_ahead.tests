@@ -6,6 +6,7 @@ import server/scenarios { wait }
 import ../share/details { Details }
 import ../share/examples { merger, monday }
 import ../share/steps { StepDetails }
+import ./account { signed_in }
 import ./changeovers
 import ./decisions
 import ./log
@@ -162,6 +163,22 @@ test "whichever of a go-ahead and a new step comes first, the go-ahead doesn't s
     racing = [crew.go_ahead("Freeze"), Server.plan.add(crew.id, crew.step("Freeze").details)]
     replies = simulate(only: [], () => tasks.map_index(2, i => people[i].post_call(racing[i])))
     expect replies[1].status() == 200 and refusal(crew.ann, crew.start("Freeze")) == held
+  })
+}
+
+test "a go-ahead outlasts its lead's being demoted or disabled" {
+  is_demoted = each(true, false)
+  play(() => {
+    (crew, admin) = (with_steps(monday(10, 0), [("Freeze", 40, 30)]), signed_in("admin"))
+    starting = crew.start("Freeze")
+    crew.lena.send(crew.go_ahead("Freeze"))
+    if is_demoted {
+      admin.send(Server.people.set_role(crew.lena_id, :engineer))
+    } else {
+      admin.send(Server.people.set_disabled(crew.lena_id, true))
+    }
+
+    crew.ann.send(starting)
   })
 }
 

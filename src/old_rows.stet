@@ -27,20 +27,28 @@ pub data ChecklistV1 {
   has_go_ahead: Bool = false,
 } where undoing.size <= work.size <= steps.size
 
-pub fn upgraded(take old: ChecklistV1) -> Checklist {
-  require has_own_ids(old.steps)
+pub fn upgraded(take saved: ChecklistV1) -> Checklist {
+  require has_own_ids(saved.steps)
 
-  work = List.filled_by(old.work.size, i => Work {
-    step_id: old.steps[i].id,
-    started_at: old.work[i].started_at,
-    finished_at: old.work[i].finished_at,
+  // The same steps have started, in the same order and at the same times.
+  claim result.steps == saved.steps and result.work.size == saved.work.size
+  claim every i in 0..saved.work.size {
+    result.position_started(i) == i
+      and result.work[i].started_at == saved.work[i].started_at
+      and result.work[i].finished_at == saved.work[i].finished_at
+  }
+
+  work = List.filled_by(saved.work.size, i => Work {
+    step_id: saved.steps[i].id,
+    started_at: saved.work[i].started_at,
+    finished_at: saved.work[i].finished_at,
   })
 
   Checklist {
-    steps: old.steps,
+    steps: saved.steps,
     work,
-    undoing: old.undoing,
-    outcome: old.outcome,
-    has_go_ahead: old.has_go_ahead,
+    undoing: saved.undoing,
+    outcome: saved.outcome,
+    has_go_ahead: saved.has_go_ahead,
   }
 }

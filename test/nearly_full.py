@@ -61,6 +61,10 @@ def copies_then_notes(log):
     assert notes_in(filler, small) == notes
 
     lena = signed_in("lena")
+    newcomer_id = invite(log, "ann", "engineer")
+    lena.call("team/place", id=changeover, person_id=newcomer_id, side="first")
+    was = lena.call("board/get", id=changeover)["details"]
+    lena.call("changeovers/update", id=changeover, change={"was": was, "now": was | {"name": "Renamed"}})
     for position, it in enumerate(steps):
         if position > 0:
             lena.call("work/start", id=changeover, seen=it)
