@@ -38,7 +38,7 @@ The work:
 - The server's clock decides, whatever a device's clock says. Times are shown in the reader's own zone.
 - A page reads the server's clock every minute, and goes by the device's only until the first answer. Between readings, a device's clock that's set back wins no time, and one that jumps ahead counts as time that has passed.
 - When the clocks go back, a time in the hour that comes twice is shown with its zone, as in "1:30 AM EDT".
-- If the server's clock is set back, recorded times stay as they are, and a finished job holds up nothing in the forecast.
+- If the server's clock is set back, recorded times stay as they are, and a finished job holds up nothing in the forecast. Nor does its end count as the latest so far for other steps, while that's ahead of the clock.
 - The board turns amber 30 minutes before the team would reach the turning point, and red once it has passed.
 - During a retreat, the title of a changeover's tab begins with "RETREAT", even if that tab is hidden.
 - A step is ready once all that it waits for has finished. Ready steps can start in any order, and run together, even with one owner.
@@ -48,6 +48,8 @@ The work:
 - The timeline keeps the list's order. It marks the last time to turn back as things stand, and what that becomes if the team carries on.
 - Setting what a step waits for is a change to it like any other. Removing a chosen step, or a move that would put it below one that chose it, is refused, naming the step that waits.
 - A step that hasn't started can move down past one that has.
+- The Plan tab and the log name up to three chosen steps, and give more by their numbers.
+- The Plan tab marks a step as Running or Finished, or as Interrupted if it was running when a retreat was called.
 - A start or a finish can't be taken back. The page asks first if a job is finished in under a tenth of its minutes.
 - No step starts before the changeover's start time. The lead can bring that forward.
 - A step that has overrun is forecast to finish right now, so the forecast slips for as long as it runs.

@@ -1,6 +1,6 @@
 # Last Time to Turn Back
 
-A checklist for two IT departments that are moving onto one system over a weekend. They list the steps, each with an owner, minutes to do and minutes to undo, and record each start and finish. The board keeps showing the last moment at which a full retreat still fits, and the step that would cross it. That step waits for the lead's go-ahead. If the lead calls a retreat instead, the list becomes undo jobs.
+A checklist for two IT departments that are moving onto one system over a weekend. They list the steps, each with an owner, minutes to do and minutes to undo, and record each start and finish. A step waits for every step above it, or just for chosen ones, so the departments can work side by side. The board keeps showing the last moment at which a full retreat still fits, and the step that would cross it. That step waits for the lead's go-ahead. If the lead calls a retreat instead, the list becomes undo jobs.
 
     ADMIN_EMAIL=you@example.com ADMIN_PASSWORD=… stet run --watch   # then open http://127.0.0.1:8081
     stet prove --thorough && stet test --thorough --scripts
@@ -12,10 +12,11 @@ Times are typed in your own zone. When the clocks go back, a time that comes twi
 ## What's proved
 **What's saved.** The store checks these on every change, and it's proved that no mutation can break one (src/state.stet and src/rules.stet):
 - After a retreat no forward step starts or finishes. Neither a retreat nor a completion is taken back, and after either, no step is added, removed or moved.
-- A changeover is only declared complete when its last step has finished. Once it's complete or all undone, only its team, its lead and its log can change.
-- Steps and undo jobs are recorded in order, one at a time, at the server's time, and by their owner or the lead. Undo jobs are only recorded in a retreat.
-- A started step is never removed, moved or renamed, and its recorded times never change.
-- Without the lead's go-ahead, a step only starts if its minutes and a full retreat fit before the reopening.
+- A changeover is only declared complete when every step has finished. Once it's complete or all undone, only its team, its lead and its log can change.
+- No step starts before all that it waits for has finished. After any change to a plan, each chosen step is above the one that chose it. That a copy keeps the choices is only tested.
+- Steps and undo jobs are recorded at the server's time, and by their owner or the lead. Undo jobs are only recorded in a retreat, in order and one at a time.
+- A started step is never removed or renamed, what it waits for never changes, and no step moves up past it. Its recorded times and its place in the order of starting never change.
+- Without the lead's go-ahead, a step only starts if a full retreat would fit before the reopening once it and every running step are due. Starts are saved one at a time, so that holds however they coincide.
 - Only the lead gives a go-ahead. While a step can still start, it doesn't outlast any change to the steps, the start, the reopening or the lead, or the start of a step that fits without it. That other changes leave it standing is only tested.
 - No step starts before the start time, which is fixed once one has. A reopening is only moved to a time that's ahead.
 - Only the lead decides or changes the times, and only the lead or an admin changes the team. Only the team changes the plan, and only the lead once work has begun.
@@ -23,16 +24,18 @@ Times are typed in your own zone. When the clocks go back, a time that comes twi
 - A new changeover, a note or a change to a plan is only saved if it has been let in by src/room.stet. That lets one in just if the room that's described below would still be free, counting what others have added meanwhile. That the memory and the sizes are measured rightly, and that this room is enough, is only tested.
 
 **The forecast** (share/):
-- The undo jobs are exactly the started steps in reverse, and the turning point is the reopening less their undo minutes.
-- A finished step or undo job keeps its recorded times. A running one ends when its minutes are up, or now if it has overrun. The rest follow with no gaps, and not before now, nor a step before the start time.
+- No plan can leave a step waiting for ever: until all have finished, one is running or ready.
+- The undo jobs are exactly the started steps, in reverse of the order in which they started, and the turning point is the reopening less their undo minutes.
+- A finished step or undo job keeps its recorded times. A running one ends when its minutes are up, or now if it has overrun. A waiting step starts when the last that it waits for ends, and not before now or the start time. Undo jobs follow one another with no gaps, and not before now. The totals for the whole plan are only tested.
+- The steps to stop in a retreat are just those that were running, and whose undo jobs haven't started.
 - A retreat is forecast to end by the reopening if it begins by the turning point, and not otherwise.\* Once it's under way, its end allows in full for the jobs that haven't begun, and it's over just when the last has finished.
-- The crossing step is the first whose forecast end leaves too little time to undo.
+- Each step is taken once, in the order in which they started, and then by forecast start, with ties in list order. The crossing step is the first for which the latest end so far leaves too little time to undo them all. An earlier finish that's dated ahead of the clock isn't counted.
 - The time that's shown for carrying on is the last at which all that has started by then can be undone, whether or not a step crosses. It's never after the turning point as things stand.
 
 **What's accepted** (src/progress.stet and src/decisions.stet):
 - Whatever the clock or the work says, the lead's call for a retreat is accepted until they've decided.
-- With no go-ahead, a step whose turn has come can start up to its "Start it by" time, and no later.\* That its owner is let through to press Start is only tested.
-- The lead is asked for a go-ahead just when the next step is forecast to start after that time, even while another is running.\* Their go-ahead is accepted just if it's for that step and the changeover's latest revision, and every change to the steps, the times or the lead makes a new revision.
+- With no go-ahead, a ready step can start up to its "Start it by" time, and no later.\* It has none if a running step ends too late. That its owner is let through to press Start is only tested.
+- The lead is asked whenever a Start is held for the go-ahead. It's about the first ready step in the list that needs one, or else the step that's forecast to start next, if that will. Their go-ahead is accepted just if it's for that step and the changeover's latest revision, and every change to the steps, the times or the lead makes a new revision.
 
 **Who sees what** (src/access.stet, src/privacy.stet and src/changeovers.stet):
 - A changeover is opened for its team and the admins, and isn't opened or listed for anyone else. That it's listed for them is only tested. Anyone else who asks for its board or its log gets just what they would if it didn't exist.
@@ -41,25 +44,29 @@ Times are typed in your own zone. When the clocks go back, a time that comes twi
 
 **Accounts** (src/people.stet): a call to disable or enable one is refused unless it's an admin's, and no other code does either.
 
-Those marked \* cover the years 1970 to 10,000. The proofs trust Stet's store and sign-in, and don't cover a failed disk, or rows that an earlier release saved. Nor do they cover the store's refusing a change for lack of memory. They stop at the functions that the page calls, so that it's sent the saved plan, passes them the right values and shows their answers is only tested.
+**Older data** (src/old_rows.stet): a changeover that was saved while steps ran one at a time keeps its steps, and the order and times of its work. The rest of its opening is only tested.
+
+Those marked \* cover the years 1970 to 10,000. The proofs trust Stet's store and sign-in, and don't cover a failed disk, or whether an earlier release kept these rules. Nor do they cover the store's refusing a change for lack of memory. They stop at the functions that the page calls, so that it's sent the saved plan, passes them the right values and shows their answers is only tested.
 
 ## What's checked as it runs
-The lead and the owners are on the team, and only a lead or an admin can set someone else's name. A change that would break either isn't saved.
+The lead and the owners are on the team, and only a lead or an admin can set someone else's name. No two steps of a plan have one id, and each record of work is the only one for a step that's in the plan. A change that would break any of these isn't saved, and the proofs rest on that.
 
 ## What's only tested
 All that the page shows, the rest about accounts and their roles, and the rest of NOTES.md. The tests include old screens, races, lost replies, strangers, crashes, and a device whose clock is wrong or jumps.
-- share/forecast.tests compares the forecast with a model that plays each minute, through overruns, early finishes, idle time, corrected estimates, half-done retreats and a clock that's set back.
+- share/forecast.tests compares the forecast with a model that plays each minute, through overlaps, overruns, early finishes, idle time, corrected estimates, half-done retreats and a clock that's set back.
 - src/routes.tests compares the server with a model, on generated calls about the plan, the work and the lead's decisions. It fails if a fair call is refused, as well as if an unfair one is accepted.
 - test/nearly_full.py fills the built server with copies, plans and notes, many at a time, and then runs another team's changeover to its end.
+- test/one_at_a_time.py opens data that the last release saved, and carries it on to the end.
+- slow/most_choices.py runs the largest plan, in which each step has chosen all above it, on a full server. The gate doesn't run it.
 - src/clock.tests plays a weekend from Friday to Monday, and reads the board on those when the clocks go forward and back.
 
 ## Reading the code
 Start with share/checklist.stet and share/forecast.stet, which both sides use. src/ is the server, and src/access.stet says who may do what. The page starts at site/src/app.stet.
 
-The page uses Stet's look, data table, sortable list, tabs, dialogs, menus, combobox and tooltips. It leaves out the data table for the plan, whose rows are dragged, and for the timeline, which is a drawing in a fixed order. It leaves out toasts, since news of a retreat mustn't fade, and relative times, since its countdowns go by the server's clock.
+The page uses Stet's look, data table, sortable list, tabs, dialogs, menus, combobox, multi-select and tooltips. It leaves out the data table for the plan, whose rows are dragged, and for the timeline, which is a drawing in a fixed order. It leaves out toasts, since news of a retreat mustn't fade, and relative times, since its countdowns go by the server's clock. The sortable list can't lock a row, so a started step that's below a waiting one keeps its handle, and moving it is refused.
 
 ## When room runs short
-The site keeps memory free for work that's under way: half of STET_MEMORY, or a quarter plus seven times its largest plan, whichever is more. The plan counts because recording a step copies it. With 128 MB that's 64 MB, or about 100 MB if it holds the largest plan that's allowed. A new changeover, copy, note or change to a plan that would eat into that is refused, with a message that the site is nearly full. Everything else carries on. A step that's done and undone adds a few KB, so the room lasts for thousands of them.
+The site keeps memory free for work that's under way: half of STET_MEMORY, or a quarter plus seven times its largest plan, whichever is more. The plan counts because recording a step copies it. With 128 MB that's 64 MB, or about 100 MB if it holds 300 steps with every text at its limit. A new changeover, copy, note or change to a plan that would eat into that is refused, with a message that the site is nearly full. Everything else carries on. A step that's done and undone adds a few KB, so the room lasts for thousands of them.
 
 This doesn't cover:
 - a full or failed disk, which can refuse even a retreat;
@@ -72,7 +79,8 @@ For a hosting service, run `stet release --verify --target x86_64-linux-gnu` and
 - HOST=0.0.0.0 serves other machines, and PORT is 8080 by default. HOSTS lists the names that people call it by, separated by commas, such as notes.example.com or a router's nas.lan or nas.fritz.box. The server refuses any other, apart from an address or a local name such as localhost.
 - STET_BEHIND_PROXY=https says that a proxy in front of it handles TLS. With no proxy, as on a local network, set it to `none`. Passwords and cookies then travel unencrypted.
 - DATA is the folder that it saves in, which has to be on a disk that lasts. After the first start, set DATA_THERE=1, so that it won't start empty if that disk is missing. Back it up with `out/backup --from FOLDER --to NEW_FOLDER`, and never with cp.
-- STET_MEMORY is the memory that it may use, such as 2G, and otherwise it's the machine's. Nothing is ever deleted, so raise it when the site says that it's nearly full. The largest plan takes 10 MB, and needs a server with 128 MB or more.
+- STET_MEMORY is the memory that it may use, such as 2G, and otherwise it's the machine's. Nothing is ever deleted, so raise it when the site says that it's nearly full. A plan of 300 steps with every text at its limit takes 10 MB, and needs a server with 128 MB or more. If each step also chooses all those above it, that's 13 MB and 192 MB.
 - ADMIN_EMAIL and ADMIN_PASSWORD add an admin. Use an address that's yours, since its mail can reset the password. If no admin can sign in, a new address adds another.
+- Back up before you upgrade from a release whose steps ran one at a time. Its data opens as it was, but that release can't be started on it again.
 - Before you upgrade from a release whose go-ahead outlasted changes to the plan, have any that stands withdrawn. The new one can't tell which plan it was given for.
 - SMTP is the mail relay's HOST:PORT, and SMTP_LOGIN is user:password@HOST if it needs a login. MAIL_FROM is the sender's address, and SITE_URL is where a mail's links lead.
