@@ -1,7 +1,9 @@
 # Notes
 
 ## Open questions
-None.
+- **Should a finish be taken back once a step that waits for it has started?** It's refused, naming that step, even within the 10 minutes. Otherwise that step would have started before what it waits for had finished, which a rule below forbids.
+- **Should it be taken back after a retreat is called, or the changeover is declared complete?** Both are refused, since the rules below let no forward step run again after a retreat, and leave no step unfinished in a complete changeover.
+- **Should it be refused if another step has since started that would have needed a go-ahead, had this one been running?** It's accepted, since that Start was fair when it was made, and refusing would only hide the danger. The board then names the step that crosses, as it does after an overrun.
 
 ## Rules that must always hold
 Who may see and do what:
@@ -12,12 +14,14 @@ Who may see and do what:
 - Only its lead or an admin can change its team, or hand the lead to someone else.
 - Anyone on the team can write the plan until the first step starts. After that, only the lead can.
 - Only a step's owner or the lead can record its start, its finish or its undoing.
+- Only a step's owner or the lead can take back its finish, and only within 10 minutes of it.
 - The lead and every step's owner are on the team.
 
 The work:
 - A step waits for every step above it, unless it's set to wait for only chosen steps above it, or for none.
 - No step starts before all that it waits for has finished, and no plan can leave a step waiting for ever.
-- A step that has started is never removed, moved or renamed, what it waits for is fixed, and no step moves up past it. A recorded time never changes.
+- A step that has started is never removed, moved or renamed, what it waits for is fixed, and no step moves up past it. A recorded time never changes, except that a step's finish can be taken back.
+- Taking back a finish never changes a start time, another step's record or the turning point.
 - A changeover is only complete once every step has finished.
 - The last time to turn back is the reopening time, less the undo minutes of every step that has started. A half-done step costs all of its undo minutes.
 - Take the steps in the order in which they started, and then the rest by forecast start, with ties in list order. The step that would cross is the first for which the latest end so far, plus the undo minutes so far, is after the reopening. Ending exactly on time still fits.
@@ -50,20 +54,25 @@ The work:
 - A step that hasn't started can move down past one that has.
 - The Plan tab and the log name up to three chosen steps, and give more by their numbers.
 - The Plan tab marks a step as Running or Finished, or as Interrupted if it was running when a retreat was called.
-- A start or a finish can't be taken back. The page asks first if a job is finished in under a tenth of its minutes.
+- The page asks first if a job is finished in under a tenth of its minutes. A start can't be taken back, and nor can an undo job's finish.
+- For 10 minutes after a step's finish, the board shows its owner and the lead its name and finish time, with "Not finished yet". Exactly 10 minutes still counts, and a later try is refused as too late. If the server's clock is set back, a finish that's dated ahead of it can be taken back while it's no more than 10 minutes ahead.
+- Taking back a finish puts the step back to running, with its start time and its place in the order of starting. The finish stays in the log, beside a line that says who took it back, and counts nowhere else. The next finish has 10 minutes of its own.
+- A press is for the finish that the person saw. It's refused if that one has been taken back, even if the step has been finished again.
+- Once a step that waits for it has started, "Not finished yet" is off, and the board names that step. After a retreat or a completion, the button is gone.
 - No step starts before the changeover's start time. The lead can bring that forward.
 - A step that has overrun is forecast to finish right now, so the forecast slips for as long as it runs.
 - A retreat can be called at any time until the changeover is declared complete, even after the turning point.
 - A step that's running when a retreat is called can't be finished. Its owner is told to stop at once, even if its undo job isn't first, and until that job starts.
+- If the reader's next job is an undo job, the board says so, as in "your next job is undoing Files".
 - The lead is asked about the first ready step in the list that needs a go-ahead, or else about the step that's forecast to start next, if that will. The question says when the work would end by going on, and warns if that's after the reopening.
 - The lead's answer is refused if the question has moved to another step, or if any step, either time or the lead has changed since they read it.
 - A go-ahead covers all the steps that are left. It ends when it's withdrawn, when anyone adds, removes, moves or changes a step, when the start or the reopening is moved, when the lead is handed on, or when a step starts that fits without it. The log says so each time, and the lead's dialog says what will end it.
-- Notes, finishes, new names, other changes to the team, and a save or a move that changes nothing all leave a go-ahead standing. So does its lead's being demoted or disabled, until the lead is handed on.
+- Notes, finishes, taking back a finish, new names, other changes to the team, and a save or a move that changes nothing all leave a go-ahead standing. So does its lead's being demoted or disabled, until the lead is handed on.
 - The reopening can only be set to a time that's still ahead. The start can't be moved once work has begun.
 - The lead can still correct a started step's owner, minutes and instructions, even in a retreat.
 - Once a changeover is over, only its team and its notes can change. A lead who can see it can use its plan again, with the same choices of what waits for what.
 - When room runs short, the site refuses new changeovers, copies, notes and changes to plans, saves nothing of them, and says that it's nearly full and needs more memory. That includes removing or correcting a step, and a save that changes nothing.
-- People can then still sign in, read, record steps and undo jobs, give or withdraw a go-ahead, change the name, times and team, hand on the lead, call a retreat and declare a changeover complete. New names and accounts are accepted too.
+- People can then still sign in, read, record steps and undo jobs, take back a finish, give or withdraw a go-ahead, change the name, times and team, hand on the lead, call a retreat and declare a changeover complete. New names and accounts are accepted too.
 - A log is shown 1,000 lines at a time, and its search and filters cover just those.
 - A changeover is never deleted. One that isn't wanted is called off.
 - A plan has up to 300 steps, and a step takes up to a week to do or to undo.
