@@ -220,6 +220,9 @@ test "every running step's owner is told to stop, until its undo job starts" wit
 
     stop_mail = "“Mail” was running when the retreat was called. Stop it now."
     expect words(anns, ".job .alert")[0] == stop_mail and not anns.is_visible("Start undoing")
+    turn = if shares_finishes { "11:00" } else { "10:35" }
+    expect words(anns, ".my-next")
+      == ["After this, your next job is undoing Mail, at about Mon {turn} AM."]
     told: List<Text> = [
       "“Shares” was running when the retreat was called. Stop it now.",
       "“Mail” was running when the retreat was called. Ann has to stop it now.",

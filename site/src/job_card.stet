@@ -38,6 +38,7 @@ pub view JobCard(board: Board, direction: Direction, slots: [Slot]) {
     if @mine_to_come.min_by(i => slots[i].starts_at) is some(next) {
       <p class="my-next">
         "After {if @shown.size > 1 { "these" } else { "this" }}, your next job is "
+        if direction is :back { "undoing " }
         <b>{slots[next].step.details.title}</b>
         ", at about {times.on_day(slots[next].starts_at)}."
       </p>
