@@ -56,7 +56,7 @@ All that the page shows, the rest about accounts and their roles, and the rest o
 - share/forecast.tests compares the forecast with a model that plays each minute, through overlaps, overruns, early finishes, idle time, corrected estimates, half-done retreats and a clock that's set back.
 - src/routes.tests compares the server with a model, on generated calls about the plan, the work and the lead's decisions. It fails if a fair call is refused, as well as if an unfair one is accepted.
 - test/nearly_full.py fills the built server with copies, plans and notes, many at a time, and then runs another team's changeover to its end.
-- test/one_at_a_time.py opens data that the last release saved, and carries it on to the end.
+- test/earlier_releases.py opens data that each of the last two releases saved, and carries it on to the end.
 - slow/most_choices.py runs the largest plan, in which each step has chosen all above it, on a full server. The gate doesn't run it.
 - src/clock.tests plays a weekend from Friday to Monday, and reads the board on those when the clocks go forward and back.
 

@@ -1,7 +1,9 @@
 #!/usr/bin/env python3
-# one_at_a_time.zip has the data folder of the last release whose steps ran one at a time, and in
-# shown.json, what that release showed. One changeover has its second step running, and the other is
-# halfway through undoing three. Both have to open as they were, and be carried on to the end.
+# Each zip has a data folder that an earlier release saved, and in shown.json, what that release
+# showed. one_at_a_time.zip is from the last whose steps ran one at a time, and final_finishes.zip
+# from the last in which a finish couldn't be taken back. In each, one changeover has its second step
+# running, and the other is halfway through undoing three. Both have to open as they were, and be
+# carried on to the end.
 import json, pathlib, tempfile, zipfile
 from built import Refusal, serving, signed_in
 
@@ -51,16 +53,17 @@ def roll_back(call, board):
     call("work/finish_undo", id=changeover, step_id=freeze["id"])
 
 
-with tempfile.TemporaryDirectory() as folder:
-    zipfile.ZipFile(pathlib.Path(__file__).with_suffix(".zip")).extractall(folder)
-    shown = json.loads(pathlib.Path(folder, "shown.json").read_text())
-    under_way, retreating = shown["boards"]
-    with serving(f"{folder}/data", DATA_THERE="1"):
-        call = signed_in("admin").call
-        opens_as_shown(call, shown)
-        complete(call, under_way)
-        roll_back(call, retreating)
+for archive in ["one_at_a_time.zip", "final_finishes.zip"]:
+    with tempfile.TemporaryDirectory() as folder:
+        zipfile.ZipFile(pathlib.Path(__file__).with_name(archive)).extractall(folder)
+        shown = json.loads(pathlib.Path(folder, "shown.json").read_text())
+        under_way, retreating = shown["boards"]
+        with serving(f"{folder}/data", DATA_THERE="1"):
+            call = signed_in("admin").call
+            opens_as_shown(call, shown)
+            complete(call, under_way)
+            roll_back(call, retreating)
 
-    with serving(f"{folder}/data", DATA_THERE="1"):
-        summaries = signed_in("admin").call("changeovers/list")["changeovers"]
-        assert [summary["phase"] for summary in summaries] == ["rolled_back", "complete"], summaries
+        with serving(f"{folder}/data", DATA_THERE="1"):
+            summaries = signed_in("admin").call("changeovers/list")["changeovers"]
+            assert [summary["phase"] for summary in summaries] == ["rolled_back", "complete"], summaries
