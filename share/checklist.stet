@@ -1,10 +1,21 @@
 // A changeover's steps, and how far the team has got with them.
 import ./steps { Direction, Step, total_length }
 
-// When a step was recorded as started and as finished.
-pub data Work { step_id: Text, started_at: Moment, finished_at: Moment? = none }
+// When a step was recorded as started and as finished. `taken_back` counts the finishes that were
+// taken back. It tells one finish from the next, which their times can't if the clock is set back.
+pub data Work {
+  step_id: Text,
+  started_at: Moment,
+  finished_at: Moment? = none,
+  taken_back: Int = 0,
+}
 
-// The same for an undo job.
+// Whether it's soon enough to take back the finish, which a clock that's set back may put ahead.
+pub fn Work.has_just_finished(self, now: Moment) -> Bool {
+  @finished_at is some(at) and (now - at).abs() <= 10m
+}
+
+// When an undo job was recorded as started and as finished.
 pub data Span { started_at: Moment, finished_at: Moment? = none }
 
 // What the lead has decided, and when.
@@ -53,6 +64,15 @@ pub fn Checklist.first_awaited(self, position: Size) -> Step? {
 
   @steps[..position].first_where(
     above => @steps[position].waits_for(above) and not @has_finished(above.id)
+  )
+}
+
+// The first step that waits for this one and has started. Its start rests on this one's finish.
+pub fn Checklist.first_follower(self, position: Size) -> Step? {
+  require position < @steps.size
+
+  @steps[position + 1..].first_where(
+    below => below.waits_for(@steps[position]) and @has_started(below.id)
   )
 }
 

@@ -2,6 +2,7 @@ import calls { Edit, ExportCall, Seen }
 import server/access_test { Customer }
 import server/scenarios { TestClient, anonymous }
 import server/two_worlds
+import ../share/checklist { Work }
 import ../share/details { Details }
 import ../share/examples { merger, monday }
 import ../share/steps { Step, StepDetails }
@@ -89,6 +90,10 @@ fn pry(outsider: TestClient, crew: Crew, guess: Step) {
     Server.people.withdraw(crew.ann_id),
     Server.work.start(crew.id, Seen.of(guess)),
     Server.work.finish(crew.id, guess.id),
+    Server.work.take_back_finish(crew.id, Seen.of(Work {
+      step_id: guess.id,
+      started_at: monday(9, 0),
+    })),
     Server.work.start_undo(crew.id, Seen.of(guess)),
     Server.work.finish_undo(crew.id, guess.id),
     Server.decisions.give_go_ahead(crew.id, Seen.of(Question { step: guess, revision: 1 })),
@@ -160,6 +165,8 @@ fn use_every_route(crew: Crew, name: Str) {
   for turns_back in [true, false] {
     attempt = Crew { ..crew, id: lena.send(Server.changeovers.create_from(id, roomy)) }
     attempt.get_through([name])
+    lena.send(attempt.take_back(name))
+    lena.send(attempt.finish(name))
     if turns_back {
       for call in [attempt.retreat(), attempt.start_undo(name), attempt.finish_undo(name)] {
         lena.send(call)

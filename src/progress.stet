@@ -111,6 +111,27 @@ pub fn finish_step(edit checklist: Checklist, step_id: Str, now: Moment) {
   checklist.work[turn].finished_at = now
 }
 
+// `seen` is the step's record as the person read it.
+pub fn take_back_finish(edit checklist: Checklist, seen: Work, now: Moment) {
+  check_going_forward(checklist, "If you're still at work on this step, stop now.")
+  turn = checklist.work.find_where(it => it.step_id == seen.step_id) else fail invalid(not_started)
+  if checklist.work[turn] != seen { fail invalid("That finish has already been taken back.") }
+  if seen.finished_at is none { fail invalid("That hasn't been finished yet.") }
+  if not seen.has_just_finished(now) {
+    fail invalid("It's too late. A finish can only be taken back within 10 minutes of it.")
+  }
+
+  if checklist.first_follower(checklist.position_started(turn)) is some(follower) {
+    title = follower.details.title
+    fail invalid(
+      "“{title}” waits for this step and has started, so the finish can't be taken back."
+    )
+  }
+
+  checklist.work[turn].finished_at = none
+  checklist.work[turn].taken_back += 1
+}
+
 pub fn call_retreat(edit checklist: Checklist, now: Moment) {
   // Neither the clock nor the state of the work can keep the lead from turning back.
   claim succeeds == (old checklist.outcome is :undecided)

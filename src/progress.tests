@@ -44,6 +44,19 @@ test "a held step is let go if the running one finishes early enough" {
   expect start_step(edit checklist, 2, merger(), monday(10, 5)) succeeds
 }
 
+test "a finish can be taken back exactly 10 minutes from it, on either side, and no further" {
+  var checklist = checklist_after([Span { started_at: monday(9, 0), finished_at: monday(9, 10) }])
+  (seen, tick) = (copy checklist.work[0], 1ms / 1_000)
+  (now, is_accepted) = each(
+    (monday(9, 20), true),
+    (monday(9, 20) + tick, false),
+    (monday(9, 20) + 1s, false),
+    (monday(9, 0), true),
+    (monday(9, 0) - tick, false),
+  )
+  expect (take_back_finish(edit checklist, seen, now) succeeds) == is_accepted
+}
+
 fn held_id(checklist: Checklist, now: Moment) -> Text? {
   forecast.held_step(checklist, merger(), now)?.slot.step.id
 }

@@ -215,8 +215,10 @@ pub fn was_ready(was: Checklist, now: Checklist) -> Bool {
 
 pub fn recorded_in_turn(before: State, after: State, tx: Tx) -> Bool {
   all_checklists(before, after, (was, now) => {
-    (now.work == was.work or work_follows(was.work, now.work, tx.now))
-      and follows(was.undoing, now.undoing, tx.now)
+    is_work_fair = now.work == was.work
+      or work_follows(was.work, now.work, tx.now)
+      or takes_back_a_finish(was, now.work, tx.now)
+    is_work_fair and follows(was.undoing, now.undoing, tx.now)
   })
 }
 
@@ -231,6 +233,31 @@ pub fn work_follows(was: [Work], now: [Work], at: Moment) -> Bool {
   now.size == was.size and every i in 0..was.size {
     now[i] == was[i]
       or (was[i].finished_at is none and now[i] == Work { ..was[i], finished_at: at })
+  }
+}
+
+// Or it may take back one finish, within 10 minutes, if no step has started on the strength of it.
+pub fn takes_back_a_finish(was: Checklist, now: [Work], at: Moment) -> Bool {
+  claim if result { now.size == was.work.size }
+
+  now.size == was.work.size and any turn in 0..now.size {
+    is_taken_back(was.work[turn], now[turn], at)
+      and (every other in 0..now.size { other == turn or now[other] == was.work[other] })
+      and not is_relied_on(was, was.position_started(turn))
+  }
+}
+
+fn is_taken_back(was: Work, now: Work, at: Moment) -> Bool {
+  was.finished_at is some(finish)
+    and -10m <= at - finish <= 10m
+    and now.taken_back > was.taken_back
+    and now == Work { ..was, finished_at: none, taken_back: now.taken_back }
+}
+
+fn is_relied_on(checklist: Checklist, position: Size) -> Bool {
+  steps = checklist.steps
+  any below in position + 1..steps.size {
+    steps[below].waits_for(steps[position]) and checklist.has_started(steps[below].id)
   }
 }
 

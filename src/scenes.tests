@@ -2,6 +2,7 @@
 import calls { Edit, ExportCall, Seen }
 import test_tabs { BrowserTab, css }
 import server/scenarios { TestClient }
+import ../share/checklist { Work }
 import ../share/details { Details }
 import ../share/examples { five_steps, four_steps, merger, only }
 import ../share/steps { Step, StepDetails, Waits }
@@ -85,6 +86,11 @@ pub fn Crew.step(self, title: Str) -> Step {
   copy (@board().checklist.steps.first_where(step => step.details.title == title) else never)
 }
 
+pub fn Crew.record(self, title: Str) -> Work {
+  step_id = @step(title).id
+  copy (@board().checklist.work.first_where(it => it.step_id == step_id) else never)
+}
+
 pub fn Crew.lines(self) -> List<Line> { @lena.send(Server.log.page(@id, none)).lines }
 
 pub fn Crew.last_line(self) -> Text { @lines()[0].text }
@@ -97,6 +103,10 @@ pub fn Crew.start(self, title: Str) -> ExportCall<()> {
 }
 
 pub fn Crew.finish(self, title: Str) -> ExportCall<()> { Server.work.finish(@id, @step(title).id) }
+
+pub fn Crew.take_back(self, title: Str) -> ExportCall<()> {
+  Server.work.take_back_finish(@id, Seen.of(@record(title)))
+}
 
 pub fn Crew.start_undo(self, title: Str) -> ExportCall<()> {
   Server.work.start_undo(@id, Seen.of(@step(title)))

@@ -224,7 +224,8 @@ pub State is saved_state.Stored {
     proved require kept_ready
 
     in_turn = rules.recorded_in_turn(before, after, tx)
-    kept_in_turn = tx.keeps_rule("work is recorded in turn, as it happens, and for good", in_turn)
+    kept_in_turn =
+      tx.keeps_rule("work is recorded in turn, and only a fresh finish is taken back", in_turn)
     proved require kept_in_turn
 
     growth = rules.growth_takes_its_room(before, after)

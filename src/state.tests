@@ -210,6 +210,51 @@ test "a ready step starts beside a running one, and only its owner records eithe
   expect broken_by_edit("lena", both, it => it.checklist.work.swap(1, 2)).contains("in turn")
 }
 
+// Freeze finished at 8:50 and Files at 8:55. It's now 9:00, and Mail is running.
+fn just_finished() -> Changeover {
+  var changeover = overlapping()
+  changeover.checklist.work[0].finished_at = monday(8, 50)
+  changeover.checklist.work[1].finished_at = monday(8, 55)
+  start_on(edit changeover, "Mail")
+  changeover
+}
+
+fn take_back(edit changeover: Changeover, turn: Size) {
+  changeover.checklist.work[turn].finished_at = none
+  changeover.checklist.work[turn].taken_back += 1
+}
+
+test "only its owner or the lead takes back a finish, and only within 10 minutes" {
+  var was = just_finished()
+  was.checklist.work[1].finished_at = each(monday(8, 50), monday(9, 10))
+  expect broken_by_edit(each("bo", "lena"), was, it => take_back(edit it, 1)) == ""
+  expect broken_by_edit(each("ann", "admin"), was, it => take_back(edit it, 1)).contains("owner")
+  was.checklist.work[1].finished_at = each(monday(8, 50) - 1ms, monday(9, 10) + 1ms)
+  expect broken_by_edit("lena", was, it => take_back(edit it, 1)).contains("fresh finish")
+}
+
+test "taking back a finish is counted, and changes no start and no other record" {
+  broken = broken_by_edit("lena", just_finished(), it => {
+    take_back(edit it, 1)
+    match each(0..5) {
+      0 => it.checklist.work[1].taken_back = 0
+      1 => it.checklist.work[1].started_at = monday(9, 0)
+      2 => it.checklist.work[2].finished_at = monday(9, 0)
+      3 => it.checklist.work.swap(1, 2)
+      else => take_back(edit it, 0)
+    }
+  })
+
+  expect broken.contains("fresh finish")
+}
+
+test "a finish stays once a step that waits for it has started, or the lead has decided" {
+  var was = just_finished()
+  expect broken_by_edit("lena", was, it => take_back(edit it, 0)).contains("fresh finish")
+  was.checklist.outcome = each(Outcome.retreat(monday(8, 59)), Outcome.complete(monday(8, 59)))
+  expect broken_by_edit("lena", was, it => take_back(edit it, 1)).contains("final")
+}
+
 // Mail would end at 10:30 and Files at 12:00, and then there are 60 minutes to undo.
 test "a step needs the go-ahead if a running one ends too late" {
   var was = overlapping()

@@ -1,6 +1,7 @@
 // Recording that work has started or finished. The time is always the server's.
 import calls { Seen }
 import server/backend { Tx, User }
+import ../share/checklist { Work }
 import ../share/steps { Step }
 import ./access
 import ./progress
@@ -28,6 +29,21 @@ export mutation finish(user: User, edit db: State, edit tx: Tx, id: Text, step_i
   (_, step) = access.step_to_record(user, changeover, step_id)
   progress.finish_step(edit changeover.checklist, step.id, tx.now)
   db.save(edit tx, id, changeover, :work, "Finished “{step.details.title}”")
+}
+
+// `seen` is the step's record as the person read it, so an old screen can't take back a later
+// finish.
+export mutation take_back_finish(
+  user: User,
+  edit db: State,
+  edit tx: Tx,
+  id: Text,
+  seen: Seen<Work>,
+) {
+  var changeover = access.changeover(db, user, id, :see)
+  (_, step) = access.step_to_record(user, changeover, seen.value.step_id)
+  progress.take_back_finish(edit changeover.checklist, seen.value, tx.now)
+  db.save(edit tx, id, changeover, :work, "Took back the finish of “{step.details.title}”")
 }
 
 export mutation start_undo(user: User, edit db: State, edit tx: Tx, id: Text, seen: Seen<Step>) {
