@@ -20,11 +20,13 @@ pub data Plan { jobs: Jobs, start: Few, window: Window }
 pub type Event =
   // After that many minutes, a running job finishes or a ready one starts.
   | record_after(Few, Few)
+  // After that many minutes, a finish is taken back, if any can be.
+  | take_back_after(Few, Few)
   | wait(Few)
   | correct(Few, Estimate)
   | set_clock_back(Few)
 
-type Record { position: Int, start: Int, end: Int? = none }
+type Record { position: Int, start: Int, end: Int? = none, taken_back: Int = 0 }
 
 // Records are kept in the order that they were made.
 pub type Weekend {
@@ -43,6 +45,10 @@ pub fn Weekend.apply(edit self, event: Event) {
       @minute += minutes
       if @retreat_minute is not none { @record_undoing() } else { @record_work(which) }
     }
+    :take_back_after(minutes, which) => {
+      @minute += minutes
+      @take_back(which)
+    }
     :wait(minutes) => @minute += minutes
     :correct(which, estimate) => @plan.jobs[which % @plan.jobs.size].estimate = estimate
     :set_clock_back(minutes) => @minute -= minutes
@@ -57,6 +63,22 @@ fn Weekend.record_work(edit self, which: Int) {
     some(turn) => @done[turn].end = @minute
     none => @done.push(Record { position, start: @minute })
   }
+}
+
+fn Weekend.take_back(edit self, which: Int) {
+  turns = List.filled_by(@done.size, turn => turn).filter(turn => @can_take_back(turn))
+  if turns.is_empty() { return }
+  edit record = @done[turns[which % turns.size]]
+  record.end = none
+  record.taken_back += 1
+}
+
+// `turn` says how many had started before that step.
+pub fn Weekend.can_take_back(self, turn: Int) -> Bool {
+  @retreat_minute is none
+    and @done[turn].end is some(end)
+    and end - 10 <= @minute <= end + 10
+    and not @done.any(other => @awaited(other.position).has(@done[turn].position))
 }
 
 fn Weekend.record_undoing(edit self) {
@@ -223,6 +245,7 @@ pub fn Weekend.checklist(self) -> Checklist {
       step_id: "{it.position}",
       started_at: at(it.start),
       finished_at: it.end.map(at),
+      taken_back: it.taken_back,
     }),
     undoing: @undone.map(span_of),
     outcome: if @retreat_minute is some(minute) { :retreat(at(minute)) } else { :undecided },

@@ -83,3 +83,22 @@ test "Start is accepted just when the model says, whatever has happened so far" 
     }
   }
 }
+
+test "a finish is taken back just when the model says, from a screen of any age" (
+  plan: Plan,
+  events: List<Event>,
+) {
+  var weekend = Weekend(plan), ever_seen = List<Work>()
+  for event in events {
+    weekend.apply(event)
+    was = weekend.checklist()
+    ever_seen.append(was.work.filter(record => not ever_seen.has(record)))
+    for seen in ever_seen {
+      var checklist = copy was
+      is_fair = was.work.find(seen) is some(turn) and weekend.can_take_back(turn)
+      expect (take_back_finish(edit checklist, seen, weekend.now()) succeeds) == is_fair
+      expect checklist.finished_count(:forward)
+        == was.finished_count(:forward) - if is_fair { 1 } else { 0 }
+    }
+  }
+}

@@ -3,6 +3,7 @@
 // that each fair call is accepted, and does what was asked.
 import calls { Edit, Seen }
 import server/scenarios { kill, start, wait }
+import ../share/checklist { Work }
 import ../share/details { Details }
 import ../share/examples { monday, only }
 import ../share/steps { StepDetails }
@@ -17,6 +18,7 @@ type Tens = Int where 1 <= it <= 12  // Tens of minutes.
 type Action =
   | start(Pick)
   | finish(Pick)
+  | take_back(Pick)
   | start_undo(Pick)
   | finish_undo(Pick)
   | add
@@ -49,6 +51,7 @@ type Job {
   stage: Stage = :waiting,
   turn: Int = 0,
   due: Time = (0, 0),
+  finish_minute: Int = 0,
 }
 
 // A scene's clock is always a moment past the minute, and a little further with each call. So this
@@ -139,6 +142,14 @@ fn Model.accepts(self, person: Person, action: Action) -> Bool {
   match action {
     :start(_) => may_record and is_open and @is_ready(i) and (@has_go_ahead or not @would_cross(i))
     :finish(_) => may_record and is_open and stage is :doing
+    // A pause of 10 minutes is too long, since it's really a moment more.
+    :take_back(_) => may_record
+      and is_open
+      and stage is :done
+      and @minute < @jobs[i].finish_minute + 10
+      and every other in 0..@jobs.size {
+        @jobs[other].stage is :waiting or not @awaited(other).has(i)
+      }
     :start_undo(_) => may_record
       and @decision is :retreat
       and stage is :doing | :done
@@ -175,7 +186,11 @@ fn Model.apply(edit self, action: Action) {
       @jobs[i].due = (@minute + @jobs[i].to_do, @calls)
       @jobs[i].stage = :doing
     }
-    :finish(_) => @jobs[i].stage = :done
+    :finish(_) => {
+      @jobs[i].finish_minute = @minute
+      @jobs[i].stage = :done
+    }
+    :take_back(_) => @jobs[i].stage = :doing
     :start_undo(_) => @jobs[i].stage = :undoing
     :finish_undo(_) => @jobs[i].stage = :undone
     :add => @jobs.push(Job { title: "Step {@calls}", owner: :bo, to_do: 5, to_undo: 0 })
@@ -203,8 +218,8 @@ fn Model.ends_go_ahead(self, action: Action) -> Bool {
     :wait_for(_, _) | :wait_for_all(_) | :wait_for_none(_) =>
       @choice(action) != @jobs[position(action, @jobs.size)].chosen
     :start(_) => not @would_cross(position(action, @jobs.size))
-    :finish(_) | :start_undo(_) | :finish_undo(_) | :give_go_ahead(_) | :retreat | :complete =>
-      false
+    :finish(_) | :take_back(_) | :start_undo(_) | :finish_undo(_) => false
+    :give_go_ahead(_) | :retreat | :complete => false
   }
 }
 
@@ -212,6 +227,7 @@ fn position(action: Action, step_count: Int) -> Int {
   match action {
     :start(pick)
       | :finish(pick)
+      | :take_back(pick)
       | :start_undo(pick)
       | :finish_undo(pick)
       | :remove(pick)
@@ -252,6 +268,11 @@ fn send(crew: Crew, person: Person, action: Action, new_title: Str) -> Int {
   reply = match action {
     :start(_) => client.post_call(Server.work.start(id, Seen.of(step)))
     :finish(_) => client.post_call(Server.work.finish(id, step.id))
+    :take_back(_) => {
+      record = shown.checklist.work.first_where(it => it.step_id == step.id)
+      made_up = Work { step_id: step.id, started_at: monday(9, 0), finished_at: monday(9, 0) }
+      client.post_call(Server.work.take_back_finish(id, Seen.of(record else made_up)))
+    }
     :start_undo(_) => client.post_call(Server.work.start_undo(id, Seen.of(step)))
     :finish_undo(_) => client.post_call(Server.work.finish_undo(id, step.id))
     :add => {
@@ -393,4 +414,33 @@ test "the server agrees with the model once the go-ahead has been given" with sc
     expect model.has_go_ahead
     for person in [Person.bo, Person.lena] { try_on_both(crew, edit model, person, action) }
   })
+}
+
+// Few of them try a finish soon enough either, so this tries every step after each move.
+test "the server agrees with the model on which finishes can be taken back" with scenarios {
+  ending: Action = each(:retreat, :complete)
+  play(() => {
+    crew = planned()
+    var model = Model {}
+    for pick in 0..4 {
+      for action in [Action.start(pick), :finish(pick)] {
+        try_on_both(crew, edit model, :lena, action)
+        try_taking_back(crew, edit model)
+      }
+    }
+
+    expect are_done(model.jobs)
+    try_on_both(crew, edit model, :lena, ending)
+    try_taking_back(crew, edit model)
+  })
+}
+
+fn try_taking_back(crew: Crew, edit model: Model) {
+  for pick in 0..4 {
+    for person in Person.all {
+      is_fair = model.accepts(person, :take_back(pick))
+      try_on_both(crew, edit model, person, :take_back(pick))
+      if is_fair { try_on_both(crew, edit model, person, :finish(pick)) }
+    }
+  }
 }
