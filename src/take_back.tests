@@ -2,13 +2,14 @@
 // steps.
 import calls { Seen }
 import tasks
-import server/scenarios { kill, move_clock, start, wait }
+import test_tabs { BrowserTab, css }
+import server/scenarios { becomes_true, kill, move_clock, start, wait }
 import ../share/checklist { Work }
 import ../share/examples { monday, step }
 import ./account { joined, signed_in }
 import ./decisions
 import ./main { play }
-import ./scenes { Crew, planned_as, refusal, side_by_side }
+import ./scenes { Crew, planned_as, refusal, side_by_side, words }
 import ./work
 
 with scenarios
@@ -164,5 +165,187 @@ test "it leaves a go-ahead standing, and the changeover can't then be declared c
     crew.ann.send(crew.take_back("Y"))
     expect refusal(crew.lena, Server.decisions.declare_complete(crew.id))
       == "The steps aren't all finished yet."
+  })
+}
+
+// ## Through the page
+
+const button = "Not finished yet"
+
+fn offered(tab: BrowserTab) -> List<Text> { words(tab, ".just-finished :is(b, .when)") }
+
+// The turning point, and when the work ends.
+fn outlook(tab: BrowserTab) -> List<Text> {
+  [words(tab, ".turning-point .figure")[0], words(tab, ".carrying-on p").last()?.cut(',').0 else ""]
+}
+
+test "a press puts the step back to running on every screen, and it's finished again as usual"
+    with test_tabs {
+  play(() => {
+    crew = finished_too_soon()
+    (anns, bos, plan) =
+      (crew.open(crew.ann, "board"), crew.open(crew.bo, "board"), crew.open(crew.lena, "plan"))
+    expect outlook(bos) == ["Mon 12:50 PM", "The work ends Mon 11:25 AM"]
+    expect offered(anns) == ["Freeze", "Finished Mon 9:10 AM"] and plan.is_visible("Finished")
+    wait(2m)
+    anns.click(button)
+    expect becomes_true(5s, () => plan.is_visible("Running") and not plan.is_visible("Finished"))
+    for tab in [anns, bos] {
+      expect words(tab, ".job h2, .job h3") == ["Running now · 1 of 5", "Freeze"]
+      expect words(tab, ".timing")[0].starts_with("Started Mon 9:00 AM · due in 0:1")
+      expect outlook(tab) == ["Mon 12:50 PM", "The work ends Mon 11:45 AM"]
+      expect offered(tab).is_empty()
+    }
+
+    for tab in [anns, bos, plan] { tab.close() }
+    wait(18m, jumps: 1)
+    later = crew.open(crew.ann, "board")
+    later.click("Finish")
+    expect offered(later) == ["Freeze", "Finished Mon 9:30 AM"]
+    expect words(later, ".timeline li time")[0] == "Mon 9:00 AM – 9:30 AM"
+    expect words(crew.open(crew.bo, "log"), "td.log-text")[..3]
+      == ["Finished “Freeze”", "Took back the finish of “Freeze”", "Finished “Freeze”"]
+  })
+}
+
+test "the owner and the lead have the button, until it leaves by itself" with test_tabs {
+  play(() => {
+    crew = finished_too_soon()
+    tabs = [crew.ann, crew.lena, crew.bo, signed_in("admin")].map(it => crew.open(it, "board"))
+    expect tabs.map(tab => tab.is_visible(button)) == [true, true, false, false]
+    for tab in tabs[1..] { tab.close() }
+    wait(10m - 2s)
+    expect tabs[0].is_visible(button)
+    wait(3s)
+    expect not tabs[0].is_visible("Just finished")
+  })
+}
+
+test "a press from a screen that shows an earlier finish is refused, and says why" with test_tabs {
+  play(() => {
+    crew = finished_too_soon()
+    tab = crew.open(crew.lena, "board")
+    tab.set_network(:offline)
+    crew.ann.send(crew.take_back("Freeze"))
+    wait(5m)
+    crew.ann.send(crew.finish("Freeze"))
+    expect offered(tab) == ["Freeze", "Finished Mon 9:10 AM"]
+    tab.click(button)
+    tab.set_network(:ok)
+    expect becomes_true(30s, () => tab.has_text(css("body"), already_taken_back))
+    expect becomes_true(30s, () => offered(tab) == ["Freeze", "Finished Mon 9:15 AM"])
+    expect crew.last_line() == "Finished “Freeze”"
+  })
+}
+
+test "a finish is taken back once, with no complaint, whatever the network does" with test_tabs {
+  play(() => {
+    crew = finished_too_soon()
+    tab = crew.open(crew.ann, "board")
+    tab.set_network(each(:lost_request(1), :lost_reply(1), :repeat(5s)))
+    tab.click(button)
+    wait(45s)
+    expect crew.record("Freeze").taken_back == 1
+    expect tab.is_visible("Finish") and not tab.has_text(css("body"), "already")
+  })
+}
+
+test "each finish has its own button, which is off once a step has followed it" with test_tabs {
+  play(() => {
+    crew = finished_too_soon()
+    crew.get_through(["Files", "Mail"])
+    tab = crew.open(crew.lena, "board")
+    expect offered(tab) == [
+      "Freeze",
+      "Finished Mon 9:10 AM · “Mail” waits for it and has started, so that can't be taken back.",
+      "Files",
+      "Finished Mon 9:10 AM",
+      "Mail",
+      "Finished Mon 9:10 AM",
+    ]
+    expect tab.is_disabled(css("li[aria-label=Freeze] button"))
+    tab.click(css("li[aria-label=Mail] button"))
+    expect words(tab, ".job h3, .job button") == ["Mail", "Finish", "Shares", "Start"]
+    expect words(tab, ".just-finished b") == ["Freeze", "Files"]
+  })
+}
+
+test "a step that's taken back keeps its place in a retreat, and its owner is told to stop"
+    with test_tabs {
+  play(() => {
+    crew = side_by_side()
+    for (pause, call) in [
+      (0m, crew.start("Freeze")),
+      (30m, crew.finish("Freeze")),
+      (0m, crew.start("Files")),
+      (5m, crew.start("Mail")),
+      (40m, crew.finish("Files")),
+    ] {
+      wait(pause, jumps: 1)
+      crew.lena.send(call)
+    }
+
+    wait(5m)
+    bos = crew.open(crew.bo, "board")
+    bos.click(button)
+    expect words(bos, ".timing time")[0] == "0:10:00 over its estimate"
+    expect words(bos, ".timeline li time")[3..]
+      == ["Mon 10:20 AM – 10:50 AM", "Mon 11:05 AM – 11:50 AM"]
+    expect outlook(bos) == ["Mon 12:00 PM", "The work ends Mon 11:50 AM"]
+
+    wait(5m)
+    crew.lena.send(crew.retreat())
+    anns = crew.open(crew.ann, "board")
+    wait(5s)
+    expect words(bos, ".timeline b") == ["Undo: Mail", "Undo: Files", "Undo: Freeze"]
+    expect words(bos, ".figure") == ["Mon 11:25 AM"]
+    for (tab, title) in [(anns, "Mail"), (bos, "Files")] {
+      expect words(tab, ".job .alert")[0]
+        == "“{title}” was running when the retreat was called. Stop it now."
+    }
+
+    expect words(bos, ".my-next")
+      == ["After this, your next job is undoing Files, at about Mon 10:55 AM."]
+  })
+}
+
+test "there's no button in a retreat, for a step or for an undo job" with test_tabs {
+  play(() => {
+    crew = finished_too_soon()
+    crew.get_through(["Files"])
+    for call in [crew.retreat(), crew.start_undo("Files"), crew.finish_undo("Files")] {
+      crew.lena.send(call)
+      expect not crew.open(crew.lena, "board").is_visible(button)
+    }
+  })
+}
+
+test "the button stays when every step has finished, and a press takes away Declare it complete"
+    with test_tabs {
+  play(() => {
+    crew = past_the_turning_point()
+    wait(2m)
+    (anns, lenas) = (crew.open(crew.ann, "board"), crew.open(crew.lena, "board"))
+    expect lenas.is_visible("Declare it complete")
+    expect offered(anns) == ["Y", "Finished Mon 9:50 AM"]
+    anns.click(button)
+    expect becomes_true(5s, () => not lenas.is_visible("Declare it complete"))
+    expect outlook(lenas)[1] == "The work ends Mon 12:00 PM"
+  })
+}
+
+// Long's 120 minutes and both steps' 70 to undo don't fit in the three hours.
+test "if a step started that only fitted because of the finish, the board says that it crosses"
+    with test_tabs {
+  play(() => {
+    crew = planned_as(
+      [step("Long", "ann", 120, 50, :all_above), step("Short", "bo", 10, 20, :no_step)],
+      monday(12, 0),
+    )
+    crew.get_through(["Long"])
+    crew.bo.send(crew.start("Short"))
+    crew.ann.send(crew.take_back("Long"))
+    expect words(crew.open(crew.lena, "board"), ".verdict")
+      == ["Step 2, “Short”, would cross it, with step 1, “Long”, running until Mon 11:00 AM."]
   })
 }

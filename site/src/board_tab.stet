@@ -4,6 +4,7 @@ import ../../share/forecast
 import ../../src/board { Board }
 import ../../src/log
 import ./job_card { JobCard }
+import ./just_finished { JustFinished }
 import ./lead_card { LeadCard }
 import ./outlook { Outlook }
 import ./server_time
@@ -49,6 +50,8 @@ view GoingForward(board: Board) {
       <JobCard board={board} direction={:forward} slots={@in_list_order}/>
       <LeadCard board={board} work_ends_at={@legs.last()?.latest_end else server_time.now}/>
     </div>
+    // This is below the cards, so that it doesn't move their buttons as it comes and goes.
+    <JustFinished board={board}/>
   }
   if not @legs.is_empty() { <StepTimeline board={board} legs={@legs}/> }
 }

@@ -152,7 +152,7 @@ view FinishButton(board: Board, direction: Direction, job: Slot) {
   action finish() {
     skip if running
 
-    // This button takes Start's place, and can't be taken back, so a quick press may be a slip.
+    // This button takes Start's place, so a quick press may be a slip.
     is_sudden = server_time.now - job.starts_at < job.step.length(direction) / 10
     detail = "“{job.step.details.title}” has taken less than a tenth of its time."
     if is_sudden
