@@ -9,7 +9,7 @@
 import pathlib, sys, tempfile
 
 sys.path.append(str(pathlib.Path(__file__).parent.parent / "test"))
-from built import Refusal, serving, signed_in, two_days
+from built import Refusal, serving, signed_in, take_back, two_days
 
 
 def fill(call, export, **arguments):
@@ -38,6 +38,7 @@ def retreat_when_full(call, instructions):
     for step in steps[:20]:
         call("work/start", id=changeover, seen=step)
         call("work/finish", id=changeover, step_id=step["id"])
+    take_back(call, changeover, steps[19])
     call("decisions/call_retreat", id=changeover)
     for step in reversed(steps[:20]):
         call("work/start_undo", id=changeover, seen=step)

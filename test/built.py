@@ -72,6 +72,12 @@ def invite(log, name, role):
     return next(person["id"] for person in admin.call("people/list") if person["email"] == email)
 
 
+# Takes back a step's finish, as a fresh screen would.
+def take_back(call, changeover, step):
+    [record] = [it for it in call("board/get", id=changeover)["checklist"]["work"] if it["step_id"] == step["id"]]
+    call("work/take_back_finish", id=changeover, seen=record)
+
+
 def two_days():
     now = datetime.datetime.now(datetime.timezone.utc)
     return {

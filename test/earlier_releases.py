@@ -5,7 +5,7 @@
 # running, and the other is halfway through undoing three. Both have to open as they were, and be
 # carried on to the end.
 import json, pathlib, tempfile, zipfile
-from built import Refusal, serving, signed_in
+from built import Refusal, serving, signed_in, take_back
 
 
 # Whether `now` has all that `was` had. A record may have gained fields.
@@ -35,6 +35,8 @@ def opens_as_shown(call, shown):
 def complete(call, board):
     changeover = board["id"]
     _, copy, switch, check = call("board/get", id=changeover)["checklist"]["steps"]
+    call("work/finish", id=changeover, step_id=copy["id"])
+    take_back(call, changeover, copy)
     for running, following in [(copy, switch), (switch, check)]:
         reason = f"“{running['details']['title']}” comes first."
         assert reason in refusal(call, "work/start", id=changeover, seen=following)

@@ -4,7 +4,7 @@
 # the retreat has to outlast a crash. Then it runs 300 steps that all overlap, and a log that's too
 # long for the server to hold twice, which still has to be readable.
 import concurrent.futures, tempfile
-from built import Refusal, serving, signed_in, two_days
+from built import Refusal, serving, signed_in, take_back, two_days
 
 
 def with_server(folder, scene, **settings):
@@ -27,14 +27,17 @@ def plan_and_retreat(call):
     for step in above[:3]:
         call("work/start", id=changeover, seen=step)
         call("work/finish", id=changeover, step_id=step["id"])
+    take_back(call, changeover, above[2])
     call("decisions/call_retreat", id=changeover)
 
 
 def check_retreat(call):
     [summary] = call("changeovers/list")["changeovers"]
     assert (summary["phase"], summary["total"]) == ("retreating", 3), summary
-    steps = call("board/get", id=summary["id"])["checklist"]["steps"]
+    checklist = call("board/get", id=summary["id"])["checklist"]
+    steps = checklist["steps"]
     assert len(steps) == 300
+    assert ["finished_at" in record for record in checklist["work"]] == [True, True, False]
     try:
         call("work/start", id=summary["id"], seen=steps[3])
         raise SystemExit("A step started after the retreat.")
@@ -64,9 +67,18 @@ def all_at_once(call):
     with concurrent.futures.ThreadPoolExecutor(8) as pool:
         assert sum(pool.map(starts, reversed(steps))) == 281
 
+    # They're all finished by mistake, and taken back many at a time.
+    started = call("board/get", id=changeover)["checklist"]["work"]
+    for work in started:
+        call("work/finish", id=changeover, step_id=work["step_id"])
+    finished = call("board/get", id=changeover)["checklist"]["work"]
+    with concurrent.futures.ThreadPoolExecutor(8) as pool:
+        list(pool.map(lambda work: call("work/take_back_finish", id=changeover, seen=work), finished))
+    assert call("board/get", id=changeover)["checklist"]["work"] == [it | {"taken_back": 1} for it in started]
+
     call("decisions/call_retreat", id=changeover)
     by_id = {step["id"]: step for step in steps}
-    for work in reversed(call("board/get", id=changeover)["checklist"]["work"]):
+    for work in reversed(started):
         call("work/start_undo", id=changeover, seen=by_id[work["step_id"]])
         call("work/finish_undo", id=changeover, step_id=work["step_id"])
     assert call("changeovers/list")["changeovers"][0]["phase"] == "rolled_back"

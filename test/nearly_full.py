@@ -1,7 +1,7 @@
 #!/usr/bin/env python3
 # Max fills a server in each way that he can, and Lena's changeover still has to run to its end.
 import concurrent.futures, datetime, tempfile
-from built import Refusal, invite, serving, signed_in, two_days
+from built import Refusal, invite, serving, signed_in, take_back, two_days
 
 
 def step(owner_id, instructions):
@@ -69,6 +69,7 @@ def copies_then_notes(log):
         if position > 0:
             lena.call("work/start", id=changeover, seen=it)
         lena.call("work/finish", id=changeover, step_id=it["id"])
+    take_back(lena.call, changeover, steps[-1])
     retreat(lena, lena, changeover, steps)
     go_ahead_and_complete(lena, filler, max_id, other)
 
@@ -136,6 +137,7 @@ def all_at_once(instructions, first):
         for it in started:
             ann.call("work/start", id=changeover, seen=it)
             ann.call("work/finish", id=changeover, step_id=it["id"])
+        take_back(ann.call, changeover, started[-1])
         retreat(lena, ann, changeover, started)
 
     return scene
