@@ -113,6 +113,13 @@ pub fn finish_step(edit checklist: Checklist, step_id: Str, now: Moment) {
 
 // `seen` is the step's record as the person read it.
 pub fn take_back_finish(edit checklist: Checklist, seen: Work, now: Moment) {
+  claim if succeeds {
+    old checklist.outcome is :undecided
+      and checklist.work.size == old checklist.work.size
+      and rules.takes_back_a_finish(old checklist, checklist.work, now)
+      and rules.touches_only(old checklist.work, checklist.work, seen.step_id)
+  }
+
   check_going_forward(checklist, "If you're still at work on this step, stop now.")
   turn = checklist.work.find_where(it => it.step_id == seen.step_id) else fail invalid(not_started)
   if checklist.work[turn] != seen { fail invalid("That finish has already been taken back.") }
@@ -250,4 +257,53 @@ pub fn start_is_accepted(edit checklist: Checklist, position: Size, details: Det
 
   proof forecast.lead_is_asked(checklist, details, position, now)
   start_step(edit checklist, position, details, now)
+}
+
+// Nor does anything call this, which has the long claims about `take_back_finish`.
+pub fn take_back_is_accepted(edit checklist: Checklist, seen: Work, now: Moment) {
+  spec was = old checklist
+  spec is_fresh = seen.finished_at is some(at) and (now.micros() - at.micros()).abs() <= 600_000_000
+  spec is_relied_on = any j in 0..was.steps.size {
+    was.has_started(was.steps[j].id) and any i in 0..j {
+      was.steps[i].id == seen.step_id and was.steps[j].waits_for(was.steps[i])
+    }
+  }
+
+  claim succeeds
+    == (was.outcome is :undecided and was.work.has(seen) and is_fresh and not is_relied_on)
+
+  // The step is running again, and the plan, the go-ahead and every other record are as they were.
+  claim checklist == Checklist { ..was, work: checklist.work }
+  claim checklist.work.size == was.work.size and every turn in 0..was.work.size {
+    if succeeds and was.work[turn].step_id == seen.step_id {
+      checklist.work[turn].step_id == seen.step_id
+        and checklist.work[turn].started_at == seen.started_at
+        and checklist.work[turn].finished_at is none
+        and checklist.work[turn].taken_back > seen.taken_back
+    } else {
+      checklist.work[turn] == was.work[turn]
+    }
+  }
+
+  // It wins no time, and drops nothing from a retreat.
+  claim checklist.started_steps() == was.started_steps()
+  claim every reopens_at: Moment {
+    checklist.turning_point(reopens_at) == was.turning_point(reopens_at)
+  }
+
+  // No step is left running or finished ahead of one that it waits for.
+  claim if is_in_order(was) { is_in_order(checklist) }
+
+  take_back_finish(edit checklist, seen, now)
+}
+
+spec fn is_in_order(checklist: Checklist) -> Bool {
+  steps = checklist.steps
+  every j in 0..steps.size {
+    every i in 0..j {
+      if checklist.has_started(steps[j].id) and steps[j].waits_for(steps[i]) {
+        checklist.has_finished(steps[i].id)
+      }
+    }
+  }
 }
