@@ -1,6 +1,6 @@
 # Last Time to Turn Back
 
-A checklist for two IT departments that are moving onto one system over a weekend. They list the steps, each with an owner, minutes to do and minutes to undo, and record each start and finish. A step waits for every step above it, or just for chosen ones, so the departments can work side by side. The board keeps showing the last moment at which a full retreat still fits, and the step that would cross it. That step waits for the lead's go-ahead. If the lead calls a retreat instead, the list becomes undo jobs.
+A checklist for two IT departments that are moving onto one system over a weekend. They list the steps, each with an owner, minutes to do and minutes to undo, and record each start and finish. A Finish that was pressed by mistake can be taken back for 10 minutes. A step waits for every step above it, or just for chosen ones, so the departments can work side by side. The board keeps showing the last moment at which a full retreat still fits, and the step that would cross it. That step waits for the lead's go-ahead. If the lead calls a retreat instead, the list becomes undo jobs.
 
     ADMIN_EMAIL=you@example.com ADMIN_PASSWORD=… stet run --watch   # then open http://127.0.0.1:8081
     stet prove --thorough && stet test --thorough --scripts
@@ -11,11 +11,12 @@ Times are typed in your own zone. When the clocks go back, a time that comes twi
 
 ## What's proved
 **What's saved.** The store checks these on every change, and it's proved that no mutation can break one (src/state.stet and src/rules.stet):
-- After a retreat no forward step starts or finishes. Neither a retreat nor a completion is taken back, and after either, no step is added, removed or moved.
+- After a retreat or a completion no forward step starts or finishes, and no finish is taken back. Neither a retreat nor a completion is taken back, and after either, no step is added, removed or moved.
 - A changeover is only declared complete when every step has finished. Once it's complete or all undone, only its team, its lead and its log can change.
 - No step starts before all that it waits for has finished. After any change to a plan, each chosen step is above the one that chose it. That a copy keeps the choices is only tested.
 - Steps and undo jobs are recorded at the server's time, and by their owner or the lead. Undo jobs are only recorded in a retreat, in order and one at a time.
-- A started step is never removed or renamed, what it waits for never changes, and no step moves up past it. Its recorded times and its place in the order of starting never change.
+- A started step is never removed or renamed, what it waits for never changes, and no step moves up past it. Its start time and its place in the order of starting never change.
+- A finish time only changes by being taken back. That's only done by the step's owner or the lead, within 10 minutes of it by the server's clock, and while no step that waits for it has started. It changes no other step's record. An undo job's times never change.
 - Without the lead's go-ahead, a step only starts if a full retreat would fit before the reopening once it and every running step are due. Starts are saved one at a time, so that holds however they coincide.
 - Only the lead gives a go-ahead. While a step can still start, it doesn't outlast any change to the steps, the start, the reopening or the lead, or the start of a step that fits without it. That other changes leave it standing is only tested.
 - No step starts before the start time, which is fixed once one has. A reopening is only moved to a time that's ahead.
@@ -35,6 +36,7 @@ Times are typed in your own zone. When the clocks go back, a time that comes twi
 **What's accepted** (src/progress.stet and src/decisions.stet):
 - Whatever the clock or the work says, the lead's call for a retreat is accepted until they've decided.
 - With no go-ahead, a ready step can start up to its "Start it by" time, and no later.\* It has none if a running step ends too late. That its owner is let through to press Start is only tested.
+- Until the lead has decided, a finish can be taken back just if it's the step's present one, it's within 10 minutes of the clock, and no step that waits for it has started. The step is then running again, and the plan, the go-ahead, the order of starting and the turning point are as they were. That its owner and the lead are let through, and that it's judged by the finish that their screen showed, is only tested.
 - The lead is asked whenever a Start is held for the go-ahead. It's about the first ready step in the list that needs one, or else the step that's forecast to start next, if that will. Their go-ahead is accepted just if it's for that step and the changeover's latest revision, and every change to the steps, the times or the lead makes a new revision.
 
 **Who sees what** (src/access.stet, src/privacy.stet and src/changeovers.stet):
@@ -53,7 +55,7 @@ The lead and the owners are on the team, and only a lead or an admin can set som
 
 ## What's only tested
 All that the page shows, the rest about accounts and their roles, and the rest of NOTES.md. The tests include old screens, races, lost replies, strangers, crashes, and a device whose clock is wrong or jumps.
-- share/forecast.tests compares the forecast with a model that plays each minute, through overlaps, overruns, early finishes, idle time, corrected estimates, half-done retreats and a clock that's set back.
+- share/forecast.tests compares the forecast with a model that plays each minute, through overlaps, overruns, early finishes, finishes that are taken back, idle time, corrected estimates, half-done retreats and a clock that's set back.
 - src/routes.tests compares the server with a model, on generated calls about the plan, the work and the lead's decisions. It fails if a fair call is refused, as well as if an unfair one is accepted.
 - test/nearly_full.py fills the built server with copies, plans and notes, many at a time, and then runs another team's changeover to its end.
 - test/earlier_releases.py opens data that each of the last two releases saved, and carries it on to the end.
@@ -70,7 +72,7 @@ The site keeps memory free for work that's under way: half of STET_MEMORY, or a 
 
 This doesn't cover:
 - a full or failed disk, which can refuse even a retreat;
-- the kept room being used up by what's still accepted, such as a flood of new accounts, team changes or moved times;
+- the kept room being used up by what's still accepted, such as a flood of new accounts, team changes, moved times, or finishes that are taken back;
 - a server that already holds more than this allows, as when STET_MEMORY has been lowered;
 - a rush of requests, such as many screens reading a plan of several MB at once. A change may then be refused until it's tried again.
 
@@ -81,6 +83,6 @@ For a hosting service, run `stet release --verify --target x86_64-linux-gnu` and
 - DATA is the folder that it saves in, which has to be on a disk that lasts. After the first start, set DATA_THERE=1, so that it won't start empty if that disk is missing. Back it up with `out/backup --from FOLDER --to NEW_FOLDER`, and never with cp.
 - STET_MEMORY is the memory that it may use, such as 2G, and otherwise it's the machine's. Nothing is ever deleted, so raise it when the site says that it's nearly full. A plan of 300 steps with every text at its limit takes 10 MB, and needs a server with 128 MB or more. If each step also chooses all those above it, that's 13 MB and 192 MB.
 - ADMIN_EMAIL and ADMIN_PASSWORD add an admin. Use an address that's yours, since its mail can reset the password. If no admin can sign in, a new address adds another.
-- Back up before you upgrade from a release whose steps ran one at a time. Its data opens as it was, but that release can't be started on it again.
+- Back up before you upgrade from a release in which a finish couldn't be taken back. Its data opens as it was, but that release can't be started on it again.
 - Before you upgrade from a release whose go-ahead outlasted changes to the plan, have any that stands withdrawn. The new one can't tell which plan it was given for.
 - SMTP is the mail relay's HOST:PORT, and SMTP_LOGIN is user:password@HOST if it needs a login. MAIL_FROM is the sender's address, and SITE_URL is where a mail's links lead.
