@@ -17,38 +17,41 @@ Times are typed in your own zone. When the clocks go back, a time that comes twi
 - Steps and undo jobs are recorded at the server's time, and by their owner or the lead. Undo jobs are only recorded in a retreat, in order and one at a time.
 - A started step is never removed or renamed, what it waits for never changes, and no step moves up past it. Its start time and its place in the order of starting never change.
 - A finish time only changes by being taken back. That's only done by the step's owner or the lead, within 10 minutes of it by the server's clock, and while no step that waits for it has started. It changes no other step's record. An undo job's times never change.
-- Without the lead's go-ahead, a step only starts if a full retreat would fit before the reopening once it and every running step are due. Starts are saved one at a time, so that holds however they coincide.
-- Only the lead gives a go-ahead. While a step can still start, it doesn't outlast any change to the steps, the start, the reopening or the lead, or the start of a step that fits without it. That other changes leave it standing is only tested.
+- Without the lead's go-ahead, a step only starts if it and every running step can end as planned and still leave time for a full retreat. That holds however Starts coincide. It's judged only at the Start, so an overrun, a corrected estimate or a finish that's taken back can still lose the way back with no go-ahead.
+- Only the lead gives a go-ahead. Until a retreat or a completion, any change to the steps, the start, the reopening or the lead ends it, and so does starting a step that fits without it. That other changes leave it standing is only tested.
 - No step starts before the start time, which is fixed once one has. A reopening is only moved to a time that's ahead.
 - Only the lead decides or changes the times, and only the lead or an admin changes the team. Only the team changes the plan, and only the lead once work has begun.
 - Every change to a changeover adds a line to its log, with its real author and time, and no line is altered. Only the team posts notes. What a line says is only tested.
-- A new changeover, a note or a change to a plan is only saved if it has been let in by src/room.stet. That lets one in just if the room that's described below would still be free, counting what others have added meanwhile. That the memory and the sizes are measured rightly, and that this room is enough, is only tested.
+- A new changeover, a note or a change to a plan is only saved if it leaves the memory that's kept for work under way (see "When room runs short"), even when many arrive at once. That the memory and the sizes are measured rightly, and that enough is kept, is only tested.
 
 **The forecast** (share/):
 - No plan can leave a step waiting for ever: until all have finished, one is running or ready.
 - The undo jobs are exactly the started steps, in reverse of the order in which they started, and the turning point is the reopening less their undo minutes.
-- A finished step or undo job keeps its recorded times. A running one ends when its minutes are up, or now if it has overrun. A waiting step starts when the last that it waits for ends, and not before now or the start time. Undo jobs follow one another with no gaps, and not before now. The totals for the whole plan are only tested.
+- A running step or undo job ends when its minutes are up, or now if it has overrun. A waiting step starts when the last that it waits for ends, and not before now or the start time. Undo jobs follow one another with no gaps, and not before now. The totals for the whole plan are only tested.
+- A finished step or undo job keeps its recorded times in the forecast. That's proved for an undo job, and only tested for a step.
 - The steps to stop in a retreat are just those that were running, and whose undo jobs haven't started.
 - A retreat is forecast to end by the reopening if it begins by the turning point, and not otherwise.\* Once it's under way, its end allows in full for the jobs that haven't begun, and it's over just when the last has finished.
-- Each step is taken once, in the order in which they started, and then by forecast start, with ties in list order. The crossing step is the first for which the latest end so far leaves too little time to undo them all. An earlier finish that's dated ahead of the clock isn't counted.
-- The time that's shown for carrying on is the last at which all that has started by then can be undone, whether or not a step crosses. It's never after the turning point as things stand.
+- The crossing step is the first that leaves too little time for a full retreat, once it and all before it have ended. Started steps come first, in the order in which they started, and then the rest by forecast start, with ties in list order. No step is left out or counted twice. If the clock has been set back, an earlier step's finish that's now ahead of it is ignored.
+- The time for "If you carry on" is the last at which everything that will have started can still be undone, whether or not a step crosses. It's never after the turning point as things stand.
 
 **What's accepted** (src/progress.stet and src/decisions.stet):
-- Whatever the clock or the work says, the lead's call for a retreat is accepted until they've decided.
-- With no go-ahead, a ready step can start up to its "Start it by" time, and no later.\* It has none if a running step ends too late. That its owner is let through to press Start is only tested.
-- Until the lead has decided, a finish can be taken back just if it's the step's present one, it's within 10 minutes of the clock, and no step that waits for it has started. The step is then running again, and the plan, the go-ahead, the order of starting and the turning point are as they were. That its owner and the lead are let through, and that it's judged by the finish that their screen showed, is only tested.
-- The lead is asked whenever a Start is held for the go-ahead. It's about the first ready step in the list that needs one, or else the step that's forecast to start next, if that will. Their go-ahead is accepted just if it's for that step and the changeover's latest revision, and every change to the steps, the times or the lead makes a new revision.
+- Until a retreat or a completion, the lead can always call a retreat, whatever the clock or the work says, as long as they still have the lead role.
+- With no go-ahead, a ready step can start from the changeover's start time up to its "Start it by" time, and no later.\* It has no such time if a running step ends too late.
+- Until a retreat or a completion, a step's latest finish can be taken back within 10 minutes of it, unless a step that waits for it has started. The step is then running again, and the plan, the go-ahead, the order of starting and the turning point are as they were.
+- The lead is asked whenever a Start is held for the go-ahead. The question is about the first ready step in the list that needs one, or else the step that's forecast to start next, if that will. Their go-ahead for that step is accepted from an up-to-date screen. It's refused for any other step, or if the steps, the times or the lead have changed since they read the question.
+
+For Start and "Not finished yet", it's only tested that the step's owner and the lead are let through, and that a press is judged by what their screen showed.
 
 **Who sees what** (src/access.stet, src/privacy.stet and src/changeovers.stet):
 - A changeover is opened for its team and the admins, and isn't opened or listed for anyone else. That it's listed for them is only tested. Anyone else who asks for its board or its log gets just what they would if it didn't exist.
-- No board or log that someone is sent depends on the details, team or steps of a changeover that they may not see. That its log, the list's order and a mutation's refusal give nothing away is only tested. Nothing checks how long a reply takes, and one about a large changeover does take a few milliseconds longer.
+- A board or a log gives away nothing about the details, team or steps of a changeover that its reader may not see. "Use again" is outside this, since a lead who copies a plan can show the copy to anyone. That a hidden changeover's log, the list's order and a mutation's refusal give nothing away is only tested. Nothing checks how long a reply takes, and one about a large changeover does take a few milliseconds longer.
 - One read of a log gives at most 2,000 lines, however long it has grown. That they're the right lines is only tested.
 
-**Accounts** (src/people.stet): a call to disable or enable one is refused unless it's an admin's, and no other code does either.
+**Accounts** (src/people.stet): only an admin can disable or enable one. That doesn't cover invitations: any lead can delete an engineer's that hasn't been accepted, unless it's disabled.
 
-**Older data** (src/old_rows.stet): a changeover that was saved while steps ran one at a time keeps its steps, and the order and times of its work. The rest of its opening is only tested.
+**Older data** (src/old_rows.stet): a changeover that was saved while steps ran one at a time keeps its steps, and when each started and finished. That it keeps the rest, such as a retreat and its undo jobs, is only tested, and so is opening data from later releases.
 
-Those marked \* cover the years 1970 to 10,000. The proofs trust Stet's store and sign-in, and don't cover a failed disk, or whether an earlier release kept these rules. Nor do they cover the store's refusing a change for lack of memory. They stop at the functions that the page calls, so that it's sent the saved plan, passes them the right values and shows their answers is only tested.
+Those marked \* cover the years 1970 to 10,000. The proofs trust Stet's store and sign-in, and don't cover a failed disk, or whether an earlier release kept these rules. Nor do they cover the store's refusing a change for lack of memory. They also stop short of the page. It's only tested that the page is sent the saved plan, gives the proved functions the right values, and shows their answers.
 
 ## What's checked as it runs
 The lead and the owners are on the team, and only a lead or an admin can set someone else's name. No two steps of a plan have one id, and each record of work is the only one for a step that's in the plan. A change that would break any of these isn't saved, and the proofs rest on that.
