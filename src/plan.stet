@@ -2,7 +2,7 @@
 import calls { Edit, Seen }
 import server/backend { After, Tx, User }
 import ../share/checklist { Checklist }
-import ../share/steps { Step, StepDetails }
+import ../share/steps { DoMinutes, Step, StepDetails, UndoMinutes }
 import ./access
 import ./account { name_of }
 import ./room { Reading }
@@ -277,4 +277,37 @@ fn differences(db: State, plan: [Step], was: StepDetails, now: StepDetails) -> T
 
   if now.waits_for != was.waits_for { parts.push("now waits for {now.waits_for.in_words(plan)}") }
   parts.join(", ")
+}
+
+// ## Proofs
+
+// Nothing calls this. However little room `reading` finds, the lead can put right the minutes that
+// the turning point and the forecast rest on.
+pub fn correction_is_accepted(
+  user: User,
+  edit db: State,
+  edit tx: Tx,
+  id: Text,
+  step: Step,
+  do_minutes: DoMinutes,
+  undo_minutes: UndoMinutes,
+  reading: Reading,
+) {
+  spec is_due = access.as_saved(old db, id) is some(was)
+    and access.is_permitted(user, was, :decide)
+    and was.checklist.phase() is :under_way | :retreating
+    and was.checklist.steps.has(step)
+    and rules.are_choices_above(was.checklist.steps)
+    and (do_minutes != step.details.do_minutes or undo_minutes != step.details.undo_minutes)
+  claim if is_due { succeeds }
+  claim if is_due {
+    access.as_saved(db, id) is some(now) and now.checklist.steps.any(it => {
+      it.id == step.id
+        and it.details.do_minutes == do_minutes
+        and it.details.undo_minutes == undo_minutes
+    })
+  }
+
+  change = Edit.of(step.details, StepDetails { ..step.details, do_minutes, undo_minutes })
+  _ = Updating { id, step_id: step.id, change, reading }.save(user, edit db, edit tx)
 }

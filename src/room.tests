@@ -7,7 +7,7 @@ import ./changeovers
 import ./log
 import ./main { play }
 import ./plan
-import ./scenes { planned }
+import ./scenes { planned, refusal }
 
 const mb = 1_000_000
 
@@ -52,6 +52,46 @@ test "a site that's nearly full refuses all that would grow, and saves nothing o
 
     expect crew.board() == before and crew.lines() == lines
     expect crew.lena.send(Server.changeovers.list()).changeovers.size == 1
+  })
+}
+
+type Part = do_minutes | undo_minutes | title | owner | how_to_do | how_to_undo | waits_for
+
+fn with_new(parts: [Part], take details: StepDetails, owner_id: Str) -> StepDetails {
+  for part in parts {
+    match part {
+      :do_minutes => details.do_minutes = 7
+      :undo_minutes => details.undo_minutes = 120
+      :title => details.title = "Other"
+      :owner => details.owner_id = owner_id
+      :how_to_do => details.how_to_do = "Lock it."
+      :how_to_undo => details.how_to_undo = "Unlock it."
+      :waits_for => details.waits_for = :no_step
+    }
+  }
+
+  details
+}
+
+// A scene's shortage is so deep that the store refuses work too, so it's test/correcting_minutes.py
+// that has the corrections.
+test "once work has begun, a nearly full site still refuses a save of anything but new minutes"
+    with scenarios {
+  (title, is_retreat) = (each("Freeze", "Switch"), each(true, false))
+  play(() => {
+    crew = planned()
+    crew.ann.send(crew.start("Freeze"))
+    if is_retreat { crew.lena.send(crew.retreat()) }
+    (before, step) = (crew.board(), crew.step(title))
+    runtime.simulate_memory_shortage(true)
+    for picks in 0..(1 << Part.all.size) {
+      parts = Part.all.filter(part => (picks >> Int(part)) % 2 == 1)
+      if picks > 0 and parts.all(part => part is :do_minutes | :undo_minutes) { continue }
+      change = Edit.of(step.details, with_new(parts, step.details, crew.bo_id))
+      expect refusal(crew.lena, Server.plan.update(crew.id, step.id, change)) == nearly_full
+    }
+
+    expect crew.board() == before
   })
 }
 
