@@ -33,7 +33,7 @@ The work:
 - The undo list holds exactly the started steps, in reverse of the order in which they started.
 - Undo jobs are only done in a retreat, in that order, one at a time.
 - Every change to a changeover is in its log, and no line of the log is ever altered.
-- Notes, plans and copies never take the room that a retreat needs. There are no quotas.
+- Once work has begun, the lead can correct a step's minutes on a nearly full site. Notes, copies and other changes to plans never take the room that a retreat needs. There are no quotas.
 
 ## Other rules that a user would notice
 - Anyone can create an account, but it shows them nothing until they're put on a team.
@@ -71,7 +71,8 @@ The work:
 - The reopening can only be set to a time that's still ahead. The start can't be moved once work has begun.
 - The lead can still correct a started step's owner, minutes and instructions, even in a retreat.
 - Once a changeover is over, only its team and its notes can change. A lead who can see it can use its plan again, with the same choices of what waits for what.
-- When room runs short, the site refuses new changeovers, copies, notes and changes to plans, saves nothing of them, and says that it's nearly full and needs more memory. That includes removing or correcting a step, and a save that changes nothing.
+- When room runs short, the site refuses new changeovers, copies, notes and changes to plans, saves nothing of them, and says that it's nearly full and needs more memory. That includes removing a step, and a save that changes nothing.
+- The one change to a plan that it then accepts is the lead's save of new minutes, to do or to undo, with nothing else changed, once work has begun. That can be for any step, even in a retreat, and counts like any other change to a step.
 - People can then still sign in, read, record steps and undo jobs, take back a finish, give or withdraw a go-ahead, change the name, times and team, hand on the lead, call a retreat and declare a changeover complete. New names and accounts are accepted too.
 - A log is shown 1,000 lines at a time, and its search and filters cover just those.
 - A changeover is never deleted. One that isn't wanted is called off.

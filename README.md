@@ -22,7 +22,7 @@ Times are typed in your own zone. When the clocks go back, a time that comes twi
 - No step starts before the start time, which is fixed once one has. A reopening is only moved to a time that's ahead.
 - Only the lead decides or changes the times, and only the lead or an admin changes the team. Only the team changes the plan, and only the lead once work has begun.
 - Every change to a changeover adds a line to its log, with its real author and time, and no line is altered. Only the team posts notes. What a line says is only tested.
-- A new changeover, a note or a change to a plan is only saved if it leaves the memory that's kept for work under way (see "When room runs short"), even when many arrive at once. That the memory and the sizes are measured rightly, and that enough is kept, is only tested.
+- A new changeover, a note or a change to a plan is only saved if it leaves the memory that's kept for work under way (see "When room runs short"), even when many arrive at once. The one exception is a change to nothing but steps' minutes, once work has begun. That the memory and the sizes are measured rightly, and that enough is kept, is only tested.
 
 **The forecast** (share/):
 - No plan can leave a step waiting for ever: until all have finished, one is running or ready.
@@ -34,8 +34,9 @@ Times are typed in your own zone. When the clocks go back, a time that comes twi
 - The crossing step is the first that leaves too little time for a full retreat, once it and all before it have ended. Started steps come first, in the order in which they started, and then the rest by forecast start, with ties in list order. No step is left out or counted twice. If the clock has been set back, an earlier step's finish that's now ahead of it is ignored.
 - The time for "If you carry on" is the last at which everything that will have started can still be undone, whether or not a step crosses. It's never after the turning point as things stand.
 
-**What's accepted** (src/progress.stet and src/decisions.stet):
+**What's accepted** (src/progress.stet, src/decisions.stet and src/plan.stet):
 - Until a retreat or a completion, the lead can always call a retreat, whatever the clock or the work says, as long as they still have the lead role.
+- From the first Start until the changeover is over, the lead's save of new minutes for a step, with nothing else changed, is accepted from an up-to-date screen, even if the site is nearly full. The step then has those minutes.
 - With no go-ahead, a ready step can start from the changeover's start time up to its "Start it by" time, and no later.\* It has no such time if a running step ends too late.
 - Until a retreat or a completion, a step's latest finish can be taken back within 10 minutes of it, unless a step that waits for it has started. The step is then running again, and the plan, the go-ahead, the order of starting and the turning point are as they were.
 - The lead is asked whenever a Start is held for the go-ahead. The question is about the first ready step in the list that needs one, or else the step that's forecast to start next, if that will. Their go-ahead for that step is accepted from an up-to-date screen. It's refused for any other step, or if the steps, the times or the lead have changed since they read the question.
@@ -61,6 +62,7 @@ All that the page shows, the rest about accounts and their roles, and the rest o
 - share/forecast.tests compares the forecast with a model that plays each minute, through overlaps, overruns, early finishes, finishes that are taken back, idle time, corrected estimates, half-done retreats and a clock that's set back.
 - src/routes.tests compares the server with a model, on generated calls about the plan, the work and the lead's decisions. It fails if a fair call is refused, as well as if an unfair one is accepted.
 - test/nearly_full.py fills the built server with copies, plans and notes, many at a time, and then runs another team's changeover to its end.
+- test/correcting_minutes.py has the lead correct minutes on a full server, before a retreat and during one.
 - test/earlier_releases.py opens data that each of the last two releases saved, and carries it on to the end.
 - slow/most_choices.py runs the largest plan, in which each step has chosen all above it, on a full server. The gate doesn't run it.
 - src/clock.tests plays a weekend from Friday to Monday, and reads the board on those when the clocks go forward and back.
@@ -71,11 +73,11 @@ Start with share/checklist.stet and share/forecast.stet, which both sides use. s
 The page uses Stet's look, data table, sortable list, tabs, dialogs, menus, combobox, multi-select and tooltips. It leaves out the data table for the plan, whose rows are dragged, and for the timeline, which is a drawing in a fixed order. It leaves out toasts, since news of a retreat mustn't fade, and relative times, since its countdowns go by the server's clock. The sortable list can't lock a row, so a started step that's below a waiting one keeps its handle, and moving it is refused.
 
 ## When room runs short
-The site keeps memory free for work that's under way: half of STET_MEMORY, or a quarter plus seven times its largest plan, whichever is more. The plan counts because recording a step copies it. With 128 MB that's 64 MB, or about 100 MB if it holds 300 steps with every text at its limit. A new changeover, copy, note or change to a plan that would eat into that is refused, with a message that the site is nearly full. Everything else carries on. A step that's done and undone adds a few KB, so the room lasts for thousands of them.
+The site keeps memory free for work that's under way: half of STET_MEMORY, or a quarter plus seven times its largest plan, whichever is more. The plan counts because recording a step copies it. With 128 MB that's 64 MB, or about 100 MB if it holds 300 steps with every text at its limit. A new changeover, copy, note or change to a plan that would eat into that is refused, with a message that the site is nearly full. Everything else carries on, and once work has begun, that includes the lead's save of a step's minutes alone. A step that's done and undone adds a few KB, so the room lasts for thousands of them.
 
 This doesn't cover:
 - a full or failed disk, which can refuse even a retreat;
-- the kept room being used up by what's still accepted, such as a flood of new accounts, team changes, moved times, or finishes that are taken back;
+- the kept room being used up by what's still accepted, such as a flood of new accounts, team changes, moved times, corrected minutes, or finishes that are taken back;
 - a server that already holds more than this allows, as when STET_MEMORY has been lowered;
 - a rush of requests, such as many screens reading a plan of several MB at once. A change may then be refused until it's tried again.
 

@@ -57,8 +57,12 @@ Updating is backend.Change {
     was = copy changeover.checklist.steps[position].details
     details = @change.over(was)
 
-    // Even a save that changes nothing takes room, since its reply is kept for a day.
-    take_room(edit db, @reading, changeover, room.step_bytes(details))
+    // Correcting the minutes is part of work that's under way. Any other save takes room, even one
+    // that changes nothing, since its reply is kept for a day.
+    if changeover.checklist.work.is_empty() or not changes_only_minutes(was, details) {
+      take_room(edit db, @reading, changeover, room.step_bytes(details))
+    }
+
     if details == was { return was }
     check_owner(changeover, details)
     change_step(edit changeover.checklist, position, details)
@@ -66,6 +70,11 @@ Updating is backend.Change {
     save_revised(edit db, edit tx, @id, changeover, text)
     details
   }
+}
+
+fn changes_only_minutes(was: StepDetails, now: StepDetails) -> Bool {
+  now != was
+    and now == StepDetails { ..was, do_minutes: now.do_minutes, undo_minutes: now.undo_minutes }
 }
 
 export mutation remove(_: User, id: Text, seen: Seen<Step>) -> After<Removing, ()> {
@@ -150,6 +159,9 @@ fn change_step(edit checklist: Checklist, position: Size, details: StepDetails) 
   require position < checklist.steps.size
   claim if succeeds { is_fair_list(old checklist, checklist.steps) }
   claim checklist.steps.map(step => step.id) == (old checklist.steps).map(step => step.id)
+  claim if changes_only_minutes(old checklist.steps[position].details, details) {
+    rules.is_same_but_for_minutes(old checklist.steps, checklist.steps)
+  }
 
   if checklist.has_started(checklist.steps[position].id) {
     check_still_the_same_step(checklist.steps[position].details, details)

@@ -7,7 +7,7 @@ import server/private_rows { Private }
 import server/saved_state { Tx }
 import ../share/checklist { Checklist, Span, Work }
 import ../share/details { Side }
-import ../share/steps { Step, total_length }
+import ../share/steps { Step, StepDetails, total_length }
 import ./roles { Role }
 import ./state { Changeover, State }
 
@@ -320,14 +320,28 @@ fn has_same_terms(was: Changeover, now: Changeover) -> Bool {
 
 // Only `Meter.let_in` moves the meter, and it claims that there was room.
 pub fn growth_takes_its_room(before: State, after: State) -> Bool {
-  keeps_plans =
-    all_changes(before, after, (was, now) => now?.checklist.steps == was?.checklist.steps)
+  keeps_plans = all_changes(before, after, (old_row, new_row) => {
+    (some(was), some(now)) = (old_row, new_row) else return old_row == new_row
+    now.checklist.steps == was.checklist.steps
+      or (not was.checklist.work.is_empty()
+        and is_same_but_for_minutes(was.checklist.steps, now.checklist.steps))
+  })
+
   adds_no_note = after.log.all_changes(before.log, ((id, _), _, now) => {
     added = now else return true
     added.read(private_rows.read_as(id))?.kind != :note
   })
 
   after.meter.total > before.meter.total or (keeps_plans and adds_no_note)
+}
+
+pub fn is_same_but_for_minutes(was: [Step], now: [Step]) -> Bool {
+  claim if result { now.size == was.size }
+
+  now.size == was.size and every i in 0..was.size {
+    StepDetails { do_minutes, undo_minutes, .. } = now[i].details
+    now[i] == Step { ..was[i], details: StepDetails { ..was[i].details, do_minutes, undo_minutes } }
+  }
 }
 
 // ## Helpers

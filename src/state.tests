@@ -505,3 +505,28 @@ test "changeovers, plans and notes only grow if there's room, and a retreat need
   )
   expect if needs_room { broken.contains("room") } else { broken == "" }
 }
+
+test "new minutes need no room once work has begun, unless something else changes too" {
+  was = sample([running()][..each(0, 1)])
+  var now = copy was
+  now.checklist.steps[0].details.undo_minutes = 120
+  now.checklist.steps[2].details.do_minutes = 7
+  other = each(0..5)
+  match other {
+    0 => {}
+    1 => now.checklist.steps[0].details.how_to_undo = "Unlock it."
+    2 => now.checklist.steps[3].details.owner_id = "ann"
+    3 => now.checklist.steps.swap(2, 3)
+    else => _ = now.checklist.steps.pop()
+  }
+
+  now.revision += 1
+  broken = broken_by(
+    "lena",
+    holding(was),
+    (db, tx) => db.save(edit tx, "1", now, :plan, ""),
+    takes_room: false,
+  )
+  is_correction = other == 0 and not was.checklist.work.is_empty()
+  expect if is_correction { broken == "" } else { broken.contains("room") }
+}
