@@ -55,6 +55,7 @@ The work:
 - The Plan tab and the log name up to three chosen steps, and give more by their numbers.
 - The Plan tab marks a step as Running or Finished, or as Interrupted if it was running when a retreat was called.
 - The page asks first if a job is finished in under a tenth of its minutes. A start can't be taken back, and nor can an undo job's finish.
+- For 5 seconds after a screen hears that its Finish or "Finish undoing" was accepted, and while it waits to hear, any Start or "Start undoing" on that screen asks first, naming the step. Declining records nothing, and accepting is judged as a press at that moment. The question goes if its button does, as in a retreat. Other screens aren't asked, even the same person's.
 - For 10 minutes after a step's finish, the board shows its owner and the lead its name and finish time, with "Not finished yet". Several are listed in the order in which they started. Exactly 10 minutes still counts, and a later try is refused as too late. If the server's clock is set back, a finish that's dated ahead of it can be taken back while it's no more than 10 minutes ahead.
 - Taking back a finish puts the step back to running, with its start time and its place in the order of starting. The finish stays in the log, beside a line that says who took it back, and counts nowhere else. The next finish has 10 minutes of its own.
 - A press is for the finish that the person saw. It's refused if that one has been taken back, even if the step has been finished again.

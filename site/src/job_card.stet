@@ -128,24 +128,47 @@ view StartButton(board: Board, direction: Direction, step: Step) {
   live can_start =
     server_time.now >= board.details.starts_at and (@fits or board.checklist.has_go_ahead)
 
+  fn start() {
+    verb = if direction is :forward { "Start" } else { "Start undoing" }
+    question = "{verb} “{step.details.title}”?"
+    detail = "You pressed Finish a moment ago, and a start can't be taken back."
+    if @has_just_finished
+        and not await dialog.confirm(question, detail, accept: "Yes, start it") {
+      return
+    }
+
+    match direction {
+      :forward => await Server.work.start(board.id, @decision.seen)
+      :back => await Server.work.start_undo(board.id, @decision.seen)
+    }
+  }
+
   match direction {
     :forward => {
-      <button
-        class="primary"
-        disabled={not @can_start}
-        on.click={await Server.work.start(board.id, @decision.seen)}
-      >
+      <button class="primary" disabled={not @can_start} on.click={await start()}>
         <Icon name={icons.play}/>
         "Start"
       </button>
     }
     :back => {
-      <button class="primary" on.click={await Server.work.start_undo(board.id, @decision.seen)}>
+      <button class="primary" on.click={await start()}>
         <Icon name={icons.undo_2}/>
         "Start undoing"
       </button>
     }
   }
+}
+
+// The next job's Start takes the place of Finish, so a press that soon follows one may be a slip. A
+// Finish that's unanswered counts too, since the server may have accepted it.
+live has_just_finished = linger_on_finish.running
+  or not Server.work.finish.pending.is_empty()
+  or not Server.work.finish_undo.pending.is_empty()
+
+action linger_on_finish() {
+  restart if running
+
+  await sleep(5s)
 }
 
 view FinishButton(board: Board, direction: Direction, job: Slot) {
@@ -164,6 +187,8 @@ view FinishButton(board: Board, direction: Direction, job: Slot) {
       :forward => await Server.work.finish(board.id, job.step.id)
       :back => await Server.work.finish_undo(board.id, job.step.id)
     }
+
+    linger_on_finish()
   }
 
   <button class="primary" on.click={finish()}>
