@@ -70,6 +70,11 @@ pub fn Crew.set_waits(self, title: Str, waits_for: Waits) -> ExportCall<StepDeta
   Server.plan.update(@id, id, Edit.of(details, StepDetails { ..details, waits_for }))
 }
 
+pub fn Crew.give(self, title: Str, owner_id: Str) {
+  Step { id, details } = @step(title)
+  _ = @lena.send(Server.plan.update(@id, id, Edit.of(details, StepDetails { ..details, owner_id })))
+}
+
 pub fn Crew.move(self, title: Str, before: Str) -> ExportCall<()> {
   Server.plan.move(@id, @step(title).id, @step(before).id)
 }
