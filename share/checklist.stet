@@ -205,6 +205,9 @@ pub fn Checklist.steps_to_stop(self) -> List<Step> {
   @undo_list()[@undoing.size..].filter(step => not @has_finished(step.id))
 }
 
+// The id of the person who has to stop one of `steps_to_stop`.
+pub fn Checklist.told_to_stop(self, step: Step) -> Text { step.details.owner_id }
+
 pub type Phase = planning | under_way | retreating | rolled_back | complete
 
 pub fn Checklist.phase(self) -> Phase {

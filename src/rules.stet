@@ -135,6 +135,22 @@ pub fn list_fixed_by_decision(before: State, after: State) -> Bool {
   })
 }
 
+// `list_fixed_by_decision` keeps each step at its position.
+pub fn orders_to_stop_stay(before: State, after: State) -> Bool {
+  all_checklists(before, after, (was, now) => {
+    now.outcome is not :retreat(_) or keeps_orders_to_stop(was, now)
+  })
+}
+
+// The order goes to the step's owner as the retreat is called, and then never moves.
+pub fn keeps_orders_to_stop(was: Checklist, now: Checklist) -> Bool {
+  every i in 0..min(was.steps.size, now.steps.size) {
+    step = was.steps[i]
+    now.told_to_stop(now.steps[i])
+      == if was.outcome is :retreat(_) { was.told_to_stop(step) } else { step.details.owner_id }
+  }
+}
+
 pub fn closed_once_over(before: State, after: State) -> Bool {
   all_edits(before, after, (was, now) => {
     // A new field won't compile until it's listed here.

@@ -188,6 +188,11 @@ pub State is saved_state.Stored {
     kept_list = tx.keeps_rule("the list of steps is fixed by a decision", list)
     proved require kept_list
 
+    orders = rules.orders_to_stop_stay(before, after)
+    kept_orders =
+      tx.keeps_rule("the order to stop stays with a step's owner at the retreat", orders)
+    proved require kept_orders
+
     closed = rules.closed_once_over(before, after)
     kept_closed = tx.keeps_rule("once a changeover is over, only its team can change", closed)
     proved require kept_closed

@@ -355,6 +355,17 @@ test "the list of steps is fixed by a decision" {
   expect broken.contains("list of steps is fixed")
 }
 
+test "the order to stop stays with a step's owner at the retreat" {
+  var was = sample([running()])
+  if each(true, false) { was.checklist.outcome = :retreat(monday(9, 0)) }
+  broken = broken_by_edit("lena", was, it => {
+    it.checklist.outcome = :retreat(monday(9, 0))
+    it.checklist.steps[0].details.owner_id = "bo"
+  })
+
+  expect broken.contains("order to stop")
+}
+
 test "an estimate can be corrected until the last undo job has finished" {
   var was = retreating()
   was.checklist.undoing = [finished(), running()][..each(0..=2)]

@@ -29,7 +29,7 @@ pub view JobCard(board: Board, direction: Direction, slots: [Slot]) {
 
   if @shown.is_empty() { return }
   <section class="card job">
-    for step in board.checklist.steps_to_stop().sorted_by(it => not is_mine(board, it)) {
+    for step in board.checklist.steps_to_stop().sorted_by(it => not is_mine_to_stop(board, it)) {
       <StopNotice board={board} step={step}/>
     }
     for i in @shown key slots[i].step.id {
@@ -57,14 +57,18 @@ fn at_hand(slots: [Slot], direction: Direction) -> List<Int> {
 
 fn is_mine(board: Board, step: Step) -> Bool { step.details.owner_id == board.my_id }
 
-view StopNotice(board: Board, step: Step) {
-  live owner =
-    board.team.first_where(teammate => teammate.id == step.details.owner_id)?.name else ""
+fn is_mine_to_stop(board: Board, step: Step) -> Bool {
+  board.checklist.told_to_stop(step) == board.my_id
+}
 
-  <p class="alert warning" role={if is_mine(board, step) { "alert" }}>
+view StopNotice(board: Board, step: Step) {
+  live name =
+    board.team.first_where(teammate => teammate.id == board.checklist.told_to_stop(step))?.name else ""
+
+  <p class="alert warning" role={if is_mine_to_stop(board, step) { "alert" }}>
     <span>
       "“{step.details.title}” was running when the retreat was called. "
-      if is_mine(board, step) { <b>"Stop it now."</b> } else { "{@owner} has to stop it now." }
+      if is_mine_to_stop(board, step) { <b>"Stop it now."</b> } else { "{@name} has to stop it now." }
     </span>
   </p>
 }
