@@ -29,6 +29,7 @@ The work:
 - However Starts coincide, none gives up the way back without a go-ahead, and the lead is asked whenever one is held for it.
 - No step crosses on a go-ahead that was given for another plan, for other times, or by another lead.
 - Once the lead calls a retreat, no forward step can start, even from an old screen.
+- Whoever owned a running step when the retreat was called is told to stop it, until its undo job starts.
 - A retreat can't be taken back, and neither can declaring the changeover complete.
 - The undo list holds exactly the started steps, in reverse of the order in which they started.
 - Undo jobs are only done in a retreat, in that order, one at a time.
@@ -63,7 +64,7 @@ The work:
 - No step starts before the changeover's start time. The lead can bring that forward.
 - A step that has overrun is forecast to finish right now, so the forecast slips for as long as it runs.
 - A retreat can be called at any time until the changeover is declared complete, even after the turning point.
-- A step that's running when a retreat is called can't be finished. Its owner is told to stop at once, even if its undo job isn't first, and until that job starts.
+- A step that's running when a retreat is called can't be finished. Whoever owned it then is told to stop at once, even if its undo job isn't first, or is given to someone else. Everyone else reads that person's name, or "Whoever was running it" while they're off the team. A retreat that an earlier release saved goes by the owners that it had at the upgrade.
 - If the reader's next job is an undo job, the board says so, as in "your next job is undoing Files".
 - The lead is asked about the first ready step in the list that needs a go-ahead, or else about the step that's forecast to start next, if that will. The question says when the work would end by going on, and warns if that's after the reopening.
 - The lead's answer is refused if the question has moved to another step, or if any step, either time or the lead has changed since they read it.

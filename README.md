@@ -12,6 +12,7 @@ Times are typed in your own zone. When the clocks go back, a time that comes twi
 ## What's proved
 **What's saved.** The store checks these on every change, and it's proved that no mutation can break one (src/state.stet and src/rules.stet):
 - After a retreat or a completion no forward step starts or finishes, and no finish is taken back. Neither a retreat nor a completion is taken back, and after either, no step is added, removed or moved.
+- The order to stop a step goes to whoever owned it when the retreat was called, and no later change moves it. That the board then tells that person is only tested.
 - A changeover is only declared complete when every step has finished. Once it's complete or all undone, only its team, its lead and its log can change.
 - No step starts before all that it waits for has finished. After any change to a plan, each chosen step is above the one that chose it. That a copy keeps the choices is only tested.
 - Steps and undo jobs are recorded at the server's time, and by their owner or the lead. Undo jobs are only recorded in a retreat, in order and one at a time.
@@ -63,7 +64,7 @@ All that the page shows, the rest about accounts and their roles, and the rest o
 - src/routes.tests compares the server with a model, on generated calls about the plan, the work and the lead's decisions. It fails if a fair call is refused, as well as if an unfair one is accepted.
 - test/nearly_full.py fills the built server with copies, plans and notes, many at a time, and then runs another team's changeover to its end.
 - test/correcting_minutes.py has the lead correct minutes on a full server, before a retreat and during one.
-- test/earlier_releases.py opens data that each of the last two releases saved, and carries it on to the end.
+- test/earlier_releases.py opens data that each of the last three releases saved, and carries on with it.
 - slow/most_choices.py runs the largest plan, in which each step has chosen all above it, on a full server. The gate doesn't run it.
 - src/clock.tests plays a weekend from Friday to Monday, and reads the board on those when the clocks go forward and back.
 
@@ -88,6 +89,6 @@ For a hosting service, run `stet release --verify --target x86_64-linux-gnu` and
 - DATA is the folder that it saves in, which has to be on a disk that lasts. After the first start, set DATA_THERE=1, so that it won't start empty if that disk is missing. Back it up with `out/backup --from FOLDER --to NEW_FOLDER`, and never with cp.
 - STET_MEMORY is the memory that it may use, such as 2G, and otherwise it's the machine's. Nothing is ever deleted, so raise it when the site says that it's nearly full. A plan of 300 steps with every text at its limit takes 10 MB, and needs a server with 128 MB or more. If each step also chooses all those above it, that's 13 MB and 192 MB.
 - ADMIN_EMAIL and ADMIN_PASSWORD add an admin. Use an address that's yours, since its mail can reset the password. If no admin can sign in, a new address adds another.
-- Back up before you upgrade from a release in which a finish couldn't be taken back. Its data opens as it was, but that release can't be started on it again.
+- Back up before you upgrade from a release in which a finish couldn't be taken back, or in which giving a step away moved the order to stop it. Its data opens as it was, but that release can't be started on it again.
 - Before you upgrade from a release whose go-ahead outlasted changes to the plan, have any that stands withdrawn. The new one can't tell which plan it was given for.
 - SMTP is the mail relay's HOST:PORT, and SMTP_LOGIN is user:password@HOST if it needs a login. MAIL_FROM is the sender's address, and SITE_URL is where a mail's links lead.

@@ -29,7 +29,9 @@ pub data Checklist {
   undoing: List<Span> = [],
   outcome: Outcome = :undecided,
   has_go_ahead: Bool = false,  // The lead has agreed to go past the turning point.
-} where undoing.size <= work.size <= steps.size and has_own_ids(steps) and is_work_on(steps, work)
+  // By step id, who owned a step when the retreat was called, if it has been given away since.
+  former_owners: Map<Text, Text> = Map(),
+} where undoing.size <= work.size <= steps.size and has_own_ids(steps) and is_work_on(steps, work) and (outcome is :retreat(_) or former_owners.is_empty())
 
 // The store's proofs go by a function's claims before they look inside it, so the small claims on
 // these two keep them from getting lost in there.
@@ -205,8 +207,11 @@ pub fn Checklist.steps_to_stop(self) -> List<Step> {
   @undo_list()[@undoing.size..].filter(step => not @has_finished(step.id))
 }
 
-// The id of the person who has to stop one of `steps_to_stop`.
-pub fn Checklist.told_to_stop(self, step: Step) -> Text { step.details.owner_id }
+// Who has to stop one of `steps_to_stop`. That's whoever owned it when the retreat was called, even
+// if its undo job is now someone else's.
+pub fn Checklist.told_to_stop(self, step: Step) -> Text {
+  @former_owners.get(step.id) else step.details.owner_id
+}
 
 pub type Phase = planning | under_way | retreating | rolled_back | complete
 

@@ -159,12 +159,15 @@ fn change_step(edit checklist: Checklist, position: Size, details: StepDetails) 
   require position < checklist.steps.size
   claim if succeeds { is_fair_list(old checklist, checklist.steps) }
   claim checklist.steps.map(step => step.id) == (old checklist.steps).map(step => step.id)
+  claim if checklist.outcome is :retreat(_) { rules.keeps_orders_to_stop(old checklist, checklist) }
   claim if changes_only_minutes(old checklist.steps[position].details, details) {
     rules.is_same_but_for_minutes(old checklist.steps, checklist.steps)
   }
 
-  if checklist.has_started(checklist.steps[position].id) {
-    check_still_the_same_step(checklist.steps[position].details, details)
+  step = copy checklist.steps[position]
+  if checklist.has_started(step.id) { check_still_the_same_step(step.details, details) }
+  if checklist.outcome is :retreat(_) and details.owner_id != step.details.owner_id {
+    checklist.former_owners[step.id] = checklist.told_to_stop(step)
   }
 
   checklist.steps[position].details = details

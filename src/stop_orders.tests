@@ -2,6 +2,7 @@
 // the plan of five steps.
 import test_tabs { css }
 import server/scenarios { kill, start, wait }
+import ./changeovers
 import ./main { play }
 import ./scenes { Crew, refusal, side_by_side, words }
 import ./team
@@ -88,5 +89,33 @@ test "nobody is named once whoever was running a step has left the team" {
       expect words(crew.open(person, "board"), ".job .alert")[1]
         == notice("Mail", "Whoever was running it has to stop it now.")
     }
+  })
+}
+
+test "the order stays with Ann however often the step is given away, and if she comes back" {
+  play(() => {
+    crew = mail_given_away()
+    tab = crew.open(crew.lena, "board")
+    for owner_id in [crew.lena_id, crew.ann_id, crew.bo_id] {
+      crew.give("Mail", owner_id)
+      wait(5s)
+      expect words(tab, ".job .alert")[1] == notice("Mail", "Ann has to stop it now.")
+    }
+
+    for title in ["Freeze", "Switch"] { crew.give(title, crew.bo_id) }
+    crew.lena.send(Server.team.remove(crew.id, crew.ann_id))
+    crew.lena.send(Server.team.place(crew.id, crew.ann_id, :second))
+    expect words(crew.open(crew.ann, "board"), ".job .alert")[0] == notice("Mail", "Stop it now.")
+  })
+}
+
+test "a copy's retreat goes by the copy's owners" {
+  play(() => {
+    original = mail_given_away()
+    copying = Server.changeovers.create_from(original.id, original.board().details)
+    crew = Crew { ..original, id: original.lena.send(copying) }
+    crew.get_through(["Freeze"])
+    for call in [crew.start("Mail"), crew.retreat()] { crew.lena.send(call) }
+    expect words(crew.open(crew.bo, "board"), ".job .alert") == [notice("Mail", "Stop it now.")]
   })
 }

@@ -1,7 +1,7 @@
 #!/usr/bin/env python3
 # Each zip has a data folder that an earlier release saved, and in shown.json, what that release
 # showed. one_at_a_time.zip is from the last whose steps ran one at a time, and final_finishes.zip
-# from the last in which a finish couldn't be taken back. In each, one changeover has its second step
+# from the last in which a finish couldn't be taken back. In both, one changeover has its second step
 # running, and the other is halfway through undoing three. Both have to open as they were, and be
 # carried on to the end.
 import json, pathlib, tempfile, zipfile
@@ -55,10 +55,15 @@ def roll_back(call, board):
     call("work/finish_undo", id=changeover, step_id=freeze["id"])
 
 
+# Returns what the earlier release showed.
+def unpack(archive, folder):
+    zipfile.ZipFile(pathlib.Path(__file__).with_name(archive)).extractall(folder)
+    return json.loads(pathlib.Path(folder, "shown.json").read_text())
+
+
 for archive in ["one_at_a_time.zip", "final_finishes.zip"]:
     with tempfile.TemporaryDirectory() as folder:
-        zipfile.ZipFile(pathlib.Path(__file__).with_name(archive)).extractall(folder)
-        shown = json.loads(pathlib.Path(folder, "shown.json").read_text())
+        shown = unpack(archive, folder)
         under_way, retreating = shown["boards"]
         with serving(f"{folder}/data", DATA_THERE="1"):
             call = signed_in("admin").call
@@ -69,3 +74,20 @@ for archive in ["one_at_a_time.zip", "final_finishes.zip"]:
         with serving(f"{folder}/data", DATA_THERE="1"):
             summaries = signed_in("admin").call("changeovers/list")["changeovers"]
             assert [summary["phase"] for summary in summaries] == ["rolled_back", "complete"], summaries
+
+# moving_orders.zip is from the last release in which the order to stop moved with the step. Mail was
+# running at the retreat, and is now Bo's. So he's the one to stop it, even once it's given away again.
+with tempfile.TemporaryDirectory() as folder:
+    shown = unpack("moving_orders.zip", folder)
+    [board] = shown["boards"]
+    [mail] = board["checklist"]["steps"]
+    with serving(f"{folder}/data", DATA_THERE="1"):
+        call = signed_in("admin").call
+        opens_as_shown(call, shown)
+        assert not call("board/get", id=board["id"])["checklist"]["former_owners"]
+        change = {"was": mail["details"], "now": mail["details"] | {"owner_id": board["my_id"]}}
+        call("plan/update", id=board["id"], step_id=mail["id"], change=change)
+
+    with serving(f"{folder}/data", DATA_THERE="1"):
+        checklist = signed_in("admin").call("board/get", id=board["id"])["checklist"]
+        assert checklist["former_owners"] == {mail["id"]: mail["details"]["owner_id"]}, checklist

@@ -63,7 +63,7 @@ fn is_mine_to_stop(board: Board, step: Step) -> Bool {
 
 view StopNotice(board: Board, step: Step) {
   live name =
-    board.team.first_where(teammate => teammate.id == board.checklist.told_to_stop(step))?.name else ""
+    board.team.first_where(teammate => teammate.id == board.checklist.told_to_stop(step))?.name else "Whoever was running it"
 
   <p class="alert warning" role={if is_mine_to_stop(board, step) { "alert" }}>
     <span>
