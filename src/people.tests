@@ -1,10 +1,13 @@
-import test_tabs { css, open_tab }
+import test_tabs { BrowserTab, css, open_tab }
 import server/scenarios { TestClient, anonymous, checkpoint }
 import ./account { mailed_code, signed_in }
+import ./board
 import ./main { play }
 import ./people
 import ./reset
 import ./roles { Role }
+import ./scenes { Crew, side_by_side, words }
+import ./team
 
 // Returns someone whom the admin has invited, and their account's id.
 pub fn invited(name: Str, role: Role = :engineer) -> (TestClient, Text) {
@@ -119,5 +122,64 @@ test "a lead is offered invitations, and only an admin is offered Disable and En
     office.click("Delete di@example.com")
     office.click("Enable bo@example.com")
     expect signed_in("Bo").send(Server.account.my_name()) == "Bo"
+  })
+}
+
+// ## Another team's invitation
+
+// Lena has invited Cy, put him on her team and given him Shares. This also returns his id.
+fn with_cy_invited() -> (Crew, Text) {
+  crew = side_by_side()
+  _ = crew.lena.post_call(Server.people.invite("Cy", "cy@example.com", :engineer))
+  cy_id = id_of(crew.lena, "Cy")
+  crew.lena.send(Server.team.place(crew.id, cy_id, :second))
+  crew.give("Shares", cy_id)
+  (crew, cy_id)
+}
+
+fn invite_by_form(tab: BrowserTab, name: Str, email: Str) {
+  tab.type("Their name", name)
+  tab.type("Their email", email)
+  tab.click("Invite")
+}
+
+fn team_names(crew: Crew) -> List<Text> { crew.board().team.map(teammate => teammate.name) }
+
+test "a lead who invites someone again sends a new link, and can't rename or delete them"
+    with scenarios, test_tabs {
+  play(() => {
+    ((crew, cy_id), (max, _)) = (with_cy_invited(), invited("Max", :lead))
+    (maxs, since) = (max.open_tab("/people"), checkpoint())
+    invite_by_form(maxs, "Zed", "cy@example.com")
+    expect team_names(crew) == ["Ann", "Bo", "Cy", "Lena"]
+    expect maxs.has_text(css("main ul"), "Cy (cy@example.com)")
+    expect words(maxs, "form [role=status]") == [
+      "Cy had already been invited, so they've been sent a new link and keep that name. Only an admin can change it.",
+    ]
+
+    for lead in [max, crew.lena] {
+      expect words(lead.open_tab("/people"), "main button") == ["Invite"]
+      expect lead.send(Server.people.withdraw(cy_id)) fails e and e.kind is :forbidden
+    }
+
+    anonymous().send(Server.reset.set_password(mailed_code("Cy", since), "a-password"))
+    expect signed_in("Cy").send(Server.board.get(crew.id)).recordable_ids
+      == [crew.step("Shares").id]
+
+    invite_by_form(maxs, "Di", "di@example.com")
+    expect maxs.has_text(css("main ul"), "Di (di@example.com)")
+    expect not maxs.has_text(css("form"), "already been invited")
+  })
+}
+
+test "an admin can rename someone by inviting them again, and delete the invitation"
+    with scenarios, test_tabs {
+  play(() => {
+    ((crew, _), office) = (with_cy_invited(), signed_in("admin").open_tab("/people"))
+    invite_by_form(office, "Cyrus", "cy@example.com")
+    expect team_names(crew) == ["Ann", "Bo", "Cyrus", "Lena"]
+    expect not office.has_text(css("form"), "already been invited")
+    office.click("Delete cy@example.com")
+    expect team_names(crew) == ["Ann", "Bo", "Deleted account", "Lena"]
   })
 }
