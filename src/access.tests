@@ -117,7 +117,7 @@ fn lengthening(id: Str, step: Step) -> ExportCall<StepDetails> {
 
 // What a lower role may use is after `except`, so that a route that's added later is refused too.
 const only_for_admins = """
-  /_calls/people/* except /_calls/people/list /_calls/people/invite /_calls/people/withdraw
+  /_calls/people/* except /_calls/people/list /_calls/people/invite
   """
 
 const only_for_leads = """

@@ -70,6 +70,8 @@ Invitation is backend.Change {
 
 // Removes someone who hasn't accepted, which ends their link and frees their address.
 export mutation withdraw(staff: Staff, edit db: State, edit tx: Tx, id: Text) {
+  claim if staff.role < Role.admin.rank() { fails and identical(tx, old tx) }
+
   // Otherwise a lead could let them back in, by inviting them again.
   if tx.members.get(id)?.disabled == true { roles.check_at_least(staff.role, :admin) }
   members.withdraw_invitation(edit tx, id, members.as_staff(staff), database)

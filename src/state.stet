@@ -138,11 +138,16 @@ pub State is saved_state.Stored {
     // A new table won't compile until it's listed here. Give it a rule, or write `name: _`.
     State { names, changeovers, log, meter: _ } = after
 
-    only_own_name = names.all_changes(before.names, (member_id, _, _) => member_id == tx.user_id)
-    tx.guard_rule(
-      "only a lead can set someone else's name",
-      only_own_name or tx.role >= Role.lead.rank(),
+    named_fairly = names.all_changes(before.names, (member_id, was, _) => {
+      least = if was is none { Role.lead } else { Role.admin }
+      member_id == tx.user_id or tx.role >= least.rank()
+    })
+
+    kept_names = tx.keeps_rule(
+      "a lead can name someone new, and only an admin can change another's name",
+      named_fairly,
     )
+    proved require kept_names
 
     set_up = rules.set_up_by_its_lead(before, after, tx)
     kept_set_up = tx.keeps_rule("a changeover is set up by its lead, with nothing started", set_up)

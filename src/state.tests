@@ -57,6 +57,17 @@ test "only a lead can set someone else's name" {
   expect broken_by("bo", State {}, (db, _) => db.names.put("ann", "Ann")).contains("name")
 }
 
+test "only an admin can change or remove someone else's name" {
+  var before = State {}
+  before.names.put("ann", "Ann")
+  (user_id, is_removed) = (each("ann", "bo", "lena", "admin"), each(true, false))
+  broken = broken_by(user_id, before, (db, _) => {
+    if is_removed { db.names.remove("ann") } else { db.names.put("ann", "Zed") }
+  })
+
+  expect if user_id is "ann" | "admin" { broken == "" } else { broken.contains("name") }
+}
+
 test "only someone with the lead role can set up a changeover, and they lead it" {
   expect broken_by("lena", State {}, (db, tx) => db.save(edit tx, "1", sample(), :plan, "")) == ""
   expect broken_by("otto", State {}, (db, tx) => db.save(edit tx, "1", sample(), :plan, ""))
