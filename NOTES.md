@@ -9,7 +9,8 @@
 Who may see and do what:
 - Only a changeover's team and the admins can see it, its steps or its log.
 - Only someone with the lead role can set up or lead a changeover. Admins give that role, and have it too.
-- Only an admin can disable or enable an account, or delete an invitation that's disabled. Leads can invite engineers.
+- Only an admin can disable or enable an account. Leads can invite engineers.
+- Only an admin can delete an invitation, or change the name on someone else's account.
 - Only a changeover's lead can call a retreat, give the go-ahead, declare it complete or change its times.
 - Only its lead or an admin can change its team, or hand the lead to someone else.
 - Anyone on the team can write the plan until the first step starts. After that, only the lead can.
@@ -38,6 +39,7 @@ The work:
 
 ## Other rules that a user would notice
 - Anyone can create an account, but it shows them nothing until they're put on a team.
+- Inviting someone again before they've accepted sends a new link, and ends the old one. If a lead does it, they keep their name, and the page says so. If an admin does, they get the name that was typed. Only admins are offered Delete.
 - An admin can demote or disable a lead at once. If they lead any changeover that isn't over, the page names those and asks first.
 - While the lead of a changeover that isn't over is disabled or lacks the role, each of its tabs tells everyone that nobody can call a retreat until an admin hands the lead on.
 - The server's clock decides, whatever a device's clock says. Times are shown in the reader's own zone.

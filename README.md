@@ -5,7 +5,7 @@ A checklist for two IT departments that are moving onto one system over a weeken
     ADMIN_EMAIL=you@example.com ADMIN_PASSWORD=… stet run --watch   # then open http://127.0.0.1:8081
     stet prove --thorough && stet test --thorough --scripts
 
-Both need Node 22.15 or later. Sign in as the admin, and invite the leads and engineers under People, or let them join and give them roles there. `stet run` prints the mail. A lead then sets up a changeover and adds its team. Leads can invite engineers. Only admins can disable or enable an account, and they can demote or disable each other. NOTES.md has the rules and the open questions.
+Both need Node 22.15 or later. Sign in as the admin, and invite the leads and engineers under People, or let them join and give them roles there. `stet run` prints the mail. A lead then sets up a changeover and adds its team. Leads can invite engineers. Only admins can rename or delete an invitation, or disable or enable an account, and they can demote or disable each other. NOTES.md has the rules and the open questions.
 
 Times are typed in your own zone. When the clocks go back, a time that comes twice means the first. When they go forward, one that's skipped is moved on by the gap, so 2:30 AM is saved as 3:30 AM.
 
@@ -49,14 +49,14 @@ For Start and "Not finished yet", it's only tested that the step's owner and the
 - A board or a log gives away nothing about the details, team or steps of a changeover that its reader may not see. "Use again" is outside this, since a lead who copies a plan can show the copy to anyone. That a hidden changeover's log, the list's order and a mutation's refusal give nothing away is only tested. Nothing checks how long a reply takes, and one about a large changeover does take a few milliseconds longer.
 - One read of a log gives at most 2,000 lines, however long it has grown. That they're the right lines is only tested.
 
-**Accounts** (src/people.stet): only an admin can disable or enable one. That doesn't cover invitations: any lead can delete an engineer's that hasn't been accepted, unless it's disabled.
+**Accounts** (src/people.stet and src/state.stet): only an admin can disable or enable one, delete an invitation, or change the name on someone else's account. That admins can do those things, and that leads can invite, is only tested.
 
 **Older data** (src/old_rows.stet): a changeover that was saved while steps ran one at a time keeps its steps, and when each started and finished. That it keeps the rest, such as a retreat and its undo jobs, is only tested, and so is opening data from later releases.
 
 Those marked \* cover the years 1970 to 10,000. The proofs trust Stet's store and sign-in, and don't cover a failed disk, or whether an earlier release kept these rules. Nor do they cover the store's refusing a change for lack of memory. They also stop short of the page. It's only tested that the page is sent the saved plan, gives the proved functions the right values, and shows their answers.
 
 ## What's checked as it runs
-The lead and the owners are on the team, and only a lead or an admin can set someone else's name. No two steps of a plan have one id, and each record of work is the only one for a step that's in the plan. A change that would break any of these isn't saved, and the proofs rest on that.
+The lead and the owners are on the team. No two steps of a plan have one id, and each record of work is the only one for a step that's in the plan. A change that would break any of these isn't saved, and the proofs rest on that.
 
 ## What's only tested
 All that the page shows, the rest about accounts and their roles, and the rest of NOTES.md. The tests include old screens, races, lost replies, strangers, crashes, and a device whose clock is wrong or jumps.

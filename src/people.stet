@@ -1,6 +1,6 @@
-// What leads and admins do to other people's accounts. Leads invite engineers. Admins also give
-// roles, and disable or enable anyone, even each other. Nobody can change their own, so an admin is
-// always left.
+// What leads and admins do to other people's accounts. Leads invite engineers. Admins also rename
+// or delete an invitation, give roles, and disable or enable anyone, even each other. Nobody can
+// change their own, so an admin is always left.
 //
 // Nothing here sets a password or an address, since whoever can do that can sign in as anyone, and
 // read what's private to them. People choose their own passwords, by a link that's mailed to them.
@@ -50,9 +50,16 @@ export query list(staff: Staff) -> List<Person> {
 }
 
 // Adds a member, and mails them a link. Until they've used it, inviting them again sends a new one.
+// Only an admin renames them by that, and anyone else gets back the name that was kept.
+//
 // Checking the mail settings needs a port, which a transaction can't use. So this returns `After`,
 // and Invitation's `save` is the transaction.
-export mutation invite(_: Staff, name: UserName, email: Text, role: Role) -> After<Invitation, ()> {
+export mutation invite(
+  _: Staff,
+  name: UserName,
+  email: Text,
+  role: Role,
+) -> After<Invitation, UserName?> {
   account_mail.check_can_send()
   After(Invitation { name, email, role })
 }
@@ -60,11 +67,13 @@ export mutation invite(_: Staff, name: UserName, email: Text, role: Role) -> Aft
 data Invitation { name: UserName, email: Text, role: Role }
 
 Invitation is backend.Change {
-  fn save(self, staff: Staff, edit db: State, edit tx: Tx) {
+  fn save(self, staff: Staff, edit db: State, edit tx: Tx) -> UserName? {
     if @role is not :engineer { roles.check_at_least(staff.role, :admin) }
     member = password_reset.invite(edit tx, @email, members.as_staff(staff), database)
     members.set_role(edit tx, member.id, @role.rank(), members.as_staff(staff), database)
+    if staff.role < Role.admin.rank() and db.names.get(member.id) is some(kept) { return kept }
     db.names.put(member.id, @name)
+    none
   }
 }
 
@@ -72,8 +81,7 @@ Invitation is backend.Change {
 export mutation withdraw(staff: Staff, edit db: State, edit tx: Tx, id: Text) {
   claim if staff.role < Role.admin.rank() { fails and identical(tx, old tx) }
 
-  // Otherwise a lead could let them back in, by inviting them again.
-  if tx.members.get(id)?.disabled == true { roles.check_at_least(staff.role, :admin) }
+  roles.check_at_least(staff.role, :admin)
   members.withdraw_invitation(edit tx, id, members.as_staff(staff), database)
   db.names.remove(id)
 }

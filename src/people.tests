@@ -12,7 +12,7 @@ import ./team
 // Returns someone whom the admin has invited, and their account's id.
 pub fn invited(name: Str, role: Role = :engineer) -> (TestClient, Text) {
   (admin, since) = (signed_in("admin"), checkpoint())
-  admin.send(Server.people.invite(name, "{name.lower_ascii()}@example.com", role))
+  _ = admin.send(Server.people.invite(name, "{name.lower_ascii()}@example.com", role))
   anonymous().send(Server.reset.set_password(mailed_code(name, since), "a-password"))
   (signed_in(name), id_of(admin, name))
 }
@@ -84,41 +84,41 @@ test "whatever a lead does to an account, it stays as disabled or enabled as it 
   play(() => {
     (admin, (max, _)) = (signed_in("admin"), invited("Max", :lead))
     inviting = Server.people.invite("Bo", "bo@example.com", :engineer)
-    if has_accepted { _ = invited("Bo") } else { admin.send(inviting) }
+    if has_accepted { _ = invited("Bo") } else { _ = admin.send(inviting) }
     bo_id = id_of(admin, "Bo")
     admin.send(Server.people.set_disabled(bo_id, is_disabled))
 
-    _ = max.post_call(
-      [
-        Server.people.set_disabled(bo_id, not is_disabled),
-        Server.people.set_role(bo_id, :engineer),
-        Server.people.withdraw(bo_id),
-        inviting,
-      ][attempt]
-    )
+    _ = match attempt {
+      0 => max.post_call(Server.people.set_disabled(bo_id, not is_disabled))
+      1 => max.post_call(Server.people.set_role(bo_id, :engineer))
+      2 => max.post_call(Server.people.withdraw(bo_id))
+      else => max.post_call(inviting)
+    }
+
     _ = max.post_call(inviting)
     bo = admin.send(Server.people.list()).first_where(it => it.email == "bo@example.com") else never
     expect bo.is_disabled == is_disabled
   })
 }
 
-test "a lead is offered invitations, and only an admin is offered Disable and Enable"
+test "a lead is offered invitations, and only an admin is offered Delete, Disable and Enable"
     with scenarios, test_tabs {
   play(() => {
     (admin, (max, _), _, (_, bo_id)) =
       (signed_in("admin"), invited("Max", :lead), invited("Ann"), invited("Bo"))
     for name in ["cy", "di"] {
-      max.send(Server.people.invite(name, "{name}@example.com", :engineer))
+      _ = max.send(Server.people.invite(name, "{name}@example.com", :engineer))
     }
 
     for id in [bo_id, id_of(admin, "di")] { admin.send(Server.people.set_disabled(id, true)) }
 
     maxs = max.open_tab("/people")
-    expect maxs.texts(css("main button")) == ["Delete", "Invite"]
-    expect maxs.is_visible("Delete cy@example.com") and maxs.is_visible("engineer, disabled")
+    expect maxs.texts(css("main button")) == ["Invite"]
+    expect maxs.is_visible("engineer, invited") and maxs.is_visible("engineer, disabled")
 
     office = admin.open_tab("/people")
     expect office.is_visible("Disable ann@example.com")
+      and office.is_visible("Delete cy@example.com")
     office.click("Delete di@example.com")
     office.click("Enable bo@example.com")
     expect signed_in("Bo").send(Server.account.my_name()) == "Bo"
@@ -130,7 +130,7 @@ test "a lead is offered invitations, and only an admin is offered Disable and En
 // Lena has invited Cy, put him on her team and given him Shares. This also returns his id.
 fn with_cy_invited() -> (Crew, Text) {
   crew = side_by_side()
-  _ = crew.lena.post_call(Server.people.invite("Cy", "cy@example.com", :engineer))
+  _ = crew.lena.send(Server.people.invite("Cy", "cy@example.com", :engineer))
   cy_id = id_of(crew.lena, "Cy")
   crew.lena.send(Server.team.place(crew.id, cy_id, :second))
   crew.give("Shares", cy_id)

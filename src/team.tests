@@ -78,7 +78,7 @@ test "the lead isn't handed to someone who can't sign in" {
   play(() => {
     (crew, admin, (_, otto_id)) = (gathered(), signed_in("admin"), invited("Otto", :lead))
     admin.send(Server.people.set_disabled(otto_id, true))
-    admin.send(Server.people.invite("Pia", "pia@example.com", :lead))
+    _ = admin.send(Server.people.invite("Pia", "pia@example.com", :lead))
     for person_id in [otto_id, id_of(admin, "Pia")] {
       crew.lena.send(Server.team.place(crew.id, person_id, :first))
       expect refusal(crew.lena, Server.team.hand_over(crew.id, person_id))

@@ -9,6 +9,7 @@ import ./layout { Field, FormPage }
 view PeopleScreen() at "/people" in FormPage {
   live everyone = await Server.people.list()
   live is_admin = await Server.account.is_admin()
+  var kept_name: Text? = none
 
   <title>"People"</title>
   <h1>"People"</h1>
@@ -19,7 +20,8 @@ view PeopleScreen() at "/people" in FormPage {
   <form
     class="card"
     on.submit={
-      await Server.people.invite(form)
+      @kept_name = none
+      @kept_name = await Server.people.invite(form)
       form.reset()
     }
   >
@@ -37,6 +39,11 @@ view PeopleScreen() at "/people" in FormPage {
       <p class="muted">"An admin can demote or disable any other admin, including you."</p>
     }
     <button class="primary">"Invite"</button>
+    if @kept_name is some(name) {
+      <p class="alert" role="status">
+        "{name} had already been invited, so they've been sent a new link and keep that name. Only an admin can change it."
+      </p>
+    }
   </form>
 }
 
@@ -50,8 +57,8 @@ view PersonRow(person: Person, is_admin: Bool) {
         if person.is_disabled { ", disabled" }
       </small>
     </div>
-    if person.may_change {
-      for role in Role.all.filter(it => is_admin and it != person.role) key role {
+    if is_admin and person.may_change {
+      for role in Role.all.filter(it => it != person.role) key role {
         <button
           aria-label="Make {person.email} {role.name}"
           on.click={
@@ -63,20 +70,18 @@ view PersonRow(person: Person, is_admin: Bool) {
           "Make {role.name}"
         </button>
       }
-      if is_admin {
-        verb = if person.is_disabled { "Enable" } else { "Disable" }
-        <button
-          aria-label="{verb} {person.email}"
-          on.click={
-            if person.is_disabled or await confirm_shutting_out(person, "Disable") {
-              await Server.people.set_disabled(person.id, not person.is_disabled)
-            }
+      verb = if person.is_disabled { "Enable" } else { "Disable" }
+      <button
+        aria-label="{verb} {person.email}"
+        on.click={
+          if person.is_disabled or await confirm_shutting_out(person, "Disable") {
+            await Server.people.set_disabled(person.id, not person.is_disabled)
           }
-        >
-          {verb}
-        </button>
-      }
-      if person.is_invited and (is_admin or not person.is_disabled) {
+        }
+      >
+        {verb}
+      </button>
+      if person.is_invited {
         <button
           aria-label="Delete {person.email}"
           on.click={await Server.people.withdraw(person.id)}
