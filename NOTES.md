@@ -55,6 +55,7 @@ The work:
 - The timeline keeps the list's order. It marks the last time to turn back as things stand, and what that becomes if the team carries on.
 - Setting what a step waits for is a change to it like any other. Removing a chosen step, or a move that would put it below one that chose it, is refused, naming the step that waits.
 - A step that hasn't started can move down past one that has.
+- Escape or a click outside "Edit step", "Name and times" or "New changeover" asks first if anything in it has been changed, and declining keeps all of it. What "Use again" filled in, someone else's save, and a field that's been changed back don't count. Cancel never asks.
 - The Plan tab and the log name up to three chosen steps, and give more by their numbers.
 - The Plan tab marks a step as Running or Finished, or as Interrupted if it was running when a retreat was called.
 - The page asks first if a job is finished in under a tenth of its minutes. A start can't be taken back, and nor can an undo job's finish.

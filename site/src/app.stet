@@ -3,13 +3,18 @@
 import calls { CallError }
 import icons { Icon }
 import site
+import widgets/dialog
 import ./layout { Layout }
 import ./account_screen
 import ./changeover_screen
+import ./form_dialog
 import ./home_screen
 import ./people_screen
 import ./reset_screens
 import ./sign_in { SignInForm }
+
+// A plain dialog closes at Escape or a click outside, whatever has been typed in it.
+claim never uses dialog.Dialog except [form_dialog.FormDialog]
 
 // The page's settings, which an ordinary app leaves as they are.
 const config = site.Config {}

@@ -2,8 +2,8 @@
 import editing { Draft }
 import locale
 import router
-import widgets/dialog
 import ../../share/details { Details }
+import ./form_dialog { FormDialog }
 import ./layout { Field }
 import ../../src/board { Board }
 import ../../src/changeovers
@@ -16,8 +16,9 @@ pub view NewChangeover(original: Board? = none, on.close) {
     new.second_department.set(board.details.second_department)
   })
 
-  <dialog.Dialog class="roomy" aria-label="New changeover" on.close={on.close()}>
+  <FormDialog label="New changeover" form_id="new-changeover" on.close={on.close()}>
     <form
+      id="new-changeover"
       edits={edit @draft}
       key={1}
       on.submit={
@@ -42,14 +43,15 @@ pub view NewChangeover(original: Board? = none, on.close) {
         <button class="primary">"Create"</button>
       </footer>
     </form>
-  </dialog.Dialog>
+  </FormDialog>
 }
 
 pub view DetailsEditor(board: Board, on.close) {
   var draft = Draft.of(board.details)
 
-  <dialog.Dialog class="roomy" aria-label="Name and times" on.close={on.close()}>
+  <FormDialog label="Name and times" form_id="name-and-times" on.close={on.close()}>
     <form
+      id="name-and-times"
       edits={edit @draft}
       key={board.id}
       on.submit={
@@ -64,7 +66,7 @@ pub view DetailsEditor(board: Board, on.close) {
         <button class="primary">"Save"</button>
       </footer>
     </form>
-  </dialog.Dialog>
+  </FormDialog>
 }
 
 view DetailsFields(edit details: Draft<Details>) {

@@ -2,10 +2,10 @@
 import editing { Draft }
 import text_search
 import widgets/combobox
-import widgets/dialog
 import ../../share/steps { Step, StepDetails, Waits }
 import ../../src/board { Board }
 import ../../src/plan
+import ./form_dialog { FormDialog }
 import ./layout { Field }
 
 pub view NewStepForm(board: Board) {
@@ -44,8 +44,9 @@ pub view StepEditor(board: Board, step: Step, has_started: Bool, on.close) {
     board.checklist.steps.find_where(it => it.id == step.id) else 0
   ).list()
 
-  <dialog.Dialog class="roomy" aria-label="Edit step" on.close={on.close()}>
+  <FormDialog label="Edit step" form_id="edit-step" on.close={on.close()}>
     <form
+      id="edit-step"
       edits={edit @draft}
       key={step.id}
       on.submit={
@@ -70,7 +71,7 @@ pub view StepEditor(board: Board, step: Step, has_started: Bool, on.close) {
         <button class="primary">"Save"</button>
       </footer>
     </form>
-  </dialog.Dialog>
+  </FormDialog>
 }
 
 view OwnerAndMinutes(board: Board, edit step: Draft<StepDetails>) {
