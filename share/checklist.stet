@@ -31,7 +31,11 @@ pub data Checklist {
   has_go_ahead: Bool = false,  // The lead has agreed to go past the turning point.
   // By step id, who owned a step when the retreat was called, if it has been given away since.
   former_owners: Map<Text, Text> = Map(),
-} where undoing.size <= work.size <= steps.size and has_own_ids(steps) and is_work_on(steps, work) and (outcome is :retreat(_) or former_owners.is_empty())
+}
+  where undoing.size <= work.size <= steps.size
+    and has_own_ids(steps)
+    and is_work_on(steps, work)
+    and (outcome is :retreat(_) or former_owners.is_empty())
 
 // The store's proofs go by a function's claims before they look inside it, so the small claims on
 // these two keep them from getting lost in there.

@@ -62,13 +62,17 @@ fn is_mine_to_stop(board: Board, step: Step) -> Bool {
 }
 
 view StopNotice(board: Board, step: Step) {
-  live name =
-    board.team.first_where(teammate => teammate.id == board.checklist.told_to_stop(step))?.name else "Whoever was running it"
+  live told_id = board.checklist.told_to_stop(step)
+  live name = board.team.first_where(it => it.id == @told_id)?.name else "Whoever was running it"
 
   <p class="alert warning" role={if is_mine_to_stop(board, step) { "alert" }}>
     <span>
       "“{step.details.title}” was running when the retreat was called. "
-      if is_mine_to_stop(board, step) { <b>"Stop it now."</b> } else { "{@name} has to stop it now." }
+      if is_mine_to_stop(board, step) {
+        <b>"Stop it now."</b>
+      } else {
+        "{@name} has to stop it now."
+      }
     </span>
   </p>
 }
@@ -136,8 +140,7 @@ view StartButton(board: Board, direction: Direction, step: Step) {
     verb = if direction is :forward { "Start" } else { "Start undoing" }
     question = "{verb} “{step.details.title}”?"
     detail = "You pressed Finish a moment ago, and a start can't be taken back."
-    if @has_just_finished
-        and not await dialog.confirm(question, detail, accept: "Yes, start it") {
+    if @has_just_finished and not await dialog.confirm(question, detail, accept: "Yes, start it") {
       return
     }
 
