@@ -29,6 +29,7 @@ type Action =
   | wait_for_none(Pick)
   | wait_for(Pick, Pick)
   | lengthen_undo(Pick, Tens)
+  | give(Pick, Person)
   | put_off_reopening(Tens)
   | bring_start_forward
   | give_go_ahead(Pick)
@@ -41,7 +42,7 @@ type Action =
 type Stage = waiting | doing | done | undoing | undone
 
 // `chosen` has the titles that it waits for, unless that's every one above. `turn` says how many
-// had started before it.
+// had started before it. `runner` is its owner at the retreat, if it was running then.
 type Job {
   title: Text,
   owner: Person,
@@ -52,6 +53,7 @@ type Job {
   turn: Int = 0,
   due: Time = (0, 0),
   finish_minute: Int = 0,
+  runner: Person? = none,
 }
 
 // A scene's clock is always a moment past the minute, and a little further with each call. So this
@@ -165,7 +167,7 @@ fn Model.accepts(self, person: Person, action: Action) -> Bool {
     :wait_for(_, pick) if pick % @jobs.size >= i => false
     :wait_for(_, _) | :wait_for_all(_) | :wait_for_none(_) =>
       may_plan and not is_over and (stage is :waiting or @choice(action) == @jobs[i].chosen)
-    :lengthen_undo(_, _) => may_plan and not is_over
+    :lengthen_undo(_, _) | :give(_, _) => may_plan and not is_over
     :put_off_reopening(tens) => is_lead and not is_over and @reopening + 10 * tens > @minute
     :bring_start_forward => is_lead and not is_over and @started() == 0
     :give_go_ahead(_) => is_lead and is_open and not @has_go_ahead and @asked_about() == i
@@ -199,10 +201,16 @@ fn Model.apply(edit self, action: Action) {
     :remove(_) => _ = @jobs.remove(i)
     :move_last(_) => @jobs.push(@jobs.remove(i))
     :lengthen_undo(_, tens) => @jobs[i].to_undo += 10 * tens
+    :give(_, owner) => @jobs[i].owner = owner
     :put_off_reopening(tens) => @reopening += 10 * tens
     :give_go_ahead(_) => @has_go_ahead = true
     :bring_start_forward | :withdraw_go_ahead => {}
-    :retreat => @decision = :retreat
+    :retreat => {
+      @decision = :retreat
+      for edit job in @jobs {
+        if job.stage is :doing { job.runner = job.owner }
+      }
+    }
     :complete => @decision = :complete
   }
 
@@ -217,6 +225,7 @@ fn Model.ends_go_ahead(self, action: Action) -> Bool {
     :move_up(_) => position(action, @jobs.size) > 0
     :wait_for(_, _) | :wait_for_all(_) | :wait_for_none(_) =>
       @choice(action) != @jobs[position(action, @jobs.size)].chosen
+    :give(_, owner) => owner != @jobs[position(action, @jobs.size)].owner
     :start(_) => not @would_cross(position(action, @jobs.size))
     :finish(_) | :take_back(_) | :start_undo(_) | :finish_undo(_) => false
     :give_go_ahead(_) | :retreat | :complete => false
@@ -237,6 +246,7 @@ fn position(action: Action, step_count: Int) -> Int {
       | :wait_for_none(pick)
       | :wait_for(pick, _)
       | :lengthen_undo(pick, _)
+      | :give(pick, _)
       | :give_go_ahead(pick) => pick % step_count
     else => 0
   }
@@ -260,6 +270,10 @@ fn Model.whats_due(self, which: Int) -> Action? {
 }
 
 // ## The server
+
+fn id_of(crew: Crew, person: Person) -> Text {
+  [crew.lena_id, crew.ann_id, crew.bo_id][Int(person)]
+}
 
 // Returns the reply's status.
 fn send(crew: Crew, person: Person, action: Action, new_title: Str) -> Int {
@@ -294,6 +308,10 @@ fn send(crew: Crew, person: Person, action: Action, new_title: Str) -> Int {
     :lengthen_undo(_, tens) => {
       longer = StepDetails { ..step.details, undo_minutes: step.details.undo_minutes + 10 * tens }
       client.post_call(Server.plan.update(id, step.id, Edit.of(step.details, longer)))
+    }
+    :give(_, owner) => {
+      given = StepDetails { ..step.details, owner_id: id_of(crew, owner) }
+      client.post_call(Server.plan.update(id, step.id, Edit.of(step.details, given)))
     }
     :put_off_reopening(tens) => {
       later = Details { ..shown.details, reopens_at: shown.details.reopens_at + 10m * tens }
@@ -336,6 +354,11 @@ fn try_on_both(crew: Crew, edit model: Model, person: Person, action: Action) {
   started = model.jobs.filter(job => job.stage is not :waiting).sorted_by(job => -job.turn)
   expect checklist.undo_list().map(step => Text(step.details.title))
     == started.map(job => job.title)
+  expect checklist.steps_to_stop().map(step => checklist.told_to_stop(step))
+    == started
+      .filter(job => job.stage is :doing)
+      .filter_map(job => job.runner)
+      .map(it => id_of(crew, it))
   last_stage = if model.decision is :retreat { Stage.undone } else { Stage.done }
   expect summary.finished == model.jobs.count(job => job.stage == last_stage)
 }
@@ -399,6 +422,8 @@ test "the server agrees with the model once the go-ahead has been given" with sc
     :wait_for_all(1),
     :wait_for(1, 0),
     :lengthen_undo(0, 1),
+    :give(0, :ann),
+    :give(0, :bo),
     :put_off_reopening(1),
     :bring_start_forward,
     :give_go_ahead(0),
@@ -443,4 +468,18 @@ fn try_taking_back(crew: Crew, edit model: Model) {
       if is_fair { try_on_both(crew, edit model, person, :finish(pick)) }
     }
   }
+}
+
+// Nor do many give away a running step, so this does it before a retreat and twice during it.
+test "the server agrees with the model on who has to stop a step" with scenarios {
+  (first, second, third) = (each(Person.all), each(Person.all), each(Person.all))
+  play(() => {
+    crew = planned()
+    var model = Model {}
+    for action in [Action.start(0), :give(0, first), :retreat, :give(0, second), :give(0, third)] {
+      try_on_both(crew, edit model, :lena, action)
+    }
+
+    for person in [Person.ann, :bo, :lena] { try_on_both(crew, edit model, person, :start_undo(0)) }
+  })
 }
