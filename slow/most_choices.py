@@ -4,12 +4,13 @@
 #
 #   PROGRAM=tmp/main PORT=8090 URL=http://127.0.0.1:8090 slow/most_choices.py
 #
-# The server is filled with copies and notes, and the lead still has to get through a retreat. Then
-# it's the same with no instructions, where the choices take nearly all of the room.
+# The server is filled with copies and notes, and the lead still has to correct minutes and get
+# through a retreat. Then it's the same with no instructions, where the choices take nearly all of
+# the room.
 import pathlib, sys, tempfile
 
 sys.path.append(str(pathlib.Path(__file__).parent.parent / "test"))
-from built import Refusal, serving, signed_in, take_back, two_days
+from built import Refusal, serving, signed_in, take_back, two_days, update
 
 
 def fill(call, export, **arguments):
@@ -39,7 +40,9 @@ def retreat_when_full(call, instructions):
         call("work/start", id=changeover, seen=step)
         call("work/finish", id=changeover, step_id=step["id"])
     take_back(call, changeover, steps[19])
+    update(call, changeover, steps[-1], do_minutes=2)
     call("decisions/call_retreat", id=changeover)
+    steps[19] = update(call, changeover, steps[19], undo_minutes=5)
     for step in reversed(steps[:20]):
         call("work/start_undo", id=changeover, seen=step)
         call("work/finish_undo", id=changeover, step_id=step["id"])

@@ -78,6 +78,12 @@ def take_back(call, changeover, step):
     call("work/take_back_finish", id=changeover, seen=record)
 
 
+# Saves a step with these fields changed, and returns it as it then is.
+def update(call, changeover, step, **fields):
+    change = {"was": step["details"], "now": step["details"] | fields}
+    return step | {"details": call("plan/update", id=changeover, step_id=step["id"], change=change)}
+
+
 def two_days():
     now = datetime.datetime.now(datetime.timezone.utc)
     return {

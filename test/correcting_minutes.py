@@ -2,7 +2,7 @@
 # On a site that's nearly full, Lena corrects her estimates and retreats, and can change nothing else
 # in a plan. Her steps are the five in share/examples.tests, and it's half an hour after the start.
 import datetime, tempfile
-from built import Refusal, invite, serving, signed_in, two_days
+from built import Refusal, invite, serving, signed_in, two_days, update
 
 START = datetime.datetime.now(datetime.timezone.utc).replace(microsecond=0) - datetime.timedelta(minutes=30)
 REOPENING = START + datetime.timedelta(hours=4)
@@ -14,9 +14,7 @@ def step(person, changeover, title):
 
 
 def change(person, changeover, title, **fields):
-    was = step(person, changeover, title)
-    edit = {"was": was["details"], "now": was["details"] | fields}
-    person.call("plan/update", id=changeover, step_id=was["id"], change=edit)
+    update(person.call, changeover, step(person, changeover, title), **fields)
 
 
 def refusal(attempt, *arguments, **fields):

@@ -5,7 +5,7 @@
 # running, and the other is halfway through undoing three. Both have to open as they were, and be
 # carried on to the end.
 import json, pathlib, tempfile, zipfile
-from built import Refusal, serving, signed_in, take_back
+from built import Refusal, serving, signed_in, take_back, update
 
 
 # Whether `now` has all that `was` had. A record may have gained fields.
@@ -85,8 +85,7 @@ with tempfile.TemporaryDirectory() as folder:
         call = signed_in("admin").call
         opens_as_shown(call, shown)
         assert not call("board/get", id=board["id"])["checklist"]["former_owners"]
-        change = {"was": mail["details"], "now": mail["details"] | {"owner_id": board["my_id"]}}
-        call("plan/update", id=board["id"], step_id=mail["id"], change=change)
+        update(call, board["id"], mail, owner_id=board["my_id"])
 
     with serving(f"{folder}/data", DATA_THERE="1"):
         checklist = signed_in("admin").call("board/get", id=board["id"])["checklist"]

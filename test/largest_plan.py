@@ -4,7 +4,7 @@
 # the retreat has to outlast a crash. Then it runs 300 steps that all overlap, and a log that's too
 # long for the server to hold twice, which still has to be readable.
 import concurrent.futures, tempfile
-from built import Refusal, serving, signed_in, take_back, two_days
+from built import Refusal, serving, signed_in, take_back, two_days, update
 
 
 def with_server(folder, scene, **settings):
@@ -77,7 +77,13 @@ def all_at_once(call):
     assert call("board/get", id=changeover)["checklist"]["work"] == [it | {"taken_back": 1} for it in started]
 
     call("decisions/call_retreat", id=changeover)
-    by_id = {step["id"]: step for step in steps}
+
+    # Every step is then given away, and the order to stop each stays where it was.
+    call("people/invite", name="Bo", email="bo@example.com", role="engineer")
+    [bo_id] = [person["id"] for person in call("people/list") if person["id"] != me]
+    call("team/place", id=changeover, person_id=bo_id, side="second")
+    by_id = {step["id"]: update(call, changeover, step, owner_id=bo_id) for step in steps}
+    assert call("board/get", id=changeover)["checklist"]["former_owners"] == {step_id: me for step_id in by_id}
     for work in reversed(started):
         call("work/start_undo", id=changeover, seen=by_id[work["step_id"]])
         call("work/finish_undo", id=changeover, step_id=work["step_id"])

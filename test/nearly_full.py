@@ -1,7 +1,7 @@
 #!/usr/bin/env python3
 # Max fills a server in each way that he can, and Lena's changeover still has to run to its end.
 import concurrent.futures, datetime, tempfile
-from built import Refusal, invite, serving, signed_in, take_back, two_days
+from built import Refusal, invite, serving, signed_in, take_back, two_days, update
 
 
 def step(owner_id, instructions):
@@ -138,6 +138,7 @@ def all_at_once(instructions, first):
             ann.call("work/start", id=changeover, seen=it)
             ann.call("work/finish", id=changeover, step_id=it["id"])
         take_back(ann.call, changeover, started[-1])
+        started = [update(lena.call, changeover, it, undo_minutes=2) for it in started]
         retreat(lena, ann, changeover, started)
 
     return scene
