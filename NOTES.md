@@ -1,9 +1,7 @@
 # Notes
 
 ## Open questions
-- **Should a finish be taken back once a step that waits for it has started?** It's refused, naming that step, even within the 10 minutes. Otherwise that step would have started before what it waits for had finished, which a rule below forbids.
-- **Should it be taken back after a retreat is called, or the changeover is declared complete?** Both are refused, since the rules below let no forward step run again after a retreat, and leave no step unfinished in a complete changeover.
-- **Should it be refused if another step has since started that would have needed a go-ahead, had this one been running?** It's accepted, since that Start was fair when it was made, and refusing would only hide the danger. The board then names the step that crosses, as it does after an overrun.
+None.
 
 ## Rules that must always hold
 Who may see and do what:
@@ -63,7 +61,8 @@ The work:
 - For 10 minutes after a step's finish, the board shows its owner and the lead its name and finish time, with "Not finished yet". Several are listed in the order in which they started. Exactly 10 minutes still counts, and a later try is refused as too late. If the server's clock is set back, a finish that's dated ahead of it can be taken back while it's no more than 10 minutes ahead.
 - Taking back a finish puts the step back to running, with its start time and its place in the order of starting. The finish stays in the log, beside a line that says who took it back, and counts nowhere else. The next finish has 10 minutes of its own.
 - A press is for the finish that the person saw. It's refused if that one has been taken back, even if the step has been finished again.
-- Once a step that waits for it has started, "Not finished yet" is off, and the board names that step. After a retreat or a completion, the button is gone.
+- Once a step that waits for it has started, "Not finished yet" is off, and the board names that step. After a retreat or a completion, the button is gone. A try from an old screen is refused in each case.
+- A finish can be taken back even if another step has since started that would have needed a go-ahead, had this one been running. The board then names the step that crosses, and the lead isn't asked.
 - No step starts before the changeover's start time. The lead can bring that forward.
 - A step that has overrun is forecast to finish right now, so the forecast slips for as long as it runs.
 - A retreat can be called at any time until the changeover is declared complete, even after the turning point.

@@ -5,7 +5,7 @@ A checklist for two IT departments that are moving onto one system over a weeken
     ADMIN_EMAIL=you@example.com ADMIN_PASSWORD=… stet run --watch   # then open http://127.0.0.1:8081
     stet prove --thorough && stet test --thorough --scripts
 
-Both need Node 22.15 or later. Sign in as the admin, and invite the leads and engineers under People, or let them join and give them roles there. `stet run` prints the mail. A lead then sets up a changeover and adds its team. Leads can invite engineers. Only admins can rename or delete an invitation, or disable or enable an account, and they can demote or disable each other. NOTES.md has the rules and the open questions.
+Both need Node 22.15 or later. Sign in as the admin, and invite the leads and engineers under People, or let them join and give them roles there. `stet run` prints the mail. A lead then sets up a changeover and adds its team. Leads can invite engineers. Only admins can rename or delete an invitation, or disable or enable an account, and they can demote or disable each other. NOTES.md has the rules.
 
 Times are typed in your own zone. When the clocks go back, a time that comes twice means the first. When they go forward, one that's skipped is moved on by the gap, so 2:30 AM is saved as 3:30 AM.
 

@@ -1,5 +1,7 @@
 # Reviews
 
+The owner has settled all ten questions below. The first review's 3, 4 and 5 and the second's 1 and 2 have been fixed, as NOTES.md now says. The rest stay as they work today.
+
 ## 2027-01-08, of commit 4658521
 
 **No bug found.**
