@@ -37,7 +37,7 @@ Times are typed in your own zone. When the clocks go back, a time that comes twi
 
 **What's accepted** (src/progress.stet, src/decisions.stet and src/plan.stet):
 - Until a retreat or a completion, the lead can always call a retreat, whatever the clock or the work says, as long as they still have the lead role.
-- From the first Start until the changeover is over, the lead's save of new minutes for a step, with nothing else changed, is accepted from an up-to-date screen, even if the site is nearly full. The step then has those minutes.
+- From the first Start until the changeover is over, the lead's save of new minutes for a step, with nothing else changed, is accepted from an up-to-date screen, even if the site is nearly full. The step then has those minutes. That assumes a plan in which each chosen step is above the one that chose it.
 - With no go-ahead, a ready step can start from the changeover's start time up to its "Start it by" time, and no later.\* It has no such time if a running step ends too late.
 - Until a retreat or a completion, a step's latest finish can be taken back within 10 minutes of it, unless a step that waits for it has started. The step is then running again, and the plan, the go-ahead, the order of starting and the turning point are as they were.
 - The lead is asked whenever a Start is held for the go-ahead. The question is about the first ready step in the list that needs one, or else the step that's forecast to start next, if that will. Their go-ahead for that step is accepted from an up-to-date screen. It's refused for any other step, or if the steps, the times or the lead have changed since they read the question.
