@@ -1,13 +1,13 @@
 # Last Time to Turn Back
 
-A checklist for two IT departments that are moving onto one system over a weekend. They list the steps, each with an owner, minutes to do and minutes to undo, and record each start and finish. A Finish that was pressed by mistake can be taken back for 10 minutes. A step waits for every step above it, or just for chosen ones, so the departments can work side by side. The board keeps showing the last moment at which a full retreat still fits, and the step that would cross it. That step waits for the lead's go-ahead. If the lead calls a retreat instead, the list becomes undo jobs.
+A checklist for two IT departments that are moving onto one system over a weekend. They list the steps, each with an owner, minutes to do and minutes to undo, and record each start and finish. A Finish that was pressed by mistake can be taken back for 10 minutes. A step waits for every step above it, or just for chosen ones, so the departments can work side by side. The board keeps showing the last moment at which a full retreat still fits, and the step that would cross it. That step waits for the lead's go-ahead. If the lead calls a retreat instead, the list becomes undo jobs. They can do that at any time until the changeover is declared complete, even after the turning point.
 
     ADMIN_EMAIL=you@example.com ADMIN_PASSWORD=… stet run --watch   # then open http://127.0.0.1:8081
     stet prove --thorough && stet test --thorough --scripts
 
-Both need Node 22.15 or later. Sign in as the admin, and invite the leads and engineers under People, or let them join and give them roles there. `stet run` prints the mail. A lead then sets up a changeover and adds its team. Leads can invite engineers. Only admins can rename or delete an invitation, or disable or enable an account, and they can demote or disable each other. NOTES.md has the rules.
+Both need Node 22.15 or later. Sign in as the admin, and invite the leads and engineers under People, or let them join and give them roles there. An account shows nothing until it's put on a team. `stet run` prints the mail. A lead then sets up a changeover and adds its team. Leads can invite engineers. Only admins can rename or delete an invitation, or disable or enable an account, and they can demote or disable each other. NOTES.md has the rules.
 
-Times are typed in your own zone. When the clocks go back, a time that comes twice means the first. When they go forward, one that's skipped is moved on by the gap, so 2:30 AM is saved as 3:30 AM.
+Times are shown and typed in your own zone. When the clocks go back, a time that comes twice means the first. When they go forward, one that's skipped is moved on by the gap, so 2:30 AM is saved as 3:30 AM.
 
 ## What's proved
 **What's saved.** The store checks these on every change, and it's proved that no mutation can break one (src/state.stet and src/rules.stet):
