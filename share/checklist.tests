@@ -6,7 +6,7 @@ test "the undo list has the started steps, latest first, whether or not they've 
     Span { started_at: monday(9, 0), finished_at: monday(9, 30) },
     Span { started_at: monday(9, 30) },
   ])
-  expect checklist.undo_list().map(step => step.id) == ["copy", "freeze"]
+  expect checklist.undo_list().map(step => step.id) == ["Copy", "Freeze"]
 }
 
 test "each step that starts brings the turning point forward by its undo minutes" {
@@ -22,7 +22,7 @@ test "each step that starts brings the turning point forward by its undo minutes
 test "a retreat is over when the last undo job has finished" {
   var checklist = checklist_after([])
   expect checklist.phase() is :planning
-  checklist.work.push(Work { step_id: "freeze", started_at: monday(9, 0) })
+  checklist.work.push(Work { step_id: "Freeze", started_at: monday(9, 0) })
   expect checklist.phase() is :under_way
   checklist.outcome = :retreat(monday(9, 5))
   expect checklist.phase() is :retreating

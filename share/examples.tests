@@ -25,18 +25,19 @@ pub fn merger() -> Details {
   }
 }
 
-pub fn four_steps(ann_id: Str, bo_id: Str) -> List<StepDetails> {
+pub fn reopening_at(reopens_at: Moment) -> Details { Details { ..merger(), reopens_at } }
+
+pub fn four_steps() -> List<Step> {
   [
-    StepDetails { title: "Freeze", owner_id: ann_id, do_minutes: 30, undo_minutes: 10 },
-    StepDetails { title: "Copy", owner_id: bo_id, do_minutes: 60, undo_minutes: 40 },
-    StepDetails { title: "Switch", owner_id: ann_id, do_minutes: 75, undo_minutes: 50 },
-    StepDetails { title: "Check", owner_id: bo_id, do_minutes: 20, undo_minutes: 5 },
+    step("Freeze", "ann", 30, 10),
+    step("Copy", "bo", 60, 40),
+    step("Switch", "ann", 75, 50),
+    step("Check", "bo", 20, 5),
   ]
 }
 
 pub fn checklist_after(work: [Span]) -> Checklist {
-  planned = four_steps("ann", "bo").map(it => Step { id: it.title.lower_ascii(), details: it })
-  Checklist { steps: planned, work: from_the_top(planned, work) }
+  Checklist { steps: four_steps(), work: from_the_top(four_steps(), work) }
 }
 
 // The record of a team that has gone down the list.
@@ -58,11 +59,11 @@ pub fn from_the_top(plan: [Step], spans: [Span]) -> List<Work> {
 //   Switch  all above     11:00-11:45   25, and it crosses at 11:20
 pub fn five_steps() -> List<Step> {
   [
-    step("Freeze", "ann", 30, 10, :all_above),
-    step("Mail", "ann", 90, 30, only(["Freeze"])),
-    step("Files", "bo", 40, 20, only(["Freeze"])),
-    step("Shares", "bo", 30, 15, only(["Files"])),
-    step("Switch", "ann", 45, 25, :all_above),
+    step("Freeze", "ann", 30, 10),
+    step("Mail", "ann", 90, 30, waits_for: only(["Freeze"])),
+    step("Files", "bo", 40, 20, waits_for: only(["Freeze"])),
+    step("Shares", "bo", 30, 15, waits_for: only(["Files"])),
+    step("Switch", "ann", 45, 25),
   ]
 }
 
@@ -72,7 +73,7 @@ pub fn step(
   owner_id: Str,
   do_minutes: Int,
   undo_minutes: Int,
-  waits_for: Waits,
+  waits_for: Waits = :all_above,
 ) -> Step {
   Step { id: title, details: StepDetails { title, owner_id, do_minutes, undo_minutes, waits_for } }
 }

@@ -20,27 +20,27 @@ test "before the start time, the plan is laid out from the start time" {
     == [monday(9, 30), monday(10, 30), monday(11, 45), monday(12, 5)]
   expect legs.map(leg => leg.back_at())
     == [monday(9, 40), monday(11, 20), monday(13, 25), monday(13, 50)]
-  expect crossing_at(checklist_after([]), monday(2, 0)) == ("switch", monday(11, 20))
+  expect crossing_at(checklist_after([]), monday(2, 0)) == ("Switch", monday(11, 20))
 }
 
 test "as a step overruns, the crossing moves to an earlier step" {
   checklist = checklist_after([Span { started_at: monday(9, 0) }])
-  expect crossing_at(checklist, monday(9, 45)) == ("switch", monday(11, 20))
-  expect crossing_at(checklist, monday(11, 10)) == ("switch", monday(12, 10))
-  expect crossing_at(checklist, monday(11, 11)) == ("copy", monday(12, 10))
-  expect crossing_at(checklist, monday(12, 51)) == ("freeze", monday(12, 50))
+  expect crossing_at(checklist, monday(9, 45)) == ("Switch", monday(11, 20))
+  expect crossing_at(checklist, monday(11, 10)) == ("Switch", monday(12, 10))
+  expect crossing_at(checklist, monday(11, 11)) == ("Copy", monday(12, 10))
+  expect crossing_at(checklist, monday(12, 51)) == ("Freeze", monday(12, 50))
 }
 
 test "a step that finishes early wins time, and standing idle loses it again" {
   checklist = checklist_after([Span { started_at: monday(9, 0), finished_at: monday(9, 5) }])
-  expect crossing_at(checklist, monday(9, 5)) == ("check", monday(11, 20))
-  expect crossing_at(checklist, monday(9, 6)) == ("switch", monday(11, 20))
+  expect crossing_at(checklist, monday(9, 5)) == ("Check", monday(11, 20))
+  expect crossing_at(checklist, monday(9, 6)) == ("Switch", monday(11, 20))
 }
 
 test "the forecast turning point doesn't follow an idle team past the real one" {
   checklist = checklist_after([Span { started_at: monday(9, 0), finished_at: monday(9, 30) }])
-  expect crossing_at(checklist, monday(12, 49)) == ("copy", monday(12, 49))
-  expect crossing_at(checklist, monday(12, 55)) == ("copy", monday(12, 50))
+  expect crossing_at(checklist, monday(12, 49)) == ("Copy", monday(12, 49))
+  expect crossing_at(checklist, monday(12, 55)) == ("Copy", monday(12, 50))
 }
 
 test "a time that was recorded by a fast clock doesn't put off the turning point" {
@@ -48,16 +48,16 @@ test "a time that was recorded by a fast clock doesn't put off the turning point
     Span { started_at: monday(12, 0), finished_at: monday(12, 30) },
     Span { started_at: monday(9, 30) },
   ])
-  expect crossing_at(checklist, monday(9, 45)) == ("switch", monday(11, 20))
+  expect crossing_at(checklist, monday(9, 45)) == ("Switch", monday(11, 20))
 
   // By its record, Freeze now ended too late. The time to turn back is no different.
   checklist.work[0].finished_at = monday(12, 55)
-  expect crossing_at(checklist, monday(9, 45)) == ("freeze", monday(11, 20))
+  expect crossing_at(checklist, monday(9, 45)) == ("Freeze", monday(11, 20))
 }
 
 test "a retreat that ends exactly at the reopening still fits" {
   expect crossing_at(checklist_after([]), monday(9, 0), monday(13, 50)) is none
-  expect crossing_at(checklist_after([]), monday(9, 0), monday(13, 49)) == ("check", monday(12, 4))
+  expect crossing_at(checklist_after([]), monday(9, 0), monday(13, 49)) == ("Check", monday(12, 4))
 }
 
 test "an empty plan has nothing to cross or to undo" {
@@ -146,7 +146,7 @@ test "if every step waits for all above it, they follow one another" {
 
 test "forty 70-minute steps take half as long when two departments work side by side" {
   plan = List.filled_by(40, i => {
-    step("{i}", "", 70, 0, if i < 2 { :no_step } else { :chosen(["{i - 2}"]) })
+    step("{i}", "", 70, 0, waits_for: if i < 2 { :no_step } else { :chosen(["{i - 2}"]) })
   })
 
   expect time_to_do(plan, merger()) == 23h + 20m and time_to_do([], merger()) == 0s

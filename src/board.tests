@@ -4,11 +4,10 @@
 import calls { Seen }
 import test_tabs { BrowserTab, css, open_blank_tab }
 import server/scenarios { becomes_true, move_clock, wait }
-import ../share/examples { merger, monday }
-import ../share/steps { StepDetails }
+import ../share/examples { merger, monday, step }
 import ./account { sign_in_by_form }
 import ./main { play }
-import ./scenes { gathered, planned, side_by_side, words }
+import ./scenes { gathered, planned, planned_as, side_by_side, words }
 import ./changeovers
 import ./plan
 
@@ -73,14 +72,7 @@ test "the board turns amber half an hour before the turning point" {
 // No step crosses, but the second takes 215 minutes to undo, which leaves only until 9:20.
 test "the board warns of a turning point that a step will bring close, though none crosses it" {
   play(() => {
-    crew = gathered()
-    for step in [
-      StepDetails { title: "Freeze", owner_id: crew.ann_id, do_minutes: 10, undo_minutes: 5 },
-      StepDetails { title: "Switch", owner_id: crew.ann_id, do_minutes: 5, undo_minutes: 215 },
-    ] {
-      crew.lena.send(Server.plan.add(crew.id, step))
-    }
-
+    crew = planned_as([step("Freeze", "ann", 10, 5), step("Switch", "ann", 5, 215)])
     crew.ann.send(crew.start("Freeze"))
     tab = crew.open(crew.ann, "board")
     expect tab.is_visible("No step crosses the turning point.") and tone(tab) == "close"

@@ -10,31 +10,28 @@ import test_tabs { BrowserTab, css, open_blank_tab }
 import time
 import server/scenarios { kill, move_clock, start, wait }
 import ../share/details { Details }
-import ../share/examples { merger }
+import ../share/examples { merger, step }
 import ../share/steps { StepDetails }
 import ./account { sign_in_by_form }
 import ./log
 import ./main { play }
 import ./plan
-import ./scenes { Crew, gathered, words }
+import ./scenes { Crew, planned_as, words }
 
 with scenarios, test_tabs
 
 fn moment(text: Str) -> Moment { time.parse(text) else never }
 
-// Sets the clock to just after the start.
-fn weekend(starts: Str, reopens: Str) -> Crew {
+// Sets the clock to just after the start, and plans the three steps above.
+fn weekend_begins(starts: Str, reopens: Str) -> Crew {
   move_clock(moment(starts) - merger().starts_at)
-  crew = gathered(Details { ..merger(), starts_at: moment(starts), reopens_at: moment(reopens) })
-  for step in [
-    StepDetails { title: "Freeze", owner_id: crew.ann_id, do_minutes: 120, undo_minutes: 60 },
-    StepDetails { title: "Copy", owner_id: crew.bo_id, do_minutes: 1_200, undo_minutes: 720 },
-    StepDetails { title: "Switch", owner_id: crew.ann_id, do_minutes: 720, undo_minutes: 930 },
-  ] {
-    crew.lena.send(Server.plan.add(crew.id, step))
-  }
-
-  crew
+  planned_as(
+    [
+      step("Freeze", "ann", 120, 60), step("Copy", "bo", 1_200, 720),
+      step("Switch", "ann", 720, 930),
+    ],
+    Details { ..merger(), starts_at: moment(starts), reopens_at: moment(reopens) },
+  )
 }
 
 fn open_in_new_york(crew: Crew) -> BrowserTab {
@@ -62,7 +59,7 @@ fn correct_undo(crew: Crew, title: Str, undo_minutes: Int) {
 test "a weekend goes wrong, and is all undone by Monday" {
   set_time_limit(2m)
   play(() => {
-    crew = weekend("2027-03-05T18:00:00-05:00", "2027-03-08T06:00:00-05:00")
+    crew = weekend_begins("2027-03-05T18:00:00-05:00", "2027-03-08T06:00:00-05:00")
     expect glance(crew, ".figure") == ["Mon 6:00 AM", "Sun 1:30 AM"]
     expect glance(crew, ".countdown")[0].starts_with("59:59:")
 
@@ -144,7 +141,7 @@ fn undo(crew: Crew, title: Str, time_taken: Duration) {
 
 test "when the clocks go forward, the weekend is an hour shorter" {
   play(() => {
-    crew = weekend("2027-03-12T18:00:00-05:00", "2027-03-13T06:00:00-05:00")
+    crew = weekend_begins("2027-03-12T18:00:00-05:00", "2027-03-13T06:00:00-05:00")
 
     // It's still winter time when Lena types a reopening that's in summer time.
     tab = open_in_new_york(crew)
@@ -160,7 +157,7 @@ test "when the clocks go forward, the weekend is an hour shorter" {
 
 test "when the clocks go back, a time that comes twice says which it is" {
   play(() => {
-    crew = weekend("2027-11-05T18:00:00-04:00", "2027-11-08T06:00:00-05:00")
+    crew = weekend_begins("2027-11-05T18:00:00-04:00", "2027-11-08T06:00:00-05:00")
     expect glance(crew, ".countdown")[0].starts_with("60:59:")
     expect glance(crew, ".timeline time")[2] == "Sat 4:00 PM – Sun 3:00 AM"
     tab = open_in_new_york(crew)
@@ -186,14 +183,14 @@ test "the timeline's axis has days and round hours, even when the clocks change"
   )
 
   play(() => {
-    ticks = glance(weekend(starts, reopens), ".tick > *").join(" ")
+    ticks = glance(weekend_begins(starts, reopens), ".tick > *").join(" ")
     expect ticks == "Sat 12:00 AM 12:00 PM Sun 12:00 AM 12:00 PM Mon 12:00 AM"
   })
 }
 
 test "the axis of a longer changeover has dates" {
   play(() => {
-    crew = weekend("2027-03-12T18:00:00-05:00", "2027-03-19T06:00:00-04:00")
+    crew = weekend_begins("2027-03-12T18:00:00-05:00", "2027-03-19T06:00:00-04:00")
     expect glance(crew, ".tick > *").join(" ") == "Sat Mar 13 Mon Mar 15 Wed Mar 17 Fri Mar 19"
   })
 }
@@ -205,7 +202,7 @@ test "a typed time that comes twice means the first, and one that's skipped move
   )
 
   play(() => {
-    crew = weekend("2027-03-12T18:00:00-05:00", "2027-03-13T06:00:00-05:00")
+    crew = weekend_begins("2027-03-12T18:00:00-05:00", "2027-03-13T06:00:00-05:00")
     tab = open_in_new_york(crew)
     tab.click("Name and times")
     tab.type("Business reopens", typed)
@@ -217,7 +214,7 @@ test "a typed time that comes twice means the first, and one that's skipped move
 // The form's field shows both 1:30s alike, and reads 1:30 as the first.
 test "saving the form doesn't move a time that comes twice" {
   play(() => {
-    crew = weekend("2027-11-07T01:30:00-05:00", "2027-11-08T06:00:00-05:00")
+    crew = weekend_begins("2027-11-07T01:30:00-05:00", "2027-11-08T06:00:00-05:00")
     crew.ann.send(crew.start("Freeze"))
     tab = open_in_new_york(crew)
     tab.click("Name and times")

@@ -4,7 +4,7 @@ import tasks
 import test_tabs
 import server/scenarios { wait }
 import ../share/details { Details }
-import ../share/examples { merger, monday }
+import ../share/examples { monday, reopening_at, step }
 import ../share/steps { StepDetails }
 import ./account { signed_in }
 import ./changeovers
@@ -13,27 +13,21 @@ import ./log
 import ./main { play }
 import ./people { invited }
 import ./plan
-import ./scenes { Crew, gathered, refusal, words }
+import ./scenes { Crew, planned_as, refusal, words }
 import ./team
 
 with scenarios
 
 const held = "This step would cross the turning point, so it needs the lead's go-ahead."
 
-// Each step is Ann's, and has a title, minutes to do and minutes to undo.
-fn with_steps(reopens_at: Moment, figures: [(Str, Int, Int)]) -> Crew {
-  crew = gathered(Details { ..merger(), reopens_at })
-  for (title, do_minutes, undo_minutes) in figures {
-    step = StepDetails { title, owner_id: crew.ann_id, do_minutes, undo_minutes }
-    crew.lena.send(Server.plan.add(crew.id, step))
-  }
-
-  crew
+// Freeze and its undoing take 70 minutes of the 60 that there are.
+fn held_at_freeze() -> Crew {
+  planned_as([step("Freeze", "ann", 40, 30)], reopening_at(monday(10, 0)))
 }
 
 test "a go-ahead for one step doesn't let through the step that it's rewritten as" with test_tabs {
   play(() => {
-    crew = with_steps(monday(10, 0), [("Freeze", 40, 30)])
+    crew = held_at_freeze()
     crew.lena.send(crew.go_ahead("Freeze"))
     step = crew.step("Freeze")
     wipe = StepDetails { ..step.details, title: "Wipe", undo_minutes: 9_000 }
@@ -48,7 +42,10 @@ test "a go-ahead for one step doesn't let through the step that it's rewritten a
 
 // Lena gives the go-ahead for B at 9:10, while A is running. B starts as soon as A has finished.
 fn running_b(minutes_for_a: Int) -> Crew {
-  crew = with_steps(monday(12, 0), [("A", 60, 30), ("B", 65, 30), ("C", 10, 300)])
+  crew = planned_as(
+    [step("A", "ann", 60, 30), step("B", "ann", 65, 30), step("C", "ann", 10, 300)],
+    reopening_at(monday(12, 0)),
+  )
   crew.ann.send(crew.start("A"))
   wait(10m, jumps: 1)
   crew.lena.send(crew.go_ahead("B"))
@@ -114,11 +111,10 @@ test "a go-ahead outlasts notes, names and newcomers, but not a new lead or new 
 test "the lead's answer isn't taken for a plan that gained a step while they were asked"
     with test_tabs {
   play(() => {
-    crew = with_steps(monday(10, 0), [("Freeze", 40, 30)])
+    crew = held_at_freeze()
     tab = crew.open(crew.lena, "board")
     tab.click("Give the go-ahead")
-    wipe = StepDetails { title: "Wipe", owner_id: crew.ann_id, do_minutes: 1, undo_minutes: 9_000 }
-    crew.ann.send(Server.plan.add(crew.id, wipe))
+    crew.ann.send(crew.add(step("Wipe", "ann", 1, 9_000)))
     wait(3s)
     tab.click("Go ahead")
     expect not crew.board().checklist.has_go_ahead
@@ -135,8 +131,9 @@ test "the lead's answer isn't taken for a plan that gained a step while they wer
 test "an answer from before a new plan, time or lead is refused, even if that was changed back" {
   change = each(0..3)
   play(() => {
-    ((max, max_id), crew) =
-      (invited("Max", :lead), with_steps(monday(10, 0), [("A", 40, 30), ("B", 1, 1)]))
+    (max, max_id) = invited("Max", :lead)
+    crew =
+      planned_as([step("A", "ann", 40, 30), step("B", "ann", 1, 1)], reopening_at(monday(10, 0)))
     crew.lena.send(Server.team.place(crew.id, max_id, :second))
     (stale, details) = (crew.go_ahead("A"), crew.board().details)
     match change {
@@ -158,7 +155,7 @@ test "an answer from before a new plan, time or lead is refused, even if that wa
 
 test "whichever of a go-ahead and a new step comes first, the go-ahead doesn't stand" {
   play(() => {
-    crew = with_steps(monday(10, 0), [("Freeze", 40, 30)])
+    crew = held_at_freeze()
     people = [crew.lena, crew.ann]
     racing = [crew.go_ahead("Freeze"), Server.plan.add(crew.id, crew.step("Freeze").details)]
     replies = simulate(only: [], () => tasks.map_index(2, i => people[i].post_call(racing[i])))
@@ -169,7 +166,7 @@ test "whichever of a go-ahead and a new step comes first, the go-ahead doesn't s
 test "a go-ahead outlasts its lead's being demoted or disabled" {
   is_demoted = each(true, false)
   play(() => {
-    (crew, admin) = (with_steps(monday(10, 0), [("Freeze", 40, 30)]), signed_in("admin"))
+    (crew, admin) = (held_at_freeze(), signed_in("admin"))
     starting = crew.start("Freeze")
     crew.lena.send(crew.go_ahead("Freeze"))
     if is_demoted {
@@ -184,7 +181,7 @@ test "a go-ahead outlasts its lead's being demoted or disabled" {
 
 test "the lead can be handed on after a changeover that ended with a go-ahead" {
   play(() => {
-    ((_, max_id), crew) = (invited("Max", :lead), with_steps(monday(10, 0), [("Freeze", 40, 30)]))
+    ((_, max_id), crew) = (invited("Max", :lead), held_at_freeze())
     crew.lena.send(crew.go_ahead("Freeze"))
     crew.get_through(["Freeze"])
     crew.lena.send(Server.decisions.declare_complete(crew.id))

@@ -2,7 +2,7 @@
 import tasks
 import test_tabs { css }
 import server/scenarios { becomes_true, wait }
-import ../share/examples { monday, step }
+import ../share/examples { monday, reopening_at, step }
 import ../share/forecast
 import ./clock
 import ./decisions
@@ -63,8 +63,8 @@ test "one owner can run two steps, and finish them in either order" {
   (first, second) = each(("X", "Y"), ("Y", "X"))
   play(() => {
     crew = planned_as(
-      [step("X", "ann", 30, 5, :all_above), step("Y", "ann", 30, 5, :no_step)],
-      monday(13, 0),
+      [step("X", "ann", 30, 5), step("Y", "ann", 30, 5, waits_for: :no_step)],
+      reopening_at(monday(13, 0)),
     )
     for call in [crew.start("Y"), crew.start("X"), crew.finish(first), crew.finish(second)] {
       expect refusal(crew.lena, Server.decisions.declare_complete(crew.id))
@@ -78,10 +78,10 @@ test "one owner can run two steps, and finish them in either order" {
 
 // It's 9:05, and Long has been running since 9:00.
 fn running_long(minutes_to_undo_short: Int) -> Crew {
-  short = step("Short", "bo", 10, minutes_to_undo_short, :no_step)
+  short = step("Short", "bo", 10, minutes_to_undo_short, waits_for: :no_step)
 
   // A scene's clock is a moment past the minute, so the reopening is too.
-  crew = planned_as([step("Long", "ann", 120, 50, :all_above), short], monday(12, 0) + 10s)
+  crew = planned_as([step("Long", "ann", 120, 50), short], reopening_at(monday(12, 0) + 10s))
   crew.ann.send(crew.start("Long"))
   wait(5m, jumps: 1)
   crew
@@ -114,8 +114,8 @@ test "it needs none if it's quicker to undo, or once the long one has finished e
 
 fn either_fits_alone() -> Crew {
   planned_as(
-    [step("X", "ann", 60, 40, :all_above), step("Y", "bo", 60, 40, :no_step)],
-    monday(11, 0),
+    [step("X", "ann", 60, 40), step("Y", "bo", 60, 40, waits_for: :no_step)],
+    reopening_at(monday(11, 0)),
   )
 }
 
@@ -137,8 +137,8 @@ test "of two steps that each fit alone and are started together, exactly one sta
 // Lena is asked about Y, though X is above it.
 fn second_is_too_long() -> Crew {
   planned_as(
-    [step("X", "ann", 30, 10, :all_above), step("Y", "bo", 150, 10, :no_step)],
-    monday(11, 0),
+    [step("X", "ann", 30, 10), step("Y", "bo", 150, 10, waits_for: :no_step)],
+    reopening_at(monday(11, 0)),
   )
 }
 

@@ -1,7 +1,7 @@
 import tasks
 import test_tabs { css }
 import server/scenarios { becomes_true, wait }
-import ../share/examples { four_steps, merger }
+import ../share/examples { four_steps, merger, step }
 import ./account { joined, signed_in }
 import ./changeovers
 import ./main { play }
@@ -46,9 +46,9 @@ test "a step that has changed isn't overwritten or removed from an old screen" {
 test "steps that people add at the same time are all kept" {
   play(() => {
     crew = gathered()
-    steps = four_steps(crew.ann_id, crew.bo_id)
+    steps = four_steps()
     people = [crew.ann, crew.bo, crew.lena, crew.ann]
-    _ = tasks.map_index(4, i => people[i].post_call(Server.plan.add(crew.id, steps[i])))
+    _ = tasks.map_index(4, i => people[i].post_call(crew.add(steps[i])))
     expect crew.titles().sorted() == ["Check", "Copy", "Freeze", "Switch"]
   })
 }
@@ -56,7 +56,7 @@ test "steps that people add at the same time are all kept" {
 test "every step's owner is on the team" {
   play(() => {
     crew = planned()
-    expect crew.ann.send(Server.plan.add(crew.id, four_steps("nobody", "")[0])) fails e
+    expect crew.ann.send(crew.add(step("Freeze", "nobody", 30, 10))) fails e
       and e.message == "Choose an owner who is on the team."
     expect crew.lena.send(Server.team.remove(crew.id, crew.bo_id)) fails e
       and e.message.starts_with("Bo owns “Copy”")
@@ -76,7 +76,7 @@ test "a plan holds 300 steps and no more" {
   set_time_limit(2m)
   play(() => {
     crew = gathered()
-    adding = Server.plan.add(crew.id, four_steps(crew.ann_id, "")[0])
+    adding = crew.add(step("Freeze", "ann", 30, 10))
     for _ in 0..300 { crew.ann.send(adding) }
     expect crew.ann.send(adding) fails e and e.message.contains("up to 300 steps")
   })
@@ -106,7 +106,7 @@ test "a step can't wait for itself, for one below it, or for one of another chan
   play(() => {
     crew = side_by_side()
     other = Crew { ..crew, id: crew.lena.send(Server.changeovers.create(merger())) }
-    crew.lena.send(Server.plan.add(other.id, four_steps(crew.lena_id, "")[0]))
+    crew.lena.send(other.add(step("Freeze", "lena", 30, 10)))
     not_above = "A step can only wait for steps that are above it in this plan."
     for choice in [
       crew.choosing(["Mail"]),
@@ -154,7 +154,7 @@ test "a copy has the same choices, among its own steps" {
     crew = side_by_side()
     crew.get_through(["Freeze", "Files"])
     again = Crew { ..crew, id: crew.lena.send(Server.changeovers.create_from(crew.id, merger())) }
-    expect again.board().checklist.steps.map(step => step.details.waits_for) == [
+    expect again.board().checklist.steps.map(it => it.details.waits_for) == [
       :all_above,
       again.choosing(["Freeze"]),
       again.choosing(["Freeze"]),

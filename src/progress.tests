@@ -23,9 +23,9 @@ test "a step is held as soon as the running one has overrun too far, and until t
   ])
   expect held_id(checklist, monday(9, 30)) is none and held_id(checklist, monday(10, 5)) is none
   too_late = monday(10, 5) + 1ms
-  expect held_id(checklist, too_late) == "switch"
+  expect held_id(checklist, too_late) == "Switch"
 
-  finish_step(edit checklist, "copy", too_late)
+  finish_step(edit checklist, "Copy", too_late)
   expect start_step(edit checklist, 2, merger(), too_late) fails _
   checklist.has_go_ahead = true
   expect held_id(checklist, too_late) is none
@@ -38,8 +38,8 @@ test "a held step is let go if the running one finishes early enough" {
     Span { started_at: monday(9, 0), finished_at: monday(9, 30) },
     Span { started_at: monday(9, 30) },
   ])
-  expect held_id(checklist, monday(10, 5)) == "switch"
-  finish_step(edit checklist, "copy", monday(10, 5))
+  expect held_id(checklist, monday(10, 5)) == "Switch"
+  finish_step(edit checklist, "Copy", monday(10, 5))
   expect held_id(checklist, monday(10, 5)) is none
   expect start_step(edit checklist, 2, merger(), monday(10, 5)) succeeds
 }

@@ -35,33 +35,31 @@ pub fn gathered(details: Details = merger()) -> Crew {
   Crew { id, lena, ann, bo, lena_id, ann_id, bo_id }
 }
 
-// The same, with the four steps that share/examples.tests describes.
-pub fn planned(details: Details = merger()) -> Crew {
+// The same, once Lena has added these steps.
+pub fn planned_as(plan: [Step], details: Details = merger()) -> Crew {
   crew = gathered(details)
-  for step in four_steps(crew.ann_id, crew.bo_id) { crew.lena.send(Server.plan.add(crew.id, step)) }
+  for step in plan { crew.lena.send(crew.add(step)) }
 
   crew
 }
 
-// Adds these steps, whose ids are their titles, and whose owners are "ann" and "bo".
-pub fn planned_as(plan: [Step], reopens_at: Moment) -> Crew {
-  crew = gathered(Details { ..merger(), reopens_at })
-  for Step { details, .. } in plan {
-    owner_id = if details.owner_id == "ann" { crew.ann_id } else { crew.bo_id }
-    waits_for = if details.waits_for is :chosen(titles) {
-      crew.choosing(titles)
-    } else {
-      details.waits_for
-    }
+// These two have the plans of four and of five steps that share/examples.tests describes.
+pub fn planned(details: Details = merger()) -> Crew { planned_as(four_steps(), details) }
+pub fn side_by_side() -> Crew { planned_as(five_steps()) }
 
-    crew.lena.send(Server.plan.add(crew.id, StepDetails { ..details, owner_id, waits_for }))
+// As in share/examples.tests, the step's owner is "ann", "bo" or "lena", and it chooses by title.
+pub fn Crew.add(self, step: Step) -> ExportCall<()> {
+  var details = copy step.details
+  details.owner_id = match step.details.owner_id {
+    "ann" => @ann_id
+    "bo" => @bo_id
+    "lena" => @lena_id
+    else => step.details.owner_id
   }
 
-  crew
+  if step.details.waits_for is :chosen(titles) { details.waits_for = @choosing(titles) }
+  Server.plan.add(@id, details)
 }
-
-// The plan of five steps that share/examples.tests describes.
-pub fn side_by_side() -> Crew { planned_as(five_steps(), merger().reopens_at) }
 
 pub fn Crew.choosing(self, titles: [Text]) -> Waits { only(titles.map(title => @step(title).id)) }
 

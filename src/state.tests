@@ -188,7 +188,7 @@ test "work is recorded in turn, as it happens, and for good" {
 test "no step starts before all that it waits for has finished" {
   expect broken_by_edit("lena", sample([finished(), running()]), it => start_next(edit it))
     .contains("all that it waits for")
-  skipping = Work { step_id: "switch", started_at: monday(9, 0) }
+  skipping = Work { step_id: "Switch", started_at: monday(9, 0) }
   expect broken_by_edit("lena", sample([finished()]), it => it.checklist.work.push(skipping))
     .contains("all that it waits for")
 }

@@ -5,7 +5,7 @@ import tasks
 import test_tabs { BrowserTab, css }
 import server/scenarios { becomes_true, kill, move_clock, start, wait }
 import ../share/checklist { Work }
-import ../share/examples { monday, step }
+import ../share/examples { monday, reopening_at, step }
 import ./account { joined, signed_in }
 import ./decisions
 import ./main { play }
@@ -140,10 +140,8 @@ test "a finish stays after a retreat or a completion" {
 
 // It's 9:50, and every step has finished.
 fn past_the_turning_point() -> Crew {
-  crew = planned_as(
-    [step("X", "ann", 30, 10, :all_above), step("Y", "ann", 150, 10, :all_above)],
-    monday(11, 0),
-  )
+  crew =
+    planned_as([step("X", "ann", 30, 10), step("Y", "ann", 150, 10)], reopening_at(monday(11, 0)))
   crew.ann.send(crew.start("X"))
   crew.lena.send(crew.go_ahead("Y"))
   wait(10m, jumps: 1)
@@ -339,8 +337,8 @@ test "if a step started that only fitted because of the finish, the board says t
     with test_tabs {
   play(() => {
     crew = planned_as(
-      [step("Long", "ann", 120, 50, :all_above), step("Short", "bo", 10, 20, :no_step)],
-      monday(12, 0),
+      [step("Long", "ann", 120, 50), step("Short", "bo", 10, 20, waits_for: :no_step)],
+      reopening_at(monday(12, 0)),
     )
     crew.get_through(["Long"])
     crew.bo.send(crew.start("Short"))
