@@ -1,4 +1,4 @@
-import calls { Edit, ExportCall, Seen }
+import calls { Edit, Seen }
 import server/access_test { Customer }
 import server/scenarios { TestClient, anonymous }
 import server/two_worlds
@@ -81,7 +81,7 @@ test "nobody outside the team can tell that a note was posted, or a retreat call
 
 // Makes the calls whose arguments `two_worlds` can't find by itself.
 fn pry(outsider: TestClient, crew: Crew, guess: Step) {
-  _ = outsider.post_call(lengthening(crew.id, guess))
+  _ = outsider.post_call(crew.change_seen(guess, it => it.do_minutes = 600))
   _ = outsider.post_call(Server.changeovers.update(crew.id, Edit.of(merger(), merger())))
   for call in [
     Server.plan.remove(crew.id, Seen.of(guess)),
@@ -97,7 +97,7 @@ fn pry(outsider: TestClient, crew: Crew, guess: Step) {
     Server.work.start_undo(crew.id, Seen.of(guess)),
     Server.work.finish_undo(crew.id, guess.id),
     Server.decisions.give_go_ahead(crew.id, Seen.of(Question { step: guess, revision: 1 })),
-    Server.decisions.declare_complete(crew.id),
+    crew.complete(),
   ] {
     _ = outsider.post_call(call)
   }
@@ -106,13 +106,6 @@ fn pry(outsider: TestClient, crew: Crew, guess: Step) {
 // It's longer than the changeover, so it needs a go-ahead.
 fn long_step(crew: Crew, title: Str) -> StepDetails {
   StepDetails { title, owner_id: crew.ann_id, do_minutes: 500, undo_minutes: 5 }
-}
-
-fn lengthening(id: Str, step: Step) -> ExportCall<StepDetails> {
-  Server.plan.update(id, step.id, Edit.of(step.details, StepDetails {
-    ..step.details,
-    do_minutes: 600,
-  }))
 }
 
 // What a lower role may use is after `except`, so that a route that's added later is refused too.
@@ -156,9 +149,9 @@ fn use_every_route(crew: Crew, name: Str) {
   bo.send(Server.team.hand_over(id, crew.lena_id))
   lena.send(Server.log.post(id, "A note from {name}"))
   for title in ["Spare", name] { lena.send(Server.plan.add(id, long_step(crew, title))) }
-  _ = lena.send(lengthening(id, crew.step("Spare")))
+  _ = lena.send(crew.change("Spare", it => it.do_minutes = 600))
   lena.send(Server.plan.move(id, crew.step("Spare").id, none))
-  lena.send(Server.plan.remove(id, Seen.of(crew.step("Spare"))))
+  lena.send(crew.remove("Spare"))
 
   // These attempts have time for the step. The second is left for the test to declare complete.
   roomy = Details { ..crew.board().details, reopens_at: monday(23, 0) }
@@ -178,7 +171,7 @@ fn use_every_route(crew: Crew, name: Str) {
   for title in ["Second", "Third"] { lena.send(Server.plan.add(id, long_step(crew, title))) }
   for waits_for in [:no_step, crew.choosing([name, "Second"])] {
     lena.send(Server.plan.add(id, StepDetails { ..long_step(crew, "Extra"), waits_for }))
-    _ = lena.send(crew.set_waits("Third", waits_for))
+    _ = lena.send(crew.change("Third", it => it.waits_for = waits_for))
   }
 
   // This only works once, so Ann is only tried on it if it comes last.

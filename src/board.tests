@@ -1,7 +1,6 @@
 // These read back what the board shows. share/examples.tests has the plan that the answers were
 // worked out from. A scene's clock is always a moment past the minute, so time to spare reads as a
 // minute less than the round figure.
-import calls { Seen }
 import test_tabs { BrowserTab, css, open_blank_tab }
 import server/scenarios { becomes_true, move_clock, wait }
 import ../share/examples { merger, monday, step }
@@ -9,7 +8,6 @@ import ./account { sign_in_by_form }
 import ./main { play }
 import ./scenes { gathered, planned, planned_as, side_by_side, words }
 import ./changeovers
-import ./plan
 
 with scenarios, test_tabs
 
@@ -60,7 +58,7 @@ test "the board turns amber half an hour before the turning point" {
     crew = planned()
     crew.get_through(["Freeze", "Copy"])
     crew.ann.send(crew.start("Switch"))
-    crew.lena.send(Server.plan.remove(crew.id, Seen.of(crew.step("Check"))))
+    crew.lena.send(crew.remove("Check"))
     wait(109m)
     tab = crew.open(crew.ann, "board")
     expect words(tab, ".figure") == ["Mon 11:20 AM"] and tone(tab) == "calm"

@@ -66,22 +66,18 @@ test "the lead moves the reopening, and the turning point moves with it" with te
   })
 }
 
-fn changing(id: Str, to: Details) -> calls.ExportCall<Details> {
-  Server.changeovers.update(id, Edit.of(merger(), to))
-}
-
 test "a new reopening has to be ahead, comes from the lead, and cancels the go-ahead" {
   play(() => {
     crew = planned()
     crew.get_through(["Freeze", "Copy"])
     wait(2h)
     crew.lena.send(crew.go_ahead("Switch"))
-    expect refusal(crew.lena, changing(crew.id, Details { ..merger(), reopens_at: monday(10, 0) }))
+    expect refusal(crew.lena, crew.change_details(it => it.reopens_at = monday(10, 0)))
       == "That time has already passed."
-    expect refusal(crew.lena, changing(crew.id, Details { ..merger(), starts_at: monday(12, 0) }))
+    expect refusal(crew.lena, crew.change_details(it => it.starts_at = monday(12, 0)))
       .starts_with("Work has begun")
 
-    later = changing(crew.id, Details { ..merger(), reopens_at: monday(13, 5) })
+    later = crew.change_details(it => it.reopens_at = monday(13, 5))
     expect crew.ann.send(later) fails e and e.kind is :forbidden
     _ = crew.lena.send(later)
     expect refusal(crew.ann, crew.start("Switch")).contains("needs the lead's go-ahead")
@@ -94,7 +90,7 @@ test "the log says so when a new reopening ends the go-ahead" {
     crew.get_through(["Freeze", "Copy"])
     wait(2h)
     crew.lena.send(crew.go_ahead("Switch"))
-    _ = crew.lena.send(changing(crew.id, Details { ..merger(), reopens_at: monday(13, 5) }))
+    _ = crew.lena.send(crew.change_details(it => it.reopens_at = monday(13, 5)))
     expect crew.last_line() == "Changed the details: reopening 5m later. That ended the go-ahead"
   })
 }
@@ -103,10 +99,9 @@ test "the lead can bring the start forward, and a new name leaves the go-ahead a
   play(() => {
     crew = planned(Details { ..merger(), starts_at: monday(12, 30) })
     crew.lena.send(crew.go_ahead("Freeze"))
-    renamed = Details { ..crew.board().details, name: "Other" }
-    _ = crew.lena.send(Server.changeovers.update(crew.id, Edit.of(crew.board().details, renamed)))
+    _ = crew.lena.send(crew.change_details(it => it.name = "Other"))
     expect crew.board().checklist.has_go_ahead
-    _ = crew.lena.send(Server.changeovers.update(crew.id, Edit.of(renamed, merger())))
+    _ = crew.lena.send(crew.change_details(it => it = merger()))
     crew.ann.send(crew.start("Freeze"))
   })
 }
@@ -132,7 +127,7 @@ test "after a retreat the record is fixed, and the plan can be used again" with 
       crew.lena.send(call)
     }
 
-    expect refusal(crew.lena, changing(crew.id, Details { ..merger(), name: "Other" }))
+    expect refusal(crew.lena, crew.change_details(it => it.name = "Other"))
       .starts_with("This changeover is over")
     copying = Server.changeovers.create_from(crew.id, merger())
     expect crew.ann.send(copying) fails e and e.kind is :forbidden

@@ -5,17 +5,14 @@
 //   Freeze  Fri 6 PM - Fri 8 PM    1h      Mon 5:00 AM
 //   Copy    Fri 8 PM - Sat 4 PM   12h      Sun 5:00 PM
 //   Switch  Sat 4 PM - Sun 4 AM   15h 30m  Sun 1:30 AM, which this step crosses
-import calls { Edit }
 import test_tabs { BrowserTab, css, open_blank_tab }
 import time
 import server/scenarios { kill, move_clock, start, wait }
 import ../share/details { Details }
 import ../share/examples { merger, step }
-import ../share/steps { StepDetails }
 import ./account { sign_in_by_form }
 import ./log
 import ./main { play }
-import ./plan
 import ./scenes { Crew, planned_as, words }
 
 with scenarios, test_tabs
@@ -50,12 +47,6 @@ fn glance(crew: Crew, selector: Str) -> List<Text> {
   seen
 }
 
-fn correct_undo(crew: Crew, title: Str, undo_minutes: Int) {
-  step = crew.step(title)
-  change = Edit.of(step.details, StepDetails { ..step.details, undo_minutes })
-  _ = crew.lena.send(Server.plan.update(crew.id, step.id, change))
-}
-
 test "a weekend goes wrong, and is all undone by Monday" {
   set_time_limit(2m)
   play(() => {
@@ -82,7 +73,7 @@ test "a weekend goes wrong, and is all undone by Monday" {
       "Sat 6:30 PM – Sun 6:30 AM",
     ]
     crew.bo.send(crew.finish("Copy"))
-    correct_undo(crew, "Copy", 840)
+    _ = crew.lena.send(crew.change("Copy", it => it.undo_minutes = 840))
     expect glance(crew, ".figure, .timing")
       == ["Sun 3:00 PM", "Sat 11:30 PM", "It's waiting for the lead's go-ahead."]
 
@@ -169,7 +160,7 @@ test "when the clocks go back, a time that comes twice says which it is" {
       (1_020, "Sun 1:00 AM EDT"),
       (1_021, "Sun 12:59 AM"),
     ] {
-      correct_undo(crew, "Switch", undo_minutes)
+      _ = crew.lena.send(crew.change("Switch", it => it.undo_minutes = undo_minutes))
       wait(5s)
       expect words(tab, ".figure") == ["Mon 6:00 AM", turning_point]
     }

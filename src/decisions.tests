@@ -1,10 +1,9 @@
-import calls { Edit, Seen }
+import calls { Seen }
 import tasks
 import test_tabs { css }
 import server/scenarios { becomes_true, kill, start, wait }
 import ../share/details { Details }
 import ../share/examples { merger, monday }
-import ../share/steps { StepDetails }
 import ./account { signed_in }
 import ./main { play }
 import ./people { invited }
@@ -95,12 +94,10 @@ test "the lead can give an undo job to someone else, until the retreat is over" 
     crew = planned()
     crew.get_through(["Freeze"])
     crew.lena.send(crew.retreat())
-    step = crew.step("Freeze")
-    for_bo = StepDetails { ..step.details, owner_id: crew.bo_id }
-    _ = crew.lena.send(Server.plan.update(crew.id, step.id, Edit.of(step.details, for_bo)))
+    _ = crew.lena.send(crew.change("Freeze", it => it.owner_id = crew.bo_id))
     crew.bo.send(crew.start_undo("Freeze"))
     crew.bo.send(crew.finish_undo("Freeze"))
-    giving_back = Server.plan.update(crew.id, step.id, Edit.of(for_bo, step.details))
+    giving_back = crew.change("Freeze", it => it.owner_id = crew.ann_id)
     expect refusal(crew.lena, giving_back).starts_with("This changeover is over")
   })
 }
@@ -110,9 +107,8 @@ test "an undo job isn't started from a screen that has its old instructions" {
     crew = planned()
     crew.get_through(["Freeze"])
     crew.lena.send(crew.retreat())
-    (stale, step) = (crew.start_undo("Freeze"), crew.step("Freeze"))
-    corrected = StepDetails { ..step.details, how_to_undo: "Use Friday's backup!" }
-    _ = crew.lena.send(Server.plan.update(crew.id, step.id, Edit.of(step.details, corrected)))
+    stale = crew.start_undo("Freeze")
+    _ = crew.lena.send(crew.change("Freeze", it => it.how_to_undo = "Use Friday's backup!"))
     expect crew.ann.send(stale) fails e and e.code == "changed_elsewhere"
     expect crew.board().checklist.undoing.is_empty()
   })
@@ -122,8 +118,7 @@ test "only this changeover's lead decides, and they can still retreat after the 
   play(() => {
     (crew, admin, otto) = (planned(), signed_in("admin"), invited("Otto", :lead).0)
     crew.get_through(["Freeze", "Copy", "Switch", "Check"])
-    completing = Server.decisions.declare_complete(crew.id)
-    for call in [crew.retreat(), completing] {
+    for call in [crew.retreat(), crew.complete()] {
       for person in [crew.ann, admin] { expect person.send(call) fails e and e.kind is :forbidden }
       expect otto.send(call) fails e and e.kind is :not_found
     }
@@ -131,7 +126,7 @@ test "only this changeover's lead decides, and they can still retreat after the 
     wait(5h)
     crew.lena.send(crew.retreat())
     expect crew.undo_titles() == ["Check", "Switch", "Copy", "Freeze"]
-    expect refusal(crew.lena, completing)
+    expect refusal(crew.lena, crew.complete())
       == "The lead has called a retreat. That can't be taken back."
   })
 }
@@ -139,12 +134,11 @@ test "only this changeover's lead decides, and they can still retreat after the 
 test "a changeover is complete only after its last step, and then for good" {
   play(() => {
     crew = planned()
-    completing = Server.decisions.declare_complete(crew.id)
     crew.get_through(["Freeze", "Copy", "Switch"])
     crew.bo.send(crew.start("Check"))
-    expect refusal(crew.lena, completing) == "The steps aren't all finished yet."
+    expect refusal(crew.lena, crew.complete()) == "The steps aren't all finished yet."
     crew.bo.send(crew.finish("Check"))
-    crew.lena.send(completing)
+    crew.lena.send(crew.complete())
     expect refusal(crew.lena, crew.retreat()) == "This changeover has been declared complete."
   })
 }
@@ -203,21 +197,19 @@ test "nothing is decided about a step from a screen that has any part of it out 
       crew.lena.send(crew.retreat())
     }
 
-    step = crew.step("Freeze")
-    changed = [
-      StepDetails { ..step.details, title: "Wipe" },
-      StepDetails { ..step.details, owner_id: crew.bo_id },
-      StepDetails { ..step.details, do_minutes: 31 },
-      StepDetails { ..step.details, undo_minutes: 11 },
-      StepDetails { ..step.details, how_to_do: "Lock it." },
-      StepDetails { ..step.details, how_to_undo: "Unlock it." },
-    ][part]
-
     // A started step can't be renamed.
-    if decision is :start_undo and changed.title != "Freeze" { return }
+    if decision is :start_undo and part == 0 { return }
 
     stale = deciding(crew, decision, "Freeze")
-    _ = crew.lena.send(Server.plan.update(crew.id, step.id, Edit.of(step.details, changed)))
+    changed = crew.lena.send(crew.change("Freeze", it => match part {
+      0 => it.title = "Wipe"
+      1 => it.owner_id = crew.bo_id
+      2 => it.do_minutes = 31
+      3 => it.undo_minutes = 11
+      4 => it.how_to_do = "Lock it."
+      else => it.how_to_undo = "Unlock it."
+    }))
+
     expect crew.lena.send(stale) fails e and e.code == "changed_elsewhere"
     crew.lena.send(deciding(crew, decision, changed.title))
   })
@@ -227,7 +219,7 @@ fn deciding(crew: Crew, decision: OnAStep, title: Str) -> calls.ExportCall<()> {
   match decision {
     :start => crew.start(title)
     :start_undo => crew.start_undo(title)
-    :remove => Server.plan.remove(crew.id, Seen.of(crew.step(title)))
+    :remove => crew.remove(title)
     :give_go_ahead => crew.go_ahead(title)
   }
 }
@@ -293,10 +285,13 @@ test "the lead's go-ahead isn't taken for a step that changed while they were as
     with test_tabs {
   play(() => {
     crew = planned(Details { ..merger(), reopens_at: monday(9, 39) })
-    (tab, step) = (crew.open(crew.lena, "board"), crew.step("Freeze"))
+    tab = crew.open(crew.lena, "board")
     tab.click("Give the go-ahead")
-    swapped = StepDetails { ..step.details, title: "Wipe", undo_minutes: 9_000 }
-    _ = crew.ann.send(Server.plan.update(crew.id, step.id, Edit.of(step.details, swapped)))
+    _ = crew.ann.send(crew.change("Freeze", it => {
+      it.title = "Wipe"
+      it.undo_minutes = 9_000
+    }))
+
     wait(3s)
     expect tab.has_text(css("dialog"), "“Freeze” and every other step that's left")
     tab.click("Go ahead")
@@ -372,9 +367,11 @@ test "a tab's title says RETREAT just while there is one, whenever it was hidden
 test "an undo job shows the undo instructions, and is timed by the undo minutes" with test_tabs {
   play(() => {
     crew = planned()
-    step = crew.step("Freeze")
-    explained = StepDetails { ..step.details, how_to_do: "Lock it.", how_to_undo: "Unlock it." }
-    _ = crew.ann.send(Server.plan.update(crew.id, step.id, Edit.of(step.details, explained)))
+    _ = crew.ann.send(crew.change("Freeze", it => {
+      it.how_to_do = "Lock it."
+      it.how_to_undo = "Unlock it."
+    }))
+
     tab = crew.open(crew.ann, "board")
     tab.click("Start")
     expect words(tab, ".job .instructions") == ["30m to do. Lock it."]

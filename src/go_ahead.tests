@@ -1,14 +1,9 @@
 // What ends a go-ahead, and what leaves it standing.
-import calls { Edit, Seen }
 import tasks
 import test_tabs
 import server/scenarios { wait }
-import ../share/details { Details }
 import ../share/examples { monday, reopening_at, step }
-import ../share/steps { StepDetails }
 import ./account { signed_in }
-import ./changeovers
-import ./decisions
 import ./log
 import ./main { play }
 import ./people { invited }
@@ -29,9 +24,11 @@ test "a go-ahead for one step doesn't let through the step that it's rewritten a
   play(() => {
     crew = held_at_freeze()
     crew.lena.send(crew.go_ahead("Freeze"))
-    step = crew.step("Freeze")
-    wipe = StepDetails { ..step.details, title: "Wipe", undo_minutes: 9_000 }
-    _ = crew.ann.send(Server.plan.update(crew.id, step.id, Edit.of(step.details, wipe)))
+    _ = crew.ann.send(crew.change("Freeze", it => {
+      it.title = "Wipe"
+      it.undo_minutes = 9_000
+    }))
+
     expect refusal(crew.ann, crew.start("Wipe")) == held
     expect crew.lines()[0].text
       == "Changed “Freeze”: renamed to “Wipe”, minutes to undo from 30 to 9000. That ended the go-ahead"
@@ -79,22 +76,21 @@ test "a go-ahead outlasts notes, names and newcomers, but not a new lead or new 
   play(() => {
     (max, max_id) = invited("Max", :lead)
     crew = running_b(60)
-    (details, c) = (crew.board().details, crew.step("C"))
     crew.ann.send(Server.log.post(crew.id, "B is going well."))
-    renamed = Details { ..details, name: "Mail", second_department: "West" }
-    _ = crew.lena.send(Server.changeovers.update(crew.id, Edit.of(details, renamed)))
+    _ = crew.lena.send(crew.change_details(it => {
+      it.name = "Mail"
+      it.second_department = "West"
+    }))
+
     crew.lena.send(Server.team.remove(crew.id, crew.bo_id))
     for id in [crew.bo_id, max_id] { crew.lena.send(Server.team.place(crew.id, id, :second)) }
-    _ = crew.lena.send(Server.plan.update(crew.id, c.id, Edit.of(c.details, c.details)))
-    crew.lena.send(Server.plan.move(crew.id, c.id, none))
+    _ = crew.lena.send(crew.change("C", _ => {}))
+    crew.lena.send(Server.plan.move(crew.id, crew.step("C").id, none))
     crew.lena.send(Server.team.hand_over(crew.id, crew.lena_id))
     match meanwhile {
       :nothing_else => {}
       :handing_on => crew.lena.send(Server.team.hand_over(crew.id, max_id))
-      :new_instructions => {
-        explained = StepDetails { ..c.details, how_to_do: "Carefully." }
-        _ = crew.lena.send(Server.plan.update(crew.id, c.id, Edit.of(c.details, explained)))
-      }
+      :new_instructions => _ = crew.lena.send(crew.change("C", it => it.how_to_do = "Carefully."))
     }
 
     expect crew.last_line().ends_with("That ended the go-ahead") == (meanwhile is not :nothing_else)
@@ -135,13 +131,10 @@ test "an answer from before a new plan, time or lead is refused, even if that wa
     crew =
       planned_as([step("A", "ann", 40, 30), step("B", "ann", 1, 1)], reopening_at(monday(10, 0)))
     crew.lena.send(Server.team.place(crew.id, max_id, :second))
-    (stale, details) = (crew.go_ahead("A"), crew.board().details)
+    stale = crew.go_ahead("A")
     match change {
-      0 => crew.ann.send(Server.plan.remove(crew.id, Seen.of(crew.step("B"))))
-      1 => {
-        sooner = Details { ..details, reopens_at: monday(9, 30) }
-        _ = crew.lena.send(Server.changeovers.update(crew.id, Edit.of(details, sooner)))
-      }
+      0 => crew.ann.send(crew.remove("B"))
+      1 => _ = crew.lena.send(crew.change_details(it => it.reopens_at = monday(9, 30)))
       else => {
         crew.lena.send(Server.team.hand_over(crew.id, max_id))
         max.send(Server.team.hand_over(crew.id, crew.lena_id))
@@ -184,7 +177,7 @@ test "the lead can be handed on after a changeover that ended with a go-ahead" {
     ((_, max_id), crew) = (invited("Max", :lead), held_at_freeze())
     crew.lena.send(crew.go_ahead("Freeze"))
     crew.get_through(["Freeze"])
-    crew.lena.send(Server.decisions.declare_complete(crew.id))
+    crew.lena.send(crew.complete())
     crew.lena.send(Server.team.place(crew.id, max_id, :second))
     crew.lena.send(Server.team.hand_over(crew.id, max_id))
     expect crew.last_line() == "Handed the lead to Max"

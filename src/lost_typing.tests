@@ -172,7 +172,7 @@ test "someone else's change isn't asked about, and a save that was refused is" {
   play(() => {
     crew = side_by_side()
     tab = opened(crew, :step)
-    crew.give("Mail", crew.bo_id)
+    _ = crew.lena.send(crew.change("Mail", it => it.owner_id = crew.bo_id))
     wait(5s)
     leave_by(tab, :escape)
     expect tab.count(css("dialog")) == 0

@@ -5,7 +5,6 @@ import server/scenarios { becomes_true, wait }
 import ../share/examples { monday, reopening_at, step }
 import ../share/forecast
 import ./clock
-import ./decisions
 import ./main { play }
 import ./scenes { Crew, planned_as, refusal, side_by_side, words }
 
@@ -67,12 +66,11 @@ test "one owner can run two steps, and finish them in either order" {
       reopening_at(monday(13, 0)),
     )
     for call in [crew.start("Y"), crew.start("X"), crew.finish(first), crew.finish(second)] {
-      expect refusal(crew.lena, Server.decisions.declare_complete(crew.id))
-        == "The steps aren't all finished yet."
+      expect refusal(crew.lena, crew.complete()) == "The steps aren't all finished yet."
       crew.ann.send(call)
     }
 
-    crew.lena.send(Server.decisions.declare_complete(crew.id))
+    crew.lena.send(crew.complete())
   })
 }
 
@@ -93,8 +91,7 @@ test "a short step needs the go-ahead because a long one is running" {
     expect refusal(crew.bo, crew.start("Short")) == held
     crew.lena.send(crew.go_ahead("Short"))
     crew.get_through(["Short"])
-    expect refusal(crew.lena, Server.decisions.declare_complete(crew.id))
-      == "The steps aren't all finished yet."
+    expect refusal(crew.lena, crew.complete()) == "The steps aren't all finished yet."
   })
 }
 
@@ -161,7 +158,7 @@ test "a go-ahead stands while steps need it, and ends with one that fits or a ne
         expect refusal(crew.bo, crew.start("Y")) == held
       }
       :y_waits => {
-        _ = crew.lena.send(crew.set_waits("Y", crew.choosing(["X"])))
+        _ = crew.lena.send(crew.change("Y", it => it.waits_for = crew.choosing(["X"])))
         expect crew.last_line() == "Changed “Y”: now waits for “X”. That ended the go-ahead"
       }
     }

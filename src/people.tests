@@ -1,4 +1,4 @@
-import test_tabs { BrowserTab, css, open_tab }
+import test_tabs { BrowserTab, css }
 import server/scenarios { TestClient, anonymous, checkpoint }
 import ./account { mailed_code, signed_in }
 import ./board
@@ -133,7 +133,7 @@ fn with_cy_invited() -> (Crew, Text) {
   _ = crew.lena.send(Server.people.invite("Cy", "cy@example.com", :engineer))
   cy_id = id_of(crew.lena, "Cy")
   crew.lena.send(Server.team.place(crew.id, cy_id, :second))
-  crew.give("Shares", cy_id)
+  _ = crew.lena.send(crew.change("Shares", it => it.owner_id = cy_id))
   (crew, cy_id)
 }
 

@@ -28,16 +28,14 @@ test "a step that has changed isn't overwritten or removed from an old screen" {
   play(() => {
     crew = planned()
     seen = crew.step("Copy")
-    longer = Edit.of(seen.details, StepDetails { ..seen.details, undo_minutes: 90 })
-    _ = crew.bo.send(Server.plan.update(crew.id, seen.id, longer))
+    _ = crew.bo.send(crew.change_seen(seen, it => it.undo_minutes = 90))
     expect crew.last_line() == "Changed “Copy”: minutes to undo from 40 to 90"
 
-    shorter = Edit.of(seen.details, StepDetails { ..seen.details, undo_minutes: 5 })
-    expect crew.ann.send(Server.plan.update(crew.id, seen.id, shorter)) fails e
+    expect crew.ann.send(crew.change_seen(seen, it => it.undo_minutes = 5)) fails e
       and e.code == "changed_elsewhere"
     expect crew.ann.send(Server.plan.remove(crew.id, Seen.of(seen))) fails e
       and e.code == "changed_elsewhere"
-    crew.ann.send(Server.plan.remove(crew.id, Seen.of(crew.step("Copy"))))
+    crew.ann.send(crew.remove("Copy"))
     expect crew.bo.send(Server.plan.move(crew.id, seen.id, none)) fails e
       and e.message == "That step has been removed from the plan."
   })
@@ -88,7 +86,7 @@ test "a chosen step stays in the list, above the one that chose it" {
   play(() => {
     crew = side_by_side()
     for call in [
-      Server.plan.remove(crew.id, Seen.of(crew.step("Files"))),
+      crew.remove("Files"),
       crew.move("Files", "Switch"),
     ] {
       expect refusal(crew.ann, call) == "“Shares” waits for “Files”, so that has to stay above it."
@@ -96,9 +94,9 @@ test "a chosen step stays in the list, above the one that chose it" {
 
     expect refusal(crew.ann, crew.move("Shares", "Files"))
       == "“Shares” waits for “Files”, so it can't go that high."
-    _ = crew.ann.send(crew.set_waits("Shares", :no_step))
+    _ = crew.ann.send(crew.change("Shares", it => it.waits_for = :no_step))
     expect crew.last_line() == "Changed “Shares”: now waits for no other step"
-    crew.ann.send(Server.plan.remove(crew.id, Seen.of(crew.step("Files"))))
+    crew.ann.send(crew.remove("Files"))
   })
 }
 
@@ -113,7 +111,7 @@ test "a step can't wait for itself, for one below it, or for one of another chan
       crew.choosing(["Freeze", "Shares"]),
       other.choosing(["Freeze"]),
     ] {
-      expect refusal(crew.lena, crew.set_waits("Mail", choice)) == not_above
+      expect refusal(crew.lena, crew.change("Mail", it => it.waits_for = choice)) == not_above
     }
 
     added = StepDetails { ..crew.step("Mail").details, waits_for: other.choosing(["Freeze"]) }
@@ -124,8 +122,8 @@ test "a step can't wait for itself, for one below it, or for one of another chan
 test "if a step is chosen just as it's removed, only one of the two is saved" {
   play(() => {
     crew = side_by_side()
-    choosing = crew.set_waits("Files", crew.choosing(["Mail"]))
-    removing = Server.plan.remove(crew.id, Seen.of(crew.step("Mail")))
+    choosing = crew.change("Files", it => it.waits_for = crew.choosing(["Mail"]))
+    removing = crew.remove("Mail")
     replies = simulate(only: [], () => tasks.map_index(2, i => {
       if i == 0 { crew.ann.post_call(choosing) } else { crew.bo.post_call(removing) }
     }))
@@ -143,7 +141,7 @@ test "the log says what a step now waits for" {
       (crew.choosing(["Freeze", "Mail", "Files", "Shares"]), "steps 1, 2, 3 and 4"),
       (:all_above, "every step above"),
     ] {
-      _ = crew.bo.send(crew.set_waits("Switch", choice))
+      _ = crew.bo.send(crew.change("Switch", it => it.waits_for = choice))
       expect crew.last_line() == "Changed “Switch”: now waits for {said}"
     }
   })
@@ -170,9 +168,10 @@ test "a started step keeps its choice, and others can only move down past it" {
     crew = side_by_side()
     crew.get_through(["Freeze"])
     crew.bo.send(crew.start("Files"))
-    expect refusal(crew.lena, crew.set_waits("Files", :no_step))
+    expect refusal(crew.lena, crew.change("Files", it => it.waits_for = :no_step))
       == "This step has started, so what it waits for can't be changed."
-    expect crew.ann.send(crew.set_waits("Mail", :no_step)) fails e and e.kind is :forbidden
+    expect crew.ann.send(crew.change("Mail", it => it.waits_for = :no_step)) fails e
+      and e.kind is :forbidden
     for call in [
       crew.move("Switch", "Mail"), crew.move("Switch", "Files"), crew.move("Files", "Mail"),
     ] {
@@ -336,7 +335,7 @@ test "a choice of a step that's removed meanwhile is refused, and can be taken o
     tab.click("Edit Shares")
     tab.type("Chosen steps", "mail")
     tab.click(css("[role=option]"))
-    crew.bo.send(Server.plan.remove(crew.id, Seen.of(crew.step("Mail"))))
+    crew.bo.send(crew.remove("Mail"))
     wait(3s)
     tab.click("Save")
     expect tab.has_text(css("dialog"), "A step can only wait for steps that are above it")

@@ -1,5 +1,5 @@
 // test/nearly_full.py fills the built server, and checks that work carries on.
-import calls { Edit, Seen }
+import calls { Seen }
 import test_tabs { css }
 import server/scenarios
 import ../share/examples { merger }
@@ -33,17 +33,14 @@ test "a site that's nearly full refuses all that would grow, and saves nothing o
   play(() => {
     crew = planned()
     (before, lines, step) = (crew.board(), crew.lines(), crew.step("Freeze"))
-    longer = StepDetails { ..step.details, do_minutes: 31 }
     runtime.simulate_memory_shortage(true)
     for reply in [
       crew.lena.post_call(Server.changeovers.create(merger())),
       crew.lena.post_call(Server.changeovers.create_from(crew.id, merger())),
       crew.lena.post_call(Server.log.post(crew.id, "Hello")),
-      crew.lena.post_call(Server.plan.add(crew.id, longer)),
-      crew.lena.post_call(Server.plan.update(crew.id, step.id, Edit.of(step.details, longer))),
-      crew.lena.post_call(
-        Server.plan.update(crew.id, step.id, Edit.of(step.details, step.details))
-      ),
+      crew.lena.post_call(Server.plan.add(crew.id, step.details)),
+      crew.lena.post_call(crew.change_seen(step, it => it.do_minutes = 31)),
+      crew.lena.post_call(crew.change_seen(step, _ => {})),
       crew.lena.post_call(Server.plan.remove(crew.id, Seen.of(step))),
       crew.lena.post_call(Server.plan.move(crew.id, step.id, none)),
     ] {
@@ -57,7 +54,7 @@ test "a site that's nearly full refuses all that would grow, and saves nothing o
 
 type Part = do_minutes | undo_minutes | title | owner | how_to_do | how_to_undo | waits_for
 
-fn with_new(parts: [Part], take details: StepDetails, owner_id: Str) -> StepDetails {
+fn change_parts(edit details: StepDetails, parts: [Part], owner_id: Str) {
   for part in parts {
     match part {
       :do_minutes => details.do_minutes = 7
@@ -69,8 +66,6 @@ fn with_new(parts: [Part], take details: StepDetails, owner_id: Str) -> StepDeta
       :waits_for => details.waits_for = :no_step
     }
   }
-
-  details
 }
 
 // A scene's shortage is so deep that the store refuses work too, so it's test/correcting_minutes.py
@@ -87,8 +82,8 @@ test "once work has begun, a nearly full site still refuses a save of anything b
     for picks in 0..(1 << Part.all.size) {
       parts = Part.all.filter(part => (picks >> Int(part)) % 2 == 1)
       if picks > 0 and parts.all(part => part is :do_minutes | :undo_minutes) { continue }
-      change = Edit.of(step.details, with_new(parts, step.details, crew.bo_id))
-      expect refusal(crew.lena, Server.plan.update(crew.id, step.id, change)) == nearly_full
+      change = crew.change_seen(step, it => change_parts(edit it, parts, crew.bo_id))
+      expect refusal(crew.lena, change) == nearly_full
     }
 
     expect crew.board() == before

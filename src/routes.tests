@@ -1,10 +1,9 @@
 // Makes generated calls to the real server, and compares it with a model that's written from
 // NOTES.md. The store's rules would all hold if every call were refused, so this checks as well
 // that each fair call is accepted, and does what was asked.
-import calls { Edit, Seen }
+import calls { Seen }
 import server/scenarios { kill, start, wait }
 import ../share/checklist { Work }
-import ../share/details { Details }
 import ../share/examples { monday, only }
 import ../share/steps { StepDetails }
 import ./decisions { Question }
@@ -299,28 +298,19 @@ fn send(crew: Crew, person: Person, action: Action, new_title: Str) -> Int {
       above = shown.checklist.steps[max(position(action, shown.checklist.steps.size) - 1, 0)]
       client.post_call(Server.plan.move(id, step.id, above.id))
     }
-    :wait_for_all(_) => client.post_call(crew.set_waits(step.details.title, :all_above))
-    :wait_for_none(_) => client.post_call(crew.set_waits(step.details.title, :no_step))
+    :wait_for_all(_) => client.post_call(crew.change_seen(step, it => it.waits_for = :all_above))
+    :wait_for_none(_) => client.post_call(crew.change_seen(step, it => it.waits_for = :no_step))
     :wait_for(_, pick) => {
       chosen = shown.checklist.steps[pick % shown.checklist.steps.size]
-      client.post_call(crew.set_waits(step.details.title, only([chosen.id])))
+      client.post_call(crew.change_seen(step, it => it.waits_for = only([chosen.id])))
     }
-    :lengthen_undo(_, tens) => {
-      longer = StepDetails { ..step.details, undo_minutes: step.details.undo_minutes + 10 * tens }
-      client.post_call(Server.plan.update(id, step.id, Edit.of(step.details, longer)))
-    }
-    :give(_, owner) => {
-      given = StepDetails { ..step.details, owner_id: id_of(crew, owner) }
-      client.post_call(Server.plan.update(id, step.id, Edit.of(step.details, given)))
-    }
-    :put_off_reopening(tens) => {
-      later = Details { ..shown.details, reopens_at: shown.details.reopens_at + 10m * tens }
-      client.post_call(Server.changeovers.update(id, Edit.of(shown.details, later)))
-    }
-    :bring_start_forward => {
-      sooner = Details { ..shown.details, starts_at: shown.details.starts_at - 1m }
-      client.post_call(Server.changeovers.update(id, Edit.of(shown.details, sooner)))
-    }
+    :lengthen_undo(_, tens) =>
+      client.post_call(crew.change_seen(step, it => it.undo_minutes += 10 * tens))
+    :give(_, owner) =>
+      client.post_call(crew.change_seen(step, it => it.owner_id = id_of(crew, owner)))
+    :put_off_reopening(tens) =>
+      client.post_call(crew.change_details(it => it.reopens_at += 10m * tens))
+    :bring_start_forward => client.post_call(crew.change_details(it => it.starts_at -= 1m))
     :give_go_ahead(_) => {
       asked = Question { step, revision: shown.revision }
       client.post_call(Server.decisions.give_go_ahead(id, Seen.of(asked)))

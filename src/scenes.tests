@@ -63,18 +63,36 @@ pub fn Crew.add(self, step: Step) -> ExportCall<()> {
 
 pub fn Crew.choosing(self, titles: [Text]) -> Waits { only(titles.map(title => @step(title).id)) }
 
-pub fn Crew.set_waits(self, title: Str, waits_for: Waits) -> ExportCall<StepDetails> {
-  Step { id, details } = @step(title)
-  Server.plan.update(@id, id, Edit.of(details, StepDetails { ..details, waits_for }))
+// As in `crew.change("Mail", it => it.undo_minutes = 90)`.
+pub fn Crew.change(self, title: Str, make_edit: fn(edit StepDetails)) -> ExportCall<StepDetails> {
+  @change_seen(@step(title), make_edit)
 }
 
-pub fn Crew.give(self, title: Str, owner_id: Str) {
-  Step { id, details } = @step(title)
-  _ = @lena.send(Server.plan.update(@id, id, Edit.of(details, StepDetails { ..details, owner_id })))
+// The same, from a screen that shows the step as `seen`.
+pub fn Crew.change_seen(
+  self,
+  seen: Step,
+  make_edit: fn(edit StepDetails),
+) -> ExportCall<StepDetails> {
+  var details = copy seen.details
+  make_edit(edit details)
+  Server.plan.update(@id, seen.id, Edit.of(seen.details, details))
+}
+
+pub fn Crew.remove(self, title: Str) -> ExportCall<()> {
+  Server.plan.remove(@id, Seen.of(@step(title)))
 }
 
 pub fn Crew.move(self, title: Str, before: Str) -> ExportCall<()> {
   Server.plan.move(@id, @step(title).id, @step(before).id)
+}
+
+// Changes the name, the departments or the times.
+pub fn Crew.change_details(self, make_edit: fn(edit Details)) -> ExportCall<Details> {
+  seen = @board().details
+  var details = copy seen
+  make_edit(edit details)
+  Server.changeovers.update(@id, Edit.of(seen, details))
 }
 
 pub fn Crew.undo_titles(self) -> List<Text> {
@@ -127,6 +145,8 @@ pub fn Crew.go_ahead(self, title: Str) -> ExportCall<()> {
 }
 
 pub fn Crew.retreat(self) -> ExportCall<()> { Server.decisions.call_retreat(@id) }
+
+pub fn Crew.complete(self) -> ExportCall<()> { Server.decisions.declare_complete(@id) }
 
 // Starts and finishes these steps, in no time at all.
 pub fn Crew.get_through(self, titles: [Str]) {

@@ -27,7 +27,7 @@ fn mail_given_away() -> Crew {
   wait(10m, jumps: 1)
   crew.lena.send(crew.retreat())
   wait(1m)
-  crew.give("Mail", crew.bo_id)
+  _ = crew.lena.send(crew.change("Mail", it => it.owner_id = crew.bo_id))
   crew
 }
 
@@ -70,7 +70,7 @@ test "the order to stop stays with Ann when her undo job is given to Bo" {
 test "Bo is told to stop Mail if he was given it before the retreat" {
   play(() => {
     crew = both_running()
-    crew.give("Mail", crew.bo_id)
+    _ = crew.lena.send(crew.change("Mail", it => it.owner_id = crew.bo_id))
     wait(10m, jumps: 1)
     crew.lena.send(crew.retreat())
     expect words(crew.open(crew.bo, "board"), ".job .alert")
@@ -83,7 +83,10 @@ test "Bo is told to stop Mail if he was given it before the retreat" {
 test "nobody is named once whoever was running a step has left the team" {
   play(() => {
     crew = mail_given_away()
-    for title in ["Freeze", "Switch"] { crew.give(title, crew.bo_id) }
+    for title in ["Freeze", "Switch"] {
+      _ = crew.lena.send(crew.change(title, it => it.owner_id = crew.bo_id))
+    }
+
     crew.lena.send(Server.team.remove(crew.id, crew.ann_id))
     for person in [crew.bo, crew.lena] {
       expect words(crew.open(person, "board"), ".job .alert")[1]
@@ -97,12 +100,15 @@ test "the order stays with Ann however often the step is given away, and if she 
     crew = mail_given_away()
     tab = crew.open(crew.lena, "board")
     for owner_id in [crew.lena_id, crew.ann_id, crew.bo_id] {
-      crew.give("Mail", owner_id)
+      _ = crew.lena.send(crew.change("Mail", it => it.owner_id = owner_id))
       wait(5s)
       expect words(tab, ".job .alert")[1] == notice("Mail", "Ann has to stop it now.")
     }
 
-    for title in ["Freeze", "Switch"] { crew.give(title, crew.bo_id) }
+    for title in ["Freeze", "Switch"] {
+      _ = crew.lena.send(crew.change(title, it => it.owner_id = crew.bo_id))
+    }
+
     crew.lena.send(Server.team.remove(crew.id, crew.ann_id))
     crew.lena.send(Server.team.place(crew.id, crew.ann_id, :second))
     expect words(crew.open(crew.ann, "board"), ".job .alert")[0] == notice("Mail", "Stop it now.")

@@ -7,7 +7,6 @@ import server/scenarios { becomes_true, kill, move_clock, start, wait }
 import ../share/checklist { Work }
 import ../share/examples { monday, reopening_at, step }
 import ./account { joined, signed_in }
-import ./decisions
 import ./main { play }
 import ./scenes { Crew, planned_as, refusal, side_by_side, words }
 import ./work
@@ -126,9 +125,7 @@ test "a finish stays after a retreat or a completion" {
     crew = side_by_side()
     crew.get_through(["Freeze", "Mail", "Files", "Shares", "Switch"])
     call = crew.take_back("Switch")
-    crew.lena.send(
-      if turns_back { crew.retreat() } else { Server.decisions.declare_complete(crew.id) }
-    )
+    crew.lena.send(if turns_back { crew.retreat() } else { crew.complete() })
     expect refusal(crew.ann, call)
       == if turns_back {
         "The lead has called a retreat. If you're still at work on this step, stop now."
@@ -161,8 +158,7 @@ test "it leaves a go-ahead standing, and the changeover can't then be declared c
   play(() => {
     crew = past_the_turning_point()
     crew.ann.send(crew.take_back("Y"))
-    expect refusal(crew.lena, Server.decisions.declare_complete(crew.id))
-      == "The steps aren't all finished yet."
+    expect refusal(crew.lena, crew.complete()) == "The steps aren't all finished yet."
   })
 }
 

@@ -11,7 +11,6 @@ import ./roles { Role }
 import ./scenes { Crew, gathered, planned, refusal, words }
 import ./log
 import ./changeovers
-import ./decisions
 
 with scenarios
 
@@ -132,7 +131,7 @@ test "an admin is asked before shutting out a lead, and the board warns until th
     copying = Server.changeovers.create_from(mail.id, Details { ..merger(), name: "Payroll" })
     payroll = Crew { ..mail, id: mail.lena.send(copying) }
     payroll.get_through(["Freeze", "Copy", "Switch", "Check"])
-    mail.lena.send(Server.decisions.declare_complete(payroll.id))
+    mail.lena.send(payroll.complete())
     _ = max.send(Server.changeovers.create(Details { ..merger(), name: "Phones" }))
 
     (mails, payrolls) = (mail.open(mail.ann, "board"), payroll.open(mail.ann, "board"))
@@ -198,7 +197,7 @@ fn reach(crew: Crew, phase: Phase) {
     :rolled_back => crew.lena.send(crew.retreat())
     :complete => {
       crew.get_through(["Freeze", "Copy", "Switch", "Check"])
-      crew.lena.send(Server.decisions.declare_complete(crew.id))
+      crew.lena.send(crew.complete())
     }
   }
 

@@ -1,10 +1,8 @@
-import calls { Edit }
 import tasks
 import test_tabs { css, role }
 import server/scenarios { becomes_true, wait }
 import ../share/details { Details }
 import ../share/examples { merger, monday }
-import ../share/steps { StepDetails }
 import ./account { joined, signed_in }
 import ./main { play }
 import ./plan
@@ -73,10 +71,8 @@ test "if the owner and the lead both press Start, it's recorded once" {
 test "a step isn't started from a screen that has its old instructions" {
   play(() => {
     crew = planned()
-    (stale, step) = (crew.start("Freeze"), crew.step("Freeze"))
-    change =
-      Edit.of(step.details, StepDetails { ..step.details, how_to_do: "Not the payroll host!" })
-    _ = crew.lena.send(Server.plan.update(crew.id, step.id, change))
+    stale = crew.start("Freeze")
+    _ = crew.lena.send(crew.change("Freeze", it => it.how_to_do = "Not the payroll host!"))
     expect crew.ann.send(stale) fails e and e.code == "changed_elsewhere"
     expect crew.board().checklist.work.is_empty()
   })
@@ -87,11 +83,7 @@ test "once work has begun only the lead changes the plan, and never what has sta
     crew = planned()
     crew.ann.send(crew.start("Freeze"))
     (id, freeze, check) = (crew.id, crew.step("Freeze"), crew.step("Check"))
-    renaming = Server.plan.update(id, freeze.id, Edit.of(freeze.details, StepDetails {
-      ..freeze.details,
-      title: "Thaw",
-    }))
-
+    renaming = crew.change("Freeze", it => it.title = "Thaw")
     expect crew.ann.send(renaming) fails e and e.kind is :forbidden
     for call in [
       Server.plan.add(id, check.details),
