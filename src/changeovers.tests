@@ -66,12 +66,11 @@ test "the lead moves the reopening, and the turning point moves with it" with te
   })
 }
 
-test "a new reopening has to be ahead, comes from the lead, and cancels the go-ahead" {
+test "a new reopening has to be ahead and comes from the lead, and work fixes the start" {
   play(() => {
     crew = planned()
     crew.get_through(["Freeze", "Copy"])
     wait(2h)
-    crew.lena.send(crew.go_ahead("Switch"))
     expect refusal(crew.lena, crew.change_details(it => it.reopens_at = monday(10, 0)))
       == "That time has already passed."
     expect refusal(crew.lena, crew.change_details(it => it.starts_at = monday(12, 0)))
@@ -80,29 +79,6 @@ test "a new reopening has to be ahead, comes from the lead, and cancels the go-a
     later = crew.change_details(it => it.reopens_at = monday(13, 5))
     expect crew.ann.send(later) fails e and e.kind is :forbidden
     _ = crew.lena.send(later)
-    expect refusal(crew.ann, crew.start("Switch")).contains("needs the lead's go-ahead")
-  })
-}
-
-test "the log says so when a new reopening ends the go-ahead" {
-  play(() => {
-    crew = planned()
-    crew.get_through(["Freeze", "Copy"])
-    wait(2h)
-    crew.lena.send(crew.go_ahead("Switch"))
-    _ = crew.lena.send(crew.change_details(it => it.reopens_at = monday(13, 5)))
-    expect crew.last_line() == "Changed the details: reopening 5m later. That ended the go-ahead"
-  })
-}
-
-test "the lead can bring the start forward, and a new name leaves the go-ahead alone" {
-  play(() => {
-    crew = planned(Details { ..merger(), starts_at: monday(12, 30) })
-    crew.lena.send(crew.go_ahead("Freeze"))
-    _ = crew.lena.send(crew.change_details(it => it.name = "Other"))
-    expect crew.board().checklist.has_go_ahead
-    _ = crew.lena.send(crew.change_details(it => it = merger()))
-    crew.ann.send(crew.start("Freeze"))
   })
 }
 

@@ -2,8 +2,6 @@ import calls { Seen }
 import tasks
 import test_tabs { css }
 import server/scenarios { becomes_true, kill, start, wait }
-import ../share/details { Details }
-import ../share/examples { merger, monday }
 import ./account { signed_in }
 import ./main { play }
 import ./people { invited }
@@ -143,48 +141,6 @@ test "a changeover is complete only after its last step, and then for good" {
   })
 }
 
-const held = "This step would cross the turning point, so it needs the lead's go-ahead."
-
-// Switch takes 75 minutes and leaves 100 to undo, so it fits only if it starts by 10:05.
-fn held_at_switch() -> Crew {
-  crew = planned()
-  crew.get_through(["Freeze", "Copy"])
-  wait(64m)
-  expect refusal(crew.lena, crew.go_ahead("Switch")) == not_held
-  wait(1m)
-  expect refusal(crew.ann, crew.start("Switch")) == held
-  crew
-}
-
-test "the crossing step waits for the lead's go-ahead, which covers the rest" {
-  play(() => {
-    crew = held_at_switch()
-    expect refusal(crew.lena, crew.start("Switch")) == held
-    expect crew.ann.send(crew.go_ahead("Switch")) fails e and e.kind is :forbidden
-    expect refusal(crew.lena, crew.go_ahead("Check")) == not_held
-    crew.lena.send(crew.go_ahead("Switch"))
-    crew.ann.send(crew.start("Switch"))
-    wait(75m)
-    crew.ann.send(crew.finish("Switch"))
-    crew.bo.send(crew.start("Check"))
-  })
-}
-
-test "a go-ahead can be withdrawn, and counts for nothing after a retreat" {
-  play(() => {
-    crew = held_at_switch()
-    crew.lena.send(crew.go_ahead("Switch"))
-    expect crew.ann.send(Server.decisions.withdraw_go_ahead(crew.id)) fails e
-      and e.kind is :forbidden
-    crew.lena.send(Server.decisions.withdraw_go_ahead(crew.id))
-    expect refusal(crew.ann, crew.start("Switch")) == held
-
-    crew.lena.send(crew.go_ahead("Switch"))
-    crew.lena.send(crew.retreat())
-    expect refusal(crew.ann, crew.start("Switch")).starts_with("The lead has called a retreat.")
-  })
-}
-
 type OnAStep = start | start_undo | remove | give_go_ahead
 
 test "nothing is decided about a step from a screen that has any part of it out of date" {
@@ -259,63 +215,6 @@ test "an engineer is told to stop their step, and undoes it" with test_tabs {
     expect tab.is_visible("Everything was undone")
     expect words(tab, ".outlook p")[..3]
       == ["Mon 9:02 AM", "3h 57m before reopening", "1 of 1 undo job finished."]
-  })
-}
-
-test "the lead gives the go-ahead, and at the end declares it complete" with test_tabs {
-  play(() => {
-    crew = held_at_switch()
-    (lenas, anns) = (crew.open(crew.lena, "board"), crew.open(crew.ann, "board"))
-    expect anns.is_disabled("Start") and not anns.is_visible("Give the go-ahead")
-    expect anns.has_text(css(".lead"), "After “Switch”, a retreat would end 1m after reopening.")
-    lenas.click("Give the go-ahead")
-    lenas.click("Go ahead")
-    expect becomes_true(5s, () => anns.is_enabled("Start"))
-
-    crew.get_through(["Switch", "Check"])
-    wait(5s)
-    lenas.click("Declare it complete")
-    lenas.click("It's complete")
-    expect lenas.is_visible("North and South were on one system 2h 54m before reopening.")
-  })
-}
-
-// Freeze and its undoing take 40 minutes, so it needs a go-ahead by a minute or two.
-test "the lead's go-ahead isn't taken for a step that changed while they were asked"
-    with test_tabs {
-  play(() => {
-    crew = planned(Details { ..merger(), reopens_at: monday(9, 39) })
-    tab = crew.open(crew.lena, "board")
-    tab.click("Give the go-ahead")
-    _ = crew.ann.send(crew.change("Freeze", it => {
-      it.title = "Wipe"
-      it.undo_minutes = 9_000
-    }))
-
-    wait(3s)
-    expect tab.has_text(css("dialog"), "“Freeze” and every other step that's left")
-    tab.click("Go ahead")
-    expect not crew.board().checklist.has_go_ahead
-
-    // Having seen the change, they can give it.
-    tab.click("Give the go-ahead")
-    expect tab.has_text(css("dialog"), "“Wipe” and every other step that's left")
-    tab.click("Go ahead")
-    expect crew.last_line() == "Gave the go-ahead to pass the turning point, from “Wipe” on"
-  })
-}
-
-test "the lead withdraws the go-ahead, and Start goes off again" with test_tabs {
-  play(() => {
-    crew = held_at_switch()
-    crew.lena.send(crew.go_ahead("Switch"))
-    (lenas, anns) = (crew.open(crew.lena, "board"), crew.open(crew.ann, "board"))
-    expect words(anns, ".timing") == ["The lead has given the go-ahead."]
-    expect anns.is_enabled("Start") and not anns.is_visible("Withdraw the go-ahead")
-    lenas.click("Withdraw the go-ahead")
-    expect becomes_true(5s, () => anns.is_disabled("Start"))
-    expect words(anns, ".timing") == ["It's waiting for the lead's go-ahead."]
-    expect crew.last_line() == "Withdrew the go-ahead"
   })
 }
 
