@@ -33,6 +33,17 @@ test "the turning point counts the started steps, and the crossing step is named
   })
 }
 
+test "the board forecasts steps that overlap, and names the one that would cross" {
+  play(() => {
+    crew = side_by_side()
+    expect words(crew.open(crew.ann, "board"), ".carrying-on p") == [
+      "Mon 11:20 AM",
+      "Step 5, “Switch”, would cross it partway through.",
+      "The work ends Mon 11:45 AM, 1h 14m before reopening.",
+    ]
+  })
+}
+
 test "the turning point passes on a screen that has lost its network" {
   play(() => {
     crew = planned()

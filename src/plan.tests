@@ -70,6 +70,35 @@ test "only the team writes the plan" {
   })
 }
 
+test "once work has begun only the lead changes the plan, and never what has started" {
+  play(() => {
+    crew = planned()
+    crew.ann.send(crew.start("Freeze"))
+    (id, freeze, check) = (crew.id, crew.step("Freeze"), crew.step("Check"))
+    renaming = crew.change("Freeze", it => it.title = "Thaw")
+    expect crew.ann.send(renaming) fails e and e.kind is :forbidden
+    for call in [
+      Server.plan.add(id, check.details),
+      Server.plan.remove(id, Seen.of(check)),
+      Server.plan.move(id, check.id, none),
+    ] {
+      expect refusal(crew.bo, call) == "Work has begun, so only the lead can change the plan."
+    }
+
+    expect refusal(crew.lena, renaming) == "This step has started, so it has to stay “Freeze”."
+    for call in [
+      Server.plan.remove(id, Seen.of(freeze)),
+      Server.plan.move(id, freeze.id, none),
+      Server.plan.move(id, check.id, freeze.id),
+    ] {
+      expect refusal(crew.lena, call) == "“Freeze” has started, so it keeps its place in the list."
+    }
+
+    crew.lena.send(Server.plan.move(id, check.id, crew.step("Copy").id))
+    expect crew.titles() == ["Freeze", "Check", "Copy", "Switch"]
+  })
+}
+
 test "a plan holds 300 steps and no more" {
   set_time_limit(2m)
   play(() => {

@@ -1,7 +1,7 @@
 // The people and the changeover that the scenes share.
 import calls { Edit, ExportCall, Seen }
 import test_tabs { BrowserTab, css }
-import server/scenarios { TestClient }
+import server/scenarios { TestClient, wait }
 import ../share/checklist { Work }
 import ../share/details { Details }
 import ../share/examples { five_steps, four_steps, merger, only }
@@ -46,6 +46,32 @@ pub fn planned_as(plan: [Step], details: Details = merger()) -> Crew {
 // These two have the plans of four and of five steps that share/examples.tests describes.
 pub fn planned(details: Details = merger()) -> Crew { planned_as(four_steps(), details) }
 pub fn side_by_side() -> Crew { planned_as(five_steps()) }
+
+// The plan of five steps at 9:35, with Mail and Files running. `first` is the one that started at
+// 9:30, and the other has just started.
+pub fn both_running(first: Str) -> Crew {
+  crew = side_by_side()
+  crew.ann.send(crew.start("Freeze"))
+  wait(30m, jumps: 1)
+  crew.ann.send(crew.finish("Freeze"))
+  var starts = [(copy crew.ann, crew.start("Mail")), (copy crew.bo, crew.start("Files"))]
+  if first == "Files" { starts.reverse() }
+  for i, (owner, call) in starts {
+    if i > 0 { wait(5m, jumps: 1) }
+    owner.send(call)
+  }
+
+  crew
+}
+
+// It's 10:10. Files started before Mail, and Shares has just followed it.
+pub fn running_shares() -> Crew {
+  crew = both_running("Files")
+  wait(35m, jumps: 1)
+  crew.bo.send(crew.finish("Files"))
+  crew.bo.send(crew.start("Shares"))
+  crew
+}
 
 // As in share/examples.tests, the step's owner is "ann", "bo" or "lena", and it chooses by title.
 pub fn Crew.add(self, step: Step) -> ExportCall<()> {
@@ -169,4 +195,11 @@ pub fn Crew.open(self, person: TestClient, tab: Str) -> BrowserTab {
 // The text of each element that matches. A time has a narrow space, which this makes a plain one.
 pub fn words(tab: BrowserTab, selector: Str) -> List<Text> {
   tab.texts(css(selector)).map(text => text.replace("\u{202f}", " "))
+}
+
+pub fn turning_point(board: BrowserTab) -> Text { words(board, ".turning-point .figure")[0] }
+
+// As in "The work ends Mon 11:45 AM".
+pub fn end_of_work(board: BrowserTab) -> Text {
+  words(board, ".carrying-on p").last()?.cut(',').0 else ""
 }

@@ -3,7 +3,7 @@
 import test_tabs { BrowserTab, css }
 import server/scenarios { becomes_true, wait }
 import ./main { play }
-import ./scenes { Crew, side_by_side, words }
+import ./scenes { Crew, side_by_side, turning_point, words }
 
 with scenarios, test_tabs
 
@@ -15,8 +15,6 @@ fn finished_freeze(crew: Crew, after: Duration = 30m) -> BrowserTab {
   tab.click("Finish")
   tab
 }
-
-fn turning_point(tab: BrowserTab) -> Text { words(tab, ".turning-point .figure")[0] }
 
 test "a second click on Finish asks about the next step, and declining records nothing" {
   play(() => {

@@ -8,7 +8,7 @@ import ../share/checklist { Work }
 import ../share/examples { monday, reopening_at, step }
 import ./account { joined, signed_in }
 import ./main { play }
-import ./scenes { Crew, planned_as, refusal, side_by_side, words }
+import ./scenes { Crew, end_of_work, planned_as, refusal, side_by_side, turning_point, words }
 import ./work
 
 with scenarios
@@ -168,10 +168,7 @@ const button = "Not finished yet"
 
 fn offered(tab: BrowserTab) -> List<Text> { words(tab, ".just-finished :is(b, .when)") }
 
-// The turning point, and when the work ends.
-fn outlook(tab: BrowserTab) -> List<Text> {
-  [words(tab, ".turning-point .figure")[0], words(tab, ".carrying-on p").last()?.cut(',').0 else ""]
-}
+fn outlook(tab: BrowserTab) -> List<Text> { [turning_point(tab), end_of_work(tab)] }
 
 test "a press puts the step back to running on every screen, and it's finished again as usual"
     with test_tabs {
@@ -261,45 +258,6 @@ test "each finish has its own button, which is off once a step has followed it" 
     tab.click(css("li[aria-label=Mail] button"))
     expect words(tab, ".job h3, .job button") == ["Mail", "Finish", "Shares", "Start"]
     expect words(tab, ".just-finished b") == ["Freeze", "Files"]
-  })
-}
-
-test "a step that's taken back keeps its place in a retreat, and its owner is told to stop"
-    with test_tabs {
-  play(() => {
-    crew = side_by_side()
-    for (pause, call) in [
-      (0m, crew.start("Freeze")),
-      (30m, crew.finish("Freeze")),
-      (0m, crew.start("Files")),
-      (5m, crew.start("Mail")),
-      (40m, crew.finish("Files")),
-    ] {
-      wait(pause, jumps: 1)
-      crew.lena.send(call)
-    }
-
-    wait(5m)
-    bos = crew.open(crew.bo, "board")
-    bos.click(button)
-    expect words(bos, ".timing time")[0] == "0:10:00 over its estimate"
-    expect words(bos, ".timeline li time")[3..]
-      == ["Mon 10:20 AM – 10:50 AM", "Mon 11:05 AM – 11:50 AM"]
-    expect outlook(bos) == ["Mon 12:00 PM", "The work ends Mon 11:50 AM"]
-
-    wait(5m)
-    crew.lena.send(crew.retreat())
-    anns = crew.open(crew.ann, "board")
-    wait(5s)
-    expect words(bos, ".timeline b") == ["Undo: Mail", "Undo: Files", "Undo: Freeze"]
-    expect words(bos, ".figure") == ["Mon 11:25 AM"]
-    for (tab, title) in [(anns, "Mail"), (bos, "Files")] {
-      expect words(tab, ".job .alert")[0]
-        == "“{title}” was running when the retreat was called. Stop it now."
-    }
-
-    expect words(bos, ".my-next")
-      == ["After this, your next job is undoing Files, at about Mon 10:55 AM."]
   })
 }
 

@@ -2,11 +2,11 @@ import tasks
 import test_tabs { css, role }
 import server/scenarios { becomes_true, wait }
 import ../share/details { Details }
-import ../share/examples { merger, monday }
+import ../share/examples { merger, monday, step }
 import ./account { joined, signed_in }
 import ./main { play }
 import ./plan
-import ./scenes { planned, refusal, words }
+import ./scenes { planned, planned_as, refusal, side_by_side, words }
 
 with scenarios
 
@@ -23,7 +23,7 @@ test "a step's start and finish are recorded by the server's clock" {
   })
 }
 
-test "steps go in order, one at a time, and once each" {
+test "a step starts after all that it waits for, and starts and finishes once each" {
   play(() => {
     crew = planned()
     expect refusal(crew.bo, crew.start("Copy")) == "“Freeze” comes first."
@@ -34,6 +34,27 @@ test "steps go in order, one at a time, and once each" {
     crew.ann.send(crew.finish("Freeze"))
     expect refusal(crew.ann, crew.finish("Freeze")) == "That has already been finished."
     crew.bo.send(crew.start("Copy"))
+  })
+}
+
+test "a step that has chosen another waits while that one runs" {
+  play(() => {
+    crew = side_by_side()
+    crew.ann.send(crew.start("Freeze"))
+    expect refusal(crew.bo, crew.start("Files")) == "“Freeze” comes first."
+  })
+}
+
+test "one owner can run two steps, and finish them in either order" {
+  (first, second) = each(("X", "Y"), ("Y", "X"))
+  play(() => {
+    crew = planned_as([step("X", "ann", 30, 5), step("Y", "ann", 30, 5, waits_for: :no_step)])
+    for call in [crew.start("Y"), crew.start("X"), crew.finish(first), crew.finish(second)] {
+      expect refusal(crew.lena, crew.complete()) == "The steps aren't all finished yet."
+      crew.ann.send(call)
+    }
+
+    crew.lena.send(crew.complete())
   })
 }
 
@@ -78,35 +99,6 @@ test "a step isn't started from a screen that has its old instructions" {
   })
 }
 
-test "once work has begun only the lead changes the plan, and never what has started" {
-  play(() => {
-    crew = planned()
-    crew.ann.send(crew.start("Freeze"))
-    (id, freeze, check) = (crew.id, crew.step("Freeze"), crew.step("Check"))
-    renaming = crew.change("Freeze", it => it.title = "Thaw")
-    expect crew.ann.send(renaming) fails e and e.kind is :forbidden
-    for call in [
-      Server.plan.add(id, check.details),
-      Server.plan.remove(id, Seen.of(check)),
-      Server.plan.move(id, check.id, none),
-    ] {
-      expect refusal(crew.bo, call) == "Work has begun, so only the lead can change the plan."
-    }
-
-    expect refusal(crew.lena, renaming) == "This step has started, so it has to stay “Freeze”."
-    for call in [
-      Server.plan.remove(id, Seen.of(freeze)),
-      Server.plan.move(id, freeze.id, none),
-      Server.plan.move(id, check.id, freeze.id),
-    ] {
-      expect refusal(crew.lena, call) == "“Freeze” has started, so it keeps its place in the list."
-    }
-
-    crew.lena.send(Server.plan.move(id, check.id, crew.step("Copy").id))
-    expect crew.titles() == ["Freeze", "Check", "Copy", "Switch"]
-  })
-}
-
 // ## Through the page
 
 test "an owner starts and finishes their step, and the next owner gets the button" with test_tabs {
@@ -133,6 +125,38 @@ test "an owner starts and finishes their step, and the next owner gets the butto
     anns.click("Finish")
     expect becomes_true(5s, () => bos.is_visible(role(:button, "Start")))
     expect words(bos, ".job h2, .job h3") == ["Up next · 2 of 4", "Copy"]
+  })
+}
+
+test "the board shows every ready and running step, the reader's own first" with test_tabs {
+  play(() => {
+    crew = side_by_side()
+    crew.get_through(["Freeze"])
+    (anns, bos, lenas) =
+      (crew.open(crew.ann, "board"), crew.open(crew.bo, "board"), crew.open(crew.lena, "board"))
+    expect words(bos, ".job h2, .job h3")
+      == ["Up next · 3 of 5", "Files", "Up next · 2 of 5", "Mail"]
+    expect words(bos, ".timing, .my-next") == [
+      "Start it by Mon 11:50 AM to keep a full retreat possible.",
+      "Start it by Mon 10:50 AM to keep a full retreat possible.",
+      "After these, your next job is Shares, at about Mon 9:40 AM.",
+    ]
+
+    bos.click("Start")
+    expect becomes_true(
+      5s,
+      () => words(lenas, ".job h3, .job button") == ["Mail", "Start", "Files", "Finish"],
+    )
+    anns.click("Start")
+    wait(5s)
+    expect words(anns, ".job h2, .job h3, .job button")
+      == ["Running now · 2 of 5", "Mail", "Finish", "Running now · 3 of 5", "Files"]
+    expect words(bos, ".job h3, .job button") == ["Files", "Finish", "Mail"]
+
+    lenas.click(css("article[aria-label=Files] button"))
+    expect lenas.is_visible("“Files” has taken less than a tenth of its time.")
+    lenas.click("Yes, it's finished")
+    expect words(lenas, ".job h3, .job button") == ["Mail", "Finish", "Shares", "Start"]
   })
 }
 
