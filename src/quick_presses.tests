@@ -1,11 +1,13 @@
-// The next job's Start takes the place of Finish, so a screen asks first for 5 seconds after one.
-// share/examples.tests has the plan of five steps.
+// Start and Finish take each other's place, so a screen asks first about a press that may be a
+// slip. share/examples.tests has the plan of five steps.
 import test_tabs { BrowserTab, css }
 import server/scenarios { becomes_true, wait }
 import ./main { play }
 import ./scenes { Crew, side_by_side, turning_point, words }
 
 with scenarios, test_tabs
+
+// ## A Start within 5 seconds of a Finish
 
 // Freeze started at 9:00, and Ann has just pressed its Finish on this tab.
 fn finished_freeze(crew: Crew, after: Duration = 30m) -> BrowserTab {
