@@ -5,7 +5,7 @@ import ./account { joined, signed_in }
 import ./board
 import ./main { play }
 import ./people { invited }
-import ./scenes { planned, refusal, words }
+import ./scenes { planned, refusal, side_by_side, turning_point, words }
 
 with scenarios
 
@@ -63,6 +63,28 @@ test "the lead moves the reopening, and the turning point moves with it" with te
     expect crew.last_line() == "Changed the details: reopening 1h 30m later"
     anns = crew.open(crew.ann, "board")
     expect not anns.is_visible("Name and times") and not anns.is_visible("Use again")
+  })
+}
+
+test "one save changes a name, a department and both times, and the log has them all"
+    with test_tabs {
+  play(() => {
+    crew = side_by_side()
+    tab = crew.open(crew.lena, "board")
+    tab.click("Name and times")
+    tab.type("Name", "Mail merger")
+    tab.type("Second department", "West")
+    tab.type("Work starts", "2027-03-01T09:45")
+    tab.type("Business reopens", "2027-03-01T12:30")
+    tab.click("Save")
+    expect crew.last_line()
+      == "Changed the details: renamed to “Mail merger”, South is now West, start 45m later, reopening 30m earlier"
+    expect turning_point(tab) == "Mon 12:30 PM"
+    expect words(tab, ".carrying-on p") == [
+      "Mon 11:15 AM",
+      "Step 3, “Files”, would cross it, with step 2, “Mail”, running until Mon 11:45 AM.",
+      "The work ends Mon 12:30 PM, just in time for reopening.",
+    ]
   })
 }
 

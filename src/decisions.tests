@@ -1,10 +1,12 @@
 // Who decides, and on what. retreat.tests and go_ahead.tests have the rest about those decisions.
 import calls
+import test_tabs { css }
 import server/scenarios { wait }
+import ../share/examples { step }
 import ./account { signed_in }
 import ./main { play }
 import ./people { invited }
-import ./scenes { Crew, planned, refusal }
+import ./scenes { Crew, planned, refusal, side_by_side, words }
 
 with scenarios
 
@@ -34,6 +36,34 @@ test "a changeover is complete only after its last step, and then for good" {
     crew.bo.send(crew.finish("Check"))
     crew.lena.send(crew.complete())
     expect refusal(crew.lena, crew.retreat()) == "This changeover has been declared complete."
+  })
+}
+
+// The steps end at 11:45 and take 100 minutes to undo, so Switch crosses until it's complete.
+test "a complete changeover takes no new step, and shows no crossing and no retreat"
+    with test_tabs {
+  play(() => {
+    crew = side_by_side()
+    crew.get_through(["Freeze", "Mail", "Files", "Shares"])
+    crew.ann.send(crew.start("Switch"))
+    wait(165m, jumps: 1)
+    crew.ann.send(crew.finish("Switch"))
+    tab = crew.open(crew.ann, "board")
+    expect words(tab, ".crossing b") == ["Switch"] and tab.count(css(".track .tail")) == 5
+
+    crew.lena.send(crew.complete())
+    expect crew.last_line() == "Declared the changeover complete"
+    expect refusal(crew.lena, crew.add(step("Printers", "bo", 5, 5)))
+      == "This changeover is complete, so the list of steps is fixed."
+    wait(5s)
+    expect words(tab, ".timeline b").size == 5 and tab.count(css(".crossing, .tail")) == 0
+    for part in ["Board", "Plan"] {
+      tab.click(part)
+      expect not tab.is_visible("Crosses the turning point")
+    }
+
+    tab.visit("/")
+    expect words(tab, ".phase, .changeovers small") == ["Complete", "5 of 5 steps finished"]
   })
 }
 

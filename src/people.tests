@@ -6,7 +6,7 @@ import ./main { play }
 import ./people
 import ./reset
 import ./roles { Role }
-import ./scenes { Crew, side_by_side, words }
+import ./scenes { Crew, refusal, side_by_side, words }
 import ./team
 
 // Returns someone whom the admin has invited, and their account's id.
@@ -127,13 +127,13 @@ test "a lead is offered invitations, and only an admin is offered Delete, Disabl
 
 // ## Another team's invitation
 
-// Lena has invited Cy, put him on her team and given him Shares. This also returns his id.
-fn with_cy_invited() -> (Crew, Text) {
+// Lena has invited Cy, put him on her team and given him that step. This also returns his id.
+fn with_cy_invited(title: Str) -> (Crew, Text) {
   crew = side_by_side()
   _ = crew.lena.send(Server.people.invite("Cy", "cy@example.com", :engineer))
   cy_id = id_of(crew.lena, "Cy")
   crew.lena.send(Server.team.place(crew.id, cy_id, :second))
-  _ = crew.lena.send(crew.change("Shares", it => it.owner_id = cy_id))
+  _ = crew.lena.send(crew.change(title, it => it.owner_id = cy_id))
   (crew, cy_id)
 }
 
@@ -148,7 +148,7 @@ fn team_names(crew: Crew) -> List<Text> { crew.board().team.map(teammate => team
 test "a lead who invites someone again sends a new link, and can't rename or delete them"
     with scenarios, test_tabs {
   play(() => {
-    ((crew, cy_id), (max, _)) = (with_cy_invited(), invited("Max", :lead))
+    ((crew, cy_id), (max, _)) = (with_cy_invited("Shares"), invited("Max", :lead))
     (maxs, since) = (max.open_tab("/people"), checkpoint())
     invite_by_form(maxs, "Zed", "cy@example.com")
     expect team_names(crew) == ["Ann", "Bo", "Cy", "Lena"]
@@ -175,11 +175,28 @@ test "a lead who invites someone again sends a new link, and can't rename or del
 test "an admin can rename someone by inviting them again, and delete the invitation"
     with scenarios, test_tabs {
   play(() => {
-    ((crew, _), office) = (with_cy_invited(), signed_in("admin").open_tab("/people"))
+    ((crew, _), office) = (with_cy_invited("Shares"), signed_in("admin").open_tab("/people"))
     invite_by_form(office, "Cyrus", "cy@example.com")
     expect team_names(crew) == ["Ann", "Bo", "Cyrus", "Lena"]
     expect not office.has_text(css("form"), "already been invited")
     office.click("Delete cy@example.com")
     expect team_names(crew) == ["Ann", "Bo", "Deleted account", "Lena"]
+  })
+}
+
+test "someone whose invitation was deleted keeps their step and their department"
+    with scenarios, test_tabs {
+  play(() => {
+    (crew, cy_id) = with_cy_invited("Files")
+    crew.get_through(["Freeze"])
+    crew.lena.send(crew.start("Files"))
+    signed_in("admin").send(Server.people.withdraw(cy_id))
+    expect refusal(crew.lena, Server.team.place(crew.id, cy_id, :first))
+      == "That person no longer has an account."
+    crew.lena.send(crew.retreat())
+    expect words(crew.open(crew.ann, "board"), ".job .alert")
+      == ["“Files” was running when the retreat was called. Deleted account has to stop it now."]
+    expect refusal(crew.lena, Server.team.remove(crew.id, cy_id))
+      == "Deleted account owns “Files”, and a step's owner stays on the team."
   })
 }

@@ -256,6 +256,30 @@ test "the totals and the crossing step follow each change to the plan" with test
   })
 }
 
+test "a step is changed in every way at once, moved and removed, and the log says so"
+    with test_tabs {
+  play(() => {
+    crew = side_by_side()
+    _ = crew.ann.send(crew.change("Shares", it => {
+      it.title = "Drives"
+      it.owner_id = crew.ann_id
+      it.do_minutes = 45
+      it.undo_minutes = 0
+      it.how_to_undo = "Unmap them."
+      it.waits_for = :no_step
+    }))
+
+    expect crew.last_line()
+      == "Changed “Shares”: renamed to “Drives”, given to Ann, minutes to do from 30 to 45, minutes to undo from 15 to 0, new instructions, now waits for no other step"
+    crew.ann.send(crew.move("Drives", "Freeze"))
+    expect crew.last_line() == "Moved “Drives” to be step 1"
+    expect words(crew.open(crew.ann, "plan"), ".stats > div > *")[2..6]
+      == ["To do everything", "3h 30m", "To undo everything", "1h 25m"]
+    crew.ann.send(crew.remove("Drives"))
+    expect crew.last_line() == "Removed “Drives”"
+  })
+}
+
 test "a step is moved with the keys, and a teammate's screen follows" with test_tabs {
   play(() => {
     crew = planned()

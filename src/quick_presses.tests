@@ -2,8 +2,9 @@
 // slip. share/examples.tests has the plan of five steps.
 import test_tabs { BrowserTab, css }
 import server/scenarios { becomes_true, wait }
+import ../share/examples { step }
 import ./main { play }
-import ./scenes { Crew, side_by_side, turning_point, words }
+import ./scenes { Crew, planned_as, side_by_side, turning_point, words }
 
 with scenarios, test_tabs
 
@@ -222,5 +223,54 @@ test "a Finish that's refused brings no question" {
     expect tab.has_text(css("body"), "That has already been finished.")
     tab.click("Start")
     expect crew.last_line() == "Started “Mail”"
+  })
+}
+
+// ## A Finish in under a tenth of the job's minutes
+
+// Mail takes 30 minutes to undo, and 90 to do.
+test "the same person's other screen isn't asked, and an undo job goes by its undo minutes" {
+  play(() => {
+    crew = side_by_side()
+    crew.ann.send(crew.start("Freeze"))
+    wait(30m, jumps: 1)
+    (one, other) = (crew.open(crew.ann, "board"), crew.open(crew.ann, "board"))
+    one.click("Finish")
+    wait(2_500ms)
+    other.click("Start")
+    expect crew.last_line() == "Started “Mail”"
+
+    wait(1m)
+    crew.lena.send(crew.retreat())
+    wait(5s)
+    other.click("Start undoing")
+    wait(2m)
+    other.click("Finish undoing")
+    expect words(other, "dialog h2") == ["Finished already?"]
+    other.click("Cancel")
+    expect crew.last_line() == "Started undoing “Mail”"
+    wait(1m + 2s)
+    other.click("Finish undoing")
+    expect crew.last_line() == "Finished undoing “Mail”"
+  })
+}
+
+test "a step with no minutes to undo is still stopped and undone, and its finish isn't asked about" {
+  play(() => {
+    crew = planned_as([step("Check", "ann", 20, 0)])
+    tab = crew.open(crew.ann, "board")
+    tab.click("Start")
+    expect turning_point(tab) == "Mon 1:00 PM"
+    expect tab.is_visible("That's the reopening, less 0m to undo 1 started step.")
+
+    crew.lena.send(crew.retreat())
+    wait(5s)
+    expect words(tab, ".job .alert")
+      == ["“Check” was running when the retreat was called. Stop it now."]
+    expect words(tab, ".timeline b") == ["Undo: Check"]
+    tab.click("Start undoing")
+    wait(1s)
+    tab.click("Finish undoing")
+    expect tab.count(css("dialog")) == 0 and tab.is_visible("Everything was undone")
   })
 }

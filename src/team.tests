@@ -8,7 +8,7 @@ import ./board
 import ./main { play }
 import ./people { id_of, invited }
 import ./roles { Role }
-import ./scenes { Crew, gathered, planned, refusal, words }
+import ./scenes { Crew, gathered, planned, refusal, side_by_side, words }
 import ./log
 import ./changeovers
 
@@ -156,6 +156,26 @@ test "an admin is asked before shutting out a lead, and the board warns until th
     wait(5s)
     expect not is_warned(mails)
     max.send(mail.retreat())
+  })
+}
+
+test "a retreat carries on without its lead, and the warning goes when it's over" with test_tabs {
+  play(() => {
+    crew = side_by_side()
+    crew.get_through(["Freeze"])
+    crew.lena.send(crew.retreat())
+    expect refusal(crew.lena, crew.retreat())
+      == "The lead has called a retreat. There's no need to call it again."
+    undoing = [crew.start_undo("Freeze"), crew.finish_undo("Freeze")]
+    signed_in("admin").send(Server.people.set_disabled(crew.lena_id, true))
+    tab = crew.open(crew.ann, "board")
+    expect words(tab, ".alert:has(b)") == [
+      "Nobody can call a retreat until an admin hands the lead on. Lena is the lead, but has been disabled or has lost that role. The retreat that's under way carries on.",
+    ]
+
+    for call in undoing { crew.ann.send(call) }
+    wait(5s)
+    expect not is_warned(tab) and words(tab, ".phase") == ["Turned back"]
   })
 }
 
