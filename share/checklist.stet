@@ -1,4 +1,5 @@
-// A changeover's steps, and how far the team has got with them.
+// A changeover's steps, and how far the team has got with them. The top of forecast.stet tells a
+// `Work` from a `Span`, and a step's turn from its position.
 import ./steps { Direction, Step, total_length }
 
 // When a step was recorded as started and as finished. `taken_back` counts the finishes that were
@@ -15,7 +16,7 @@ pub fn Work.has_just_finished(self, now: Moment) -> Bool {
   @finished_at is some(at) and (now - at).abs() <= 10m
 }
 
-// When an undo job was recorded as started and as finished.
+// When a job was recorded as started and as finished, with no word of which job.
 pub data Span { started_at: Moment, finished_at: Moment? = none }
 
 // What the lead has decided, and when.
@@ -183,6 +184,18 @@ pub fn Checklist.latest_start(self, step: Step, reopens_at: Moment) -> Moment? {
   turning_point = @turning_point(reopens_at) - step.length(:back)
   if @busy_until() is some(at) and at > turning_point { return none }
   turning_point - step.length(:forward)
+}
+
+// A Start needs the go-ahead just when it's after the step's "Start it by" time, or there's none.
+pub proof fn held_after_its_latest_start(
+  checklist: Checklist,
+  step: Step,
+  at: Moment,
+  reopens_at: Moment,
+) {
+  require at >= Moment.epoch() and reopens_at.seconds() < 1 << 38
+  claim checklist.needs_go_ahead(step, at, reopens_at)
+    == not (checklist.latest_start(step, reopens_at) is some(start_by) and at <= start_by)
 }
 
 pub fn is_running(spans: [Span]) -> Bool { spans.last() is some(span) and span.finished_at is none }

@@ -5,7 +5,6 @@ import ../share/details { Details }
 import ../share/examples { merger, monday, step }
 import ./account { joined, signed_in }
 import ./main { play }
-import ./plan
 import ./scenes { planned, planned_as, refusal, side_by_side, words }
 
 with scenarios
