@@ -12,7 +12,7 @@ pub data Work {
 }
 
 // Whether it's soon enough to take back the finish, which a clock that's set back may put ahead.
-pub fn Work.has_just_finished(self, now: Moment) -> Bool {
+pub fn Work.is_soon_enough_to_take_back(self, now: Moment) -> Bool {
   @finished_at is some(at) and (now - at).abs() <= 10m
 }
 

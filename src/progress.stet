@@ -124,7 +124,7 @@ pub fn take_back_finish(edit checklist: Checklist, seen: Work, now: Moment) {
   turn = checklist.work.find_where(it => it.step_id == seen.step_id) else fail invalid(not_started)
   if checklist.work[turn] != seen { fail invalid("That finish has already been taken back.") }
   if seen.finished_at is none { fail invalid("That hasn't been finished yet.") }
-  if not seen.has_just_finished(now) {
+  if not seen.is_soon_enough_to_take_back(now) {
     fail invalid("It's too late. A finish can only be taken back within 10 minutes of it.")
   }
 

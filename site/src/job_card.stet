@@ -46,7 +46,7 @@ pub view JobCard(board: Board, direction: Direction, slots: [Slot]) {
   </section>
 }
 
-// The positions of the jobs that can be started or finished.
+// The places in `slots` of the jobs that can be started or finished.
 fn at_hand(slots: [Slot], direction: Direction) -> List<Int> {
   unfinished = List.filled_by(slots.size, i => i).filter(i => slots[i].status is not :finished)
   match direction {
@@ -77,30 +77,45 @@ view StopNotice(board: Board, step: Step) {
   </p>
 }
 
+// Whether a ready step can start. The words under it and its button both go by this.
+type Clearance = too_early | fits(start_by: Moment) | has_go_ahead | held
+
+fn clearance_at(now: Moment, board: Board, latest_start: Moment?) -> Clearance {
+  if now < board.details.starts_at { return :too_early }
+  if latest_start is some(start_by) and now <= start_by { return :fits(start_by) }
+  if board.checklist.has_go_ahead { :has_go_ahead } else { :held }
+}
+
 view Job(board: Board, direction: Direction, job: Slot, place: Str) {
-  <article aria-label={job.step.details.title}>
+  // A slot moves with the clock and its step doesn't, so `latest_start` isn't redone at each tick.
+  live step = job.step
+  live latest_start = board.checklist.latest_start(@step, board.details.reopens_at)
+  live clearance = clearance_at(server_time.now, board, @latest_start)
+  live can_start = direction is :back or @clearance is :fits(_) | :has_go_ahead
+
+  <article aria-label={@step.details.title}>
     <h2 class="eyebrow">"{heading(direction, job.status)} · {place}"</h2>
     <div class="row">
       <div class="step-name">
         <h3>
-          if direction is :back { "Undo: " } {job.step.details.title}
+          if direction is :back { "Undo: " } {@step.details.title}
         </h3>
-        <Owner board={board} step={job.step}/>
+        <Owner board={board} step={@step}/>
       </div>
-      if board.recordable_ids.has(job.step.id) {
+      if board.recordable_ids.has(@step.id) {
         if job.status is :running {
           <FinishButton board={board} direction={direction} job={job}/>
         } else {
-          <StartButton board={board} direction={direction} step={job.step}/>
+          <StartButton board={board} direction={direction} step={@step} can_start={@can_start}/>
         }
       }
     </div>
-    <Instructions step={job.step} direction={direction}/>
+    <Instructions step={@step} direction={direction}/>
     <p class="timing muted">
       if job.status is :running {
         <TimeLeft job={job} direction={direction}/>
       } else if direction is :forward {
-        <WhenToStart board={board} step={job.step}/>
+        <WhenToStart clearance={@clearance} starts_at={board.details.starts_at}/>
       }
     </p>
   </article>
@@ -115,32 +130,24 @@ view TimeLeft(job: Slot, direction: Direction) {
   </time>
 }
 
-view WhenToStart(board: Board, step: Step) {
-  live start_by = board.checklist.latest_start(step, board.details.reopens_at)
-
-  if server_time.now < board.details.starts_at {
-    "It can't start until {times.in_full(board.details.starts_at)}."
-  } else if @start_by is some(start_by) and server_time.now <= start_by {
-    "Start it by {times.on_day(start_by)} to keep a full retreat possible."
-  } else if board.checklist.has_go_ahead {
-    "The lead has given the go-ahead."
-  } else {
-    "It's waiting for the lead's go-ahead."
+view WhenToStart(clearance: Clearance, starts_at: Moment) {
+  match clearance {
+    :too_early => "It can't start until {times.in_full(starts_at)}."
+    :fits(start_by) => "Start it by {times.on_day(start_by)} to keep a full retreat possible."
+    :has_go_ahead => "The lead has given the go-ahead."
+    :held => "It's waiting for the lead's go-ahead."
   }
 }
 
-view StartButton(board: Board, direction: Direction, step: Step) {
+view StartButton(board: Board, direction: Direction, step: Step, can_start: Bool) {
   live decision = calls.deciding_on(step)
-  live start_by = board.checklist.latest_start(step, board.details.reopens_at)
-  live fits = @start_by is some(start_by) and server_time.now <= start_by
-  live can_start =
-    server_time.now >= board.details.starts_at and (@fits or board.checklist.has_go_ahead)
 
   fn start() {
     verb = if direction is :forward { "Start" } else { "Start undoing" }
     question = "{verb} “{step.details.title}”?"
     detail = "You pressed Finish a moment ago, and a start can't be taken back."
-    if @has_just_finished and not await dialog.confirm(question, detail, accept: "Yes, start it") {
+    if @start_may_be_a_slip
+        and not await dialog.confirm(question, detail, accept: "Yes, start it") {
       return
     }
 
@@ -150,29 +157,22 @@ view StartButton(board: Board, direction: Direction, step: Step) {
     }
   }
 
-  match direction {
-    :forward => {
-      <button class="primary" disabled={not @can_start} on.click={await start()}>
-        <Icon name={icons.play}/>
-        "Start"
-      </button>
+  <button class="primary" disabled={not can_start} on.click={await start()}>
+    match direction {
+      :forward => { <Icon name={icons.play}/> "Start" }
+      :back => { <Icon name={icons.undo_2}/> "Start undoing" }
     }
-    :back => {
-      <button class="primary" on.click={await start()}>
-        <Icon name={icons.undo_2}/>
-        "Start undoing"
-      </button>
-    }
-  }
+  </button>
 }
 
 // The next job's Start takes the place of Finish, so a press that soon follows one may be a slip. A
 // Finish that's unanswered counts too, since the server may have accepted it.
-live has_just_finished = linger_on_finish.running
+live start_may_be_a_slip = slip_timer.running
   or not Server.work.finish.pending.is_empty()
   or not Server.work.finish_undo.pending.is_empty()
 
-action linger_on_finish() {
+// It does nothing but run for 5 seconds, from the latest Finish that was accepted.
+action slip_timer() {
   restart if running
 
   await sleep(5s)
@@ -195,7 +195,7 @@ view FinishButton(board: Board, direction: Direction, job: Slot) {
       :back => await Server.work.finish_undo(board.id, job.step.id)
     }
 
-    linger_on_finish()
+    slip_timer()
   }
 
   <button class="primary" on.click={finish()}>

@@ -10,7 +10,7 @@ import ./times
 
 pub view JustFinished(board: Board) {
   live records = board.checklist.work.filter(record => {
-    record.has_just_finished(server_time.now) and board.recordable_ids.has(record.step_id)
+    record.is_soon_enough_to_take_back(server_time.now) and board.recordable_ids.has(record.step_id)
   })
 
   if @records.is_empty() { return }
