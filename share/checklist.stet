@@ -58,6 +58,10 @@ fn is_work_on(steps: [Step], work: [Work]) -> Bool {
   }
 }
 
+pub fn Checklist.position_of(self, step_id: Str) -> Size? {
+  @steps.find_where(step => step.id == step_id)
+}
+
 pub fn Checklist.has_started(self, step_id: Str) -> Bool { @work.any(it => it.step_id == step_id) }
 
 pub fn Checklist.has_finished(self, step_id: Str) -> Bool {

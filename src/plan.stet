@@ -132,7 +132,7 @@ fn save_revised(edit db: State, edit tx: Tx, id: Str, take changeover: Changeove
 }
 
 pub fn position_of(checklist: Checklist, step_id: Str) -> Size {
-  checklist.steps.find_where(step => step.id == step_id)
+  checklist.position_of(step_id)
     else fail calls.invalid("That step has been removed from the plan.")
 }
 

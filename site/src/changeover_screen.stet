@@ -7,6 +7,7 @@ import ./board_tab { BoardTab }
 import ./details_form { DetailsEditor, NewChangeover }
 import ./layout { Shell }
 import ./log_tab { LogTab }
+import ./lookups
 import ./phase_badge { PhaseBadge }
 import ./plan_tab { PlanTab }
 import ./team_tab { TeamTab }
@@ -76,7 +77,7 @@ view ChangeoverScreen(id: Text, edit tab: Tab = :board) at "/changeovers/{id}" i
 
 view NoLeadWarning(board: Board) {
   live is_shut_out = Server.board.lead_is_shut_out(board.id)
-  live lead = board.team.first_where(teammate => teammate.id == board.lead_id)?.name else ""
+  live lead = lookups.lead_name(board)
 
   if @is_shut_out == true {
     <p class="alert danger" role="alert">

@@ -7,6 +7,7 @@ import ../../share/forecast { Slot, Status }
 import ../../share/steps { Direction, Step }
 import ../../src/board { Board }
 import ../../src/work
+import ./lookups
 import ./server_time
 import ./step_parts { Instructions, Owner }
 import ./times
@@ -63,7 +64,7 @@ fn is_mine_to_stop(board: Board, step: Step) -> Bool {
 
 view StopNotice(board: Board, step: Step) {
   live told_id = board.checklist.told_to_stop(step)
-  live name = board.team.first_where(it => it.id == @told_id)?.name else "Whoever was running it"
+  live name = lookups.teammate(board, @told_id)?.name else "Whoever was running it"
 
   <p class="alert warning" role={if is_mine_to_stop(board, step) { "alert" }}>
     <span>

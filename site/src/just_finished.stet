@@ -25,7 +25,7 @@ pub view JustFinished(board: Board) {
 view Finish(board: Board, record: Work) {
   live decision = calls.deciding_on(record)
 
-  position = board.checklist.steps.find_where(it => it.id == record.step_id) else return
+  position = board.checklist.position_of(record.step_id) else return
   finished_at = record.finished_at else return
   step = board.checklist.steps[position]
   follower = board.checklist.first_follower(position)

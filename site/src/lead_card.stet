@@ -7,12 +7,13 @@ import ../../share/forecast
 import ../../share/steps { Step }
 import ../../src/board { Board }
 import ../../src/decisions { Question }
+import ./lookups
 import ./server_time
 import ./times
 
 pub view LeadCard(board: Board, work_ends_at: Moment) {
   live is_lead = board.allowed.has(:decide)
-  live lead = board.team.first_where(teammate => teammate.id == board.lead_id)?.name else ""
+  live lead = lookups.lead_name(board)
   live held = forecast.held_step(board.checklist, board.details, server_time.now)
 
   <section class="card lead" class.needs-decision={@held is not none}>
@@ -20,8 +21,7 @@ pub view LeadCard(board: Board, work_ends_at: Moment) {
       if @is_lead { "Your call" } else { "{@lead}'s call" }
     </h2>
     if @held is some(leg) {
-      last = board.checklist.steps[leg.ends_last].details.title
-      and_last = if leg.ends_last == leg.position { "" } else { " and “{last}”" }
+      and_last = lookups.and_last_to_end(board, leg)
       <p>
         <b>"Go on, or turn back? "</b>
         "After “{leg.slot.step.details.title}”{and_last}, a retreat would end {against_reopening(leg.back_at(), board.details.reopens_at)}."

@@ -8,6 +8,7 @@ import ../../share/forecast
 import ../../share/steps { Step, total_length }
 import ../../src/board { Board }
 import ../../src/plan
+import ./lookups
 import ./server_time
 import ./step_forms { NewStepForm, StepEditor }
 import ./step_parts { Owner }
@@ -29,11 +30,7 @@ pub view PlanTab(board: Board) {
   }
 
   live legs = forecast.carrying_on(board.checklist, board.details, server_time.now)
-  live crossing = if @is_undecided {
-    forecast.crossing(@legs, board.details.reopens_at)?.leg.position
-  } else {
-    none
-  }
+  live crossing = lookups.crossing_position(board, @legs)
 
   // A row that's dropped stays where it was put while the move is being saved.
   live movable = with_moves(
@@ -80,11 +77,11 @@ pub view PlanTab(board: Board) {
   }
 
   if @may_arrange { <NewStepForm board={board}/> }
-  if @all_steps.find_where(step => step.id == @editing_id) is some(position) {
+  if @editing_id is some(id) and board.checklist.position_of(id) is some(position) {
     <StepEditor
       board={board}
       step={@all_steps[position]}
-      has_started={board.checklist.has_started(@all_steps[position].id)}
+      has_started={board.checklist.has_started(id)}
       on.close={@editing_id = none}
     />
   }
@@ -123,7 +120,7 @@ view Totals(board: Board, ends_at: Moment) {
 
 // `crossing` is the position of the step that crosses the turning point.
 view PlanRow(board: Board, step: Step, crossing: Int?, on.edit) {
-  live position = board.checklist.steps.find_where(it => it.id == step.id) else 0
+  live position = board.checklist.position_of(step.id) else 0
   live has_started = board.checklist.has_started(step.id)
   live may_edit = board.allowed.has(:edit_plan) and not board.checklist.phase().is_over()
   live title = step.details.title

@@ -40,9 +40,8 @@ pub view StepEditor(board: Board, step: Step, has_started: Bool, on.close) {
 
   // If the step starts while this is open, the person may have a new title or choice to take back.
   var is_fixed = has_started
-  live above = board.checklist.steps.first_items(
-    board.checklist.steps.find_where(it => it.id == step.id) else 0
-  ).list()
+  live position = board.checklist.position_of(step.id) else 0
+  live above = board.checklist.steps.first_items(@position).list()
 
   <FormDialog label="Edit step" form_id="edit-step" on.close={on.close()}>
     <form

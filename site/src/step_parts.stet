@@ -2,9 +2,10 @@
 import ../../share/durations { in_words }
 import ../../share/steps { Direction, Step }
 import ../../src/board { Board }
+import ./lookups
 
 pub view Owner(board: Board, step: Step) {
-  if board.team.first_where(teammate => teammate.id == step.details.owner_id) is some(owner) {
+  if lookups.teammate(board, step.details.owner_id) is some(owner) {
     <small class="owner department-{owner.side.name}">
       "{owner.name} · {board.details.department(owner.side)}"
     </small>

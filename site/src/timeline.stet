@@ -5,6 +5,7 @@ import ../../share/durations { in_words }
 import ../../share/forecast { Leg, Slot, Status }
 import ../../share/steps { Direction }
 import ../../src/board { Board }
+import ./lookups
 import ./scale { Scale }
 import ./server_time
 import ./step_parts { Instructions, Owner }
@@ -16,12 +17,7 @@ import ./times
 pub view StepTimeline(board: Board, legs: [Leg]) {
   live reopens_at = board.details.reopens_at
   live is_undecided = board.checklist.outcome is :undecided
-  live crossing = if @is_undecided {
-    forecast.crossing(legs, @reopens_at)?.leg.position
-  } else {
-    none
-  }
-
+  live crossing = lookups.crossing_position(board, legs)
   live scale = Scale.fitting(legs.map(leg => leg.slot), @reopens_at)
   live turning_point = board.checklist.turning_point(@reopens_at)
   live last_time = forecast.last_time_to_turn_back(legs, @reopens_at)
@@ -45,8 +41,7 @@ pub view StepTimeline(board: Board, legs: [Leg]) {
     </Heading>
     <ol>
       for position, leg in legs.sorted_by(it => it.position) key leg.slot.step.id {
-        last = board.checklist.steps[leg.ends_last].details.title
-        and_last = if leg.ends_last == position { "" } else { " and “{last}”" }
+        and_last = lookups.and_last_to_end(board, leg)
         way_back = "A retreat after this step{and_last} takes {in_words(leg.way_back)}, and ends {times.on_day(leg.back_at())}."
         <li class.crossing={position == @crossing}>
           <Label
