@@ -6,7 +6,7 @@ import server/members { Members }
 import server/private_rows { Private }
 import server/store
 import ../share/steps { Step }
-import ./plan
+import ./plan_refusals
 import ./roles { Role }
 import ./state { Changeover, Entry, Kind, State }
 
@@ -106,7 +106,7 @@ pub fn may_record(user: User, changeover: Changeover, step: Step) -> Bool {
 
 // Returns a step and its position, if `user` may record work on it.
 pub fn step_to_record(user: User, changeover: Changeover, step_id: Str) -> (Size, Step) {
-  position = plan.position_of(changeover.checklist, step_id)
+  position = plan_refusals.position_of(changeover.checklist, step_id)
   step = changeover.checklist.steps[position]
   if not may_record(user, changeover, step) {
     fail calls.forbidden("Only this step's owner or the lead can record it.")

@@ -15,6 +15,7 @@ import ./team
 import ./log
 import ./decisions { Question }
 import ./work
+import ./plan
 
 // This fails if one team can see or change what's another's, or an engineer can use what's only for
 // leads. It finds each export by itself.
