@@ -1,7 +1,7 @@
 // Who may see and do what. Queries and mutations get their rows from these functions, and don't
-// test the user themselves.
+// test the user themselves. The claims and rules.stet do have tests of their own, to check these.
 import calls
-import server/backend { User }
+import server/backend { Staff, User }
 import server/members { Members }
 import server/private_rows { Private }
 import server/store
@@ -43,12 +43,26 @@ pub fn allowed(user: User, changeover: Changeover) -> List<Action> {
   Action.all.filter(action => refusal(user, changeover, action) is none)
 }
 
-fn is_admin(user: User) -> Bool { user.role >= Role.admin.rank() }
-pub fn has_lead_role(user: User) -> Bool { user.role >= Role.lead.rank() }
+fn has_role(rank: Int, least: Role) -> Bool { rank >= least.rank() }
+
+pub fn is_admin(user: User) -> Bool { has_role(user.role, :admin) }
+pub fn has_lead_role(user: User) -> Bool { has_role(user.role, :lead) }
+
+// Leads only invite engineers. All else that's done to someone's account is for admins.
+pub fn manages_accounts(staff: Staff) -> Bool { has_role(staff.role, :admin) }
+
+pub fn check_manages_accounts(staff: Staff) {
+  if not manages_accounts(staff) { fail calls.forbidden("You aren't allowed to do that.") }
+}
+
+// The page is sent this. It's server/members that refuses an admin's change to their own account.
+pub fn may_change_account(staff: Staff, member_id: Str) -> Bool {
+  manages_accounts(staff) and member_id != staff.id
+}
 
 pub fn can_lead(accounts: Members, person_id: Str) -> Bool {
   member = accounts.get(person_id) else return false
-  member.role >= Role.lead.rank() and not member.disabled and not member.invited
+  has_role(member.role, :lead) and not member.disabled and not member.invited
 }
 
 pub fn check_may_set_up(user: User) {

@@ -7,6 +7,7 @@
 import server/backend { After, Staff, Tx }
 import server/members
 import server/password_reset
+import ./access
 import ./account
 import ./account { UserName }
 import ./account_mail
@@ -33,6 +34,7 @@ pub data Person {
   role: Role,
   is_invited: Bool,
   is_disabled: Bool,
+  // Whether the reader can give them a role, disable them or delete an invitation.
   may_change: Bool,
 }
 
@@ -44,8 +46,7 @@ export query list(staff: Staff) -> List<Person> {
     role: roles.with_rank(member.role),
     is_invited: member.invited,
     is_disabled: member.disabled,
-    may_change: member.role < staff.role
-      or (member.role == staff.role and staff.role >= Role.admin.rank() and member.id != staff.id),
+    may_change: access.may_change_account(staff, member.id),
   })
 }
 
@@ -68,10 +69,10 @@ data Invitation { name: UserName, email: Text, role: Role }
 
 Invitation is backend.Change {
   fn save(self, staff: Staff, edit db: State, edit tx: Tx) -> UserName? {
-    if @role is not :engineer { roles.check_at_least(staff.role, :admin) }
+    if @role is not :engineer { access.check_manages_accounts(staff) }
     member = password_reset.invite(edit tx, @email, members.as_staff(staff), database)
     members.set_role(edit tx, member.id, @role.rank(), members.as_staff(staff), database)
-    if staff.role < Role.admin.rank() and db.names.get(member.id) is some(kept) { return kept }
+    if not access.manages_accounts(staff) and db.names.get(member.id) is some(kept) { return kept }
     db.names.put(member.id, @name)
     none
   }
@@ -81,13 +82,13 @@ Invitation is backend.Change {
 export mutation withdraw(staff: Staff, edit db: State, edit tx: Tx, id: Text) {
   claim if staff.role < Role.admin.rank() { fails and identical(tx, old tx) }
 
-  roles.check_at_least(staff.role, :admin)
+  access.check_manages_accounts(staff)
   members.withdraw_invitation(edit tx, id, members.as_staff(staff), database)
   db.names.remove(id)
 }
 
 export mutation set_role(staff: Staff, edit _db: State, edit tx: Tx, id: Text, role: Role) {
-  roles.check_at_least(staff.role, :admin)
+  access.check_manages_accounts(staff)
   members.set_role(edit tx, id, role.rank(), members.as_staff(staff), database)
 }
 
@@ -101,7 +102,7 @@ export mutation set_disabled(
 ) {
   claim if staff.role < Role.admin.rank() { fails and identical(tx, old tx) }
 
-  roles.check_at_least(staff.role, :admin)
+  access.check_manages_accounts(staff)
   if is_disabled {
     members.disable(edit tx, id, members.as_staff(staff), database)
   } else {

@@ -63,6 +63,15 @@ test "an admin can disable another, even the first, but not themselves" with sce
   })
 }
 
+test "an admin is told that they may change everyone else, and a lead nobody" with scenarios {
+  play(() => {
+    ((ida, _), (max, _), _) = (invited("Ida", :admin), invited("Max", :lead), invited("Ann"))
+    changeable = ida.send(Server.people.list()).filter(it => it.may_change)
+    expect changeable.map(it => it.name).sorted() == ["Admin", "Ann", "Max"]
+    expect not max.send(Server.people.list()).any(it => it.may_change)
+  })
+}
+
 test "a lead can't lock out another team's engineer, or let back in one whom an admin disabled"
     with scenarios {
   play(() => {

@@ -14,7 +14,7 @@ view PeopleScreen() at "/people" in FormPage {
   <title>"People"</title>
   <h1>"People"</h1>
   <ul class="list">
-    for person in @everyone { <PersonRow person={person} is_admin={@is_admin}/> }
+    for person in @everyone { <PersonRow person={person}/> }
   </ul>
   <h2>"Invite someone"</h2>
   <form
@@ -47,7 +47,7 @@ view PeopleScreen() at "/people" in FormPage {
   </form>
 }
 
-view PersonRow(person: Person, is_admin: Bool) {
+view PersonRow(person: Person) {
   <li tabindex="-1">
     <div>
       "{person.name} ({person.email})"
@@ -57,7 +57,7 @@ view PersonRow(person: Person, is_admin: Bool) {
         if person.is_disabled { ", disabled" }
       </small>
     </div>
-    if is_admin and person.may_change {
+    if person.may_change {
       for role in Role.all.filter(it => it != person.role) key role {
         <button
           aria-label="Make {person.email} {role.name}"
