@@ -1,6 +1,6 @@
 // How a checklist moves on, and what each refusal tells the person. Who may ask is in access.stet.
-// The store's rules would all hold if everything were refused, so each function here claims exactly
-// when it succeeds.
+// The store's rules would all hold if everything were refused, so claims here say exactly when each
+// move is accepted. Those for `start_step` and `take_back_finish` are at the end, under "Proofs".
 import calls { invalid }
 import ../share/checklist { Checklist, Span, Work }
 import ../share/details { Details }

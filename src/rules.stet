@@ -234,7 +234,7 @@ pub fn recorded_in_turn(before: State, after: State, tx: Tx) -> Bool {
     is_work_fair = now.work == was.work
       or work_follows(was.work, now.work, tx.now)
       or takes_back_a_finish(was, now.work, tx.now)
-    is_work_fair and follows(was.undoing, now.undoing, tx.now)
+    is_work_fair and undoing_follows(was.undoing, now.undoing, tx.now)
   })
 }
 
@@ -278,7 +278,7 @@ fn is_relied_on(checklist: Checklist, position: Size) -> Bool {
 }
 
 // A change may finish the undo job that's running, or start the next if none is.
-fn follows(was: [Span], now: [Span], at: Moment) -> Bool {
+fn undoing_follows(was: [Span], now: [Span], at: Moment) -> Bool {
   if now == was { return true }
   if was.last() is some(last) and last.finished_at is none {
     return now == was[..was.size - 1] + [Span { ..last, finished_at: at }]
@@ -334,9 +334,10 @@ fn has_same_terms(was: Changeover, now: Changeover) -> Bool {
 
 // ## Room
 
-// Only `Meter.let_in` moves the meter, and it claims that there was room.
+// Only `Meter.let_in` moves the meter, and it claims that there was room. A plan's minutes can be
+// corrected without it, once work has begun.
 pub fn growth_takes_its_room(before: State, after: State) -> Bool {
-  keeps_plans = all_changes(before, after, (old_row, new_row) => {
+  at_most_corrects_minutes = all_changes(before, after, (old_row, new_row) => {
     (some(was), some(now)) = (old_row, new_row) else return old_row == new_row
     now.checklist.steps == was.checklist.steps
       or (not was.checklist.work.is_empty()
@@ -348,7 +349,7 @@ pub fn growth_takes_its_room(before: State, after: State) -> Bool {
     added.read(private_rows.read_as(id))?.kind != :note
   })
 
-  after.meter.total > before.meter.total or (keeps_plans and adds_no_note)
+  after.meter.total > before.meter.total or (at_most_corrects_minutes and adds_no_note)
 }
 
 pub fn is_same_but_for_minutes(was: [Step], now: [Step]) -> Bool {
