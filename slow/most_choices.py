@@ -10,44 +10,31 @@
 import pathlib, sys, tempfile
 
 sys.path.append(str(pathlib.Path(__file__).parent.parent / "test"))
-from built import Refusal, serving, signed_in, take_back, two_days, update
+from built import add_steps, choosing, fill, get_through, serving, signed_in, take_back, two_days, undo, update
 
 
-def fill(call, export, **arguments):
-    try:
-        while True:
-            call(export, **arguments)
-    except Refusal as refusal:
-        assert "nearly full" in str(refusal), refusal
-
-
-def retreat_when_full(call, instructions):
-    changeover = call("changeovers/create", details=two_days())
-    me, steps = call("board/get", id=changeover)["my_id"], []
+def retreat_when_full(lead, instructions):
+    changeover = lead.call("changeovers/create", details=two_days("Most choices"))
+    me, steps = lead.call("board/get", id=changeover)["my_id"], []
     for _ in range(300):
-        call("plan/add", id=changeover, details={
-            "title": "🛠" * 120, "owner_id": me, "do_minutes": 1, "undo_minutes": 10_080,
-            "how_to_do": instructions, "how_to_undo": instructions,
-            "waits_for": {"chosen": sorted(step["id"] for step in steps)} if steps else "no_step",
-        })
-        board = call("board/get", id=changeover)
+        waits_for = choosing(steps) if steps else "no_step"
+        add_steps(
+            lead, changeover, me, instructions=instructions, title="🛠" * 120, undo_minutes=10_080, waits_for=waits_for
+        )
+        board = lead.call("board/get", id=changeover)
         steps = board["checklist"]["steps"]
 
-    fill(call, "changeovers/create_from", id=changeover, details=two_days())
-    fill(call, "log/post", id=changeover, note="🛠" * 500)
-    call("decisions/give_go_ahead", id=changeover, seen={"step": steps[0], "revision": board["revision"]})
-    for step in steps[:20]:
-        call("work/start", id=changeover, seen=step)
-        call("work/finish", id=changeover, step_id=step["id"])
-    take_back(call, changeover, steps[19])
-    update(call, changeover, steps[-1], do_minutes=2)
-    call("decisions/call_retreat", id=changeover)
-    steps[19] = update(call, changeover, steps[19], undo_minutes=5)
-    for step in reversed(steps[:20]):
-        call("work/start_undo", id=changeover, seen=step)
-        call("work/finish_undo", id=changeover, step_id=step["id"])
+    fill(lead, "changeovers/create_from", id=changeover, details=two_days("A copy"))
+    fill(lead, "log/post", id=changeover, note="🛠" * 500)
+    lead.call("decisions/give_go_ahead", id=changeover, seen={"step": steps[0], "revision": board["revision"]})
+    get_through(lead, changeover, steps[:20])
+    take_back(lead, changeover, steps[19])
+    update(lead, changeover, steps[-1], do_minutes=2)
+    lead.call("decisions/call_retreat", id=changeover)
+    steps[19] = update(lead, changeover, steps[19], undo_minutes=5)
+    undo(lead, changeover, steps[:20])
 
 
 for memory, instructions in [("192M", "🛠" * 4_000), ("64M", "")]:
     with tempfile.TemporaryDirectory() as data, serving(data, STET_MEMORY=memory):
-        retreat_when_full(signed_in("admin").call, instructions)
+        retreat_when_full(signed_in("admin"), instructions)

@@ -1,8 +1,10 @@
-# What the scripts share: the built server, and people who call it as the page does.
-import contextlib, datetime, http.cookiejar, json, os, re, subprocess, tempfile, time, urllib.request, uuid
+# What the scripts share: the built server, people who call it as the page does, and what they ask of it.
+import concurrent.futures, contextlib, datetime, http.cookiejar, json, os, re, subprocess, tempfile, time
+import urllib.request, uuid
 
 URL = os.environ["URL"]
 PASSWORD = "a-long-test-password"
+ACCEPTED = "(it was accepted)"
 
 
 class Refusal(Exception):
@@ -72,21 +74,114 @@ def invite(log, name, role):
     return next(person["id"] for person in admin.call("people/list") if person["email"] == email)
 
 
-# Takes back a step's finish, as a fresh screen would.
-def take_back(call, changeover, step):
-    [record] = [it for it in call("board/get", id=changeover)["checklist"]["work"] if it["step_id"] == step["id"]]
-    call("work/take_back_finish", id=changeover, seen=record)
+# ## Reading
+
+
+def checklist_of(person, changeover):
+    return person.call("board/get", id=changeover)["checklist"]
+
+
+def steps_of(person, changeover):
+    return checklist_of(person, changeover)["steps"]
+
+
+def step_titled(person, changeover, title):
+    return next(it for it in steps_of(person, changeover) if it["details"]["title"] == title)
+
+
+def summary_of(person, changeover):
+    [summary] = [it for it in person.call("changeovers/list")["changeovers"] if it["id"] == changeover]
+    return summary
+
+
+# Every line of the log, newest first.
+def log_of(person, changeover):
+    page, lines = {"older": None}, []
+    while "older" in page:
+        page = person.call("log/page", id=changeover, before=page["older"])
+        lines += page["lines"]
+    return lines
+
+
+# ## Writing
+
+
+# The details of a changeover that starts now.
+def two_days(name):
+    now = datetime.datetime.now(datetime.timezone.utc)
+    return {
+        "name": name, "first_department": "North", "second_department": "South",
+        "starts_at": now.isoformat(), "reopens_at": (now + datetime.timedelta(days=2)).isoformat(),
+    }
+
+
+# Adds `count` steps that are all alike. `instructions` say both how to do one and how to undo it.
+def add_steps(person, changeover, owner_id, count=1, instructions="", **fields):
+    details = {
+        "title": "A step", "owner_id": owner_id, "do_minutes": 1, "undo_minutes": 1,
+        "how_to_do": instructions, "how_to_undo": instructions,
+    }
+    for _ in range(count):
+        person.call("plan/add", id=changeover, details=details | fields)
+
+
+def choosing(steps):
+    return {"chosen": sorted(step["id"] for step in steps)}
 
 
 # Saves a step with these fields changed, and returns it as it then is.
-def update(call, changeover, step, **fields):
+def update(person, changeover, step, **fields):
     change = {"was": step["details"], "now": step["details"] | fields}
-    return step | {"details": call("plan/update", id=changeover, step_id=step["id"], change=change)}
+    return step | {"details": person.call("plan/update", id=changeover, step_id=step["id"], change=change)}
 
 
-def two_days():
-    now = datetime.datetime.now(datetime.timezone.utc)
-    return {
-        "name": "Largest", "first_department": "North", "second_department": "South",
-        "starts_at": now.isoformat(), "reopens_at": (now + datetime.timedelta(days=2)).isoformat(),
-    }
+# Starts and finishes each of these steps.
+def get_through(person, changeover, steps):
+    for step in steps:
+        person.call("work/start", id=changeover, seen=step)
+        person.call("work/finish", id=changeover, step_id=step["id"])
+
+
+# Takes back a step's finish, as a fresh screen would.
+def take_back(person, changeover, step):
+    [record] = [it for it in checklist_of(person, changeover)["work"] if it["step_id"] == step["id"]]
+    person.call("work/take_back_finish", id=changeover, seen=record)
+
+
+# `started` is in the order in which the steps started.
+def undo(person, changeover, started):
+    for step in reversed(started):
+        person.call("work/start_undo", id=changeover, seen=step)
+        person.call("work/finish_undo", id=changeover, step_id=step["id"])
+
+
+# ## Refusals and floods
+
+
+# Calls `attempt` with the other arguments, and returns the words that it's refused with.
+def refusal(attempt, *arguments, **fields):
+    try:
+        attempt(*arguments, **fields)
+    except Refusal as error:
+        return str(error)
+    return ACCEPTED
+
+
+# Repeats a call until it has been refused for room `refusals` times, and returns how many were accepted.
+def fill(person, export, refusals=1, most=100_000, **arguments):
+    accepted = refused = 0
+    while refused < refusals:
+        assert accepted < most, f"{export} is never refused"
+        words = refusal(person.call, export, **arguments)
+        if words == ACCEPTED:
+            accepted += 1
+        else:
+            assert "nearly full" in words and "more memory" in words, words
+            refused += 1
+    return accepted
+
+
+# Returns what `act` gives for each item, with up to `callers` of them under way at a time.
+def in_parallel(callers, act, items):
+    with concurrent.futures.ThreadPoolExecutor(callers) as pool:
+        return list(pool.map(act, items))

@@ -2,41 +2,31 @@
 # On a site that's nearly full, Lena corrects her estimates and retreats, and can change nothing else
 # in a plan. Her steps are the five in share/examples.tests, and it's half an hour after the start.
 import datetime, tempfile
-from built import Refusal, invite, serving, signed_in, two_days, update
+from built import (
+    add_steps, checklist_of, choosing, fill, invite, log_of, refusal, serving, signed_in, step_titled, summary_of,
+    two_days, undo, update,
+)
 
 START = datetime.datetime.now(datetime.timezone.utc).replace(microsecond=0) - datetime.timedelta(minutes=30)
 REOPENING = START + datetime.timedelta(hours=4)
 
 
-def step(person, changeover, title):
-    steps = person.call("board/get", id=changeover)["checklist"]["steps"]
-    return next(it for it in steps if it["details"]["title"] == title)
-
-
 def change(person, changeover, title, **fields):
-    update(person.call, changeover, step(person, changeover, title), **fields)
+    update(person, changeover, step_titled(person, changeover, title), **fields)
 
 
-def refusal(attempt, *arguments, **fields):
-    try:
-        attempt(*arguments, **fields)
-    except Refusal as error:
-        return str(error)
-    return "(it was accepted)"
-
-
-def log_of(person, changeover):
-    return [line["text"] for line in person.call("log/page", id=changeover, before=None)["lines"]]
+def last_line(person, changeover):
+    return log_of(person, changeover)[0]["text"]
 
 
 def minutes_to_turn_back(person, changeover):
-    [summary] = [it for it in person.call("changeovers/list")["changeovers"] if it["id"] == changeover]
+    summary = summary_of(person, changeover)
     turning_point = datetime.datetime.fromisoformat(summary["turning_point"].replace("Z", "+00:00"))
     return (REOPENING - turning_point) / datetime.timedelta(minutes=1)
 
 
 def five_steps(lena, ann_id, bo_id):
-    details = two_days() | {"starts_at": START.isoformat(), "reopens_at": REOPENING.isoformat()}
+    details = two_days("Five steps") | {"starts_at": START.isoformat(), "reopens_at": REOPENING.isoformat()}
     changeover = lena.call("changeovers/create", details=details)
     for person_id in [ann_id, bo_id]:
         lena.call("team/place", id=changeover, person_id=person_id, side="first")
@@ -47,22 +37,15 @@ def five_steps(lena, ann_id, bo_id):
         ("Shares", bo_id, 30, 15, "Files"),
         ("Switch", ann_id, 45, 25, None),
     ]:
-        lena.call("plan/add", id=changeover, details={
-            "title": title, "owner_id": owner_id, "do_minutes": to_do, "undo_minutes": to_undo,
-            "waits_for": {"chosen": [step(lena, changeover, awaited)["id"]]} if awaited else "all_above",
-        })
+        waits_for = choosing([step_titled(lena, changeover, awaited)]) if awaited else "all_above"
+        add_steps(lena, changeover, owner_id, title=title, do_minutes=to_do, undo_minutes=to_undo, waits_for=waits_for)
     return changeover
 
 
-def fill(filler, owner_id):
-    large = filler.call("changeovers/create", details=two_days())
-    for _ in range(100):
-        filler.call("plan/add", id=large, details={
-            "title": "A step", "owner_id": owner_id, "do_minutes": 1, "undo_minutes": 1,
-            "how_to_do": "x" * 4_000, "how_to_undo": "x" * 4_000,
-        })
-    while "nearly full" not in refusal(filler.call, "changeovers/create_from", id=large, details=two_days()):
-        assert len(filler.call("changeovers/list")["changeovers"]) < 1_000, "The site never fills."
+def copy_until_full(filler, owner_id):
+    large = filler.call("changeovers/create", details=two_days("Large"))
+    add_steps(filler, large, owner_id, count=100, instructions="x" * 4_000)
+    fill(filler, "changeovers/create_from", most=1_000, id=large, details=two_days("A copy"))
 
 
 def all_else_is_refused(lena, ann, changeover, unstarted, bo_id):
@@ -85,23 +68,21 @@ def correct_and_retreat(lena, ann, changeover):
     assert minutes_to_turn_back(ann, changeover) == 10
     change(lena, changeover, "Freeze", undo_minutes=120)
     assert minutes_to_turn_back(ann, changeover) == 120
-    assert log_of(ann, changeover)[0] == "Changed “Freeze”: minutes to undo from 10 to 120"
+    assert last_line(ann, changeover) == "Changed “Freeze”: minutes to undo from 10 to 120"
 
-    ann.call("work/finish", id=changeover, step_id=step(ann, changeover, "Freeze")["id"])
-    mail = step(ann, changeover, "Mail")
+    ann.call("work/finish", id=changeover, step_id=step_titled(ann, changeover, "Freeze")["id"])
+    mail = step_titled(ann, changeover, "Mail")
     assert "needs the lead's go-ahead" in refusal(ann.call, "work/start", id=changeover, seen=mail)
     question = {"step": mail, "revision": lena.call("board/get", id=changeover)["revision"]}
     lena.call("decisions/give_go_ahead", id=changeover, seen=question)
     change(lena, changeover, "Shares", do_minutes=45)
-    assert log_of(ann, changeover)[0] == "Changed “Shares”: minutes to do from 30 to 45. That ended the go-ahead"
-    assert not ann.call("board/get", id=changeover)["checklist"]["has_go_ahead"]
+    assert last_line(ann, changeover) == "Changed “Shares”: minutes to do from 30 to 45. That ended the go-ahead"
+    assert not checklist_of(ann, changeover)["has_go_ahead"]
 
     lena.call("decisions/call_retreat", id=changeover)
     change(lena, changeover, "Freeze", undo_minutes=100)
     assert minutes_to_turn_back(ann, changeover) == 100
-    freeze = step(ann, changeover, "Freeze")
-    ann.call("work/start_undo", id=changeover, seen=freeze)
-    ann.call("work/finish_undo", id=changeover, step_id=freeze["id"])
+    undo(ann, changeover, [step_titled(ann, changeover, "Freeze")])
 
 
 with tempfile.TemporaryDirectory() as data:
@@ -110,8 +91,8 @@ with tempfile.TemporaryDirectory() as data:
         ann_id, bo_id, max_id = invite(log, "ann", "engineer"), invite(log, "bo", "engineer"), invite(log, "max", "lead")
         lena = signed_in("lena")
         changeover, unstarted = five_steps(lena, ann_id, bo_id), five_steps(lena, ann_id, bo_id)
-        lena.call("work/start", id=changeover, seen=step(lena, changeover, "Freeze"))
-        fill(signed_in("max"), max_id)
+        lena.call("work/start", id=changeover, seen=step_titled(lena, changeover, "Freeze"))
+        copy_until_full(signed_in("max"), max_id)
 
     # With a little less memory, it stays nearly full however its use wavers.
     with serving(data, STET_MEMORY="104M"):

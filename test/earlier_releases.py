@@ -1,11 +1,11 @@
 #!/usr/bin/env python3
 # Each zip has a data folder that an earlier release saved, and in shown.json, what that release
-# showed. one_at_a_time.zip is from the last whose steps ran one at a time, and final_finishes.zip
-# from the last in which a finish couldn't be taken back. In both, one changeover has its second step
-# running, and the other is halfway through undoing three. Both have to open as they were, and be
-# carried on to the end.
+# showed. Each has to open as it was, be carried on, and keep that through a restart.
+# - one_at_a_time.zip is from the last release whose steps ran one at a time.
+# - final_finishes.zip is from the last in which a finish couldn't be taken back.
+# - moving_orders.zip is from the last in which the order to stop moved with the step.
 import json, pathlib, tempfile, zipfile
-from built import Refusal, serving, signed_in, take_back, update
+from built import checklist_of, refusal, serving, signed_in, steps_of, take_back, undo, update
 
 
 # Whether `now` has all that `was` had. A record may have gained fields.
@@ -17,76 +17,70 @@ def keeps(was, now):
     return was == now
 
 
-def refusal(call, export, **arguments):
-    try:
-        call(export, **arguments)
-    except Refusal as error:
-        return str(error)
-    return "(it was accepted)"
-
-
-def opens_as_shown(call, shown):
-    assert keeps(shown["summaries"], call("changeovers/list")["changeovers"])
+def opens_as_shown(admin, shown):
+    assert keeps(shown["summaries"], admin.call("changeovers/list")["changeovers"])
     for was in shown["boards"]:
-        now = call("board/get", id=was["id"])
+        now = admin.call("board/get", id=was["id"])
         assert keeps(was, now), now
 
 
-def complete(call, board):
-    changeover = board["id"]
-    _, copy, switch, check = call("board/get", id=changeover)["checklist"]["steps"]
-    call("work/finish", id=changeover, step_id=copy["id"])
-    take_back(call, changeover, copy)
+def complete(admin, changeover):
+    _, copy, switch, check = steps_of(admin, changeover)
+    admin.call("work/finish", id=changeover, step_id=copy["id"])
+    take_back(admin, changeover, copy)
     for running, following in [(copy, switch), (switch, check)]:
         reason = f"“{running['details']['title']}” comes first."
-        assert reason in refusal(call, "work/start", id=changeover, seen=following)
-        call("work/finish", id=changeover, step_id=running["id"])
-        call("work/start", id=changeover, seen=following)
-    call("work/finish", id=changeover, step_id=check["id"])
-    call("decisions/declare_complete", id=changeover)
+        assert reason in refusal(admin.call, "work/start", id=changeover, seen=following)
+        admin.call("work/finish", id=changeover, step_id=running["id"])
+        admin.call("work/start", id=changeover, seen=following)
+    admin.call("work/finish", id=changeover, step_id=check["id"])
+    admin.call("decisions/declare_complete", id=changeover)
 
 
-def roll_back(call, board):
-    changeover = board["id"]
-    freeze, copy, _, _ = call("board/get", id=changeover)["checklist"]["steps"]
-    assert "“Copy” comes first." in refusal(call, "work/start_undo", id=changeover, seen=freeze)
-    call("work/finish_undo", id=changeover, step_id=copy["id"])
-    call("work/start_undo", id=changeover, seen=freeze)
-    call("work/finish_undo", id=changeover, step_id=freeze["id"])
+def roll_back(admin, changeover):
+    freeze, copy, _, _ = steps_of(admin, changeover)
+    assert "“Copy” comes first." in refusal(admin.call, "work/start_undo", id=changeover, seen=freeze)
+    admin.call("work/finish_undo", id=changeover, step_id=copy["id"])
+    undo(admin, changeover, [freeze])
 
 
-# Returns what the earlier release showed.
-def unpack(archive, folder):
-    zipfile.ZipFile(pathlib.Path(__file__).with_name(archive)).extractall(folder)
-    return json.loads(pathlib.Path(folder, "shown.json").read_text())
+# One changeover has its second step running, and the other is halfway through undoing three.
+def end_both(admin, under_way, retreating):
+    complete(admin, under_way["id"])
+    roll_back(admin, retreating["id"])
 
 
-for archive in ["one_at_a_time.zip", "final_finishes.zip"]:
-    with tempfile.TemporaryDirectory() as folder:
-        shown = unpack(archive, folder)
-        under_way, retreating = shown["boards"]
-        with serving(f"{folder}/data", DATA_THERE="1"):
-            call = signed_in("admin").call
-            opens_as_shown(call, shown)
-            complete(call, under_way)
-            roll_back(call, retreating)
+def check_both_ended(admin, _under_way, _retreating):
+    summaries = admin.call("changeovers/list")["changeovers"]
+    assert [summary["phase"] for summary in summaries] == ["rolled_back", "complete"], summaries
 
-        with serving(f"{folder}/data", DATA_THERE="1"):
-            summaries = signed_in("admin").call("changeovers/list")["changeovers"]
-            assert [summary["phase"] for summary in summaries] == ["rolled_back", "complete"], summaries
 
-# moving_orders.zip is from the last release in which the order to stop moved with the step. Mail was
-# running at the retreat, and is now Bo's. So he's the one to stop it, even once it's given away again.
-with tempfile.TemporaryDirectory() as folder:
-    shown = unpack("moving_orders.zip", folder)
-    [board] = shown["boards"]
+# Mail was running at the retreat, and is now Bo's. So he's the one to stop it, even once it's given
+# away again.
+def give_mail_away(admin, board):
     [mail] = board["checklist"]["steps"]
-    with serving(f"{folder}/data", DATA_THERE="1"):
-        call = signed_in("admin").call
-        opens_as_shown(call, shown)
-        assert not call("board/get", id=board["id"])["checklist"]["former_owners"]
-        update(call, board["id"], mail, owner_id=board["my_id"])
+    assert not checklist_of(admin, board["id"])["former_owners"]
+    update(admin, board["id"], mail, owner_id=board["my_id"])
 
-    with serving(f"{folder}/data", DATA_THERE="1"):
-        checklist = signed_in("admin").call("board/get", id=board["id"])["checklist"]
-        assert checklist["former_owners"] == {mail["id"]: mail["details"]["owner_id"]}, checklist
+
+def check_order_stayed(admin, board):
+    [mail] = board["checklist"]["steps"]
+    checklist = checklist_of(admin, board["id"])
+    assert checklist["former_owners"] == {mail["id"]: mail["details"]["owner_id"]}, checklist
+
+
+for archive, carry_on, check_after_restart in [
+    ("one_at_a_time.zip", end_both, check_both_ended),
+    ("final_finishes.zip", end_both, check_both_ended),
+    ("moving_orders.zip", give_mail_away, check_order_stayed),
+]:
+    with tempfile.TemporaryDirectory() as folder:
+        zipfile.ZipFile(pathlib.Path(__file__).with_name(archive)).extractall(folder)
+        shown = json.loads(pathlib.Path(folder, "shown.json").read_text())
+        with serving(f"{folder}/data", DATA_THERE="1"):
+            admin = signed_in("admin")
+            opens_as_shown(admin, shown)
+            carry_on(admin, *shown["boards"])
+
+        with serving(f"{folder}/data", DATA_THERE="1"):
+            check_after_restart(signed_in("admin"), *shown["boards"])

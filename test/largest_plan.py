@@ -3,109 +3,84 @@
 # limit, of which the last has chosen all the others. The lead has to be able to retreat from it, and
 # the retreat has to outlast a crash. Then it runs 300 steps that all overlap, and a log that's too
 # long for the server to hold twice, which still has to be readable.
-import concurrent.futures, tempfile
-from built import Refusal, serving, signed_in, take_back, two_days, update
+import tempfile
+from built import (
+    ACCEPTED, add_steps, checklist_of, choosing, get_through, in_parallel, log_of, refusal, serving, signed_in,
+    steps_of, take_back, two_days, undo, update,
+)
 
 
 def with_server(folder, scene, **settings):
     with serving(folder, **settings):
-        scene(signed_in("admin").call)
+        scene(signed_in("admin"))
 
 
-def plan_and_retreat(call):
-    changeover = call("changeovers/create", details=two_days())
-    me = call("board/get", id=changeover)["my_id"]
-    for _ in range(300):
-        call("plan/add", id=changeover, details={
-            "title": "🛠" * 120, "owner_id": me, "do_minutes": 1, "undo_minutes": 1,
-            "how_to_do": "🛠" * 4000, "how_to_undo": "🛠" * 4000,
-        })
+def plan_and_retreat(lead):
+    changeover = lead.call("changeovers/create", details=two_days("Largest"))
+    me = lead.call("board/get", id=changeover)["my_id"]
+    add_steps(lead, changeover, me, count=300, instructions="🛠" * 4_000, title="🛠" * 120)
 
-    *above, last = call("board/get", id=changeover)["checklist"]["steps"]
-    choosing = last["details"] | {"waits_for": {"chosen": sorted(step["id"] for step in above)}}
-    call("plan/update", id=changeover, step_id=last["id"], change={"was": last["details"], "now": choosing})
-    for step in above[:3]:
-        call("work/start", id=changeover, seen=step)
-        call("work/finish", id=changeover, step_id=step["id"])
-    take_back(call, changeover, above[2])
-    call("decisions/call_retreat", id=changeover)
+    *above, last = steps_of(lead, changeover)
+    update(lead, changeover, last, waits_for=choosing(above))
+    get_through(lead, changeover, above[:3])
+    take_back(lead, changeover, above[2])
+    lead.call("decisions/call_retreat", id=changeover)
 
 
-def check_retreat(call):
-    [summary] = call("changeovers/list")["changeovers"]
+def check_retreat(lead):
+    [summary] = lead.call("changeovers/list")["changeovers"]
     assert (summary["phase"], summary["total"]) == ("retreating", 3), summary
-    checklist = call("board/get", id=summary["id"])["checklist"]
+    checklist = checklist_of(lead, summary["id"])
     steps = checklist["steps"]
     assert len(steps) == 300
     assert ["finished_at" in record for record in checklist["work"]] == [True, True, False]
-    try:
-        call("work/start", id=summary["id"], seen=steps[3])
-        raise SystemExit("A step started after the retreat.")
-    except Refusal as refusal:
-        assert "No forward step can start." in str(refusal)
-    call("work/start_undo", id=summary["id"], seen=steps[2])
+    assert "No forward step can start." in refusal(lead.call, "work/start", id=summary["id"], seen=steps[3])
+    lead.call("work/start_undo", id=summary["id"], seen=steps[2])
 
 
-def all_at_once(call):
-    changeover = call("changeovers/create", details=two_days())
-    me = call("board/get", id=changeover)["my_id"]
-    for _ in range(300):
-        call("plan/add", id=changeover, details={
-            "title": "A step", "owner_id": me, "do_minutes": 60, "undo_minutes": 10, "waits_for": "no_step",
-        })
-
-    def starts(step):
-        try:
-            call("work/start", id=changeover, seen=step)
-            return True
-        except Refusal as refusal:
-            assert "needs the lead's go-ahead" in str(refusal), refusal
-            return False
+def overlap_every_step(lead):
+    changeover = lead.call("changeovers/create", details=two_days("Overlapping"))
+    me = lead.call("board/get", id=changeover)["my_id"]
+    add_steps(lead, changeover, me, count=300, do_minutes=60, undo_minutes=10, waits_for="no_step")
 
     # Two days hold the hour of work and 281 undo jobs, with under 10 minutes to spare.
-    steps = call("board/get", id=changeover)["checklist"]["steps"]
-    with concurrent.futures.ThreadPoolExecutor(8) as pool:
-        assert sum(pool.map(starts, reversed(steps))) == 281
+    steps = steps_of(lead, changeover)
+    answers = in_parallel(8, lambda step: refusal(lead.call, "work/start", id=changeover, seen=step), reversed(steps))
+    assert answers.count(ACCEPTED) == 281
+    for words in answers:
+        assert words == ACCEPTED or "needs the lead's go-ahead" in words, words
 
     # They're all finished by mistake, and taken back many at a time.
-    started = call("board/get", id=changeover)["checklist"]["work"]
+    started = checklist_of(lead, changeover)["work"]
     for work in started:
-        call("work/finish", id=changeover, step_id=work["step_id"])
-    finished = call("board/get", id=changeover)["checklist"]["work"]
-    with concurrent.futures.ThreadPoolExecutor(8) as pool:
-        list(pool.map(lambda work: call("work/take_back_finish", id=changeover, seen=work), finished))
-    assert call("board/get", id=changeover)["checklist"]["work"] == [it | {"taken_back": 1} for it in started]
+        lead.call("work/finish", id=changeover, step_id=work["step_id"])
+    finished = checklist_of(lead, changeover)["work"]
+    in_parallel(8, lambda work: lead.call("work/take_back_finish", id=changeover, seen=work), finished)
+    assert checklist_of(lead, changeover)["work"] == [it | {"taken_back": 1} for it in started]
 
-    call("decisions/call_retreat", id=changeover)
+    lead.call("decisions/call_retreat", id=changeover)
 
     # Every step is then given away, and the order to stop each stays where it was.
-    call("people/invite", name="Bo", email="bo@example.com", role="engineer")
-    [bo_id] = [person["id"] for person in call("people/list") if person["id"] != me]
-    call("team/place", id=changeover, person_id=bo_id, side="second")
-    by_id = {step["id"]: update(call, changeover, step, owner_id=bo_id) for step in steps}
-    assert call("board/get", id=changeover)["checklist"]["former_owners"] == {step_id: me for step_id in by_id}
-    for work in reversed(started):
-        call("work/start_undo", id=changeover, seen=by_id[work["step_id"]])
-        call("work/finish_undo", id=changeover, step_id=work["step_id"])
-    assert call("changeovers/list")["changeovers"][0]["phase"] == "rolled_back"
+    lead.call("people/invite", name="Bo", email="bo@example.com", role="engineer")
+    [bo_id] = [person["id"] for person in lead.call("people/list") if person["id"] != me]
+    lead.call("team/place", id=changeover, person_id=bo_id, side="second")
+    by_id = {step["id"]: update(lead, changeover, step, owner_id=bo_id) for step in steps}
+    assert checklist_of(lead, changeover)["former_owners"] == {step_id: me for step_id in by_id}
+    undo(lead, changeover, [by_id[work["step_id"]] for work in started])
+    assert lead.call("changeovers/list")["changeovers"][0]["phase"] == "rolled_back"
 
 
-def write_long_log(call):
-    changeover = call("changeovers/create", details=two_days())
-    with concurrent.futures.ThreadPoolExecutor(8) as pool:
-        list(pool.map(lambda _: call("log/post", id=changeover, note="🛠" * 500), range(7_000)))
-    call("log/post", id=changeover, note="The last word")
+def write_long_log(lead):
+    changeover = lead.call("changeovers/create", details=two_days("A long log"))
+    in_parallel(8, lambda _: lead.call("log/post", id=changeover, note="🛠" * 500), range(7_000))
+    lead.call("log/post", id=changeover, note="The last word")
 
 
-def read_long_log(call):
-    [changeover] = [summary["id"] for summary in call("changeovers/list")["changeovers"]]
-    assert call("log/latest_note", id=changeover)["text"] == "The last word"
-    page = call("log/page", id=changeover, before=None)
-    count = len(page["lines"])
-    while "older" in page:
-        page = call("log/page", id=changeover, before=page["older"])
-        count += len(page["lines"])
-    assert (count, page["lines"][-1]["text"]) == (7_002, "Set up the changeover"), count
+def read_long_log(lead):
+    [changeover] = [summary["id"] for summary in lead.call("changeovers/list")["changeovers"]]
+    assert lead.call("log/latest_note", id=changeover)["text"] == "The last word"
+    lines = log_of(lead, changeover)
+    assert (len(lines), lines[-1]["text"]) == (7_002, "Set up the changeover"), len(lines)
 
 
 with tempfile.TemporaryDirectory() as data:
@@ -113,7 +88,7 @@ with tempfile.TemporaryDirectory() as data:
     with_server(data, check_retreat)
 
 with tempfile.TemporaryDirectory() as data:
-    with_server(data, all_at_once)
+    with_server(data, overlap_every_step)
 
 with tempfile.TemporaryDirectory() as data:
     with_server(data, write_long_log)

@@ -1,47 +1,17 @@
 #!/usr/bin/env python3
 # Max fills a server in each way that he can, and Lena's changeover still has to run to its end.
-import concurrent.futures, datetime, tempfile
-from built import Refusal, invite, serving, signed_in, take_back, two_days, update
-
-
-def step(owner_id, instructions):
-    return {
-        "title": "A step", "owner_id": owner_id, "do_minutes": 1, "undo_minutes": 1,
-        "how_to_do": instructions, "how_to_undo": instructions,
-    }
+import datetime, tempfile
+from built import (
+    add_steps, fill, get_through, in_parallel, invite, log_of, serving, signed_in, steps_of, summary_of, take_back,
+    two_days, undo, update,
+)
 
 
 def plan(lead, owner_id, count, instructions):
-    changeover = lead.call("changeovers/create", details=two_days())
+    changeover = lead.call("changeovers/create", details=two_days(f"{count} steps"))
     lead.call("team/place", id=changeover, person_id=owner_id, side="second")
-    for _ in range(count):
-        lead.call("plan/add", id=changeover, details=step(owner_id, instructions))
+    add_steps(lead, changeover, owner_id, count, instructions)
     return changeover
-
-
-def steps_of(person, changeover):
-    return person.call("board/get", id=changeover)["checklist"]["steps"]
-
-
-def is_accepted(person, export, **arguments):
-    try:
-        person.call(export, **arguments)
-        return True
-    except Refusal as refusal:
-        assert "nearly full" in str(refusal) and "more memory" in str(refusal), refusal
-        return False
-
-
-# Returns how many were accepted before it had been refused that many times.
-def flood(person, export, refusals=30, **arguments):
-    accepted = refused = 0
-    while refused < refusals:
-        assert accepted < 100_000, f"{export} is never refused"
-        if is_accepted(person, export, **arguments):
-            accepted += 1
-        else:
-            refused += 1
-    return accepted
 
 
 def copies_then_notes(log):
@@ -52,24 +22,24 @@ def copies_then_notes(log):
     lena.call("work/start", id=changeover, seen=steps[0])
 
     large, small = plan(filler, max_id, 300, "x" * 4_000), plan(filler, max_id, 10, "x" * 4_000)
-    copies = sum(flood(filler, "changeovers/create_from", id=it, details=two_days()) for it in (large, small))
-    notes = flood(filler, "log/post", id=small, note="x" * 500)
+    copies = sum(
+        fill(filler, "changeovers/create_from", refusals=30, id=it, details=two_days("A copy")) for it in (large, small)
+    )
+    notes = fill(filler, "log/post", refusals=30, id=small, note="x" * 500)
 
     # Just what was accepted has been saved.
     assert copies >= 10, copies
     assert len(filler.call("changeovers/list")["changeovers"]) == 3 + copies
-    assert notes_in(filler, small) == notes
+    assert sum(line["kind"] == "note" for line in log_of(filler, small)) == notes
 
     lena = signed_in("lena")
     newcomer_id = invite(log, "ann", "engineer")
     lena.call("team/place", id=changeover, person_id=newcomer_id, side="first")
     was = lena.call("board/get", id=changeover)["details"]
     lena.call("changeovers/update", id=changeover, change={"was": was, "now": was | {"name": "Renamed"}})
-    for position, it in enumerate(steps):
-        if position > 0:
-            lena.call("work/start", id=changeover, seen=it)
-        lena.call("work/finish", id=changeover, step_id=it["id"])
-    take_back(lena.call, changeover, steps[-1])
+    lena.call("work/finish", id=changeover, step_id=steps[0]["id"])
+    get_through(lena, changeover, steps[1:])
+    take_back(lena, changeover, steps[-1])
     retreat(lena, lena, changeover, steps)
     go_ahead_and_complete(lena, filler, max_id, other)
 
@@ -94,26 +64,16 @@ def go_ahead_and_complete(lead, relief, relief_id, changeover):
         relief.call(export, id=changeover, **arguments)
 
 
-def notes_in(person, changeover):
-    page, count = {"older": None}, 0
-    while "older" in page:
-        page = person.call("log/page", id=changeover, before=page["older"])
-        count += sum(line["kind"] == "note" for line in page["lines"])
-    return count
-
-
 def retreat(lead, owner, changeover, started):
     lead.call("decisions/call_retreat", id=changeover)
-    for it in reversed(started):
-        owner.call("work/start_undo", id=changeover, seen=it)
-        owner.call("work/finish_undo", id=changeover, step_id=it["id"])
-    [summary] = [it for it in lead.call("changeovers/list")["changeovers"] if it["id"] == changeover]
+    undo(owner, changeover, started)
+    summary = summary_of(lead, changeover)
     assert summary["phase"] == "rolled_back", summary
 
 
 # Lena's plan has 300 steps with these instructions, and Ann records them. Max's requests come many
 # at a time, so that each finds the same room free.
-def all_at_once(instructions, first):
+def parallel_floods(instructions, first):
     def scene(log):
         ann_id, max_id = invite(log, "ann", "engineer"), invite(log, "max", "lead")
         invite(log, "lena", "lead")
@@ -123,22 +83,19 @@ def all_at_once(instructions, first):
         [same] = steps_of(filler, small)
         no_change = {"was": same["details"], "now": same["details"]}
         floods = {
-            "changeovers/create_from": {"id": large, "details": two_days()},
+            "changeovers/create_from": {"id": large, "details": two_days("A copy")},
             "plan/update": {"id": small, "step_id": same["id"], "change": no_change},
-            "changeovers/create": {"details": two_days()},
+            "changeovers/create": {"details": two_days("Empty")},
             "log/post": {"id": small, "note": "🛠" * 500},
         }
         for export in [first, *floods]:
-            with concurrent.futures.ThreadPoolExecutor(40) as pool:
-                list(pool.map(lambda _: flood(filler, export, refusals=2, **floods[export]), range(40)))
+            in_parallel(40, lambda _: fill(filler, export, refusals=2, **floods[export]), range(40))
 
         ann = signed_in("ann")
         started = steps_of(ann, changeover)[:3]
-        for it in started:
-            ann.call("work/start", id=changeover, seen=it)
-            ann.call("work/finish", id=changeover, step_id=it["id"])
-        take_back(ann.call, changeover, started[-1])
-        started = [update(lena.call, changeover, it, undo_minutes=2) for it in started]
+        get_through(ann, changeover, started)
+        take_back(ann, changeover, started[-1])
+        started = [update(lena, changeover, it, undo_minutes=2) for it in started]
         retreat(lena, ann, changeover, started)
 
     return scene
@@ -146,9 +103,9 @@ def all_at_once(instructions, first):
 
 for memory, scene in [
     ("128M", copies_then_notes),
-    ("64M", all_at_once("x", first="plan/update")),
-    ("128M", all_at_once("x" * 4_000, first="changeovers/create_from")),
-    ("144M", all_at_once("🛠" * 4_000, first="changeovers/create_from")),  # Both large plans just fit.
+    ("64M", parallel_floods("x", first="plan/update")),
+    ("128M", parallel_floods("x" * 4_000, first="changeovers/create_from")),
+    ("144M", parallel_floods("🛠" * 4_000, first="changeovers/create_from")),  # Both large plans just fit.
 ]:
     with tempfile.TemporaryDirectory() as data, serving(data, STET_MEMORY=memory) as log:
         scene(log)
