@@ -1,6 +1,6 @@
 # Notes
 
-README.md says what the turning point, the go-ahead and a retreat are.
+README.md says what the turning point, the go-ahead and a retreat are. The lesser rules that it gives aren't repeated here.
 
 ## Rules that must always hold
 ### Who may see and do what
@@ -40,19 +40,17 @@ README.md says what the turning point, the go-ahead and a retreat are.
 
 ### Planning
 - A plan has up to 300 steps, and a step takes up to a week to do or to undo.
-- The reopening can only be set to a time that's still ahead. No step starts before the start time, which the lead can move until work has begun.
 - Removing a chosen step, or a move that would put it below one that chose it, is refused, naming the step that waits. A step that hasn't started can move down past one that has.
 - The lead can correct a started step's owner, minutes and instructions, even in a retreat.
-- The Plan tab marks a step as Running or Finished, or as Interrupted if it was running when a retreat was called. It and the log name up to three chosen steps, and give more by their numbers.
+- The Plan tab's "To do everything" allows for steps that overlap. The tab marks a step as Running or Finished, or as Interrupted if it was running when a retreat was called. It and the log name up to three chosen steps, and give more by their numbers.
 - Escape or a click outside "Edit step", "Name and times" or "New changeover" asks first if anything in it has been changed, and declining keeps all of it. What "Use again" filled in, someone else's save, and a field that's been changed back don't count. Cancel never asks.
-- A changeover is never deleted, so one that isn't wanted is called off. Once it's over, only its team and its notes can change. A lead who can see it can use its plan again, with the same choices of what waits for what.
+- A changeover is never deleted, so one that isn't wanted is called off. A lead who can see one can use its plan again, with the same choices of what waits for what.
 
 ### The board and the log
 - A step is ready once all that it waits for has finished. Ready steps can start in any order, and run together, even with one owner. The board shows every running and ready step, the reader's own first, and otherwise in list order.
-- A waiting step is forecast to start when the last that it waits for ends, and not before now or the start time. "To do everything" allows for overlaps in the same way. A step that has overrun is forecast to finish right now, so the forecast slips for as long as it runs.
 - The board turns amber 30 minutes before the team would reach the turning point, and red once it has passed. If the crossing step's latest end is another step's, the board names both.
 - The timeline is in the list's order. It marks the last time to turn back as things stand, and what that becomes if the team carries on.
-- The lead is asked about the first ready step in the list that needs a go-ahead, or else about the step that's forecast to start next, if that will. The question says when the work would end by going on, warns if that's after the reopening, and says what will end the go-ahead. Their answer is refused if the question has moved to another step, or if any step, either time or the lead has changed since they read it.
+- The lead is asked about the first ready step in the list that needs a go-ahead, or else about the step that's forecast to start next, if that will. The question says when the work would end by going on, warns if that's after the reopening, and says what will end the go-ahead.
 - The page asks first if a job is finished in under a tenth of its minutes.
 - For 5 seconds after a screen hears that its Finish or "Finish undoing" was accepted, and while it waits to hear, any Start or "Start undoing" on that screen asks first, naming the step. Declining records nothing, and accepting is judged as a press at that moment. The question goes if its button does, as in a retreat. Other screens aren't asked, even the same person's.
 - "Not finished yet" takes back a finish. The board offers it to the step's owner and the lead, with the step's name and finish time, and lists several in the order in which they started. Each finish has 10 minutes of its own, and exactly 10 still counts. The button is off once a step that waits for it has started, which the board names, and is gone after a retreat or a completion. A press is for the finish that the person saw, so it's refused if that one has been taken back, even if there's a newer one. The log keeps the finish, beside a line that says who took it back. If a step has since started that would have needed a go-ahead, had this one been running, the press is still accepted. The board then names the step that crosses, and the lead isn't asked.

@@ -1,5 +1,5 @@
 // Generated weekends, and a model of one that counts in whole minutes from 9:00. The model is
-// written from NOTES.md, and shares no sums with the forecast.
+// written from NOTES.md and README.md, and shares no sums with the forecast.
 import ./checklist { Checklist, Span, Work }
 import ./details { Details }
 import ./examples { merger, monday, only }

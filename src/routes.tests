@@ -1,6 +1,6 @@
 // Makes generated calls to the real server, and compares it with a model that's written from
-// NOTES.md. The store's rules would all hold if every call were refused, so this checks as well
-// that each fair call is accepted, and does what was asked.
+// NOTES.md and README.md. The store's rules would all hold if every call were refused, so this
+// checks as well that each fair call is accepted, and does what was asked.
 import calls { Seen }
 import server/scenarios { kill, start, wait }
 import ../share/checklist { Work }
