@@ -1,4 +1,4 @@
-// test/nearly_full.py fills the built server, and checks that work carries on.
+// test/nearly_full.py and test/parallel_floods.py fill the built server, and work has to carry on.
 import calls { Seen }
 import test_tabs { css }
 import server/scenarios

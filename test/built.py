@@ -125,6 +125,14 @@ def add_steps(person, changeover, owner_id, count=1, instructions="", **fields):
         person.call("plan/add", id=changeover, details=details | fields)
 
 
+# Sets up a changeover with `count` steps, and returns its id.
+def planned(lead, owner_id, count, instructions):
+    changeover = lead.call("changeovers/create", details=two_days(f"{count} steps"))
+    lead.call("team/place", id=changeover, person_id=owner_id, side="second")
+    add_steps(lead, changeover, owner_id, count, instructions)
+    return changeover
+
+
 def choosing(steps):
     return {"chosen": sorted(step["id"] for step in steps)}
 
@@ -153,6 +161,14 @@ def undo(person, changeover, started):
     for step in reversed(started):
         person.call("work/start_undo", id=changeover, seen=step)
         person.call("work/finish_undo", id=changeover, step_id=step["id"])
+
+
+# The lead calls a retreat, and the owner undoes all that started.
+def retreat(lead, owner, changeover, started):
+    lead.call("decisions/call_retreat", id=changeover)
+    undo(owner, changeover, started)
+    summary = summary_of(lead, changeover)
+    assert summary["phase"] == "rolled_back", summary
 
 
 # ## Refusals and floods
